@@ -1,0 +1,48 @@
+// Loads, and whether a vehicle is eligible to carry one.
+
+pub type Body = open | container | tanker | tipper | trailer | reefer
+
+// A national permit also covers loads within the state.
+pub type Permit = state | national
+
+pub type Tonnes = Decimal(3)
+pub type Weight = Tonnes where it > 0
+pub type Km = Int where it > 0
+
+pub data Vehicle { body: Body, capacity: Weight, permit: Permit }
+
+pub data Load {
+  name: Text,
+  bodies: List<Body>,  // Any one of these will do.
+  weight: Weight,
+  km: Km,
+  permit: Permit,
+  destination: Text,
+}
+
+// Why a vehicle isn't eligible for a load, with the fact about the vehicle that rules it out.
+pub type Mismatch = wrong_body(Body) | too_small(Weight) | state_permit_only
+
+pub spec fn is_eligible(vehicle: Vehicle, load: Load) -> Bool {
+  load.bodies.has(vehicle.body)
+    and load.weight <= vehicle.capacity
+    and (load.permit == :state or vehicle.permit == :national)
+}
+
+pub spec fn is_true_mismatch(mismatch: Mismatch, vehicle: Vehicle, load: Load) -> Bool {
+  match mismatch {
+    :wrong_body(body) => body == vehicle.body and not load.bodies.has(body)
+    :too_small(capacity) => capacity == vehicle.capacity and capacity < load.weight
+    :state_permit_only => vehicle.permit == :state and load.permit == :national
+  }
+}
+
+pub fn Vehicle.mismatch(self, load: Load) -> Mismatch? {
+  claim (result is none) == is_eligible(self, load)
+  claim if result is some(mismatch) { is_true_mismatch(mismatch, self, load) }
+
+  if not load.bodies.has(@body) { return :wrong_body(@body) }
+  if @capacity < load.weight { return :too_small(@capacity) }
+  if load.permit == :national and @permit == :state { return :state_permit_only }
+  none
+}

@@ -1,0 +1,25 @@
+const wheat = Load {
+  name: "L1",
+  bodies: [:open, :container],
+  weight: 16,
+  km: 310,
+  permit: :national,
+  destination: "Delhi",
+}
+
+const lorry = Vehicle { body: :open, capacity: 16, permit: :national }
+
+test "a vehicle with any of the load's bodies can be filled to its capacity" {
+  expect Vehicle { ..lorry, body: each(Body.open, Body.container) }.mismatch(wheat) is none
+}
+
+test "the body, the capacity and the permit can each rule a vehicle out" {
+  expect Vehicle { ..lorry, body: :tanker }.mismatch(wheat) == :wrong_body(:tanker)
+  expect Vehicle { ..lorry, capacity: 15.999 }.mismatch(wheat) == :too_small(15.999)
+  expect Vehicle { ..lorry, permit: :state }.mismatch(wheat) == :state_permit_only
+}
+
+test "either permit covers a load within the state" {
+  vehicle = Vehicle { ..lorry, permit: each(Permit.all) }
+  expect vehicle.mismatch(Load { ..wheat, permit: :state }) is none
+}
