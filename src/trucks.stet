@@ -1,0 +1,42 @@
+// A member's truck, and what it's doing.
+import time
+import ./loads { Load, Mismatch, Vehicle }
+
+// A registration number. It has one spelling, so that a truck can't be entered under two.
+pub type Number = Text where not it.is_empty() and it.bytes.all(c => c is 'A'..='Z' | '0'..='9')
+
+pub data Job { load: Load, date: time.Date }
+
+pub type Status = waiting | allotted(Job)
+
+pub data Truck { number: Number, owner: Text, vehicle: Vehicle, status: Status = :waiting }
+
+// A load, and the trucks that are unwilling to carry it.
+pub data Offer { load: Load, declined_by: Set<Number> = Set() }
+
+// Why a waiting truck is passed over.
+pub type Reason = ineligible(Mismatch) | declined
+
+// True if the truck is waiting, and is eligible and willing to carry the load.
+pub spec fn would_carry(truck: Truck, offer: Offer) -> Bool {
+  truck.status is :waiting
+    and loads.is_eligible(truck.vehicle, offer.load)
+    and not offer.declined_by.has(truck.number)
+}
+
+pub spec fn is_true_reason(reason: Reason, truck: Truck, offer: Offer) -> Bool {
+  match reason {
+    :ineligible(mismatch) => loads.is_true_mismatch(mismatch, truck.vehicle, offer.load)
+    :declined =>
+      offer.declined_by.has(truck.number) and loads.is_eligible(truck.vehicle, offer.load)
+  }
+}
+
+// Eligibility comes first, so that nobody is blamed for declining a load that they couldn't carry.
+pub fn Truck.reason_to_pass(self, offer: Offer) -> Reason? {
+  claim if @status is :waiting { (result is none) == would_carry(self, offer) }
+  claim if result is some(reason) { is_true_reason(reason, self, offer) }
+
+  if @vehicle.mismatch(offer.load) is some(mismatch) { return :ineligible(mismatch) }
+  if offer.declined_by.has(@number) { :declined } else { none }
+}
