@@ -1,20 +1,67 @@
 // The turn list.
 import time
 import ./loads { Vehicle }
-import ./trucks { Job, Number, Offer, Reason, Truck, is_true_reason, would_carry }
+import ./rules { Rules }
+import ./trucks { Number, Offer, Reason, Truck, is_true_reason, would_carry }
 
 // Every member's truck, in order of turn. A truck stays where it is in this list while it has a
-// job, and the loads go past it.
+// job, and the loads go past it. So it returns to its place just by waiting again, and the order
+// only changes when a truck is sent to the back.
 pub type Line { pub readonly trucks: List<Truck> = [] }
   claim every i in 0..@trucks.size {
     every j in 0..i { @trucks[j].number != @trucks[i].number }
   },
     "a truck appears twice"
+  // Whatever happens while a truck has a job, nobody who was behind it gets ahead of it.
+  claim every method {
+    every truck in @trucks {
+      if truck.has_job() { keeps_lead(truck.number, old @trucks, @trucks) }
+    }
+  }
+
+// True unless truck `b` stands ahead of truck `a`.
+pub spec fn leads(order: [Truck], a: Number, b: Number) -> Bool {
+  every i in 0..order.size {
+    every j in 0..i { not (order[i].number == a and order[j].number == b) }
+  }
+}
+
+// True if no truck that was behind this one, or has joined since, is ahead of it now.
+pub spec fn keeps_lead(number: Number, before: [Truck], after: [Truck]) -> Bool {
+  every other: Number {
+    if leads(before, number, other) { leads(after, number, other) }
+  }
+}
 
 // Why the line can't do what it was asked.
-pub type Problem = already_listed(Number)
+pub type Problem =
+  | already_listed(Number)
+  | not_listed(Number)
+  | not_allotted(Truck)
+  | has_no_job(Truck)
+  | not_away(Truck)
+
+// What became of a truck's place when it reported back.
+pub type Return = kept_place(short_trips: Size) | trip_used_turn
 
 pub fn Line.new() -> Line { Line {} }
+
+fn Line.position(self, number: Number) -> Int {
+  @trucks.find_where(truck => truck.number == number) else fail Problem.not_listed(number)
+}
+
+// Returns the order after a truck has gone to the back, where it waits for a fresh turn.
+pub spec fn sent_back(before: [Truck], at: Int) -> [Truck] {
+  before.without(at) + [Truck { ..before[at], status: :waiting, short_trips: 0 }]
+}
+
+fn Line.send_back(edit self, at: Int) {
+  require 0 <= at < @trucks.size
+  claim @trucks == sent_back(old @trucks, at)
+
+  truck = @trucks.remove(at)
+  @trucks.push(Truck { ..truck, status: :waiting, short_trips: 0 })
+}
 
 pub fn Line.join(edit self, number: Number, owner: Str, vehicle: Vehicle) {
   claim fails == (old @trucks).any(truck => truck.number == number)
@@ -37,15 +84,17 @@ spec fn reach(before: [Truck], offer: Offer) -> Int {
 }
 
 // Offers a load to each waiting truck in turn, and allots it to the first that would carry it.
-pub fn Line.call(edit self, offer: Offer, date: time.Date) -> Call {
+pub fn Line.call(edit self, offer: Offer, date: time.Date, rules: Rules) -> Call {
   spec before = old @trucks
   spec turn = reach(before, offer)
 
   // The load goes to the first truck that would carry it, and nothing else changes.
   claim (result.taker is none) == (turn == before.size)
   claim if result.taker is some(taker) {
-    taker == Truck { ..before[turn], status: :allotted(Job { load: offer.load, date }) }
-      and @trucks == before.with_item_at(turn, taker)
+    taker == Truck {
+      ..before[turn],
+      status: :allotted(before[turn].job_for(offer.load, date, rules)),
+    } and @trucks == before.with_item_at(turn, taker)
   } else {
     @trucks == before
   }
@@ -67,7 +116,7 @@ pub fn Line.call(edit self, offer: Offer, date: time.Date) -> Call {
   for at in 0..@trucks.size {
     if @trucks[at].status is not :waiting { continue }
     reason = @trucks[at].reason_to_pass(offer) else {
-      @trucks[at].status = :allotted(Job { load: offer.load, date })
+      @trucks[at].status = :allotted(@trucks[at].job_for(offer.load, date, rules))
       return Call { passes, taker: @trucks[at] }
     }
 
@@ -75,4 +124,64 @@ pub fn Line.call(edit self, offer: Offer, date: time.Date) -> Call {
   }
 
   Call { passes, taker: none }
+}
+
+// The truck has left with the load that it was allotted.
+pub fn Line.depart(edit self, number: Number) {
+  at = @position(number)
+  :allotted(job) = @trucks[at].status else fail Problem.not_allotted(@trucks[at])
+  @trucks[at].status = :on_trip(copy job)
+}
+
+// The shipper has canceled the truck's job, before or after it left.
+pub fn Line.cancel(edit self, number: Number) {
+  // The truck waits again just where it stands, with nothing counted against it.
+  claim succeeds == (old @trucks).any(truck => truck.number == number and truck.has_job())
+  claim @trucks.size == old @trucks.size
+  claim every at, truck in old @trucks {
+    @trucks[at]
+      == if succeeds and truck.number == number {
+        Truck { ..truck, status: :waiting }
+      } else {
+        truck
+      }
+  }
+
+  claim keeps_lead(number, old @trucks, @trucks)
+
+  at = @position(number)
+  if not @trucks[at].has_job() { fail Problem.has_no_job(@trucks[at]) }
+  @trucks[at].status = :waiting
+}
+
+pub fn Line.report_back(edit self, number: Number) -> Return {
+  claim if fails { @trucks == old @trucks }
+  claim every at, truck in old @trucks {
+    if truck.number == number {
+      match truck.status {
+        :on_trip(job) if job.keeps_place => succeeds
+          and @trucks == (old @trucks).with_item_at(at, @trucks[at])
+          and @trucks[at].number == number
+          and @trucks[at].status is :waiting
+          and @trucks[at].short_trips == truck.short_trips + 1
+        :on_trip(_) => succeeds and @trucks == sent_back(old @trucks, at)
+        :waiting | :allotted(_) => fails
+      }
+    }
+  }
+
+  at = @position(number)
+  match @trucks[at].status {
+    :on_trip(job) if job.keeps_place => {
+      edit truck = @trucks[at]
+      truck.status = :waiting
+      truck.short_trips += 1
+      :kept_place(truck.short_trips)
+    }
+    :on_trip(_) => {
+      @send_back(at)
+      :trip_used_turn
+    }
+    :waiting | :allotted(_) => fail Problem.not_away(@trucks[at])
+  }
 }

@@ -13,6 +13,8 @@ const wheat = Load {
   destination: "Delhi",
 }
 
+const bricks = Load { ..wheat, name: "L2", km: 40 }
+
 fn line_of(numbers: [Number]) -> Line {
   var line = Line()
   for number in numbers { line.join(number, "", lorry) }
@@ -25,7 +27,14 @@ fn Line.waiting(self) -> Text {
 
 // Offers a load that nobody declines, and returns who took it.
 fn Line.allot(edit self, load: Load) -> ignorable Number? {
-  @call(Offer { load }, today).taker?.number
+  @call(Offer { load }, today, Rules {}).taker?.number
+}
+
+// Sends the first waiting truck out with the load, and brings it back.
+fn Line.make_trip(edit self, load: Load) -> ignorable Return {
+  number = @allot(load) else panic("a truck is waiting")
+  @depart(number)
+  @report_back(number)
 }
 
 test "a truck can't join twice" {
@@ -46,11 +55,56 @@ test "trucks that are passed over get a reason and keep their places" {
   line.join("T", "", tanker)
   line.join("B", "", lorry)
   line.join("C", "", lorry)
-  call = line.call(Offer { load: wheat, declined_by: Set.of(["A", "T", "C"]) }, today)
+  call = line.call(Offer { load: wheat, declined_by: Set.of(["A", "T", "C"]) }, today, Rules {})
   expect call.taker?.number == "B"
   expect call.passes == [
     Pass { number: "A", reason: :declined },
     Pass { number: "T", reason: :ineligible(:wrong_body(:tanker)) },
   ]
   expect line.waiting() == "A T C"
+}
+
+test "a long trip sends a truck to the back, in the order of reporting" {
+  var line = line_of(["A", "B", "C"])
+  line.allot(wheat)
+  line.allot(wheat)
+  line.depart("A")
+  line.depart("B")
+  expect line.report_back("B") == :trip_used_turn
+  expect line.report_back("A") == :trip_used_turn
+  expect line.waiting() == "C B A"
+}
+
+test "two short trips keep a place, and the third uses the turn" {
+  var line = line_of(["A", "B"])
+  expect line.make_trip(bricks) == :kept_place(1)
+  expect line.make_trip(bricks) == :kept_place(2)
+  expect line.waiting() == "A B"
+  expect line.make_trip(bricks) == :trip_used_turn
+  expect line.waiting() == "B A"
+
+  line.make_trip(wheat)
+  expect line.make_trip(bricks) == :kept_place(1)
+}
+
+test "canceled trucks return to their places, in whichever order they're canceled" {
+  var line = line_of(["A", "B", "C", "D"])
+  _ = line.call(Offer { load: wheat, declined_by: Set.of(["A"]) }, today, Rules {})
+  _ = line.call(Offer { load: wheat, declined_by: Set.of(["A"]) }, today, Rules {})
+  line.depart("B")
+  line.join("E", "", lorry)
+  (first, second) = each(("B", "C"), ("C", "B"))
+  line.cancel(first)
+  line.cancel(second)
+  expect line.waiting() == "A B C D E"
+}
+
+test "an outcome has to fit what the truck is doing" {
+  var line = line_of(["A", "B"])
+  line.allot(wheat)
+  expect line.report_back("A") fails :not_away(_)
+  expect line.report_back("B") fails :not_away(_)
+  expect line.depart("B") fails :not_allotted(_)
+  expect line.cancel("B") fails :has_no_job(_)
+  expect line.cancel("Z") fails :not_listed("Z")
 }

@@ -1,15 +1,29 @@
 // A member's truck, and what it's doing.
 import time
 import ./loads { Load, Mismatch, Vehicle }
+import ./rules { Rules }
 
 // A registration number. It has one spelling, so that a truck can't be entered under two.
 pub type Number = Text where not it.is_empty() and it.bytes.all(c => c is 'A'..='Z' | '0'..='9')
 
-pub data Job { load: Load, date: time.Date }
+// `keeps_place` is settled at the allotment, so that a later change of rules can't take it back.
+pub data Job { load: Load, date: time.Date, keeps_place: Bool }
 
-pub type Status = waiting | allotted(Job)
+pub type Status = waiting | allotted(Job) | on_trip(Job)
 
-pub data Truck { number: Number, owner: Text, vehicle: Vehicle, status: Status = :waiting }
+pub data Truck {
+  number: Number,
+  owner: Text,
+  vehicle: Vehicle,
+  status: Status = :waiting,
+  short_trips: Size = 0,  // Those made since it last went to the back.
+}
+
+pub fn Truck.has_job(self) -> Bool { @status is :allotted(_) | :on_trip(_) }
+
+pub fn Truck.job_for(self, load: Load, date: time.Date, rules: Rules) -> Job {
+  Job { load, date, keeps_place: rules.keeps_place(load.km, @short_trips) }
+}
 
 // A load, and the trucks that are unwilling to carry it.
 pub data Offer { load: Load, declined_by: Set<Number> = Set() }

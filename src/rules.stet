@@ -1,0 +1,18 @@
+// The numbers that the union chooses, and what they decide.
+
+pub data Rules {
+  short_km: Size = 100,   // The longest trip that counts as short.
+  short_trips: Size = 2,  // How many short trips a truck may make on one turn.
+}
+
+pub fn Rules.keeps_place(self, km: Int, short_trips_made: Size) -> Bool {
+  // No truck can stay at the head of the line for ever, and a long trip always uses up its turn.
+  claim if result { short_trips_made + 1 <= @short_trips }
+  claim if km > @short_km { not result }
+
+  km <= @short_km and short_trips_made < @short_trips
+}
+
+expect Rules {}.keeps_place(100, 1)
+expect not Rules {}.keeps_place(101, 0)
+expect not Rules {}.keeps_place(1, 2)
