@@ -37,12 +37,16 @@ pub spec fn keeps_lead(number: Number, before: [Truck], after: [Truck]) -> Bool 
 pub type Problem =
   | already_listed(Number)
   | not_listed(Number)
+  | not_waiting(Truck)
   | not_allotted(Truck)
   | has_no_job(Truck)
   | not_away(Truck)
 
 // What became of a truck's place when it reported back.
 pub type Return = kept_place(short_trips: Size) | trip_used_turn
+
+// What became of a truck's place when a refusal was counted, and how many it had made by then.
+pub data Penalty { refusals: Size, lost_place: Bool }
 
 pub fn Line.new() -> Line { Line {} }
 
@@ -52,7 +56,7 @@ fn Line.position(self, number: Number) -> Int {
 
 // Returns the order after a truck has gone to the back, where it waits for a fresh turn.
 pub spec fn sent_back(before: [Truck], at: Int) -> [Truck] {
-  before.without(at) + [Truck { ..before[at], status: :waiting, short_trips: 0 }]
+  before.without(at) + [Truck { ..before[at], status: :waiting, short_trips: 0, refusals: 0 }]
 }
 
 fn Line.send_back(edit self, at: Int) {
@@ -60,7 +64,7 @@ fn Line.send_back(edit self, at: Int) {
   claim @trucks == sent_back(old @trucks, at)
 
   truck = @trucks.remove(at)
-  @trucks.push(Truck { ..truck, status: :waiting, short_trips: 0 })
+  @trucks.push(Truck { ..truck, status: :waiting, short_trips: 0, refusals: 0 })
 }
 
 pub fn Line.join(edit self, number: Number, owner: Str, vehicle: Vehicle) {
@@ -176,6 +180,7 @@ pub fn Line.report_back(edit self, number: Number) -> Return {
       edit truck = @trucks[at]
       truck.status = :waiting
       truck.short_trips += 1
+      truck.refusals = 0
       :kept_place(truck.short_trips)
     }
     :on_trip(_) => {
@@ -184,4 +189,38 @@ pub fn Line.report_back(edit self, number: Number) -> Return {
     }
     :waiting | :allotted(_) => fail Problem.not_away(@trucks[at])
   }
+}
+
+// Counts a refusal against a waiting truck.
+pub fn Line.count_refusal(edit self, number: Number, rules: Rules) -> Penalty {
+  claim succeeds == (old @trucks).any(truck => truck.number == number and truck.status is :waiting)
+  claim if fails { @trucks == old @trucks }
+  claim every at, truck in old @trucks {
+    if succeeds and truck.number == number {
+      if truck.refusals + 1 < rules.refusals {
+        @trucks == (old @trucks).with_item_at(at, @trucks[at])
+          and @trucks[at].number == number
+          and @trucks[at].status is :waiting
+          and @trucks[at].refusals == truck.refusals + 1
+      } else {
+        @trucks == sent_back(old @trucks, at)
+      }
+    }
+  }
+
+  at = @position(number)
+  if @trucks[at].status is not :waiting { fail Problem.not_waiting(@trucks[at]) }
+  @trucks[at].refusals += 1
+  refusals = @trucks[at].refusals
+  lost_place = refusals >= rules.refusals
+  if lost_place { @send_back(at) }
+  Penalty { refusals, lost_place }
+}
+
+// The truck has refused the load that it was allotted.
+pub fn Line.refuse(edit self, number: Number, rules: Rules) -> Penalty {
+  at = @position(number)
+  if @trucks[at].status is not :allotted(_) { fail Problem.not_allotted(@trucks[at]) }
+  @trucks[at].status = :waiting
+  @count_refusal(number, rules)
 }

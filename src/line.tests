@@ -108,3 +108,38 @@ test "an outcome has to fit what the truck is doing" {
   expect line.cancel("B") fails :has_no_job(_)
   expect line.cancel("Z") fails :not_listed("Z")
 }
+
+test "the third refusal in a row loses the place, and the count starts again" {
+  var line = line_of(["A", "B"])
+  for refusals in 1..=3 {
+    expect line.allot(wheat) == "A"
+    expect line.refuse("A", Rules {}) == Penalty { refusals, lost_place: refusals == 3 }
+  }
+
+  expect line.waiting() == "B A"
+  expect line.count_refusal("A", Rules {}) == Penalty { refusals: 1, lost_place: false }
+}
+
+test "a finished trip clears the refusals, and a canceled job leaves them" {
+  var line = line_of(["A"])
+  _ = line.count_refusal("A", Rules {})
+  line.allot(wheat)
+  line.cancel("A")
+  expect line.trucks[0].refusals == 1
+  line.make_trip(each(wheat, bricks))
+  expect line.trucks[0].refusals == 0
+}
+
+test "a limit that's lowered takes a place only at the next refusal" {
+  var line = line_of(["A", "B"])
+  _ = line.count_refusal("A", Rules {})
+  expect line.count_refusal("A", Rules { refusals: 1 }) == Penalty { refusals: 2, lost_place: true }
+}
+
+test "only a load that's allotted and hasn't left can be refused" {
+  var line = line_of(["A", "B"])
+  line.allot(wheat)
+  line.depart("A")
+  expect line.refuse(each("A", "B"), Rules {}) fails :not_allotted(_)
+  expect line.count_refusal("A", Rules {}) fails :not_waiting(_)
+}

@@ -1,8 +1,11 @@
 // The numbers that the union chooses, and what they decide.
 
+pub type RefusalLimit = Int where it >= 1
+
 pub data Rules {
-  short_km: Size = 100,   // The longest trip that counts as short.
-  short_trips: Size = 2,  // How many short trips a truck may make on one turn.
+  short_km: Size = 100,        // The longest trip that counts as short.
+  short_trips: Size = 2,       // How many short trips a truck may make on one turn.
+  refusals: RefusalLimit = 3,  // How many refusals in a row lose a place.
 }
 
 pub fn Rules.keeps_place(self, km: Int, short_trips_made: Size) -> Bool {

@@ -17,6 +17,7 @@ pub data Truck {
   vehicle: Vehicle,
   status: Status = :waiting,
   short_trips: Size = 0,  // Those made since it last went to the back.
+  refusals: Size = 0,     // Those counted since it last finished a trip or went to the back.
 }
 
 pub fn Truck.has_job(self) -> Bool { @status is :allotted(_) | :on_trip(_) }
