@@ -18,6 +18,14 @@ pub type Line { pub readonly trucks: List<Truck> = [] }
       if truck.has_job() { keeps_lead(truck.number, old @trucks, @trucks) }
     }
   }
+  // No truck drops off the list, unless it's removed.
+  claim every method except [remove] {
+    every truck in old @trucks { is_listed(@trucks, truck.number) }
+  }
+
+pub spec fn is_listed(order: [Truck], number: Number) -> Bool {
+  any truck in order { truck.number == number }
+}
 
 // True unless truck `b` stands ahead of truck `a`.
 pub spec fn leads(order: [Truck], a: Number, b: Number) -> Bool {
@@ -40,10 +48,11 @@ pub type Problem =
   | not_waiting(Truck)
   | not_allotted(Truck)
   | has_no_job(Truck)
+  | has_job(Truck)
   | not_away(Truck)
 
 // What became of a truck's place when it reported back.
-pub type Return = kept_place(short_trips: Size) | trip_used_turn
+pub type Return = kept_place(short_trips: Size) | trip_used_turn | was_on_leave
 
 // What became of a truck's place when a refusal was counted, and how many it had made by then.
 pub data Penalty { refusals: Size, lost_place: Bool }
@@ -74,6 +83,34 @@ pub fn Line.join(edit self, number: Number, owner: Str, vehicle: Vehicle) {
 
   if @trucks.any(truck => truck.number == number) { fail Problem.already_listed(number) }
   @trucks.push(Truck { number, owner, vehicle })
+}
+
+// Changes a truck's details, and leaves it in its place. A truck with a job has to finish it first,
+// since it may no longer be eligible for that load.
+pub fn Line.amend(edit self, number: Number, owner: Str, vehicle: Vehicle) {
+  at = @position(number)
+  if @trucks[at].has_job() { fail Problem.has_job(@trucks[at]) }
+  @trucks[at].owner = owner
+  @trucks[at].vehicle = vehicle
+}
+
+pub fn Line.remove(edit self, number: Number) {
+  claim if fails { @trucks == old @trucks }
+  claim every at, truck in old @trucks {
+    if succeeds and truck.number == number {
+      not truck.has_job() and @trucks == (old @trucks).without(at)
+    }
+  }
+
+  at = @position(number)
+  if @trucks[at].has_job() { fail Problem.has_job(@trucks[at]) }
+  @trucks.remove(at)
+}
+
+pub fn Line.start_leave(edit self, number: Number) {
+  at = @position(number)
+  if @trucks[at].status is not :waiting { fail Problem.not_waiting(@trucks[at]) }
+  @trucks[at].status = :on_leave
 }
 
 pub data Pass { number: Number, reason: Reason }
@@ -168,7 +205,7 @@ pub fn Line.report_back(edit self, number: Number) -> Return {
           and @trucks[at].number == number
           and @trucks[at].status is :waiting
           and @trucks[at].short_trips == truck.short_trips + 1
-        :on_trip(_) => succeeds and @trucks == sent_back(old @trucks, at)
+        :on_trip(_) | :on_leave => succeeds and @trucks == sent_back(old @trucks, at)
         :waiting | :allotted(_) => fails
       }
     }
@@ -186,6 +223,10 @@ pub fn Line.report_back(edit self, number: Number) -> Return {
     :on_trip(_) => {
       @send_back(at)
       :trip_used_turn
+    }
+    :on_leave => {
+      @send_back(at)
+      :was_on_leave
     }
     :waiting | :allotted(_) => fail Problem.not_away(@trucks[at])
   }

@@ -143,3 +143,29 @@ test "only a load that's allotted and hasn't left can be refused" {
   expect line.refuse(each("A", "B"), Rules {}) fails :not_allotted(_)
   expect line.count_refusal("A", Rules {}) fails :not_waiting(_)
 }
+
+test "a truck on leave is offered nothing, and comes back at the end" {
+  var line = line_of(["A", "B", "C"])
+  line.start_leave("A")
+  expect line.call(Offer { load: wheat }, today, Rules {}).passes == []
+  expect line.report_back("A") == :was_on_leave
+  expect line.waiting() == "C A"
+}
+
+test "an amended truck keeps its place, and one that's removed and joins again doesn't" {
+  var line = line_of(["A", "B", "C"])
+  line.amend("B", "Gurdev Singh", tanker)
+  line.remove("A")
+  line.join("A", "", lorry)
+  expect line.waiting() == "B C A"
+  expect line.allot(wheat) == "C"
+}
+
+test "a truck can't walk away from a job" {
+  var line = line_of(["A"])
+  line.allot(wheat)
+  if each(false, true) { line.depart("A") }
+  expect line.start_leave("A") fails :not_waiting(_)
+  expect line.amend("A", "", tanker) fails :has_job(_)
+  expect line.remove("A") fails :has_job(_)
+}

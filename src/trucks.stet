@@ -9,7 +9,7 @@ pub type Number = Text where not it.is_empty() and it.bytes.all(c => c is 'A'..=
 // `keeps_place` is settled at the allotment, so that a later change of rules can't take it back.
 pub data Job { load: Load, date: time.Date, keeps_place: Bool }
 
-pub type Status = waiting | allotted(Job) | on_trip(Job)
+pub type Status = waiting | allotted(Job) | on_trip(Job) | on_leave
 
 pub data Truck {
   number: Number,
