@@ -8,6 +8,16 @@ pub data Rules {
   refusals: RefusalLimit = 3,  // How many refusals in a row lose a place.
 }
 
+pub type RuleChange = short_km(Size) | short_trips(Size) | refusals(RefusalLimit)
+
+pub fn Rules.change(edit self, change: RuleChange) {
+  match change {
+    :short_km(km) => @short_km = km
+    :short_trips(trips) => @short_trips = trips
+    :refusals(limit) => @refusals = limit
+  }
+}
+
 pub fn Rules.keeps_place(self, km: Int, short_trips_made: Size) -> Bool {
   // No truck can stay at the head of the line for ever, and a long trip always uses up its turn.
   claim if result { short_trips_made + 1 <= @short_trips }

@@ -26,6 +26,10 @@ pub fn Words.next<T: Owned>(edit self, wanted: Str, parse: fn(Str) -> T?) -> T {
   parse(word.lower_ascii()) else fail Unexpected { wanted, found: word }
 }
 
+pub fn Words.expect_word(edit self, expected: Str, wanted: Str) {
+  _ = @next(wanted, word => if word == expected { some(true) } else { none })
+}
+
 pub fn Words.end(self) {
   if @left.first() is some(word) {
     fail Unexpected { wanted: "the end of the line", found: word }
@@ -77,4 +81,8 @@ pub fn Words.km(edit self) -> Km {
 
 pub fn Words.permit(edit self) -> Permit {
   @next("a permit (state or national)", word => Permit.from_name(word))
+}
+
+pub fn Words.count(edit self) -> Size {
+  @next("a whole number, 0 or more", word => Size.of(try word.to_int()))
 }

@@ -1,0 +1,160 @@
+// The sheet that the clerk writes each morning. README.md lists its entries.
+import time
+import ./loads { Load, Vehicle }
+import ./rules { RefusalLimit, RuleChange }
+import ./trucks { Number }
+import ./words { Unexpected, Words }
+
+// What became of a job that was allotted on an earlier morning.
+pub type Outcome = departed | canceled | refused
+
+// What a member tells the clerk about a truck.
+pub type Notice =
+  | back
+  | on_leave
+  | join(owner: Text, vehicle: Vehicle)
+  | amend(owner: Text, vehicle: Vehicle)
+  | remove
+
+// Something that the sheet says about one truck.
+pub data Entry<T> { line_number: Int, number: Number, what: T }
+
+// Each list is in the order that it was written in.
+pub data Sheet {
+  date: time.Date,
+  rule_changes: List<RuleChange> = [],
+  outcomes: List<Entry<Outcome>> = [],
+  notices: List<Entry<Notice>> = [],
+  loads: List<Load> = [],
+  declines: List<Entry<Text>> = [],  // Each has the name of one of the loads.
+}
+
+// Something on a sheet that the clerk has to put right.
+pub data Mistake { line_number: Int, message: Text }
+
+pub fn parse(text: Str) -> Sheet {
+  var parsed: Sheet? = none
+  for index, line in text.trim_prefix("\u{feff}").lines() {
+    line_number = index + 1
+    if line.is_blank() or line.trim_start().starts_with("#") { continue }
+
+    // Names and places are printed, so they mustn't be able to rearrange a report on the screen.
+    if line.chars.any(c => c != '\t' and c.is_unsafe_to_print()) {
+      fail Mistake { line_number, message: "the line has an invisible control character" }
+    }
+
+    var words = Words(line)
+    {
+      if edit parsed is some(sheet) {
+        sheet.add(edit words, line_number)
+      } else {
+        parsed = Sheet { date: read_date(edit words) }
+      }
+
+      words.end()
+    } catch Unexpected(e) {
+      fail Mistake { line_number, message: e.message() }
+    }
+  }
+
+  sheet = take parsed else fail Mistake { line_number: 1, message: "the sheet has no date" }
+  for decline in sheet.declines {
+    if not sheet.loads.any(load => load.name == decline.what) {
+      fail Mistake {
+        line_number: decline.line_number,
+        message: "there's no load {decline.what} on this sheet",
+      }
+    }
+  }
+
+  sheet
+}
+
+fn read_date(edit words: Words) -> time.Date {
+  words.expect_word("date", "the sheet to begin with its date, as in \"date 2027-01-09\"")
+  words.next("a date, such as 2027-01-09", word => time.Date.read(word))
+}
+
+type Keyword =
+  | departed
+  | canceled
+  | cancelled
+  | refused
+  | back
+  | on_leave
+  | join
+  | amend
+  | remove
+  | load
+  | declines
+  | rule
+
+const any_keyword =
+  "departed, canceled, refused, back, on-leave, join, amend, remove, load, declines or rule"
+
+fn Sheet.add(edit self, edit words: Words, line_number: Int) {
+  match words.next(any_keyword, word => Keyword.from_name(word.replace("-", "_"))) {
+    :departed => @outcomes.push(Entry { line_number, number: words.number(), what: :departed })
+    :canceled | :cancelled =>
+      @outcomes.push(Entry { line_number, number: words.number(), what: :canceled })
+    :refused => @outcomes.push(Entry { line_number, number: words.number(), what: :refused })
+    :back => @notices.push(Entry { line_number, number: words.number(), what: :back })
+    :on_leave => @notices.push(Entry { line_number, number: words.number(), what: :on_leave })
+    :remove => @notices.push(Entry { line_number, number: words.number(), what: :remove })
+    :join => {
+      number = words.number()
+      vehicle = read_vehicle(edit words)
+      @notices.push(Entry { line_number, number, what: :join(words.rest(), vehicle) })
+    }
+    :amend => {
+      number = words.number()
+      vehicle = read_vehicle(edit words)
+      @notices.push(Entry { line_number, number, what: :amend(words.rest(), vehicle) })
+    }
+    :load => {
+      load = read_load(edit words)
+      if @loads.any(other => other.name == load.name) {
+        fail Mistake { line_number, message: "there's already a load {load.name} on this sheet" }
+      }
+
+      @loads.push(load)
+    }
+    :declines => {
+      number = words.number()
+      loop {
+        @declines.push(Entry { line_number, number, what: words.load_name() })
+        if words.is_empty() { break }
+      }
+    }
+    :rule => @rule_changes.push(read_rule_change(edit words))
+  }
+}
+
+fn read_vehicle(edit words: Words) -> Vehicle {
+  Vehicle { body: words.body(), capacity: words.weight(), permit: words.permit() }
+}
+
+fn read_load(edit words: Words) -> Load {
+  name = words.load_name()
+  bodies = words.bodies()
+  weight = words.weight()
+  km = words.km()
+  permit = words.permit()
+  words.expect_word("to", "\"to\" and the destination")
+  if words.is_empty() { fail Unexpected { wanted: "the destination", found: none } }
+  Load { name, bodies, weight, km, permit, destination: words.rest() }
+}
+
+type RuleName = short_km | short_trips | refusals
+
+fn read_rule_change(edit words: Words) -> RuleChange {
+  match words.next(
+    "short-km, short-trips or refusals",
+    word => RuleName.from_name(word.replace("-", "_")),
+  ) {
+    :short_km => :short_km(words.count())
+    :short_trips => :short_trips(words.count())
+    :refusals =>
+      :refusals(words.next("a whole number, 1 or more", word => RefusalLimit.of(try word.to_int())))
+  }
+}

@@ -1,0 +1,91 @@
+const every_entry = """
+  # Saturday
+  date 2027-01-09
+  rule short-km 150
+  declines pb-1 l1 L2
+
+  back PB1
+  Cancelled PB2
+  load L1 open/container 12t 310km national to New Delhi
+  join PB3 tanker 20t state ਗੁਰਦੇਵ ਸਿੰਘ
+  departed PB4
+  load l2 tipper 7.5t 40km state to Godown #4
+  refused PB5
+  canceled PB6
+  on-leave PB7
+  amend PB8 open 9t national
+  remove PB9
+  rule short-trips 0
+  rule refusals 1
+  """
+
+test "entries are sorted by kind, and keep their order" {
+  sheet = parse(each(every_entry, "\u{feff}" + every_entry.replace("\n", "\r\n")))
+  expect "{sheet.date}" == "2027-01-09"
+  expect sheet.rule_changes == [:short_km(150), :short_trips(0), :refusals(1)]
+  expect sheet.outcomes.map(entry => "{entry.line_number} {entry.number} {entry.what.name}")
+    == ["7 PB2 canceled", "10 PB4 departed", "12 PB5 refused", "13 PB6 canceled"]
+  expect sheet.notices.map(entry => entry.what) == [
+    :back,
+    :join("ਗੁਰਦੇਵ ਸਿੰਘ", Vehicle { body: :tanker, capacity: 20, permit: :state }),
+    :on_leave,
+    :amend("", Vehicle { body: :open, capacity: 9, permit: :national }),
+    :remove,
+  ]
+  expect sheet.loads == [
+    Load {
+      name: "L1",
+      bodies: [:open, :container],
+      weight: 12,
+      km: 310,
+      permit: :national,
+      destination: "New Delhi",
+    },
+    Load {
+      name: "L2",
+      bodies: [:tipper],
+      weight: 7.5,
+      km: 40,
+      permit: :state,
+      destination: "Godown #4",
+    },
+  ]
+  expect sheet.declines.map(entry => "{entry.number} {entry.what}") == ["PB1 L1", "PB1 L2"]
+}
+
+fn mistake_in(text: Str) -> Text {
+  _ = parse(text) catch e { return "{e.line_number}: {e.message}" }
+  "none"
+}
+
+test "a sheet begins with its date" {
+  expect mistake_in("# nothing") == "1: the sheet has no date"
+  expect mistake_in("\nback A").starts_with("2: expected the sheet to begin with its date")
+  expect mistake_in("date 2027-02-30")
+    == `1: expected a date, such as 2027-01-09, but found "2027-02-30"`
+}
+
+test "a mistake is reported with its line" {
+  load = "load L1 open 1t 1km state"
+  (entries, message) = each(
+    ("date 2027-01-10", "2: expected {any_keyword}, but found \"date\""),
+    ("back PB 11", `2: expected the end of the line, but found "11"`),
+    ("join A open 16 state", `2: expected tonnes, such as 16t or 7.5t, but found "16"`),
+    ("{load} Delhi", `2: expected "to" and the destination, but found "Delhi"`),
+    ("{load} to", "2: expected the destination, but the line ends"),
+    ("{load} to A\n{load} to B", "3: there's already a load L1 on this sheet"),
+    ("declines A L2\n{load} to A", "2: there's no load L2 on this sheet"),
+    ("declines A", "2: expected a load's name, such as L1, but the line ends"),
+    ("rule refusals 0", `2: expected a whole number, 1 or more, but found "0"`),
+    ("rule short-km -1", `2: expected a whole number, 0 or more, but found "-1"`),
+    ("{load} to \u{1b}[2J", "2: the line has an invisible control character"),
+  )
+  expect mistake_in("date 2027-01-09\n{entries}") == message
+}
+
+test "a damaged sheet is read or refused, and never panics" (position: u16, byte: u8?) {
+  var text = copy every_entry.bytes
+  at = Int(position) % text.size
+  if byte is some(new) { text[at] = new } else { text.truncate(at) }
+  _ = mistake_in(text.utf8_lossy())
+}
