@@ -51,6 +51,19 @@ pub type Problem =
   | has_job(Truck)
   | not_away(Truck)
 
+pub fn Problem.message(self) -> Text {
+  match self {
+    :already_listed(number) => "{number} is already on the list"
+    :not_listed(number) => "{number} isn't on the list"
+    :not_waiting(truck) => "{truck.summary()}, and isn't waiting"
+    :not_allotted(truck) => "{truck.summary()}, so it has no allotment to take up or refuse"
+    :has_no_job(truck) => "{truck.summary()}, so it has no job to cancel"
+    :has_job(truck) => "{truck.summary()}, and that job has to end first"
+    :not_away(truck) if truck.status is :waiting => "{truck.summary()}, so it can't report back"
+    :not_away(truck) => "{truck.summary()}, so enter its outcome: departed, canceled or refused"
+  }
+}
+
 // What became of a truck's place when it reported back.
 pub type Return = kept_place(short_trips: Size) | trip_used_turn | was_on_leave
 
@@ -61,6 +74,11 @@ pub fn Line.new() -> Line { Line {} }
 
 fn Line.position(self, number: Number) -> Int {
   @trucks.find_where(truck => truck.number == number) else fail Problem.not_listed(number)
+}
+
+pub fn Line.check_waiting(self, number: Number) {
+  truck = @trucks[@position(number)]
+  if truck.status is not :waiting { fail Problem.not_waiting(truck) }
 }
 
 // Returns the order after a truck has gone to the back, where it waits for a fresh turn.
@@ -108,8 +126,8 @@ pub fn Line.remove(edit self, number: Number) {
 }
 
 pub fn Line.start_leave(edit self, number: Number) {
+  @check_waiting(number)
   at = @position(number)
-  if @trucks[at].status is not :waiting { fail Problem.not_waiting(@trucks[at]) }
   @trucks[at].status = :on_leave
 }
 
@@ -249,8 +267,8 @@ pub fn Line.count_refusal(edit self, number: Number, rules: Rules) -> Penalty {
     }
   }
 
+  @check_waiting(number)
   at = @position(number)
-  if @trucks[at].status is not :waiting { fail Problem.not_waiting(@trucks[at]) }
   @trucks[at].refusals += 1
   refusals = @trucks[at].refusals
   lost_place = refusals >= rules.refusals

@@ -22,6 +22,15 @@ pub data Truck {
 
 pub fn Truck.has_job(self) -> Bool { @status is :allotted(_) | :on_trip(_) }
 
+pub fn Truck.summary(self) -> Text {
+  match @status {
+    :waiting => "{@number} is waiting"
+    :allotted(job) => "{@number} is allotted {job.load.name}"
+    :on_trip(job) => "{@number} is away with {job.load.name}"
+    :on_leave => "{@number} is on leave"
+  }
+}
+
 pub fn Truck.job_for(self, load: Load, date: time.Date, rules: Rules) -> Job {
   Job { load, date, keeps_place: rules.keeps_place(load.km, @short_trips) }
 }

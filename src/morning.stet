@@ -1,0 +1,174 @@
+// Applies a morning's sheet: the rules, then the outcomes, the notices, the loads and the refusals.
+import time
+import ./line { Call, Line, Penalty, Problem, Return }
+import ./loads { Load }
+import ./rules { Rules }
+import ./sheet { Entry, Mistake, Notice, Outcome, Sheet }
+import ./trucks { Number, Offer, Truck, would_carry }
+
+// All that one morning hands on to the next. `date` is none until the first morning.
+pub data Register { date: time.Date? = none, rules: Rules = Rules {}, line: Line = Line() }
+
+// Something that happened to a truck, apart from being called for a load.
+pub type Event =
+  | departed
+  | canceled
+  | refused(Penalty)
+  | declined(Penalty)
+  | back(Return)
+  | on_leave
+  | joined
+  | amended
+  | removed
+
+pub data Minute { number: Number, event: Event }
+
+// What a morning did, in order, and the register that it left.
+pub data Morning {
+  minutes: List<Minute>,
+  calls: List<Call>,
+  penalties: List<Minute>,
+  register: Register,
+}
+
+pub fn hold(before: Register, sheet: Sheet) -> Morning {
+  // No morning is entered twice, or out of order.
+  claim if succeeds { result.register.date == sheet.date }
+  claim if before.date is some(last) and sheet.date <= last { fails }
+
+  if before.date is some(last) and sheet.date <= last { fail NotLater { date: sheet.date, last } }
+
+  var rules = before.rules, list = before.line, minutes = List<Minute>()
+  for change in sheet.rule_changes { rules.change(change) }
+  for entry in sheet.outcomes {
+    event = settle(edit list, entry, rules) catch e { fail mistake_at(entry.line_number, e) }
+    minutes.push(Minute { number: entry.number, event })
+  }
+
+  for entry in sheet.notices {
+    event = take_notice(edit list, entry) catch e { fail mistake_at(entry.line_number, e) }
+    minutes.push(Minute { number: entry.number, event })
+  }
+
+  // A decline by a truck that isn't waiting is likely to be a mistyped number.
+  for entry in sheet.declines {
+    list.check_waiting(entry.number) catch e { fail mistake_at(entry.line_number, e) }
+  }
+
+  offers = sheet.loads.map(load => offer_of(load, sheet.declines))
+  calls = call_loads(edit list, offers, sheet.date, rules)
+  penalties = count_declines(edit list, calls, sheet.outcomes, rules)
+  Morning { minutes, calls, penalties, register: Register { date: sheet.date, rules, line: list } }
+}
+
+pub data NotLater { date: time.Date, last: time.Date }
+
+fn mistake_at(line_number: Int, problem: Problem) -> Mistake {
+  Mistake { line_number, message: problem.message() }
+}
+
+fn settle(edit list: Line, entry: Entry<Outcome>, rules: Rules) -> Event {
+  match entry.what {
+    :departed => {
+      list.depart(entry.number)
+      :departed
+    }
+    :canceled => {
+      list.cancel(entry.number)
+      :canceled
+    }
+    :refused => :refused(list.refuse(entry.number, rules))
+  }
+}
+
+fn take_notice(edit list: Line, entry: Entry<Notice>) -> Event {
+  match entry.what {
+    :back => :back(list.report_back(entry.number))
+    :on_leave => {
+      list.start_leave(entry.number)
+      :on_leave
+    }
+    :join(owner, vehicle) => {
+      list.join(entry.number, owner, vehicle)
+      :joined
+    }
+    :amend(owner, vehicle) => {
+      list.amend(entry.number, owner, vehicle)
+      :amended
+    }
+    :remove => {
+      list.remove(entry.number)
+      :removed
+    }
+  }
+}
+
+fn offer_of(load: Load, declines: [Entry<Text>]) -> Offer {
+  // A truck is taken to be willing unless the sheet says that it declines this load.
+  claim result.load == load
+  claim every number: Number {
+    result.declined_by.has(number)
+      == declines.any(entry => entry.number == number and entry.what == load.name)
+  }
+
+  var declined_by = Set<Number>()
+  for entry in declines {
+    if entry.what == load.name { declined_by.add(entry.number) }
+  }
+
+  Offer { load, declined_by }
+}
+
+fn call_loads(edit list: Line, offers: [Offer], date: time.Date, rules: Rules) -> List<Call> {
+  claim result.size == offers.size
+
+  // A truck that's left waiting never sees a load that it would have carried go begging, or go to
+  // a truck behind it.
+  claim every k in 0..offers.size { is_fair(result[k], offers[k], list.trucks) }
+
+  var calls = List<Call>()
+  for offer in offers { calls.push(list.call(offer, date, rules)) }
+  calls
+}
+
+spec fn is_fair(call: Call, offer: Offer, order: [Truck]) -> Bool {
+  every at, truck in order {
+    if would_carry(truck, offer) {
+      call.taker is some(taker) and any ahead in 0..at { order[ahead].number == taker.number }
+    }
+  }
+}
+
+// Counts one refusal against each truck that declined a load in its turn and took no other. This
+// waits until every load has been called, so that losing a place can't cost a truck a load today.
+// A truck that refused its allotment has been counted already, and may well be declining the same
+// load again.
+fn count_declines(
+  edit list: Line,
+  calls: [Call],
+  outcomes: [Entry<Outcome>],
+  rules: Rules,
+) -> List<Minute> {
+  var decliners = Set<Number>()
+  for call in calls {
+    for pass in call.passes {
+      if pass.reason is :declined { decliners.add(pass.number) }
+    }
+  }
+
+  counted = Set.of(outcomes.filter(entry => entry.what is :refused).map(entry => entry.number))
+
+  // Going by the line keeps the order among trucks that lose their places together.
+  due = list.trucks.filter(
+    truck => truck.status is :waiting
+      and decliners.has(truck.number)
+      and not counted.has(truck.number)
+  )
+  var penalties = List<Minute>()
+  for truck in due {
+    penalty = list.count_refusal(truck.number, rules) catch _ { panic("the truck is waiting") }
+    penalties.push(Minute { number: truck.number, event: :declined(penalty) })
+  }
+
+  penalties
+}

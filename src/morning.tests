@@ -1,0 +1,89 @@
+// Holds a morning for each text, on the days after the one on which A, B and C join.
+fn after(days: [Str]) -> Morning {
+  joins = "join A open 16t national\njoin B open 16t national\njoin C open 16t national"
+  var morning = hold(Register {}, sheet.parse("date 2027-01-01\n{joins}"))
+  for index, entries in days {
+    morning =
+      hold(morning.register, sheet.parse("date 2027-01-{(index + 2).zero_pad(2)}\n{entries}"))
+  }
+
+  morning
+}
+
+// Lists the waiting trucks in order, each with a ! for every refusal that it has.
+fn Morning.waiting(self) -> Text {
+  @register.line.trucks
+    .filter(truck => truck.status is :waiting)
+    .map(truck => truck.number + "!".repeat(truck.refusals))
+    .join(" ")
+}
+
+fn Morning.takers(self) -> Text { @calls.map(call => call.taker?.number else "-").join(" ") }
+
+const long = "load L1 open 12t 310km national to Delhi"
+const short = "load L2 open 12t 40km state to Khanna"
+
+test "outcomes come before notices, and loads last, however the sheet is arranged" {
+  morning = after([long, "{long}\n{short}\nback A\ndeparted A"])
+  expect morning.takers() == "B C"
+  expect morning.waiting() == "A"
+}
+
+test "a canceled truck is first for that morning's loads" {
+  expect after([long, "departed A", "{short}\ncanceled A"]).takers() == "A"
+}
+
+test "a morning counts as one refusal, however many loads are declined" {
+  expect after(["{long}\n{short}\ndeclines A L1 L2"]).waiting() == "A!"
+}
+
+test "a decline doesn't count if the truck's turn never came, or it couldn't have carried the load" {
+  expect after(["{long}\ndeclines B L1"]).waiting() == "B C"
+  expect after(["load L1 tanker 1t 1km state to X\ndeclines A L1"]).waiting() == "A B C"
+}
+
+test "a truck on its last refusal still gets a later load that it's willing to carry" {
+  morning = after(["rule refusals 1\n{long}\n{short}\ndeclines A L1"])
+  expect morning.takers() == "B A"
+  expect morning.penalties == []
+}
+
+test "refusing an allotment and declining it again counts once" {
+  morning = after([long, "refused A\n{long}\ndeclines A L1"])
+  expect morning.takers() == "B"
+  expect morning.waiting() == "A! C"
+}
+
+test "trucks that lose their places together keep their order" {
+  day = "rule refusals 1\namend A open 9t state\n{long}\nload L2 open 1t 1km state to X"
+  morning = after([
+    "{day}\njoin D open 16t national\njoin E open 1t state\ndeclines B L1 L2\ndeclines A L2",
+  ])
+  expect morning.takers() == "C D"
+  expect morning.waiting() == "E A B"
+}
+
+test "a change of rules lasts, but doesn't reach a job that's already allotted" {
+  expect after([short, "rule short-km 10\ndeparted A\nback A"]).waiting() == "A B C"
+  expect after(["rule short-km 10", short, "departed A\nback A"]).waiting() == "B C A"
+}
+
+test "a morning has to be later than the last" {
+  date = each("2027-01-01", "2026-12-31")
+  expect hold(after([]).register, sheet.parse("date {date}")) fails NotLater { .. }
+}
+
+test "an entry that doesn't fit the line is a mistake" {
+  (entry, message) = each(
+    ("back A", "A is allotted L1, so enter its outcome: departed, canceled or refused"),
+    ("back B", "B is waiting, so it can't report back"),
+    ("departed B", "B is waiting, so it has no allotment to take up or refuse"),
+    ("canceled B", "B is waiting, so it has no job to cancel"),
+    ("remove A", "A is allotted L1, and that job has to end first"),
+    ("join B open 1t state", "B is already on the list"),
+    ("declines Z L1\n{long}", "Z isn't on the list"),
+    ("declines A L1\n{long}", "A is allotted L1, and isn't waiting"),
+  )
+  expect after([long, entry]) fails Mistake(mistake)
+    and mistake == Mistake { line_number: 2, message }
+}
