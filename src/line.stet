@@ -1,6 +1,6 @@
 // The turn list.
 import time
-import ./loads { Vehicle }
+import ./loads { Load, Vehicle }
 import ./rules { Rules }
 import ./trucks { Number, Offer, Reason, Truck, is_true_reason, would_carry }
 
@@ -135,7 +135,7 @@ pub data Pass { number: Number, reason: Reason }
 
 // What came of offering a load: the trucks that were passed over, in order, and then the one that
 // took it, if any did.
-pub data Call { passes: List<Pass>, taker: Truck? }
+pub data Call { load: Load, passes: List<Pass>, taker: Truck? }
 
 // Returns how many trucks stand ahead of the first that would carry the load.
 spec fn reach(before: [Truck], offer: Offer) -> Int {
@@ -148,6 +148,7 @@ pub fn Line.call(edit self, offer: Offer, date: time.Date, rules: Rules) -> Call
   spec turn = reach(before, offer)
 
   // The load goes to the first truck that would carry it, and nothing else changes.
+  claim result.load == offer.load
   claim (result.taker is none) == (turn == before.size)
   claim if result.taker is some(taker) {
     taker == Truck {
@@ -176,13 +177,13 @@ pub fn Line.call(edit self, offer: Offer, date: time.Date, rules: Rules) -> Call
     if @trucks[at].status is not :waiting { continue }
     reason = @trucks[at].reason_to_pass(offer) else {
       @trucks[at].status = :allotted(@trucks[at].job_for(offer.load, date, rules))
-      return Call { passes, taker: @trucks[at] }
+      return Call { load: offer.load, passes, taker: @trucks[at] }
     }
 
     passes.push(Pass { number: @trucks[at].number, reason })
   }
 
-  Call { passes, taker: none }
+  Call { load: offer.load, passes, taker: none }
 }
 
 // The truck has left with the load that it was allotted.

@@ -1,5 +1,3 @@
-import ./loads { Load }
-
 const today = time.Date.of(2027, 1, 9) else panic("that's a date")
 const lorry = Vehicle { body: :open, capacity: 16, permit: :national }
 const tanker = Vehicle { ..lorry, body: :tanker }
