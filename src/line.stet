@@ -1,4 +1,5 @@
 // The turn list.
+import json { Json }
 import time
 import ./loads { Load, Vehicle }
 import ./rules { Rules }
@@ -8,6 +9,7 @@ import ./trucks { Number, Offer, Reason, Truck, is_true_reason, would_carry }
 // job, and the loads go past it. So it returns to its place just by waiting again, and the order
 // only changes when a truck is sent to the back.
 pub type Line { pub readonly trucks: List<Truck> = [] }
+  // allow(slow-guard): a union has some thousands of trucks at most, and the book is its own file.
   claim every i in 0..@trucks.size {
     every j in 0..i { @trucks[j].number != @trucks[i].number }
   },
@@ -22,6 +24,8 @@ pub type Line { pub readonly trucks: List<Truck> = [] }
   claim every method except [remove] {
     every truck in old @trucks { is_listed(@trucks, truck.number) }
   }
+
+pub Line is Json
 
 pub spec fn is_listed(order: [Truck], number: Number) -> Bool {
   any truck in order { truck.number == number }

@@ -1,0 +1,113 @@
+// These tests run the real main on a simulated machine.
+import server/scenarios {
+  CommandResult, check_all_or_nothing, check_concurrent, read_file, run_command, write_file,
+}
+
+const friday = """
+  date 2027-01-08
+  join A open 16t national
+  join B open 16t national
+  load L1 open 12t 310km national to Delhi
+  """
+
+const sheets: [(Str, [u8])] = [
+  ("friday", friday),
+  ("saturday", "date 2027-01-09\ncanceled A"),
+  ("sunday", "date 2027-01-10\njoin C tanker 20t state"),
+  ("wrong", "date 2027-01-09\ncanceled A\nback B"),
+]
+
+// Runs a test's commands on a machine whose book has had Friday's morning.
+fn after_friday(scene: fn()) {
+  scenarios.run(main, autostart: false, files: sheets, () => {
+    expect run_command("start").exit_code == 0
+    expect run_command("morning friday").exit_code == 0
+    scene()
+  })
+}
+
+fn complaint(exit_code: u8, message: Str) -> CommandResult {
+  CommandResult { exit_code, stderr: "turns: {message}\n" }
+}
+
+test "the line is kept from one run to the next" with scenarios {
+  after_friday(() => {
+    expect run_command("morning saturday").stdout.contains("A  canceled by the shipper")
+    expect run_command("line") == CommandResult {
+      stdout: """
+        Turn list of 2027-01-09
+        Rules: short-km 100, short-trips 2, refusals 3
+
+        Waiting, in order
+          1  A    open 16t national
+          2  B    open 16t national
+
+        """,
+    }
+  })
+}
+
+test "a dry run prints the same report, and saves nothing" with scenarios {
+  after_friday(() => {
+    before = read_file("turns.json")
+    preview = run_command("morning saturday --dry-run").stdout
+    expect read_file("turns.json") == before
+    expect preview == "Dry run: nothing is saved\n" + run_command("morning saturday").stdout
+  })
+}
+
+test "a command that's refused leaves the book as it was" with scenarios {
+  after_friday(() => {
+    before = read_file("turns.json")
+    expect run_command("morning wrong")
+      == complaint(1, "line 3: B is waiting, so it can't report back")
+    expect run_command("morning friday")
+      == complaint(1, "the sheet is dated 2027-01-08, but the book already goes up to 2027-01-08")
+    expect run_command("morning lost") == complaint(2, `"lost": no such file or folder`)
+    expect run_command("start") == complaint(2, "turns.json already exists")
+    expect read_file("turns.json") == before
+  })
+}
+
+test "another book has to be started, and is kept apart" with scenarios {
+  after_friday(() => {
+    expect run_command("--book other morning friday")
+      == complaint(2, `other doesn't exist: "turns start" makes a new book`)
+    expect run_command("--book other start").exit_code == 0
+    expect run_command("line --book other").stdout.contains("No truck is waiting")
+  })
+}
+
+test "a damaged book is refused, and isn't overwritten" with scenarios {
+  after_friday(() => {
+    good = read_file("turns.json") else panic("the book was saved")
+    for damaged in ["", "\{}", good.first_bytes(200), good.replace(`"B"`, `"A"`)] {
+      write_file("turns.json", damaged)
+      result = run_command("morning sunday")
+      expect result.exit_code == 2 and result.stderr.contains("turns.json is damaged")
+      expect read_file("turns.json") == damaged
+    }
+  })
+}
+
+test "whatever fails, a morning is entered whole or not at all" with scenarios {
+  after_friday(() => check_all_or_nothing("morning saturday", reads: ["line"]))
+}
+
+test "whatever fails, a new book is whole or missing" with scenarios {
+  after_friday(() => check_all_or_nothing("--book other start", reads: ["--book other line"]))
+}
+
+table Concurrent | arguments: Str {
+  saturday       | "morning saturday"
+  sunday         | "morning sunday"
+  start          | "--book other start"
+  line           | "line"
+}
+
+test "two commands at once act as if one ran after the other" (
+  first: Concurrent,
+  second: Concurrent,
+) with scenarios {
+  after_friday(() => check_concurrent(first.arguments, second.arguments))
+}
