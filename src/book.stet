@@ -1,10 +1,15 @@
 // The file in which the line is kept from day to day.
 import io
 import json { Json }
+import time
 import ./morning { Morning, Register }
 import ./sheet
 
-pub data Book { register: Register }
+// The last morning's sheet as it was written, and the register that it was applied to.
+pub data LastMorning { before: Register, sheet: Text }
+
+// `last` is none in a new book, and after an undo.
+pub data Book { register: Register, last: LastMorning? = none }
 
 Book is Json { is_saved = true }
 
@@ -12,9 +17,40 @@ Book is Json { is_saved = true }
 pub data Unusable { message: Text }
 
 pub fn Book.enter(edit self, written: Str) -> Morning {
+  claim if succeeds {
+    @last is some(last) and identical(last.before, old @register)
+  }
+
   held = morning.hold(@register, sheet.parse(written))
-  @register = held.register
+  @last = LastMorning { before: replace(edit @register, held.register), sheet: written }
   held
+}
+
+// Why there's no morning to print again or to undo.
+pub type NoMorning = none_kept | last_is(time.Date)
+
+// A report can be far larger than the book, so it's worked out again and not saved.
+pub fn Book.last_morning(self) -> Morning {
+  last = @last else fail NoMorning.none_kept
+  held = morning.hold(last.before, sheet.parse(last.sheet)) catch _ { fail out_of_step() }
+  if held.register != @register { fail out_of_step() }
+  held
+}
+
+fn out_of_step() -> Unusable {
+  Unusable { message: "has a line that doesn't follow from its last sheet" }
+}
+
+// The caller names the date, so that an undo can't take back a morning that they haven't seen.
+fn Book.undo(edit self, date: time.Date) {
+  claim if succeeds {
+    old @last is some(last) and identical(@register, last.before)
+  }
+
+  last = @last else fail NoMorning.none_kept
+  latest = @register.date else fail out_of_step()
+  if latest != date { fail NoMorning.last_is(latest) }
+  self = Book { register: last.before }
 }
 
 fn encode(book: Book) -> List<u8> { (json.pretty(json.encode(book)) + "\n").into_bytes() }
@@ -49,4 +85,12 @@ pub fn save_morning(path: Path, written: Str) -> Morning {
   })
 
   held else panic("a successful update has called its closure")
+}
+
+pub fn undo_morning(path: Path, date: time.Date) {
+  io.update(path, contents => {
+    var book = decode(contents)
+    book.undo(date)
+    encode(book)
+  })
 }

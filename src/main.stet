@@ -1,6 +1,7 @@
 import cli
 import io
 import system
+import time
 import ./book
 import ./morning { NotLater }
 import ./report
@@ -16,7 +17,9 @@ type Command =
   | start  // make a new book, with no trucks in it
   // enter a morning's sheet, and print the allotments and the new line
   | morning(sheet: cli.File, Entering)
-  | line  // print the line as it stands
+  | line                   // print the line as it stands
+  | report                 // print the last morning's report again
+  | undo(date: time.Date)  // take back the last morning, so that its sheet can be corrected
 
 data Entering {
   dry_run: Bool,  // print the report, but save nothing
@@ -45,6 +48,11 @@ fn run(path: Path, command: Command) -> Text {
     }
     :morning(file, entering) => enter_morning(path, io.read_text(file.path()), entering.dry_run)
     :line => report.of_register(book.read(path).register)
+    :report => report.of_morning(book.read(path).last_morning())
+    :undo(date) => {
+      book.undo_morning(path, date)
+      "Took back the morning of {date}.\n"
+    }
   }
 }
 
@@ -60,6 +68,9 @@ fn main() -> u8 {
       Mistake(e) => complain(1, "line {e.line_number}: {e.message}")
       NotLater(e) =>
         complain(1, "the sheet is dated {e.date}, but the book already goes up to {e.last}")
+      book.NoMorning(:none_kept) =>
+        complain(1, "no morning has been entered since the start or the last undo")
+      book.NoMorning(:last_is(date)) => complain(1, "only the last morning, {date}, can be undone")
       book.Unusable(e) => complain(2, "{path} {e.message}")
       io.Error(e) => complain(2, "{e}")
     }

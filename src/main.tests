@@ -1,6 +1,7 @@
 // These tests run the real main on a simulated machine.
 import server/scenarios {
-  CommandResult, check_all_or_nothing, check_concurrent, read_file, run_command, write_file,
+  CommandResult, check_all_or_nothing, check_concurrent, read_file, run_command, start_command,
+  write_file,
 }
 
 const friday = """
@@ -90,8 +91,49 @@ test "a damaged book is refused, and isn't overwritten" with scenarios {
   })
 }
 
+test "a report that was lost can be printed again" with scenarios {
+  after_friday(() => {
+    preview = run_command("morning saturday --dry-run").stdout
+    process = start_command("morning saturday")
+    process.close_output()
+    expect process.wait_for_exit(1m) == 3
+    expect "Dry run: nothing is saved\n" + run_command("report").stdout == preview
+  })
+}
+
+test "a report isn't printed again if the line has been edited by hand" with scenarios {
+  after_friday(() => {
+    good = read_file("turns.json") else panic("the book was saved")
+    write_file("turns.json", good.replace(`"B"`, `"Z"`))
+    expect run_command("report")
+      == complaint(2, "turns.json has a line that doesn't follow from its last sheet")
+  })
+}
+
+test "the last morning can be undone once, and entered again" with scenarios {
+  after_friday(() => {
+    before = run_command("line")
+    entered = run_command("morning saturday")
+    expect run_command("undo 2027-01-08")
+      == complaint(1, "only the last morning, 2027-01-09, can be undone")
+    expect run_command("undo 2027-01-09")
+      == CommandResult { stdout: "Took back the morning of 2027-01-09.\n" }
+    expect run_command("line") == before
+    for command in ["undo 2027-01-08", "report"] {
+      expect run_command(command)
+        == complaint(1, "no morning has been entered since the start or the last undo")
+    }
+
+    expect run_command("morning saturday") == entered
+  })
+}
+
+test "whatever fails, a morning is undone whole or not at all" with scenarios {
+  after_friday(() => check_all_or_nothing("undo 2027-01-08", reads: ["line", "report"]))
+}
+
 test "whatever fails, a morning is entered whole or not at all" with scenarios {
-  after_friday(() => check_all_or_nothing("morning saturday", reads: ["line"]))
+  after_friday(() => check_all_or_nothing("morning saturday", reads: ["line", "report"]))
 }
 
 test "whatever fails, a new book is whole or missing" with scenarios {
@@ -102,6 +144,7 @@ table Concurrent | arguments: Str {
   saturday       | "morning saturday"
   sunday         | "morning sunday"
   start          | "--book other start"
+  undo           | "undo 2027-01-08"
   line           | "line"
 }
 
