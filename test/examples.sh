@@ -1,0 +1,24 @@
+#!/bin/sh
+# Takes the built program through the two mornings in examples/, and checks its exit codes.
+set -eu
+examples=$(dirname "$0")/../examples
+
+expect_exit() {
+  expected=$1
+  shift
+  code=0
+  "$PROGRAM" "$@" > out 2> err || code=$?
+  [ "$code" = "$expected" ] || { echo "$*: exit code $code, not $expected: $(cat err)"; exit 1; }
+}
+
+expect_exit 2 line
+expect_exit 0 start
+expect_exit 0 morning "$examples/friday.txt"
+expect_exit 0 morning "$examples/saturday.txt"
+diff "$examples/saturday.out" out
+expect_exit 1 morning "$examples/saturday.txt"
+expect_exit 0 report
+diff "$examples/saturday.out" out
+expect_exit 0 undo 2027-01-09
+expect_exit 0 morning "$examples/saturday.txt"
+diff "$examples/saturday.out" out
