@@ -20,7 +20,12 @@ pub data Truck {
   refusals: Size = 0,     // Those counted since it last finished a trip or went to the back.
 }
 
-pub fn Truck.has_job(self) -> Bool { @status is :allotted(_) | :on_trip(_) }
+pub fn Truck.has_job(self) -> Bool {
+  // The line's claims about cancellation rest on this.
+  claim result == (@status is not :waiting and @status is not :on_leave)
+
+  @status is :allotted(_) | :on_trip(_)
+}
 
 pub fn Truck.summary(self) -> Text {
   match @status {
