@@ -23,3 +23,25 @@ SPEC.md names the union's rules but doesn't give them. These are the answers tha
 5. If the shipper cancels, my truck returns ahead of every waiting truck that was behind it.
 6. My truck loses its place only by a trip that doesn't keep it, repeated refusals or leave.
 7. A morning is entered whole or not at all, and never twice.
+
+## Other rules
+- An allotted truck stays allotted, for any number of days, until an outcome is entered. It can't
+  report back until it has departed.
+- A job can't be canceled once its truck has reported back from it.
+- A cancellation leaves a truck's counts of refusals and short trips as they were.
+- Whether a trip keeps a place is settled when it's allotted. A later change of rules doesn't alter
+  it, and the place is held however long the truck is away.
+- A short trip beyond the limit uses the turn, as a long one does.
+- Going to the back clears both counts. Finishing a short trip clears the refusals.
+- A decline doesn't count if the load never reached the truck, or the truck wasn't eligible for it.
+- Declines are counted after the last load has been called. Trucks that lose their places then keep
+  their order among themselves.
+- A truck that's entered as `refused` gets no second refusal for declining on the same sheet.
+- Lowering the limit on refusals moves nobody until their next refusal.
+- A decline lasts for one sheet, so a load that's offered again has to be declined again.
+- Only a waiting truck can decline a load or go on leave. A truck with a job can't be amended or
+  removed.
+- Only waiting trucks are listed as passed over. The others are under "Allotted" or "Away".
+- A sheet's date isn't compared with the clock, and days may be skipped.
+- Only one morning can be undone. After that, there's nothing to undo or print again until a sheet
+  is entered.

@@ -1,3 +1,82 @@
 # Whose Truck Goes Next
 
-`turns` keeps a truck owners' union's turn list from day to day. SPEC.md says what it has to do.
+`turns` keeps a truck owners' union's turn list from day to day. Each morning the clerk writes a
+sheet with yesterday's outcomes, the trucks reporting back and the loads on offer. `turns` applies
+it to the saved line, and prints the allotments, the reason for every truck that was passed over,
+and the new line.
+
+## Running it
+Build it with `stet build -o tmp/turns`. Then:
+
+    tmp/turns start                                    # makes the book, turns.json
+    tmp/turns morning examples/friday.txt              # five trucks join, and two get loads
+    tmp/turns morning examples/saturday.txt --dry-run  # prints the report, and saves nothing
+    tmp/turns morning examples/saturday.txt            # prints what's in examples/saturday.out
+    tmp/turns line                                     # the line as it stands
+    tmp/turns report                                   # the last morning's report again
+    tmp/turns undo 2027-01-09                          # takes the last morning back
+
+Use a dry run to see whose turn it is, add a `declines` entry for each driver who says no, and then
+enter the sheet. To correct a morning, or to add a late load, undo it and enter the mended sheet.
+The book only keeps the last morning, so keep the sheets and reports as the union's record.
+`--book FILE` names another book.
+
+The exit code is 1 if a sheet or an undo is refused or there's no report to print, 2 for trouble
+with a file or the command line, and 3 if the command was carried out but its output was lost.
+
+## The sheet
+A sheet is a UTF-8 text file with one entry on each line. It begins with its date, which has to be
+later than the last sheet's. Capitals don't matter, and a line that starts with `#` is a comment. If
+any entry is wrong, its line is reported and nothing is saved.
+
+| Entry | Meaning |
+|-|-|
+| `date 2027-01-09` | |
+| **Rules** | They last until they're changed. These are the starting values. |
+| `rule short-km 100` | A trip of up to this distance is short. |
+| `rule short-trips 2` | A truck keeps its place for this many short trips on one turn. |
+| `rule refusals 3` | This many refusals, with no trip finished in between, lose a place. |
+| **Outcomes** | |
+| `departed TRUCK` | It left with its allotted load, and is away. |
+| `canceled TRUCK` | The shipper canceled, before or after it left. It's waiting in its old place again, and needs no `back`. |
+| `refused TRUCK` | It refused the load after it was allotted. That counts as a refusal. |
+| **Reports** | |
+| `back TRUCK` | It's back from a trip or from leave, and goes to the back unless the trip kept its place. |
+| `on-leave TRUCK` | It's away until it reports back. |
+| `join TRUCK open 16t national Gurdev Singh` | A new truck, with its body, capacity, permit and, if you like, its owner. |
+| `amend TRUCK open 16t state Gurdev Singh` | Replaces all of those details, and keeps its place. |
+| `remove TRUCK` | It has left the union. |
+| **Loads** | |
+| `load L1 open/container 12t 310km national to Delhi` | A name, the bodies that will do, the weight, the distance, the permit needed and the destination. |
+| `declines TRUCK L1 L2` | It's unwilling to carry these loads. |
+
+However the sheet is arranged, the four groups are applied in that order, and each group in the
+order written. So list trucks in the order that they reported, and loads in the order that they're
+to be called. Write a truck's number without spaces, as `PB11AB1234` or `pb-11-ab-1234`. The bodies
+are open, container, tanker, tipper, trailer and reefer. A permit is `state` or `national`.
+
+Each load goes to the first waiting truck that has one of its bodies, enough capacity and the
+permit, and hasn't declined it. A truck that declines a load in its turn, and takes no other that
+morning, gets one refusal. NOTES.md has the finer points.
+
+## What's proved, and what's tested
+Proved, for every line and load (an undo aside, which puts back the line from before the morning):
+- A load goes to the first waiting truck that's eligible and hasn't declined it. It's left without
+  a truck only if there's no such truck.
+- Each waiting truck that a load goes past is given a reason, and the reason is true.
+- Each truck is on the list once, with one status, and only `remove` takes it off.
+- While a truck has a job, no truck that was behind it, or joins later, gets ahead of it. A
+  cancellation makes it wait in that place again, and changes nothing else.
+- A truck that reports back goes to the back, unless its trip keeps its place. Counting a refusal
+  sends a truck to the back exactly when it reaches the limit.
+- A sheet is refused unless its date is later than the book's.
+
+Only tested:
+- Reading the sheet, applying its entries in the right order, and wording the report.
+- Which trips keep a place, and which declines count as refusals. Generated months of mornings are
+  compared with a separate model.
+- Saving a morning or an undo whole or not at all, through simulated kills, power cuts and disk
+  failures, and with two commands at once.
+- Size: a morning with 10,000 trucks and 1,000 loads takes about a second.
+
+Checked on every run: a book that's malformed, or lists a truck twice, is refused and left alone.
