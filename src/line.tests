@@ -1,3 +1,5 @@
+import ./trucks { Status }
+
 const today = time.Date.of(2027, 1, 9) else panic("that's a date")
 const lorry = Vehicle { body: :open, capacity: 16, permit: :national }
 const tanker = Vehicle { ..lorry, body: :tanker }
@@ -157,6 +159,17 @@ test "an amended truck keeps its place, and one that's removed and joins again d
   line.join("A", "", lorry)
   expect line.waiting() == "B C A"
   expect line.allot(wheat) == "C"
+}
+
+test "amending a truck replaces its owner and its vehicle, and nothing else" {
+  var line = Line()
+  line.join("A", "Harjit Kaur", lorry)
+  _ = line.count_refusal("A", Rules {})
+  status = each(Status.waiting, Status.on_leave)
+  if status is :on_leave { line.start_leave("A") }
+  owner = each("Gurdev Singh", "")
+  line.amend("A", owner, tanker)
+  expect line.trucks == [Truck { number: "A", owner, vehicle: tanker, status, refusals: 1 }]
 }
 
 test "a truck can't walk away from a job" {

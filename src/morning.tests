@@ -29,6 +29,14 @@ test "outcomes come before notices, and loads last, however the sheet is arrange
   expect morning.waiting() == "A"
 }
 
+test "loads are called as they're written, whatever their names, weights and distances" {
+  morning = after([
+    "load M open 9t 200km state to M\nload Z open 12t 300km state to Z\nload B open 5t 50km state to B",
+  ])
+  expect morning.calls.map(call => call.load.name) == ["M", "Z", "B"]
+  expect morning.takers() == "A B C"
+}
+
 test "a canceled truck is first for that morning's loads" {
   expect after([long, "departed A", "{short}\ncanceled A"]).takers() == "A"
 }

@@ -3,6 +3,10 @@
 # no load suits, so the tankers gather at the head of the line and every load passes them over.
 set -eu
 
+expect_equal() {
+  [ "$2" = "$3" ] || { echo "$1: got '$2', not '$3'"; exit 1; }
+}
+
 loads() {
   awk 'BEGIN { for (i = 1; i <= 1000; i++) print "load L" i " open 12t 310km national to Delhi" }'
 }
@@ -26,9 +30,10 @@ loads() {
 "$PROGRAM" morning saturday > saturday.out
 
 # The 2,000th open truck is the 2,666th to have joined, so 666 tankers stand ahead of it.
-grep -q '^  L1000 .* PB2666$' saturday.out
-[ "$(sed -n '/^Passed over for L1000$/,/^$/p' saturday.out | grep -c 'body is tanker')" = 666 ]
+expect_equal "the truck that takes L1000" "$(awk '$1 == "L1000" { print $NF }' saturday.out)" PB2666
+expect_equal "tankers passed over for L1000" \
+  "$(sed -n '/^Passed over for L1000$/,/^$/p' saturday.out | grep -c 'body is tanker')" 666
 
-"$PROGRAM" line | grep -o 'PB[0-9]*' > listed
-[ "$(wc -l < listed)" -eq 10000 ]
-[ "$(sort -u listed | wc -l)" -eq 10000 ]
+"$PROGRAM" line > line.out
+expect_equal "trucks listed" "$(grep -o 'PB[0-9]*' line.out | grep -c .)" 10000
+expect_equal "different trucks listed" "$(grep -o 'PB[0-9]*' line.out | sort -u | grep -c .)" 10000
