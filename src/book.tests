@@ -1,22 +1,26 @@
 // Runs a union for weeks, from written sheets to saved bytes, beside a model that works as a clerk
 // with paper tokens would: the lowest token goes first, and going to the back is taking a new one.
 import random
+import ./report
 
 type Doing = waiting | allotted | on_trip | on_leave
 
 data Member {
-  token: Int,
-  is_tanker: Bool,
-  tonnes: Int,
-  is_national: Bool,
+  token: Int = 0,
+  owner: Text = "",
+  body: Text = "",
+  tonnes: Int = 0,
+  is_national: Bool = false,
   doing: Doing = :waiting,
+  job: Text = "",  // Its load, as the report describes it.
   keeps_token: Bool = false,
   short_trips: Int = 0,
   refusals: Int = 0,
   was_behind: List<Text> = [],  // The trucks that waited behind it when it got its job.
 }
 
-// The model writes each entry on `sheet` as it acts on it.
+// The model writes each entry on `sheet` as it acts on it, and what the members should be told of
+// it on `report`.
 type Union {
   rng: random.Rng,
   members: Map<Text, Member> = Map(),
@@ -24,7 +28,9 @@ type Union {
   short_km: Int = 100,
   short_trips: Int = 2,
   refusals: Int = 3,
+  date: Text = "",
   sheet: Text = "",
+  report: Text = "",
 }
 
 const fleet: List<Text> = ["A", "B", "C", "D", "E", "F", "G", "H"]
@@ -33,16 +39,24 @@ fn Union.one_in(edit self, n: Int) -> Bool { @rng.below(n) == 0 }
 
 fn Union.write(edit self, entry: Str) { @sheet.add("{entry}\n") }
 
+fn Union.pick(edit self, words: [Str]) -> Text { words[@rng.below(words.size)] }
+
 fn Union.shuffled_fleet(edit self) -> List<Text> {
   var numbers = copy fleet
   @rng.shuffle(edit numbers)
   numbers
 }
 
+fn Union.by_token(self) -> List<Text> {
+  @members.keys().sorted_by(number => @members[number].token)
+}
+
 fn Union.waiting(self) -> List<Text> {
-  @members.keys()
-    .filter(number => @members[number].doing is :waiting)
-    .sorted_by(number => @members[number].token)
+  @by_token().filter(number => @members[number].doing is :waiting)
+}
+
+fn section(title: Str, rows: [Text]) -> Text {
+  if rows.is_empty() { "" } else { "\n{title}\n{rows.join("\n")}\n" }
 }
 
 fn Union.give_new_token(edit self, number: Str) {
@@ -56,9 +70,12 @@ fn Union.give_new_token(edit self, number: Str) {
   }
 }
 
-fn Union.count_refusal(edit self, number: Str) {
+fn Union.count_refusal(edit self, number: Str) -> Text {
   @members[number].refusals += 1
-  if @members[number].refusals >= @refusals { @give_new_token(number) }
+  count = "refusal {@members[number].refusals} of {@refusals}"
+  if @members[number].refusals < @refusals { return "{count}, keeps its place" }
+  @give_new_token(number)
+  "{count}, goes to the back"
 }
 
 fn Union.change_rules(edit self) {
@@ -69,24 +86,26 @@ fn Union.change_rules(edit self) {
 }
 
 // Returns the trucks that refused their allotments.
-fn Union.enter_outcomes(edit self) -> List<Text> {
+fn Union.enter_outcomes(edit self, edit minutes: List<Text>) -> List<Text> {
   var refusers = List<Text>()
   for number in @shuffled_fleet() {
     doing = @members.get(number)?.doing else continue
     if doing is :allotted | :on_trip and @one_in(5) {
       @write("canceled {number}")
       @members[number].doing = :waiting
+      minutes.push("{number} canceled by the shipper: returns to its place")
       order = @waiting()
       place = order.find(number) else panic("it's waiting")
       expect not order[..place].any(ahead => @members[number].was_behind.has(ahead))
     } else if doing is :allotted and @one_in(4) {
       @write("refused {number}")
       @members[number].doing = :waiting
-      @count_refusal(number)
+      minutes.push("{number} refused its allotment: {@count_refusal(number)}")
       refusers.push(number)
     } else if doing is :allotted and not @one_in(5) {
       @write("departed {number}")
       @members[number].doing = :on_trip
+      minutes.push("{number} departed with its load")
     }
   }
 
@@ -94,57 +113,65 @@ fn Union.enter_outcomes(edit self) -> List<Text> {
 }
 
 fn Union.describe(edit self, verb: Str, number: Str, was: Member) {
-  is_tanker = @one_in(4)
+  owner = @pick(["", "Lata", "Gurdev Singh", "ਹਰਜੀਤ ਕੌਰ"])
+  body = @pick(["open", "open", "open", "tanker"])
   tonnes = 9 + @rng.below(3)
   is_national = not @one_in(3)
-  @members[number] = Member { ..was, is_tanker, tonnes, is_national }
-  @write("{verb} {number} {body_word(is_tanker)} {tonnes}t {permit_word(is_national)}")
-}
-
-fn body_word(is_tanker: Bool) -> Str {
-  if is_tanker { "tanker" } else { "open" }
+  @members[number] = Member { ..was, owner, body, tonnes, is_national }
+  @write("{verb} {number} {body} {tonnes}t {permit_word(is_national)} {owner}")
 }
 
 fn permit_word(is_national: Bool) -> Str {
   if is_national { "national" } else { "state" }
 }
 
-fn Union.enter_notice(edit self, number: Str) {
+// Returns what the report should say of the truck, if it gave any notice.
+fn Union.enter_notice(edit self, number: Str) -> Text? {
   member = @members.get(number) else {
-    @describe("join", number, Member { token: 0, is_tanker: false, tonnes: 0, is_national: false })
-    return @give_new_token(number)
+    @describe("join", number, Member {})
+    @give_new_token(number)
+    return "joins at the back"
   }
 
   if member.doing is :on_trip | :on_leave and @one_in(2) {
     @write("back {number}")
-    if member.doing is :on_leave or not member.keeps_token { return @give_new_token(number) }
-    @members[number] = Member {
-      ..member,
-      doing: :waiting,
-      short_trips: member.short_trips + 1,
-      refusals: 0,
+    if member.doing is :on_trip and member.keeps_token {
+      short_trips = member.short_trips + 1
+      @members[number] = Member { ..member, doing: :waiting, short_trips, refusals: 0 }
+      return "back from short trip {short_trips} of this turn: keeps its place"
     }
+
+    @give_new_token(number)
+    source = if member.doing is :on_leave { "leave" } else { "a trip that used its turn" }
+    "back from {source}: goes to the back"
   } else if member.doing is :waiting and @one_in(15) {
     @write("on-leave {number}")
     @members[number].doing = :on_leave
+    "goes on leave"
   } else if member.doing is :waiting | :on_leave and @one_in(15) {
     @describe("amend", number, member)
+    "details amended"
   } else if member.doing is :waiting | :on_leave and @one_in(30) {
     @write("remove {number}")
     _ = @members.swap_remove(number)
+    "removed from the list"
+  } else {
+    none
   }
 }
 
-// Returns the trucks that were passed over and then the taker, as in "A:unfit B:declined C".
-fn Union.offer_load(edit self, name: Str, edit decliners: List<Text>) -> Text {
-  is_tanker = @one_in(4)
+// Returns the load's row under "Allotments", and its section on the trucks that were passed over.
+fn Union.offer_load(edit self, name: Str, edit decliners: List<Text>) -> (Text, Text) {
+  body = @pick(["open", "open", "open", "tanker"])
   tonnes = 8 + @rng.below(4)
   km = 99 + @rng.below(4)
   is_national = @one_in(2)
-  @write("load {name} {body_word(is_tanker)} {tonnes}t {km}km {permit_word(is_national)} to X")
+  town = @pick(["Khanna", "New Delhi"])
+  @write("load {name} {body} {tonnes}t {km}km {permit_word(is_national)} to {town}")
+  cargo = "{tonnes}t to {town}, {km}km"
 
   order = @waiting()
-  var unwilling = List<Text>(), heard = ""
+  var unwilling = List<Text>(), passed = List<Text>(), taker: Text = "no truck"
   for number in order {
     if @one_in(3) { unwilling.push(number) }
   }
@@ -152,60 +179,105 @@ fn Union.offer_load(edit self, name: Str, edit decliners: List<Text>) -> Text {
   for number in unwilling { @write("declines {number} {name}") }
   for place, number in order {
     edit member = @members[number]
-    if member.is_tanker != is_tanker
-        or member.tonnes < tonnes
-        or (is_national and not member.is_national) {
-      heard.add("{number}:unfit ")
+    if member.body != body {
+      passed.push("{number} body is {member.body}, load needs {body}")
+    } else if member.tonnes < tonnes {
+      passed.push("{number} carries {member.tonnes}t, load is {tonnes}t")
+    } else if is_national and not member.is_national {
+      passed.push("{number} permit is state, load needs national")
     } else if unwilling.has(number) {
-      heard.add("{number}:declined ")
+      passed.push("{number} declined the load")
       decliners.push(number)
     } else {
       member.doing = :allotted
+      member.job = "{name} of {@date} {cargo}"
       member.keeps_token = km <= @short_km and member.short_trips < @short_trips
       member.was_behind = order[place + 1..]
-      return heard + number
+      taker = "{number} {member.owner}"
+      break
     }
   }
 
-  heard
+  ("{name} {cargo} {taker}", section("Passed over for {name}", passed))
 }
 
-fn Union.hold_morning(edit self, date: time.Date) -> List<Text> {
-  @sheet = "date {date}\n"
-  if @one_in(10) { @change_rules() }
-  refusers = @enter_outcomes()
-  for number in @shuffled_fleet() { @enter_notice(number) }
+fn Union.heading(self) -> Text {
+  "Turn list of {@date}\n"
+    + "Rules: short-km {@short_km}, short-trips {@short_trips}, refusals {@refusals}\n"
+}
 
-  var calls = List<Text>(), decliners = List<Text>()
-  for load in 0..@rng.below(5) { calls.push(@offer_load("L{load}", edit decliners)) }
-  for number in @waiting() {
-    if decliners.has(number) and not refusers.has(number) { @count_refusal(number) }
+fn Member.counts(self) -> Text {
+  [(@short_trips, "short trip"), (@refusals, "refusal")]
+    .filter(((count, _)) => count > 0)
+    .map(((count, noun)) => if count == 1 { "1 {noun}" } else { "{count} {noun}s" })
+    .join(", ")
+}
+
+fn Union.standings(self) -> Text {
+  var waiting = List<Text>(), allotted = List<Text>(), away = List<Text>()
+  for number in @by_token() {
+    member = @members[number]
+    who = "{number} {member.owner}"
+    vehicle = "{member.body} {member.tonnes}t {permit_word(member.is_national)}"
+    effect = if member.keeps_token { "keeps its place" } else { "uses its turn" }
+    match member.doing {
+      :waiting => waiting.push("{waiting.size + 1} {who} {vehicle} {member.counts()}")
+      :allotted => allotted.push("{who} {member.job} {effect}")
+      :on_trip => away.push("{who} {member.job} {effect}")
+      :on_leave => away.push("{who} on leave")
+    }
   }
 
-  calls
+  (if waiting.is_empty() { "\nNo truck is waiting\n" } else { "" })
+    + section("Waiting, in order", waiting)
+    + section("Allotted", allotted)
+    + section("Away", away)
+}
+
+fn Union.hold_morning(edit self, date: Str) {
+  @date = date
+  @sheet = "date {date}\n"
+  if @one_in(10) { @change_rules() }
+
+  var minutes = List<Text>()
+  refusers = @enter_outcomes(edit minutes)
+  for number in @shuffled_fleet() {
+    if @enter_notice(number) is some(minute) { minutes.push("{number} {minute}") }
+  }
+
+  var calls = List<(Text, Text)>(), decliners = List<Text>(), penalties = List<Text>()
+  for load in 0..@rng.below(5) { calls.push(@offer_load("L{load}", edit decliners)) }
+  for number in @waiting() {
+    if decliners.has(number) and not refusers.has(number) {
+      penalties.push("{number} declined in its turn and took no load: {@count_refusal(number)}")
+    }
+  }
+
+  @report = @heading()
+    + section("Outcomes and reports", minutes)
+    + section("Allotments", calls.map(call => call.0))
+    + calls.map(call => call.1).join("")
+    + section("Refusals counted", penalties)
+    + @standings()
+}
+
+// The model doesn't line up columns. report.tests checks those.
+fn unaligned(text: Str) -> Text {
+  text.lines().map(line => line.words().list().join(" ")).join("\n")
 }
 
 test "weeks of mornings match the model" (seed: u64) {
   var union = Union { rng: random.new(seed) }, saved = encode(Book { register: Register {} })
   for day in 1..=28 {
-    expected = union.hold_morning(time.Date.of(2027, 2, day) else panic("that's a date"))
+    union.hold_morning("2027-02-{day.zero_pad(2)}")
     var book = decode(saved)
     held = book.enter(union.sheet)
     saved = encode(book)
+    expect unaligned(report.of_morning(held)) == unaligned(union.report)
 
-    calls = held.calls.map(call => {
-      passes = call.passes.map(
-        pass => "{pass.number}:{if pass.reason is :declined { "declined" } else { "unfit" }} "
-      )
-      passes.join("") + (call.taker?.number else "")
-    })
-
-    expect calls == expected
-
+    // The report shows neither the places nor the counts of the trucks that aren't waiting.
     order = book.register.line.trucks
-    expect order.filter(truck => truck.status is :waiting).map(truck => "{truck.number}")
-      == union.waiting()
-    expect order.size == union.members.size
+    expect order.map(truck => "{truck.number}") == union.by_token()
     for truck in order {
       member = union.members[truck.number]
       expect (truck.refusals, truck.short_trips) == (member.refusals, member.short_trips)
