@@ -19,8 +19,13 @@ data Member {
   was_behind: List<Text> = [],  // The trucks that waited behind it when it got its job.
 }
 
-// The model writes each entry on `sheet` as it acts on it, and what the members should be told of
-// it on `report`.
+// The order of a sheet's entries only matters within a group.
+type Group = rules | outcomes | notices | loads | declines
+
+data Written { group: Group, text: Text }
+
+// The model writes each entry down as it acts on it, and puts what the members should be told of it
+// in `report`.
 type Union {
   rng: random.Rng,
   members: Map<Text, Member> = Map(),
@@ -29,20 +34,47 @@ type Union {
   short_trips: Int = 2,
   refusals: Int = 3,
   date: Text = "",
-  sheet: Text = "",
+  entries: List<Written> = [],
   report: Text = "",
 }
 
-const fleet: List<Text> = ["A", "B", "C", "D", "E", "F", "G", "H"]
+const fleet: List<Text> = ["PB1", "PB10", "PB11", "PB2", "HR1", "HR2", "DL1A", "DL1B"]
+const load_names: List<Text> = ["L1", "L10", "L2", "A", "WHEAT"]
 
 fn Union.one_in(edit self, n: Int) -> Bool { @rng.below(n) == 0 }
 
-fn Union.write(edit self, entry: Str) { @sheet.add("{entry}\n") }
+fn Union.write(edit self, group: Group, text: Str) { @entries.push(Written { group, text }) }
+
+// Shuffles the groups together, and keeps the order within each.
+fn Union.arrange_entries(edit self) {
+  var groups = @entries.map(entry => entry.group), left = replace(edit @entries, [])
+  @rng.shuffle(edit groups)
+  for group in groups {
+    next = left.find_where(entry => entry.group == group) else panic("each entry gave a group")
+    @entries.push(left.remove(next))
+  }
+}
+
+fn Union.sheet(self) -> Text {
+  "date {@date}\n" + @entries.map(entry => entry.text).join("\n")
+}
+
+// Returns a number as the clerk might write it.
+fn Union.spell(edit self, number: Str) -> Text {
+  @pick([number, number.lower_ascii(), "{number[..2]}-{number[2..]}"])
+}
+
+fn Union.write_about(edit self, group: Group, verb: Str, number: Str, details: Str = "") {
+  spelled = @spell(number)
+  @write(group, "{verb} {spelled} {details}")
+}
 
 fn Union.pick(edit self, words: [Str]) -> Text { words[@rng.below(words.size)] }
 
+// Each truck comes up twice, so that it can, say, depart and be canceled, or go on leave and be
+// back.
 fn Union.shuffled_fleet(edit self) -> List<Text> {
-  var numbers = copy fleet
+  var numbers = fleet + fleet
   @rng.shuffle(edit numbers)
   numbers
 }
@@ -78,11 +110,21 @@ fn Union.count_refusal(edit self, number: Str) -> Text {
   "{count}, goes to the back"
 }
 
-fn Union.change_rules(edit self) {
-  @short_km = 99 + @rng.below(3)
-  @short_trips = @rng.below(4)
-  @refusals = 1 + @rng.below(3)
-  @write("rule short-km {@short_km}\nrule short-trips {@short_trips}\nrule refusals {@refusals}")
+fn Union.change_a_rule(edit self) {
+  match @rng.below(3) {
+    0 => {
+      @short_km = 99 + @rng.below(3)
+      @write(:rules, "rule short-km {@short_km}")
+    }
+    1 => {
+      @short_trips = @rng.below(4)
+      @write(:rules, "rule short-trips {@short_trips}")
+    }
+    else => {
+      @refusals = 1 + @rng.below(3)
+      @write(:rules, "rule refusals {@refusals}")
+    }
+  }
 }
 
 // Returns the trucks that refused their allotments.
@@ -90,20 +132,20 @@ fn Union.enter_outcomes(edit self, edit minutes: List<Text>) -> List<Text> {
   var refusers = List<Text>()
   for number in @shuffled_fleet() {
     doing = @members.get(number)?.doing else continue
-    if doing is :allotted | :on_trip and @one_in(5) {
-      @write("canceled {number}")
+    if doing is :allotted | :on_trip and @one_in(8) {
+      @write_about(:outcomes, "canceled", number)
       @members[number].doing = :waiting
       minutes.push("{number} canceled by the shipper: returns to its place")
       order = @waiting()
       place = order.find(number) else panic("it's waiting")
       expect not order[..place].any(ahead => @members[number].was_behind.has(ahead))
     } else if doing is :allotted and @one_in(4) {
-      @write("refused {number}")
+      @write_about(:outcomes, "refused", number)
       @members[number].doing = :waiting
       minutes.push("{number} refused its allotment: {@count_refusal(number)}")
       refusers.push(number)
-    } else if doing is :allotted and not @one_in(5) {
-      @write("departed {number}")
+    } else if doing is :allotted and @one_in(2) {
+      @write_about(:outcomes, "departed", number)
       @members[number].doing = :on_trip
       minutes.push("{number} departed with its load")
     }
@@ -114,11 +156,11 @@ fn Union.enter_outcomes(edit self, edit minutes: List<Text>) -> List<Text> {
 
 fn Union.describe(edit self, verb: Str, number: Str, was: Member) {
   owner = @pick(["", "Lata", "Gurdev Singh", "ਹਰਜੀਤ ਕੌਰ"])
-  body = @pick(["open", "open", "open", "tanker"])
+  body = @pick(["open", "open", "container", "tanker"])
   tonnes = 9 + @rng.below(3)
   is_national = not @one_in(3)
   @members[number] = Member { ..was, owner, body, tonnes, is_national }
-  @write("{verb} {number} {body} {tonnes}t {permit_word(is_national)} {owner}")
+  @write_about(:notices, verb, number, "{body} {tonnes}t {permit_word(is_national)} {owner}")
 }
 
 fn permit_word(is_national: Bool) -> Str {
@@ -133,8 +175,8 @@ fn Union.enter_notice(edit self, number: Str) -> Text? {
     return "joins at the back"
   }
 
-  if member.doing is :on_trip | :on_leave and @one_in(2) {
-    @write("back {number}")
+  if member.doing is :on_trip | :on_leave and @one_in(3) {
+    @write_about(:notices, "back", number)
     if member.doing is :on_trip and member.keeps_token {
       short_trips = member.short_trips + 1
       @members[number] = Member { ..member, doing: :waiting, short_trips, refusals: 0 }
@@ -145,14 +187,14 @@ fn Union.enter_notice(edit self, number: Str) -> Text? {
     source = if member.doing is :on_leave { "leave" } else { "a trip that used its turn" }
     "back from {source}: goes to the back"
   } else if member.doing is :waiting and @one_in(15) {
-    @write("on-leave {number}")
+    @write_about(:notices, "on-leave", number)
     @members[number].doing = :on_leave
     "goes on leave"
   } else if member.doing is :waiting | :on_leave and @one_in(15) {
     @describe("amend", number, member)
     "details amended"
   } else if member.doing is :waiting | :on_leave and @one_in(30) {
-    @write("remove {number}")
+    @write_about(:notices, "remove", number)
     _ = @members.swap_remove(number)
     "removed from the list"
   } else {
@@ -162,12 +204,12 @@ fn Union.enter_notice(edit self, number: Str) -> Text? {
 
 // Returns the load's row under "Allotments", and its section on the trucks that were passed over.
 fn Union.offer_load(edit self, name: Str, edit decliners: List<Text>) -> (Text, Text) {
-  body = @pick(["open", "open", "open", "tanker"])
+  bodies = @pick(["open", "tanker", "open/container", "container/open", "tipper/tanker/open"])
   tonnes = 8 + @rng.below(4)
   km = 99 + @rng.below(4)
   is_national = @one_in(2)
   town = @pick(["Khanna", "New Delhi"])
-  @write("load {name} {body} {tonnes}t {km}km {permit_word(is_national)} to {town}")
+  @write(:loads, "load {name} {bodies} {tonnes}t {km}km {permit_word(is_national)} to {town}")
   cargo = "{tonnes}t to {town}, {km}km"
 
   order = @waiting()
@@ -176,11 +218,14 @@ fn Union.offer_load(edit self, name: Str, edit decliners: List<Text>) -> (Text, 
     if @one_in(3) { unwilling.push(number) }
   }
 
-  for number in unwilling { @write("declines {number} {name}") }
+  for number in unwilling {
+    @write_about(:declines, "declines", number, name.lower_ascii())
+  }
+
   for place, number in order {
     edit member = @members[number]
-    if member.body != body {
-      passed.push("{number} body is {member.body}, load needs {body}")
+    if not bodies.split('/').has(member.body) {
+      passed.push("{number} body is {member.body}, load needs {bodies.replace("/", " or ")}")
     } else if member.tonnes < tonnes {
       passed.push("{number} carries {member.tonnes}t, load is {tonnes}t")
     } else if is_national and not member.is_national {
@@ -236,8 +281,8 @@ fn Union.standings(self) -> Text {
 
 fn Union.hold_morning(edit self, date: Str) {
   @date = date
-  @sheet = "date {date}\n"
-  if @one_in(10) { @change_rules() }
+  @entries = []
+  while @one_in(4) { @change_a_rule() }
 
   var minutes = List<Text>()
   refusers = @enter_outcomes(edit minutes)
@@ -246,13 +291,15 @@ fn Union.hold_morning(edit self, date: Str) {
   }
 
   var calls = List<(Text, Text)>(), decliners = List<Text>(), penalties = List<Text>()
-  for load in 0..@rng.below(5) { calls.push(@offer_load("L{load}", edit decliners)) }
+  count = @rng.below(load_names.size + 1)
+  for name in @rng.sample(load_names, count) { calls.push(@offer_load(name, edit decliners)) }
   for number in @waiting() {
     if decliners.has(number) and not refusers.has(number) {
       penalties.push("{number} declined in its turn and took no load: {@count_refusal(number)}")
     }
   }
 
+  @arrange_entries()
   @report = @heading()
     + section("Outcomes and reports", minutes)
     + section("Allotments", calls.map(call => call.0))
@@ -271,7 +318,7 @@ test "weeks of mornings match the model" (seed: u64) {
   for day in 1..=28 {
     union.hold_morning("2027-02-{day.zero_pad(2)}")
     var book = decode(saved)
-    held = book.enter(union.sheet)
+    held = book.enter(union.sheet())
     saved = encode(book)
     expect unaligned(report.of_morning(held)) == unaligned(union.report)
 
