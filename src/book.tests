@@ -2,6 +2,7 @@
 // with paper tokens would: the lowest token goes first, and going to the back is taking a new one.
 import random
 import ./report
+import ./sheet { Mistake }
 
 type Doing = waiting | allotted | on_trip | on_leave
 
@@ -12,7 +13,8 @@ data Member {
   tonnes: Int = 0,
   is_national: Bool = false,
   doing: Doing = :waiting,
-  job: Text = "",  // Its load, as the report describes it.
+  load: Text = "",
+  job: Text = "",  // Its load's date and details, as the report gives them.
   keeps_token: Bool = false,
   short_trips: Int = 0,
   refusals: Int = 0,
@@ -22,7 +24,8 @@ data Member {
 // The order of a sheet's entries only matters within a group.
 type Group = rules | outcomes | notices | loads | declines
 
-data Written { group: Group, text: Text }
+// A wrong entry has the message that it should be refused with.
+data Written { group: Group, text: Text, complaint: Text? = none }
 
 // The model writes each entry down as it acts on it, and puts what the members should be told of it
 // in `report`.
@@ -55,8 +58,16 @@ fn Union.arrange_entries(edit self) {
   }
 }
 
-fn Union.sheet(self) -> Text {
-  "date {@date}\n" + @entries.map(entry => entry.text).join("\n")
+fn Union.sheet_of(self, entries: [Written]) -> Text {
+  "date {@date}\n" + entries.map(entry => entry.text).join("\n")
+}
+
+fn Union.sheet(self) -> Text { @sheet_of(@entries.filter(entry => entry.complaint is none)) }
+
+// Returns the morning's sheet with its wrong entry left in, if it has one.
+fn Union.wrong_sheet(self) -> (Text, Mistake)? {
+  at = try @entries.find_where(entry => entry.complaint is not none)
+  (@sheet_of(@entries), Mistake { line_number: at + 2, message: try @entries[at].complaint })
 }
 
 // Returns a number as the clerk might write it.
@@ -110,6 +121,41 @@ fn Union.count_refusal(edit self, number: Str) -> Text {
   "{count}, goes to the back"
 }
 
+// Returns why the entry doesn't fit what the truck is doing, or none if it does fit.
+fn Union.complaint(self, verb: Str, number: Str) -> Text? {
+  if verb == "join" {
+    return if @members.has(number) { "{number} is already on the list" } else { none }
+  }
+
+  member = @members.get(number) else return "{number} isn't on the list"
+  state = match member.doing {
+    :waiting => "{number} is waiting"
+    :allotted => "{number} is allotted {member.load}"
+    :on_trip => "{number} is away with {member.load}"
+    :on_leave => "{number} is on leave"
+  }
+
+  match (verb, member.doing) {
+    ("departed" | "refused", :waiting | :on_trip | :on_leave) =>
+      "{state}, so it has no allotment to take up or refuse"
+    ("canceled", :waiting | :on_leave) => "{state}, so it has no job to cancel"
+    ("back", :waiting) => "{state}, so it can't report back"
+    ("back", :allotted) => "{state}, so enter its outcome: departed, canceled or refused"
+    ("on-leave" | "declines", :allotted | :on_trip | :on_leave) => "{state}, and isn't waiting"
+    ("amend" | "remove", :allotted | :on_trip) => "{state}, and that job has to end first"
+    else => none
+  }
+}
+
+// Sometimes writes an entry that's wrong at this point, unless the sheet has one already.
+fn Union.maybe_slip(edit self, group: Group, verb: Str, details: Str = "") {
+  odds = if group is :declines { 5 } else { 150 }
+  if not @one_in(odds) or @entries.any(entry => entry.complaint is not none) { return }
+  number = @rng.choice(fleet + ["UP9"]) else panic("there are trucks")
+  complaint = @complaint(verb, number) else return
+  @entries.push(Written { group, text: "{verb} {number} {details}", complaint })
+}
+
 fn Union.change_a_rule(edit self) {
   match @rng.below(3) {
     0 => {
@@ -131,6 +177,7 @@ fn Union.change_a_rule(edit self) {
 fn Union.enter_outcomes(edit self, edit minutes: List<Text>) -> List<Text> {
   var refusers = List<Text>()
   for number in @shuffled_fleet() {
+    for verb in ["departed", "canceled", "refused"] { @maybe_slip(:outcomes, verb) }
     doing = @members.get(number)?.doing else continue
     if doing is :allotted | :on_trip and @one_in(8) {
       @write_about(:outcomes, "canceled", number)
@@ -169,6 +216,8 @@ fn permit_word(is_national: Bool) -> Str {
 
 // Returns what the report should say of the truck, if it gave any notice.
 fn Union.enter_notice(edit self, number: Str) -> Text? {
+  for verb in ["back", "on-leave", "remove"] { @maybe_slip(:notices, verb) }
+  for verb in ["join", "amend"] { @maybe_slip(:notices, verb, "open 9t state") }
   member = @members.get(number) else {
     @describe("join", number, Member {})
     @give_new_token(number)
@@ -235,7 +284,8 @@ fn Union.offer_load(edit self, name: Str, edit decliners: List<Text>) -> (Text, 
       decliners.push(number)
     } else {
       member.doing = :allotted
-      member.job = "{name} of {@date} {cargo}"
+      member.load = name
+      member.job = "of {@date} {cargo}"
       member.keeps_token = km <= @short_km and member.short_trips < @short_trips
       member.was_behind = order[place + 1..]
       taker = "{number} {member.owner}"
@@ -267,8 +317,8 @@ fn Union.standings(self) -> Text {
     effect = if member.keeps_token { "keeps its place" } else { "uses its turn" }
     match member.doing {
       :waiting => waiting.push("{waiting.size + 1} {who} {vehicle} {member.counts()}")
-      :allotted => allotted.push("{who} {member.job} {effect}")
-      :on_trip => away.push("{who} {member.job} {effect}")
+      :allotted => allotted.push("{who} {member.load} {member.job} {effect}")
+      :on_trip => away.push("{who} {member.load} {member.job} {effect}")
       :on_leave => away.push("{who} on leave")
     }
   }
@@ -292,7 +342,11 @@ fn Union.hold_morning(edit self, date: Str) {
 
   var calls = List<(Text, Text)>(), decliners = List<Text>(), penalties = List<Text>()
   count = @rng.below(load_names.size + 1)
-  for name in @rng.sample(load_names, count) { calls.push(@offer_load(name, edit decliners)) }
+  names = @rng.sample(load_names, count)
+
+  // A decline is judged before the first load is called.
+  for name in names { @maybe_slip(:declines, "declines", name) }
+  for name in names { calls.push(@offer_load(name, edit decliners)) }
   for number in @waiting() {
     if decliners.has(number) and not refusers.has(number) {
       penalties.push("{number} declined in its turn and took no load: {@count_refusal(number)}")
@@ -318,6 +372,11 @@ test "weeks of mornings match the model" (seed: u64) {
   for day in 1..=28 {
     union.hold_morning("2027-02-{day.zero_pad(2)}")
     var book = decode(saved)
+    if union.wrong_sheet() is some((written, expected)) {
+      expect book.enter(written) fails Mistake(mistake) and mistake == expected
+      expect encode(book) == saved
+    }
+
     held = book.enter(union.sheet())
     saved = encode(book)
     expect unaligned(report.of_morning(held)) == unaligned(union.report)
