@@ -1,374 +1,9 @@
-// Runs a union for weeks, from written sheets to saved bytes, beside a model that works as a clerk
-// with paper tokens would: the lowest token goes first, and going to the back is taking a new one.
-import random
 import ./report
 import ./sheet { Mistake }
-
-type Doing = waiting | allotted | on_trip | on_leave
-
-data Member {
-  token: Int = 0,
-  owner: Text = "",
-  body: Text = "",
-  tonnes: Int = 0,
-  is_national: Bool = false,
-  doing: Doing = :waiting,
-  load: Text = "",
-  job: Text = "",  // Its load's date and details, as the report gives them.
-  keeps_token: Bool = false,
-  short_trips: Int = 0,
-  refusals: Int = 0,
-  was_behind: List<Text> = [],  // The trucks that waited behind it when it got its job.
-}
-
-// The order of a sheet's entries only matters within a group.
-type Group = rules | outcomes | notices | loads | declines
-
-// A wrong entry has the message that it should be refused with.
-data Written { group: Group, text: Text, complaint: Text? = none }
-
-// The model writes each entry down as it acts on it, and puts what the members should be told of it
-// in `report`.
-type Union {
-  rng: random.Rng,
-  members: Map<Text, Member> = Map(),
-  tokens_issued: Int = 0,
-  short_km: Int = 100,
-  short_trips: Int = 2,
-  refusals: Int = 3,
-  date: Text = "",
-  entries: List<Written> = [],
-  report: Text = "",
-}
-
-const fleet: List<Text> = ["PB1", "PB10", "PB11", "PB2", "HR1", "HR2", "DL1A", "DL1B"]
-const load_names: List<Text> = ["L1", "L10", "L2", "A", "WHEAT"]
-
-fn Union.one_in(edit self, n: Int) -> Bool { @rng.below(n) == 0 }
-
-fn Union.write(edit self, group: Group, text: Str) { @entries.push(Written { group, text }) }
-
-// Shuffles the groups together, and keeps the order within each.
-fn Union.arrange_entries(edit self) {
-  var groups = @entries.map(entry => entry.group), left = replace(edit @entries, [])
-  @rng.shuffle(edit groups)
-  for group in groups {
-    next = left.find_where(entry => entry.group == group) else panic("each entry gave a group")
-    @entries.push(left.remove(next))
-  }
-}
-
-fn Union.sheet_of(self, entries: [Written]) -> Text {
-  "date {@date}\n" + entries.map(entry => entry.text).join("\n")
-}
-
-fn Union.sheet(self) -> Text { @sheet_of(@entries.filter(entry => entry.complaint is none)) }
-
-// Returns the morning's sheet with its wrong entry left in, if it has one.
-fn Union.wrong_sheet(self) -> (Text, Mistake)? {
-  at = try @entries.find_where(entry => entry.complaint is not none)
-  (@sheet_of(@entries), Mistake { line_number: at + 2, message: try @entries[at].complaint })
-}
-
-// Returns a number as the clerk might write it.
-fn Union.spell(edit self, number: Str) -> Text {
-  @pick([number, number.lower_ascii(), "{number[..2]}-{number[2..]}"])
-}
-
-fn Union.write_about(edit self, group: Group, verb: Str, number: Str, details: Str = "") {
-  spelled = @spell(number)
-  @write(group, "{verb} {spelled} {details}")
-}
-
-fn Union.pick(edit self, words: [Str]) -> Text { words[@rng.below(words.size)] }
-
-// Each truck comes up twice, so that it can, say, depart and be canceled, or go on leave and be
-// back.
-fn Union.shuffled_fleet(edit self) -> List<Text> {
-  var numbers = fleet + fleet
-  @rng.shuffle(edit numbers)
-  numbers
-}
-
-fn Union.by_token(self) -> List<Text> {
-  @members.keys().sorted_by(number => @members[number].token)
-}
-
-fn Union.waiting(self) -> List<Text> {
-  @by_token().filter(number => @members[number].doing is :waiting)
-}
-
-fn section(title: Str, rows: [Text]) -> Text {
-  if rows.is_empty() { "" } else { "\n{title}\n{rows.join("\n")}\n" }
-}
-
-fn Union.give_new_token(edit self, number: Str) {
-  @tokens_issued += 1
-  @members[number] = Member {
-    ..@members[number],
-    token: @tokens_issued,
-    doing: :waiting,
-    short_trips: 0,
-    refusals: 0,
-  }
-}
-
-fn Union.count_refusal(edit self, number: Str) -> Text {
-  @members[number].refusals += 1
-  count = "refusal {@members[number].refusals} of {@refusals}"
-  if @members[number].refusals < @refusals { return "{count}, keeps its place" }
-  @give_new_token(number)
-  "{count}, goes to the back"
-}
-
-// Returns why the entry doesn't fit what the truck is doing, or none if it does fit.
-fn Union.complaint(self, verb: Str, number: Str) -> Text? {
-  if verb == "join" {
-    return if @members.has(number) { "{number} is already on the list" } else { none }
-  }
-
-  member = @members.get(number) else return "{number} isn't on the list"
-  state = match member.doing {
-    :waiting => "{number} is waiting"
-    :allotted => "{number} is allotted {member.load}"
-    :on_trip => "{number} is away with {member.load}"
-    :on_leave => "{number} is on leave"
-  }
-
-  match (verb, member.doing) {
-    ("departed" | "refused", :waiting | :on_trip | :on_leave) =>
-      "{state}, so it has no allotment to take up or refuse"
-    ("canceled", :waiting | :on_leave) => "{state}, so it has no job to cancel"
-    ("back", :waiting) => "{state}, so it can't report back"
-    ("back", :allotted) => "{state}, so enter its outcome: departed, canceled or refused"
-    ("on-leave" | "declines", :allotted | :on_trip | :on_leave) => "{state}, and isn't waiting"
-    ("amend" | "remove", :allotted | :on_trip) => "{state}, and that job has to end first"
-    else => none
-  }
-}
-
-// Sometimes writes an entry that's wrong at this point, unless the sheet has one already.
-fn Union.maybe_slip(edit self, group: Group, verb: Str, details: Str = "") {
-  odds = if group is :declines { 5 } else { 150 }
-  if not @one_in(odds) or @entries.any(entry => entry.complaint is not none) { return }
-  number = @rng.choice(fleet + ["UP9"]) else panic("there are trucks")
-  complaint = @complaint(verb, number) else return
-  @entries.push(Written { group, text: "{verb} {number} {details}", complaint })
-}
-
-fn Union.change_a_rule(edit self) {
-  match @rng.below(3) {
-    0 => {
-      @short_km = 99 + @rng.below(3)
-      @write(:rules, "rule short-km {@short_km}")
-    }
-    1 => {
-      @short_trips = @rng.below(4)
-      @write(:rules, "rule short-trips {@short_trips}")
-    }
-    else => {
-      @refusals = 1 + @rng.below(3)
-      @write(:rules, "rule refusals {@refusals}")
-    }
-  }
-}
-
-// Returns the trucks that refused their allotments.
-fn Union.enter_outcomes(edit self, edit minutes: List<Text>) -> List<Text> {
-  var refusers = List<Text>()
-  for number in @shuffled_fleet() {
-    for verb in ["departed", "canceled", "refused"] { @maybe_slip(:outcomes, verb) }
-    doing = @members.get(number)?.doing else continue
-    if doing is :allotted | :on_trip and @one_in(8) {
-      @write_about(:outcomes, "canceled", number)
-      @members[number].doing = :waiting
-      minutes.push("{number} canceled by the shipper: returns to its place")
-      order = @waiting()
-      place = order.find(number) else panic("it's waiting")
-      expect not order[..place].any(ahead => @members[number].was_behind.has(ahead))
-    } else if doing is :allotted and @one_in(4) {
-      @write_about(:outcomes, "refused", number)
-      @members[number].doing = :waiting
-      minutes.push("{number} refused its allotment: {@count_refusal(number)}")
-      refusers.push(number)
-    } else if doing is :allotted and @one_in(2) {
-      @write_about(:outcomes, "departed", number)
-      @members[number].doing = :on_trip
-      minutes.push("{number} departed with its load")
-    }
-  }
-
-  refusers
-}
-
-fn Union.describe(edit self, verb: Str, number: Str, was: Member) {
-  owner = @pick(["", "Lata", "Gurdev Singh", "ਹਰਜੀਤ ਕੌਰ"])
-  body = @pick(["open", "open", "container", "tanker"])
-  tonnes = 9 + @rng.below(3)
-  is_national = not @one_in(3)
-  @members[number] = Member { ..was, owner, body, tonnes, is_national }
-  @write_about(:notices, verb, number, "{body} {tonnes}t {permit_word(is_national)} {owner}")
-}
-
-fn permit_word(is_national: Bool) -> Str {
-  if is_national { "national" } else { "state" }
-}
-
-// Returns what the report should say of the truck, if it gave any notice.
-fn Union.enter_notice(edit self, number: Str) -> Text? {
-  for verb in ["back", "on-leave", "remove"] { @maybe_slip(:notices, verb) }
-  for verb in ["join", "amend"] { @maybe_slip(:notices, verb, "open 9t state") }
-  member = @members.get(number) else {
-    @describe("join", number, Member {})
-    @give_new_token(number)
-    return "joins at the back"
-  }
-
-  if member.doing is :on_trip | :on_leave and @one_in(3) {
-    @write_about(:notices, "back", number)
-    if member.doing is :on_trip and member.keeps_token {
-      short_trips = member.short_trips + 1
-      @members[number] = Member { ..member, doing: :waiting, short_trips, refusals: 0 }
-      return "back from short trip {short_trips} of this turn: keeps its place"
-    }
-
-    @give_new_token(number)
-    source = if member.doing is :on_leave { "leave" } else { "a trip that used its turn" }
-    "back from {source}: goes to the back"
-  } else if member.doing is :waiting and @one_in(15) {
-    @write_about(:notices, "on-leave", number)
-    @members[number].doing = :on_leave
-    "goes on leave"
-  } else if member.doing is :waiting | :on_leave and @one_in(15) {
-    @describe("amend", number, member)
-    "details amended"
-  } else if member.doing is :waiting | :on_leave and @one_in(30) {
-    @write_about(:notices, "remove", number)
-    _ = @members.swap_remove(number)
-    "removed from the list"
-  } else {
-    none
-  }
-}
-
-// Returns the load's row under "Allotments", and its section on the trucks that were passed over.
-fn Union.offer_load(edit self, name: Str, edit decliners: List<Text>) -> (Text, Text) {
-  bodies = @pick(["open", "tanker", "open/container", "container/open", "tipper/tanker/open"])
-  tonnes = 8 + @rng.below(4)
-  km = 99 + @rng.below(4)
-  is_national = @one_in(2)
-  town = @pick(["Khanna", "New Delhi"])
-  @write(:loads, "load {name} {bodies} {tonnes}t {km}km {permit_word(is_national)} to {town}")
-  cargo = "{tonnes}t to {town}, {km}km"
-
-  order = @waiting()
-  var unwilling = List<Text>(), passed = List<Text>(), taker: Text = "no truck"
-  for number in order {
-    if @one_in(3) { unwilling.push(number) }
-  }
-
-  for number in unwilling {
-    @write_about(:declines, "declines", number, name.lower_ascii())
-  }
-
-  for place, number in order {
-    edit member = @members[number]
-    if not bodies.split('/').has(member.body) {
-      passed.push("{number} body is {member.body}, load needs {bodies.replace("/", " or ")}")
-    } else if member.tonnes < tonnes {
-      passed.push("{number} carries {member.tonnes}t, load is {tonnes}t")
-    } else if is_national and not member.is_national {
-      passed.push("{number} permit is state, load needs national")
-    } else if unwilling.has(number) {
-      passed.push("{number} declined the load")
-      decliners.push(number)
-    } else {
-      member.doing = :allotted
-      member.load = name
-      member.job = "of {@date} {cargo}"
-      member.keeps_token = km <= @short_km and member.short_trips < @short_trips
-      member.was_behind = order[place + 1..]
-      taker = "{number} {member.owner}"
-      break
-    }
-  }
-
-  ("{name} {cargo} {taker}", section("Passed over for {name}", passed))
-}
-
-fn Union.heading(self) -> Text {
-  "Turn list of {@date}\n"
-    + "Rules: short-km {@short_km}, short-trips {@short_trips}, refusals {@refusals}\n"
-}
-
-fn Member.counts(self) -> Text {
-  [(@short_trips, "short trip"), (@refusals, "refusal")]
-    .filter(((count, _)) => count > 0)
-    .map(((count, noun)) => if count == 1 { "1 {noun}" } else { "{count} {noun}s" })
-    .join(", ")
-}
-
-fn Union.standings(self) -> Text {
-  var waiting = List<Text>(), allotted = List<Text>(), away = List<Text>()
-  for number in @by_token() {
-    member = @members[number]
-    who = "{number} {member.owner}"
-    vehicle = "{member.body} {member.tonnes}t {permit_word(member.is_national)}"
-    effect = if member.keeps_token { "keeps its place" } else { "uses its turn" }
-    match member.doing {
-      :waiting => waiting.push("{waiting.size + 1} {who} {vehicle} {member.counts()}")
-      :allotted => allotted.push("{who} {member.load} {member.job} {effect}")
-      :on_trip => away.push("{who} {member.load} {member.job} {effect}")
-      :on_leave => away.push("{who} on leave")
-    }
-  }
-
-  (if waiting.is_empty() { "\nNo truck is waiting\n" } else { "" })
-    + section("Waiting, in order", waiting)
-    + section("Allotted", allotted)
-    + section("Away", away)
-}
-
-fn Union.hold_morning(edit self, date: Str) {
-  @date = date
-  @entries = []
-  while @one_in(4) { @change_a_rule() }
-
-  var minutes = List<Text>()
-  refusers = @enter_outcomes(edit minutes)
-  for number in @shuffled_fleet() {
-    if @enter_notice(number) is some(minute) { minutes.push("{number} {minute}") }
-  }
-
-  var calls = List<(Text, Text)>(), decliners = List<Text>(), penalties = List<Text>()
-  count = @rng.below(load_names.size + 1)
-  names = @rng.sample(load_names, count)
-
-  // A decline is judged before the first load is called.
-  for name in names { @maybe_slip(:declines, "declines", name) }
-  for name in names { calls.push(@offer_load(name, edit decliners)) }
-  for number in @waiting() {
-    if decliners.has(number) and not refusers.has(number) {
-      penalties.push("{number} declined in its turn and took no load: {@count_refusal(number)}")
-    }
-  }
-
-  @arrange_entries()
-  @report = @heading()
-    + section("Outcomes and reports", minutes)
-    + section("Allotments", calls.map(call => call.0))
-    + calls.map(call => call.1).join("")
-    + section("Refusals counted", penalties)
-    + @standings()
-}
-
-// The model doesn't line up columns. report.tests checks those.
-fn unaligned(text: Str) -> Text {
-  text.lines().map(line => line.words().list().join(" ")).join("\n")
-}
+import ./token_model { Union, unaligned }
 
 test "weeks of mornings match the model" (seed: u64) {
-  var union = Union { rng: random.new(seed) }, saved = encode(Book { register: Register {} })
+  var union = Union(seed), saved = encode(Book { register: Register {} })
   for day in 1..=28 {
     union.hold_morning("2027-02-{day.zero_pad(2)}")
     var book = decode(saved)
