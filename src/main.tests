@@ -3,6 +3,7 @@ import server/scenarios {
   CommandResult, check_all_or_nothing, check_concurrent, read_file, run_command, start_command,
   write_file,
 }
+import ./token_model { Union, unaligned }
 
 const friday = """
   date 2027-01-08
@@ -104,9 +105,13 @@ test "a report that was lost can be printed again" with scenarios {
 test "a report isn't printed again if the line has been edited by hand" with scenarios {
   after_friday(() => {
     good = read_file("turns.json") else panic("the book was saved")
-    write_file("turns.json", good.replace(`"B"`, `"Z"`))
-    expect run_command("report")
-      == complaint(2, "turns.json has a line that doesn't follow from its last sheet")
+
+    // The second edit reaches only the sheet, which then no longer applies.
+    for edited in [good.replace(`"B"`, `"Z"`), good.replace("join B", "back B")] {
+      write_file("turns.json", edited)
+      expect run_command("report")
+        == complaint(2, "turns.json has a line that doesn't follow from its last sheet")
+    }
   })
 }
 
@@ -125,6 +130,56 @@ test "the last morning can be undone once, and entered again" with scenarios {
     }
 
     expect run_command("morning saturday") == entered
+  })
+}
+
+fn expect_output(command: Str, expected: Str) {
+  result = run_command(command)
+  expect CommandResult { ..result, stdout: unaligned(result.stdout) }
+    == CommandResult { stdout: unaligned(expected) }
+}
+
+// Enters the model's next morning as a careful clerk would, after any false start.
+fn enter_next_morning(edit union: Union, date: Str) {
+  union.hold_morning(date)
+  before = read_file("turns.json")
+  if union.wrong_sheet() is some((written, mistake)) {
+    write_file("sheet", written)
+    expect run_command("morning sheet")
+      == complaint(1, "line {mistake.line_number}: {mistake.message}")
+  }
+
+  write_file("sheet", union.sheet())
+  expect_output("morning sheet --dry-run", "Dry run: nothing is saved\n{union.report}")
+  expect read_file("turns.json") == before
+
+  expect_output("morning sheet", union.report)
+  expect run_command("morning sheet")
+    == complaint(1, "the sheet is dated {date}, but the book already goes up to {date}")
+  expect_output("report", union.report)
+  expect_output("line", union.line())
+}
+
+// After an undo, the same date gets another sheet, and the first has to leave no trace.
+test "mornings, false starts and undos print what the model expects" (
+  seed: u64,
+  is_undone: [Bool; 6],
+) with scenarios {
+  scenarios.run(main, autostart: false, () => {
+    var union = Union(seed)
+    expect run_command("start").exit_code == 0
+    enter_next_morning(edit union, "2027-02-01")
+    for day in 0..is_undone.size {
+      date = "2027-02-0{day + 2}"
+      earlier = copy union
+      enter_next_morning(edit union, date)
+      if is_undone[day] {
+        expect_output("undo {date}", "Took back the morning of {date}.\n")
+        union.undo_to(earlier)
+        expect_output("line", union.line())
+        enter_next_morning(edit union, date)
+      }
+    }
   })
 }
 

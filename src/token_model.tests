@@ -364,6 +364,12 @@ pub fn Union.hold_morning(edit self, date: Str) {
     + @standings()
 }
 
+// Returns what `turns line` should print.
+pub fn Union.line(self) -> Text { @heading() + @standings() }
+
+// Goes back to an earlier day. The mornings that it makes up from there are new ones.
+pub fn Union.undo_to(edit self, earlier: Union) { self = Union { ..earlier, rng: @rng } }
+
 // The model doesn't line up columns. report.tests checks those.
 pub fn unaligned(text: Str) -> Text {
   text.lines().map(line => line.words().list().join(" ")).join("\n")
