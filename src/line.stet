@@ -110,6 +110,14 @@ pub fn Line.join(edit self, number: Number, owner: Str, vehicle: Vehicle) {
 // Changes a truck's details, and leaves it in its place. A truck with a job has to finish it first,
 // since it may no longer be eligible for that load.
 pub fn Line.amend(edit self, number: Number, owner: Str, vehicle: Vehicle) {
+  claim succeeds == (old @trucks).any(truck => truck.number == number and not truck.has_job())
+  claim if fails { @trucks == old @trucks }
+  claim every at, truck in old @trucks {
+    if succeeds and truck.number == number {
+      @trucks == (old @trucks).with_item_at(at, Truck { ..truck, owner, vehicle })
+    }
+  }
+
   at = @position(number)
   if @trucks[at].has_job() { fail Problem.has_job(@trucks[at]) }
   @trucks[at].owner = owner
@@ -117,6 +125,7 @@ pub fn Line.amend(edit self, number: Number, owner: Str, vehicle: Vehicle) {
 }
 
 pub fn Line.remove(edit self, number: Number) {
+  claim succeeds == (old @trucks).any(truck => truck.number == number and not truck.has_job())
   claim if fails { @trucks == old @trucks }
   claim every at, truck in old @trucks {
     if succeeds and truck.number == number {
@@ -130,6 +139,14 @@ pub fn Line.remove(edit self, number: Number) {
 }
 
 pub fn Line.start_leave(edit self, number: Number) {
+  claim succeeds == (old @trucks).any(truck => truck.number == number and truck.status is :waiting)
+  claim if fails { @trucks == old @trucks }
+  claim every at, truck in old @trucks {
+    if succeeds and truck.number == number {
+      @trucks == (old @trucks).with_item_at(at, Truck { ..truck, status: :on_leave })
+    }
+  }
+
   @check_waiting(number)
   at = @position(number)
   @trucks[at].status = :on_leave
@@ -192,6 +209,15 @@ pub fn Line.call(edit self, offer: Offer, date: time.Date, rules: Rules) -> Call
 
 // The truck has left with the load that it was allotted.
 pub fn Line.depart(edit self, number: Number) {
+  claim succeeds
+    == (old @trucks).any(truck => truck.number == number and truck.status is :allotted(_))
+  claim if fails { @trucks == old @trucks }
+  claim every at, truck in old @trucks {
+    if truck.number == number and truck.status is :allotted(job) {
+      @trucks == (old @trucks).with_item_at(at, Truck { ..truck, status: :on_trip(job) })
+    }
+  }
+
   at = @position(number)
   :allotted(job) = @trucks[at].status else fail Problem.not_allotted(@trucks[at])
   @trucks[at].status = :on_trip(copy job)
@@ -219,17 +245,24 @@ pub fn Line.cancel(edit self, number: Number) {
 }
 
 pub fn Line.report_back(edit self, number: Number) -> Return {
+  claim succeeds == (old @trucks).any(
+    truck => truck.number == number and truck.status is :on_trip(_) | :on_leave
+  )
   claim if fails { @trucks == old @trucks }
   claim every at, truck in old @trucks {
-    if truck.number == number {
-      match truck.status {
-        :on_trip(job) if job.keeps_place => succeeds
-          and @trucks == (old @trucks).with_item_at(at, @trucks[at])
-          and @trucks[at].number == number
-          and @trucks[at].status is :waiting
-          and @trucks[at].short_trips == truck.short_trips + 1
-        :on_trip(_) | :on_leave => succeeds and @trucks == sent_back(old @trucks, at)
-        :waiting | :allotted(_) => fails
+    if succeeds and truck.number == number {
+      if truck.status is :on_trip(job) and job.keeps_place {
+        result is :kept_place(short_trips)
+          and short_trips == truck.short_trips + 1
+          and @trucks == (old @trucks).with_item_at(at, Truck {
+            ..truck,
+            status: :waiting,
+            short_trips,
+            refusals: 0,
+          })
+      } else {
+        @trucks == sent_back(old @trucks, at)
+          and result == if truck.status is :on_leave { :was_on_leave } else { :trip_used_turn }
       }
     }
   }
@@ -255,21 +288,36 @@ pub fn Line.report_back(edit self, number: Number) -> Return {
   }
 }
 
+// True if the truck at `at` has one more refusal and is waiting: in its place if that's under the
+// limit, and otherwise at the back. The penalty says which.
+pub spec fn is_penalized(
+  before: [Truck],
+  at: Int,
+  after: [Truck],
+  penalty: Penalty,
+  rules: Rules,
+) -> Bool {
+  0 <= at < before.size
+    and penalty.refusals == before[at].refusals + 1
+    and penalty.lost_place == (penalty.refusals >= rules.refusals)
+    and after
+      == if penalty.lost_place {
+        sent_back(before, at)
+      } else {
+        before.with_item_at(at, Truck {
+          ..before[at],
+          status: :waiting,
+          refusals: penalty.refusals,
+        })
+      }
+}
+
 // Counts a refusal against a waiting truck.
 pub fn Line.count_refusal(edit self, number: Number, rules: Rules) -> Penalty {
   claim succeeds == (old @trucks).any(truck => truck.number == number and truck.status is :waiting)
   claim if fails { @trucks == old @trucks }
   claim every at, truck in old @trucks {
-    if succeeds and truck.number == number {
-      if truck.refusals + 1 < rules.refusals {
-        @trucks == (old @trucks).with_item_at(at, @trucks[at])
-          and @trucks[at].number == number
-          and @trucks[at].status is :waiting
-          and @trucks[at].refusals == truck.refusals + 1
-      } else {
-        @trucks == sent_back(old @trucks, at)
-      }
-    }
+    if succeeds and truck.number == number { is_penalized(old @trucks, at, @trucks, result, rules) }
   }
 
   @check_waiting(number)
@@ -283,6 +331,13 @@ pub fn Line.count_refusal(edit self, number: Number, rules: Rules) -> Penalty {
 
 // The truck has refused the load that it was allotted.
 pub fn Line.refuse(edit self, number: Number, rules: Rules) -> Penalty {
+  claim succeeds
+    == (old @trucks).any(truck => truck.number == number and truck.status is :allotted(_))
+  claim if fails { @trucks == old @trucks }
+  claim every at, truck in old @trucks {
+    if succeeds and truck.number == number { is_penalized(old @trucks, at, @trucks, result, rules) }
+  }
+
   at = @position(number)
   if @trucks[at].status is not :allotted(_) { fail Problem.not_allotted(@trucks[at]) }
   @trucks[at].status = :waiting

@@ -23,6 +23,9 @@ pub fn Rules.keeps_place(self, km: Int, short_trips_made: Size) -> Bool {
   claim if result { short_trips_made + 1 <= @short_trips }
   claim if km > @short_km { not result }
 
+  // Nor does a short trip use the turn of a truck that has made fewer than it may.
+  claim if km <= @short_km and short_trips_made + 1 <= @short_trips { result }
+
   km <= @short_km and short_trips_made < @short_trips
 }
 
