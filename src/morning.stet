@@ -2,9 +2,12 @@
 import time
 import ./line { Call, Line, Penalty, Problem, Return }
 import ./loads { Load }
+import ./promises {
+  calls_are_fair, gives_true_reasons, has_fit_taker, is_free, skips_no_turn, took_a_load,
+}
 import ./rules { Rules }
 import ./sheet { Entry, Mistake, Notice, Outcome, Sheet }
-import ./trucks { Number, Offer, Truck, would_carry }
+import ./trucks { Number, Offer, Truck }
 
 // All that one morning hands on to the next. `date` is none until the first morning.
 pub data Register { date: time.Date? = none, rules: Rules = Rules {}, line: Line = Line() }
@@ -36,8 +39,32 @@ pub fn hold(before: Register, sheet: Sheet) -> Morning {
   claim if succeeds { result.register.date == sheet.date }
   claim if before.date is some(last) and sheet.date <= last { fails }
 
+  // A sheet with a later date is refused only for an entry that doesn't fit the line.
+  claim if before.date is none or (before.date is some(last) and last < sheet.date) {
+    succeeds == (open(before, sheet) returns _)
+  }
+
+  // Rules 1 to 3.
+  claim if succeeds and open(before, sheet) returns opened {
+    calls_are_fair(result.calls, opened.line.trucks, sheet)
+  }
+
   if before.date is some(last) and sheet.date <= last { fail NotLater { date: sheet.date, last } }
 
+  opening = open(before, sheet)
+  rules = opening.rules
+  var list = take opening.line
+  calls = call_loads(edit list, sheet, rules)
+  penalties = count_declines(edit list, calls, sheet.outcomes, rules)
+  register = Register { date: sheet.date, rules, line: list }
+  Morning { minutes: opening.minutes, calls, penalties, register }
+}
+
+// How things stand when the first load is called.
+pub data Opening { rules: Rules, line: Line, minutes: List<Minute> }
+
+// Applies all that comes before the loads. Any entry that doesn't fit the line is found here.
+pub fn open(before: Register, sheet: Sheet) -> Opening {
   var rules = before.rules, list = before.line, minutes = List<Minute>()
   for change in sheet.rule_changes { rules.change(change) }
   for entry in sheet.outcomes {
@@ -55,10 +82,7 @@ pub fn hold(before: Register, sheet: Sheet) -> Morning {
     list.check_waiting(entry.number) catch e { fail mistake_at(entry.line_number, e) }
   }
 
-  offers = sheet.loads.map(load => offer_of(load, sheet.declines))
-  calls = call_loads(edit list, offers, sheet.date, rules)
-  penalties = count_declines(edit list, calls, sheet.outcomes, rules)
-  Morning { minutes, calls, penalties, register: Register { date: sheet.date, rules, line: list } }
+  Opening { rules, line: list, minutes }
 }
 
 pub data NotLater { date: time.Date, last: time.Date }
@@ -119,22 +143,34 @@ fn offer_of(load: Load, declines: [Entry<Text>]) -> Offer {
   Offer { load, declined_by }
 }
 
-fn call_loads(edit list: Line, offers: [Offer], date: time.Date, rules: Rules) -> List<Call> {
-  claim result.size == offers.size
-
-  // A truck that's left waiting never sees a load that it would have carried go begging, or go to
-  // a truck behind it.
-  claim every k in 0..offers.size { is_fair(result[k], offers[k], list.trucks) }
+fn call_loads(edit list: Line, sheet: Sheet, rules: Rules) -> List<Call> {
+  spec order = old list.trucks
+  claim calls_are_fair(result, order, sheet)
 
   var calls = List<Call>()
-  for offer in offers { calls.push(list.call(offer, date, rules)) }
+  for k, load in sheet.loads {
+    invariant calls.size == k
+    invariant is_after_calls(list.trucks, order, calls)
+    invariant every j, call in calls {
+      call.load == sheet.loads[j]
+        and skips_no_turn(call, calls[..j], order, sheet)
+        and has_fit_taker(call, calls[..j], order, sheet)
+        and gives_true_reasons(call, calls[..j], order, sheet)
+    }
+
+    calls.push(list.call(offer_of(load, sheet.declines), sheet.date, rules))
+  }
+
   calls
 }
 
-spec fn is_fair(call: Call, offer: Offer, order: [Truck]) -> Bool {
-  every at, truck in order {
-    if would_carry(truck, offer) {
-      call.taker is some(taker) and any ahead in 0..at { order[ahead].number == taker.number }
+// Calling loads moves no truck, and changes only the status of those that took one.
+spec fn is_after_calls(now: [Truck], order: [Truck], calls: [Call]) -> Bool {
+  now.size == order.size and every at, truck in order {
+    if took_a_load(calls, truck.number) {
+      now[at].status is :allotted(_) and now[at] == Truck { ..truck, status: now[at].status }
+    } else {
+      now[at] == truck
     }
   }
 }

@@ -1,0 +1,90 @@
+// The rules of NOTES.md, in the terms of a whole morning. `morning.hold` claims each of them.
+// Nothing here is built into the program, and nothing here calls the code that it judges.
+import ./line { Call }
+import ./loads { Load }
+import ./sheet { Entry, Sheet }
+import ./trucks { Number, Reason, Truck }
+
+// True if one of the entries says this about the truck.
+pub spec fn says<T: Equal>(entries: [Entry<T>], number: Number, what: T) -> Bool {
+  any entry in entries { entry.number == number and entry.what == what }
+}
+
+pub spec fn is_taker(call: Call, number: Number) -> Bool {
+  call.taker is some(taker) and taker.number == number
+}
+
+pub spec fn took_a_load(calls: [Call], number: Number) -> Bool {
+  any call in calls { is_taker(call, number) }
+}
+
+// Below, `order` is the line as it stands before the first load is called, and `earlier` is the
+// calls that came before the one in question.
+
+pub spec fn is_free(truck: Truck, earlier: [Call]) -> Bool {
+  truck.status is :waiting and not took_a_load(earlier, truck.number)
+}
+
+pub spec fn is_able_and_willing(truck: Truck, load: Load, sheet: Sheet) -> Bool {
+  loads.is_eligible(truck.vehicle, load) and not says(sheet.declines, truck.number, load.name)
+}
+
+// True if the load went to a truck behind the one at `at`, or to no truck.
+pub spec fn went_past(call: Call, order: [Truck], at: Int) -> Bool {
+  every place, truck in order {
+    if place <= at { not is_taker(call, truck.number) }
+  }
+}
+
+// Rule 1.
+pub spec fn skips_no_turn(call: Call, earlier: [Call], order: [Truck], sheet: Sheet) -> Bool {
+  every at, truck in order {
+    if is_free(truck, earlier) and is_able_and_willing(truck, call.load, sheet) {
+      not went_past(call, order, at)
+    }
+  }
+}
+
+// Rule 2.
+pub spec fn has_fit_taker(call: Call, earlier: [Call], order: [Truck], sheet: Sheet) -> Bool {
+  call.taker is none or any truck in order {
+    is_taker(call, truck.number)
+      and is_free(truck, earlier)
+      and is_able_and_willing(truck, call.load, sheet)
+  }
+}
+
+pub spec fn is_true_of(reason: Reason, truck: Truck, load: Load, sheet: Sheet) -> Bool {
+  match reason {
+    :ineligible(mismatch) => loads.is_true_mismatch(mismatch, truck.vehicle, load)
+    :declined =>
+      says(sheet.declines, truck.number, load.name) and loads.is_eligible(truck.vehicle, load)
+  }
+}
+
+// Rule 3.
+pub spec fn gives_true_reasons(call: Call, earlier: [Call], order: [Truck], sheet: Sheet) -> Bool {
+  (every at, truck in order {
+    if is_free(truck, earlier) and went_past(call, order, at) {
+      any pass in call.passes { pass.number == truck.number }
+    }
+  })
+    and every pass in call.passes {
+      any at, truck in order {
+        truck.number == pass.number
+          and is_free(truck, earlier)
+          and went_past(call, order, at)
+          and is_true_of(pass.reason, truck, call.load, sheet)
+      }
+    }
+}
+
+// Rules 1 to 3, for each of the sheet's loads in the order written.
+pub spec fn calls_are_fair(calls: [Call], order: [Truck], sheet: Sheet) -> Bool {
+  calls.size == sheet.loads.size and every k, call in calls {
+    call.load == sheet.loads[k]
+      and skips_no_turn(call, calls[..k], order, sheet)
+      and has_fit_taker(call, calls[..k], order, sheet)
+      and gives_true_reasons(call, calls[..k], order, sheet)
+  }
+}
