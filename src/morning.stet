@@ -3,7 +3,9 @@ import time
 import ./line { Call, Line, Penalty, Problem, Return }
 import ./loads { Load }
 import ./promises {
-  calls_are_fair, gives_true_reasons, has_fit_taker, is_free, skips_no_turn, took_a_load,
+  after_notice, after_notices, after_outcome, after_outcomes, as_entered, find, is_recorded,
+  is_taker, standing, calls_are_fair, gives_true_reasons, has_fit_taker, is_free, skips_no_turn,
+  took_a_load,
 }
 import ./rules { Rules }
 import ./sheet { Entry, Mistake, Notice, Outcome, Sheet }
@@ -49,6 +51,21 @@ pub fn hold(before: Register, sheet: Sheet) -> Morning {
     calls_are_fair(result.calls, opened.line.trucks, sheet)
   }
 
+  // Rule 4. Each truck is on the list just as the entries left it, or with the load that it took.
+  claim if succeeds {
+    every number: Number {
+      took_a_load(result.calls, number)
+        or standing(result.register.line.trucks, number)
+          == as_entered(before.line.trucks, sheet, number)
+    }
+  }
+
+  claim if succeeds {
+    every call in result.calls {
+      is_recorded(call, result.register.line.trucks, result.register.rules)
+    }
+  }
+
   if before.date is some(last) and sheet.date <= last { fail NotLater { date: sheet.date, last } }
 
   opening = open(before, sheet)
@@ -65,14 +82,32 @@ pub data Opening { rules: Rules, line: Line, minutes: List<Minute> }
 
 // Applies all that comes before the loads. Any entry that doesn't fit the line is found here.
 pub fn open(before: Register, sheet: Sheet) -> Opening {
+  // So the trucks that the loads are offered to are the right ones, with the right details.
+  claim if succeeds {
+    every number: Number {
+      standing(result.line.trucks, number) == as_entered(before.line.trucks, sheet, number)
+    }
+  }
+
   var rules = before.rules, list = before.line, minutes = List<Minute>()
   for change in sheet.rule_changes { rules.change(change) }
-  for entry in sheet.outcomes {
+  for done, entry in sheet.outcomes {
+    invariant every number: Number {
+      standing(list.trucks, number)
+        == after_outcomes(standing(before.line.trucks, number), number, sheet.outcomes[..done])
+    }
+
     event = settle(edit list, entry, rules) catch e { fail mistake_at(entry.line_number, e) }
     minutes.push(Minute { number: entry.number, event })
   }
 
-  for entry in sheet.notices {
+  spec settled = list.trucks
+  for done, entry in sheet.notices {
+    invariant every number: Number {
+      standing(list.trucks, number)
+        == after_notices(standing(settled, number), number, sheet.notices[..done])
+    }
+
     event = take_notice(edit list, entry) catch e { fail mistake_at(entry.line_number, e) }
     minutes.push(Minute { number: entry.number, event })
   }
@@ -92,6 +127,15 @@ fn mistake_at(line_number: Int, problem: Problem) -> Mistake {
 }
 
 fn settle(edit list: Line, entry: Entry<Outcome>, rules: Rules) -> Event {
+  claim if succeeds {
+    standing(list.trucks, entry.number)
+      == after_outcome(standing(old list.trucks, entry.number), entry.what)
+  }
+
+  claim every other: Number {
+    if other != entry.number { find(list.trucks, other) == find(old list.trucks, other) }
+  }
+
   match entry.what {
     :departed => {
       list.depart(entry.number)
@@ -106,6 +150,15 @@ fn settle(edit list: Line, entry: Entry<Outcome>, rules: Rules) -> Event {
 }
 
 fn take_notice(edit list: Line, entry: Entry<Notice>) -> Event {
+  claim if succeeds {
+    standing(list.trucks, entry.number)
+      == after_notice(standing(old list.trucks, entry.number), entry.what)
+  }
+
+  claim every other: Number {
+    if other != entry.number { find(list.trucks, other) == find(old list.trucks, other) }
+  }
+
   match entry.what {
     :back => :back(list.report_back(entry.number))
     :on_leave => {
@@ -146,11 +199,16 @@ fn offer_of(load: Load, declines: [Entry<Text>]) -> Offer {
 fn call_loads(edit list: Line, sheet: Sheet, rules: Rules) -> List<Call> {
   spec order = old list.trucks
   claim calls_are_fair(result, order, sheet)
+  claim every call in result { is_recorded(call, list.trucks, rules) }
+  claim every number: Number {
+    took_a_load(result, number) or find(list.trucks, number) == find(order, number)
+  }
 
   var calls = List<Call>()
   for k, load in sheet.loads {
     invariant calls.size == k
     invariant is_after_calls(list.trucks, order, calls)
+    invariant every call in calls { is_recorded(call, list.trucks, rules) }
     invariant every j, call in calls {
       call.load == sheet.loads[j]
         and skips_no_turn(call, calls[..j], order, sheet)
@@ -185,6 +243,16 @@ fn count_declines(
   outcomes: [Entry<Outcome>],
   rules: Rules,
 ) -> List<Minute> {
+  claim every number: Number {
+    standing(list.trucks, number) == standing(old list.trucks, number)
+  }
+
+  claim every number: Number {
+    if find(old list.trucks, number) is some(truck) and truck.status is not :waiting {
+      find(list.trucks, number) == truck
+    }
+  }
+
   var decliners = Set<Number>()
   for call in calls {
     for pass in call.passes {
@@ -202,6 +270,16 @@ fn count_declines(
   )
   var penalties = List<Minute>()
   for truck in due {
+    invariant every number: Number {
+      standing(list.trucks, number) == standing(old list.trucks, number)
+    }
+
+    invariant every number: Number {
+      if find(old list.trucks, number) is some(was) and was.status is not :waiting {
+        find(list.trucks, number) == was
+      }
+    }
+
     penalty = list.count_refusal(truck.number, rules) catch _ { panic("the truck is waiting") }
     penalties.push(Minute { number: truck.number, event: :declined(penalty) })
   }

@@ -1,9 +1,10 @@
 // The rules of NOTES.md, in the terms of a whole morning. `morning.hold` claims each of them.
 // Nothing here is built into the program, and nothing here calls the code that it judges.
 import ./line { Call }
-import ./loads { Load }
-import ./sheet { Entry, Sheet }
-import ./trucks { Number, Reason, Truck }
+import ./loads { Load, Vehicle }
+import ./rules { Rules }
+import ./sheet { Entry, Notice, Outcome, Sheet }
+import ./trucks { Number, Reason, Status, Truck }
 
 // True if one of the entries says this about the truck.
 pub spec fn says<T: Equal>(entries: [Entry<T>], number: Number, what: T) -> Bool {
@@ -48,7 +49,8 @@ pub spec fn skips_no_turn(call: Call, earlier: [Call], order: [Truck], sheet: Sh
 // Rule 2.
 pub spec fn has_fit_taker(call: Call, earlier: [Call], order: [Truck], sheet: Sheet) -> Bool {
   call.taker is none or any truck in order {
-    is_taker(call, truck.number)
+    call.taker is some(taker)
+      and taker == Truck { ..truck, status: taker.status }
       and is_free(truck, earlier)
       and is_able_and_willing(truck, call.load, sheet)
   }
@@ -86,5 +88,78 @@ pub spec fn calls_are_fair(calls: [Call], order: [Truck], sheet: Sheet) -> Bool 
       and skips_no_turn(call, calls[..k], order, sheet)
       and has_fit_taker(call, calls[..k], order, sheet)
       and gives_true_reasons(call, calls[..k], order, sheet)
+  }
+}
+
+pub spec fn find(order: [Truck], number: Number) -> Truck? {
+  order.first_where(truck => truck.number == number)
+}
+
+// A truck apart from its place and its counts. Where it's optional, none is a truck that isn't
+// listed.
+pub spec data Standing { owner: Text, vehicle: Vehicle, status: Status }
+
+pub spec fn standing(order: [Truck], number: Number) -> Standing? {
+  truck = try find(order, number)
+  Standing { owner: truck.owner, vehicle: truck.vehicle, status: truck.status }
+}
+
+pub spec fn after_outcome(start: Standing?, outcome: Outcome) -> Standing? {
+  was = try start
+  match outcome {
+    :departed => if was.status is :allotted(job) {
+      Standing { ..was, status: :on_trip(job) }
+    } else {
+      was
+    }
+    :canceled | :refused => Standing { ..was, status: :waiting }
+  }
+}
+
+pub spec fn after_notice(start: Standing?, notice: Notice) -> Standing? {
+  match notice {
+    :join(owner, vehicle) => Standing { owner, vehicle, status: :waiting }
+    :amend(owner, vehicle) => Standing { ..try start, owner, vehicle }
+    :back => Standing { ..try start, status: :waiting }
+    :on_leave => Standing { ..try start, status: :on_leave }
+    :remove => none
+  }
+}
+
+pub spec fn after_outcomes(
+  start: Standing?,
+  number: Number,
+  entries: [Entry<Outcome>],
+) -> Standing? {
+  last = entries.last() else return start
+  earlier = after_outcomes(start, number, entries[..entries.size - 1])
+  if last.number == number { after_outcome(earlier, last.what) } else { earlier }
+}
+
+pub spec fn after_notices(start: Standing?, number: Number, entries: [Entry<Notice>]) -> Standing? {
+  last = entries.last() else return start
+  earlier = after_notices(start, number, entries[..entries.size - 1])
+  if last.number == number { after_notice(earlier, last.what) } else { earlier }
+}
+
+// What yesterday's line and the entries about this one truck say of it.
+pub spec fn as_entered(before: [Truck], sheet: Sheet, number: Number) -> Standing? {
+  after_notices(
+    after_outcomes(standing(before, number), number, sheet.outcomes),
+    number,
+    sheet.notices,
+  )
+}
+
+// True if the load's taker, if any, ends the morning with that load as its job.
+pub spec fn is_recorded(call: Call, after: [Truck], rules: Rules) -> Bool {
+  if call.taker is some(taker) {
+    find(after, taker.number) == taker
+      and taker.status is :allotted(job)
+      and job.load == call.load
+      and job.keeps_place
+        == (call.load.km <= rules.short_km and taker.short_trips < rules.short_trips)
+  } else {
+    true
   }
 }
