@@ -3,9 +3,9 @@ import time
 import ./line { Call, Line, Penalty, Problem, Return }
 import ./loads { Load }
 import ./promises {
-  after_notice, after_notices, after_outcome, after_outcomes, as_entered, find, is_recorded,
-  is_taker, standing, calls_are_fair, gives_true_reasons, has_fit_taker, is_free, skips_no_turn,
-  took_a_load,
+  has_same_job, is_released, is_still_busy, job_of, says, after_notice, after_notices,
+  after_outcome, after_outcomes, as_entered, find, is_recorded, is_taker, standing, calls_are_fair,
+  gives_true_reasons, has_fit_taker, is_free, skips_no_turn, took_a_load,
 }
 import ./rules { Rules }
 import ./sheet { Entry, Mistake, Notice, Outcome, Sheet }
@@ -51,6 +51,14 @@ pub fn hold(before: Register, sheet: Sheet) -> Morning {
     calls_are_fair(result.calls, opened.line.trucks, sheet)
   }
 
+  // Rule 2 again: a job from an earlier morning is neither lost nor joined by a second.
+  claim every truck in before.line.trucks {
+    if succeeds and is_still_busy(truck, sheet) {
+      has_same_job(truck, result.register.line.trucks)
+        and not took_a_load(result.calls, truck.number)
+    }
+  }
+
   // Rule 4. Each truck is on the list just as the entries left it, or with the load that it took.
   claim if succeeds {
     every number: Number {
@@ -89,12 +97,20 @@ pub fn open(before: Register, sheet: Sheet) -> Opening {
     }
   }
 
+  claim every truck in before.line.trucks {
+    if succeeds and is_still_busy(truck, sheet) { has_same_job(truck, result.line.trucks) }
+  }
+
   var rules = before.rules, list = before.line, minutes = List<Minute>()
   for change in sheet.rule_changes { rules.change(change) }
   for done, entry in sheet.outcomes {
     invariant every number: Number {
       standing(list.trucks, number)
         == after_outcomes(standing(before.line.trucks, number), number, sheet.outcomes[..done])
+    }
+
+    invariant every truck in before.line.trucks {
+      if not is_released(truck.number, sheet.outcomes[..done]) { has_same_job(truck, list.trucks) }
     }
 
     event = settle(edit list, entry, rules) catch e { fail mistake_at(entry.line_number, e) }
@@ -106,6 +122,12 @@ pub fn open(before: Register, sheet: Sheet) -> Opening {
     invariant every number: Number {
       standing(list.trucks, number)
         == after_notices(standing(settled, number), number, sheet.notices[..done])
+    }
+
+    invariant every truck in settled {
+      if truck.has_job() and not says(sheet.notices[..done], truck.number, :back) {
+        find(list.trucks, truck.number) == truck
+      }
     }
 
     event = take_notice(edit list, entry) catch e { fail mistake_at(entry.line_number, e) }

@@ -4,7 +4,7 @@ import ./line { Call }
 import ./loads { Load, Vehicle }
 import ./rules { Rules }
 import ./sheet { Entry, Notice, Outcome, Sheet }
-import ./trucks { Number, Reason, Status, Truck }
+import ./trucks { Job, Number, Reason, Status, Truck }
 
 // True if one of the entries says this about the truck.
 pub spec fn says<T: Equal>(entries: [Entry<T>], number: Number, what: T) -> Bool {
@@ -162,4 +162,27 @@ pub spec fn is_recorded(call: Call, after: [Truck], rules: Rules) -> Bool {
   } else {
     true
   }
+}
+
+pub spec fn job_of(truck: Truck) -> Job? {
+  match truck.status {
+    :allotted(job) | :on_trip(job) => job
+    :waiting | :on_leave => none
+  }
+}
+
+// True if the truck's job is called off, by the shipper or by the truck.
+pub spec fn is_released(number: Number, outcomes: [Entry<Outcome>]) -> Bool {
+  says(outcomes, number, :canceled) or says(outcomes, number, :refused)
+}
+
+// True if the truck came into the morning with a job, and no entry ends it.
+pub spec fn is_still_busy(truck: Truck, sheet: Sheet) -> Bool {
+  job_of(truck) is not none
+    and not is_released(truck.number, sheet.outcomes)
+    and not says(sheet.notices, truck.number, :back)
+}
+
+pub spec fn has_same_job(truck: Truck, order: [Truck]) -> Bool {
+  find(order, truck.number) is some(now) and job_of(now) == job_of(truck)
 }
