@@ -1,15 +1,18 @@
 // Applies a morning's sheet: the rules, then the outcomes, the notices, the loads and the refusals.
 import time
-import ./line { Call, Line, Penalty, Problem, Return }
+import ./line { Call, Line, Penalty, Problem, Return, is_listed, keeps_lead }
 import ./loads { Load }
 import ./promises {
-  has_same_job, is_released, is_still_busy, job_of, says, after_notice, after_notices,
-  after_outcome, after_outcomes, as_entered, find, is_recorded, is_taker, standing, calls_are_fair,
-  gives_true_reasons, has_fit_taker, is_free, skips_no_turn, took_a_load,
+  has_same_job, is_released, is_still_busy, job_of, says, refusals_of, declined_in_turn, is_refuser,
+  is_on_last_refusal, gives_up_place, after_notice, after_notices, after_outcome, after_outcomes,
+  as_entered, find, is_recorded, is_taker, standing, calls_are_fair, gives_true_reasons,
+  has_fit_taker, is_free, skips_no_turn, took_a_load,
 }
 import ./rules { Rules }
 import ./sheet { Entry, Mistake, Notice, Outcome, Sheet }
 import ./trucks { Number, Offer, Truck }
+
+part morning_stages
 
 // All that one morning hands on to the next. `date` is none until the first morning.
 pub data Register { date: time.Date? = none, rules: Rules = Rules {}, line: Line = Line() }
@@ -74,13 +77,35 @@ pub fn hold(before: Register, sheet: Sheet) -> Morning {
     }
   }
 
+  // Rule 6. Nobody gets ahead of a truck, unless it gives up its place or refuses once too often.
+  claim every truck in before.line.trucks {
+    if succeeds and not gives_up_place(truck, sheet.outcomes, sheet.notices) {
+      keeps_lead(truck.number, before.line.trucks, result.register.line.trucks)
+        or (is_refuser(truck.number, sheet, result.calls)
+          and is_on_last_refusal(truck, result.register.rules))
+    }
+  }
+
+  // A morning counts one refusal at most against a truck, and only if it refused.
+  claim every number: Number {
+    if succeeds {
+      refusals_of(result.register.line.trucks, number)
+        <= refusals_of(before.line.trucks, number)
+          + if is_refuser(number, sheet, result.calls) { 1 } else { 0 }
+    }
+  }
+
   if before.date is some(last) and sheet.date <= last { fail NotLater { date: sheet.date, last } }
 
   opening = open(before, sheet)
   rules = opening.rules
   var list = take opening.line
   calls = call_loads(edit list, sheet, rules)
-  penalties = count_declines(edit list, calls, sheet.outcomes, rules)
+
+  // This waits until every load has been called, so that losing a place can't cost a truck a load
+  // today.
+  due = decliners_of(list, calls, sheet.outcomes)
+  penalties = count_declines(edit list, due, rules)
   register = Register { date: sheet.date, rules, line: list }
   Morning { minutes: opening.minutes, calls, penalties, register }
 }
@@ -101,38 +126,26 @@ pub fn open(before: Register, sheet: Sheet) -> Opening {
     if succeeds and is_still_busy(truck, sheet) { has_same_job(truck, result.line.trucks) }
   }
 
-  var rules = before.rules, list = before.line, minutes = List<Minute>()
+  claim every truck in before.line.trucks {
+    if succeeds and not gives_up_place(truck, sheet.outcomes, sheet.notices) {
+      keeps_lead(truck.number, before.line.trucks, result.line.trucks)
+        or (says(sheet.outcomes, truck.number, :refused)
+          and is_on_last_refusal(truck, result.rules))
+    }
+  }
+
+  claim every number: Number {
+    if succeeds {
+      refusals_of(result.line.trucks, number)
+        <= refusals_of(before.line.trucks, number)
+          + if says(sheet.outcomes, number, :refused) { 1 } else { 0 }
+    }
+  }
+
+  var rules = before.rules, list = before.line
   for change in sheet.rule_changes { rules.change(change) }
-  for done, entry in sheet.outcomes {
-    invariant every number: Number {
-      standing(list.trucks, number)
-        == after_outcomes(standing(before.line.trucks, number), number, sheet.outcomes[..done])
-    }
-
-    invariant every truck in before.line.trucks {
-      if not is_released(truck.number, sheet.outcomes[..done]) { has_same_job(truck, list.trucks) }
-    }
-
-    event = settle(edit list, entry, rules) catch e { fail mistake_at(entry.line_number, e) }
-    minutes.push(Minute { number: entry.number, event })
-  }
-
-  spec settled = list.trucks
-  for done, entry in sheet.notices {
-    invariant every number: Number {
-      standing(list.trucks, number)
-        == after_notices(standing(settled, number), number, sheet.notices[..done])
-    }
-
-    invariant every truck in settled {
-      if truck.has_job() and not says(sheet.notices[..done], truck.number, :back) {
-        find(list.trucks, truck.number) == truck
-      }
-    }
-
-    event = take_notice(edit list, entry) catch e { fail mistake_at(entry.line_number, e) }
-    minutes.push(Minute { number: entry.number, event })
-  }
+  var minutes = settle_all(edit list, sheet.outcomes, rules)
+  minutes.append(take_notices(edit list, sheet.notices))
 
   // A decline by a truck that isn't waiting is likely to be a mistyped number.
   for entry in sheet.declines {
@@ -148,14 +161,40 @@ fn mistake_at(line_number: Int, problem: Problem) -> Mistake {
   Mistake { line_number, message: problem.message() }
 }
 
+fn settle_all(edit list: Line, outcomes: [Entry<Outcome>], rules: Rules) -> List<Minute> {
+  claim if succeeds {
+    is_after_outcomes(list.trucks, old list.trucks, outcomes, rules)
+  }
+
+  var minutes = List<Minute>()
+  for done, entry in outcomes {
+    invariant is_after_outcomes(list.trucks, old list.trucks, outcomes[..done], rules)
+
+    event = settle(edit list, entry, rules) catch e { fail mistake_at(entry.line_number, e) }
+    minutes.push(Minute { number: entry.number, event })
+  }
+
+  minutes
+}
+
 fn settle(edit list: Line, entry: Entry<Outcome>, rules: Rules) -> Event {
+  claim leaves_others_alone(entry.number, old list.trucks, list.trucks)
   claim if succeeds {
     standing(list.trucks, entry.number)
       == after_outcome(standing(old list.trucks, entry.number), entry.what)
   }
 
-  claim every other: Number {
-    if other != entry.number { find(list.trucks, other) == find(old list.trucks, other) }
+  claim refusals_of(list.trucks, entry.number)
+    <= refusals_of(old list.trucks, entry.number) + if entry.what is :refused { 1 } else { 0 }
+  claim if succeeds {
+    find(old list.trucks, entry.number) is some(truck) and truck.has_job()
+  }
+
+  claim every truck in old list.trucks {
+    keeps_lead(truck.number, old list.trucks, list.trucks)
+      or (truck.number == entry.number
+        and entry.what is :refused
+        and is_on_last_refusal(truck, rules))
   }
 
   match entry.what {
@@ -171,14 +210,25 @@ fn settle(edit list: Line, entry: Entry<Outcome>, rules: Rules) -> Event {
   }
 }
 
+fn take_notices(edit list: Line, notices: [Entry<Notice>]) -> List<Minute> {
+  claim if succeeds { is_after_notices(list.trucks, old list.trucks, notices) }
+
+  var minutes = List<Minute>()
+  for done, entry in notices {
+    invariant is_after_notices(list.trucks, old list.trucks, notices[..done])
+
+    event = take_notice(edit list, entry) catch e { fail mistake_at(entry.line_number, e) }
+    minutes.push(Minute { number: entry.number, event })
+  }
+
+  minutes
+}
+
 fn take_notice(edit list: Line, entry: Entry<Notice>) -> Event {
+  claim leaves_others_alone(entry.number, old list.trucks, list.trucks)
   claim if succeeds {
     standing(list.trucks, entry.number)
       == after_notice(standing(old list.trucks, entry.number), entry.what)
-  }
-
-  claim every other: Number {
-    if other != entry.number { find(list.trucks, other) == find(old list.trucks, other) }
   }
 
   match entry.what {
@@ -244,35 +294,15 @@ fn call_loads(edit list: Line, sheet: Sheet, rules: Rules) -> List<Call> {
   calls
 }
 
-// Calling loads moves no truck, and changes only the status of those that took one.
-spec fn is_after_calls(now: [Truck], order: [Truck], calls: [Call]) -> Bool {
-  now.size == order.size and every at, truck in order {
-    if took_a_load(calls, truck.number) {
-      now[at].status is :allotted(_) and now[at] == Truck { ..truck, status: now[at].status }
-    } else {
-      now[at] == truck
-    }
-  }
-}
-
-// Counts one refusal against each truck that declined a load in its turn and took no other. This
-// waits until every load has been called, so that losing a place can't cost a truck a load today.
-// A truck that refused its allotment has been counted already, and may well be declining the same
-// load again.
-fn count_declines(
-  edit list: Line,
-  calls: [Call],
-  outcomes: [Entry<Outcome>],
-  rules: Rules,
-) -> List<Minute> {
-  claim every number: Number {
-    standing(list.trucks, number) == standing(old list.trucks, number)
-  }
-
-  claim every number: Number {
-    if find(old list.trucks, number) is some(truck) and truck.status is not :waiting {
-      find(list.trucks, number) == truck
-    }
+// Returns the trucks that declined a load in their turn and took no other. A truck that refused its
+// allotment has been counted already, and may well be declining the same load again.
+fn decliners_of(list: Line, calls: [Call], outcomes: [Entry<Outcome>]) -> List<Truck> {
+  claim is_distinct(result)
+  claim every truck in result {
+    find(list.trucks, truck.number) == truck
+      and truck.status is :waiting
+      and declined_in_turn(calls, truck.number)
+      and not says(outcomes, truck.number, :refused)
   }
 
   var decliners = Set<Number>()
@@ -285,22 +315,21 @@ fn count_declines(
   counted = Set.of(outcomes.filter(entry => entry.what is :refused).map(entry => entry.number))
 
   // Going by the line keeps the order among trucks that lose their places together.
-  due = list.trucks.filter(
+  list.trucks.filter(
     truck => truck.status is :waiting
       and decliners.has(truck.number)
       and not counted.has(truck.number)
   )
-  var penalties = List<Minute>()
-  for truck in due {
-    invariant every number: Number {
-      standing(list.trucks, number) == standing(old list.trucks, number)
-    }
+}
 
-    invariant every number: Number {
-      if find(old list.trucks, number) is some(was) and was.status is not :waiting {
-        find(list.trucks, number) == was
-      }
-    }
+// Counts one refusal against each of the trucks.
+fn count_declines(edit list: Line, due: [Truck], rules: Rules) -> List<Minute> {
+  proved require is_distinct(due)
+  claim is_after_declines(list.trucks, old list.trucks, due, rules)
+
+  var penalties = List<Minute>()
+  for done, truck in due {
+    invariant is_after_declines(list.trucks, old list.trucks, due[..done], rules)
 
     penalty = list.count_refusal(truck.number, rules) catch _ { panic("the truck is waiting") }
     penalties.push(Minute { number: truck.number, event: :declined(penalty) })

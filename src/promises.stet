@@ -186,3 +186,37 @@ pub spec fn is_still_busy(truck: Truck, sheet: Sheet) -> Bool {
 pub spec fn has_same_job(truck: Truck, order: [Truck]) -> Bool {
   find(order, truck.number) is some(now) and job_of(now) == job_of(truck)
 }
+
+pub spec fn refusals_of(order: [Truck], number: Number) -> Int {
+  find(order, number)?.refusals else 0
+}
+
+pub spec fn declined_in_turn(calls: [Call], number: Number) -> Bool {
+  any call in calls {
+    any pass in call.passes { pass.number == number and pass.reason is :declined }
+  }
+}
+
+// True if the morning gives a ground for counting a refusal against the truck.
+pub spec fn is_refuser(number: Number, sheet: Sheet, calls: [Call]) -> Bool {
+  says(sheet.outcomes, number, :refused)
+    or (declined_in_turn(calls, number) and not took_a_load(calls, number))
+}
+
+// True if one more refusal would lose the truck its place.
+pub spec fn is_on_last_refusal(truck: Truck, rules: Rules) -> Bool {
+  truck.refusals + 1 >= rules.refusals
+}
+
+// True if the truck leaves the union, or comes back from leave or from a trip that used its turn.
+pub spec fn gives_up_place(
+  truck: Truck,
+  outcomes: [Entry<Outcome>],
+  notices: [Entry<Notice>],
+) -> Bool {
+  is_on_leave = truck.status is :on_leave or says(notices, truck.number, :on_leave)
+  used_turn =
+    job_of(truck) is some(job) and not job.keeps_place and not is_released(truck.number, outcomes)
+  says(notices, truck.number, :remove)
+    or (says(notices, truck.number, :back) and (is_on_leave or used_turn))
+}
