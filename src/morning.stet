@@ -3,10 +3,10 @@ import time
 import ./line { Call, Line, Penalty, Problem, Return, is_listed, keeps_lead }
 import ./loads { Load }
 import ./promises {
-  has_same_job, is_released, is_still_busy, job_of, says, refusals_of, declined_in_turn, is_refuser,
-  is_on_last_refusal, gives_up_place, after_notice, after_notices, after_outcome, after_outcomes,
-  as_entered, find, is_recorded, is_taker, standing, calls_are_fair, gives_true_reasons,
-  has_fit_taker, is_free, skips_no_turn, took_a_load,
+  has_same_job, is_released, is_still_busy, job_of, says, refusals_of, returns_to_line,
+  declined_in_turn, is_refuser, is_on_last_refusal, gives_up_place, after_notice, after_notices,
+  after_outcome, after_outcomes, as_entered, find, is_recorded, is_taker, standing, calls_are_fair,
+  gives_true_reasons, has_fit_taker, is_free, skips_no_turn, took_a_load,
 }
 import ./rules { Rules }
 import ./sheet { Entry, Mistake, Notice, Outcome, Sheet }
@@ -77,6 +77,35 @@ pub fn hold(before: Register, sheet: Sheet) -> Morning {
     }
   }
 
+  // Rule 5. Nobody gets ahead of a truck on the morning that it's allotted. Once the loads are
+  // being called, only a truck that declines, and takes none, can lose its place.
+  claim if succeeds and open(before, sheet) returns opened {
+    every truck in opened.line.trucks {
+      keeps_lead(truck.number, opened.line.trucks, result.register.line.trucks)
+        or (declined_in_turn(result.calls, truck.number)
+          and not took_a_load(result.calls, truck.number)
+          and is_on_last_refusal(truck, result.register.rules))
+    }
+  }
+
+  // Nor does anybody get ahead of it on a later morning, for as long as its job lasts.
+  claim every truck in before.line.trucks {
+    if succeeds and is_still_busy(truck, sheet) {
+      keeps_lead(truck.number, before.line.trucks, result.register.line.trucks)
+    }
+  }
+
+  // When the shipper cancels, it waits in that place for the same morning's loads, and is still
+  // there afterward unless it turns one down.
+  claim every truck in before.line.trucks {
+    if succeeds and returns_to_line(truck.number, sheet) and open(before, sheet) returns opened {
+      find(opened.line.trucks, truck.number)?.status == :waiting
+        and keeps_lead(truck.number, before.line.trucks, opened.line.trucks)
+        and (keeps_lead(truck.number, before.line.trucks, result.register.line.trucks)
+          or declined_in_turn(result.calls, truck.number))
+    }
+  }
+
   // Rule 6. Nobody gets ahead of a truck, unless it gives up its place or refuses once too often.
   claim every truck in before.line.trucks {
     if succeeds and not gives_up_place(truck, sheet.outcomes, sheet.notices) {
@@ -123,7 +152,10 @@ pub fn open(before: Register, sheet: Sheet) -> Opening {
   }
 
   claim every truck in before.line.trucks {
-    if succeeds and is_still_busy(truck, sheet) { has_same_job(truck, result.line.trucks) }
+    if succeeds and is_still_busy(truck, sheet) {
+      has_same_job(truck, result.line.trucks)
+        and keeps_lead(truck.number, before.line.trucks, result.line.trucks)
+    }
   }
 
   claim every truck in before.line.trucks {
@@ -139,6 +171,13 @@ pub fn open(before: Register, sheet: Sheet) -> Opening {
       refusals_of(result.line.trucks, number)
         <= refusals_of(before.line.trucks, number)
           + if says(sheet.outcomes, number, :refused) { 1 } else { 0 }
+    }
+  }
+
+  claim every truck in before.line.trucks {
+    if succeeds and returns_to_line(truck.number, sheet) {
+      find(result.line.trucks, truck.number)?.status == :waiting
+        and keeps_lead(truck.number, before.line.trucks, result.line.trucks)
     }
   }
 

@@ -40,7 +40,9 @@ spec fn is_after_notices(now: [Truck], start: [Truck], notices: [Entry<Notice>])
       and refusals_of(now, number) <= refusals_of(start, number)
   })
     and (every was in start {
-      if was.has_job() and not says(notices, was.number, :back) { find(now, was.number) == was }
+      if was.has_job() and not says(notices, was.number, :back) {
+        find(now, was.number) == was and keeps_lead(was.number, start, now)
+      }
     })
     and every was in start {
       if not gives_up_place(was, [], notices) {

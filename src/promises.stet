@@ -187,6 +187,13 @@ pub spec fn has_same_job(truck: Truck, order: [Truck]) -> Bool {
   find(order, truck.number) is some(now) and job_of(now) == job_of(truck)
 }
 
+// True if the shipper cancels, and the truck doesn't then go on leave or leave the union.
+pub spec fn returns_to_line(number: Number, sheet: Sheet) -> Bool {
+  says(sheet.outcomes, number, :canceled)
+    and not says(sheet.notices, number, :on_leave)
+    and not says(sheet.notices, number, :remove)
+}
+
 pub spec fn refusals_of(order: [Truck], number: Number) -> Int {
   find(order, number)?.refusals else 0
 }
