@@ -3,10 +3,10 @@ import time
 import ./line { Call, Line, Penalty, Problem, Return, is_listed, keeps_lead }
 import ./loads { Load }
 import ./promises {
-  has_same_job, is_released, is_still_busy, job_of, says, refusals_of, returns_to_line,
-  declined_in_turn, is_refuser, is_on_last_refusal, gives_up_place, after_notice, after_notices,
-  after_outcome, after_outcomes, as_entered, find, is_recorded, is_taker, standing, calls_are_fair,
-  gives_true_reasons, has_fit_taker, is_free, skips_no_turn, took_a_load,
+  after_notice, after_notices, after_outcome, after_outcomes, as_entered, calls_are_fair,
+  declined_in_turn, find, gives_true_reasons, gives_up_place, has_fit_taker, has_same_job,
+  is_on_last_refusal, is_recorded, is_refuser, is_released, is_still_busy, job_of, refusals_of,
+  returns_to_line, says, skips_no_turn, standing, took_a_load,
 }
 import ./rules { Rules }
 import ./sheet { Entry, Mistake, Notice, Outcome, Sheet }
@@ -151,34 +151,8 @@ pub fn open(before: Register, sheet: Sheet) -> Opening {
     }
   }
 
-  claim every truck in before.line.trucks {
-    if succeeds and is_still_busy(truck, sheet) {
-      has_same_job(truck, result.line.trucks)
-        and keeps_lead(truck.number, before.line.trucks, result.line.trucks)
-    }
-  }
-
-  claim every truck in before.line.trucks {
-    if succeeds and not gives_up_place(truck, sheet.outcomes, sheet.notices) {
-      keeps_lead(truck.number, before.line.trucks, result.line.trucks)
-        or (says(sheet.outcomes, truck.number, :refused)
-          and is_on_last_refusal(truck, result.rules))
-    }
-  }
-
-  claim every number: Number {
-    if succeeds {
-      refusals_of(result.line.trucks, number)
-        <= refusals_of(before.line.trucks, number)
-          + if says(sheet.outcomes, number, :refused) { 1 } else { 0 }
-    }
-  }
-
-  claim every truck in before.line.trucks {
-    if succeeds and returns_to_line(truck.number, sheet) {
-      find(result.line.trucks, truck.number)?.status == :waiting
-        and keeps_lead(truck.number, before.line.trucks, result.line.trucks)
-    }
+  claim if succeeds {
+    is_after_entries(result.line.trucks, before.line.trucks, sheet, result.rules)
   }
 
   var rules = before.rules, list = before.line

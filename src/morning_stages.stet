@@ -15,44 +15,86 @@ spec fn is_after_outcomes(
   outcomes: [Entry<Outcome>],
   rules: Rules,
 ) -> Bool {
-  (every number: Number {
+  every number: Number {
     standing(now, number) == after_outcomes(standing(start, number), number, outcomes)
       and refusals_of(now, number)
-        <= refusals_of(start, number) + if says(outcomes, number, :refused) { 1 } else { 0 }
-  })
-    and every was in start {
-      find(now, was.number) is some(truck)
-        and (if is_released(was.number, outcomes) {
-          was.has_job() and truck.status is :waiting
-        } else {
-          job_of(truck) == job_of(was)
-        })
-        and (truck.status is :on_leave) == (was.status is :on_leave)
-        and not (says(outcomes, was.number, :canceled) and says(outcomes, was.number, :refused))
-        and (keeps_lead(was.number, start, now)
-          or (says(outcomes, was.number, :refused) and is_on_last_refusal(was, rules)))
-    }
+        <= refusals_of(start, number) + refusals_entered(number, outcomes)
+      and (find(start, number) is none or is_settled(number, now, start, outcomes, rules))
+  }
+}
+
+spec fn refusals_entered(number: Number, outcomes: [Entry<Outcome>]) -> Int {
+  if says(outcomes, number, :refused) { 1 } else { 0 }
+}
+
+// A job is called off once at most, and only a last refusal moves the truck.
+spec fn is_settled(
+  number: Number,
+  now: [Truck],
+  start: [Truck],
+  outcomes: [Entry<Outcome>],
+  rules: Rules,
+) -> Bool {
+  was = find(start, number) else return false
+  truck = find(now, number) else return false
+  is_refused = says(outcomes, number, :refused)
+  has_right_status = if is_released(number, outcomes) {
+    was.has_job() and truck.status is :waiting
+  } else {
+    job_of(truck) == job_of(was) and (truck.status is :on_leave) == (was.status is :on_leave)
+  }
+
+  has_right_status
+    and not (is_refused and says(outcomes, number, :canceled))
+    and (keeps_lead(number, start, now) or (is_refused and is_on_last_refusal(was, rules)))
 }
 
 spec fn is_after_notices(now: [Truck], start: [Truck], notices: [Entry<Notice>]) -> Bool {
-  (every number: Number {
+  every number: Number {
     standing(now, number) == after_notices(standing(start, number), number, notices)
       and refusals_of(now, number) <= refusals_of(start, number)
-  })
-    and (every was in start {
-      if was.has_job() and not says(notices, was.number, :back) {
-        find(now, was.number) == was and keeps_lead(was.number, start, now)
-      }
-    })
-    and every was in start {
-      if not gives_up_place(was, [], notices) {
-        keeps_lead(was.number, start, now)
-          and find(now, was.number) is some(truck)
-          and (truck.status is :waiting
-            or truck.status == was.status
-            or (truck.status is :on_leave and says(notices, was.number, :on_leave)))
-      }
-    }
+      and holds_place(number, now, start, notices)
+  }
+}
+
+// No notice touches a truck with a job until it's back, or moves one that doesn't give up its
+// place.
+spec fn holds_place(
+  number: Number,
+  now: [Truck],
+  start: [Truck],
+  notices: [Entry<Notice>],
+) -> Bool {
+  was = find(start, number) else return true
+  if was.has_job() and not says(notices, number, :back) {
+    return find(now, number) == was and keeps_lead(number, start, now)
+  }
+
+  if gives_up_place(was, [], notices) { return true }
+  truck = find(now, number) else return false
+  keeps_lead(number, start, now)
+    and (truck.status is :waiting
+      or truck.status == was.status
+      or (truck.status is :on_leave and says(notices, number, :on_leave)))
+}
+
+// Rules 2, 5 and 6, as far as the first load.
+spec fn is_after_entries(now: [Truck], start: [Truck], sheet: Sheet, rules: Rules) -> Bool {
+  every number: Number {
+    refusals_of(now, number)
+        <= refusals_of(start, number) + refusals_entered(number, sheet.outcomes)
+      and is_ready(number, now, start, sheet, rules)
+  }
+}
+
+spec fn is_ready(number: Number, now: [Truck], start: [Truck], sheet: Sheet, rules: Rules) -> Bool {
+  was = find(start, number) else return true
+  has_place = keeps_lead(number, start, now)
+  if is_still_busy(was, sheet) { return has_place and has_same_job(was, now) }
+  if returns_to_line(number, sheet) { return has_place and find(now, number)?.status == :waiting }
+  has_place
+    or gives_up_place(was, sheet.outcomes, sheet.notices)
+    or (says(sheet.outcomes, number, :refused) and is_on_last_refusal(was, rules))
 }
 
 // Calling loads moves no truck, and changes only the status of those that took one.
