@@ -17,8 +17,20 @@ Book is Json { is_saved = true }
 pub data Unusable { message: Text }
 
 pub fn Book.enter(edit self, written: Str) -> Morning {
+  // The book gets all that `hold` worked out, or nothing. So what's claimed there holds of the
+  // book.
+  claim if fails { identical(self, old self) }
+  claim succeeds
+    == (sheet.parse(written) returns parsed and morning.hold(old @register, parsed) returns _)
+  claim if succeeds
+      and sheet.parse(written) returns parsed
+      and morning.hold(old @register, parsed) returns held {
+    identical(result, held) and identical(@register, held.register)
+  }
+
+  // It can then be undone, and printed again.
   claim if succeeds {
-    @last is some(last) and identical(last.before, old @register)
+    @last is some(last) and identical(last.before, old @register) and last.sheet == written
   }
 
   held = morning.hold(@register, sheet.parse(written))
@@ -31,6 +43,14 @@ pub type NoMorning = none_kept | last_is(time.Date)
 
 // A report can be far larger than the book, so it's worked out again and not saved.
 pub fn Book.last_morning(self) -> Morning {
+  claim if succeeds { result.register == @register }
+  claim if @last is some(last)
+      and sheet.parse(last.sheet) returns parsed
+      and morning.hold(last.before, parsed) returns held
+      and held.register == @register {
+    succeeds and identical(result, held)
+  }
+
   last = @last else fail NoMorning.none_kept
   held = morning.hold(last.before, sheet.parse(last.sheet)) catch _ { fail out_of_step() }
   if held.register != @register { fail out_of_step() }
@@ -43,8 +63,10 @@ fn out_of_step() -> Unusable {
 
 // The caller names the date, so that an undo can't take back a morning that they haven't seen.
 fn Book.undo(edit self, date: time.Date) {
+  claim succeeds == (old @last is not none and old @register.date == date)
+  claim if fails { identical(self, old self) }
   claim if succeeds {
-    old @last is some(last) and identical(@register, last.before)
+    old @last is some(last) and identical(@register, last.before) and @last is none
   }
 
   last = @last else fail NoMorning.none_kept

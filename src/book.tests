@@ -26,3 +26,5 @@ test "weeks of mornings match the model" (seed: u64) {
     }
   }
 }
+
+test "a book reads back as it was saved" (book: Book) { expect decode(encode(book)) == book }

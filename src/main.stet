@@ -7,6 +7,9 @@ import ./morning { NotLater }
 import ./report
 import ./sheet { Mistake }
 
+// Any other way to write the book would get around what's claimed of these.
+claim never uses files except [files.read, book.create, book.save_morning, book.undo_morning]
+
 // Keeps a truck owners' union's turn list from day to day.
 data Options {
   book: cli.File?,  // where the line is saved (default: turns.json)
@@ -30,6 +33,10 @@ Entering is cli.Cli
 
 fn enter_morning(path: Path, written: Str, is_dry_run: Bool) -> Text {
   claim if is_dry_run { io.update never called }
+  claim never uses files except [files.read, io.update]
+
+  // No allotment is announced unless it has been saved.
+  claim if succeeds and not is_dry_run { io.update returned _ }
 
   if is_dry_run {
     var unsaved = book.read(path)
