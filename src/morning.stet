@@ -5,8 +5,9 @@ import ./loads { Load }
 import ./promises {
   after_notice, after_notices, after_outcome, after_outcomes, as_entered, calls_are_fair,
   declined_in_turn, find, gives_true_reasons, gives_up_place, has_fit_taker, has_same_job,
-  is_on_last_refusal, is_recorded, is_refuser, is_released, is_still_busy, job_of, refusals_of,
-  returns_to_line, says, skips_no_turn, standing, took_a_load,
+  is_on_last_refusal, is_recorded, is_refuser, is_released, is_still_busy, job_of, notice_fits,
+  notices_fit, outcome_fits, outcomes_fit, refusals_of, returns_to_line, says, sheet_fits,
+  skips_no_turn, standing, took_a_load,
 }
 import ./rules { Rules }
 import ./sheet { Entry, Mistake, Notice, Outcome, Sheet }
@@ -44,9 +45,10 @@ pub fn hold(before: Register, sheet: Sheet) -> Morning {
   claim if succeeds { result.register.date == sheet.date }
   claim if before.date is some(last) and sheet.date <= last { fails }
 
-  // A sheet with a later date is refused only for an entry that doesn't fit the line.
+  // A sheet with a later date is refused exactly when it has an entry that doesn't fit the line.
   claim if before.date is none or (before.date is some(last) and last < sheet.date) {
-    succeeds == (open(before, sheet) returns _)
+    succeeds == sheet_fits(before.line.trucks, sheet)
+      and succeeds == (open(before, sheet) returns _)
   }
 
   // Rules 1 to 3.
@@ -144,7 +146,9 @@ pub data Opening { rules: Rules, line: Line, minutes: List<Minute> }
 
 // Applies all that comes before the loads. Any entry that doesn't fit the line is found here.
 pub fn open(before: Register, sheet: Sheet) -> Opening {
-  // So the trucks that the loads are offered to are the right ones, with the right details.
+  claim succeeds == sheet_fits(before.line.trucks, sheet)
+
+  // The trucks that the loads are offered to are the right ones, with the right details.
   claim if succeeds {
     every number: Number {
       standing(result.line.trucks, number) == as_entered(before.line.trucks, sheet, number)
@@ -175,12 +179,14 @@ fn mistake_at(line_number: Int, problem: Problem) -> Mistake {
 }
 
 fn settle_all(edit list: Line, outcomes: [Entry<Outcome>], rules: Rules) -> List<Minute> {
+  claim succeeds == outcomes_fit(old list.trucks, outcomes)
   claim if succeeds {
     is_after_outcomes(list.trucks, old list.trucks, outcomes, rules)
   }
 
   var minutes = List<Minute>()
   for done, entry in outcomes {
+    invariant outcomes_fit(old list.trucks, outcomes[..done])
     invariant is_after_outcomes(list.trucks, old list.trucks, outcomes[..done], rules)
 
     event = settle(edit list, entry, rules) catch e { fail mistake_at(entry.line_number, e) }
@@ -191,6 +197,7 @@ fn settle_all(edit list: Line, outcomes: [Entry<Outcome>], rules: Rules) -> List
 }
 
 fn settle(edit list: Line, entry: Entry<Outcome>, rules: Rules) -> Event {
+  claim succeeds == outcome_fits(standing(old list.trucks, entry.number), entry.what)
   claim leaves_others_alone(entry.number, old list.trucks, list.trucks)
   claim if succeeds {
     standing(list.trucks, entry.number)
@@ -199,9 +206,6 @@ fn settle(edit list: Line, entry: Entry<Outcome>, rules: Rules) -> Event {
 
   claim refusals_of(list.trucks, entry.number)
     <= refusals_of(old list.trucks, entry.number) + if entry.what is :refused { 1 } else { 0 }
-  claim if succeeds {
-    find(old list.trucks, entry.number) is some(truck) and truck.has_job()
-  }
 
   claim every truck in old list.trucks {
     keeps_lead(truck.number, old list.trucks, list.trucks)
@@ -224,10 +228,12 @@ fn settle(edit list: Line, entry: Entry<Outcome>, rules: Rules) -> Event {
 }
 
 fn take_notices(edit list: Line, notices: [Entry<Notice>]) -> List<Minute> {
+  claim succeeds == notices_fit(old list.trucks, [], notices)
   claim if succeeds { is_after_notices(list.trucks, old list.trucks, notices) }
 
   var minutes = List<Minute>()
   for done, entry in notices {
+    invariant notices_fit(old list.trucks, [], notices[..done])
     invariant is_after_notices(list.trucks, old list.trucks, notices[..done])
 
     event = take_notice(edit list, entry) catch e { fail mistake_at(entry.line_number, e) }
@@ -238,6 +244,7 @@ fn take_notices(edit list: Line, notices: [Entry<Notice>]) -> List<Minute> {
 }
 
 fn take_notice(edit list: Line, entry: Entry<Notice>) -> Event {
+  claim succeeds == notice_fits(standing(old list.trucks, entry.number), entry.what)
   claim leaves_others_alone(entry.number, old list.trucks, list.trucks)
   claim if succeeds {
     standing(list.trucks, entry.number)

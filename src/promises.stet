@@ -151,6 +151,54 @@ pub spec fn as_entered(before: [Truck], sheet: Sheet, number: Number) -> Standin
   )
 }
 
+pub spec fn outcome_fits(start: Standing?, outcome: Outcome) -> Bool {
+  was = start else return false
+  was.status is :allotted(_) or (was.status is :on_trip(_) and outcome is :canceled)
+}
+
+pub spec fn notice_fits(start: Standing?, notice: Notice) -> Bool {
+  was = start else return notice is :join(_, _)
+  match notice {
+    :join(_, _) => false
+    :back => was.status is :on_trip(_) | :on_leave
+    :on_leave => was.status is :waiting
+    :amend(_, _) | :remove => was.status is :waiting | :on_leave
+  }
+}
+
+pub spec fn outcomes_fit(start: [Truck], entries: [Entry<Outcome>]) -> Bool {
+  every k, entry in entries {
+    outcome_fits(
+      after_outcomes(standing(start, entry.number), entry.number, entries[..k]),
+      entry.what,
+    )
+  }
+}
+
+pub spec fn notices_fit(
+  start: [Truck],
+  outcomes: [Entry<Outcome>],
+  entries: [Entry<Notice>],
+) -> Bool {
+  every k, entry in entries {
+    notice_fits(
+      after_notices(
+        after_outcomes(standing(start, entry.number), entry.number, outcomes),
+        entry.number,
+        entries[..k],
+      ),
+      entry.what,
+    )
+  }
+}
+
+// True if each entry suits what its truck is doing by the time that the entry is applied.
+pub spec fn sheet_fits(before: [Truck], sheet: Sheet) -> Bool {
+  outcomes_fit(before, sheet.outcomes)
+    and notices_fit(before, sheet.outcomes, sheet.notices)
+    and sheet.declines.all(entry => as_entered(before, sheet, entry.number)?.status == :waiting)
+}
+
 // True if the load's taker, if any, ends the morning with that load as its job.
 pub spec fn is_recorded(call: Call, after: [Truck], rules: Rules) -> Bool {
   if call.taker is some(taker) {

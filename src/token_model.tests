@@ -50,13 +50,18 @@ fn Union.one_in(edit self, n: Int) -> Bool { @rng.below(n) == 0 }
 
 fn Union.write(edit self, group: Group, text: Str) { @entries.push(Written { group, text }) }
 
-// Shuffles the groups together, and keeps the order within each.
+// Shuffles the groups together, and keeps the order within each, except among the declines.
 fn Union.arrange_entries(edit self) {
   var groups = @entries.map(entry => entry.group), left = replace(edit @entries, [])
   @rng.shuffle(edit groups)
   for group in groups {
-    next = left.find_where(entry => entry.group == group) else panic("each entry gave a group")
-    @entries.push(left.remove(next))
+    next = if group is :declines and @one_in(2) {
+      left.find_last_where(entry => entry.group == group)
+    } else {
+      left.find_where(entry => entry.group == group)
+    }
+
+    @entries.push(left.remove(next else panic("each entry gave a group")))
   }
 }
 
