@@ -42,6 +42,9 @@ SPEC.md names the union's rules but doesn't give them. These are the answers tha
 - Only a waiting truck can decline a load or go on leave. A truck with a job can't be amended or
   removed.
 - Only waiting trucks are listed as passed over. The others are under "Allotted" or "Away".
+- A truck that's passed over is given one reason, the first that applies: its body, its capacity,
+  its permit, or that it declined.
+- A truck that's removed and joins again starts at the back, with no counts.
 - A sheet's date isn't compared with the clock, and days may be skipped.
 - Only one morning can be undone. After that, there's nothing to undo or print again until a sheet
   is entered.

@@ -60,23 +60,44 @@ permit, and hasn't declined it. A truck that declines a load in its turn, and ta
 morning, gets one refusal. NOTES.md has the finer points.
 
 ## What's proved, and what's tested
-Proved, for every line and load (an undo aside, which puts back the line from before the morning):
-- A load goes to the first waiting truck that's eligible and hasn't declined it. It's left without
-  a truck only if there's no such truck.
-- Each waiting truck that a load goes past is given a reason, and the reason is true.
-- Each truck is on the list once, with one status, and only `remove` takes it off.
-- While a truck has a job, no truck that was behind it, or joins later, gets ahead of it. A
-  cancellation makes it wait in that place again, and changes nothing else.
-- A truck that reports back goes to the back, unless its trip keeps its place. Counting a refusal
-  sends a truck to the back exactly when it reaches the limit.
-- A sheet is refused unless its date is later than the book's.
+Proved of a whole morning, for every line and every sheet once it has been read. The numbers are
+those of the rules in NOTES.md, and the claims are on `hold` in src/morning.stet.
+1. The loads are called in order, and none goes past a waiting truck that's eligible, hasn't
+   declined it and hasn't taken an earlier one.
+2. A load goes only to such a truck, which ends the morning with it. A truck that has a job keeps
+   it, and gets no other, until it's entered as canceled, refused or back.
+3. Each waiting truck that a load goes past is given a reason, and the reason is true.
+4. Each truck is on the list once. Whether it's listed, and its owner, vehicle and status, are just
+   what the entries about it and the load that it took make them.
+5. From its allotment until its job ends, no truck that was behind it, or joins later, gets ahead of
+   it. If the shipper cancels, it waits in that place for the same morning's loads, unless that
+   sheet also has an `on-leave` or a `remove` for it.
+6. Nobody overtakes a truck that began the day listed, unless it's removed, comes back from leave or
+   from a trip that used its turn, or reaches the limit on refusals. A morning counts one refusal at
+   most against it, and only if it refused its allotment, or declined a load in its turn and took no
+   other. A job keeps a place exactly when it's short and the truck is under the limit on short
+   trips.
+7. A sheet is accepted exactly when its date is later than the book's and each entry fits what its
+   truck is doing. The book then gets the whole morning, and otherwise doesn't change. An undo puts
+   back the line, the rules and the date from before it. A dry run writes no file.
 
-Only tested:
-- Reading the sheet, applying its entries in the right order, and wording the report.
-- Which trips keep a place, and which declines count as refusals. Generated months of mornings are
-  compared with a separate model.
+Proved of each step alone, in src/line.stet: what it changes, and that no other truck changes or
+moves. So joining, leave, a trip that used its turn and a refusal at the limit end at the back, and
+the counts of refusals and short trips rise and clear as NOTES.md says.
+
+The proofs stop at the sheet's text, the report's text and the book's file. They also don't show
+that a command never crashes. Only tested:
+- Reading the sheet, and wording the report, including its lists of trucks and of what happened.
+- That a morning applies its `rule` entries, and counts every refusal and short trip that it should.
+  Also that it sends to the back every truck that it should, and in the right order.
+- Those are compared, by the whole report, with a separate model, over generated weeks of mornings.
+  The sheets are in mixed order and some have a wrong entry. Shorter runs go through the real
+  commands, with dry runs, undos and reprints.
+- That a book reads back as it was saved.
 - Saving a morning or an undo whole or not at all, through simulated kills, power cuts and disk
   failures, and with two commands at once.
 - Size: a morning with 10,000 trucks and 1,000 loads takes about a second.
 
 Checked on every run: a book that's malformed, or lists a truck twice, is refused and left alone.
+`report` also checks that the saved line follows from the last sheet. Other edits made to the book
+by hand aren't noticed.
