@@ -71,6 +71,16 @@ test "a command that's refused leaves the book as it was" with scenarios {
   })
 }
 
+test "an entry isn't lost in the comment above it" with scenarios {
+  after_friday(() => {
+    before = read_file("turns.json")
+    write_file("sheet", "date 2027-01-09\n# The mill phoned\u{2028}canceled A\n")
+    expect run_command("morning sheet")
+      == complaint(1, "line 2: the comment has an unusual line break, so type it again")
+    expect read_file("turns.json") == before
+  })
+}
+
 test "another book has to be started, and is kept apart" with scenarios {
   after_friday(() => {
     expect run_command("--book other morning friday")
