@@ -53,6 +53,31 @@ test "entries are sorted by kind, and keep their order" {
   expect sheet.declines.map(entry => "{entry.number} {entry.what}") == ["PB1 L1", "PB1 L2"]
 }
 
+// Lists what a sheet says, without its line numbers.
+fn Sheet.entries(self) -> List<Text> {
+  ["{@date}"]
+    + @rule_changes.map(change => "{change}")
+    + @outcomes.map(entry => "{entry.number} {entry.what}")
+    + @notices.map(entry => "{entry.number} {entry.what}")
+    + @loads.map(load => "{load}")
+    + @declines.map(entry => "{entry.number} {entry.what}")
+}
+
+// The endings are all those at which Unicode has an editor start a new line (UAX #14).
+test "however a line ends, a sheet is read as the clerk sees it, or is refused" {
+  between = each("", "  #", "# Ask عمران\u{200f}\tfirst")
+  lines = every_entry.replace("\n", "\n{between}\n").lines()
+  at = each(1..lines.size)
+  ending = each("\n", "\r\n", "\r", "\u{b}", "\u{c}", "\u{85}", "\u{2028}", "\u{2029}")
+
+  sheet = parse(lines[..at].join("\n") + ending + lines[at..].join("\n")) catch mistake {
+    expect not ending.ends_with("\n") and mistake.line_number == at
+    return
+  }
+
+  expect sheet.entries() == parse(every_entry).entries()
+}
+
 fn mistake_in(text: Str) -> Text {
   _ = parse(text) catch e { return "{e.line_number}: {e.message}" }
   "none"
