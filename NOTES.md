@@ -45,6 +45,8 @@ SPEC.md names the union's rules but doesn't give them. These are the answers tha
 - A truck that's passed over is given one reason, the first that applies: its body, its capacity,
   its permit, or that it declined.
 - A truck that's removed and joins again starts at the back, with no counts.
+- A sheet's lines end with LF or CR LF. An entry with any other line break or an invisible control
+  character is refused, and so is a comment with such a line break in the middle.
 - A sheet's date isn't compared with the clock, and days may be skipped.
 - Only one morning can be undone. After that, there's nothing to undo or print again until a sheet
   is entered.

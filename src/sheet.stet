@@ -1,5 +1,6 @@
 // The sheet that the clerk writes each morning. README.md lists its entries.
 import time
+import unicode
 import ./loads { Load, Vehicle }
 import ./rules { RefusalLimit, RuleChange }
 import ./trucks { Number }
@@ -36,7 +37,18 @@ pub fn parse(text: Str) -> Sheet {
   var parsed: Sheet? = none
   for index, line in text.trim_prefix("\u{feff}").lines() {
     line_number = index + 1
-    if line.is_blank() or line.trim_start().starts_with("#") { continue }
+    if line.is_blank() { continue }
+    if line.trim_start().starts_with("#") {
+      // An editor would show the rest as another line, which may be an entry.
+      if unicode.trim(line).chars.any(is_unusual_line_break) {
+        fail Mistake {
+          line_number,
+          message: "the comment has an unusual line break, so type it again",
+        }
+      }
+
+      continue
+    }
 
     // Names and places are printed, so they mustn't be able to rearrange a report on the screen.
     if line.chars.any(c => c != '\t' and c.is_unsafe_to_print()) {
@@ -68,6 +80,10 @@ pub fn parse(text: Str) -> Sheet {
   }
 
   sheet
+}
+
+fn is_unusual_line_break(c: Char) -> Bool {
+  c is '\r' | '\u{b}' | '\u{c}' | '\u{85}' | '\u{2028}' | '\u{2029}'
 }
 
 fn read_date(edit words: Words) -> time.Date {

@@ -78,6 +78,11 @@ test "however a line ends, a sheet is read as the clerk sees it, or is refused" 
   expect sheet.entries() == parse(every_entry).entries()
 }
 
+test "a line break at either end of a comment hides nothing, and is allowed" {
+  comment = each("# Loads\r\r", "\u{c}# Page 2", "# Loads\u{2028} ")
+  expect parse("date 2027-01-09\n{comment}\nback A").entries() == ["2027-01-09", "A back"]
+}
+
 fn mistake_in(text: Str) -> Text {
   _ = parse(text) catch e { return "{e.line_number}: {e.message}" }
   "none"
