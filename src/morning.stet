@@ -6,8 +6,8 @@ import ./promises {
   after_notice, after_notices, after_outcome, after_outcomes, as_entered, calls_are_fair,
   declined_in_turn, find, gives_true_reasons, gives_up_place, has_fit_taker, has_same_job,
   is_on_last_refusal, is_recorded, is_refuser, is_released, is_still_busy, job_of, notice_fits,
-  notices_fit, outcome_fits, outcomes_fit, refusals_of, returns_to_line, says, sheet_fits,
-  skips_no_turn, standing, took_a_load,
+  notices_fit, outcome_fits, outcomes_fit, refusals_of, returns_to_line, rules_as_entered, says,
+  sheet_fits, skips_no_turn, standing, took_a_load,
 }
 import ./rules { Rules }
 import ./sheet { Entry, Mistake, Notice, Outcome, Sheet }
@@ -49,6 +49,11 @@ pub fn hold(before: Register, sheet: Sheet) -> Morning {
   claim if before.date is none or (before.date is some(last) and last < sheet.date) {
     succeeds == sheet_fits(before.line.trucks, sheet)
       and succeeds == (open(before, sheet) returns _)
+  }
+
+  // The limits that the claims below go by are the ones that the union chose.
+  claim if succeeds {
+    result.register.rules == rules_as_entered(before.rules, sheet.rule_changes)
   }
 
   // Rules 1 to 3.
@@ -147,6 +152,9 @@ pub data Opening { rules: Rules, line: Line, minutes: List<Minute> }
 // Applies all that comes before the loads. Any entry that doesn't fit the line is found here.
 pub fn open(before: Register, sheet: Sheet) -> Opening {
   claim succeeds == sheet_fits(before.line.trucks, sheet)
+  claim if succeeds {
+    result.rules == rules_as_entered(before.rules, sheet.rule_changes)
+  }
 
   // The trucks that the loads are offered to are the right ones, with the right details.
   claim if succeeds {
@@ -160,7 +168,12 @@ pub fn open(before: Register, sheet: Sheet) -> Opening {
   }
 
   var rules = before.rules, list = before.line
-  for change in sheet.rule_changes { rules.change(change) }
+  for done, change in sheet.rule_changes {
+    invariant rules == rules_as_entered(before.rules, sheet.rule_changes[..done])
+
+    rules.change(change)
+  }
+
   var minutes = settle_all(edit list, sheet.outcomes, rules)
   minutes.append(take_notices(edit list, sheet.notices))
 

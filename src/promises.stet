@@ -2,7 +2,7 @@
 // Nothing here is built into the program, and nothing here calls the code that it judges.
 import ./line { Call }
 import ./loads { Load, Vehicle }
-import ./rules { Rules }
+import ./rules { RuleChange, Rules }
 import ./sheet { Entry, Notice, Outcome, Sheet }
 import ./trucks { Job, Number, Reason, Status, Truck }
 
@@ -149,6 +149,17 @@ pub spec fn as_entered(before: [Truck], sheet: Sheet, number: Number) -> Standin
     number,
     sheet.notices,
   )
+}
+
+// Each of the union's numbers is the last that the sheet gives for it, or else yesterday's.
+pub spec fn rules_as_entered(before: Rules, changes: [RuleChange]) -> Rules {
+  last = changes.last() else return before
+  earlier = rules_as_entered(before, changes[..changes.size - 1])
+  match last {
+    :short_km(short_km) => Rules { ..earlier, short_km }
+    :short_trips(short_trips) => Rules { ..earlier, short_trips }
+    :refusals(refusals) => Rules { ..earlier, refusals }
+  }
 }
 
 pub spec fn outcome_fits(start: Standing?, outcome: Outcome) -> Bool {
