@@ -48,6 +48,8 @@ fn enter_morning(path: Path, written: Str, is_dry_run: Bool) -> Text {
 
 // Returns what to print. By then any change is saved, so no allotment is announced and then lost.
 fn run(path: Path, command: Command) -> Text {
+  claim if command is :morning(_, entering) and entering.dry_run { io.update never called }
+
   match command {
     :start => {
       book.create(path)
