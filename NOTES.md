@@ -8,12 +8,34 @@ SPEC.md names the union's rules but doesn't give them. These are the answers tha
   ever. The union can change both numbers.
 - **How many refusals lose a place?** Three with no load carried in between. The union can change
   the number.
-- **Is each load that a truck turns down a refusal?** No. A morning counts once at most, and not at
-  all if the truck takes another load. Otherwise a truck could lose its place in the middle of a
-  morning, and miss a load that it was willing to carry.
+- **Is each load that a truck turns down a refusal?** No. A morning counts once at most, and a
+  decline doesn't count if the truck takes another load. Otherwise a truck could lose its place in
+  the middle of a morning, and miss a load that it was willing to carry. Refusing an allotment
+  always counts, before that morning's loads are called.
 - **What makes a truck eligible?** Its body, its capacity and its permit.
 - **Does a truck on leave keep its place?** No, it comes back at the end of the line.
 - **What happens to a load that nobody takes?** It isn't kept. The clerk offers it again.
+
+Each of these could hurt a member as the program stands.
+
+- **Are `PB08AB0123` and `PB8AB123` one truck?** They're taken as two, so a truck that joins under
+  both gets two turns. Hyphens are dropped, so `PB-1-1234` and `PB-11-234` are taken as one. If
+  every number has the same form, the program could insist on it.
+- **Should a refused load be kept from the truck that refused it?** It isn't. If the clerk offers it
+  again with no `declines`, it goes back to that truck, which can lose its place by refusing one
+  load three times. To prevent that, a load's name would have to mean the same load every day.
+- **Should a load be refused if a truck already has a job of that name?** It isn't, so that `L1` can
+  be used every day. But a load that's left in a copy of yesterday's sheet gets a second truck.
+- **Should a date far ahead be refused?** It isn't. One sheet dated 2072 can be undone, but after two
+  the book refuses every true date until its date is edited by hand. The program could refuse a date
+  after tomorrow, if the office's clock can be trusted.
+- **What if a truck breaks down after it's allotted?** The clerk has to enter `refused`, which counts
+  against it, or `canceled`, which blames the shipper. It could have an outcome of its own.
+- **Can a shipper cancel after the truck has reported back?** No. Unless that morning can still be
+  undone, the truck doesn't get its place again. The book would have to remember old places.
+- **Should a morning refuse a book that was edited by hand?** It doesn't, though `report` notices. A
+  field that's deleted takes its starting value, so a truck with no status is waiting. Refusing
+  would also stop repairs by hand.
 
 ## Rules that must always hold
 1. My truck is never passed over for a load that it's eligible and willing to carry.
@@ -27,7 +49,6 @@ SPEC.md names the union's rules but doesn't give them. These are the answers tha
 ## Other rules
 - An allotted truck stays allotted, for any number of days, until an outcome is entered. It can't
   report back until it has departed.
-- A job can't be canceled once its truck has reported back from it.
 - A cancellation leaves a truck's counts of refusals and short trips as they were.
 - Whether a trip keeps a place is settled when it's allotted. A later change of rules doesn't alter
   it, and the place is held however long the truck is away.
@@ -37,7 +58,8 @@ SPEC.md names the union's rules but doesn't give them. These are the answers tha
 - Declines are counted after the last load has been called. Trucks that lose their places then keep
   their order among themselves.
 - A truck that's entered as `refused` gets no second refusal for declining on the same sheet.
-- Lowering the limit on refusals moves nobody until their next refusal.
+- Lowering the limit on refusals moves nobody until their next refusal, which may be a `refused` on
+  the same sheet.
 - A decline lasts for one sheet, so a load that's offered again has to be declined again.
 - Only a waiting truck can decline a load or go on leave. A truck with a job can't be amended or
   removed.
@@ -47,6 +69,8 @@ SPEC.md names the union's rules but doesn't give them. These are the answers tha
 - A truck that's removed and joins again starts at the back, with no counts.
 - A sheet's lines end with LF or CR LF. An entry with any other line break or an invisible control
   character is refused, and so is a comment with such a line break in the middle.
-- A sheet's date isn't compared with the clock, and days may be skipped.
+- A sheet that's cut short is accepted if what's left of it makes sense.
+- An owner or a destination runs to the end of its line, even past a `#`.
+- Days may be skipped.
 - Only one morning can be undone. After that, there's nothing to undo or print again until a sheet
   is entered.

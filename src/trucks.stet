@@ -3,7 +3,7 @@ import time
 import ./loads { Load, Mismatch, Vehicle }
 import ./rules { Rules }
 
-// A registration number. It has one spelling, so that a truck can't be entered under two.
+// A registration number, in capitals and without hyphens. Leading zeros are kept as written.
 pub type Number = Text where not it.is_empty() and it.bytes.all(c => c is 'A'..='Z' | '0'..='9')
 
 // `keeps_place` is settled at the allotment, so that a later change of rules can't take it back.
