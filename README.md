@@ -26,8 +26,8 @@ with a file or the command line, and 3 if the command was carried out but its ou
 
 ## The sheet
 A sheet is a UTF-8 text file with one entry on each line. It begins with its date, which has to be
-later than the last sheet's. Capitals don't matter, and a line that starts with `#` is a comment. If
-any entry is wrong, its line is reported and nothing is saved.
+later than the last sheet's. Capitals (A to Z) don't matter, and a line that starts with `#` is a
+comment. If any entry is wrong, its line is reported and nothing is saved.
 
 | Entry | Meaning |
 |-|-|
@@ -61,14 +61,15 @@ morning, gets one refusal. NOTES.md has the finer points.
 
 ## What's proved, and what's tested
 Proved of a whole morning, for every line and every sheet once it has been read. The numbers are
-those of the rules in NOTES.md, and the claims are on `hold` in src/morning.stet.
+those of the rules in NOTES.md. The claims are on `hold` in src/morning.stet, and for rule 7 also in
+src/book.stet and src/main.stet.
 1. The loads are called in order, and none goes past a waiting truck that's eligible, hasn't
    declined it and hasn't taken an earlier one.
 2. A load goes only to such a truck, which ends the morning with it. A truck that has a job keeps
    it, and gets no other, until it's entered as canceled, refused or back.
 3. Each waiting truck that a load goes past is given a reason, and the reason is true.
-4. Each truck is on the list once. Whether it's listed, and its owner, vehicle and status, are just
-   what the entries about it and the load that it took make them.
+4. Each truck's number is on the list once. Whether it's listed, and its owner, vehicle and status,
+   are just what the entries about it and the load that it took make them.
 5. From its allotment until its job ends, no truck that was behind it, or joins later, gets ahead of
    it. If the shipper cancels, it waits in that place for the same morning's loads, unless that
    sheet also has an `on-leave` or a `remove` for it.
@@ -76,10 +77,13 @@ those of the rules in NOTES.md, and the claims are on `hold` in src/morning.stet
    from a trip that used its turn, or reaches the limit on refusals. A morning counts one refusal at
    most against it, and only if it refused its allotment, or declined a load in its turn and took no
    other. A job keeps a place exactly when it's short and the truck is under the limit on short
-   trips.
+   trips. The limits change only as the sheet's `rule` entries say.
 7. A sheet is accepted exactly when its date is later than the book's and each entry fits what its
    truck is doing. The book then gets the whole morning, and otherwise doesn't change. An undo puts
    back the line, the rules and the date from before it. A dry run writes no file.
+
+A truck is known only by its number, and a load only by its name on one sheet. So nothing notices a
+truck that joins as both `PB08AB0123` and `PB8AB123`, or one load that's offered on two mornings.
 
 Proved of each step alone, in src/line.stet: what it changes, and that no other truck changes or
 moves. So joining, leave, a trip that used its turn and a refusal at the limit end at the back, and
@@ -88,15 +92,17 @@ the counts of refusals and short trips rise and clear as NOTES.md says.
 The proofs stop at the sheet's text, the report's text and the book's file. They also don't show
 that a command never crashes. Only tested:
 - Reading the sheet, and wording the report, including its lists of trucks and of what happened.
-- That a morning applies its `rule` entries, and counts every refusal and short trip that it should.
-  Also that it sends to the back every truck that it should, and in the right order.
+- That a morning counts every refusal that it should, keeps the count of short trips right, and
+  clears both counts when it should. Also that it sends to the back every truck that it should, and
+  in the right order.
 - Those are compared, by the whole report, with a separate model, over generated weeks of mornings.
   The sheets are in mixed order and some have a wrong entry. Shorter runs go through the real
   commands, with dry runs, undos and reprints.
 - That a book reads back as it was saved.
 - Saving a morning or an undo whole or not at all, through simulated kills, power cuts and disk
   failures, and with two commands at once.
-- Size: a morning with 10,000 trucks and 1,000 loads takes about a second.
+- Size: a morning with 10,000 trucks and 1,000 loads takes about a second. If every load passes over
+  most of them, it takes about 4 seconds and 2 GB of memory, and the report is 500 MB.
 
 Checked on every run: a book that's malformed, or lists a truck twice, is refused and left alone.
 `report` also checks that the saved line follows from the last sheet. Other edits made to the book
