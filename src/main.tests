@@ -81,6 +81,46 @@ test "an entry isn't lost in the comment above it" with scenarios {
   })
 }
 
+const four_trucks = """
+  date 2027-01-08
+  join PB08AB0123 open 16t national Gurdev Singh
+  join PB11AB1002 open 9t state Harjit Kaur
+  join PB11AB1003 open 16t national Mohan Lal
+  join PB11AB1004 open 16t national Ravi Yadav
+  load L1 open/container 14t 310km national to Delhi
+  load L2 open 8t 45km state to Khanna
+  """
+
+// Runs a test's commands on a book in which PB08AB0123 is allotted L1, and PB11AB1002 L2.
+fn with_four_trucks(scene: fn()) {
+  scenarios.run(main, autostart: false, () => {
+    expect run_command("start").exit_code == 0
+    expect enter(four_trucks).exit_code == 0
+    scene()
+  })
+}
+
+fn enter(written: Str) -> CommandResult {
+  write_file("sheet", written)
+  run_command("morning sheet")
+}
+
+fn expect_refusal(written: Str, message: Str) {
+  before = read_file("turns.json")
+  expect enter(written) == complaint(1, message)
+  expect run_command("morning sheet --dry-run") == complaint(1, message)
+  expect read_file("turns.json") == before
+}
+
+test "a truck can't join again without its leading zeros" with scenarios {
+  with_four_trucks(
+    () => expect_refusal(
+      "date 2027-01-09\njoin pb-8-ab-123 open 16t national Gurdev Singh",
+      "line 2: PB8AB123 is already on the list as PB08AB0123",
+    )
+  )
+}
+
 test "another book has to be started, and is kept apart" with scenarios {
   after_friday(() => {
     expect run_command("--book other morning friday")
