@@ -3,7 +3,7 @@ import json { Json }
 import time
 import ./loads { Load, Vehicle }
 import ./rules { Rules }
-import ./trucks { Number, Offer, Reason, Truck, is_true_reason, would_carry }
+import ./trucks { Number, Offer, Reason, Truck, is_one_truck, is_true_reason, would_carry }
 
 // Every member's truck, in order of turn. A truck stays where it is in this list while it has a
 // job, and the loads go past it. So it returns to its place just by waiting again, and the order
@@ -14,6 +14,8 @@ pub type Line { pub readonly trucks: List<Truck> = [] }
     every j in 0..i { @trucks[j].number != @trucks[i].number }
   },
     "a truck appears twice"
+  // No truck gets a second place under another spelling of its number.
+  claim every method { adds_no_double(old @trucks, @trucks) }
   // Whatever happens while a truck has a job, nobody who was behind it gets ahead of it.
   claim every method {
     every truck in @trucks {
@@ -29,6 +31,16 @@ pub Line is Json
 
 pub spec fn is_listed(order: [Truck], number: Number) -> Bool {
   any truck in order { truck.number == number }
+}
+
+// True if any truck that's listed under two spellings had both of them before. An old book may have
+// such a truck, so this can't be a rule about the line alone.
+pub spec fn adds_no_double(before: [Truck], after: [Truck]) -> Bool {
+  every a in after {
+    every b in after {
+      if a.number != b.number and is_one_truck(a.number, b.number) { is_listed(before, a.number) }
+    }
+  }
 }
 
 // True unless truck `b` stands ahead of truck `a`.

@@ -180,3 +180,24 @@ test "a truck can't walk away from a job" {
   expect line.amend("A", "", tanker) fails :has_job(_)
   expect line.remove("A") fails :has_job(_)
 }
+
+// A run of digits: the number that it's read as, and how many zeros are written before that.
+data Run { value: RunValue, zeros: Zeros }
+type RunValue = Int where 0 <= it <= 2
+type Zeros = Int where 0 <= it <= 2
+
+fn number_of(runs: [Run], prefix: Str, suffix: Str) -> Number {
+  digits = runs.map(run => "0".repeat(run.zeros) + ["0", "1", "10"][run.value])
+  Number.of(prefix + digits.join("AB") + suffix) else panic("it's letters and digits")
+}
+
+test "a truck can join unless a listed number reads the same" (first: [Run; 2], second: [Run; 2]) {
+  (prefix, suffix) = each(("", ""), ("PB", ""), ("PB", "X"))
+  listed = number_of(first, prefix, suffix)
+  joining = number_of(second, prefix, suffix)
+  var line = line_of(["A", listed, "B"])
+  line.join(joining, "", lorry) catch _ {}
+
+  is_listed_already = first.map(run => run.value) == second.map(run => run.value)
+  expect line.waiting() == if is_listed_already { "A {listed} B" } else { "A {listed} B {joining}" }
+}

@@ -1,6 +1,6 @@
 // Applies a morning's sheet: the rules, then the outcomes, the notices, the loads and the refusals.
 import time
-import ./line { Call, Line, Penalty, Problem, Return, is_listed, keeps_lead }
+import ./line { Call, Line, Penalty, Problem, Return, adds_no_double, is_listed, keeps_lead }
 import ./loads { Load }
 import ./promises {
   after_notice, after_notices, after_outcome, after_outcomes, as_entered, calls_are_fair,
@@ -82,6 +82,11 @@ pub fn hold(before: Register, sheet: Sheet) -> Morning {
     every call in result.calls {
       is_recorded(call, result.register.line.trucks, result.register.rules)
     }
+  }
+
+  // Nor does it get a second place under another spelling of its number.
+  claim if succeeds {
+    adds_no_double(before.line.trucks, result.register.line.trucks)
   }
 
   // Rule 5. Nobody gets ahead of a truck on the morning that it's allotted. Once the loads are

@@ -41,7 +41,19 @@ pub type Union {
   pub readonly report: Text = "",
 }
 
-const fleet: List<Text> = ["PB1", "PB10", "PB11", "PB2", "HR1", "HR2", "DL1A", "DL1B"]
+// Each truck's spellings. It's a member under one of them at most.
+const spellings: List<List<Text>> = [
+  ["PB1", "PB01"],
+  ["PB10", "PB0010"],
+  ["PB11"],
+  ["PB2"],
+  ["HR1"],
+  ["HR2"],
+  ["DL1A7", "DL01A007"],
+  ["DL1B7"],
+]
+
+const fleet: List<Text> = spellings.flat_map(numbers => numbers)
 const load_names: List<Text> = ["L1", "L10", "L2", "A", "WHEAT"]
 
 pub fn Union.new(seed: u64) -> Union { Union { rng: random.new(seed) } }
@@ -128,10 +140,17 @@ fn Union.count_refusal(edit self, number: Str) -> Text {
   "{count}, goes to the back"
 }
 
+// Returns the spelling under which the truck is a member, if it is one.
+fn Union.listed_as(self, number: Str) -> Text? {
+  numbers = try spellings.first_where(each => each.has(number))
+  numbers.first_where(spelling => @members.has(spelling))
+}
+
 // Returns why the entry doesn't fit what the truck is doing, or none if it does fit.
 fn Union.complaint(self, verb: Str, number: Str) -> Text? {
   if verb == "join" {
-    return if @members.has(number) { "{number} is already on the list" } else { none }
+    listed = try @listed_as(number)
+    return "{number} is already on the list" + if listed == number { "" } else { " as {listed}" }
   }
 
   member = @members.get(number) else return "{number} isn't on the list"
@@ -226,6 +245,7 @@ fn Union.enter_notice(edit self, number: Str) -> Text? {
   for verb in ["back", "on-leave", "remove"] { @maybe_slip(:notices, verb) }
   for verb in ["join", "amend"] { @maybe_slip(:notices, verb, "open 9t state") }
   member = @members.get(number) else {
+    if @listed_as(number) is not none { return none }
     @describe("join", number, Member {})
     @give_new_token(number)
     return "joins at the back"

@@ -6,6 +6,22 @@ import ./rules { Rules }
 // A registration number, in capitals and without hyphens. Leading zeros are kept as written.
 pub type Number = Text where not it.is_empty() and it.bytes.all(c => c is 'A'..='Z' | '0'..='9')
 
+// Returns what's left of a number once each run of digits is read as a number. `is_in_run` says
+// that a digit came just before.
+spec fn without_leading_zeros(rest: [u8], is_in_run: Bool) -> [u8] {
+  first = rest.first() else return []
+  if not is_in_run and first == '0' and rest.size > 1 and rest[1].is_digit() {
+    without_leading_zeros(rest[1..], false)
+  } else {
+    [first] + without_leading_zeros(rest[1..], first.is_digit())
+  }
+}
+
+// True if the two numbers differ only by leading zeros, or not at all.
+pub spec fn is_one_truck(a: Number, b: Number) -> Bool {
+  without_leading_zeros(a.bytes, false) == without_leading_zeros(b.bytes, false)
+}
+
 // `keeps_place` is settled at the allotment, so that a later change of rules can't take it back.
 pub data Job { load: Load, date: time.Date, keeps_place: Bool }
 
