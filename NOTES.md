@@ -18,9 +18,6 @@ SPEC.md names the union's rules but doesn't give them. These are the answers tha
 
 Each of these could hurt a member as the program stands.
 
-- **Are `PB08AB0123` and `PB8AB123` one truck?** They're taken as two, so a truck that joins under
-  both gets two turns. Hyphens are dropped, so `PB-1-1234` and `PB-11-234` are taken as one. If
-  every number has the same form, the program could insist on it.
 - **Should a refused load be kept from the truck that refused it?** It isn't. If the clerk offers it
   again with no `declines`, it goes back to that truck, which can lose its place by refusing one
   load three times. To prevent that, a load's name would have to mean the same load every day.
@@ -45,6 +42,7 @@ Each of these could hurt a member as the program stands.
 5. If the shipper cancels, my truck returns ahead of every waiting truck that was behind it.
 6. My truck loses its place only by a trip that doesn't keep it, repeated refusals or leave.
 7. A morning is entered whole or not at all, and never twice.
+8. No truck joins under a number that differs from a listed one only by leading zeros.
 
 ## Other rules
 - An allotted truck stays allotted, for any number of days, until an outcome is entered. It can't
@@ -67,6 +65,12 @@ Each of these could hurt a member as the program stands.
 - A truck that's passed over is given one reason, the first that applies: its body, its capacity,
   its permit, or that it declined.
 - A truck that's removed and joins again starts at the back, with no counts.
+- A `join` is judged by the list as it stands at that entry. So a truck that's been removed, even
+  higher up the same sheet, may join under another spelling.
+- A book that an earlier version saved may list a truck under two spellings. Both take turns until
+  the clerk removes one.
+- If an earlier version accepted a book's last sheet, and this one would refuse it or allot it
+  differently, `report` says that the line doesn't follow from it. The other commands work.
 - A sheet's lines end with LF or CR LF. An entry with any other line break or an invisible control
   character is refused, and so is a comment with such a line break in the middle.
 - A sheet that's cut short is accepted if what's left of it makes sense.

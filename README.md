@@ -55,9 +55,19 @@ order written. So list trucks in the order that they reported, and loads in the 
 to be called. Write a truck's number without spaces, as `PB11AB1234` or `pb-11-ab-1234`. The bodies
 are open, container, tanker, tipper, trailer and reefer. A permit is `state` or `national`.
 
+A `join` is refused if its number matches a listed one, once hyphens are dropped and each run of
+digits is read as a number. So `PB8AB123` can't join while `PB08AB0123` is listed. Numbers are
+printed as they joined, and every other entry needs the zeros as they're listed.
+
 Each load goes to the first waiting truck that has one of its bodies, enough capacity and the
 permit, and hasn't declined it. A truck that declines a load in its turn, and takes no other that
 morning, gets one refusal. NOTES.md has the finer points.
+
+## Slips that go unnoticed
+- **Spellings.** A wrong, missing or swapped character makes another truck, as does the letter O for
+  a zero. Hyphens are dropped first, so a zero after a hyphen between digits isn't a leading one:
+  `PB-08-0123` and `PB-8-123` can both join. For the same reason, `PB-1-1234` and `PB-11-234` are
+  taken as one truck. Nothing warns of two spellings that are in a book already.
 
 ## What's proved, and what's tested
 Proved of a whole morning, for every line and every sheet once it has been read. The numbers are
@@ -81,9 +91,10 @@ src/book.stet and src/main.stet.
 7. A sheet is accepted exactly when its date is later than the book's and each entry fits what its
    truck is doing. The book then gets the whole morning, and otherwise doesn't change. An undo puts
    back the line, the rules and the date from before it. A dry run writes no file.
+8. A `join` fits exactly when no number that's then on the list is the same but for leading zeros.
+   So a morning ends with two spellings of a number only if it began with both.
 
-A truck is known only by its number, and a load only by its name on one sheet. So nothing notices a
-truck that joins as both `PB08AB0123` and `PB8AB123`, or one load that's offered on two mornings.
+A load is known only by its name on one sheet, so nothing notices one that's offered on two mornings.
 
 Proved of each step alone, in src/line.stet: what it changes, and that no other truck changes or
 moves. So joining, leave, a trip that used its turn and a refusal at the limit end at the back, and

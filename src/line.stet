@@ -3,7 +3,9 @@ import json { Json }
 import time
 import ./loads { Load, Vehicle }
 import ./rules { Rules }
-import ./trucks { Number, Offer, Reason, Truck, is_one_truck, is_true_reason, would_carry }
+import ./trucks {
+  Number, Offer, Reason, Truck, is_one_truck, is_same_truck, is_true_reason, would_carry,
+}
 
 // Every member's truck, in order of turn. A truck stays where it is in this list while it has a
 // job, and the loads go past it. So it returns to its place just by waiting again, and the order
@@ -66,6 +68,7 @@ pub proof fn leads_add_up(number: Number, first: [Truck], second: [Truck], third
 // Why the line can't do what it was asked.
 pub type Problem =
   | already_listed(Number)
+  | listed_as(written: Number, listed: Number)
   | not_listed(Number)
   | not_waiting(Truck)
   | not_allotted(Truck)
@@ -76,6 +79,7 @@ pub type Problem =
 pub fn Problem.message(self) -> Text {
   match self {
     :already_listed(number) => "{number} is already on the list"
+    :listed_as(written, listed) => "{written} is already on the list as {listed}"
     :not_listed(number) => "{number} isn't on the list"
     :not_waiting(truck) => "{truck.summary()}, and isn't waiting"
     :not_allotted(truck) => "{truck.summary()}, so it has no allotment to take up or refuse"
@@ -117,11 +121,15 @@ fn Line.send_back(edit self, at: Int) {
 }
 
 pub fn Line.join(edit self, number: Number, owner: Str, vehicle: Vehicle) {
-  claim fails == (old @trucks).any(truck => truck.number == number)
+  claim fails == (old @trucks).any(truck => is_one_truck(truck.number, number))
   claim @trucks
     == if fails { old @trucks } else { old @trucks + [Truck { number, owner, vehicle }] }
 
-  if @trucks.any(truck => truck.number == number) { fail Problem.already_listed(number) }
+  if @trucks.first_where(truck => is_same_truck(truck.number, number)) is some(listed) {
+    if @trucks.any(truck => truck.number == number) { fail Problem.already_listed(number) }
+    fail Problem.listed_as(number, listed.number)
+  }
+
   @trucks.push(Truck { number, owner, vehicle })
 }
 

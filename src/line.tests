@@ -201,3 +201,15 @@ test "a truck can join unless a listed number reads the same" (first: [Run; 2], 
   is_listed_already = first.map(run => run.value) == second.map(run => run.value)
   expect line.waiting() == if is_listed_already { "A {listed} B" } else { "A {listed} B {joining}" }
 }
+
+test "a zero that isn't a leading one tells two trucks apart, however long the number" {
+  long = "9".repeat(30)
+  var line = line_of(["PB8AB123", "PB80AB123", "PB8AB1230", "PB8AB1023", "PB8AB", "PB8AB0"])
+  for digits in ["{long}1", "{long}2"] {
+    line.join(Number.of(digits) else panic("it's digits"), "", lorry)
+  }
+
+  expect line.join(Number.of("0{long}2") else panic("it's digits"), "", lorry) fails :listed_as(
+    _, _,
+  )
+}

@@ -121,6 +121,73 @@ test "a truck can't join again without its leading zeros" with scenarios {
   )
 }
 
+// An earlier version saved this book, in which one truck joined twice.
+const book_with_double = concat([
+  `{"register":{"date":"2027-01-08","rules":{"short_km":100,"short_trips":2,"refusals":3},`,
+  `"line":{"trucks":[{"number":"PB08AB0123","owner":"Gurdev Singh","vehicle":{"body":"open",`,
+  `"capacity":16.0,"permit":"national"},"status":"waiting","short_trips":0,"refusals":0},`,
+  `{"number":"PB11AB1003","owner":"Mohan Lal","vehicle":{"body":"open","capacity":16.0,`,
+  `"permit":"national"},"status":"waiting","short_trips":0,"refusals":0},`,
+  `{"number":"PB8AB123","owner":"Gurdev Singh","vehicle":{"body":"open","capacity":16.0,`,
+  `"permit":"national"},"status":"waiting","short_trips":0,"refusals":0}]}},`,
+  `"last":{"before":{"rules":{"short_km":100,"short_trips":2,"refusals":3},"line":{"trucks":[]}},`,
+  `"sheet":"date 2027-01-08\njoin PB08AB0123 open 16t national Gurdev Singh\n`,
+  `join PB11AB1003 open 16t national Mohan Lal\njoin PB8AB123 open 16t national Gurdev Singh\n"}}`,
+])
+
+fn with_double(scene: fn()) {
+  scenarios.run(main, autostart: false, files: [("turns.json", book_with_double[..])], scene)
+}
+
+test "a book with both spellings can be shown and undone" with scenarios {
+  with_double(() => {
+    expect run_command("line").stdout.contains("3  PB8AB123 ")
+    expect run_command("report")
+      == complaint(2, "turns.json has a line that doesn't follow from its last sheet")
+    expect_refusal(
+      "date 2027-01-09\njoin PB8AB123 open 16t national",
+      "line 2: PB8AB123 is already on the list",
+    )
+    expect run_command("undo 2027-01-08").exit_code == 0
+    expect run_command("line").stdout.contains("No truck is waiting")
+  })
+}
+
+test "the clerk can remove one of two spellings" with scenarios {
+  with_double(() => {
+    result = enter("""
+      date 2027-01-09
+      remove PB8AB123
+      join PB08AB1230 open 16t national Imran Khan
+      join PB80AB0123 open 16t national Ravi Yadav
+      load L1 open/container 14t 310km national to Delhi
+      """)
+    expect result == CommandResult {
+      stdout: """
+        Turn list of 2027-01-09
+        Rules: short-km 100, short-trips 2, refusals 3
+
+        Outcomes and reports
+          PB8AB123    removed from the list
+          PB08AB1230  joins at the back
+          PB80AB0123  joins at the back
+
+        Allotments
+          L1  14t to Delhi, 310km  PB08AB0123  Gurdev Singh
+
+        Waiting, in order
+          1  PB11AB1003  Mohan Lal   open 16t national
+          2  PB08AB1230  Imran Khan  open 16t national
+          3  PB80AB0123  Ravi Yadav  open 16t national
+
+        Allotted
+          PB08AB0123  Gurdev Singh  L1 of 2027-01-09  14t to Delhi, 310km  uses its turn
+
+        """,
+    }
+  })
+}
+
 test "another book has to be started, and is kept apart" with scenarios {
   after_friday(() => {
     expect run_command("--book other morning friday")

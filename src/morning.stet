@@ -5,9 +5,9 @@ import ./loads { Load }
 import ./promises {
   after_notice, after_notices, after_outcome, after_outcomes, as_entered, calls_are_fair,
   declined_in_turn, find, gives_true_reasons, gives_up_place, has_fit_taker, has_same_job,
-  is_on_last_refusal, is_recorded, is_refuser, is_released, is_still_busy, job_of, notice_fits,
-  notices_fit, outcome_fits, outcomes_fit, refusals_of, returns_to_line, rules_as_entered, says,
-  sheet_fits, skips_no_turn, standing, took_a_load,
+  is_on_last_refusal, is_recorded, is_refuser, is_released, is_still_busy, job_of, joins_as,
+  notice_fits, notices_fit, outcome_fits, outcomes_fit, refusals_of, returns_to_line,
+  rules_as_entered, says, sheet_fits, skips_no_turn, standing, took_a_load,
 }
 import ./rules { Rules }
 import ./sheet { Entry, Mistake, Notice, Outcome, Sheet }
@@ -172,6 +172,8 @@ pub fn open(before: Register, sheet: Sheet) -> Opening {
     is_after_entries(result.line.trucks, before.line.trucks, sheet, result.rules)
   }
 
+  claim if succeeds { adds_no_double(before.line.trucks, result.line.trucks) }
+
   var rules = before.rules, list = before.line
   for done, change in sheet.rule_changes {
     invariant rules == rules_as_entered(before.rules, sheet.rule_changes[..done])
@@ -180,6 +182,10 @@ pub fn open(before: Register, sheet: Sheet) -> Opening {
   }
 
   var minutes = settle_all(edit list, sheet.outcomes, rules)
+  prove every truck in list.trucks {
+    standing(list.trucks, truck.number) is not none and is_listed(before.line.trucks, truck.number)
+  }
+
   minutes.append(take_notices(edit list, sheet.notices))
 
   // A decline by a truck that isn't waiting is likely to be a mistyped number.
@@ -248,11 +254,13 @@ fn settle(edit list: Line, entry: Entry<Outcome>, rules: Rules) -> Event {
 fn take_notices(edit list: Line, notices: [Entry<Notice>]) -> List<Minute> {
   claim succeeds == notices_fit(old list.trucks, [], notices)
   claim if succeeds { is_after_notices(list.trucks, old list.trucks, notices) }
+  claim adds_no_double(old list.trucks, list.trucks)
 
   var minutes = List<Minute>()
   for done, entry in notices {
     invariant notices_fit(old list.trucks, [], notices[..done])
     invariant is_after_notices(list.trucks, old list.trucks, notices[..done])
+    invariant adds_no_double(old list.trucks, list.trucks)
 
     event = take_notice(edit list, entry) catch e { fail mistake_at(entry.line_number, e) }
     minutes.push(Minute { number: entry.number, event })
@@ -262,7 +270,10 @@ fn take_notices(edit list: Line, notices: [Entry<Notice>]) -> List<Minute> {
 }
 
 fn take_notice(edit list: Line, entry: Entry<Notice>) -> Event {
-  claim succeeds == notice_fits(standing(old list.trucks, entry.number), entry.what)
+  claim succeeds
+    == (notice_fits(standing(old list.trucks, entry.number), entry.what)
+      and not (old list.trucks).any(truck => joins_as(entry, truck.number)))
+  claim adds_no_double(old list.trucks, list.trucks)
   claim leaves_others_alone(entry.number, old list.trucks, list.trucks)
   claim if succeeds {
     standing(list.trucks, entry.number)

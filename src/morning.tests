@@ -76,6 +76,25 @@ test "a change of rules lasts, but doesn't reach a job that's already allotted" 
   expect after(["rule short-km 10", short, "departed A\nback A"]).waiting() == "B C A"
 }
 
+test "a join is judged by the list as it stands at that entry" {
+  expect after(["join D1 open 1t state", "remove D1\njoin D01 open 1t state"]).waiting()
+    == "A B C D01"
+  expect after(["join D1 open 1t state\njoin D01 open 1t state"]) fails Mistake {
+    line_number: 3,
+    ..,
+  }
+
+  expect after([
+    "join D1 open 1t state\non-leave D1",
+    "join D01 open 1t state\nremove D1",
+  ]) fails Mistake { line_number: 2, .. }
+}
+
+test "other entries need the listed spelling" {
+  expect after(["join D01 open 1t state\non-leave D1"]) fails Mistake(mistake)
+    and mistake.message == "D1 isn't on the list"
+}
+
 test "a morning has to be later than the last" {
   date = each("2027-01-01", "2026-12-31")
   expect hold(after([]).register, sheet.parse("date {date}")) fails NotLater { .. }

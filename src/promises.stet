@@ -4,7 +4,7 @@ import ./line { Call }
 import ./loads { Load, Vehicle }
 import ./rules { RuleChange, Rules }
 import ./sheet { Entry, Notice, Outcome, Sheet }
-import ./trucks { Job, Number, Reason, Status, Truck }
+import ./trucks { Job, Number, Reason, Status, Truck, is_one_truck }
 
 // True if one of the entries says this about the truck.
 pub spec fn says<T: Equal>(entries: [Entry<T>], number: Number, what: T) -> Bool {
@@ -131,6 +131,8 @@ pub spec fn after_outcomes(
   number: Number,
   entries: [Entry<Outcome>],
 ) -> Standing? {
+  claim (result is none) == (start is none)
+
   last = entries.last() else return start
   earlier = after_outcomes(start, number, entries[..entries.size - 1])
   if last.number == number { after_outcome(earlier, last.what) } else { earlier }
@@ -142,13 +144,18 @@ pub spec fn after_notices(start: Standing?, number: Number, entries: [Entry<Noti
   if last.number == number { after_notice(earlier, last.what) } else { earlier }
 }
 
+pub spec fn after_entries(
+  start: [Truck],
+  number: Number,
+  outcomes: [Entry<Outcome>],
+  notices: [Entry<Notice>],
+) -> Standing? {
+  after_notices(after_outcomes(standing(start, number), number, outcomes), number, notices)
+}
+
 // What yesterday's line and the entries about this one truck say of it.
 pub spec fn as_entered(before: [Truck], sheet: Sheet, number: Number) -> Standing? {
-  after_notices(
-    after_outcomes(standing(before, number), number, sheet.outcomes),
-    number,
-    sheet.notices,
-  )
+  after_entries(before, number, sheet.outcomes, sheet.notices)
 }
 
 // Each of the union's numbers is the last that the sheet gives for it, or else yesterday's.
@@ -177,6 +184,11 @@ pub spec fn notice_fits(start: Standing?, notice: Notice) -> Bool {
   }
 }
 
+// True if the entry is a join under this number, or under another spelling of it.
+pub spec fn joins_as(entry: Entry<Notice>, number: Number) -> Bool {
+  entry.what is :join(_, _) and is_one_truck(number, entry.number)
+}
+
 pub spec fn outcomes_fit(start: [Truck], entries: [Entry<Outcome>]) -> Bool {
   every k, entry in entries {
     outcome_fits(
@@ -192,14 +204,10 @@ pub spec fn notices_fit(
   entries: [Entry<Notice>],
 ) -> Bool {
   every k, entry in entries {
-    notice_fits(
-      after_notices(
-        after_outcomes(standing(start, entry.number), entry.number, outcomes),
-        entry.number,
-        entries[..k],
-      ),
-      entry.what,
-    )
+    notice_fits(after_entries(start, entry.number, outcomes, entries[..k]), entry.what)
+      and every other: Number {
+        if joins_as(entry, other) { after_entries(start, other, outcomes, entries[..k]) is none }
+      }
   }
 }
 

@@ -9,6 +9,8 @@ pub type Number = Text where not it.is_empty() and it.bytes.all(c => c is 'A'..=
 // Returns what's left of a number once each run of digits is read as a number. `is_in_run` says
 // that a digit came just before.
 spec fn without_leading_zeros(rest: [u8], is_in_run: Bool) -> [u8] {
+  claim result.last() == rest.last()
+
   first = rest.first() else return []
   if not is_in_run and first == '0' and rest.size > 1 and rest[1].is_digit() {
     without_leading_zeros(rest[1..], false)
@@ -21,6 +23,33 @@ spec fn without_leading_zeros(rest: [u8], is_in_run: Bool) -> [u8] {
 pub spec fn is_one_truck(a: Number, b: Number) -> Bool {
   without_leading_zeros(a.bytes, false) == without_leading_zeros(b.bytes, false)
 }
+
+// Each join asks this about every truck on the list, so it builds no text.
+pub fn is_same_truck(a: Number, b: Number) -> Bool {
+  claim result == is_one_truck(a, b)
+
+  if a.bytes.last() != b.bytes.last() { return false }  // This settles most pairs at once.
+
+  var left = a.bytes, right = b.bytes, is_in_run = false
+  loop {
+    invariant is_one_truck(a, b)
+      == (without_leading_zeros(left, is_in_run) == without_leading_zeros(right, is_in_run))
+
+    if not is_in_run and starts_with_spare_zero(left) {
+      left = left[1..]
+    } else if not is_in_run and starts_with_spare_zero(right) {
+      right = right[1..]
+    } else if left.is_empty() or right.is_empty() or left[0] != right[0] {
+      return left.is_empty() and right.is_empty()
+    } else {
+      is_in_run = left[0].is_digit()
+      left = left[1..]
+      right = right[1..]
+    }
+  }
+}
+
+fn starts_with_spare_zero(rest: [u8]) -> Bool { rest is ['0', '0'..='9', ..] }
 
 // `keeps_place` is settled at the allotment, so that a later change of rules can't take it back.
 pub data Job { load: Load, date: time.Date, keeps_place: Bool }
