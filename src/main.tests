@@ -188,6 +188,42 @@ test "the clerk can remove one of two spellings" with scenarios {
   })
 }
 
+test "a refused load doesn't go back to the truck that refused it" with scenarios {
+  with_four_trucks(() => {
+    result = enter("""
+      date 2027-01-09
+      refused PB08AB0123
+      load L1 container/open 14.0t 310km national to DELHI
+      load L3 open 15t 980km national to Indore
+      """)
+    expect result == CommandResult {
+      stdout: """
+        Turn list of 2027-01-09
+        Rules: short-km 100, short-trips 2, refusals 3
+
+        Outcomes and reports
+          PB08AB0123  refused its allotment: refusal 1 of 3, keeps its place
+
+        Allotments
+          L1  14t to DELHI, 310km   PB11AB1003  Mohan Lal
+          L3  15t to Indore, 980km  PB08AB0123  Gurdev Singh
+
+        Passed over for L1
+          PB08AB0123  declined the load
+
+        Waiting, in order
+          1  PB11AB1004  Ravi Yadav  open 16t national
+
+        Allotted
+          PB08AB0123  Gurdev Singh  L3 of 2027-01-09  15t to Indore, 980km  uses its turn
+          PB11AB1002  Harjit Kaur   L2 of 2027-01-08  8t to Khanna, 45km    keeps its place
+          PB11AB1003  Mohan Lal     L1 of 2027-01-09  14t to DELHI, 310km   uses its turn
+
+        """,
+    }
+  })
+}
+
 test "another book has to be started, and is kept apart" with scenarios {
   after_friday(() => {
     expect run_command("--book other morning friday")
