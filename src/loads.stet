@@ -20,6 +20,16 @@ pub data Load {
   destination: Text,
 }
 
+// The order of the bodies doesn't matter, and nor do capitals.
+pub spec fn is_one_load(a: Load, b: Load) -> Bool {
+  a.name.bytes.equals_no_case_ascii(b.name)
+    and (every body: Body { a.bodies.has(body) == b.bodies.has(body) })
+    and a.weight == b.weight
+    and a.km == b.km
+    and a.permit == b.permit
+    and a.destination.bytes.equals_no_case_ascii(b.destination)
+}
+
 // Why a vehicle isn't eligible for a load, with the fact about the vehicle that rules it out.
 pub type Mismatch = wrong_body(Body) | too_small(Weight) | state_permit_only
 

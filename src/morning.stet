@@ -6,12 +6,12 @@ import ./promises {
   after_notice, after_notices, after_outcome, after_outcomes, as_entered, calls_are_fair,
   declined_in_turn, find, gives_true_reasons, gives_up_place, has_fit_taker, has_same_job,
   is_on_last_refusal, is_recorded, is_refuser, is_released, is_still_busy, job_of, joins_as,
-  notice_fits, notices_fit, outcome_fits, outcomes_fit, refusals_of, returns_to_line,
+  notice_fits, notices_fit, outcome_fits, outcomes_fit, refusals_of, refused_load, returns_to_line,
   rules_as_entered, says, sheet_fits, skips_no_turn, standing, took_a_load,
 }
 import ./rules { Rules }
 import ./sheet { Entry, Mistake, Notice, Outcome, Sheet }
-import ./trucks { Number, Offer, Truck }
+import ./trucks { Number, Offer, Truck, is_one_truck }
 
 part morning_stages
 
@@ -133,6 +133,17 @@ pub fn hold(before: Register, sheet: Sheet) -> Morning {
       refusals_of(result.register.line.trucks, number)
         <= refusals_of(before.line.trucks, number)
           + if is_refuser(number, sheet, result.calls) { 1 } else { 0 }
+    }
+  }
+
+  // Rule 9. No truck is given the load that it has just refused, under any spelling of its number.
+  claim if succeeds {
+    every truck in before.line.trucks {
+      every call in result.calls {
+        if refused_load(truck, call.load, sheet) and call.taker is some(taker) {
+          not is_one_truck(taker.number, truck.number)
+        }
+      }
     }
   }
 

@@ -1,7 +1,7 @@
 // The rules of NOTES.md, in the terms of a whole morning. `morning.hold` claims each of them.
 // Nothing here is built into the program, and nothing here calls the code that it judges.
 import ./line { Call }
-import ./loads { Load, Vehicle }
+import ./loads { Load, Vehicle, is_one_load }
 import ./rules { RuleChange, Rules }
 import ./sheet { Entry, Notice, Outcome, Sheet }
 import ./trucks { Job, Number, Reason, Status, Truck, is_one_truck }
@@ -236,6 +236,16 @@ pub spec fn job_of(truck: Truck) -> Job? {
     :allotted(job) | :on_trip(job) => job
     :waiting | :on_leave => none
   }
+}
+
+// True if the truck is allotted the load, or is away with it.
+pub spec fn has_load(truck: Truck, load: Load) -> Bool {
+  job_of(truck) is some(job) and is_one_load(job.load, load)
+}
+
+// True if the truck came into the morning with the load, and the sheet says that it refused.
+pub spec fn refused_load(truck: Truck, load: Load, sheet: Sheet) -> Bool {
+  has_load(truck, load) and says(sheet.outcomes, truck.number, :refused)
 }
 
 // True if the truck's job is called off, by the shipper or by the truck.

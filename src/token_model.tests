@@ -6,6 +6,24 @@ import ./sheet { Mistake }
 
 pub type Doing = waiting | allotted | on_trip | on_leave
 
+pub data Goods {
+  name: Text = "",
+  bodies: Text = "",
+  tonnes: Int = 0,
+  km: Int = 0,
+  is_national: Bool = false,
+  town: Text = "",
+}
+
+// Returns the load in the one form that all the ways of writing it share.
+fn Goods.plain(self) -> Goods {
+  Goods { ..self, bodies: @bodies.split('/').list().sorted().join("/"), town: @town.upper_ascii() }
+}
+
+fn Goods.entry(self) -> Text {
+  "load {@name} {@bodies} {@tonnes}t {@km}km {permit_word(@is_national)} to {@town}"
+}
+
 pub data Member {
   token: Int = 0,
   owner: Text = "",
@@ -13,7 +31,7 @@ pub data Member {
   tonnes: Int = 0,
   is_national: Bool = false,
   doing: Doing = :waiting,
-  load: Text = "",
+  load: Goods = Goods {},
   job: Text = "",  // Its load's date and details, as the report gives them.
   keeps_token: Bool = false,
   short_trips: Int = 0,
@@ -38,6 +56,9 @@ pub type Union {
   refusals: Int = 3,
   date: Text = "",
   entries: List<Written> = [],
+  had: Map<Text, Goods> = Map(),  // Each truck's load when the morning began, in order of token.
+  refusers: List<Text> = [],
+  offers: List<Goods> = [],
   pub readonly report: Text = "",
 }
 
@@ -156,8 +177,8 @@ fn Union.complaint(self, verb: Str, number: Str) -> Text? {
   member = @members.get(number) else return "{number} isn't on the list"
   state = match member.doing {
     :waiting => "{number} is waiting"
-    :allotted => "{number} is allotted {member.load}"
-    :on_trip => "{number} is away with {member.load}"
+    :allotted => "{number} is allotted {member.load.name}"
+    :on_trip => "{number} is away with {member.load.name}"
     :on_leave => "{number} is on leave"
   }
 
@@ -179,6 +200,7 @@ fn Union.maybe_slip(edit self, group: Group, verb: Str, details: Str = "") {
   if not @one_in(odds) or @entries.any(entry => entry.complaint is not none) { return }
   number = @rng.choice(fleet + ["UP9"]) else panic("there are trucks")
   complaint = @complaint(verb, number) else return
+  if @offers.any(goods => goods.name == details and @refusers_of(goods).has(number)) { return }
   @entries.push(Written { group, text: "{verb} {number} {details}", complaint })
 }
 
@@ -199,9 +221,7 @@ fn Union.change_a_rule(edit self) {
   }
 }
 
-// Returns the trucks that refused their allotments.
-fn Union.enter_outcomes(edit self, edit minutes: List<Text>) -> List<Text> {
-  var refusers = List<Text>()
+fn Union.enter_outcomes(edit self, edit minutes: List<Text>) {
   for number in @shuffled_fleet() {
     for verb in ["departed", "canceled", "refused"] { @maybe_slip(:outcomes, verb) }
     doing = @members.get(number)?.doing else continue
@@ -216,15 +236,13 @@ fn Union.enter_outcomes(edit self, edit minutes: List<Text>) -> List<Text> {
       @write_about(:outcomes, "refused", number)
       @members[number].doing = :waiting
       minutes.push("{number} refused its allotment: {@count_refusal(number)}")
-      refusers.push(number)
+      @refusers.push(number)
     } else if doing is :allotted and @one_in(2) {
       @write_about(:outcomes, "departed", number)
       @members[number].doing = :on_trip
       minutes.push("{number} departed with its load")
     }
   }
-
-  refusers
 }
 
 fn Union.describe(edit self, verb: Str, number: Str, was: Member) {
@@ -278,14 +296,43 @@ fn Union.enter_notice(edit self, number: Str) -> Text? {
   }
 }
 
+fn Union.new_goods(edit self, name: Str) -> Goods {
+  Goods {
+    name,
+    bodies: @pick(["open", "tanker", "open/container", "container/open", "tipper/tanker/open"]),
+    tonnes: 8 + @rng.below(4),
+    km: 99 + @rng.below(4),
+    is_national: @one_in(2),
+    town: @pick(["Khanna", "New Delhi"]),
+  }
+}
+
+// Often returns a load that a truck had: as it was, written another way, or with one detail
+// changed.
+fn Union.make_up_goods(edit self, name: Str) -> Goods {
+  new = @new_goods(name)
+  earlier = @rng.choice(@had.values().filter(goods => goods.name == name)) else return new
+  match @rng.below(12) {
+    0 | 1 => earlier
+    2 | 3 => earlier.plain()
+    4 => Goods { ..earlier, bodies: new.bodies }
+    5 => Goods { ..earlier, tonnes: new.tonnes }
+    6 => Goods { ..earlier, km: new.km }
+    7 => Goods { ..earlier, is_national: new.is_national }
+    8 => Goods { ..earlier, town: new.town }
+    9 => Goods { ..@rng.choice(@had.values()) else earlier, name }
+    else => new
+  }
+}
+
+fn Union.refusers_of(self, goods: Goods) -> List<Text> {
+  @refusers.filter(number => @had[number].plain() == goods.plain())
+}
+
 // Returns the load's row under "Allotments", and its section on the trucks that were passed over.
-fn Union.offer_load(edit self, name: Str, edit decliners: List<Text>) -> (Text, Text) {
-  bodies = @pick(["open", "tanker", "open/container", "container/open", "tipper/tanker/open"])
-  tonnes = 8 + @rng.below(4)
-  km = 99 + @rng.below(4)
-  is_national = @one_in(2)
-  town = @pick(["Khanna", "New Delhi"])
-  @write(:loads, "load {name} {bodies} {tonnes}t {km}km {permit_word(is_national)} to {town}")
+fn Union.offer_load(edit self, goods: Goods, edit decliners: List<Text>) -> (Text, Text) {
+  Goods { name, bodies, tonnes, km, is_national, town } = goods
+  @write(:loads, goods.entry())
   cargo = "{tonnes}t to {town}, {km}km"
 
   order = @waiting()
@@ -296,6 +343,12 @@ fn Union.offer_load(edit self, name: Str, edit decliners: List<Text>) -> (Text, 
 
   for number in unwilling {
     @write_about(:declines, "declines", number, name.lower_ascii())
+  }
+
+  // A truck that refused the load is unwilling, whether or not the clerk writes that down.
+  for number in @refusers_of(goods) {
+    if @one_in(3) { @write_about(:declines, "declines", number, name) }
+    if @listed_as(number) is some(listed) { unwilling.push(listed) }
   }
 
   for place, number in order {
@@ -311,7 +364,7 @@ fn Union.offer_load(edit self, name: Str, edit decliners: List<Text>) -> (Text, 
       decliners.push(number)
     } else {
       member.doing = :allotted
-      member.load = name
+      member.load = goods
       member.job = "of {@date} {cargo}"
       member.keeps_token = km <= @short_km and member.short_trips < @short_trips
       member.was_behind = order[place + 1..]
@@ -344,8 +397,8 @@ fn Union.standings(self) -> Text {
     effect = if member.keeps_token { "keeps its place" } else { "uses its turn" }
     match member.doing {
       :waiting => waiting.push("{waiting.size + 1} {who} {vehicle} {member.counts()}")
-      :allotted => allotted.push("{who} {member.load} {member.job} {effect}")
-      :on_trip => away.push("{who} {member.load} {member.job} {effect}")
+      :allotted => allotted.push("{who} {member.load.name} {member.job} {effect}")
+      :on_trip => away.push("{who} {member.load.name} {member.job} {effect}")
       :on_leave => away.push("{who} on leave")
     }
   }
@@ -359,10 +412,17 @@ fn Union.standings(self) -> Text {
 pub fn Union.hold_morning(edit self, date: Str) {
   @date = date
   @entries = []
+  @refusers = []
+  @offers = []
+  @had = Map()
+  for number in @by_token() {
+    if @members[number].doing is :allotted | :on_trip { @had[number] = @members[number].load }
+  }
+
   while @one_in(4) { @change_a_rule() }
 
   var minutes = List<Text>()
-  refusers = @enter_outcomes(edit minutes)
+  @enter_outcomes(edit minutes)
   for number in @shuffled_fleet() {
     if @enter_notice(number) is some(minute) { minutes.push("{number} {minute}") }
   }
@@ -370,12 +430,13 @@ pub fn Union.hold_morning(edit self, date: Str) {
   var calls = List<(Text, Text)>(), decliners = List<Text>(), penalties = List<Text>()
   count = @rng.below(load_names.size + 1)
   names = @rng.sample(load_names, count)
+  for name in names { @offers.push(@make_up_goods(name)) }
 
   // A decline is judged before the first load is called.
   for name in names { @maybe_slip(:declines, "declines", name) }
-  for name in names { calls.push(@offer_load(name, edit decliners)) }
+  for goods in copy @offers { calls.push(@offer_load(goods, edit decliners)) }
   for number in @waiting() {
-    if decliners.has(number) and not refusers.has(number) {
+    if decliners.has(number) and not @refusers.any(refuser => @listed_as(refuser) == number) {
       penalties.push("{number} declined in its turn and took no load: {@count_refusal(number)}")
     }
   }
