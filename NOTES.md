@@ -18,9 +18,6 @@ SPEC.md names the union's rules but doesn't give them. These are the answers tha
 
 Each of these could hurt a member as the program stands.
 
-- **Should a refused load be kept from the truck that refused it?** It isn't. If the clerk offers it
-  again with no `declines`, it goes back to that truck, which can lose its place by refusing one
-  load three times. To prevent that, a load's name would have to mean the same load every day.
 - **Should a load be refused if a truck already has a job of that name?** It isn't, so that `L1` can
   be used every day. But a load that's left in a copy of yesterday's sheet gets a second truck.
 - **Should a date far ahead be refused?** It isn't. One sheet dated 2072 can be undone, but after two
@@ -43,6 +40,7 @@ Each of these could hurt a member as the program stands.
 6. My truck loses its place only by a trip that doesn't keep it, repeated refusals or leave.
 7. A morning is entered whole or not at all, and never twice.
 8. No truck joins under a number that differs from a listed one only by leading zeros.
+9. My truck is never given a load on the sheet that says it refused that load.
 
 ## Other rules
 - An allotted truck stays allotted, for any number of days, until an outcome is entered. It can't
@@ -56,11 +54,15 @@ Each of these could hurt a member as the program stands.
 - Declines are counted after the last load has been called. Trucks that lose their places then keep
   their order among themselves.
 - A truck that's entered as `refused` gets no second refusal for declining on the same sheet.
+- A refused load is kept from its truck under any spelling of the number, so also if the truck is
+  removed and joins again on that sheet, or an old book lists it twice. Neither spelling gets a
+  second refusal.
 - Lowering the limit on refusals moves nobody until their next refusal, which may be a `refused` on
   the same sheet.
 - A decline lasts for one sheet, so a load that's offered again has to be declined again.
-- Only a waiting truck can decline a load or go on leave. A truck with a job can't be amended or
-  removed.
+- Only a waiting truck can decline a load or go on leave. But a `declines` for the load that a truck
+  refused on that sheet is accepted even if the truck goes on leave or is removed.
+- A truck with a job can't be amended or removed.
 - Only waiting trucks are listed as passed over. The others are under "Allotted" or "Away".
 - A truck that's passed over is given one reason, the first that applies: its body, its capacity,
   its permit, or that it declined.

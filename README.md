@@ -63,11 +63,18 @@ Each load goes to the first waiting truck that has one of its bodies, enough cap
 permit, and hasn't declined it. A truck that declines a load in its turn, and takes no other that
 morning, gets one refusal. NOTES.md has the finer points.
 
+Two loads are **the same** if they have the same name, bodies (in any order), weight, distance,
+permit and destination, capitals aside. If a sheet enters a truck as `refused` and offers the same
+load, the truck is taken to decline it, with no second refusal. It may take any other load.
+
 ## Slips that go unnoticed
 - **Spellings.** A wrong, missing or swapped character makes another truck, as does the letter O for
   a zero. Hyphens are dropped first, so a zero after a hyphen between digits isn't a leading one:
   `PB-08-0123` and `PB-8-123` can both join. For the same reason, `PB-1-1234` and `PB-11-234` are
   taken as one truck. Nothing warns of two spellings that are in a book already.
+- **Refused loads.** A refusal is remembered only on its own sheet, and only for the same load. If
+  the load is offered on a later morning, or with any detail changed, it can go back to that truck
+  unless there's a `declines`.
 
 ## What's proved, and what's tested
 Proved of a whole morning, for every line and every sheet once it has been read. The numbers are
@@ -93,6 +100,8 @@ src/book.stet and src/main.stet.
    back the line, the rules and the date from before it. A dry run writes no file.
 8. A `join` fits exactly when no number that's then on the list is the same but for leading zeros.
    So a morning ends with two spellings of a number only if it began with both.
+9. No load goes to a truck that the sheet says refused the same load. In 1 to 3, that truck counts
+   as having declined it.
 
 A load is known only by its name on one sheet, so nothing notices one that's offered on two mornings.
 

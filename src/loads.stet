@@ -30,6 +30,16 @@ pub spec fn is_one_load(a: Load, b: Load) -> Bool {
     and a.destination.bytes.equals_no_case_ascii(b.destination)
 }
 
+pub fn Load.is_same_as(self, other: Load) -> Bool {
+  claim result == is_one_load(self, other)
+
+  @name.bytes.equals_no_case_ascii(other.name)
+    and (@weight, @km, @permit) == (other.weight, other.km, other.permit)
+    and @bodies.all(body => other.bodies.has(body))
+    and other.bodies.all(body => @bodies.has(body))
+    and @destination.bytes.equals_no_case_ascii(other.destination)
+}
+
 // Why a vehicle isn't eligible for a load, with the fact about the vehicle that rules it out.
 pub type Mismatch = wrong_body(Body) | too_small(Weight) | state_permit_only
 

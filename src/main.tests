@@ -224,6 +224,54 @@ test "a refused load doesn't go back to the truck that refused it" with scenario
   })
 }
 
+test "a truck can get another load of the name that it refused, or a load that was canceled"
+    with scenarios {
+  with_four_trucks(() => {
+    result = enter("""
+      date 2027-01-09
+      refused PB08AB0123
+      canceled PB11AB1002
+      load L1 open/container 14t 310km national to Jaipur
+      load L2 open 8t 45km state to Khanna
+      """)
+    expect result == CommandResult {
+      stdout: """
+        Turn list of 2027-01-09
+        Rules: short-km 100, short-trips 2, refusals 3
+
+        Outcomes and reports
+          PB08AB0123  refused its allotment: refusal 1 of 3, keeps its place
+          PB11AB1002  canceled by the shipper: returns to its place
+
+        Allotments
+          L1  14t to Jaipur, 310km  PB08AB0123  Gurdev Singh
+          L2  8t to Khanna, 45km    PB11AB1002  Harjit Kaur
+
+        Waiting, in order
+          1  PB11AB1003  Mohan Lal   open 16t national
+          2  PB11AB1004  Ravi Yadav  open 16t national
+
+        Allotted
+          PB08AB0123  Gurdev Singh  L1 of 2027-01-09  14t to Jaipur, 310km  uses its turn
+          PB11AB1002  Harjit Kaur   L2 of 2027-01-09  8t to Khanna, 45km    keeps its place
+
+        """,
+    }
+  })
+}
+
+test "a truck that an old book lists twice refuses under both spellings, and is counted once"
+    with scenarios {
+  with_double(() => {
+    load = "load L1 open 14t 310km national to Delhi"
+    expect enter("date 2027-01-09\non-leave PB11AB1003\n{load}").exit_code == 0
+    printed = enter("date 2027-01-10\nrefused PB08AB0123\n{load}").stdout
+    expect printed.contains("L1  14t to Delhi, 310km  no truck")
+    expect printed.contains("PB8AB123    declined the load")
+    expect not printed.contains("Refusals counted")
+  })
+}
+
 test "another book has to be started, and is kept apart" with scenarios {
   after_friday(() => {
     expect run_command("--book other morning friday")

@@ -5,13 +5,13 @@ import ./loads { Load }
 import ./promises {
   after_notice, after_notices, after_outcome, after_outcomes, as_entered, calls_are_fair,
   declined_in_turn, find, gives_true_reasons, gives_up_place, has_fit_taker, has_same_job,
-  is_on_last_refusal, is_recorded, is_refuser, is_released, is_still_busy, job_of, joins_as,
-  notice_fits, notices_fit, outcome_fits, outcomes_fit, refusals_of, refused_load, returns_to_line,
-  rules_as_entered, says, sheet_fits, skips_no_turn, standing, took_a_load,
+  is_on_last_refusal, is_recorded, is_refuser, is_released, is_still_busy, is_unwilling, job_of,
+  joins_as, notice_fits, notices_fit, outcome_fits, outcomes_fit, refusals_of, refused_load,
+  returns_to_line, rules_as_entered, says, sheet_fits, skips_no_turn, standing, took_a_load,
 }
 import ./rules { Rules }
 import ./sheet { Entry, Mistake, Notice, Outcome, Sheet }
-import ./trucks { Number, Offer, Truck, is_one_truck }
+import ./trucks { Number, Offer, Truck, is_one_truck, is_same_truck }
 
 part morning_stages
 
@@ -58,7 +58,7 @@ pub fn hold(before: Register, sheet: Sheet) -> Morning {
 
   // Rules 1 to 3.
   claim if succeeds and open(before, sheet) returns opened {
-    calls_are_fair(result.calls, opened.line.trucks, sheet)
+    calls_are_fair(result.calls, opened.line.trucks, before.line.trucks, sheet)
   }
 
   // Rule 2 again: a job from an earlier morning is neither lost nor joined by a second.
@@ -152,7 +152,7 @@ pub fn hold(before: Register, sheet: Sheet) -> Morning {
   opening = open(before, sheet)
   rules = opening.rules
   var list = take opening.line
-  calls = call_loads(edit list, sheet, rules)
+  calls = call_loads(edit list, before.line.trucks, sheet, rules)
 
   // This waits until every load has been called, so that losing a place can't cost a truck a load
   // today.
@@ -201,7 +201,11 @@ pub fn open(before: Register, sheet: Sheet) -> Opening {
 
   // A decline by a truck that isn't waiting is likely to be a mistyped number.
   for entry in sheet.declines {
-    list.check_waiting(entry.number) catch e { fail mistake_at(entry.line_number, e) }
+    list.check_waiting(entry.number) catch e {
+      if not repeats_refusal(entry, before.line.trucks, sheet) {
+        fail mistake_at(entry.line_number, e)
+      }
+    }
   }
 
   Opening { rules, line: list, minutes }
@@ -312,25 +316,51 @@ fn take_notice(edit list: Line, entry: Entry<Notice>) -> Event {
   }
 }
 
-fn offer_of(load: Load, declines: [Entry<Text>]) -> Offer {
-  // A truck is taken to be willing unless the sheet says that it declines this load.
+// `truck` is as it was when the morning began.
+fn has_refused(truck: Truck, load: Load, sheet: Sheet) -> Bool {
+  claim result == refused_load(truck, load, sheet)
+
+  truck.has_load(load)
+    and sheet.outcomes.any(entry => entry.number == truck.number and entry.what is :refused)
+}
+
+fn repeats_refusal(decline: Entry<Text>, before: [Truck], sheet: Sheet) -> Bool {
+  before.any(
+    truck => truck.number == decline.number
+      and sheet.loads.any(load => load.name == decline.what and has_refused(truck, load, sheet))
+  )
+}
+
+fn offer_of(load: Load, order: [Truck], before: [Truck], sheet: Sheet) -> Offer {
+  // A truck is taken to be willing unless the sheet says that it declines or refused this load.
   claim result.load == load
-  claim every number: Number {
-    result.declined_by.has(number)
-      == declines.any(entry => entry.number == number and entry.what == load.name)
+  claim every truck in order {
+    result.declined_by.has(truck.number) == is_unwilling(truck.number, load, before, sheet)
   }
 
   var declined_by = Set<Number>()
-  for entry in declines {
+  for done, entry in sheet.declines {
+    invariant every number: Number {
+      declined_by.has(number) == says(sheet.declines[..done], number, load.name)
+    }
+
     if entry.what == load.name { declined_by.add(entry.number) }
   }
+
+  // A refuser may have joined again, or be in an old book twice, under another spelling.
+  refusers = before.filter(truck => has_refused(truck, load, sheet))
+  declined_by.extend(
+    order
+      .filter(truck => refusers.any(refuser => is_same_truck(truck.number, refuser.number)))
+      .map(truck => truck.number)
+  )
 
   Offer { load, declined_by }
 }
 
-fn call_loads(edit list: Line, sheet: Sheet, rules: Rules) -> List<Call> {
+fn call_loads(edit list: Line, before: [Truck], sheet: Sheet, rules: Rules) -> List<Call> {
   spec order = old list.trucks
-  claim calls_are_fair(result, order, sheet)
+  claim calls_are_fair(result, order, before, sheet)
   claim every call in result { is_recorded(call, list.trucks, rules) }
   claim every number: Number {
     took_a_load(result, number) or find(list.trucks, number) == find(order, number)
@@ -343,12 +373,12 @@ fn call_loads(edit list: Line, sheet: Sheet, rules: Rules) -> List<Call> {
     invariant every call in calls { is_recorded(call, list.trucks, rules) }
     invariant every j, call in calls {
       call.load == sheet.loads[j]
-        and skips_no_turn(call, calls[..j], order, sheet)
-        and has_fit_taker(call, calls[..j], order, sheet)
-        and gives_true_reasons(call, calls[..j], order, sheet)
+        and skips_no_turn(call, calls[..j], order, before, sheet)
+        and has_fit_taker(call, calls[..j], order, before, sheet)
+        and gives_true_reasons(call, calls[..j], order, before, sheet)
     }
 
-    calls.push(list.call(offer_of(load, sheet.declines), sheet.date, rules))
+    calls.push(list.call(offer_of(load, list.trucks, before, sheet), sheet.date, rules))
   }
 
   calls
@@ -372,13 +402,13 @@ fn decliners_of(list: Line, calls: [Call], outcomes: [Entry<Outcome>]) -> List<T
     }
   }
 
-  counted = Set.of(outcomes.filter(entry => entry.what is :refused).map(entry => entry.number))
+  counted = outcomes.filter(entry => entry.what is :refused)
 
   // Going by the line keeps the order among trucks that lose their places together.
   list.trucks.filter(
     truck => truck.status is :waiting
       and decliners.has(truck.number)
-      and not counted.has(truck.number)
+      and not counted.any(entry => is_same_truck(entry.number, truck.number))
   )
 }
 

@@ -62,6 +62,31 @@ test "refusing an allotment and declining it again counts once" {
   expect morning.waiting() == "A! C"
 }
 
+test "writing the decline of a refused load changes nothing, even if the truck then leaves" {
+  day = "refused A\n{each("", "on-leave A", "remove A")}\n{long}"
+  expect after([long, day]).takers() == "B"
+  expect after([long, "{day}\ndeclines A L1"]) == after([long, day])
+}
+
+test "a truck that refused and then leaves can't decline any other load" {
+  expect after([long, "refused A\non-leave A\n{short}\ndeclines A L2"]) fails Mistake {
+    line_number: 5,
+    ..,
+  }
+}
+
+test "a refusal keeps a load from its truck for that sheet only" {
+  expect after([long, "refused A", long]).takers() == "A"
+}
+
+test "a truck that refused doesn't get the load by joining again" {
+  number = each("D1", "D01")
+  first = "remove A\nremove B\nremove C\njoin D1 open 16t national\n{long}"
+  morning = after([first, "refused D1\nremove D1\njoin {number} open 16t national\n{long}"])
+  expect morning.takers() == "-"
+  expect morning.waiting() == number
+}
+
 test "trucks that lose their places together keep their order" {
   day = "rule refusals 1\namend A open 9t state\n{long}\nload L2 open 1t 1km state to X"
   morning = after([

@@ -19,15 +19,21 @@ pub spec fn took_a_load(calls: [Call], number: Number) -> Bool {
   any call in calls { is_taker(call, number) }
 }
 
-// Below, `order` is the line as it stands before the first load is called, and `earlier` is the
-// calls that came before the one in question.
+// Below, `before` is the line when the morning began, `order` is the line as it stands before the
+// first load is called, and `earlier` is the calls that came before the one in question.
+
+pub spec fn is_unwilling(number: Number, load: Load, before: [Truck], sheet: Sheet) -> Bool {
+  says(sheet.declines, number, load.name) or any truck in before {
+    refused_load(truck, load, sheet) and is_one_truck(number, truck.number)
+  }
+}
 
 pub spec fn is_free(truck: Truck, earlier: [Call]) -> Bool {
   truck.status is :waiting and not took_a_load(earlier, truck.number)
 }
 
-pub spec fn is_able_and_willing(truck: Truck, load: Load, sheet: Sheet) -> Bool {
-  loads.is_eligible(truck.vehicle, load) and not says(sheet.declines, truck.number, load.name)
+pub spec fn is_able_and_willing(truck: Truck, load: Load, before: [Truck], sheet: Sheet) -> Bool {
+  loads.is_eligible(truck.vehicle, load) and not is_unwilling(truck.number, load, before, sheet)
 }
 
 // True if the load went to a truck behind the one at `at`, or to no truck.
@@ -38,34 +44,58 @@ pub spec fn went_past(call: Call, order: [Truck], at: Int) -> Bool {
 }
 
 // Rule 1.
-pub spec fn skips_no_turn(call: Call, earlier: [Call], order: [Truck], sheet: Sheet) -> Bool {
+pub spec fn skips_no_turn(
+  call: Call,
+  earlier: [Call],
+  order: [Truck],
+  before: [Truck],
+  sheet: Sheet,
+) -> Bool {
   every at, truck in order {
-    if is_free(truck, earlier) and is_able_and_willing(truck, call.load, sheet) {
+    if is_free(truck, earlier) and is_able_and_willing(truck, call.load, before, sheet) {
       not went_past(call, order, at)
     }
   }
 }
 
 // Rule 2.
-pub spec fn has_fit_taker(call: Call, earlier: [Call], order: [Truck], sheet: Sheet) -> Bool {
+pub spec fn has_fit_taker(
+  call: Call,
+  earlier: [Call],
+  order: [Truck],
+  before: [Truck],
+  sheet: Sheet,
+) -> Bool {
   call.taker is none or any truck in order {
     call.taker is some(taker)
       and taker == Truck { ..truck, status: taker.status }
       and is_free(truck, earlier)
-      and is_able_and_willing(truck, call.load, sheet)
+      and is_able_and_willing(truck, call.load, before, sheet)
   }
 }
 
-pub spec fn is_true_of(reason: Reason, truck: Truck, load: Load, sheet: Sheet) -> Bool {
+pub spec fn is_true_of(
+  reason: Reason,
+  truck: Truck,
+  load: Load,
+  before: [Truck],
+  sheet: Sheet,
+) -> Bool {
   match reason {
     :ineligible(mismatch) => loads.is_true_mismatch(mismatch, truck.vehicle, load)
     :declined =>
-      says(sheet.declines, truck.number, load.name) and loads.is_eligible(truck.vehicle, load)
+      is_unwilling(truck.number, load, before, sheet) and loads.is_eligible(truck.vehicle, load)
   }
 }
 
 // Rule 3.
-pub spec fn gives_true_reasons(call: Call, earlier: [Call], order: [Truck], sheet: Sheet) -> Bool {
+pub spec fn gives_true_reasons(
+  call: Call,
+  earlier: [Call],
+  order: [Truck],
+  before: [Truck],
+  sheet: Sheet,
+) -> Bool {
   (every at, truck in order {
     if is_free(truck, earlier) and went_past(call, order, at) {
       any pass in call.passes { pass.number == truck.number }
@@ -76,18 +106,18 @@ pub spec fn gives_true_reasons(call: Call, earlier: [Call], order: [Truck], shee
         truck.number == pass.number
           and is_free(truck, earlier)
           and went_past(call, order, at)
-          and is_true_of(pass.reason, truck, call.load, sheet)
+          and is_true_of(pass.reason, truck, call.load, before, sheet)
       }
     }
 }
 
 // Rules 1 to 3, for each of the sheet's loads in the order written.
-pub spec fn calls_are_fair(calls: [Call], order: [Truck], sheet: Sheet) -> Bool {
+pub spec fn calls_are_fair(calls: [Call], order: [Truck], before: [Truck], sheet: Sheet) -> Bool {
   calls.size == sheet.loads.size and every k, call in calls {
     call.load == sheet.loads[k]
-      and skips_no_turn(call, calls[..k], order, sheet)
-      and has_fit_taker(call, calls[..k], order, sheet)
-      and gives_true_reasons(call, calls[..k], order, sheet)
+      and skips_no_turn(call, calls[..k], order, before, sheet)
+      and has_fit_taker(call, calls[..k], order, before, sheet)
+      and gives_true_reasons(call, calls[..k], order, before, sheet)
   }
 }
 
@@ -211,11 +241,19 @@ pub spec fn notices_fit(
   }
 }
 
+// A decline needs a waiting truck, unless it only repeats that the truck refused the load.
+pub spec fn decline_fits(entry: Entry<Text>, before: [Truck], sheet: Sheet) -> Bool {
+  as_entered(before, sheet, entry.number)?.status == :waiting or any truck in before {
+    truck.number == entry.number
+      and any load in sheet.loads { load.name == entry.what and refused_load(truck, load, sheet) }
+  }
+}
+
 // True if each entry suits what its truck is doing by the time that the entry is applied.
 pub spec fn sheet_fits(before: [Truck], sheet: Sheet) -> Bool {
   outcomes_fit(before, sheet.outcomes)
     and notices_fit(before, sheet.outcomes, sheet.notices)
-    and sheet.declines.all(entry => as_entered(before, sheet, entry.number)?.status == :waiting)
+    and sheet.declines.all(entry => decline_fits(entry, before, sheet))
 }
 
 // True if the load's taker, if any, ends the morning with that load as its job.

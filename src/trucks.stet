@@ -72,6 +72,10 @@ pub fn Truck.has_job(self) -> Bool {
   @status is :allotted(_) | :on_trip(_)
 }
 
+pub fn Truck.has_load(self, load: Load) -> Bool {
+  @status is :allotted(job) | :on_trip(job) and job.load.is_same_as(load)
+}
+
 pub fn Truck.summary(self) -> Text {
   match @status {
     :waiting => "{@number} is waiting"
