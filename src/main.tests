@@ -272,6 +272,20 @@ test "a truck that an old book lists twice refuses under both spellings, and is 
   })
 }
 
+test "a load that's left in a copy of yesterday's sheet doesn't get a second truck" with scenarios {
+  with_four_trucks(() => {
+    advice = "A new load just like it needs another name"
+    expect_refusal(
+      "date 2027-01-09\ndeparted PB08AB0123\nload L1 open/container 14t 310km national to Delhi",
+      "line 3: L1 has already been allotted to PB08AB0123. {advice}",
+    )
+    expect_refusal(
+      "date 2027-01-09\ndeparted PB11AB1002\nback PB11AB1002\nload L2 open 8t 45km state to Khanna",
+      "line 4: L2 has already been allotted to PB11AB1002. {advice}",
+    )
+  })
+}
+
 test "another book has to be started, and is kept apart" with scenarios {
   after_friday(() => {
     expect run_command("--book other morning friday")
