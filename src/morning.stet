@@ -4,10 +4,11 @@ import ./line { Call, Line, Penalty, Problem, Return, adds_no_double, is_listed,
 import ./loads { Load }
 import ./promises {
   after_notice, after_notices, after_outcome, after_outcomes, as_entered, calls_are_fair,
-  declined_in_turn, find, gives_true_reasons, gives_up_place, has_fit_taker, has_same_job,
-  is_on_last_refusal, is_recorded, is_refuser, is_released, is_still_busy, is_unwilling, job_of,
-  joins_as, notice_fits, notices_fit, outcome_fits, outcomes_fit, refusals_of, refused_load,
-  returns_to_line, rules_as_entered, says, sheet_fits, skips_no_turn, standing, took_a_load,
+  declined_in_turn, find, gives_true_reasons, gives_up_place, has_fit_taker, has_load, has_same_job,
+  is_on_last_refusal, is_recorded, is_refuser, is_released, is_still_busy, is_taker, is_unwilling,
+  job_of, joins_as, load_fits, notice_fits, notices_fit, offers_each_load_once, outcome_fits,
+  outcomes_fit, refusals_of, refused_load, returns_to_line, rules_as_entered, says, sheet_fits,
+  skips_no_turn, standing, took_a_load,
 }
 import ./rules { Rules }
 import ./sheet { Entry, Mistake, Notice, Outcome, Sheet }
@@ -143,6 +144,20 @@ pub fn hold(before: Register, sheet: Sheet) -> Morning {
         if refused_load(truck, call.load, sheet) and call.taker is some(taker) {
           not is_one_truck(taker.number, truck.number)
         }
+      }
+    }
+  }
+
+  // Rule 10. No load is called that a truck still has, or has just delivered.
+  claim if succeeds {
+    every call in result.calls { load_fits(call.load, before.line.trucks, sheet.outcomes) }
+  }
+
+  // So the only truck that ends the morning with one of its loads is the one that took it.
+  claim if succeeds and offers_each_load_once(sheet) {
+    every call in result.calls {
+      every truck in result.register.line.trucks {
+        if has_load(truck, call.load) { is_taker(call, truck.number) }
       }
     }
   }

@@ -291,6 +291,20 @@ pub spec fn is_released(number: Number, outcomes: [Entry<Outcome>]) -> Bool {
   says(outcomes, number, :canceled) or says(outcomes, number, :refused)
 }
 
+// True unless the load is one that a truck came into the morning with, and wasn't released from.
+pub spec fn load_fits(load: Load, before: [Truck], outcomes: [Entry<Outcome>]) -> Bool {
+  every truck in before {
+    if has_load(truck, load) { is_released(truck.number, outcomes) }
+  }
+}
+
+// `sheet.parse` sees to this, by refusing a second load of one name.
+pub spec fn offers_each_load_once(sheet: Sheet) -> Bool {
+  every i in 0..sheet.loads.size {
+    every j in 0..i { not is_one_load(sheet.loads[j], sheet.loads[i]) }
+  }
+}
+
 // True if the truck came into the morning with a job, and no entry ends it.
 pub spec fn is_still_busy(truck: Truck, sheet: Sheet) -> Bool {
   job_of(truck) is not none

@@ -58,6 +58,7 @@ pub type Union {
   entries: List<Written> = [],
   had: Map<Text, Goods> = Map(),  // Each truck's load when the morning began, in order of token.
   refusers: List<Text> = [],
+  released: List<Text> = [],  // Those that refused, or whose shippers canceled.
   offers: List<Goods> = [],
   pub readonly report: Text = "",
 }
@@ -194,10 +195,12 @@ fn Union.complaint(self, verb: Str, number: Str) -> Text? {
   }
 }
 
+fn Union.has_slip(self) -> Bool { @entries.any(entry => entry.complaint is not none) }
+
 // Sometimes writes an entry that's wrong at this point, unless the sheet has one already.
 fn Union.maybe_slip(edit self, group: Group, verb: Str, details: Str = "") {
   odds = if group is :declines { 5 } else { 150 }
-  if not @one_in(odds) or @entries.any(entry => entry.complaint is not none) { return }
+  if not @one_in(odds) or @has_slip() { return }
   number = @rng.choice(fleet + ["UP9"]) else panic("there are trucks")
   complaint = @complaint(verb, number) else return
   if @offers.any(goods => goods.name == details and @refusers_of(goods).has(number)) { return }
@@ -227,6 +230,7 @@ fn Union.enter_outcomes(edit self, edit minutes: List<Text>) {
     doing = @members.get(number)?.doing else continue
     if doing is :allotted | :on_trip and @one_in(8) {
       @write_about(:outcomes, "canceled", number)
+      @released.push(number)
       @members[number].doing = :waiting
       minutes.push("{number} canceled by the shipper: returns to its place")
       order = @waiting()
@@ -237,6 +241,7 @@ fn Union.enter_outcomes(edit self, edit minutes: List<Text>) {
       @members[number].doing = :waiting
       minutes.push("{number} refused its allotment: {@count_refusal(number)}")
       @refusers.push(number)
+      @released.push(number)
     } else if doing is :allotted and @one_in(2) {
       @write_about(:outcomes, "departed", number)
       @members[number].doing = :on_trip
@@ -329,6 +334,12 @@ fn Union.refusers_of(self, goods: Goods) -> List<Text> {
   @refusers.filter(number => @had[number].plain() == goods.plain())
 }
 
+// Returns the truck that the load has gone to already, if any.
+fn Union.holder_of(self, goods: Goods) -> Text? {
+  @had.keys()
+    .first_where(number => @had[number].plain() == goods.plain() and not @released.has(number))
+}
+
 // Returns the load's row under "Allotments", and its section on the trucks that were passed over.
 fn Union.offer_load(edit self, goods: Goods, edit decliners: List<Text>) -> (Text, Text) {
   Goods { name, bodies, tonnes, km, is_national, town } = goods
@@ -413,6 +424,7 @@ pub fn Union.hold_morning(edit self, date: Str) {
   @date = date
   @entries = []
   @refusers = []
+  @released = []
   @offers = []
   @had = Map()
   for number in @by_token() {
@@ -430,11 +442,24 @@ pub fn Union.hold_morning(edit self, date: Str) {
   var calls = List<(Text, Text)>(), decliners = List<Text>(), penalties = List<Text>()
   count = @rng.below(load_names.size + 1)
   names = @rng.sample(load_names, count)
-  for name in names { @offers.push(@make_up_goods(name)) }
+  var made_up = List<Goods>()
+  for name in names { made_up.push(@make_up_goods(name)) }
+  @offers = made_up.filter(goods => @holder_of(goods) is none)
 
   // A decline is judged before the first load is called.
-  for name in names { @maybe_slip(:declines, "declines", name) }
-  for goods in copy @offers { calls.push(@offer_load(goods, edit decliners)) }
+  for goods in copy @offers { @maybe_slip(:declines, "declines", goods.name) }
+  for goods in made_up {
+    holder = @holder_of(goods) else {
+      calls.push(@offer_load(goods, edit decliners))
+      continue
+    }
+
+    complaint = "{goods.name} has already been allotted to {holder}. A new load just like it needs another name"
+    if not @has_slip() {
+      @entries.push(Written { group: :loads, text: goods.entry(), complaint })
+    }
+  }
+
   for number in @waiting() {
     if decliners.has(number) and not @refusers.any(refuser => @listed_as(refuser) == number) {
       penalties.push("{number} declined in its turn and took no load: {@count_refusal(number)}")
