@@ -18,8 +18,6 @@ SPEC.md names the union's rules but doesn't give them. These are the answers tha
 
 Each of these could hurt a member as the program stands.
 
-- **Should a load be refused if a truck already has a job of that name?** It isn't, so that `L1` can
-  be used every day. But a load that's left in a copy of yesterday's sheet gets a second truck.
 - **Should a date far ahead be refused?** It isn't. One sheet dated 2072 can be undone, but after two
   the book refuses every true date until its date is edited by hand. The program could refuse a date
   after tomorrow, if the office's clock can be trusted.
@@ -41,6 +39,7 @@ Each of these could hurt a member as the program stands.
 7. A morning is entered whole or not at all, and never twice.
 8. No truck joins under a number that differs from a listed one only by leading zeros.
 9. My truck is never given a load on the sheet that says it refused that load.
+10. No load is allotted while another truck has the same load.
 
 ## Other rules
 - An allotted truck stays allotted, for any number of days, until an outcome is entered. It can't
@@ -71,6 +70,7 @@ Each of these could hurt a member as the program stands.
   higher up the same sheet, may join under another spelling.
 - A book that an earlier version saved may list a truck under two spellings. Both take turns until
   the clerk removes one.
+- Such a book may also have one load on two trucks. It can't be offered again while either has it.
 - If an earlier version accepted a book's last sheet, and this one would refuse it or allot it
   differently, `report` says that the line doesn't follow from it. The other commands work.
 - A sheet's lines end with LF or CR LF. An entry with any other line break or an invisible control

@@ -67,6 +67,11 @@ Two loads are **the same** if they have the same name, bodies (in any order), we
 permit and destination, capitals aside. If a sheet enters a truck as `refused` and offers the same
 load, the truck is taken to decline it, with no second refusal. It may take any other load.
 
+A sheet is refused if it offers the same load as a truck had, allotted or away, when the morning
+began, unless it enters that truck as `canceled` or `refused`. That holds even if the truck reports
+back on that sheet. A new load just like it needs another name, but a name such as L1 can be used
+daily for different loads.
+
 ## Slips that go unnoticed
 - **Spellings.** A wrong, missing or swapped character makes another truck, as does the letter O for
   a zero. Hyphens are dropped first, so a zero after a hyphen between digits isn't a leading one:
@@ -75,6 +80,9 @@ load, the truck is taken to decline it, with no second refusal. It may take any 
 - **Refused loads.** A refusal is remembered only on its own sheet, and only for the same load. If
   the load is offered on a later morning, or with any detail changed, it can go back to that truck
   unless there's a `declines`.
+- **Repeated loads.** A load gets a second truck if it's offered under another name, even on the same
+  sheet, or with any detail changed, such as `New Delhi` for `Delhi` or `311km` for `310km`. It also
+  does if its truck reported back on an earlier morning, since the book keeps no finished jobs.
 
 ## What's proved, and what's tested
 Proved of a whole morning, for every line and every sheet once it has been read. The numbers are
@@ -96,14 +104,15 @@ src/book.stet and src/main.stet.
    other. A job keeps a place exactly when it's short and the truck is under the limit on short
    trips. The limits change only as the sheet's `rule` entries say.
 7. A sheet is accepted exactly when its date is later than the book's and each entry fits what its
-   truck is doing. The book then gets the whole morning, and otherwise doesn't change. An undo puts
+   truck is doing, or for a load, as in 10. The book then gets the whole morning, and otherwise doesn't change. An undo puts
    back the line, the rules and the date from before it. A dry run writes no file.
 8. A `join` fits exactly when no number that's then on the list is the same but for leading zeros.
    So a morning ends with two spellings of a number only if it began with both.
 9. No load goes to a truck that the sheet says refused the same load. In 1 to 3, that truck counts
    as having declined it.
-
-A load is known only by its name on one sheet, so nothing notices one that's offered on two mornings.
+10. A load fits exactly when every truck that began the day with the same load is entered as canceled
+    or refused. If the sheet doesn't offer one load twice, only its taker ends the morning with it.
+    Refusing a second load of one name is part of reading the sheet, and is only tested.
 
 Proved of each step alone, in src/line.stet: what it changes, and that no other truck changes or
 moves. So joining, leave, a trip that used its turn and a refusal at the limit end at the back, and

@@ -23,3 +23,20 @@ test "either permit covers a load within the state" {
   vehicle = Vehicle { ..lorry, permit: each(Permit.all) }
   expect vehicle.mismatch(Load { ..wheat, permit: :state }) is none
 }
+
+test "the order of the bodies and capitals don't make another load" {
+  written = Load { ..wheat, name: "l1", bodies: [:container, :open], destination: "DELHI" }
+  expect wheat.is_same_as(written)
+}
+
+test "any other change does" {
+  other = each(
+    Load { ..wheat, name: "L01" },
+    Load { ..wheat, bodies: [:open] },
+    Load { ..wheat, weight: 16.001 },
+    Load { ..wheat, km: 311 },
+    Load { ..wheat, permit: :state },
+    Load { ..wheat, destination: "New Delhi" },
+  )
+  expect not wheat.is_same_as(other) and not other.is_same_as(wheat)
+}

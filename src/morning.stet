@@ -4,11 +4,11 @@ import ./line { Call, Line, Penalty, Problem, Return, adds_no_double, is_listed,
 import ./loads { Load }
 import ./promises {
   after_notice, after_notices, after_outcome, after_outcomes, as_entered, calls_are_fair,
-  declined_in_turn, find, gives_true_reasons, gives_up_place, has_fit_taker, has_load, has_same_job,
-  is_on_last_refusal, is_recorded, is_refuser, is_released, is_still_busy, is_taker, is_unwilling,
-  job_of, joins_as, load_fits, notice_fits, notices_fit, offers_each_load_once, outcome_fits,
-  outcomes_fit, refusals_of, refused_load, returns_to_line, rules_as_entered, says, sheet_fits,
-  skips_no_turn, standing, took_a_load,
+  decline_fits, declined_in_turn, find, gives_true_reasons, gives_up_place, has_fit_taker, has_load,
+  has_same_job, is_on_last_refusal, is_recorded, is_refuser, is_released, is_still_busy, is_taker,
+  is_unwilling, job_of, joins_as, load_fits, notice_fits, notices_fit, offers_each_load_once,
+  outcome_fits, outcomes_fit, refusals_of, refused_load, returns_to_line, rules_as_entered, says,
+  sheet_fits, skips_no_turn, standing, took_a_load,
 }
 import ./rules { Rules }
 import ./sheet { Entry, Mistake, Notice, Outcome, Sheet }
@@ -173,6 +173,10 @@ pub fn hold(before: Register, sheet: Sheet) -> Morning {
   // today.
   due = decliners_of(list, calls, sheet.outcomes)
   penalties = count_declines(edit list, due, rules)
+  proof if offers_each_load_once(sheet) {
+    loads_have_one_truck(list.trucks, before.line.trucks, calls, sheet, rules)
+  }
+
   register = Register { date: sheet.date, rules, line: list }
   Morning { minutes: opening.minutes, calls, penalties, register }
 }
@@ -214,16 +218,42 @@ pub fn open(before: Register, sheet: Sheet) -> Opening {
 
   minutes.append(take_notices(edit list, sheet.notices))
 
-  // A decline by a truck that isn't waiting is likely to be a mistyped number.
-  for entry in sheet.declines {
-    list.check_waiting(entry.number) catch e {
-      if not repeats_refusal(entry, before.line.trucks, sheet) {
-        fail mistake_at(entry.line_number, e)
-      }
-    }
+  check_declines(list, before.line.trucks, sheet)
+  check_loads(before.line.trucks, sheet)
+  Opening { rules, line: list, minutes }
+}
+
+// A decline by a truck that isn't waiting is likely to be a mistyped number.
+fn check_declines(list: Line, before: [Truck], sheet: Sheet) {
+  proved require every number: Number {
+    standing(list.trucks, number) == as_entered(before, sheet, number)
   }
 
-  Opening { rules, line: list, minutes }
+  claim succeeds == sheet.declines.all(entry => decline_fits(entry, before, sheet))
+
+  for entry in sheet.declines {
+    list.check_waiting(entry.number) catch e {
+      if not repeats_refusal(entry, before, sheet) { fail mistake_at(entry.line_number, e) }
+    }
+  }
+}
+
+// Goes by the line when the morning began, so that a load that's just been delivered still counts.
+fn check_loads(before: [Truck], sheet: Sheet) {
+  claim succeeds == sheet.loads.all(entry => load_fits(entry.load, before, sheet.outcomes))
+
+  released = sheet.outcomes.filter(entry => entry.what is :canceled | :refused)
+  for entry in sheet.loads {
+    holder = before.first_where(
+      truck => truck.has_load(entry.load) and not released.any(each => each.number == truck.number)
+    ) else continue
+
+    fail Mistake {
+      line_number: entry.line_number,
+      message: "{entry.load.name} has already been allotted to {holder.number}. "
+        + "A new load just like it needs another name",
+    }
+  }
 }
 
 pub data NotLater { date: time.Date, last: time.Date }
@@ -342,7 +372,9 @@ fn has_refused(truck: Truck, load: Load, sheet: Sheet) -> Bool {
 fn repeats_refusal(decline: Entry<Text>, before: [Truck], sheet: Sheet) -> Bool {
   before.any(
     truck => truck.number == decline.number
-      and sheet.loads.any(load => load.name == decline.what and has_refused(truck, load, sheet))
+      and sheet.loads.any(
+        entry => entry.load.name == decline.what and has_refused(truck, entry.load, sheet)
+      )
   )
 }
 
@@ -382,18 +414,18 @@ fn call_loads(edit list: Line, before: [Truck], sheet: Sheet, rules: Rules) -> L
   }
 
   var calls = List<Call>()
-  for k, load in sheet.loads {
+  for k, entry in sheet.loads {
     invariant calls.size == k
     invariant is_after_calls(list.trucks, order, calls)
     invariant every call in calls { is_recorded(call, list.trucks, rules) }
     invariant every j, call in calls {
-      call.load == sheet.loads[j]
+      call.load == sheet.loads[j].load
         and skips_no_turn(call, calls[..j], order, before, sheet)
         and has_fit_taker(call, calls[..j], order, before, sheet)
         and gives_true_reasons(call, calls[..j], order, before, sheet)
     }
 
-    calls.push(list.call(offer_of(load, list.trucks, before, sheet), sheet.date, rules))
+    calls.push(list.call(offer_of(entry.load, list.trucks, before, sheet), sheet.date, rules))
   }
 
   calls

@@ -24,7 +24,7 @@ const long = "load L1 open 12t 310km national to Delhi"
 const short = "load L2 open 12t 40km state to Khanna"
 
 test "outcomes come before notices, and loads last, however the sheet is arranged" {
-  morning = after([long, "{long}\n{short}\nback A\ndeparted A"])
+  morning = after([long, "{long.replace("Delhi", "Agra")}\n{short}\nback A\ndeparted A"])
   expect morning.takers() == "B C"
   expect morning.waiting() == "A"
 }
@@ -85,6 +85,28 @@ test "a truck that refused doesn't get the load by joining again" {
   morning = after([first, "refused D1\nremove D1\njoin {number} open 16t national\n{long}"])
   expect morning.takers() == "-"
   expect morning.waiting() == number
+}
+
+test "a load can't be offered again while its truck is allotted or away, or as it reports back" {
+  (second, third) = each(("", long), ("departed A", long), ("departed A", "{long}\nback A"))
+  expect after([long, second, third]) fails Mistake { line_number: 2, .. }
+}
+
+test "a load can be offered again once it's canceled, or from the morning after its truck is back" {
+  expect after([long, "departed A", "{long}\ncanceled A"]).takers() == "A"
+  expect after([long, "departed A\nback A", long]).takers() == "B"
+}
+
+test "a load that an old book gave to two trucks has to be called off for both" {
+  held = after([long])
+  var register = held.register
+  date = register.date else panic("there's been a morning")
+  _ = register.line.call(Offer { load: held.calls[0].load }, date, register.rules)
+
+  day = "date 2027-01-03\n{long}\ncanceled A"
+  expect hold(register, sheet.parse(day)) fails Mistake(mistake)
+    and mistake.message.starts_with("L1 has already been allotted to B.")
+  expect hold(register, sheet.parse("{day}\nrefused B")).takers() == "A"
 }
 
 test "trucks that lose their places together keep their order" {

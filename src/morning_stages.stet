@@ -126,3 +126,38 @@ spec fn is_after_declines(now: [Truck], start: [Truck], due: [Truck], rules: Rul
     }
   }
 }
+
+// A truck that took no load can only have an old job, which none of the morning's loads repeats.
+proof fn loads_have_one_truck(
+  now: [Truck],
+  start: [Truck],
+  calls: [Call],
+  sheet: Sheet,
+  rules: Rules,
+) {
+  require is_distinct(now), offers_each_load_once(sheet), calls.size == sheet.loads.size
+  require every k, call in calls {
+    call.load == sheet.loads[k].load
+      and is_recorded(call, now, rules)
+      and load_fits(call.load, start, sheet.outcomes)
+  }
+
+  require every number: Number {
+    took_a_load(calls, number) or standing(now, number) == as_entered(start, sheet, number)
+  }
+
+  claim every call in calls {
+    every truck in now {
+      if has_load(truck, call.load) { is_taker(call, truck.number) }
+    }
+  }
+
+  prove every truck in now { find(now, truck.number) == truck }
+  prove every truck in now {
+    if not took_a_load(calls, truck.number) and job_of(truck) is some(job) {
+      find(start, truck.number) is some(was)
+        and job_of(was) == job
+        and not is_released(truck.number, sheet.outcomes)
+    }
+  }
+}

@@ -114,7 +114,7 @@ pub spec fn gives_true_reasons(
 // Rules 1 to 3, for each of the sheet's loads in the order written.
 pub spec fn calls_are_fair(calls: [Call], order: [Truck], before: [Truck], sheet: Sheet) -> Bool {
   calls.size == sheet.loads.size and every k, call in calls {
-    call.load == sheet.loads[k]
+    call.load == sheet.loads[k].load
       and skips_no_turn(call, calls[..k], order, before, sheet)
       and has_fit_taker(call, calls[..k], order, before, sheet)
       and gives_true_reasons(call, calls[..k], order, before, sheet)
@@ -132,6 +132,10 @@ pub spec data Standing { owner: Text, vehicle: Vehicle, status: Status }
 pub spec fn standing(order: [Truck], number: Number) -> Standing? {
   truck = try find(order, number)
   Standing { owner: truck.owner, vehicle: truck.vehicle, status: truck.status }
+}
+
+spec fn job_in(truck: Standing?) -> Job? {
+  if (try truck).status is :allotted(job) | :on_trip(job) { job } else { none }
 }
 
 pub spec fn after_outcome(start: Standing?, outcome: Outcome) -> Standing? {
@@ -162,6 +166,7 @@ pub spec fn after_outcomes(
   entries: [Entry<Outcome>],
 ) -> Standing? {
   claim (result is none) == (start is none)
+  claim if job_in(result) is some(job) { job_in(start) == job and not is_released(number, entries) }
 
   last = entries.last() else return start
   earlier = after_outcomes(start, number, entries[..entries.size - 1])
@@ -169,6 +174,8 @@ pub spec fn after_outcomes(
 }
 
 pub spec fn after_notices(start: Standing?, number: Number, entries: [Entry<Notice>]) -> Standing? {
+  claim if job_in(result) is some(job) { job_in(start) == job }
+
   last = entries.last() else return start
   earlier = after_notices(start, number, entries[..entries.size - 1])
   if last.number == number { after_notice(earlier, last.what) } else { earlier }
@@ -244,16 +251,19 @@ pub spec fn notices_fit(
 // A decline needs a waiting truck, unless it only repeats that the truck refused the load.
 pub spec fn decline_fits(entry: Entry<Text>, before: [Truck], sheet: Sheet) -> Bool {
   as_entered(before, sheet, entry.number)?.status == :waiting or any truck in before {
-    truck.number == entry.number
-      and any load in sheet.loads { load.name == entry.what and refused_load(truck, load, sheet) }
+    truck.number == entry.number and any offered in sheet.loads {
+      offered.load.name == entry.what and refused_load(truck, offered.load, sheet)
+    }
   }
 }
 
-// True if each entry suits what its truck is doing by the time that the entry is applied.
+// True if each entry suits what its truck is doing by the time that the entry is applied, and no
+// load has a truck already.
 pub spec fn sheet_fits(before: [Truck], sheet: Sheet) -> Bool {
   outcomes_fit(before, sheet.outcomes)
     and notices_fit(before, sheet.outcomes, sheet.notices)
     and sheet.declines.all(entry => decline_fits(entry, before, sheet))
+    and sheet.loads.all(entry => load_fits(entry.load, before, sheet.outcomes))
 }
 
 // True if the load's taker, if any, ends the morning with that load as its job.
@@ -301,7 +311,7 @@ pub spec fn load_fits(load: Load, before: [Truck], outcomes: [Entry<Outcome>]) -
 // `sheet.parse` sees to this, by refusing a second load of one name.
 pub spec fn offers_each_load_once(sheet: Sheet) -> Bool {
   every i in 0..sheet.loads.size {
-    every j in 0..i { not is_one_load(sheet.loads[j], sheet.loads[i]) }
+    every j in 0..i { not is_one_load(sheet.loads[j].load, sheet.loads[i].load) }
   }
 }
 

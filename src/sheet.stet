@@ -20,13 +20,15 @@ pub type Notice =
 // Something that the sheet says about one truck.
 pub data Entry<T> { line_number: Int, number: Number, what: T }
 
+pub data LoadEntry { line_number: Int, load: Load }
+
 // Each list is in the order that it was written in.
 pub data Sheet {
   date: time.Date,
   rule_changes: List<RuleChange> = [],
   outcomes: List<Entry<Outcome>> = [],
   notices: List<Entry<Notice>> = [],
-  loads: List<Load> = [],
+  loads: List<LoadEntry> = [],
   declines: List<Entry<Text>> = [],  // Each has the name of one of the loads.
 }
 
@@ -71,7 +73,7 @@ pub fn parse(text: Str) -> Sheet {
 
   sheet = take parsed else fail Mistake { line_number: 1, message: "the sheet has no date" }
   for decline in sheet.declines {
-    if not sheet.loads.any(load => load.name == decline.what) {
+    if not sheet.loads.any(entry => entry.load.name == decline.what) {
       fail Mistake {
         line_number: decline.line_number,
         message: "there's no load {decline.what} on this sheet",
@@ -129,11 +131,11 @@ fn Sheet.add(edit self, edit words: Words, line_number: Int) {
     }
     :load => {
       load = read_load(edit words)
-      if @loads.any(other => other.name == load.name) {
+      if @loads.any(other => other.load.name == load.name) {
         fail Mistake { line_number, message: "there's already a load {load.name} on this sheet" }
       }
 
-      @loads.push(load)
+      @loads.push(LoadEntry { line_number, load })
     }
     :declines => {
       number = words.number()

@@ -32,7 +32,8 @@ test "entries are sorted by kind, and keep their order" {
     :amend("", Vehicle { body: :open, capacity: 9, permit: :national }),
     :remove,
   ]
-  expect sheet.loads == [
+  expect sheet.loads.map(entry => entry.line_number) == [8, 11]
+  expect sheet.loads.map(entry => entry.load) == [
     Load {
       name: "L1",
       bodies: [:open, :container],
@@ -59,7 +60,7 @@ fn Sheet.entries(self) -> List<Text> {
     + @rule_changes.map(change => "{change}")
     + @outcomes.map(entry => "{entry.number} {entry.what}")
     + @notices.map(entry => "{entry.number} {entry.what}")
-    + @loads.map(load => "{load}")
+    + @loads.map(entry => "{entry.load}")
     + @declines.map(entry => "{entry.number} {entry.what}")
 }
 

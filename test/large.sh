@@ -8,7 +8,9 @@ expect_equal() {
 }
 
 loads() {
-  awk 'BEGIN { for (i = 1; i <= 1000; i++) print "load L" i " open 12t 310km national to Delhi" }'
+  awk -v town="$1" 'BEGIN {
+    for (i = 1; i <= 1000; i++) print "load L" i " open 12t 310km national to " town
+  }'
 }
 
 {
@@ -16,7 +18,7 @@ loads() {
   awk 'BEGIN {
     for (i = 1; i <= 10000; i++) print "join PB" i, (i % 4 ? "open" : "tanker"), "16t national"
   }'
-  loads
+  loads Delhi
 } > friday
 
 "$PROGRAM" start > /dev/null
@@ -24,7 +26,7 @@ loads() {
 {
   echo "date 2027-01-09"
   awk '/uses its turn/ { print "departed " $1; print "back " $1 }' friday.out
-  loads
+  loads Jaipur
 } > saturday
 
 "$PROGRAM" morning saturday > saturday.out
@@ -37,3 +39,16 @@ expect_equal "tankers passed over for L1000" \
 "$PROGRAM" line > line.out
 expect_equal "trucks listed" "$(grep -o 'PB[0-9]*' line.out | grep -c .)" 10000
 expect_equal "different trucks listed" "$(grep -o 'PB[0-9]*' line.out | sort -u | grep -c .)" 10000
+
+# Every truck refuses Saturday's load, and each load is offered again.
+{
+  echo "date 2027-01-10"
+  awk '/uses its turn/ { print "refused " $1 }' saturday.out
+  loads Jaipur
+} > sunday
+
+"$PROGRAM" morning sunday > sunday.out
+allotted() { awk '/uses its turn/ { print $1, $2 }' "$@"; }
+expect_equal "trucks with a load" "$(allotted sunday.out | grep -c .)" 1000
+expect_equal "trucks with the load that they refused" \
+  "$(allotted saturday.out sunday.out | sort | uniq -d | wc -l)" 0
