@@ -286,6 +286,20 @@ test "a load that's left in a copy of yesterday's sheet doesn't get a second tru
   })
 }
 
+test "a mistyped year doesn't get into the book" with scenarios {
+  with_four_trucks(() => {
+    for date in ["2072-01-09", "2027-02-06"] {
+      expect_refusal(
+        "date {date}",
+        "the sheet is dated {date}, more than 28 days after the book's date, 2027-01-08. "
+          + "After a longer break, step forward with sheets that have only a date",
+      )
+    }
+
+    expect enter("date 2027-01-09").exit_code == 0
+  })
+}
+
 test "another book has to be started, and is kept apart" with scenarios {
   after_friday(() => {
     expect run_command("--book other morning friday")
