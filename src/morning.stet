@@ -46,6 +46,11 @@ pub fn hold(before: Register, sheet: Sheet) -> Morning {
   claim if succeeds { result.register.date == sheet.date }
   claim if before.date is some(last) and sheet.date <= last { fails }
 
+  // No slip in a date can take the book more than four weeks ahead.
+  claim if succeeds and before.date is some(last) and result.register.date is some(date) {
+    date.day_number() - last.day_number() <= 28
+  }
+
   // A sheet with a later date is refused exactly when it has an entry that doesn't fit the line.
   claim if before.date is none or (before.date is some(last) and last < sheet.date) {
     succeeds == sheet_fits(before.line.trucks, sheet)

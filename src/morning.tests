@@ -147,6 +147,14 @@ test "a morning has to be later than the last" {
   expect hold(after([]).register, sheet.parse("date {date}")) fails NotLater { .. }
 }
 
+test "a first sheet may have any date, and the next is 1 to 28 days later" (first: time.Date) {
+  register = hold(Register {}, Sheet { date: first }).register
+  days = each(-365, -1, 0, 1, 27, 28, 29, 31, 365, 16436)
+  date = first.plus_days(days) else return
+  is_accepted = (hold(register, Sheet { date }).register.date == date) catch _ { false }
+  expect is_accepted == (1 <= days <= 28)
+}
+
 test "an entry that doesn't fit the line is a mistake" {
   (entry, message) = each(
     ("back A", "A is allotted L1, so enter its outcome: departed, canceled or refused"),
