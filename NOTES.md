@@ -18,9 +18,6 @@ SPEC.md names the union's rules but doesn't give them. These are the answers tha
 
 Each of these could hurt a member as the program stands.
 
-- **Should a date far ahead be refused?** It isn't. One sheet dated 2072 can be undone, but after two
-  the book refuses every true date until its date is edited by hand. The program could refuse a date
-  after tomorrow, if the office's clock can be trusted.
 - **What if a truck breaks down after it's allotted?** The clerk has to enter `refused`, which counts
   against it, or `canceled`, which blames the shipper. It could have an outcome of its own.
 - **Can a shipper cancel after the truck has reported back?** No. Unless that morning can still be
@@ -77,6 +74,5 @@ Each of these could hurt a member as the program stands.
   character is refused, and so is a comment with such a line break in the middle.
 - A sheet that's cut short is accepted if what's left of it makes sense.
 - An owner or a destination runs to the end of its line, even past a `#`.
-- Days may be skipped.
 - Only one morning can be undone. After that, there's nothing to undo or print again until a sheet
   is entered.

@@ -25,9 +25,11 @@ The exit code is 1 if a sheet or an undo is refused or there's no report to prin
 with a file or the command line, and 3 if the command was carried out but its output was lost.
 
 ## The sheet
-A sheet is a UTF-8 text file with one entry on each line. It begins with its date, which has to be
-later than the last sheet's. Capitals (A to Z) don't matter, and a line that starts with `#` is a
-comment. If any entry is wrong, its line is reported and nothing is saved.
+A sheet is a UTF-8 text file with one entry on each line. Capitals (A to Z) don't matter, and a line
+that starts with `#` is a comment. If any entry is wrong, its line is reported and nothing is saved.
+
+It begins with its date, which has to be 1 to 28 days after the book's. After a longer break, step
+forward with sheets that have only a date. A book's first sheet may have any date.
 
 | Entry | Meaning |
 |-|-|
@@ -83,6 +85,8 @@ daily for different loads.
 - **Repeated loads.** A load gets a second truck if it's offered under another name, even on the same
   sheet, or with any detail changed, such as `New Delhi` for `Delhi` or `311km` for `310km`. It also
   does if its truck reported back on an earlier morning, since the book keeps no finished jobs.
+- **Dates.** The clock isn't consulted, so a wrong date is accepted on a book's first sheet, or if
+  it's within the 28 days. Undo it before the next morning is entered.
 
 ## What's proved, and what's tested
 Proved of a whole morning, for every line and every sheet once it has been read. The numbers are
@@ -103,9 +107,10 @@ src/book.stet and src/main.stet.
    most against it, and only if it refused its allotment, or declined a load in its turn and took no
    other. A job keeps a place exactly when it's short and the truck is under the limit on short
    trips. The limits change only as the sheet's `rule` entries say.
-7. A sheet is accepted exactly when its date is later than the book's and each entry fits what its
-   truck is doing, or for a load, as in 10. The book then gets the whole morning, and otherwise doesn't change. An undo puts
-   back the line, the rules and the date from before it. A dry run writes no file.
+7. A sheet is accepted exactly when it's the book's first or is dated 1 to 28 days after the book,
+   each entry fits what its truck is doing, and each join and load fits as in 8 and 10. The book
+   then gets the whole morning, and otherwise doesn't change. An undo puts back the line, the rules
+   and the date from before it. A dry run writes no file.
 8. A `join` fits exactly when no number that's then on the list is the same but for leading zeros.
    So a morning ends with two spellings of a number only if it began with both.
 9. No load goes to a truck that the sheet says refused the same load. In 1 to 3, that truck counts

@@ -3,7 +3,7 @@ import io
 import system
 import time
 import ./book
-import ./morning { NotLater }
+import ./morning { NotLater, TooFarAhead, max_days_ahead }
 import ./report
 import ./sheet { Mistake }
 
@@ -77,6 +77,11 @@ fn main() -> u8 {
       Mistake(e) => complain(1, "line {e.line_number}: {e.message}")
       NotLater(e) =>
         complain(1, "the sheet is dated {e.date}, but the book already goes up to {e.last}")
+      TooFarAhead(e) => complain(
+        1,
+        "the sheet is dated {e.date}, more than {max_days_ahead} days after the book's date, "
+          + "{e.last}. After a longer break, step forward with sheets that have only a date",
+      )
       book.NoMorning(:none_kept) =>
         complain(1, "no morning has been entered since the start or the last undo")
       book.NoMorning(:last_is(date)) => complain(1, "only the last morning, {date}, can be undone")

@@ -300,6 +300,55 @@ test "a mistyped year doesn't get into the book" with scenarios {
   })
 }
 
+test "sheets that have only a date step over a longer break" with scenarios {
+  with_four_trucks(() => {
+    before = run_command("line").stdout
+    for date in ["2027-02-05", "2027-03-05", "2027-03-06"] {
+      expect enter("date {date}")
+        == CommandResult { stdout: before.replace("list of 2027-01-08", "list of {date}") }
+    }
+  })
+}
+
+test "after 28 days, a load of another name is new, and a refuser can go on leave" with scenarios {
+  with_four_trucks(() => {
+    result = enter("""
+      date 2027-02-05
+      departed PB08AB0123
+      refused PB11AB1002
+      on-leave PB11AB1002
+      load L7 open/container 14t 310km national to Delhi
+      load L2 open 8t 45km state to Khanna
+      """)
+    expect result == CommandResult {
+      stdout: """
+        Turn list of 2027-02-05
+        Rules: short-km 100, short-trips 2, refusals 3
+
+        Outcomes and reports
+          PB08AB0123  departed with its load
+          PB11AB1002  refused its allotment: refusal 1 of 3, keeps its place
+          PB11AB1002  goes on leave
+
+        Allotments
+          L7  14t to Delhi, 310km  PB11AB1003  Mohan Lal
+          L2  8t to Khanna, 45km   PB11AB1004  Ravi Yadav
+
+        No truck is waiting
+
+        Allotted
+          PB11AB1003  Mohan Lal   L7 of 2027-02-05  14t to Delhi, 310km  uses its turn
+          PB11AB1004  Ravi Yadav  L2 of 2027-02-05  8t to Khanna, 45km   keeps its place
+
+        Away
+          PB08AB0123  Gurdev Singh  L1 of 2027-01-08  14t to Delhi, 310km  uses its turn
+          PB11AB1002  Harjit Kaur   on leave
+
+        """,
+    }
+  })
+}
+
 test "another book has to be started, and is kept apart" with scenarios {
   after_friday(() => {
     expect run_command("--book other morning friday")

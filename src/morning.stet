@@ -3,7 +3,7 @@ import time
 import ./line { Call, Line, Penalty, Problem, Return, adds_no_double, is_listed, keeps_lead }
 import ./loads { Load }
 import ./promises {
-  after_notice, after_notices, after_outcome, after_outcomes, as_entered, calls_are_fair,
+  after_notice, after_notices, after_outcome, after_outcomes, as_entered, calls_are_fair, date_fits,
   decline_fits, declined_in_turn, find, gives_true_reasons, gives_up_place, has_fit_taker, has_load,
   has_same_job, is_on_last_refusal, is_recorded, is_refuser, is_released, is_still_busy, is_taker,
   is_unwilling, job_of, joins_as, load_fits, notice_fits, notices_fit, offers_each_load_once,
@@ -51,8 +51,8 @@ pub fn hold(before: Register, sheet: Sheet) -> Morning {
     date.day_number() - last.day_number() <= 28
   }
 
-  // A sheet with a later date is refused exactly when it has an entry that doesn't fit the line.
-  claim if before.date is none or (before.date is some(last) and last < sheet.date) {
+  // A sheet with a good date is refused exactly when it has an entry that doesn't fit the line.
+  claim if date_fits(before.date, sheet.date) {
     succeeds == sheet_fits(before.line.trucks, sheet)
       and succeeds == (open(before, sheet) returns _)
   }
@@ -167,7 +167,7 @@ pub fn hold(before: Register, sheet: Sheet) -> Morning {
     }
   }
 
-  if before.date is some(last) and sheet.date <= last { fail NotLater { date: sheet.date, last } }
+  if before.date is some(last) { check_date(sheet.date, last) }
 
   opening = open(before, sheet)
   rules = opening.rules
@@ -261,7 +261,15 @@ fn check_loads(before: [Truck], sheet: Sheet) {
   }
 }
 
+pub const max_days_ahead = 28
+
 pub data NotLater { date: time.Date, last: time.Date }
+pub data TooFarAhead { date: time.Date, last: time.Date }
+
+fn check_date(date: time.Date, last: time.Date) {
+  if date <= last { fail NotLater { date, last } }
+  if date.day_number() - last.day_number() > max_days_ahead { fail TooFarAhead { date, last } }
+}
 
 fn mistake_at(line_number: Int, problem: Problem) -> Mistake {
   Mistake { line_number, message: problem.message() }

@@ -1,5 +1,6 @@
 // The rules of NOTES.md, in the terms of a whole morning. `morning.hold` claims each of them.
 // Nothing here is built into the program, and nothing here calls the code that it judges.
+import time
 import ./line { Call }
 import ./loads { Load, Vehicle, is_one_load }
 import ./rules { RuleChange, Rules }
@@ -204,6 +205,12 @@ pub spec fn rules_as_entered(before: Rules, changes: [RuleChange]) -> Rules {
     :short_trips(short_trips) => Rules { ..earlier, short_trips }
     :refusals(refusals) => Rules { ..earlier, refusals }
   }
+}
+
+// A book's first sheet may have any date.
+pub spec fn date_fits(book_date: time.Date?, date: time.Date) -> Bool {
+  last = book_date else return true
+  last < date and date.day_number() <= last.day_number() + 28
 }
 
 pub spec fn outcome_fits(start: Standing?, outcome: Outcome) -> Bool {
