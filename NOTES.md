@@ -1,30 +1,7 @@
 # Notes
 
 ## Open questions for the owner
-SPEC.md names the union's rules but doesn't give them. These are the answers that the program uses.
-
-- **What is a short trip, and how often does it keep a place?** Up to 100 km, and twice before the
-  truck has to go to the back. With no such limit, the first truck could take every short load for
-  ever. The union can change both numbers.
-- **How many refusals lose a place?** Three with no load carried in between. The union can change
-  the number.
-- **Is each load that a truck turns down a refusal?** No. A morning counts once at most, and a
-  decline doesn't count if the truck takes another load. Otherwise a truck could lose its place in
-  the middle of a morning, and miss a load that it was willing to carry. Refusing an allotment
-  always counts, before that morning's loads are called.
-- **What makes a truck eligible?** Its body, its capacity and its permit.
-- **Does a truck on leave keep its place?** No, it comes back at the end of the line.
-- **What happens to a load that nobody takes?** It isn't kept. The clerk offers it again.
-
-Each of these could hurt a member as the program stands.
-
-- **What if a truck breaks down after it's allotted?** The clerk has to enter `refused`, which counts
-  against it, or `canceled`, which blames the shipper. It could have an outcome of its own.
-- **Can a shipper cancel after the truck has reported back?** No. Unless that morning can still be
-  undone, the truck doesn't get its place again. The book would have to remember old places.
-- **Should a morning refuse a book that was edited by hand?** It doesn't, though `report` notices. A
-  field that's deleted takes its starting value, so a truck with no status is waiting. Refusing
-  would also stop repairs by hand.
+None.
 
 ## Rules that must always hold
 1. My truck is never passed over for a load that it's eligible and willing to carry.
@@ -39,6 +16,13 @@ Each of these could hurt a member as the program stands.
 10. No load is allotted while another truck has the same load.
 
 ## Other rules
+- A morning counts one refusal at most against a truck, however many loads it turns down. A decline
+  doesn't count if the truck takes another load. Refusing an allotment always counts, before that
+  morning's loads are called.
+- A truck on leave doesn't keep its place. It comes back at the end of the line.
+- A load that nobody takes isn't kept. The clerk offers it again.
+- A breakdown after allotment is entered as `canceled`, with `on-leave` if the truck is off the road.
+- A job can't be canceled once its truck is back.
 - An allotted truck stays allotted, for any number of days, until an outcome is entered. It can't
   report back until it has departed.
 - A cancellation leaves a truck's counts of refusals and short trips as they were.
@@ -74,5 +58,7 @@ Each of these could hurt a member as the program stands.
   character is refused, and so is a comment with such a line break in the middle.
 - A sheet that's cut short is accepted if what's left of it makes sense.
 - An owner or a destination runs to the end of its line, even past a `#`.
+- A morning accepts a book that was repaired by hand. A field that's deleted takes its starting
+  value, so a truck with no status is waiting.
 - Only one morning can be undone. After that, there's nothing to undo or print again until a sheet
   is entered.

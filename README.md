@@ -40,7 +40,7 @@ forward with sheets that have only a date. A book's first sheet may have any dat
 | `rule refusals 3` | This many refusals, with no trip finished in between, lose a place. |
 | **Outcomes** | |
 | `departed TRUCK` | It left with its allotted load, and is away. |
-| `canceled TRUCK` | The shipper canceled, before or after it left. It's waiting in its old place again, and needs no `back`. |
+| `canceled TRUCK` | The shipper canceled, before or after it left, or the truck broke down. It's waiting in its old place again, and needs no `back`. |
 | `refused TRUCK` | It refused the load after it was allotted. That counts as a refusal. |
 | **Reports** | |
 | `back TRUCK` | It's back from a trip or from leave, and goes to the back unless the trip kept its place. |

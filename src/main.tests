@@ -393,6 +393,15 @@ test "a report isn't printed again if the line has been edited by hand" with sce
   })
 }
 
+test "a morning accepts a book that was repaired by hand" with scenarios {
+  after_friday(() => {
+    good = read_file("turns.json") else panic("the book was saved")
+    write_file("turns.json", good.replace(`"B"`, `"Z"`))
+    expect run_command("morning saturday").stdout.contains("2  Z ")
+    expect run_command("report").exit_code == 0
+  })
+}
+
 test "the last morning can be undone once, and entered again" with scenarios {
   after_friday(() => {
     before = run_command("line")

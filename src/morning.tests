@@ -41,6 +41,17 @@ test "a canceled truck is first for that morning's loads" {
   expect after([long, "departed A", "{short}\ncanceled A"]).takers() == "A"
 }
 
+test "a truck that breaks down has nothing counted against it, and its load goes to the next" {
+  morning = after([long, "canceled A\non-leave A\n{long}"])
+  expect morning.takers() == "B"
+  expect morning.register.line.trucks[0].refusals == 0
+}
+
+test "a job can't be canceled once its truck is back" {
+  expect after([long, "departed A\nback A", "canceled A"]) fails Mistake(mistake)
+    and mistake.message == "A is waiting, so it has no job to cancel"
+}
+
 test "a morning counts as one refusal, however many loads are declined" {
   expect after(["{long}\n{short}\ndeclines A L1 L2"]).waiting() == "A!"
 }
