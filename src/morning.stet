@@ -457,7 +457,13 @@ fn decliners_of(list: Line, calls: [Call], outcomes: [Entry<Outcome>]) -> List<T
 
   var decliners = Set<Number>()
   for call in calls {
+    // Without this invariant, the proof takes a long search that doesn't always succeed.
+    invariant every number in decliners { declined_in_turn(calls, number) }
+
     for pass in call.passes {
+      // The same goes for this one.
+      invariant every number in decliners { declined_in_turn(calls, number) }
+
       if pass.reason is :declined { decliners.add(pass.number) }
     }
   }
