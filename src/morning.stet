@@ -283,6 +283,7 @@ fn settle_all(edit list: Line, outcomes: [Entry<Outcome>], rules: Rules) -> List
 
   var minutes = List<Minute>()
   for done, entry in outcomes {
+    // The entries so far have fitted, or the loop would have failed at one.
     invariant outcomes_fit(old list.trucks, outcomes[..done])
     invariant is_after_outcomes(list.trucks, old list.trucks, outcomes[..done], rules)
 

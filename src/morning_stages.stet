@@ -152,7 +152,6 @@ proof fn loads_have_one_truck(
     }
   }
 
-  prove every truck in now { find(now, truck.number) == truck }
   prove every truck in now {
     if not took_a_load(calls, truck.number) and job_of(truck) is some(job) {
       find(start, truck.number) is some(was)
