@@ -21,7 +21,8 @@ None.
   morning's loads are called.
 - A truck on leave doesn't keep its place. It comes back at the end of the line.
 - A load that nobody takes isn't kept. The clerk offers it again.
-- A breakdown after allotment is entered as `canceled`, with `on-leave` if the truck is off the road.
+- A breakdown after allotment is entered as `canceled`, with `on-leave` if the truck is off the
+  road.
 - A job can't be canceled once its truck is back.
 - An allotted truck stays allotted, for any number of days, until an outcome is entered. It can't
   report back until it has departed.
@@ -51,7 +52,8 @@ None.
   higher up the same sheet, may join under another spelling.
 - A book that an earlier version saved may list a truck under two spellings. Both take turns until
   the clerk removes one.
-- Such a book may also have one load on two trucks. It can't be offered again while either has it.
+- Such a book may also have one load on two trucks. It can be offered again only once each of them
+  is entered as `canceled` or `refused`, or reported back on an earlier morning.
 - If an earlier version accepted a book's last sheet, and this one would refuse it or allot it
   differently, `report` says that the line doesn't follow from it. The other commands work.
 - A sheet's lines end with LF or CR LF. An entry with any other line break or an invisible control

@@ -66,8 +66,8 @@ permit, and hasn't declined it. A truck that declines a load in its turn, and ta
 morning, gets one refusal. NOTES.md has the finer points.
 
 Two loads are **the same** if they have the same name, bodies (in any order), weight, distance,
-permit and destination, capitals aside. If a sheet enters a truck as `refused` and offers the same
-load, the truck is taken to decline it, with no second refusal. It may take any other load.
+permit and destination, capitals A to Z aside. If a sheet enters a truck as `refused` and offers the
+same load, the truck is taken to decline it, with no second refusal. It may take any other load.
 
 A sheet is refused if it offers the same load as a truck had, allotted or away, when the morning
 began, unless it enters that truck as `canceled` or `refused`. That holds even if the truck reports
@@ -82,9 +82,9 @@ daily for different loads.
 - **Refused loads.** A refusal is remembered only on its own sheet, and only for the same load. If
   the load is offered on a later morning, or with any detail changed, it can go back to that truck
   unless there's a `declines`.
-- **Repeated loads.** A load gets a second truck if it's offered under another name, even on the same
-  sheet, or with any detail changed, such as `New Delhi` for `Delhi` or `311km` for `310km`. It also
-  does if its truck reported back on an earlier morning, since the book keeps no finished jobs.
+- **Repeated loads.** A load gets a second truck if it's offered under another name, even on the
+  same sheet, or with any detail changed, such as `New Delhi` for `Delhi` or `311km` for `310km`. It
+  also does if its truck reported back on an earlier morning, since the book keeps no finished jobs.
 - **Dates.** The clock isn't consulted, so a wrong date is accepted on a book's first sheet, or if
   it's within the 28 days. Undo it before the next morning is entered.
 
@@ -115,9 +115,9 @@ src/book.stet and src/main.stet.
    So a morning ends with two spellings of a number only if it began with both.
 9. No load goes to a truck that the sheet says refused the same load. In 1 to 3, that truck counts
    as having declined it.
-10. A load fits exactly when every truck that began the day with the same load is entered as canceled
-    or refused. If the sheet doesn't offer one load twice, only its taker ends the morning with it.
-    Refusing a second load of one name is part of reading the sheet, and is only tested.
+10. A load fits exactly when every truck that began the day with the same load is entered as
+    canceled or refused. If the sheet doesn't offer one load twice, only its taker ends the morning
+    with it. Refusing a second load of one name is part of reading the sheet, and is only tested.
 
 Proved of each step alone, in src/line.stet: what it changes, and that no other truck changes or
 moves. So joining, leave, a trip that used its turn and a refusal at the limit end at the back, and
@@ -126,9 +126,10 @@ the counts of refusals and short trips rise and clear as NOTES.md says.
 The proofs stop at the sheet's text, the report's text and the book's file. They also don't show
 that a command never crashes. Only tested:
 - Reading the sheet, and wording the report, including its lists of trucks and of what happened.
+  Likewise the line, the truck and the dates that a refused sheet's message gives.
 - That a morning counts every refusal that it should, keeps the count of short trips right, and
   clears both counts when it should. Also that it sends to the back every truck that it should, and
-  in the right order.
+  in the right order, and that a truck that refused isn't counted again under another spelling.
 - Those are compared, by the whole report, with a separate model, over generated weeks of mornings.
   The sheets are in mixed order and some have a wrong entry. Shorter runs go through the real
   commands, with dry runs, undos and reprints.
@@ -138,6 +139,6 @@ that a command never crashes. Only tested:
 - Size: a morning with 10,000 trucks and 1,000 loads takes about a second. If every load passes over
   most of them, it takes about 4 seconds and 2 GB of memory, and the report is 500 MB.
 
-Checked on every run: a book that's malformed, or lists a truck twice, is refused and left alone.
-`report` also checks that the saved line follows from the last sheet. Other edits made to the book
-by hand aren't noticed.
+Checked on every run: a book that's malformed, or lists a number twice in one spelling, is refused
+and left alone. `report` also checks that the saved line follows from the last sheet. Other edits
+made to the book by hand aren't noticed.
