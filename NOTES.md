@@ -1,26 +1,40 @@
 # Notes
 
 ## Open questions for the owner
-None.
+- Rule 11 and "days with only a morning print as now" clash if an old book lists one truck under two
+  spellings, and both turn a load down on the morning's sheet. That morning counts one refusal
+  against each spelling, as it did before. Should it count just one, as a later call does?
 
 ## Rules that must always hold
+The morning is call 1. Rules 1 to 10 hold of each later call as they do of a morning.
+
 1. My truck is never passed over for a load that it's eligible and willing to carry.
 2. My truck is never given a load that it can't carry or has declined, or two loads at once.
 3. If my truck is passed over, I'm told the reason, and the reason is true.
 4. My truck appears once, either waiting, allotted or away.
 5. If the shipper cancels, my truck returns ahead of every waiting truck that was behind it.
 6. My truck loses its place only by a trip that doesn't keep it, repeated refusals or leave.
-7. A morning is entered whole or not at all, and never twice.
+7. A call is entered whole or not at all, and never twice.
 8. No truck joins under a number that differs from a listed one only by leading zeros.
 9. My truck is never given a load on the sheet that says it refused that load.
 10. No load is allotted while another truck has the same load.
+11. However many calls a day has, it counts at most one refusal against my truck.
+12. A later call never takes away or changes my load unless its sheet enters my truck as canceled,
+    refused or back.
 
 ## Other rules
-- A morning counts one refusal at most against a truck, however many loads it turns down. A decline
-  doesn't count if the truck takes another load. Refusing an allotment always counts, before that
-  morning's loads are called.
+- A decline doesn't count if the truck takes another load at the same call. Refusing an allotment
+  counts before that call's loads are called, unless the truck has been counted that day. A counted
+  refusal isn't withdrawn because the truck takes a load at a later call.
+- A truck that's been counted isn't counted again that day, even if its count has been cleared since,
+  or it's removed and joins again under any spelling.
 - A truck on leave doesn't keep its place. It comes back at the end of the line.
-- A load that nobody takes isn't kept. The clerk offers it again.
+- A load that nobody takes isn't called unless the clerk offers it again: by `again` on the same day,
+  or by `load` on another.
+- `again` is only for a load that was offered today. A load from an earlier day that's canceled or
+  refused is offered by `load`, if its name hasn't been used today.
+- A `canceled` or `refused` frees a load from that one allotment. If the truck then gets the load
+  again, it can't be offered while the truck has it, or on the day that the truck reports back.
 - A breakdown after allotment is entered as `canceled`, with `on-leave` if the truck is off the
   road.
 - A job can't be canceled once its truck is back.
@@ -35,12 +49,13 @@ None.
 - Declines are counted after the last load has been called. Trucks that lose their places then keep
   their order among themselves.
 - A truck that's entered as `refused` gets no second refusal for declining on the same sheet.
-- A refused load is kept from its truck under any spelling of the number, so also if the truck is
-  removed and joins again on that sheet, or an old book lists it twice. Neither spelling gets a
-  second refusal.
+- A load that's refused, or was declined at an earlier call that day, is kept from its truck under any
+  spelling of the number, so also if the truck is removed and joins again, or an old book lists it
+  twice. Neither spelling gets a second refusal.
 - Lowering the limit on refusals moves nobody until their next refusal, which may be a `refused` on
   the same sheet.
-- A decline lasts for one sheet, so a load that's offered again has to be declined again.
+- A decline or a refusal lasts for the rest of its day. It's counted, like a written decline, at a
+  later call whose load reaches the truck. On another day the load has to be declined again.
 - Only a waiting truck can decline a load or go on leave. But a `declines` for the load that a truck
   refused on that sheet is accepted even if the truck goes on leave or is removed.
 - A truck with a job can't be amended or removed.
@@ -53,14 +68,17 @@ None.
 - A book that an earlier version saved may list a truck under two spellings. Both take turns until
   the clerk removes one.
 - Such a book may also have one load on two trucks. It can be offered again only once each of them
-  is entered as `canceled` or `refused`, or reported back on an earlier morning.
+  is entered as `canceled` or `refused`, or reported back on an earlier day.
 - If an earlier version accepted a book's last sheet, and this one would refuse it or allot it
-  differently, `report` says that the line doesn't follow from it. The other commands work.
+  differently, `report` and `later` say that the line doesn't follow from it. The other commands
+  work.
 - A sheet's lines end with LF or CR LF. An entry with any other line break or an invisible control
   character is refused, and so is a comment with such a line break in the middle.
 - A sheet that's cut short is accepted if what's left of it makes sense.
 - An owner or a destination runs to the end of its line, even past a `#`.
 - A morning accepts a book that was repaired by hand. A field that's deleted takes its starting
-  value, so a truck with no status is waiting.
-- Only one morning can be undone. After that, there's nothing to undo or print again until a sheet
-  is entered.
+  value, so a truck with no status is waiting. A later call refuses a book whose line was repaired
+  since the morning, and an undo loses the repair.
+- Only one day's calls can be undone. Once its morning is, there's nothing to undo, print again or
+  follow with a later call until a morning is entered. `line` then has the heading of the last call
+  of the day before.
