@@ -1,4 +1,4 @@
-// The sheet that the clerk writes each morning. README.md lists its entries.
+// The sheet that the clerk writes for each call. README.md lists its entries.
 import time
 import unicode
 import ./loads { Load, Vehicle }
@@ -6,7 +6,7 @@ import ./rules { RefusalLimit, RuleChange }
 import ./trucks { Number }
 import ./words { Unexpected, Words }
 
-// What became of a job that was allotted on an earlier morning.
+// What became of a job that was allotted at an earlier call.
 pub type Outcome = departed | canceled | refused
 
 // What a member tells the clerk about a truck.
@@ -22,9 +22,13 @@ pub data Entry<T> { line_number: Int, number: Number, what: T }
 
 pub data LoadEntry { line_number: Int, load: Load }
 
+// The morning is a day's call 1.
+pub type CallNumber = Int where it >= 1
+
 // Each list is in the order that it was written in.
 pub data Sheet {
   date: time.Date,
+  call_number: CallNumber = 1,
   rule_changes: List<RuleChange> = [],
   outcomes: List<Entry<Outcome>> = [],
   notices: List<Entry<Notice>> = [],
@@ -35,7 +39,13 @@ pub data Sheet {
 // Something on a sheet that the clerk has to put right.
 pub data Mistake { line_number: Int, message: Text }
 
-pub fn parse(text: Str) -> Sheet {
+// The later call that a sheet has to be for.
+pub data LaterCall { date: time.Date, number: CallNumber }
+
+// `later` is none for a morning's sheet.
+pub fn parse(text: Str, later: LaterCall? = none) -> Sheet {
+  claim if succeeds { is_headed_for(result, later) }
+
   var parsed: Sheet? = none
   for index, line in text.trim_prefix("\u{feff}").lines() {
     line_number = index + 1
@@ -60,9 +70,14 @@ pub fn parse(text: Str) -> Sheet {
     var words = Words(line)
     {
       if edit parsed is some(sheet) {
-        sheet.add(edit words, line_number)
+        sheet.add(edit words, line_number, later)
+      } else if later is some(call) {
+        parsed = read_later_heading(edit words) catch _ { fail wrong_heading(line_number, call) }
+        if parsed != Sheet { date: call.date, call_number: call.number } {
+          fail wrong_heading(line_number, call)
+        }
       } else {
-        parsed = Sheet { date: read_date(edit words) }
+        parsed = read_morning_heading(edit words, line_number)
       }
 
       words.end()
@@ -71,7 +86,11 @@ pub fn parse(text: Str) -> Sheet {
     }
   }
 
-  sheet = take parsed else fail Mistake { line_number: 1, message: "the sheet has no date" }
+  sheet = take parsed else {
+    if later is some(call) { fail wrong_heading(1, call) }
+    fail Mistake { line_number: 1, message: "the sheet has no date" }
+  }
+
   for decline in sheet.declines {
     if not sheet.loads.any(entry => entry.load.name == decline.what) {
       fail Mistake {
@@ -84,6 +103,11 @@ pub fn parse(text: Str) -> Sheet {
   sheet
 }
 
+spec fn is_headed_for(sheet: Sheet, later: LaterCall?) -> Bool {
+  call = later else return sheet.call_number == 1
+  sheet.date == call.date and sheet.call_number == call.number
+}
+
 fn is_unusual_line_break(c: Char) -> Bool {
   c is '\r' | '\u{b}' | '\u{c}' | '\u{85}' | '\u{2028}' | '\u{2029}'
 }
@@ -91,6 +115,33 @@ fn is_unusual_line_break(c: Char) -> Bool {
 fn read_date(edit words: Words) -> time.Date {
   words.expect_word("date", "the sheet to begin with its date, as in \"date 2027-01-09\"")
   words.next("a date, such as 2027-01-09", word => time.Date.read(word))
+}
+
+fn read_morning_heading(edit words: Words, line_number: Int) -> Sheet {
+  date = read_date(edit words)
+  if words.is_next("call") {
+    fail Mistake {
+      line_number,
+      message: "a morning's sheet has no call number. Enter a later call with \"turns later\"",
+    }
+  }
+
+  Sheet { date }
+}
+
+fn read_later_heading(edit words: Words) -> Sheet {
+  date = read_date(edit words)
+  words.expect_word("call", "\"call\"")
+  call_number = words.next("the call's number", word => CallNumber.of(try word.to_int()))
+  words.end()
+  Sheet { date, call_number }
+}
+
+fn wrong_heading(line_number: Int, call: LaterCall) -> Mistake {
+  Mistake {
+    line_number,
+    message: "expected the sheet to begin with \"date {call.date} call {call.number}\"",
+  }
 }
 
 type Keyword =
@@ -110,8 +161,12 @@ type Keyword =
 const any_keyword =
   "departed, canceled, refused, back, on-leave, join, amend, remove, load, declines or rule"
 
-fn Sheet.add(edit self, edit words: Words, line_number: Int) {
-  match words.next(any_keyword, word => Keyword.from_name(word.replace("-", "_"))) {
+const any_later_keyword =
+  "departed, canceled, refused, back, on-leave, join, amend, remove, load or declines"
+
+fn Sheet.add(edit self, edit words: Words, line_number: Int, later: LaterCall?) {
+  wanted = if later is none { any_keyword } else { any_later_keyword }
+  match words.next(wanted, word => Keyword.from_name(word.replace("-", "_"))) {
     :departed => @outcomes.push(Entry { line_number, number: words.number(), what: :departed })
     :canceled | :cancelled =>
       @outcomes.push(Entry { line_number, number: words.number(), what: :canceled })
@@ -143,6 +198,10 @@ fn Sheet.add(edit self, edit words: Words, line_number: Int) {
         @declines.push(Entry { line_number, number, what: words.load_name() })
         if words.is_empty() { break }
       }
+    }
+    :rule if later is not none => fail Mistake {
+      line_number,
+      message: "a rule can only be changed on a morning's sheet",
     }
     :rule => @rule_changes.push(read_rule_change(edit words))
   }

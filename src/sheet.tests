@@ -84,8 +84,8 @@ test "a line break at either end of a comment hides nothing, and is allowed" {
   expect parse("date 2027-01-09\n{comment}\nback A").entries() == ["2027-01-09", "A back"]
 }
 
-fn mistake_in(text: Str) -> Text {
-  _ = parse(text) catch e { return "{e.line_number}: {e.message}" }
+fn mistake_in(text: Str, later: LaterCall? = none) -> Text {
+  _ = parse(text, later) catch e { return "{e.line_number}: {e.message}" }
   "none"
 }
 
@@ -119,4 +119,42 @@ test "a damaged sheet is read or refused, and never panics" (position: u16, byte
   at = Int(position) % text.size
   if byte is some(new) { text[at] = new } else { text.truncate(at) }
   _ = mistake_in(text.utf8_lossy())
+}
+
+const third_call = LaterCall {
+  date: time.Date.of(2027, 1, 9) else panic("that's a date"),
+  number: 3,
+}
+
+test "a later sheet takes a morning's entries" {
+  entries = every_entry.lines().filter(line => not line.starts_with("rule")).join("\n")
+  sheet = parse(entries.replace("2027-01-09", "2027-01-09 Call 3"), third_call)
+  expect sheet == Sheet { ..parse(entries), call_number: 3 }
+}
+
+test "a later sheet with any other beginning is told the date and the call" {
+  beginning = each(
+    "",
+    "back A",
+    "date 2027-01-09",
+    "date 2027-01-09 call",
+    "date 2027-01-09 call 0",
+    "date 2027-01-09 call 1",
+    "date 2027-01-09 call 2\nrule refusals 1",
+    "date 2027-01-09 call 4",
+    "date 2027-01-09 call three",
+    "date 2027-01-09 call 3 noon",
+    "date 2027-01-08 call 3",
+    "date 2027-01-10 call 3",
+    "date 2027-01-32 call 3",
+  )
+  expect mistake_in(beginning, third_call)
+    == `1: expected the sheet to begin with "date 2027-01-09 call 3"`
+}
+
+test "a later sheet can't change a rule, and isn't a morning's" {
+  written = "date 2027-01-09 call 3\nrule refusals 1"
+  expect mistake_in(written, third_call) == "2: a rule can only be changed on a morning's sheet"
+  expect mistake_in(written)
+    == `1: a morning's sheet has no call number. Enter a later call with "turns later"`
 }

@@ -20,6 +20,10 @@ pub fn Words.new(line: Str) -> Words {
 
 pub fn Words.is_empty(self) -> Bool { @left.is_empty() }
 
+pub fn Words.is_next(self, expected: Str) -> Bool {
+  @left.first() is some(word) and word.lower_ascii() == expected
+}
+
 // Takes the next word and parses it. Case never matters, so `parse` gets it in lower case.
 pub fn Words.next<T: Owned>(edit self, wanted: Str, parse: fn(Str) -> T?) -> T {
   word = @left.pop_front() else fail Unexpected { wanted, found: none }
