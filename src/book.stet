@@ -3,10 +3,11 @@ import io
 import json { Json }
 import time
 import ./morning { Morning, Register }
-import ./sheet
+import ./sheet { LaterCall }
 
-// The last morning's sheet as it was written, and the register that it was applied to.
-pub data LastMorning { before: Register, sheet: Text }
+// The last morning's sheet as it was written, the register that it was applied to, and the sheets
+// of that day's later calls.
+pub data LastMorning { before: Register, sheet: Text, later_sheets: List<Text> = [] }
 
 // `last` is none in a new book, and after an undo.
 pub data Book { register: Register, last: LastMorning? = none }
@@ -30,7 +31,10 @@ pub fn Book.enter(edit self, written: Str) -> Morning {
 
   // It can then be undone, and printed again.
   claim if succeeds {
-    @last is some(last) and identical(last.before, old @register) and last.sheet == written
+    @last is some(last)
+      and identical(last.before, old @register)
+      and last.sheet == written
+      and last.later_sheets.is_empty()
   }
 
   held = morning.hold(@register, sheet.parse(written))
@@ -38,13 +42,46 @@ pub fn Book.enter(edit self, written: Str) -> Morning {
   held
 }
 
-// Why there's no morning to print again or to undo.
+pub fn Book.enter_later(edit self, written: Str) -> Morning {
+  claim if fails { identical(self, old self) }
+
+  // It's the next call of the same day, and what's claimed of `hold` holds of the book.
+  claim if succeeds {
+    @register.date == old @register.date and @register.call_number == old @register.call_number + 1
+  }
+
+  claim if succeeds { identical(@register, result.register) }
+
+  // It can then be undone, and printed again.
+  claim if succeeds {
+    old @last is some(was)
+      and @last is some(last)
+      and identical(last.before, was.before)
+      and last.sheet == was.sheet
+      and last.later_sheets == was.later_sheets + [written]
+  }
+
+  _ = @last_call()
+  held = hold_later(@register, written)
+  edit last = @last else fail NoMorning.none_kept
+  last.later_sheets.push(written)
+  @register = held.register
+  held
+}
+
+fn hold_later(before: Register, written: Str) -> Morning {
+  date = before.date else fail out_of_step()
+  morning.hold(before, sheet.parse(written, LaterCall { date, number: before.call_number + 1 }))
+}
+
+// Why there's no morning to print again, to undo or to follow with a later call.
 pub type NoMorning = none_kept | last_is(time.Date)
 
 // A report can be far larger than the book, so it's worked out again and not saved.
-pub fn Book.last_morning(self) -> Morning {
+pub fn Book.last_call(self) -> Morning {
   claim if succeeds { result.register == @register }
   claim if @last is some(last)
+      and last.later_sheets.is_empty()
       and sheet.parse(last.sheet) returns parsed
       and morning.hold(last.before, parsed) returns held
       and held.register == @register {
@@ -52,8 +89,14 @@ pub fn Book.last_morning(self) -> Morning {
   }
 
   last = @last else fail NoMorning.none_kept
-  held = morning.hold(last.before, sheet.parse(last.sheet)) catch _ { fail out_of_step() }
+  held = last.replay() catch _ { fail out_of_step() }
   if held.register != @register { fail out_of_step() }
+  held
+}
+
+fn LastMorning.replay(self) -> Morning {
+  var held = morning.hold(@before, sheet.parse(@sheet))
+  for written in @later_sheets { held = hold_later(held.register, written) }
   held
 }
 
@@ -97,12 +140,21 @@ pub fn read(path: Path) -> Book {
   decode(contents)
 }
 
-// Saves the whole morning, or nothing if the sheet has a mistake. Other runs wait meanwhile.
-pub fn save_morning(path: Path, written: Str) -> Morning {
+pub type SheetKind = morning | later
+
+pub fn Book.enter_as(edit self, kind: SheetKind, written: Str) -> Morning {
+  match kind {
+    :morning => @enter(written)
+    :later => @enter_later(written)
+  }
+}
+
+// Saves the whole call, or nothing if the sheet has a mistake. Other runs wait meanwhile.
+pub fn save_call(path: Path, kind: SheetKind, written: Str) -> Morning {
   var held: Morning? = none
   io.update(path, contents => {
     var book = decode(contents)
-    held = book.enter(written)
+    held = book.enter_as(kind, written)
     encode(book)
   })
 

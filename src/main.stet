@@ -2,13 +2,13 @@ import cli
 import io
 import system
 import time
-import ./book
+import ./book { SheetKind }
 import ./morning { NotLater, TooFarAhead, max_days_ahead }
 import ./report
 import ./sheet { Mistake }
 
 // Any other way to write the book would get around what's claimed of these.
-claim never uses files except [files.read, book.create, book.save_morning, book.undo_morning]
+claim never uses files except [files.read, book.create, book.save_call, book.undo_morning]
 
 // Keeps a truck owners' union's turn list from day to day.
 data Options {
@@ -20,8 +20,10 @@ type Command =
   | start  // make a new book, with no trucks in it
   // enter a morning's sheet, and print the allotments and the new line
   | morning(sheet: cli.File, Entering)
+  // enter the sheet of a later call on the same day
+  | later(sheet: cli.File, Entering)
   | line                   // print the line as it stands
-  | report                 // print the last morning's report again
+  | report                 // print the last call's report again
   | undo(date: time.Date)  // take back the last morning, so that its sheet can be corrected
 
 data Entering {
@@ -31,7 +33,7 @@ data Entering {
 Options is cli.Cli { book as "--book FILE", command as "COMMAND" }
 Entering is cli.Cli
 
-fn enter_morning(path: Path, written: Str, is_dry_run: Bool) -> Text {
+fn enter_sheet(path: Path, kind: SheetKind, written: Str, is_dry_run: Bool) -> Text {
   claim if is_dry_run { io.update never called }
   claim never uses files except [files.read, io.update]
 
@@ -40,24 +42,28 @@ fn enter_morning(path: Path, written: Str, is_dry_run: Bool) -> Text {
 
   if is_dry_run {
     var unsaved = book.read(path)
-    return "Dry run: nothing is saved\n" + report.of_morning(unsaved.enter(written))
+    return "Dry run: nothing is saved\n" + report.of_morning(unsaved.enter_as(kind, written))
   }
 
-  report.of_morning(book.save_morning(path, written))
+  report.of_morning(book.save_call(path, kind, written))
 }
 
 // Returns what to print. By then any change is saved, so no allotment is announced and then lost.
 fn run(path: Path, command: Command) -> Text {
-  claim if command is :morning(_, entering) and entering.dry_run { io.update never called }
+  claim if command is :morning(_, entering) | :later(_, entering) and entering.dry_run {
+    io.update never called
+  }
 
   match command {
     :start => {
       book.create(path)
       "Started an empty book. Trucks join it on a morning's sheet.\n"
     }
-    :morning(file, entering) => enter_morning(path, io.read_text(file.path()), entering.dry_run)
+    :morning(file, entering) =>
+      enter_sheet(path, :morning, io.read_text(file.path()), entering.dry_run)
+    :later(file, entering) => enter_sheet(path, :later, io.read_text(file.path()), entering.dry_run)
     :line => report.of_register(book.read(path).register)
-    :report => report.of_morning(book.read(path).last_morning())
+    :report => report.of_morning(book.read(path).last_call())
     :undo(date) => {
       book.undo_morning(path, date)
       "Took back the morning of {date}.\n"

@@ -14,6 +14,8 @@ const friday = """
 
 const sheets: [(Str, [u8])] = [
   ("friday", friday),
+  ("noon", "date 2027-01-08 call 2\nrefused A\nload N1 open 9t 60km state to Moga"),
+  ("evening", "date 2027-01-08 call 3\njoin C tanker 20t state"),
   ("saturday", "date 2027-01-09\ncanceled A"),
   ("sunday", "date 2027-01-10\njoin C tanker 20t state"),
   ("wrong", "date 2027-01-09\ncanceled A\nback B"),
@@ -380,15 +382,18 @@ test "a report that was lost can be printed again" with scenarios {
   })
 }
 
-test "a report isn't printed again if the line has been edited by hand" with scenarios {
+test "a report isn't printed again, nor a later call held, if the line has been edited by hand"
+    with scenarios {
   after_friday(() => {
     good = read_file("turns.json") else panic("the book was saved")
 
     // The second edit reaches only the sheet, which then no longer applies.
     for edited in [good.replace(`"B"`, `"Z"`), good.replace("join B", "back B")] {
       write_file("turns.json", edited)
-      expect run_command("report")
-        == complaint(2, "turns.json has a line that doesn't follow from its last sheet")
+      for command in ["report", "later noon"] {
+        expect run_command(command)
+          == complaint(2, "turns.json has a line that doesn't follow from its last sheet")
+      }
     }
   })
 }
@@ -417,6 +422,68 @@ test "the last morning can be undone once, and entered again" with scenarios {
     }
 
     expect run_command("morning saturday") == entered
+  })
+}
+
+test "a later call goes on from the line as the last call left it" with scenarios {
+  after_friday(() => {
+    before = read_file("turns.json")
+    preview = run_command("later noon --dry-run").stdout
+    expect read_file("turns.json") == before
+
+    entered = run_command("later noon")
+    expect entered == CommandResult {
+      stdout: """
+        Turn list of 2027-01-08, call 2
+        Rules: short-km 100, short-trips 2, refusals 3
+
+        Outcomes and reports
+          A  refused its allotment: refusal 1 of 3, keeps its place
+
+        Allotments
+          N1  9t to Moga, 60km  A
+
+        Waiting, in order
+          1  B    open 16t national
+
+        Allotted
+          A    N1 of 2027-01-08  9t to Moga, 60km  keeps its place
+
+        """,
+    }
+
+    expect preview == "Dry run: nothing is saved\n" + entered.stdout
+    expect run_command("report") == entered
+    expect run_command("line").stdout.starts_with("Turn list of 2027-01-08, call 2\n")
+    expect run_command("later evening").stdout.starts_with("Turn list of 2027-01-08, call 3\n")
+    expect run_command("morning saturday").stdout.starts_with("Turn list of 2027-01-09\n")
+  })
+}
+
+test "a later sheet is entered only as the next call" with scenarios {
+  after_friday(() => {
+    expect run_command("morning noon").exit_code == 1
+    expect run_command("later noon").exit_code == 0
+    before = read_file("turns.json")
+    for file in ["friday", "noon", "saturday"] {
+      expect run_command("later {file}")
+        == complaint(1, `line 1: expected the sheet to begin with "date 2027-01-08 call 3"`)
+    }
+
+    expect read_file("turns.json") == before
+  })
+}
+
+test "a later call needs a morning that hasn't been undone" with scenarios {
+  after_friday(() => {
+    for command in ["--book other start", "morning saturday", "undo 2027-01-09"] {
+      expect run_command(command).exit_code == 0
+    }
+
+    for command in ["later noon", "later noon --book other"] {
+      expect run_command(command)
+        == complaint(1, "no morning has been entered since the start or the last undo")
+    }
   })
 }
 
@@ -478,6 +545,10 @@ test "whatever fails, a morning is entered whole or not at all" with scenarios {
   after_friday(() => check_all_or_nothing("morning saturday", reads: ["line", "report"]))
 }
 
+test "whatever fails, a later call is entered whole or not at all" with scenarios {
+  after_friday(() => check_all_or_nothing("later noon", reads: ["line", "report"]))
+}
+
 test "whatever fails, a new book is whole or missing" with scenarios {
   after_friday(() => check_all_or_nothing("--book other start", reads: ["--book other line"]))
 }
@@ -485,6 +556,8 @@ test "whatever fails, a new book is whole or missing" with scenarios {
 table Concurrent | arguments: Str {
   saturday       | "morning saturday"
   sunday         | "morning sunday"
+  noon           | "later noon"
+  evening        | "later evening"
   start          | "--book other start"
   undo           | "undo 2027-01-08"
   line           | "line"

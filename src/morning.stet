@@ -1,23 +1,29 @@
 // Applies a morning's sheet: the rules, then the outcomes, the notices, the loads and the refusals.
+// A later call is held in the same way, so what's said of a morning here goes for that too.
 import time
 import ./line { Call, Line, Penalty, Problem, Return, adds_no_double, is_listed, keeps_lead }
 import ./loads { Load }
 import ./promises {
   after_notice, after_notices, after_outcome, after_outcomes, as_entered, calls_are_fair, date_fits,
   decline_fits, declined_in_turn, find, gives_true_reasons, gives_up_place, has_fit_taker, has_load,
-  has_same_job, is_on_last_refusal, is_recorded, is_refuser, is_released, is_still_busy, is_taker,
-  is_unwilling, job_of, joins_as, load_fits, notice_fits, notices_fit, offers_each_load_once,
-  outcome_fits, outcomes_fit, refusals_of, refused_load, returns_to_line, rules_as_entered, says,
-  sheet_fits, skips_no_turn, standing, took_a_load,
+  has_same_job, is_next_call, is_on_last_refusal, is_recorded, is_refuser, is_released,
+  is_still_busy, is_taker, is_unwilling, job_of, joins_as, load_fits, notice_fits, notices_fit,
+  offers_each_load_once, outcome_fits, outcomes_fit, refusals_of, refused_load, returns_to_line,
+  rules_as_entered, says, sheet_fits, skips_no_turn, standing, took_a_load,
 }
 import ./rules { Rules }
-import ./sheet { Entry, Mistake, Notice, Outcome, Sheet }
+import ./sheet { CallNumber, Entry, Mistake, Notice, Outcome, Sheet }
 import ./trucks { Number, Offer, Truck, is_one_truck, is_same_truck }
 
 part morning_stages
 
 // All that one morning hands on to the next. `date` is none until the first morning.
-pub data Register { date: time.Date? = none, rules: Rules = Rules {}, line: Line = Line() }
+pub data Register {
+  date: time.Date? = none,
+  call_number: CallNumber = 1,  // The last call that was held on that date.
+  rules: Rules = Rules {},
+  line: Line = Line(),
+}
 
 // Something that happened to a truck, apart from being called for a load.
 pub type Event =
@@ -42,9 +48,13 @@ pub data Morning {
 }
 
 pub fn hold(before: Register, sheet: Sheet) -> Morning {
-  // No morning is entered twice, or out of order.
-  claim if succeeds { result.register.date == sheet.date }
-  claim if before.date is some(last) and sheet.date <= last { fails }
+  // No call is entered twice, or out of order. `sheet.parse` refuses any later sheet but the next.
+  proved require sheet.call_number == 1 or is_next_call(before.date, before.call_number, sheet)
+  claim if succeeds {
+    result.register.date == sheet.date and result.register.call_number == sheet.call_number
+  }
+
+  claim if sheet.call_number == 1 and before.date is some(last) and sheet.date <= last { fails }
 
   // No slip in a date can take the book more than four weeks ahead.
   claim if succeeds and before.date is some(last) and result.register.date is some(date) {
@@ -52,7 +62,7 @@ pub fn hold(before: Register, sheet: Sheet) -> Morning {
   }
 
   // A sheet with a good date is refused exactly when it has an entry that doesn't fit the line.
-  claim if date_fits(before.date, sheet.date) {
+  claim if sheet.call_number > 1 or date_fits(before.date, sheet.date) {
     succeeds == sheet_fits(before.line.trucks, sheet)
       and succeeds == (open(before, sheet) returns _)
   }
@@ -167,7 +177,7 @@ pub fn hold(before: Register, sheet: Sheet) -> Morning {
     }
   }
 
-  if before.date is some(last) { check_date(sheet.date, last) }
+  if sheet.call_number == 1 and before.date is some(last) { check_date(sheet.date, last) }
 
   opening = open(before, sheet)
   rules = opening.rules
@@ -182,7 +192,7 @@ pub fn hold(before: Register, sheet: Sheet) -> Morning {
     loads_have_one_truck(list.trucks, before.line.trucks, calls, sheet, rules)
   }
 
-  register = Register { date: sheet.date, rules, line: list }
+  register = Register { date: sheet.date, call_number: sheet.call_number, rules, line: list }
   Morning { minutes: opening.minutes, calls, penalties, register }
 }
 
@@ -209,7 +219,7 @@ pub fn open(before: Register, sheet: Sheet) -> Opening {
 
   claim if succeeds { adds_no_double(before.line.trucks, result.line.trucks) }
 
-  var rules = before.rules, list = before.line
+  var rules = before.rules, list = copy before.line
   for done, change in sheet.rule_changes {
     invariant rules == rules_as_entered(before.rules, sheet.rule_changes[..done])
 

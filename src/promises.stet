@@ -213,6 +213,10 @@ pub spec fn date_fits(book_date: time.Date?, date: time.Date) -> Bool {
   last < date and date.day_number() <= last.day_number() + 28
 }
 
+pub spec fn is_next_call(book_date: time.Date?, last_call: Int, sheet: Sheet) -> Bool {
+  book_date == sheet.date and sheet.call_number == last_call + 1
+}
+
 pub spec fn outcome_fits(start: Standing?, outcome: Outcome) -> Bool {
   was = start else return false
   was.status is :allotted(_) or (was.status is :on_trip(_) and outcome is :canceled)

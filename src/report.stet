@@ -25,6 +25,7 @@ pub fn of_register(register: Register) -> Text {
 fn heading(register: Register) -> Text {
   title = if register.date is some(date) {
     "Turn list of {date}"
+      + if register.call_number == 1 { "" } else { ", call {register.call_number}" }
   } else {
     "Turn list, with no morning yet"
   }
