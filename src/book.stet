@@ -63,7 +63,7 @@ pub fn Book.enter_later(edit self, written: Str) -> Morning {
 
   _ = @last_call()
   held = hold_later(@register, written)
-  edit last = @last else fail NoMorning.none_kept
+  edit last = @last else fail NoCall.none_kept
   last.later_sheets.push(written)
   @register = held.register
   held
@@ -74,8 +74,23 @@ fn hold_later(before: Register, written: Str) -> Morning {
   morning.hold(before, sheet.parse(written, LaterCall { date, number: before.call_number + 1 }))
 }
 
-// Why there's no morning to print again, to undo or to follow with a later call.
-pub type NoMorning = none_kept | last_is(time.Date)
+// Why there's no call to print again, to undo or to follow with another.
+pub type NoCall = none_kept | no_such_call(date: time.Date, last: Int) | last_is(time.Date)
+
+fn LastMorning.call_count(self) -> Int { 1 + @later_sheets.size }
+
+// Holds the day's calls again, and returns the one with this number.
+fn LastMorning.replay(self, number: Int) -> Morning {
+  require 1 <= number <= @call_count()
+
+  {
+    var held = morning.hold(@before, sheet.parse(@sheet))
+    for written in @later_sheets[..number - 1] { held = hold_later(held.register, written) }
+    held
+  } catch _ {
+    fail out_of_step()
+  }
+}
 
 // A report can be far larger than the book, so it's worked out again and not saved.
 pub fn Book.last_call(self) -> Morning {
@@ -88,16 +103,20 @@ pub fn Book.last_call(self) -> Morning {
     succeeds and identical(result, held)
   }
 
-  last = @last else fail NoMorning.none_kept
-  held = last.replay() catch _ { fail out_of_step() }
+  last = @last else fail NoCall.none_kept
+  held = last.replay(last.call_count())
   if held.register != @register { fail out_of_step() }
   held
 }
 
-fn LastMorning.replay(self) -> Morning {
-  var held = morning.hold(@before, sheet.parse(@sheet))
-  for written in @later_sheets { held = hold_later(held.register, written) }
-  held
+pub fn Book.call(self, number: Int) -> Morning {
+  last = @last else fail NoCall.none_kept
+  date = @register.date else fail out_of_step()
+  if not (1 <= number <= last.call_count()) { fail NoCall.no_such_call(date, last.call_count()) }
+
+  // Only the last call can show that the sheets still come out as they did.
+  _ = @last_call()
+  last.replay(number)
 }
 
 fn out_of_step() -> Unusable {
@@ -112,9 +131,9 @@ fn Book.undo(edit self, date: time.Date) {
     old @last is some(last) and identical(@register, last.before) and @last is none
   }
 
-  last = @last else fail NoMorning.none_kept
+  last = @last else fail NoCall.none_kept
   latest = @register.date else fail out_of_step()
-  if latest != date { fail NoMorning.last_is(latest) }
+  if latest != date { fail NoCall.last_is(latest) }
   self = Book { register: last.before }
 }
 

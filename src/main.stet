@@ -23,15 +23,20 @@ type Command =
   // enter the sheet of a later call on the same day
   | later(sheet: cli.File, Entering)
   | line                   // print the line as it stands
-  | report                 // print the last call's report again
+  | report(Reprinting)     // print a call's report again
   | undo(date: time.Date)  // take back the last morning, so that its sheet can be corrected
 
 data Entering {
   dry_run: Bool,  // print the report, but save nothing
 }
 
+data Reprinting {
+  call: Int?,  // which call of the book's day (default: the last)
+}
+
 Options is cli.Cli { book as "--book FILE", command as "COMMAND" }
 Entering is cli.Cli
+Reprinting is cli.Cli { call as "--call N" }
 
 fn enter_sheet(path: Path, kind: SheetKind, written: Str, is_dry_run: Bool) -> Text {
   claim if is_dry_run { io.update never called }
@@ -63,7 +68,12 @@ fn run(path: Path, command: Command) -> Text {
       enter_sheet(path, :morning, io.read_text(file.path()), entering.dry_run)
     :later(file, entering) => enter_sheet(path, :later, io.read_text(file.path()), entering.dry_run)
     :line => report.of_register(book.read(path).register)
-    :report => report.of_morning(book.read(path).last_call())
+    :report(reprinting) => {
+      saved = book.read(path)
+      report.of_morning(
+        if reprinting.call is some(number) { saved.call(number) } else { saved.last_call() }
+      )
+    }
     :undo(date) => {
       book.undo_morning(path, date)
       "Took back the morning of {date}.\n"
@@ -88,9 +98,11 @@ fn main() -> u8 {
         "the sheet is dated {e.date}, more than {max_days_ahead} days after the book's date, "
           + "{e.last}. After a longer break, step forward with sheets that have only a date",
       )
-      book.NoMorning(:none_kept) =>
+      book.NoCall(:none_kept) =>
         complain(1, "no morning has been entered since the start or the last undo")
-      book.NoMorning(:last_is(date)) => complain(1, "only the last morning, {date}, can be undone")
+      book.NoCall(:no_such_call(date, last)) =>
+        complain(1, "there's no such call: the last of {date} is call {last}")
+      book.NoCall(:last_is(date)) => complain(1, "only the last morning, {date}, can be undone")
       book.Unusable(e) => complain(2, "{path} {e.message}")
       io.Error(e) => complain(2, "{e}")
     }

@@ -390,7 +390,7 @@ test "a report isn't printed again, nor a later call held, if the line has been 
     // The second edit reaches only the sheet, which then no longer applies.
     for edited in [good.replace(`"B"`, `"Z"`), good.replace("join B", "back B")] {
       write_file("turns.json", edited)
-      for command in ["report", "later noon"] {
+      for command in ["report", "report --call 1", "later noon"] {
         expect run_command(command)
           == complaint(2, "turns.json has a line that doesn't follow from its last sheet")
       }
@@ -484,6 +484,21 @@ test "a later call needs a morning that hasn't been undone" with scenarios {
       expect run_command(command)
         == complaint(1, "no morning has been entered since the start or the last undo")
     }
+  })
+}
+
+test "any call of the book's day can be printed again" with scenarios {
+  after_friday(() => {
+    printed = [run_command("report"), run_command("later noon"), run_command("later evening")]
+    for index, first in printed { expect run_command("report --call {index + 1}") == first }
+    for number in [0, 4] {
+      expect run_command("report --call {number}")
+        == complaint(1, "there's no such call: the last of 2027-01-08 is call 3")
+    }
+
+    expect run_command("morning saturday") == run_command("report --call 1")
+    expect run_command("report --call 2")
+      == complaint(1, "there's no such call: the last of 2027-01-09 is call 1")
   })
 }
 
