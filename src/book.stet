@@ -59,6 +59,8 @@ pub fn Book.enter_later(edit self, written: Str) -> Morning {
       and identical(last.before, was.before)
       and last.sheet == was.sheet
       and last.later_sheets == was.later_sheets + [written]
+      and was.replay() returns earlier
+      and earlier.register == old @register
   }
 
   _ = @last_call()
@@ -75,17 +77,25 @@ fn hold_later(before: Register, written: Str) -> Morning {
 }
 
 // Why there's no call to print again, to undo or to follow with another.
-pub type NoCall = none_kept | no_such_call(date: time.Date, last: Int) | last_is(time.Date)
+pub type NoCall =
+  | none_kept
+  | no_such_call(date: time.Date, last: Int)
+  | last_morning_is(time.Date)
+  | last_call_is(date: time.Date, last: Int)
 
 fn LastMorning.call_count(self) -> Int { 1 + @later_sheets.size }
 
-// Holds the day's calls again, and returns the one with this number.
-fn LastMorning.replay(self, number: Int) -> Morning {
+fn LastMorning.up_to_call(self, number: Int) -> LastMorning {
   require 1 <= number <= @call_count()
 
+  LastMorning { ..self, later_sheets: @later_sheets[..number - 1] }
+}
+
+// Holds the day's calls again, and returns the last.
+fn LastMorning.replay(self) -> Morning {
   {
     var held = morning.hold(@before, sheet.parse(@sheet))
-    for written in @later_sheets[..number - 1] { held = hold_later(held.register, written) }
+    for written in @later_sheets { held = hold_later(held.register, written) }
     held
   } catch _ {
     fail out_of_step()
@@ -104,7 +114,7 @@ pub fn Book.last_call(self) -> Morning {
   }
 
   last = @last else fail NoCall.none_kept
-  held = last.replay(last.call_count())
+  held = last.replay()
   if held.register != @register { fail out_of_step() }
   held
 }
@@ -116,25 +126,49 @@ pub fn Book.call(self, number: Int) -> Morning {
 
   // Only the last call can show that the sheets still come out as they did.
   _ = @last_call()
-  last.replay(number)
+  last.up_to_call(number).replay()
 }
 
 fn out_of_step() -> Unusable {
   Unusable { message: "has a line that doesn't follow from its last sheet" }
 }
 
-// The caller names the date, so that an undo can't take back a morning that they haven't seen.
-fn Book.undo(edit self, date: time.Date) {
-  claim succeeds == (old @last is not none and old @register.date == date)
+// The caller names the date and the call, so that an undo can't take back one that they haven't
+// seen.
+fn Book.undo(edit self, date: time.Date, number: Int) {
+  spec is_last =
+    old @last is some(last) and old @register.date == date and number == last.later_sheets.size + 1
+  claim if number == 1 { succeeds == is_last }
+  claim if succeeds { is_last }
   claim if fails { identical(self, old self) }
-  claim if succeeds {
+  claim if succeeds and number == 1 {
     old @last is some(last) and identical(@register, last.before) and @last is none
+  }
+
+  // A later call leaves no trace: the book is what the day's other sheets make it.
+  claim if succeeds and number > 1 {
+    old @last is some(was)
+      and @last is some(last)
+      and identical(last.before, was.before)
+      and last.sheet == was.sheet
+      and last.later_sheets == was.later_sheets[..number - 2]
+      and last.replay() returns held
+      and identical(@register, held.register)
   }
 
   last = @last else fail NoCall.none_kept
   latest = @register.date else fail out_of_step()
-  if latest != date { fail NoCall.last_is(latest) }
-  self = Book { register: last.before }
+  if latest != date or number != last.call_count() {
+    if number == 1 and last.call_count() == 1 { fail NoCall.last_morning_is(latest) }
+    fail NoCall.last_call_is(latest, last.call_count())
+  }
+
+  if number == 1 {
+    self = Book { register: last.before }
+  } else {
+    kept = last.up_to_call(number - 1)
+    self = Book { register: kept.replay().register, last: kept }
+  }
 }
 
 fn encode(book: Book) -> List<u8> { (json.pretty(json.encode(book)) + "\n").into_bytes() }
@@ -180,10 +214,10 @@ pub fn save_call(path: Path, kind: SheetKind, written: Str) -> Morning {
   held else panic("a successful update has called its closure")
 }
 
-pub fn undo_morning(path: Path, date: time.Date) {
+pub fn undo_call(path: Path, date: time.Date, number: Int) {
   io.update(path, contents => {
     var book = decode(contents)
-    book.undo(date)
+    book.undo(date, number)
     encode(book)
   })
 }

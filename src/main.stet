@@ -8,7 +8,7 @@ import ./report
 import ./sheet { Mistake }
 
 // Any other way to write the book would get around what's claimed of these.
-claim never uses files except [files.read, book.create, book.save_call, book.undo_morning]
+claim never uses files except [files.read, book.create, book.save_call, book.undo_call]
 
 // Keeps a truck owners' union's turn list from day to day.
 data Options {
@@ -22,9 +22,9 @@ type Command =
   | morning(sheet: cli.File, Entering)
   // enter the sheet of a later call on the same day
   | later(sheet: cli.File, Entering)
-  | line                   // print the line as it stands
-  | report(Reprinting)     // print a call's report again
-  | undo(date: time.Date)  // take back the last morning, so that its sheet can be corrected
+  | line                            // print the line as it stands
+  | report(Reprinting)              // print a call's report again
+  | undo(date: time.Date, Undoing)  // take back the last call, so that its sheet can be corrected
 
 data Entering {
   dry_run: Bool,  // print the report, but save nothing
@@ -34,9 +34,14 @@ data Reprinting {
   call: Int?,  // which call of the book's day (default: the last)
 }
 
+data Undoing {
+  call: Int = 1,  // the number of that call, where the morning is 1
+}
+
 Options is cli.Cli { book as "--book FILE", command as "COMMAND" }
 Entering is cli.Cli
 Reprinting is cli.Cli { call as "--call N" }
+Undoing is cli.Cli { call as "--call N" }
 
 fn enter_sheet(path: Path, kind: SheetKind, written: Str, is_dry_run: Bool) -> Text {
   claim if is_dry_run { io.update never called }
@@ -74,9 +79,10 @@ fn run(path: Path, command: Command) -> Text {
         if reprinting.call is some(number) { saved.call(number) } else { saved.last_call() }
       )
     }
-    :undo(date) => {
-      book.undo_morning(path, date)
-      "Took back the morning of {date}.\n"
+    :undo(date, undoing) => {
+      book.undo_call(path, date, undoing.call)
+      what = if undoing.call == 1 { "the morning" } else { "call {undoing.call}" }
+      "Took back {what} of {date}.\n"
     }
   }
 }
@@ -102,7 +108,10 @@ fn main() -> u8 {
         complain(1, "no morning has been entered since the start or the last undo")
       book.NoCall(:no_such_call(date, last)) =>
         complain(1, "there's no such call: the last of {date} is call {last}")
-      book.NoCall(:last_is(date)) => complain(1, "only the last morning, {date}, can be undone")
+      book.NoCall(:last_call_is(date, last)) =>
+        complain(1, "only the last call, call {last} of {date}, can be undone")
+      book.NoCall(:last_morning_is(date)) =>
+        complain(1, "only the last morning, {date}, can be undone")
       book.Unusable(e) => complain(2, "{path} {e.message}")
       io.Error(e) => complain(2, "{e}")
     }

@@ -502,6 +502,52 @@ test "any call of the book's day can be printed again" with scenarios {
   })
 }
 
+test "calls are undone one by one, and only the last" with scenarios {
+  after_friday(() => {
+    morning = read_file("turns.json")
+    expect run_command("later noon").exit_code == 0
+    noon = read_file("turns.json")
+    expect run_command("later evening").exit_code == 0
+    for wrong in [
+      "2027-01-08",
+      "2027-01-08 --call 2",
+      "2027-01-08 --call 4",
+      "2027-01-07 --call 3",
+    ] {
+      expect run_command("undo {wrong}")
+        == complaint(1, "only the last call, call 3 of 2027-01-08, can be undone")
+    }
+
+    expect run_command("undo 2027-01-08 --call 3")
+      == CommandResult { stdout: "Took back call 3 of 2027-01-08.\n" }
+    expect read_file("turns.json") == noon
+    expect run_command("undo 2027-01-08 --call 2").exit_code == 0
+    expect read_file("turns.json") == morning
+    for number in [0, 2] {
+      expect run_command("undo 2027-01-08 --call {number}")
+        == complaint(1, "only the last call, call 1 of 2027-01-08, can be undone")
+    }
+
+    expect run_command("undo 2027-01-08 --call 1")
+      == CommandResult { stdout: "Took back the morning of 2027-01-08.\n" }
+  })
+}
+
+test "undoing a morning brings back the day before's last line, but takes no more calls"
+    with scenarios {
+  after_friday(() => {
+    expect run_command("later noon").exit_code == 0
+    before = run_command("line")
+    expect run_command("morning saturday").exit_code == 0
+    expect run_command("undo 2027-01-09").exit_code == 0
+    expect run_command("line") == before
+    for command in ["later evening", "undo 2027-01-08 --call 2", "report --call 2"] {
+      expect run_command(command)
+        == complaint(1, "no morning has been entered since the start or the last undo")
+    }
+  })
+}
+
 fn expect_output(command: Str, expected: Str) {
   result = run_command(command)
   expect CommandResult { ..result, stdout: unaligned(result.stdout) }
@@ -564,6 +610,13 @@ test "whatever fails, a later call is entered whole or not at all" with scenario
   after_friday(() => check_all_or_nothing("later noon", reads: ["line", "report"]))
 }
 
+test "whatever fails, a later call is undone whole or not at all" with scenarios {
+  after_friday(() => {
+    expect run_command("later noon").exit_code == 0
+    check_all_or_nothing("undo 2027-01-08 --call 2", reads: ["line", "report"])
+  })
+}
+
 test "whatever fails, a new book is whole or missing" with scenarios {
   after_friday(() => check_all_or_nothing("--book other start", reads: ["--book other line"]))
 }
@@ -575,6 +628,7 @@ table Concurrent | arguments: Str {
   evening        | "later evening"
   start          | "--book other start"
   undo           | "undo 2027-01-08"
+  undo_noon      | "undo 2027-01-08 --call 2"
   line           | "line"
 }
 
