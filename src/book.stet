@@ -2,8 +2,9 @@
 import io
 import json { Json }
 import time
+import ./day { Day }
 import ./morning { Morning, Register }
-import ./sheet { LaterCall }
+import ./sheet
 
 // The last morning's sheet as it was written, the register that it was applied to, and the sheets
 // of that day's later calls.
@@ -60,20 +61,14 @@ pub fn Book.enter_later(edit self, written: Str) -> Morning {
       and last.sheet == was.sheet
       and last.later_sheets == was.later_sheets + [written]
       and was.replay() returns earlier
-      and earlier.register == old @register
+      and earlier.last_call.register == old @register
   }
 
-  _ = @last_call()
-  held = hold_later(@register, written)
+  held = @today().after_later(written).last_call
   edit last = @last else fail NoCall.none_kept
   last.later_sheets.push(written)
   @register = held.register
   held
-}
-
-fn hold_later(before: Register, written: Str) -> Morning {
-  date = before.date else fail out_of_step()
-  morning.hold(before, sheet.parse(written, LaterCall { date, number: before.call_number + 1 }))
 }
 
 // Why there's no call to print again, to undo or to follow with another.
@@ -91,15 +86,24 @@ fn LastMorning.up_to_call(self, number: Int) -> LastMorning {
   LastMorning { ..self, later_sheets: @later_sheets[..number - 1] }
 }
 
-// Holds the day's calls again, and returns the last.
-fn LastMorning.replay(self) -> Morning {
+// Holds the day's calls again.
+fn LastMorning.replay(self) -> Day {
   {
-    var held = morning.hold(@before, sheet.parse(@sheet))
-    for written in @later_sheets { held = hold_later(held.register, written) }
-    held
+    var today = day.begin(@before, @sheet)
+    for written in @later_sheets { today = today.after_later(written) }
+    today
   } catch _ {
     fail out_of_step()
   }
+}
+
+// What a later call has to remember isn't saved, so that it can't disagree with the sheets, and a
+// book from before there were later calls has it too.
+fn Book.today(self) -> Day {
+  last = @last else fail NoCall.none_kept
+  today = last.replay()
+  if today.last_call.register != @register { fail out_of_step() }
+  today
 }
 
 // A report can be far larger than the book, so it's worked out again and not saved.
@@ -113,10 +117,7 @@ pub fn Book.last_call(self) -> Morning {
     succeeds and identical(result, held)
   }
 
-  last = @last else fail NoCall.none_kept
-  held = last.replay()
-  if held.register != @register { fail out_of_step() }
-  held
+  @today().last_call
 }
 
 pub fn Book.call(self, number: Int) -> Morning {
@@ -125,8 +126,8 @@ pub fn Book.call(self, number: Int) -> Morning {
   if not (1 <= number <= last.call_count()) { fail NoCall.no_such_call(date, last.call_count()) }
 
   // Only the last call can show that the sheets still come out as they did.
-  _ = @last_call()
-  last.up_to_call(number).replay()
+  _ = @today()
+  last.up_to_call(number).replay().last_call
 }
 
 fn out_of_step() -> Unusable {
@@ -152,8 +153,8 @@ fn Book.undo(edit self, date: time.Date, number: Int) {
       and identical(last.before, was.before)
       and last.sheet == was.sheet
       and last.later_sheets == was.later_sheets[..number - 2]
-      and last.replay() returns held
-      and identical(@register, held.register)
+      and last.replay() returns earlier
+      and identical(@register, earlier.last_call.register)
   }
 
   last = @last else fail NoCall.none_kept
@@ -167,7 +168,7 @@ fn Book.undo(edit self, date: time.Date, number: Int) {
     self = Book { register: last.before }
   } else {
     kept = last.up_to_call(number - 1)
-    self = Book { register: kept.replay().register, last: kept }
+    self = Book { register: kept.replay().last_call.register, last: kept }
   }
 }
 

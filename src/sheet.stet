@@ -39,8 +39,8 @@ pub data Sheet {
 // Something on a sheet that the clerk has to put right.
 pub data Mistake { line_number: Int, message: Text }
 
-// The later call that a sheet has to be for.
-pub data LaterCall { date: time.Date, number: CallNumber }
+// The later call that a sheet has to be for, and the loads that the day's earlier calls offered.
+pub data LaterCall { date: time.Date, number: CallNumber, offered: List<Load> = [] }
 
 // `later` is none for a morning's sheet.
 pub fn parse(text: Str, later: LaterCall? = none) -> Sheet {
@@ -155,6 +155,7 @@ type Keyword =
   | amend
   | remove
   | load
+  | again
   | declines
   | rule
 
@@ -162,7 +163,7 @@ const any_keyword =
   "departed, canceled, refused, back, on-leave, join, amend, remove, load, declines or rule"
 
 const any_later_keyword =
-  "departed, canceled, refused, back, on-leave, join, amend, remove, load or declines"
+  "departed, canceled, refused, back, on-leave, join, amend, remove, load, again or declines"
 
 fn Sheet.add(edit self, edit words: Words, line_number: Int, later: LaterCall?) {
   wanted = if later is none { any_keyword } else { any_later_keyword }
@@ -186,11 +187,24 @@ fn Sheet.add(edit self, edit words: Words, line_number: Int, later: LaterCall?) 
     }
     :load => {
       load = read_load(edit words)
-      if @loads.any(other => other.load.name == load.name) {
-        fail Mistake { line_number, message: "there's already a load {load.name} on this sheet" }
+      if later is some(call) and call.offered.any(other => other.name == load.name) {
+        fail Mistake {
+          line_number,
+          message: "{load.name} was offered earlier today. "
+            + "Write \"again {load.name}\" to call it again, or give a new load another name",
+        }
       }
 
-      @loads.push(LoadEntry { line_number, load })
+      @add_load(load, line_number)
+    }
+    :again => {
+      call = later
+        else fail Mistake { line_number, message: "\"again\" is only for a later call's sheet" }
+      name = words.load_name()
+      load = call.offered.first_where(other => other.name == name)
+        else fail Mistake { line_number, message: "no earlier call offered {name} today" }
+
+      @add_load(load, line_number)
     }
     :declines => {
       number = words.number()
@@ -205,6 +219,14 @@ fn Sheet.add(edit self, edit words: Words, line_number: Int, later: LaterCall?) 
     }
     :rule => @rule_changes.push(read_rule_change(edit words))
   }
+}
+
+fn Sheet.add_load(edit self, take load: Load, line_number: Int) {
+  if @loads.any(other => other.load.name == load.name) {
+    fail Mistake { line_number, message: "there's already a load {load.name} on this sheet" }
+  }
+
+  @loads.push(LoadEntry { line_number, load })
 }
 
 fn read_vehicle(edit words: Words) -> Vehicle {

@@ -1,0 +1,52 @@
+import ./sheet { Mistake }
+
+const joins = "join A open 16t national\njoin B open 16t national\njoin C open 16t national"
+
+// Holds a call for each text. The first is the morning after the one on which A, B and C join, and
+// `eve` has more entries for that earlier morning.
+fn after(calls: [Str], eve: Str = "") -> Day {
+  before = begin(Register {}, "date 2027-01-08\n{joins}\n{eve}").last_call.register
+  var today = begin(before, "date 2027-01-09\n{calls[0]}")
+  for index, entries in calls[1..] {
+    today = today.after_later("date 2027-01-09 call {index + 2}\n{entries}")
+  }
+
+  today
+}
+
+fn Day.takers(self) -> Text {
+  @last_call.calls.map(call => "{call.load.name}:{call.taker?.number else "-"}").join(" ")
+}
+
+const long = "load L1 open 12t 310km national to Delhi"
+const short = "load L2 open 12t 40km state to Khanna"
+const milk = "load M tanker 12t 40km state to Moga"
+
+test "a later call has only its own loads, and `again` has its written place among them" {
+  tanker = "join T tanker 20t state"
+  expect after([milk, tanker]).takers() == ""
+  expect after([milk, "", "{short}\nAgain m\n{long}\n{tanker}"]).takers() == "L2:A M:T L1:B"
+  expect after([milk, "declines T M\nagain M\n{tanker}"]).takers() == "M:-"
+}
+
+test "a name means one load all day" {
+  (entries, line_number, message) = each(
+    (
+      "load m open 1t 1km state to X",
+      2,
+      `M was offered earlier today. Write "again M" to call it again, or give a new load another name`,
+    ),
+    ("again L1", 2, "no earlier call offered L1 today"),
+    ("again L2", 2, "no earlier call offered L2 today"),
+    ("{short}\nagain L2", 3, "no earlier call offered L2 today"),
+    ("again M\nagain M", 3, "there's already a load M on this sheet"),
+    ("again M M", 2, `expected the end of the line, but found "M"`),
+    ("declines B M", 2, "there's no load M on this sheet"),
+  )
+  expect after([milk, "", entries], eve: long) fails Mistake(mistake)
+    and mistake == Mistake { line_number, message }
+}
+
+test "a morning can't call a load again" {
+  expect after(["again M"], eve: milk) fails Mistake { line_number: 2, .. }
+}
