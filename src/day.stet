@@ -25,8 +25,8 @@ pub fn Day.after_later(take self, written: Str) -> Day {
 }
 
 fn after_call(before: Register, parsed: Sheet, take earlier: Memory) -> Day {
-  held = morning.hold(before, parsed)
+  held = morning.hold(before, parsed, earlier)
   var remembered = earlier
-  remembered.record(parsed)
+  remembered.record(before.line.trucks, parsed)
   Day { date: parsed.date, last_call: held, memory: remembered }
 }

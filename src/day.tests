@@ -50,3 +50,45 @@ test "a name means one load all day" {
 test "a morning can't call a load again" {
   expect after(["again M"], eve: milk) fails Mistake { line_number: 2, .. }
 }
+
+// Returns the truck that the last call's load is refused for, on the sheet's second line.
+fn holder(calls: [Str], eve: Str = "") -> Text? {
+  _ = after(calls, eve) catch Mistake(mistake) {
+    expect mistake.line_number == 2
+    (_, some(rest)) =
+      mistake.message.cut_text("already been allotted to ") else panic("another mistake")
+    return rest.cut('.').0
+  }
+
+  none
+}
+
+test "a load isn't called again if a truck has had it today, even one that's back" {
+  (second, third) = each(
+    ("", ""),
+    ("departed A", ""),
+    ("departed A", "back A"),
+    ("departed A\nback A", ""),
+    ("departed A\nback A\nremove A", ""),
+  )
+  expect holder([long, second, "again L1\n{third}"]) == "A"
+}
+
+test "nor is a load of an earlier day, if its truck came back at any call today" {
+  expect holder(["departed A\nback A", "", long], eve: long) == "A"
+  expect holder(["departed A", "back A", long], eve: long) == "A"
+  expect holder(["departed A\nback A", long.replace("Delhi", "Agra")], eve: long) is none
+}
+
+test "a load is free once it's canceled or refused, on this sheet or an earlier one" {
+  freed =
+    each("canceled A", "refused A", "departed A\ncanceled A", "canceled A\non-leave A\nback A")
+  expect holder([long, "again L1\n{freed}"]) is none
+  expect holder([long, freed, "again L1"]) is none
+  expect holder([freed, long], eve: long) is none
+}
+
+test "a cancellation frees only the allotment that it ends" {
+  expect holder([long, "canceled A\nagain L1", each("", "departed A\nback A"), "again L1"]) == "A"
+  expect holder([short, "departed A\nback A\n{long}", "again L2\ncanceled A"]) == "A"
+}

@@ -3,13 +3,14 @@
 import time
 import ./line { Call, Line, Penalty, Problem, Return, adds_no_double, is_listed, keeps_lead }
 import ./loads { Load }
+import ./memory { Memory }
 import ./promises {
   after_notice, after_notices, after_outcome, after_outcomes, as_entered, calls_are_fair, date_fits,
   decline_fits, declined_in_turn, find, gives_true_reasons, gives_up_place, has_fit_taker, has_load,
   has_same_job, is_next_call, is_on_last_refusal, is_recorded, is_refuser, is_released,
   is_still_busy, is_taker, is_unwilling, job_of, joins_as, load_fits, notice_fits, notices_fit,
   offers_each_load_once, outcome_fits, outcomes_fit, refusals_of, refused_load, returns_to_line,
-  rules_as_entered, says, sheet_fits, skips_no_turn, standing, took_a_load,
+  rules_as_entered, says, sheet_fits, skips_no_turn, standing, took_a_load, was_delivered,
 }
 import ./rules { Rules }
 import ./sheet { CallNumber, Entry, Mistake, Notice, Outcome, Sheet }
@@ -47,7 +48,8 @@ pub data Morning {
   register: Register,
 }
 
-pub fn hold(before: Register, sheet: Sheet) -> Morning {
+// `today` is what the day's earlier calls left to be remembered.
+pub fn hold(before: Register, sheet: Sheet, today: Memory = Memory {}) -> Morning {
   // No call is entered twice, or out of order. `sheet.parse` refuses any later sheet but the next.
   proved require sheet.call_number == 1 or is_next_call(before.date, before.call_number, sheet)
   claim if succeeds {
@@ -63,8 +65,8 @@ pub fn hold(before: Register, sheet: Sheet) -> Morning {
 
   // A sheet with a good date is refused exactly when it has an entry that doesn't fit the line.
   claim if sheet.call_number > 1 or date_fits(before.date, sheet.date) {
-    succeeds == sheet_fits(before.line.trucks, sheet)
-      and succeeds == (open(before, sheet) returns _)
+    succeeds == sheet_fits(before.line.trucks, sheet, today)
+      and succeeds == (open(before, sheet, today) returns _)
   }
 
   // The limits that the claims below go by are the ones that the union chose.
@@ -73,7 +75,7 @@ pub fn hold(before: Register, sheet: Sheet) -> Morning {
   }
 
   // Rules 1 to 3.
-  claim if succeeds and open(before, sheet) returns opened {
+  claim if succeeds and open(before, sheet, today) returns opened {
     calls_are_fair(result.calls, opened.line.trucks, before.line.trucks, sheet)
   }
 
@@ -107,7 +109,7 @@ pub fn hold(before: Register, sheet: Sheet) -> Morning {
 
   // Rule 5. Nobody gets ahead of a truck on the morning that it's allotted. Once the loads are
   // being called, only a truck that declines, and takes none, can lose its place.
-  claim if succeeds and open(before, sheet) returns opened {
+  claim if succeeds and open(before, sheet, today) returns opened {
     every truck in opened.line.trucks {
       keeps_lead(truck.number, opened.line.trucks, result.register.line.trucks)
         or (declined_in_turn(result.calls, truck.number)
@@ -126,7 +128,9 @@ pub fn hold(before: Register, sheet: Sheet) -> Morning {
   // When the shipper cancels, it waits in that place for the same morning's loads, and is still
   // there afterward unless it turns one down.
   claim every truck in before.line.trucks {
-    if succeeds and returns_to_line(truck.number, sheet) and open(before, sheet) returns opened {
+    if succeeds
+        and returns_to_line(truck.number, sheet)
+        and open(before, sheet, today) returns opened {
       find(opened.line.trucks, truck.number)?.status == :waiting
         and keeps_lead(truck.number, before.line.trucks, opened.line.trucks)
         and (keeps_lead(truck.number, before.line.trucks, result.register.line.trucks)
@@ -163,9 +167,12 @@ pub fn hold(before: Register, sheet: Sheet) -> Morning {
     }
   }
 
-  // Rule 10. No load is called that a truck still has, or has just delivered.
+  // Rule 10. No load is called that a truck still has, or has delivered today.
   claim if succeeds {
-    every call in result.calls { load_fits(call.load, before.line.trucks, sheet.outcomes) }
+    every call in result.calls {
+      load_fits(call.load, before.line.trucks, sheet.outcomes)
+        and not was_delivered(today.delivered, call.load)
+    }
   }
 
   // So the only truck that ends the morning with one of its loads is the one that took it.
@@ -179,7 +186,7 @@ pub fn hold(before: Register, sheet: Sheet) -> Morning {
 
   if sheet.call_number == 1 and before.date is some(last) { check_date(sheet.date, last) }
 
-  opening = open(before, sheet)
+  opening = open(before, sheet, today)
   rules = opening.rules
   var list = take opening.line
   calls = call_loads(edit list, before.line.trucks, sheet, rules)
@@ -200,8 +207,8 @@ pub fn hold(before: Register, sheet: Sheet) -> Morning {
 pub data Opening { rules: Rules, line: Line, minutes: List<Minute> }
 
 // Applies all that comes before the loads. Any entry that doesn't fit the line is found here.
-pub fn open(before: Register, sheet: Sheet) -> Opening {
-  claim succeeds == sheet_fits(before.line.trucks, sheet)
+pub fn open(before: Register, sheet: Sheet, today: Memory) -> Opening {
+  claim succeeds == sheet_fits(before.line.trucks, sheet, today)
   claim if succeeds {
     result.rules == rules_as_entered(before.rules, sheet.rule_changes)
   }
@@ -234,7 +241,7 @@ pub fn open(before: Register, sheet: Sheet) -> Opening {
   minutes.append(take_notices(edit list, sheet.notices))
 
   check_declines(list, before.line.trucks, sheet)
-  check_loads(before.line.trucks, sheet)
+  check_loads(before.line.trucks, sheet, today)
   Opening { rules, line: list, minutes }
 }
 
@@ -254,18 +261,23 @@ fn check_declines(list: Line, before: [Truck], sheet: Sheet) {
 }
 
 // Goes by the line when the morning began, so that a load that's just been delivered still counts.
-fn check_loads(before: [Truck], sheet: Sheet) {
-  claim succeeds == sheet.loads.all(entry => load_fits(entry.load, before, sheet.outcomes))
+fn check_loads(before: [Truck], sheet: Sheet, today: Memory) {
+  claim succeeds == sheet.loads.all(
+    entry => load_fits(entry.load, before, sheet.outcomes)
+      and not was_delivered(today.delivered, entry.load)
+  )
 
   released = sheet.outcomes.filter(entry => entry.what is :canceled | :refused)
   for entry in sheet.loads {
     holder = before.first_where(
       truck => truck.has_load(entry.load) and not released.any(each => each.number == truck.number)
-    ) else continue
+    )?.number
+      else today.delivered.first_where(job => job.load.is_same_as(entry.load))?.number
+      else continue
 
     fail Mistake {
       line_number: entry.line_number,
-      message: "{entry.load.name} has already been allotted to {holder.number}. "
+      message: "{entry.load.name} has already been allotted to {holder}. "
         + "A new load just like it needs another name",
     }
   }

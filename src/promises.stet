@@ -3,6 +3,7 @@
 import time
 import ./line { Call }
 import ./loads { Load, Vehicle, is_one_load }
+import ./memory { Memory, TruckLoad }
 import ./rules { RuleChange, Rules }
 import ./sheet { Entry, Notice, Outcome, Sheet }
 import ./trucks { Job, Number, Reason, Status, Truck, is_one_truck }
@@ -269,12 +270,15 @@ pub spec fn decline_fits(entry: Entry<Text>, before: [Truck], sheet: Sheet) -> B
 }
 
 // True if each entry suits what its truck is doing by the time that the entry is applied, and no
-// load has a truck already.
-pub spec fn sheet_fits(before: [Truck], sheet: Sheet) -> Bool {
+// load has had a truck already.
+pub spec fn sheet_fits(before: [Truck], sheet: Sheet, today: Memory) -> Bool {
   outcomes_fit(before, sheet.outcomes)
     and notices_fit(before, sheet.outcomes, sheet.notices)
     and sheet.declines.all(entry => decline_fits(entry, before, sheet))
-    and sheet.loads.all(entry => load_fits(entry.load, before, sheet.outcomes))
+    and sheet.loads.all(
+      entry => load_fits(entry.load, before, sheet.outcomes)
+        and not was_delivered(today.delivered, entry.load)
+    )
 }
 
 // True if the load's taker, if any, ends the morning with that load as its job.
@@ -317,6 +321,17 @@ pub spec fn load_fits(load: Load, before: [Truck], outcomes: [Entry<Outcome>]) -
   every truck in before {
     if has_load(truck, load) { is_released(truck.number, outcomes) }
   }
+}
+
+// True if the truck came into the call with the load, and is back without being released from it.
+pub spec fn delivers(truck: Truck, load: Load, sheet: Sheet) -> Bool {
+  has_load(truck, load)
+    and says(sheet.notices, truck.number, :back)
+    and not is_released(truck.number, sheet.outcomes)
+}
+
+pub spec fn was_delivered(delivered: [TruckLoad], load: Load) -> Bool {
+  any job in delivered { is_one_load(job.load, load) }
 }
 
 // `sheet.parse` sees to this, by refusing a second load of one name.
