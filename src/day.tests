@@ -92,3 +92,24 @@ test "a cancellation frees only the allotment that it ends" {
   expect holder([long, "canceled A\nagain L1", each("", "departed A\nback A"), "again L1"]) == "A"
   expect holder([short, "departed A\nback A\n{long}", "again L2\ncanceled A"]) == "A"
 }
+
+test "a no lasts all day, whether or not the load reached the truck" {
+  expect after(["{long}\ndeclines B L1", "", "refused A\nagain L1"]).takers() == "L1:C"
+  expect after([long, "refused A", "again L1"]).takers() == "L1:B"
+  expect after(["{long}\ndeclines A L1", "canceled B\nagain L1"]).takers() == "L1:B"
+  expect after([long, "canceled A\nagain L1\ndeclines C L1", "refused A\non-leave B\nagain L1"])
+      .takers()
+    == "L1:-"
+}
+
+test "a no is only for the same load, and for that day" {
+  expect after(["refused A", long], eve: long).takers() == "L1:B"
+  expect after(["refused A", long.replace("Delhi", "Agra")], eve: long).takers() == "L1:A"
+  expect after(["canceled B", long], eve: "{long}\ndeclines A L1").takers() == "L1:A"
+}
+
+test "a no follows a truck that joins again" {
+  number = each("T1", "T01")
+  calls = ["{milk}\ndeclines T1 M", "remove T1", "join {number} tanker 20t state\nagain M"]
+  expect after(calls, eve: "join T1 tanker 20t state").takers() == "M:-"
+}

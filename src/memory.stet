@@ -1,15 +1,19 @@
 // What a later call has to know of the day's earlier ones, apart from the line that they left.
 import ./loads { Load }
-import ./promises { delivers, was_delivered }
+import ./promises { delivers, said_no, says_no, was_delivered }
 import ./sheet { Sheet }
 import ./trucks { Number, Truck }
 
 pub data TruckLoad { number: Number, load: Load }
 
+// Trucks that were entered as declining or refusing a load, whether or not it reached them.
+pub data Noes { load: Load, numbers: List<Number> }
+
 // It's empty when a morning begins.
 pub data Memory {
   offered: List<Load> = [],         // One for each name.
   delivered: List<TruckLoad> = [],  // The jobs that ended with a `back`.
+  noes: List<Noes> = [],
 }
 
 // Adds a call that has been held. `before` is the line when that call began.
@@ -20,6 +24,13 @@ pub fn Memory.record(edit self, before: [Truck], sheet: Sheet) {
         or any truck in before { delivers(truck, load, sheet) })
   }
 
+  claim every number: Number {
+    every load: Load {
+      said_no(@noes, number, load)
+        == (said_no(old @noes, number, load) or says_no(number, load, before, sheet))
+    }
+  }
+
   for entry in sheet.loads {
     if not @offered.any(load => load.name == entry.load.name) { @offered.push(entry.load) }
   }
@@ -27,6 +38,26 @@ pub fn Memory.record(edit self, before: [Truck], sheet: Sheet) {
   @delivered.append(
     jobs_of(before.filter(truck => truck.has_job() and brings_back_job(truck.number, sheet)))
   )
+  @noes.append(sheet.loads.map(entry => declines_of(entry.load, sheet)))
+  @noes.append(refusals(before, sheet))
+}
+
+fn declines_of(load: Load, sheet: Sheet) -> Noes {
+  Noes {
+    load,
+    numbers: sheet.declines.filter(entry => entry.what == load.name).map(entry => entry.number),
+  }
+}
+
+fn refusals(before: [Truck], sheet: Sheet) -> List<Noes> {
+  refusers = before.filter(
+    truck => sheet.outcomes.any(entry => entry.number == truck.number and entry.what is :refused)
+  )
+  jobs_of(refusers).map(job => Noes { load: job.load, numbers: [job.number] })
+}
+
+pub fn Memory.noes_to(self, load: Load) -> List<Number> {
+  @noes.filter(each => each.load.is_same_as(load)).flat_map(each => each.numbers)
 }
 
 // A truck that's freed from its job can also be `back` on that sheet, from leave.

@@ -10,7 +10,7 @@ import ./promises {
   has_same_job, is_next_call, is_on_last_refusal, is_recorded, is_refuser, is_released,
   is_still_busy, is_taker, is_unwilling, job_of, joins_as, load_fits, notice_fits, notices_fit,
   offers_each_load_once, outcome_fits, outcomes_fit, refusals_of, refused_load, returns_to_line,
-  rules_as_entered, says, sheet_fits, skips_no_turn, standing, took_a_load, was_delivered,
+  rules_as_entered, said_no, says, sheet_fits, skips_no_turn, standing, took_a_load, was_delivered,
 }
 import ./rules { Rules }
 import ./sheet { CallNumber, Entry, Mistake, Notice, Outcome, Sheet }
@@ -76,7 +76,7 @@ pub fn hold(before: Register, sheet: Sheet, today: Memory = Memory {}) -> Mornin
 
   // Rules 1 to 3.
   claim if succeeds and open(before, sheet, today) returns opened {
-    calls_are_fair(result.calls, opened.line.trucks, before.line.trucks, sheet)
+    calls_are_fair(result.calls, opened.line.trucks, before.line.trucks, sheet, today)
   }
 
   // Rule 2 again: a job from an earlier morning is neither lost nor joined by a second.
@@ -167,6 +167,13 @@ pub fn hold(before: Register, sheet: Sheet, today: Memory = Memory {}) -> Mornin
     }
   }
 
+  // Nor is it given one that it said no to earlier in the day.
+  claim if succeeds {
+    every call in result.calls {
+      if call.taker is some(taker) { not said_no(today.noes, taker.number, call.load) }
+    }
+  }
+
   // Rule 10. No load is called that a truck still has, or has delivered today.
   claim if succeeds {
     every call in result.calls {
@@ -189,7 +196,7 @@ pub fn hold(before: Register, sheet: Sheet, today: Memory = Memory {}) -> Mornin
   opening = open(before, sheet, today)
   rules = opening.rules
   var list = take opening.line
-  calls = call_loads(edit list, before.line.trucks, sheet, rules)
+  calls = call_loads(edit list, before.line.trucks, sheet, today, rules)
 
   // This waits until every load has been called, so that losing a place can't cost a truck a load
   // today.
@@ -414,11 +421,12 @@ fn repeats_refusal(decline: Entry<Text>, before: [Truck], sheet: Sheet) -> Bool 
   )
 }
 
-fn offer_of(load: Load, order: [Truck], before: [Truck], sheet: Sheet) -> Offer {
-  // A truck is taken to be willing unless the sheet says that it declines or refused this load.
+fn offer_of(load: Load, order: [Truck], before: [Truck], sheet: Sheet, today: Memory) -> Offer {
+  // A truck is taken to be willing unless one of the day's sheets says that it declines or refused
+  // this load.
   claim result.load == load
   claim every truck in order {
-    result.declined_by.has(truck.number) == is_unwilling(truck.number, load, before, sheet)
+    result.declined_by.has(truck.number) == is_unwilling(truck.number, load, before, sheet, today)
   }
 
   var declined_by = Set<Number>()
@@ -431,19 +439,26 @@ fn offer_of(load: Load, order: [Truck], before: [Truck], sheet: Sheet) -> Offer 
   }
 
   // A refuser may have joined again, or be in an old book twice, under another spelling.
-  refusers = before.filter(truck => has_refused(truck, load, sheet))
+  refusers = before.filter(truck => has_refused(truck, load, sheet)).map(truck => truck.number)
+    + today.noes_to(load)
   declined_by.extend(
     order
-      .filter(truck => refusers.any(refuser => is_same_truck(truck.number, refuser.number)))
+      .filter(truck => refusers.any(refuser => is_same_truck(truck.number, refuser)))
       .map(truck => truck.number)
   )
 
   Offer { load, declined_by }
 }
 
-fn call_loads(edit list: Line, before: [Truck], sheet: Sheet, rules: Rules) -> List<Call> {
+fn call_loads(
+  edit list: Line,
+  before: [Truck],
+  sheet: Sheet,
+  today: Memory,
+  rules: Rules,
+) -> List<Call> {
   spec order = old list.trucks
-  claim calls_are_fair(result, order, before, sheet)
+  claim calls_are_fair(result, order, before, sheet, today)
   claim every call in result { is_recorded(call, list.trucks, rules) }
   claim every number: Number {
     took_a_load(result, number) or find(list.trucks, number) == find(order, number)
@@ -456,12 +471,14 @@ fn call_loads(edit list: Line, before: [Truck], sheet: Sheet, rules: Rules) -> L
     invariant every call in calls { is_recorded(call, list.trucks, rules) }
     invariant every j, call in calls {
       call.load == sheet.loads[j].load
-        and skips_no_turn(call, calls[..j], order, before, sheet)
-        and has_fit_taker(call, calls[..j], order, before, sheet)
-        and gives_true_reasons(call, calls[..j], order, before, sheet)
+        and skips_no_turn(call, calls[..j], order, before, sheet, today)
+        and has_fit_taker(call, calls[..j], order, before, sheet, today)
+        and gives_true_reasons(call, calls[..j], order, before, sheet, today)
     }
 
-    calls.push(list.call(offer_of(entry.load, list.trucks, before, sheet), sheet.date, rules))
+    calls.push(
+      list.call(offer_of(entry.load, list.trucks, before, sheet, today), sheet.date, rules)
+    )
   }
 
   calls

@@ -3,7 +3,7 @@
 import time
 import ./line { Call }
 import ./loads { Load, Vehicle, is_one_load }
-import ./memory { Memory, TruckLoad }
+import ./memory { Memory, Noes, TruckLoad }
 import ./rules { RuleChange, Rules }
 import ./sheet { Entry, Notice, Outcome, Sheet }
 import ./trucks { Job, Number, Reason, Status, Truck, is_one_truck }
@@ -22,20 +22,54 @@ pub spec fn took_a_load(calls: [Call], number: Number) -> Bool {
 }
 
 // Below, `before` is the line when the morning began, `order` is the line as it stands before the
-// first load is called, and `earlier` is the calls that came before the one in question.
+// first load is called, and `earlier` is the calls that came before the one in question. `today` is
+// what's remembered of the day's earlier sheets.
 
-pub spec fn is_unwilling(number: Number, load: Load, before: [Truck], sheet: Sheet) -> Bool {
-  says(sheet.declines, number, load.name) or any truck in before {
-    refused_load(truck, load, sheet) and is_one_truck(number, truck.number)
+pub spec fn is_unwilling(
+  number: Number,
+  load: Load,
+  before: [Truck],
+  sheet: Sheet,
+  today: Memory,
+) -> Bool {
+  says(sheet.declines, number, load.name)
+    or said_no(today.noes, number, load)
+    or any truck in before {
+      refused_load(truck, load, sheet) and is_one_truck(number, truck.number)
+    }
+}
+
+pub spec fn said_no(noes: [Noes], number: Number, load: Load) -> Bool {
+  any no in noes {
+    is_one_load(no.load, load) and any other in no.numbers { is_one_truck(number, other) }
   }
+}
+
+// True if the sheet enters the truck, under any spelling, as declining or refusing the same load.
+pub spec fn says_no(number: Number, load: Load, before: [Truck], sheet: Sheet) -> Bool {
+  (any entry in sheet.declines {
+    is_one_truck(number, entry.number) and any offered in sheet.loads {
+      offered.load.name == entry.what and is_one_load(offered.load, load)
+    }
+  })
+    or any truck in before {
+      refused_load(truck, load, sheet) and is_one_truck(number, truck.number)
+    }
 }
 
 pub spec fn is_free(truck: Truck, earlier: [Call]) -> Bool {
   truck.status is :waiting and not took_a_load(earlier, truck.number)
 }
 
-pub spec fn is_able_and_willing(truck: Truck, load: Load, before: [Truck], sheet: Sheet) -> Bool {
-  loads.is_eligible(truck.vehicle, load) and not is_unwilling(truck.number, load, before, sheet)
+pub spec fn is_able_and_willing(
+  truck: Truck,
+  load: Load,
+  before: [Truck],
+  sheet: Sheet,
+  today: Memory,
+) -> Bool {
+  loads.is_eligible(truck.vehicle, load)
+    and not is_unwilling(truck.number, load, before, sheet, today)
 }
 
 // True if the load went to a truck behind the one at `at`, or to no truck.
@@ -52,9 +86,10 @@ pub spec fn skips_no_turn(
   order: [Truck],
   before: [Truck],
   sheet: Sheet,
+  today: Memory,
 ) -> Bool {
   every at, truck in order {
-    if is_free(truck, earlier) and is_able_and_willing(truck, call.load, before, sheet) {
+    if is_free(truck, earlier) and is_able_and_willing(truck, call.load, before, sheet, today) {
       not went_past(call, order, at)
     }
   }
@@ -67,12 +102,13 @@ pub spec fn has_fit_taker(
   order: [Truck],
   before: [Truck],
   sheet: Sheet,
+  today: Memory,
 ) -> Bool {
   call.taker is none or any truck in order {
     call.taker is some(taker)
       and taker == Truck { ..truck, status: taker.status }
       and is_free(truck, earlier)
-      and is_able_and_willing(truck, call.load, before, sheet)
+      and is_able_and_willing(truck, call.load, before, sheet, today)
   }
 }
 
@@ -82,11 +118,12 @@ pub spec fn is_true_of(
   load: Load,
   before: [Truck],
   sheet: Sheet,
+  today: Memory,
 ) -> Bool {
   match reason {
     :ineligible(mismatch) => loads.is_true_mismatch(mismatch, truck.vehicle, load)
-    :declined =>
-      is_unwilling(truck.number, load, before, sheet) and loads.is_eligible(truck.vehicle, load)
+    :declined => is_unwilling(truck.number, load, before, sheet, today)
+      and loads.is_eligible(truck.vehicle, load)
   }
 }
 
@@ -97,6 +134,7 @@ pub spec fn gives_true_reasons(
   order: [Truck],
   before: [Truck],
   sheet: Sheet,
+  today: Memory,
 ) -> Bool {
   (every at, truck in order {
     if is_free(truck, earlier) and went_past(call, order, at) {
@@ -108,18 +146,24 @@ pub spec fn gives_true_reasons(
         truck.number == pass.number
           and is_free(truck, earlier)
           and went_past(call, order, at)
-          and is_true_of(pass.reason, truck, call.load, before, sheet)
+          and is_true_of(pass.reason, truck, call.load, before, sheet, today)
       }
     }
 }
 
 // Rules 1 to 3, for each of the sheet's loads in the order written.
-pub spec fn calls_are_fair(calls: [Call], order: [Truck], before: [Truck], sheet: Sheet) -> Bool {
+pub spec fn calls_are_fair(
+  calls: [Call],
+  order: [Truck],
+  before: [Truck],
+  sheet: Sheet,
+  today: Memory,
+) -> Bool {
   calls.size == sheet.loads.size and every k, call in calls {
     call.load == sheet.loads[k].load
-      and skips_no_turn(call, calls[..k], order, before, sheet)
-      and has_fit_taker(call, calls[..k], order, before, sheet)
-      and gives_true_reasons(call, calls[..k], order, before, sheet)
+      and skips_no_turn(call, calls[..k], order, before, sheet, today)
+      and has_fit_taker(call, calls[..k], order, before, sheet, today)
+      and gives_true_reasons(call, calls[..k], order, before, sheet, today)
   }
 }
 
