@@ -2,9 +2,11 @@
 import io
 import json { Json }
 import time
-import ./day { Day }
+import ./day { Day, counts_once }
 import ./morning { Morning, Register }
+import ./promises { refusals_of }
 import ./sheet
+import ./trucks { Number }
 
 // The last morning's sheet as it was written, the register that it was applied to, and the sheets
 // of that day's later calls.
@@ -53,6 +55,13 @@ pub fn Book.enter_later(edit self, written: Str) -> Morning {
 
   claim if succeeds { identical(@register, result.register) }
 
+  // Rule 11, however many calls the day has had.
+  claim if succeeds and @last is some(last) {
+    every number: Number {
+      refusals_of(@register.line.trucks, number) <= refusals_of(last.before.line.trucks, number) + 1
+    }
+  }
+
   // It can then be undone, and printed again.
   claim if succeeds {
     old @last is some(was)
@@ -88,9 +97,16 @@ fn LastMorning.up_to_call(self, number: Int) -> LastMorning {
 
 // Holds the day's calls again.
 fn LastMorning.replay(self) -> Day {
+  claim if succeeds { counts_once(@before, result) }
+
   {
     var today = day.begin(@before, @sheet)
-    for written in @later_sheets { today = today.after_later(written) }
+    for written in @later_sheets {
+      invariant counts_once(@before, today)
+
+      today = today.after_later(written)
+    }
+
     today
   } catch _ {
     fail out_of_step()

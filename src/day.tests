@@ -113,3 +113,55 @@ test "a no follows a truck that joins again" {
   calls = ["{milk}\ndeclines T1 M", "remove T1", "join {number} tanker 20t state\nagain M"]
   expect after(calls, eve: "join T1 tanker 20t state").takers() == "M:-"
 }
+
+// Lists the waiting trucks in order, each with a ! for every refusal that it has.
+fn Day.waiting(self) -> Text {
+  @last_call.register.line.trucks
+    .filter(truck => truck.status is :waiting)
+    .map(truck => truck.number + "!".repeat(truck.refusals))
+    .join(" ")
+}
+
+test "a day counts one refusal against a truck, whichever way it says no" {
+  first = each(["{long}\ndeclines A L1", "canceled B"], [long, "refused A"])
+  declined = after([first[0], first[1], "{short}\ndeclines A L2"])
+  expect declined.waiting() == "A! C" and declined.last_call.penalties == []
+
+  refused = after([first[0], first[1], short, "refused A"])
+  expect refused.waiting() == "A! B C"
+  expect refused.last_call.minutes.map(minute => minute.event) == [:refused_uncounted]
+}
+
+test "a no that wasn't counted is, when the load reaches the truck" {
+  expect after(["{long}\ndeclines B L1", "refused A\nagain L1"]).waiting() == "A! B!"
+  expect after(["{long}\n{short}\ndeclines A L1", "canceled A\ncanceled B\nagain L1"]).waiting()
+    == "A! C"
+}
+
+test "a truck that has lost its place today isn't counted again" {
+  calls = [
+    "rule refusals 1\n{long}",
+    "refused A",
+    "{short}\ndeclines A L2\ndeclines B L2\ndeclines C L2",
+  ]
+  expect after(calls).waiting() == "A B C"
+  expect after(calls).last_call.penalties.map(minute => minute.number) == ["B", "C"]
+}
+
+test "nor is one whose count has been cleared by a short trip, or by joining again" {
+  expect after(["{long}\ndeclines A L1", short, "departed A\nback A\ncanceled B\nagain L1"])
+      .waiting()
+    == "A C"
+  calls = ["{milk}\ndeclines T1 M", "remove T1\njoin T01 tanker 20t state\nagain M"]
+  expect after(calls, eve: "join T1 tanker 20t state").waiting() == "A B C T01"
+}
+
+test "only an allotment can be refused, counted or not" {
+  expect after([long, "refused A", "refused A"]) fails Mistake(mistake)
+    and mistake.message == "A is waiting, so it has no allotment to take up or refuse"
+}
+
+test "each morning starts afresh" {
+  expect after(["refused A"], eve: "{long}\n{short}\ndeclines A L1").waiting() == "A! C"
+  expect after(["{short}\ndeclines A L2"], eve: "{long}\ndeclines A L1").waiting() == "A!!"
+}

@@ -355,7 +355,23 @@ pub fn Line.count_refusal(edit self, number: Number, rules: Rules) -> Penalty {
   Penalty { refusals, lost_place }
 }
 
-// The truck has refused the load that it was allotted.
+// The truck has refused the load that it was allotted, and nothing is counted against it.
+pub fn Line.release(edit self, number: Number) {
+  claim succeeds
+    == (old @trucks).any(truck => truck.number == number and truck.status is :allotted(_))
+  claim if fails { @trucks == old @trucks }
+  claim every at, truck in old @trucks {
+    if succeeds and truck.number == number {
+      @trucks == (old @trucks).with_item_at(at, Truck { ..truck, status: :waiting })
+    }
+  }
+
+  at = @position(number)
+  if @trucks[at].status is not :allotted(_) { fail Problem.not_allotted(@trucks[at]) }
+  @trucks[at].status = :waiting
+}
+
+// The truck has refused the load that it was allotted, and that counts.
 pub fn Line.refuse(edit self, number: Number, rules: Rules) -> Penalty {
   claim succeeds
     == (old @trucks).any(truck => truck.number == number and truck.status is :allotted(_))
@@ -364,8 +380,6 @@ pub fn Line.refuse(edit self, number: Number, rules: Rules) -> Penalty {
     if succeeds and truck.number == number { is_penalized(old @trucks, at, @trucks, result, rules) }
   }
 
-  at = @position(number)
-  if @trucks[at].status is not :allotted(_) { fail Problem.not_allotted(@trucks[at]) }
-  @trucks[at].status = :waiting
+  @release(number)
   @count_refusal(number, rules)
 }

@@ -1,8 +1,8 @@
 // What a later call has to know of the day's earlier ones, apart from the line that they left.
 import ./loads { Load }
-import ./promises { delivers, said_no, says_no, was_delivered }
+import ./promises { delivers, said_no, says_no, was_counted, was_delivered }
 import ./sheet { Sheet }
-import ./trucks { Number, Truck }
+import ./trucks { Number, Truck, is_one_truck, is_same_truck }
 
 pub data TruckLoad { number: Number, load: Load }
 
@@ -14,10 +14,12 @@ pub data Memory {
   offered: List<Load> = [],         // One for each name.
   delivered: List<TruckLoad> = [],  // The jobs that ended with a `back`.
   noes: List<Noes> = [],
+  counted: List<Number> = [],  // The trucks that have had their one refusal of the day.
 }
 
-// Adds a call that has been held. `before` is the line when that call began.
-pub fn Memory.record(edit self, before: [Truck], sheet: Sheet) {
+// Adds a call that has been held. `before` is the line when that call began, and `decliners`
+// are the trucks whose declines it counted.
+pub fn Memory.record(edit self, before: [Truck], sheet: Sheet, decliners: [Number]) {
   claim every load: Load {
     was_delivered(@delivered, load)
       == (was_delivered(old @delivered, load)
@@ -31,6 +33,15 @@ pub fn Memory.record(edit self, before: [Truck], sheet: Sheet) {
     }
   }
 
+  claim every number: Number {
+    was_counted(@counted, number)
+      == (was_counted(old @counted, number)
+        or was_counted(decliners, number)
+        or any entry in sheet.outcomes {
+          entry.what is :refused and is_one_truck(number, entry.number)
+        })
+  }
+
   for entry in sheet.loads {
     if not @offered.any(load => load.name == entry.load.name) { @offered.push(entry.load) }
   }
@@ -40,6 +51,14 @@ pub fn Memory.record(edit self, before: [Truck], sheet: Sheet) {
   )
   @noes.append(sheet.loads.map(entry => declines_of(entry.load, sheet)))
   @noes.append(refusals(before, sheet))
+  @counted.extend(decliners)
+  @counted.append(sheet.outcomes.filter(entry => entry.what is :refused).map(entry => entry.number))
+}
+
+pub fn Memory.has_counted(self, number: Number) -> Bool {
+  claim result == was_counted(@counted, number)
+
+  @counted.any(other => is_same_truck(number, other))
 }
 
 fn declines_of(load: Load, sheet: Sheet) -> Noes {

@@ -10,7 +10,8 @@ import ./promises {
   has_same_job, is_next_call, is_on_last_refusal, is_recorded, is_refuser, is_released,
   is_still_busy, is_taker, is_unwilling, job_of, joins_as, load_fits, notice_fits, notices_fit,
   offers_each_load_once, outcome_fits, outcomes_fit, refusals_of, refused_load, returns_to_line,
-  rules_as_entered, said_no, says, sheet_fits, skips_no_turn, standing, took_a_load, was_delivered,
+  rules_as_entered, said_no, says, sheet_fits, skips_no_turn, standing, took_a_load, was_counted,
+  was_delivered,
 }
 import ./rules { Rules }
 import ./sheet { CallNumber, Entry, Mistake, Notice, Outcome, Sheet }
@@ -31,6 +32,7 @@ pub type Event =
   | departed
   | canceled
   | refused(Penalty)
+  | refused_uncounted
   | declined(Penalty)
   | back(Return)
   | on_leave
@@ -143,16 +145,23 @@ pub fn hold(before: Register, sheet: Sheet, today: Memory = Memory {}) -> Mornin
     if succeeds and not gives_up_place(truck, sheet.outcomes, sheet.notices) {
       keeps_lead(truck.number, before.line.trucks, result.register.line.trucks)
         or (is_refuser(truck.number, sheet, result.calls)
+          and is_first_counted(truck.number, sheet, result.penalties, today)
           and is_on_last_refusal(truck, result.register.rules))
     }
   }
 
-  // A morning counts one refusal at most against a truck, and only if it refused.
+  // Rule 11. A call counts one refusal at most against a truck, and only if it refused, and no
+  // earlier call has counted one today.
   claim every number: Number {
     if succeeds {
       refusals_of(result.register.line.trucks, number)
         <= refusals_of(before.line.trucks, number)
-          + if is_refuser(number, sheet, result.calls) { 1 } else { 0 }
+          + if is_refuser(number, sheet, result.calls)
+              and is_first_counted(number, sheet, result.penalties, today) {
+                1
+              } else {
+                0
+              }
     }
   }
 
@@ -200,7 +209,7 @@ pub fn hold(before: Register, sheet: Sheet, today: Memory = Memory {}) -> Mornin
 
   // This waits until every load has been called, so that losing a place can't cost a truck a load
   // today.
-  due = decliners_of(list, calls, sheet.outcomes)
+  due = decliners_of(list, calls, sheet.outcomes, today)
   penalties = count_declines(edit list, due, rules)
   proof if offers_each_load_once(sheet) {
     loads_have_one_truck(list.trucks, before.line.trucks, calls, sheet, rules)
@@ -208,6 +217,13 @@ pub fn hold(before: Register, sheet: Sheet, today: Memory = Memory {}) -> Mornin
 
   register = Register { date: sheet.date, call_number: sheet.call_number, rules, line: list }
   Morning { minutes: opening.minutes, calls, penalties, register }
+}
+
+// True if the day's one refusal is counted against the truck at this call.
+spec fn is_first_counted(number: Number, sheet: Sheet, penalties: [Minute], today: Memory) -> Bool {
+  not was_counted(today.counted, number)
+    and (says(sheet.outcomes, number, :refused)
+      or any minute in penalties { minute.number == number })
 }
 
 // How things stand when the first load is called.
@@ -228,7 +244,7 @@ pub fn open(before: Register, sheet: Sheet, today: Memory) -> Opening {
   }
 
   claim if succeeds {
-    is_after_entries(result.line.trucks, before.line.trucks, sheet, result.rules)
+    is_after_entries(result.line.trucks, before.line.trucks, sheet, today, result.rules)
   }
 
   claim if succeeds { adds_no_double(before.line.trucks, result.line.trucks) }
@@ -240,7 +256,7 @@ pub fn open(before: Register, sheet: Sheet, today: Memory) -> Opening {
     rules.change(change)
   }
 
-  var minutes = settle_all(edit list, sheet.outcomes, rules)
+  var minutes = settle_all(edit list, sheet.outcomes, today, rules)
   prove every truck in list.trucks {
     standing(list.trucks, truck.number) is not none and is_listed(before.line.trucks, truck.number)
   }
@@ -304,26 +320,36 @@ fn mistake_at(line_number: Int, problem: Problem) -> Mistake {
   Mistake { line_number, message: problem.message() }
 }
 
-fn settle_all(edit list: Line, outcomes: [Entry<Outcome>], rules: Rules) -> List<Minute> {
+fn settle_all(
+  edit list: Line,
+  outcomes: [Entry<Outcome>],
+  today: Memory,
+  rules: Rules,
+) -> List<Minute> {
   claim succeeds == outcomes_fit(old list.trucks, outcomes)
   claim if succeeds {
-    is_after_outcomes(list.trucks, old list.trucks, outcomes, rules)
+    is_after_outcomes(list.trucks, old list.trucks, outcomes, today, rules)
   }
 
   var minutes = List<Minute>()
   for done, entry in outcomes {
     // The entries so far have fitted, or the loop would have failed at one.
     invariant outcomes_fit(old list.trucks, outcomes[..done])
-    invariant is_after_outcomes(list.trucks, old list.trucks, outcomes[..done], rules)
+    invariant is_after_outcomes(list.trucks, old list.trucks, outcomes[..done], today, rules)
 
-    event = settle(edit list, entry, rules) catch e { fail mistake_at(entry.line_number, e) }
+    is_excused = entry.what is :refused and today.has_counted(entry.number)
+    event = settle(edit list, entry, is_excused, rules) catch e {
+      fail mistake_at(entry.line_number, e)
+    }
+
     minutes.push(Minute { number: entry.number, event })
   }
 
   minutes
 }
 
-fn settle(edit list: Line, entry: Entry<Outcome>, rules: Rules) -> Event {
+// `is_excused` says that a refusal isn't to be counted.
+fn settle(edit list: Line, entry: Entry<Outcome>, is_excused: Bool, rules: Rules) -> Event {
   claim succeeds == outcome_fits(standing(old list.trucks, entry.number), entry.what)
   claim leaves_others_alone(entry.number, old list.trucks, list.trucks)
   claim if succeeds {
@@ -332,12 +358,14 @@ fn settle(edit list: Line, entry: Entry<Outcome>, rules: Rules) -> Event {
   }
 
   claim refusals_of(list.trucks, entry.number)
-    <= refusals_of(old list.trucks, entry.number) + if entry.what is :refused { 1 } else { 0 }
+    <= refusals_of(old list.trucks, entry.number)
+      + if entry.what is :refused and not is_excused { 1 } else { 0 }
 
   claim every truck in old list.trucks {
     keeps_lead(truck.number, old list.trucks, list.trucks)
       or (truck.number == entry.number
         and entry.what is :refused
+        and not is_excused
         and is_on_last_refusal(truck, rules))
   }
 
@@ -349,6 +377,10 @@ fn settle(edit list: Line, entry: Entry<Outcome>, rules: Rules) -> Event {
     :canceled => {
       list.cancel(entry.number)
       :canceled
+    }
+    :refused if is_excused => {
+      list.release(entry.number)
+      :refused_uncounted
     }
     :refused => :refused(list.refuse(entry.number, rules))
   }
@@ -484,15 +516,21 @@ fn call_loads(
   calls
 }
 
-// Returns the trucks that declined a load in their turn and took no other. A truck that refused its
-// allotment has been counted already, and may well be declining the same load again.
-fn decliners_of(list: Line, calls: [Call], outcomes: [Entry<Outcome>]) -> List<Truck> {
+// Returns the trucks that declined a load in their turn and took no other, unless they've been
+// counted today. That goes for one that refused its allotment, and may well be declining it again.
+fn decliners_of(
+  list: Line,
+  calls: [Call],
+  outcomes: [Entry<Outcome>],
+  today: Memory,
+) -> List<Truck> {
   claim is_distinct(result)
   claim every truck in result {
     find(list.trucks, truck.number) == truck
       and truck.status is :waiting
       and declined_in_turn(calls, truck.number)
       and not says(outcomes, truck.number, :refused)
+      and not was_counted(today.counted, truck.number)
   }
 
   var decliners = Set<Number>()
@@ -515,6 +553,7 @@ fn decliners_of(list: Line, calls: [Call], outcomes: [Entry<Outcome>]) -> List<T
     truck => truck.status is :waiting
       and decliners.has(truck.number)
       and not counted.any(entry => is_same_truck(entry.number, truck.number))
+      and not today.has_counted(truck.number)
   )
 }
 
@@ -522,6 +561,9 @@ fn decliners_of(list: Line, calls: [Call], outcomes: [Entry<Outcome>]) -> List<T
 fn count_declines(edit list: Line, due: [Truck], rules: Rules) -> List<Minute> {
   proved require is_distinct(due)
   claim is_after_declines(list.trucks, old list.trucks, due, rules)
+  claim every truck in due {
+    any minute in result { minute.number == truck.number }
+  }
 
   var penalties = List<Minute>()
   for done, truck in due {

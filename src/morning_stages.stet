@@ -13,18 +13,19 @@ spec fn is_after_outcomes(
   now: [Truck],
   start: [Truck],
   outcomes: [Entry<Outcome>],
+  today: Memory,
   rules: Rules,
 ) -> Bool {
   every number: Number {
     standing(now, number) == after_outcomes(standing(start, number), number, outcomes)
       and refusals_of(now, number)
-        <= refusals_of(start, number) + refusals_entered(number, outcomes)
-      and (find(start, number) is none or is_settled(number, now, start, outcomes, rules))
+        <= refusals_of(start, number) + refusals_entered(number, outcomes, today)
+      and (find(start, number) is none or is_settled(number, now, start, outcomes, today, rules))
   }
 }
 
-spec fn refusals_entered(number: Number, outcomes: [Entry<Outcome>]) -> Int {
-  if says(outcomes, number, :refused) { 1 } else { 0 }
+spec fn refusals_entered(number: Number, outcomes: [Entry<Outcome>], today: Memory) -> Int {
+  if says(outcomes, number, :refused) and not was_counted(today.counted, number) { 1 } else { 0 }
 }
 
 // A job is called off once at most, and only a last refusal moves the truck.
@@ -33,6 +34,7 @@ spec fn is_settled(
   now: [Truck],
   start: [Truck],
   outcomes: [Entry<Outcome>],
+  today: Memory,
   rules: Rules,
 ) -> Bool {
   was = find(start, number) else return false
@@ -46,7 +48,8 @@ spec fn is_settled(
 
   has_right_status
     and not (is_refused and says(outcomes, number, :canceled))
-    and (keeps_lead(number, start, now) or (is_refused and is_on_last_refusal(was, rules)))
+    and (keeps_lead(number, start, now)
+      or (is_refused and not was_counted(today.counted, number) and is_on_last_refusal(was, rules)))
 }
 
 spec fn is_after_notices(now: [Truck], start: [Truck], notices: [Entry<Notice>]) -> Bool {
@@ -79,22 +82,37 @@ spec fn holds_place(
 }
 
 // Rules 2, 5 and 6, as far as the first load.
-spec fn is_after_entries(now: [Truck], start: [Truck], sheet: Sheet, rules: Rules) -> Bool {
+spec fn is_after_entries(
+  now: [Truck],
+  start: [Truck],
+  sheet: Sheet,
+  today: Memory,
+  rules: Rules,
+) -> Bool {
   every number: Number {
     refusals_of(now, number)
-        <= refusals_of(start, number) + refusals_entered(number, sheet.outcomes)
-      and is_ready(number, now, start, sheet, rules)
+        <= refusals_of(start, number) + refusals_entered(number, sheet.outcomes, today)
+      and is_ready(number, now, start, sheet, today, rules)
   }
 }
 
-spec fn is_ready(number: Number, now: [Truck], start: [Truck], sheet: Sheet, rules: Rules) -> Bool {
+spec fn is_ready(
+  number: Number,
+  now: [Truck],
+  start: [Truck],
+  sheet: Sheet,
+  today: Memory,
+  rules: Rules,
+) -> Bool {
   was = find(start, number) else return true
   has_place = keeps_lead(number, start, now)
   if is_still_busy(was, sheet) { return has_place and has_same_job(was, now) }
   if returns_to_line(number, sheet) { return has_place and find(now, number)?.status == :waiting }
   has_place
     or gives_up_place(was, sheet.outcomes, sheet.notices)
-    or (says(sheet.outcomes, number, :refused) and is_on_last_refusal(was, rules))
+    or (says(sheet.outcomes, number, :refused)
+      and not was_counted(today.counted, number)
+      and is_on_last_refusal(was, rules))
 }
 
 // Calling loads moves no truck, and changes only the status of those that took one.

@@ -419,6 +419,10 @@ pub spec fn is_refuser(number: Number, sheet: Sheet, calls: [Call]) -> Bool {
     or (declined_in_turn(calls, number) and not took_a_load(calls, number))
 }
 
+pub spec fn was_counted(counted: [Number], number: Number) -> Bool {
+  any other in counted { is_one_truck(number, other) }
+}
+
 // True if one more refusal would lose the truck its place.
 pub spec fn is_on_last_refusal(truck: Truck, rules: Rules) -> Bool {
   truck.refusals + 1 >= rules.refusals

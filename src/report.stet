@@ -51,6 +51,7 @@ fn event_text(event: Event, rules: Rules) -> Text {
     :departed => "departed with its load"
     :canceled => "canceled by the shipper: returns to its place"
     :refused(penalty) => "refused its allotment: {penalty_text(penalty, rules)}"
+    :refused_uncounted => "refused its allotment: already counted today, keeps its place"
     :declined(penalty) => "declined in its turn and took no load: {penalty_text(penalty, rules)}"
     :back(:kept_place(trips)) => "back from short trip {trips} of this turn: keeps its place"
     :back(:trip_used_turn) => "back from a trip that used its turn: goes to the back"
