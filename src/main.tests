@@ -274,6 +274,19 @@ test "a truck that an old book lists twice refuses under both spellings, and is 
   })
 }
 
+test "a later call counts once against a truck that an old book lists twice" with scenarios {
+  with_double(() => {
+    loads = "load L1 open 14t 310km national to Delhi\nload L2 open 8t 45km state to Khanna"
+    (morning, noon) = each(
+      (loads, "refused PB08AB0123\nrefused PB8AB123"),
+      ("", "{loads}\ndeclines PB08AB0123 L1 L2\ndeclines PB8AB123 L1 L2"),
+    )
+    expect enter("date 2027-01-09\non-leave PB11AB1003\n{morning}").exit_code == 0
+    write_file("sheet", "date 2027-01-09 call 2\n{noon}")
+    expect run_command("later sheet").stdout.count("refusal 1 of 3") == 1
+  })
+}
+
 test "a load that's left in a copy of yesterday's sheet doesn't get a second truck" with scenarios {
   with_four_trucks(() => {
     advice = "A new load just like it needs another name"

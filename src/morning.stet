@@ -209,7 +209,7 @@ pub fn hold(before: Register, sheet: Sheet, today: Memory = Memory {}) -> Mornin
 
   // This waits until every load has been called, so that losing a place can't cost a truck a load
   // today.
-  due = decliners_of(list, calls, sheet.outcomes, today)
+  due = decliners_of(list, calls, sheet.outcomes, sheet.call_number > 1, today)
   penalties = count_declines(edit list, due, rules)
   proof if offers_each_load_once(sheet) {
     loads_have_one_truck(list.trucks, before.line.trucks, calls, sheet, rules)
@@ -256,7 +256,7 @@ pub fn open(before: Register, sheet: Sheet, today: Memory) -> Opening {
     rules.change(change)
   }
 
-  var minutes = settle_all(edit list, sheet.outcomes, today, rules)
+  var minutes = settle_all(edit list, sheet.outcomes, sheet.call_number > 1, today, rules)
   prove every truck in list.trucks {
     standing(list.trucks, truck.number) is not none and is_listed(before.line.trucks, truck.number)
   }
@@ -323,6 +323,7 @@ fn mistake_at(line_number: Int, problem: Problem) -> Mistake {
 fn settle_all(
   edit list: Line,
   outcomes: [Entry<Outcome>],
+  is_later: Bool,
   today: Memory,
   rules: Rules,
 ) -> List<Minute> {
@@ -337,7 +338,9 @@ fn settle_all(
     invariant outcomes_fit(old list.trucks, outcomes[..done])
     invariant is_after_outcomes(list.trucks, old list.trucks, outcomes[..done], today, rules)
 
-    is_excused = entry.what is :refused and today.has_counted(entry.number)
+    is_excused = entry.what is :refused
+      and (today.has_counted(entry.number)
+        or (is_later and has_refusal(outcomes[..done], entry.number)))
     event = settle(edit list, entry, is_excused, rules) catch e {
       fail mistake_at(entry.line_number, e)
     }
@@ -346,6 +349,10 @@ fn settle_all(
   }
 
   minutes
+}
+
+fn has_refusal(outcomes: [Entry<Outcome>], number: Number) -> Bool {
+  outcomes.any(entry => entry.what is :refused and is_same_truck(entry.number, number))
 }
 
 // `is_excused` says that a refusal isn't to be counted.
@@ -522,6 +529,7 @@ fn decliners_of(
   list: Line,
   calls: [Call],
   outcomes: [Entry<Outcome>],
+  is_later: Bool,
   today: Memory,
 ) -> List<Truck> {
   claim is_distinct(result)
@@ -549,11 +557,18 @@ fn decliners_of(
   counted = outcomes.filter(entry => entry.what is :refused)
 
   // Going by the line keeps the order among trucks that lose their places together.
-  list.trucks.filter(
+  due = list.trucks.filter(
     truck => truck.status is :waiting
       and decliners.has(truck.number)
-      and not counted.any(entry => is_same_truck(entry.number, truck.number))
+      and not has_refusal(counted, truck.number)
       and not today.has_counted(truck.number)
+  )
+  if not is_later { return due }
+
+  // An old book may list a truck twice. A morning counts both spellings (see NOTES.md).
+  due.filter(
+    truck => due.first_where(other => is_same_truck(other.number, truck.number))?.number
+      == truck.number
   )
 }
 
