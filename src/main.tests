@@ -651,3 +651,258 @@ test "two commands at once act as if one ran after the other" (
 ) with scenarios {
   after_friday(() => check_concurrent(first.arguments, second.arguments))
 }
+
+// The version before later calls saved this book.
+const book_of_one_call = concat([
+  `{"register":{"date":"2027-01-09","rules":{"short_km":100,"short_trips":2,"refusals":3},"line`,
+  `":{"trucks":[{"number":"PB11AB1001","owner":"Gurdev Singh","vehicle":{"body":"open","capacit`,
+  `y":16.000,"permit":"national"},"status":"waiting","short_trips":0,"refusals":1},{"number":"P`,
+  `B11AB1002","owner":"Harjit Kaur","vehicle":{"body":"open","capacity":16.000,"permit":"nation`,
+  `al"},"status":{"allotted":{"load":{"name":"L1","bodies":["open"],"weight":12.000,"km":310,"p`,
+  `ermit":"national","destination":"Delhi"},"date":"2027-01-09","keeps_place":false}},"short_tr`,
+  `ips":0,"refusals":0},{"number":"PB11AB1003","owner":"Imran Khan","vehicle":{"body":"open","c`,
+  `apacity":16.000,"permit":"national"},"status":{"allotted":{"load":{"name":"L2","bodies":["op`,
+  `en"],"weight":15.000,"km":980,"permit":"national","destination":"Indore"},"date":"2027-01-09`,
+  `","keeps_place":false}},"short_trips":0,"refusals":0},{"number":"PB11AB1004","owner":"Mohan `,
+  `Lal","vehicle":{"body":"open","capacity":9.000,"permit":"state"},"status":{"allotted":{"load`,
+  `":{"name":"L3","bodies":["open"],"weight":8.000,"km":40,"permit":"state","destination":"Khan`,
+  `na"},"date":"2027-01-09","keeps_place":true}},"short_trips":0,"refusals":0},{"number":"PB11A`,
+  `B1005","owner":"Ravi Yadav","vehicle":{"body":"open","capacity":18.000,"permit":"national"},`,
+  `"status":"waiting","short_trips":0,"refusals":0},{"number":"PB11AB1006","owner":"Sunita Rani`,
+  `","vehicle":{"body":"open","capacity":16.000,"permit":"national"},"status":"waiting","short_`,
+  `trips":0,"refusals":0}]}},"last":{"before":{"rules":{"short_km":100,"short_trips":2,"refusal`,
+  `s":3},"line":{"trucks":[]}},"sheet":"date 2027-01-09\njoin PB11AB1001 open 16t national Gurd`,
+  `ev Singh\njoin PB11AB1002 open 16t national Harjit Kaur\njoin PB11AB1003 open 16t national I`,
+  `mran Khan\njoin PB11AB1004 open 9t state Mohan Lal\njoin PB11AB1005 open 18t national Ravi Y`,
+  `adav\njoin PB11AB1006 open 16t national Sunita Rani\nload L1 open 12t 310km national to Delh`,
+  `i\nload L2 open 15t 980km national to Indore\nload L3 open 8t 40km state to Khanna\nload L4 `,
+  `tanker 18t 200km state to Bathinda\ndeclines PB11AB1001 L1 L2 L3\ndeclines PB11AB1005 L1\n"}`,
+  `}`,
+])
+
+const second_report = """
+  Turn list of 2027-01-09, call 2
+  Rules: short-km 100, short-trips 2, refusals 3
+
+  Outcomes and reports
+    PB11AB1002  refused its allotment: refusal 1 of 3, keeps its place
+    PB11AB1003  canceled by the shipper: returns to its place
+    PB11AB1004  departed with its load
+    PB11AB1007  joins at the back
+
+  Allotments
+    L1  12t to Delhi, 310km     PB11AB1006  Sunita Rani
+    N1  10t to Moga, 60km       PB11AB1001  Gurdev Singh
+    L4  18t to Bathinda, 200km  PB11AB1007  Tarsem Lal
+
+  Passed over for L1
+    PB11AB1001  declined the load
+    PB11AB1002  declined the load
+    PB11AB1003  declined the load
+    PB11AB1005  declined the load
+
+  Passed over for L4
+    PB11AB1002  body is open, load needs tanker
+    PB11AB1003  body is open, load needs tanker
+    PB11AB1005  body is open, load needs tanker
+
+  Refusals counted
+    PB11AB1003  declined in its turn and took no load: refusal 1 of 3, keeps its place
+    PB11AB1005  declined in its turn and took no load: refusal 1 of 3, keeps its place
+
+  Waiting, in order
+    1  PB11AB1002  Harjit Kaur  open 16t national  1 refusal
+    2  PB11AB1003  Imran Khan   open 16t national  1 refusal
+    3  PB11AB1005  Ravi Yadav   open 18t national  1 refusal
+
+  Allotted
+    PB11AB1001  Gurdev Singh  N1 of 2027-01-09  10t to Moga, 60km       keeps its place
+    PB11AB1006  Sunita Rani   L1 of 2027-01-09  12t to Delhi, 310km     uses its turn
+    PB11AB1007  Tarsem Lal    L4 of 2027-01-09  18t to Bathinda, 200km  uses its turn
+
+  Away
+    PB11AB1004  Mohan Lal  L3 of 2027-01-09  8t to Khanna, 40km  keeps its place
+
+  """
+
+const third_report = """
+  Turn list of 2027-01-09, call 3
+  Rules: short-km 100, short-trips 2, refusals 3
+
+  Outcomes and reports
+    PB11AB1001  refused its allotment: already counted today, keeps its place
+    PB11AB1006  departed with its load
+    PB11AB1004  back from short trip 1 of this turn: keeps its place
+
+  Allotments
+    N1  10t to Moga, 60km  PB11AB1005  Ravi Yadav
+
+  Passed over for N1
+    PB11AB1001  declined the load
+    PB11AB1002  declined the load
+    PB11AB1003  declined the load
+    PB11AB1004  carries 9t, load is 10t
+
+  Waiting, in order
+    1  PB11AB1001  Gurdev Singh  open 16t national  1 refusal
+    2  PB11AB1002  Harjit Kaur   open 16t national  1 refusal
+    3  PB11AB1003  Imran Khan    open 16t national  1 refusal
+    4  PB11AB1004  Mohan Lal     open 9t state      1 short trip
+
+  Allotted
+    PB11AB1005  Ravi Yadav  N1 of 2027-01-09  10t to Moga, 60km       keeps its place
+    PB11AB1007  Tarsem Lal  L4 of 2027-01-09  18t to Bathinda, 200km  uses its turn
+
+  Away
+    PB11AB1006  Sunita Rani  L1 of 2027-01-09  12t to Delhi, 310km  uses its turn
+
+  """
+
+const morning_report = """
+  Turn list of 2027-01-09
+  Rules: short-km 100, short-trips 2, refusals 3
+
+  Outcomes and reports
+    PB11AB1001  joins at the back
+    PB11AB1002  joins at the back
+    PB11AB1003  joins at the back
+    PB11AB1004  joins at the back
+    PB11AB1005  joins at the back
+    PB11AB1006  joins at the back
+
+  Allotments
+    L1  12t to Delhi, 310km     PB11AB1002  Harjit Kaur
+    L2  15t to Indore, 980km    PB11AB1003  Imran Khan
+    L3  8t to Khanna, 40km      PB11AB1004  Mohan Lal
+    L4  18t to Bathinda, 200km  no truck
+
+  Passed over for L1
+    PB11AB1001  declined the load
+
+  Passed over for L2
+    PB11AB1001  declined the load
+
+  Passed over for L3
+    PB11AB1001  declined the load
+
+  Passed over for L4
+    PB11AB1001  body is open, load needs tanker
+    PB11AB1005  body is open, load needs tanker
+    PB11AB1006  body is open, load needs tanker
+
+  Refusals counted
+    PB11AB1001  declined in its turn and took no load: refusal 1 of 3, keeps its place
+
+  Waiting, in order
+    1  PB11AB1001  Gurdev Singh  open 16t national  1 refusal
+    2  PB11AB1005  Ravi Yadav    open 18t national
+    3  PB11AB1006  Sunita Rani   open 16t national
+
+  Allotted
+    PB11AB1002  Harjit Kaur  L1 of 2027-01-09  12t to Delhi, 310km   uses its turn
+    PB11AB1003  Imran Khan   L2 of 2027-01-09  15t to Indore, 980km  uses its turn
+    PB11AB1004  Mohan Lal    L3 of 2027-01-09  8t to Khanna, 40km    keeps its place
+
+  """
+
+const sunday_report = """
+  Turn list of 2027-01-10
+  Rules: short-km 100, short-trips 2, refusals 3
+
+  Outcomes and reports
+    PB11AB1001  refused its allotment: refusal 2 of 3, keeps its place
+    PB11AB1006  departed with its load
+    PB11AB1007  departed with its load
+
+  Allotments
+    L1  14t to Jaipur, 450km  PB11AB1003  Imran Khan
+
+  Passed over for L1
+    PB11AB1001  declined the load
+    PB11AB1002  declined the load
+
+  Refusals counted
+    PB11AB1002  declined in its turn and took no load: refusal 2 of 3, keeps its place
+
+  Waiting, in order
+    1  PB11AB1001  Gurdev Singh  open 16t national  2 refusals
+    2  PB11AB1002  Harjit Kaur   open 16t national  2 refusals
+    3  PB11AB1005  Ravi Yadav    open 18t national  1 refusal
+
+  Allotted
+    PB11AB1003  Imran Khan  L1 of 2027-01-10  14t to Jaipur, 450km  uses its turn
+
+  Away
+    PB11AB1004  Mohan Lal    L3 of 2027-01-09  8t to Khanna, 40km      keeps its place
+    PB11AB1006  Sunita Rani  L1 of 2027-01-09  12t to Delhi, 310km     uses its turn
+    PB11AB1007  Tarsem Lal   L4 of 2027-01-09  18t to Bathinda, 200km  uses its turn
+
+  """
+
+test "an old book's morning is followed by later calls, an undo and the next morning"
+    with scenarios {
+  scenarios.run(main, autostart: false, files: [("turns.json", book_of_one_call[..])], () => {
+    write_file(
+      "call2.txt",
+      """
+        date 2027-01-09 call 2
+        refused PB11AB1002
+        canceled PB11AB1003
+        departed PB11AB1004
+        join PB11AB1007 tanker 20t state Tarsem Lal
+        again L1
+        load N1 open 10t 60km state to Moga
+        again L4
+        declines PB11AB1003 L1
+        """,
+    )
+    expect run_command("later call2.txt") == CommandResult { stdout: second_report }
+    expect run_command("later call2.txt")
+      == complaint(1, `line 1: expected the sheet to begin with "date 2027-01-09 call 3"`)
+
+    write_file(
+      "call3.txt",
+      """
+        date 2027-01-09 call 3
+        refused PB11AB1001
+        departed PB11AB1006
+        back PB11AB1004
+        again N1
+        declines PB11AB1002 N1
+        declines PB11AB1003 N1
+        """,
+    )
+    expect run_command("later call3.txt") == CommandResult { stdout: third_report }
+
+    write_file(
+      "call4.txt",
+      """
+        date 2027-01-09 call 4
+        again L3
+        """,
+    )
+    expect run_command("later call4.txt") == complaint(
+      1,
+      "line 2: L3 has already been allotted to PB11AB1004. A new load just like it needs another name",
+    )
+    expect run_command("undo 2027-01-09")
+      == complaint(1, "only the last call, call 3 of 2027-01-09, can be undone")
+    expect run_command("undo 2027-01-09 --call 3")
+      == CommandResult { stdout: "Took back call 3 of 2027-01-09.\n" }
+    expect run_command("report --call 1") == CommandResult { stdout: morning_report }
+
+    write_file(
+      "sunday.txt",
+      """
+        date 2027-01-10
+        refused PB11AB1001
+        departed PB11AB1006
+        departed PB11AB1007
+        load L1 open 14t 450km national to Jaipur
+        declines PB11AB1001 L1
+        declines PB11AB1002 L1
+        """,
+    )
+    expect run_command("morning sunday.txt") == CommandResult { stdout: sunday_report }
+  })
+}
