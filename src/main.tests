@@ -611,6 +611,35 @@ test "mornings, false starts and undos print what the model expects" (
   })
 }
 
+// A step that's true undoes the last later call, if there is one. Any other holds the next.
+test "later calls, undos and reprints print what the model expects" (seed: u64, steps: [Bool; 8])
+    with scenarios {
+  scenarios.run(main, autostart: false, () => {
+    var union = Union(seed), earlier = List<Union>()
+    expect run_command("start").exit_code == 0
+    for date in ["2027-02-01", "2027-02-02"] { enter_next_morning(edit union, date) }
+    for is_undo in steps {
+      if is_undo and earlier.pop() is some(last) {
+        expect_output(
+          "undo 2027-02-02 --call {union.call}",
+          "Took back call {union.call} of 2027-02-02.\n",
+        )
+        union.undo_to(last)
+      } else {
+        earlier.push(union)
+        union.hold_later_call()
+        write_file("sheet", union.sheet())
+        expect_output("later sheet", union.report)
+      }
+
+      expect_output("report", union.report)
+      expect_output("line", union.line())
+    }
+
+    for each in earlier { expect_output("report --call {each.call}", each.report) }
+  })
+}
+
 test "whatever fails, a morning is undone whole or not at all" with scenarios {
   after_friday(() => check_all_or_nothing("undo 2027-01-08", reads: ["line", "report"]))
 }

@@ -1,4 +1,4 @@
-// A union that makes up its own mornings, and works them out as a clerk with paper tokens would:
+// A union that makes up its own calls, and works them out as a clerk with paper tokens would:
 // the lowest token goes first, and going to the back is taking a new one. It uses none of the
 // program's functions, so that it can't share their mistakes.
 import random
@@ -39,6 +39,9 @@ pub data Member {
   was_behind: List<Text> = [],  // The trucks that waited behind it when it got its job.
 }
 
+// A load that a truck has had today. It's called off by `canceled` or `refused`, and not by `back`.
+data Haul { number: Text, goods: Goods, is_called_off: Bool = false }
+
 // The order of a sheet's entries only matters within a group.
 type Group = rules | outcomes | notices | loads | declines
 
@@ -55,11 +58,18 @@ pub type Union {
   short_trips: Int = 2,
   refusals: Int = 3,
   date: Text = "",
+  pub readonly call: Int = 1,
   entries: List<Written> = [],
-  had: Map<Text, Goods> = Map(),  // Each truck's load when the morning began, in order of token.
+  had: Map<Text, Goods> = Map(),  // Each truck's load when the call began, in order of token.
   refusers: List<Text> = [],
-  released: List<Text> = [],  // Those that refused, or whose shippers canceled.
   offers: List<Goods> = [],
+
+  // These last all day.
+  hauls: List<Haul> = [],
+  offered: Map<Text, Goods> = Map(),
+  noes: List<(Text, Goods)> = [],
+  counted: List<Text> = [],
+
   pub readonly report: Text = "",
 }
 
@@ -100,12 +110,13 @@ fn Union.arrange_entries(edit self) {
 }
 
 fn Union.sheet_of(self, entries: [Written]) -> Text {
-  "date {@date}\n" + entries.map(entry => entry.text).join("\n")
+  call = if @call == 1 { "" } else { " call {@call}" }
+  "date {@date}{call}\n" + entries.map(entry => entry.text).join("\n")
 }
 
 pub fn Union.sheet(self) -> Text { @sheet_of(@entries.filter(entry => entry.complaint is none)) }
 
-// Returns the morning's sheet with its wrong entry left in, if it has one.
+// Returns the call's sheet with its wrong entry left in, if it has one.
 pub fn Union.wrong_sheet(self) -> (Text, Mistake)? {
   at = try @entries.find_where(entry => entry.complaint is not none)
   (@sheet_of(@entries), Mistake { line_number: at + 2, message: try @entries[at].complaint })
@@ -154,7 +165,13 @@ fn Union.give_new_token(edit self, number: Str) {
   }
 }
 
+fn Union.is_counted(self, number: Str) -> Bool {
+  @counted.any(other => @listed_as(other) == number)
+}
+
 fn Union.count_refusal(edit self, number: Str) -> Text {
+  if @is_counted(number) { return "already counted today, keeps its place" }
+  @counted.push(number)
   @members[number].refusals += 1
   count = "refusal {@members[number].refusals} of {@refusals}"
   if @members[number].refusals < @refusals { return "{count}, keeps its place" }
@@ -197,6 +214,10 @@ fn Union.complaint(self, verb: Str, number: Str) -> Text? {
 
 fn Union.has_slip(self) -> Bool { @entries.any(entry => entry.complaint is not none) }
 
+fn Union.slip(edit self, group: Group, text: Str, complaint: Str) {
+  if not @has_slip() { @entries.push(Written { group, text, complaint }) }
+}
+
 // Sometimes writes an entry that's wrong at this point, unless the sheet has one already.
 fn Union.maybe_slip(edit self, group: Group, verb: Str, details: Str = "") {
   odds = if group is :declines { 5 } else { 150 }
@@ -224,13 +245,18 @@ fn Union.change_a_rule(edit self) {
   }
 }
 
+fn Union.call_off(edit self, number: Str) {
+  latest = @hauls.find_last_where(haul => haul.number == number) else panic("it has a load")
+  @hauls[latest].is_called_off = true
+}
+
 fn Union.enter_outcomes(edit self, edit minutes: List<Text>) {
   for number in @shuffled_fleet() {
     for verb in ["departed", "canceled", "refused"] { @maybe_slip(:outcomes, verb) }
     doing = @members.get(number)?.doing else continue
     if doing is :allotted | :on_trip and @one_in(8) {
       @write_about(:outcomes, "canceled", number)
-      @released.push(number)
+      @call_off(number)
       @members[number].doing = :waiting
       minutes.push("{number} canceled by the shipper: returns to its place")
       order = @waiting()
@@ -241,7 +267,8 @@ fn Union.enter_outcomes(edit self, edit minutes: List<Text>) {
       @members[number].doing = :waiting
       minutes.push("{number} refused its allotment: {@count_refusal(number)}")
       @refusers.push(number)
-      @released.push(number)
+      @noes.push((number, @members[number].load))
+      @call_off(number)
     } else if doing is :allotted and @one_in(2) {
       @write_about(:outcomes, "departed", number)
       @members[number].doing = :on_trip
@@ -315,8 +342,10 @@ fn Union.new_goods(edit self, name: Str) -> Goods {
 // Often returns a load that a truck had: as it was, written another way, or with one detail
 // changed.
 fn Union.make_up_goods(edit self, name: Str) -> Goods {
+  if @offered.get(name) is some(goods) { return goods }
   new = @new_goods(name)
-  earlier = @rng.choice(@had.values().filter(goods => goods.name == name)) else return new
+  hauled = @hauls.map(haul => haul.goods)
+  earlier = @rng.choice(hauled.filter(goods => goods.name == name)) else return new
   match @rng.below(12) {
     0 | 1 => earlier
     2 | 3 => earlier.plain()
@@ -325,7 +354,7 @@ fn Union.make_up_goods(edit self, name: Str) -> Goods {
     6 => Goods { ..earlier, km: new.km }
     7 => Goods { ..earlier, is_national: new.is_national }
     8 => Goods { ..earlier, town: new.town }
-    9 => Goods { ..@rng.choice(@had.values()) else earlier, name }
+    9 => Goods { ..@rng.choice(hauled) else earlier, name }
     else => new
   }
 }
@@ -336,31 +365,47 @@ fn Union.refusers_of(self, goods: Goods) -> List<Text> {
 
 // Returns the truck that the load has gone to already, if any.
 fn Union.holder_of(self, goods: Goods) -> Text? {
-  @had.keys()
-    .first_where(number => @had[number].plain() == goods.plain() and not @released.has(number))
+  @hauls.first_where(haul => haul.goods.plain() == goods.plain() and not haul.is_called_off)?.number
+}
+
+fn Union.entry_for(self, goods: Goods) -> Text {
+  if @offered.has(goods.name) { "again {goods.name.lower_ascii()}" } else { goods.entry() }
+}
+
+// Sometimes writes `load` for `again`, or the other way around.
+fn Union.maybe_misname(edit self, goods: Goods) {
+  if @call == 1 or not @one_in(20) { return }
+  name = goods.name
+  if @offered.has(name) {
+    advice = "Write \"again {name}\" to call it again, or give a new load another name"
+    @slip(:loads, goods.entry(), "{name} was offered earlier today. {advice}")
+  } else {
+    @slip(:loads, "again {name}", "no earlier call offered {name} today")
+  }
 }
 
 // Returns the load's row under "Allotments", and its section on the trucks that were passed over.
 fn Union.offer_load(edit self, goods: Goods, edit decliners: List<Text>) -> (Text, Text) {
   Goods { name, bodies, tonnes, km, is_national, town } = goods
-  @write(:loads, goods.entry())
+  @write(:loads, @entry_for(goods))
+  @offered[name] = goods
   cargo = "{tonnes}t to {town}, {km}km"
 
   order = @waiting()
-  var unwilling = List<Text>(), passed = List<Text>(), taker: Text = "no truck"
+  var passed = List<Text>(), taker: Text = "no truck"
   for number in order {
-    if @one_in(3) { unwilling.push(number) }
-  }
-
-  for number in unwilling {
-    @write_about(:declines, "declines", number, name.lower_ascii())
+    if @one_in(3) {
+      @write_about(:declines, "declines", number, name.lower_ascii())
+      @noes.push((number, goods))
+    }
   }
 
   // A truck that refused the load is unwilling, whether or not the clerk writes that down.
   for number in @refusers_of(goods) {
     if @one_in(3) { @write_about(:declines, "declines", number, name) }
-    if @listed_as(number) is some(listed) { unwilling.push(listed) }
   }
+
+  unwilling = @noes.filter(no => no.1.plain() == goods.plain()).filter_map(no => @listed_as(no.0))
 
   for place, number in order {
     edit member = @members[number]
@@ -380,6 +425,7 @@ fn Union.offer_load(edit self, goods: Goods, edit decliners: List<Text>) -> (Tex
       member.keeps_token = km <= @short_km and member.short_trips < @short_trips
       member.was_behind = order[place + 1..]
       taker = "{number} {member.owner}"
+      @hauls.push(Haul { number, goods })
       break
     }
   }
@@ -388,7 +434,8 @@ fn Union.offer_load(edit self, goods: Goods, edit decliners: List<Text>) -> (Tex
 }
 
 fn Union.heading(self) -> Text {
-  "Turn list of {@date}\n"
+  call = if @call == 1 { "" } else { ", call {@call}" }
+  "Turn list of {@date}{call}\n"
     + "Rules: short-km {@short_km}, short-trips {@short_trips}, refusals {@refusals}\n"
 }
 
@@ -422,16 +469,31 @@ fn Union.standings(self) -> Text {
 
 pub fn Union.hold_morning(edit self, date: Str) {
   @date = date
+  @call = 1
+  @offered = Map()
+  @noes = []
+  @counted = []
+  @hauls = @by_token()
+    .filter(number => @members[number].doing is :allotted | :on_trip)
+    .map(number => Haul { number, goods: @members[number].load })
+  @hold_call()
+}
+
+pub fn Union.hold_later_call(edit self) {
+  @call += 1
+  @hold_call()
+}
+
+fn Union.hold_call(edit self) {
   @entries = []
   @refusers = []
-  @released = []
   @offers = []
   @had = Map()
   for number in @by_token() {
     if @members[number].doing is :allotted | :on_trip { @had[number] = @members[number].load }
   }
 
-  while @one_in(4) { @change_a_rule() }
+  while @call == 1 and @one_in(4) { @change_a_rule() }
 
   var minutes = List<Text>()
   @enter_outcomes(edit minutes)
@@ -449,19 +511,18 @@ pub fn Union.hold_morning(edit self, date: Str) {
   // A decline is judged before the first load is called.
   for goods in copy @offers { @maybe_slip(:declines, "declines", goods.name) }
   for goods in made_up {
+    @maybe_misname(goods)
     holder = @holder_of(goods) else {
       calls.push(@offer_load(goods, edit decliners))
       continue
     }
 
     complaint = "{goods.name} has already been allotted to {holder}. A new load just like it needs another name"
-    if not @has_slip() {
-      @entries.push(Written { group: :loads, text: goods.entry(), complaint })
-    }
+    @slip(:loads, @entry_for(goods), complaint)
   }
 
   for number in @waiting() {
-    if decliners.has(number) and not @refusers.any(refuser => @listed_as(refuser) == number) {
+    if decliners.has(number) and not @is_counted(number) {
       penalties.push("{number} declined in its turn and took no load: {@count_refusal(number)}")
     }
   }
@@ -478,7 +539,7 @@ pub fn Union.hold_morning(edit self, date: Str) {
 // Returns what `turns line` should print.
 pub fn Union.line(self) -> Text { @heading() + @standings() }
 
-// Goes back to an earlier day. The mornings that it makes up from there are new ones.
+// Goes back to an earlier call. The calls that it makes up from there are new ones.
 pub fn Union.undo_to(edit self, earlier: Union) { self = Union { ..earlier, rng: @rng } }
 
 // The model doesn't line up columns. report.tests checks those.
