@@ -52,3 +52,33 @@ allotted() { awk '/uses its turn/ { print $1, $2 }' "$@"; }
 expect_equal "trucks with a load" "$(allotted sunday.out | grep -c .)" 1000
 expect_equal "trucks with the load that they refused" \
   "$(allotted saturday.out sunday.out | sort | uniq -d | wc -l)" 0
+
+# At noon they all refuse again, which isn't counted twice, and the loads are called again. The
+# last 100 are each declined by 100 trucks.
+{
+  echo "date 2027-01-10 call 2"
+  awk '/uses its turn/ { print "refused " $1 }' sunday.out
+  awk 'BEGIN { for (i = 1; i <= 1000; i++) print "again L" i }'
+  awk 'BEGIN {
+    for (t = 5001; t <= 5100; t++) for (i = 901; i <= 1000; i++) print "declines PB" t, "L" i
+  }'
+} > noon
+
+"$PROGRAM" later noon > noon.out
+expect_equal "refusals that aren't counted" "$(grep -c 'already counted today' noon.out)" 1000
+
+# In the evening the shippers cancel, and both of each load's refusals still stand.
+{
+  echo "date 2027-01-10 call 3"
+  awk '/uses its turn/ { print "canceled " $1 }' noon.out
+  grep again noon
+} > evening
+
+"$PROGRAM" later evening > evening.out
+expect_equal "trucks with a load" "$(allotted evening.out | grep -c .)" 1000
+expect_equal "trucks with a load that they refused" \
+  "$(allotted saturday.out sunday.out evening.out | sort | uniq -d | wc -l)" 0
+
+"$PROGRAM" report --call 1 | cmp - sunday.out
+"$PROGRAM" undo 2027-01-10 --call 3 > /dev/null
+"$PROGRAM" report | cmp - noon.out
