@@ -12,7 +12,7 @@ import ./trucks { Number }
 // of that day's later calls.
 pub data LastMorning { before: Register, sheet: Text, later_sheets: List<Text> = [] }
 
-// `last` is none in a new book, and after an undo.
+// `last` is none in a new book, and after a morning is undone.
 pub data Book { register: Register, last: LastMorning? = none }
 
 Book is Json { is_saved = true }
@@ -48,12 +48,18 @@ pub fn Book.enter(edit self, written: Str) -> Morning {
 pub fn Book.enter_later(edit self, written: Str) -> Morning {
   claim if fails { identical(self, old self) }
 
-  // It's the next call of the same day, and what's claimed of `hold` holds of the book.
+  // The book gets all that `after_later` worked out, or nothing.
+  claim succeeds == ((old self).today() returns earlier and earlier.after_later(written) returns _)
+  claim if (old self).today() returns earlier and earlier.after_later(written) returns later {
+    succeeds
+      and identical(result, later.last_call)
+      and identical(@register, later.last_call.register)
+  }
+
+  // It's the next call of the same day.
   claim if succeeds {
     @register.date == old @register.date and @register.call_number == old @register.call_number + 1
   }
-
-  claim if succeeds { identical(@register, result.register) }
 
   // Rule 11, however many calls the day has had.
   claim if succeeds and @last is some(last) {

@@ -2,12 +2,13 @@
 import time
 import ./memory { Memory }
 import ./morning { Morning, Register }
-import ./promises { refusals_of, was_counted }
+import ./promises { is_next_call, refusals_of, remembers, was_counted }
 import ./sheet { LaterCall, Sheet }
 import ./trucks { Number }
 
 // `memory` covers all the calls so far, including the last.
-pub data Day { date: time.Date, last_call: Morning, memory: Memory }
+pub type Day { date: time.Date, pub readonly last_call: Morning, pub readonly memory: Memory }
+  claim @last_call.register.date == @date
 
 // Rule 11. `before` is the register that the day began with.
 pub spec fn counts_once(before: Register, today: Day) -> Bool {
@@ -18,7 +19,27 @@ pub spec fn counts_once(before: Register, today: Day) -> Bool {
   }
 }
 
+// True if the day remembers all that it did before its last call, and what that call adds. A truck
+// whose count rose hadn't been counted before, and is remembered as counted.
+pub spec fn follows(today: Day, earlier: Memory, before: Register, parsed: Sheet) -> Bool {
+  remembers(today.memory, earlier, before.line.trucks, parsed) and every number: Number {
+    (was_counted(today.memory.counted, number) or not was_counted(earlier.counted, number))
+      and refusals_of(today.last_call.register.line.trucks, number)
+        <= refusals_of(before.line.trucks, number)
+          + if was_counted(today.memory.counted, number)
+              and not was_counted(earlier.counted, number) {
+                1
+              } else {
+                0
+              }
+  }
+}
+
 pub fn begin(before: Register, written: Str) -> Day {
+  claim if sheet.parse(written) returns parsed and morning.hold(before, parsed) returns held {
+    succeeds and identical(result.last_call, held) and follows(result, Memory {}, before, parsed)
+  }
+
   claim if succeeds { counts_once(before, result) }
 
   after_call(before, sheet.parse(written), Memory {})
@@ -33,6 +54,19 @@ pub fn Day.next_call(self) -> LaterCall {
 }
 
 pub fn Day.after_later(take self, written: Str) -> Day {
+  // The call is held on the last call's line and all that the day remembers, so what's claimed of
+  // `hold` holds of it.
+  spec was = old self
+  claim succeeds
+    == (sheet.parse(written, was.next_call()) returns parsed
+      and morning.hold(was.last_call.register, parsed, was.memory) returns _)
+  claim if sheet.parse(written, was.next_call()) returns parsed
+      and morning.hold(was.last_call.register, parsed, was.memory) returns held {
+    succeeds
+      and identical(result.last_call, held)
+      and follows(result, was.memory, was.last_call.register, parsed)
+  }
+
   claim every before: Register {
     if succeeds and counts_once(before, old self) { counts_once(before, result) }
   }
@@ -42,6 +76,13 @@ pub fn Day.after_later(take self, written: Str) -> Day {
 }
 
 fn after_call(before: Register, parsed: Sheet, take earlier: Memory) -> Day {
+  proved require parsed.call_number == 1 or is_next_call(before.date, before.call_number, parsed)
+
+  claim succeeds == (morning.hold(before, parsed, old earlier) returns _)
+  claim if succeeds and morning.hold(before, parsed, old earlier) returns held {
+    identical(result.last_call, held) and follows(result, old earlier, before, parsed)
+  }
+
   held = morning.hold(before, parsed, earlier)
   var remembered = earlier
   remembered.record(before.line.trucks, parsed, held.penalties.map(minute => minute.number))

@@ -1,6 +1,6 @@
 // What a later call has to know of the day's earlier ones, apart from the line that they left.
 import ./loads { Load }
-import ./promises { delivers, said_no, says_no, was_counted, was_delivered }
+import ./promises { declines, delivers, refuses, remembers, said_no, was_counted, was_delivered }
 import ./sheet { Sheet }
 import ./trucks { Number, Truck, is_one_truck, is_same_truck }
 
@@ -20,19 +20,7 @@ pub data Memory {
 // Adds a call that has been held. `before` is the line when that call began, and `decliners`
 // are the trucks whose declines it counted.
 pub fn Memory.record(edit self, before: [Truck], sheet: Sheet, decliners: [Number]) {
-  claim every load: Load {
-    was_delivered(@delivered, load)
-      == (was_delivered(old @delivered, load)
-        or any truck in before { delivers(truck, load, sheet) })
-  }
-
-  claim every number: Number {
-    every load: Load {
-      said_no(@noes, number, load)
-        == (said_no(old @noes, number, load) or says_no(number, load, before, sheet))
-    }
-  }
-
+  claim remembers(self, old self, before, sheet)
   claim every number: Number {
     was_counted(@counted, number)
       == (was_counted(old @counted, number)
@@ -46,10 +34,8 @@ pub fn Memory.record(edit self, before: [Truck], sheet: Sheet, decliners: [Numbe
     if not @offered.any(load => load.name == entry.load.name) { @offered.push(entry.load) }
   }
 
-  @delivered.append(
-    jobs_of(before.filter(truck => truck.has_job() and brings_back_job(truck.number, sheet)))
-  )
-  @noes.append(sheet.loads.map(entry => declines_of(entry.load, sheet)))
+  @delivered.append(deliveries(before, sheet))
+  @noes.append(declines_on(sheet))
   @noes.append(refusals(before, sheet))
   @counted.extend(decliners)
   @counted.append(sheet.outcomes.filter(entry => entry.what is :refused).map(entry => entry.number))
@@ -61,6 +47,16 @@ pub fn Memory.has_counted(self, number: Number) -> Bool {
   @counted.any(other => is_same_truck(number, other))
 }
 
+fn declines_on(sheet: Sheet) -> List<Noes> {
+  claim every number: Number {
+    every load: Load {
+      said_no(result, number, load) == declines(number, load, sheet)
+    }
+  }
+
+  sheet.loads.map(entry => declines_of(entry.load, sheet))
+}
+
 fn declines_of(load: Load, sheet: Sheet) -> Noes {
   Noes {
     load,
@@ -69,6 +65,12 @@ fn declines_of(load: Load, sheet: Sheet) -> Noes {
 }
 
 fn refusals(before: [Truck], sheet: Sheet) -> List<Noes> {
+  claim every number: Number {
+    every load: Load {
+      said_no(result, number, load) == refuses(number, load, before, sheet)
+    }
+  }
+
   refusers = before.filter(
     truck => sheet.outcomes.any(entry => entry.number == truck.number and entry.what is :refused)
   )
@@ -76,7 +78,19 @@ fn refusals(before: [Truck], sheet: Sheet) -> List<Noes> {
 }
 
 pub fn Memory.noes_to(self, load: Load) -> List<Number> {
+  claim every number: Number {
+    said_no(@noes, number, load) == any other in result { is_one_truck(number, other) }
+  }
+
   @noes.filter(each => each.load.is_same_as(load)).flat_map(each => each.numbers)
+}
+
+fn deliveries(before: [Truck], sheet: Sheet) -> List<TruckLoad> {
+  claim every load: Load {
+    was_delivered(result, load) == any truck in before { delivers(truck, load, sheet) }
+  }
+
+  jobs_of(before.filter(truck => truck.has_job() and brings_back_job(truck.number, sheet)))
 }
 
 // A truck that's freed from its job can also be `back` on that sheet, from leave.

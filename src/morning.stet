@@ -81,7 +81,7 @@ pub fn hold(before: Register, sheet: Sheet, today: Memory = Memory {}) -> Mornin
     calls_are_fair(result.calls, opened.line.trucks, before.line.trucks, sheet, today)
   }
 
-  // Rule 2 again: a job from an earlier morning is neither lost nor joined by a second.
+  // Rules 2 and 12: a job from an earlier call is neither lost nor joined by a second.
   claim every truck in before.line.trucks {
     if succeeds and is_still_busy(truck, sheet) {
       has_same_job(truck, result.register.line.trucks)
@@ -165,6 +165,14 @@ pub fn hold(before: Register, sheet: Sheet, today: Memory = Memory {}) -> Mornin
     }
   }
 
+  // Nor is it told of a second, even if its count has been cleared in between.
+  claim if succeeds {
+    counts_no_second(result.minutes, today) and every minute in result.penalties {
+      not was_counted(today.counted, minute.number)
+        and not says(sheet.outcomes, minute.number, :refused)
+    }
+  }
+
   // Rule 9. No truck is given the load that it has just refused, under any spelling of its number.
   claim if succeeds {
     every truck in before.line.trucks {
@@ -211,6 +219,7 @@ pub fn hold(before: Register, sheet: Sheet, today: Memory = Memory {}) -> Mornin
   // today.
   due = decliners_of(list, calls, sheet.outcomes, sheet.call_number > 1, today)
   penalties = count_declines(edit list, due, rules)
+  prove every truck in due { is_first_counted(truck.number, sheet, penalties, today) }
   proof if offers_each_load_once(sheet) {
     loads_have_one_truck(list.trucks, before.line.trucks, calls, sheet, rules)
   }
@@ -224,6 +233,12 @@ spec fn is_first_counted(number: Number, sheet: Sheet, penalties: [Minute], toda
   not was_counted(today.counted, number)
     and (says(sheet.outcomes, number, :refused)
       or any minute in penalties { minute.number == number })
+}
+
+spec fn counts_no_second(minutes: [Minute], today: Memory) -> Bool {
+  every minute in minutes {
+    if minute.event is :refused(_) | :declined(_) { not was_counted(today.counted, minute.number) }
+  }
 }
 
 // How things stand when the first load is called.
@@ -248,6 +263,7 @@ pub fn open(before: Register, sheet: Sheet, today: Memory) -> Opening {
   }
 
   claim if succeeds { adds_no_double(before.line.trucks, result.line.trucks) }
+  claim if succeeds { counts_no_second(result.minutes, today) }
 
   var rules = before.rules, list = copy before.line
   for done, change in sheet.rule_changes {
@@ -330,6 +346,7 @@ fn settle_all(
   claim succeeds == outcomes_fit(old list.trucks, outcomes)
   claim if succeeds {
     is_after_outcomes(list.trucks, old list.trucks, outcomes, today, rules)
+      and counts_no_second(result, today)
   }
 
   var minutes = List<Minute>()
@@ -337,6 +354,7 @@ fn settle_all(
     // The entries so far have fitted, or the loop would have failed at one.
     invariant outcomes_fit(old list.trucks, outcomes[..done])
     invariant is_after_outcomes(list.trucks, old list.trucks, outcomes[..done], today, rules)
+    invariant counts_no_second(minutes, today)
 
     is_excused = entry.what is :refused
       and (today.has_counted(entry.number)
@@ -396,6 +414,10 @@ fn settle(edit list: Line, entry: Entry<Outcome>, is_excused: Bool, rules: Rules
 fn take_notices(edit list: Line, notices: [Entry<Notice>]) -> List<Minute> {
   claim succeeds == notices_fit(old list.trucks, [], notices)
   claim if succeeds { is_after_notices(list.trucks, old list.trucks, notices) }
+  claim if succeeds {
+    result.all(minute => minute.event is not :refused(_) | :declined(_))
+  }
+
   claim adds_no_double(old list.trucks, list.trucks)
 
   var minutes = List<Minute>()
@@ -576,9 +598,7 @@ fn decliners_of(
 fn count_declines(edit list: Line, due: [Truck], rules: Rules) -> List<Minute> {
   proved require is_distinct(due)
   claim is_after_declines(list.trucks, old list.trucks, due, rules)
-  claim every truck in due {
-    any minute in result { minute.number == truck.number }
-  }
+  claim result.map(minute => minute.number) == due.map(truck => truck.number)
 
   var penalties = List<Minute>()
   for done, truck in due {

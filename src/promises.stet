@@ -33,10 +33,8 @@ pub spec fn is_unwilling(
   today: Memory,
 ) -> Bool {
   says(sheet.declines, number, load.name)
+    or refuses(number, load, before, sheet)
     or said_no(today.noes, number, load)
-    or any truck in before {
-      refused_load(truck, load, sheet) and is_one_truck(number, truck.number)
-    }
 }
 
 pub spec fn said_no(noes: [Noes], number: Number, load: Load) -> Bool {
@@ -45,16 +43,20 @@ pub spec fn said_no(noes: [Noes], number: Number, load: Load) -> Bool {
   }
 }
 
-// True if the sheet enters the truck, under any spelling, as declining or refusing the same load.
-pub spec fn says_no(number: Number, load: Load, before: [Truck], sheet: Sheet) -> Bool {
-  (any entry in sheet.declines {
-    is_one_truck(number, entry.number) and any offered in sheet.loads {
-      offered.load.name == entry.what and is_one_load(offered.load, load)
+// True if the sheet enters the truck, under any spelling, as declining the same load.
+pub spec fn declines(number: Number, load: Load, sheet: Sheet) -> Bool {
+  any offered in sheet.loads {
+    is_one_load(offered.load, load) and any entry in sheet.declines {
+      entry.what == offered.load.name and is_one_truck(number, entry.number)
     }
-  })
-    or any truck in before {
-      refused_load(truck, load, sheet) and is_one_truck(number, truck.number)
-    }
+  }
+}
+
+// Likewise for refusing it.
+pub spec fn refuses(number: Number, load: Load, before: [Truck], sheet: Sheet) -> Bool {
+  any truck in before {
+    refused_load(truck, load, sheet) and is_one_truck(number, truck.number)
+  }
 }
 
 pub spec fn is_free(truck: Truck, earlier: [Call]) -> Bool {
@@ -439,4 +441,21 @@ pub spec fn gives_up_place(
     job_of(truck) is some(job) and not job.keeps_place and not is_released(truck.number, outcomes)
   says(notices, truck.number, :remove)
     or (says(notices, truck.number, :back) and (is_on_leave or used_turn))
+}
+
+// True if `now` has the deliveries and the noes of `earlier` and of this sheet, and no others.
+pub spec fn remembers(now: Memory, earlier: Memory, before: [Truck], sheet: Sheet) -> Bool {
+  (every load: Load {
+    was_delivered(now.delivered, load)
+      == (was_delivered(earlier.delivered, load)
+        or any truck in before { delivers(truck, load, sheet) })
+  })
+    and every number: Number {
+      every load: Load {
+        said_no(now.noes, number, load)
+          == (said_no(earlier.noes, number, load)
+            or declines(number, load, sheet)
+            or refuses(number, load, before, sheet))
+      }
+    }
 }
