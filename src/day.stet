@@ -4,7 +4,7 @@ import ./memory { Memory }
 import ./morning { Morning, Register }
 import ./promises { is_next_call, refusals_of, remembers, was_counted }
 import ./sheet { LaterCall, Sheet }
-import ./trucks { Number }
+import ./trucks { Number, is_one_truck }
 
 // `memory` covers all the calls so far, including the last.
 pub type Day { date: time.Date, pub readonly last_call: Morning, pub readonly memory: Memory }
@@ -19,20 +19,19 @@ pub spec fn counts_once(before: Register, today: Day) -> Bool {
   }
 }
 
-// True if the day remembers all that it did before its last call, and what that call adds. A truck
-// whose count rose hadn't been counted before, and is remembered as counted.
+// True if the day remembers just what it did before its last call, and what that call adds.
 pub spec fn follows(today: Day, earlier: Memory, before: Register, parsed: Sheet) -> Bool {
   remembers(today.memory, earlier, before.line.trucks, parsed) and every number: Number {
-    (was_counted(today.memory.counted, number) or not was_counted(earlier.counted, number))
-      and refusals_of(today.last_call.register.line.trucks, number)
-        <= refusals_of(before.line.trucks, number)
-          + if was_counted(today.memory.counted, number)
-              and not was_counted(earlier.counted, number) {
-                1
-              } else {
-                0
-              }
+    was_counted(today.memory.counted, number)
+      == (was_counted(earlier.counted, number) or is_counted_at(number, today.last_call, parsed))
   }
+}
+
+spec fn is_counted_at(number: Number, held: Morning, parsed: Sheet) -> Bool {
+  (any minute in held.penalties { is_one_truck(number, minute.number) })
+    or any entry in parsed.outcomes {
+      entry.what is :refused and is_one_truck(number, entry.number)
+    }
 }
 
 pub fn begin(before: Register, written: Str) -> Day {
