@@ -26,11 +26,11 @@ The morning is call 1. Rules 1 to 10 hold of each later call as they do of a mor
 - A decline doesn't count if the truck takes another load at the same call. Refusing an allotment
   counts before that call's loads are called, unless the truck has been counted that day. A counted
   refusal isn't withdrawn because the truck takes a load at a later call.
-- A truck that's been counted isn't counted again that day, even if its count has been cleared since,
-  or it's removed and joins again under any spelling.
+- A truck that's been counted isn't counted again that day, even if its count has been cleared
+  since, or it's removed and joins again under any spelling.
 - A truck on leave doesn't keep its place. It comes back at the end of the line.
-- A load that nobody takes isn't called unless the clerk offers it again: by `again` on the same day,
-  or by `load` on another.
+- A load that nobody takes isn't called unless the clerk offers it again: by `again` on the same
+  day, or by `load` on another.
 - `again` is only for a load that was offered today. A load from an earlier day that's canceled or
   refused is offered by `load`, if its name hasn't been used today.
 - A `canceled` or `refused` frees a load from that one allotment. If the truck then gets the load
@@ -49,9 +49,9 @@ The morning is call 1. Rules 1 to 10 hold of each later call as they do of a mor
 - Declines are counted after the last load has been called. Trucks that lose their places then keep
   their order among themselves.
 - A truck that's entered as `refused` gets no second refusal for declining on the same sheet.
-- A load that's refused, or was declined at an earlier call that day, is kept from its truck under any
-  spelling of the number, so also if the truck is removed and joins again, or an old book lists it
-  twice. Neither spelling gets a second refusal.
+- A load that's refused, or was declined at an earlier call that day, is kept from its truck under
+  any spelling of the number, so also if the truck is removed and joins again, or an old book lists
+  it twice. Neither spelling gets a second refusal.
 - Lowering the limit on refusals moves nobody until their next refusal, which may be a `refused` on
   the same sheet.
 - A decline or a refusal lasts for the rest of its day. It's counted, like a written decline, at a

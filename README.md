@@ -3,7 +3,7 @@
 `turns` keeps a truck owners' union's turn list from day to day. Each morning the clerk writes a
 sheet with yesterday's outcomes, the trucks reporting back and the loads on offer. `turns` applies
 it to the saved line, and prints the allotments, the reason for every truck that was passed over,
-and the new line.
+and the new line. Loads and refusals that come in after that go on the sheet of a later call.
 
 ## Running it
 Build it with `stet build -o tmp/turns`. Then:
@@ -12,13 +12,17 @@ Build it with `stet build -o tmp/turns`. Then:
     tmp/turns morning examples/friday.txt              # five trucks join, and two get loads
     tmp/turns morning examples/saturday.txt --dry-run  # prints the report, and saves nothing
     tmp/turns morning examples/saturday.txt            # prints what's in examples/saturday.out
+    tmp/turns later examples/noon.txt                  # call 2: prints what's in examples/noon.out
     tmp/turns line                                     # the line as it stands
-    tmp/turns report                                   # the last morning's report again
-    tmp/turns undo 2027-01-09                          # takes the last morning back
+    tmp/turns report                                   # the last call's report again
+    tmp/turns report --call 1                          # the morning's report again
+    tmp/turns undo 2027-01-09 --call 2                 # takes call 2 back
+    tmp/turns undo 2027-01-09                          # takes the morning back
 
 Use a dry run to see whose turn it is, add a `declines` entry for each driver who says no, and then
-enter the sheet. To correct a morning, or to add a late load, undo it and enter the mended sheet.
-The book only keeps the last morning, so keep the sheets and reports as the union's record.
+enter the sheet. To correct a call, undo it and enter the mended sheet. Only the last call can be
+undone, so go back one by one. Once a morning is undone, the day before takes no more calls. The
+book only keeps the last day's calls, so keep the sheets and reports as the union's record.
 `--book FILE` names another book.
 
 The exit code is 1 if a sheet or an undo is refused or there's no report to print, 2 for trouble
@@ -28,8 +32,9 @@ with a file or the command line, and 3 if the command was carried out but its ou
 A sheet is a UTF-8 text file with one entry on each line. Capitals (A to Z) don't matter, and a line
 that starts with `#` is a comment. If any entry is wrong, its line is reported and nothing is saved.
 
-It begins with its date, which has to be 1 to 28 days after the book's. After a longer break, step
-forward with sheets that have only a date. A book's first sheet may have any date.
+A morning's sheet begins with its date, which has to be 1 to 28 days after the book's. After a
+longer break, step forward with sheets that have only a date. A book's first sheet may have any
+date.
 
 | Entry | Meaning |
 |-|-|
@@ -50,6 +55,7 @@ forward with sheets that have only a date. A book's first sheet may have any dat
 | `remove TRUCK` | It has left the union. |
 | **Loads** | |
 | `load L1 open/container 12t 310km national to Delhi` | A name, the bodies that will do, the weight, the distance, the permit needed and the destination. |
+| `again L1` | At a later call only: calls a load that an earlier call offered today. |
 | `declines TRUCK L1 L2` | It's unwilling to carry these loads. |
 
 However the sheet is arranged, the four groups are applied in that order, and each group in the
@@ -62,8 +68,8 @@ digits is read as a number. So `PB8AB123` can't join while `PB08AB0123` is liste
 printed as they joined, and every other entry needs the zeros as they're listed.
 
 Each load goes to the first waiting truck that has one of its bodies, enough capacity and the
-permit, and hasn't declined it. A truck that declines a load in its turn, and takes no other that
-morning, gets one refusal. NOTES.md has the finer points.
+permit, and hasn't declined it. A truck that declines a load in its turn, and takes no other at that
+call, gets one refusal. NOTES.md has the finer points.
 
 Two loads are **the same** if they have the same name, bodies (in any order), weight, distance,
 permit and destination, capitals A to Z aside. If a sheet enters a truck as `refused` and offers the
@@ -74,50 +80,101 @@ began, unless it enters that truck as `canceled` or `refused`. That holds even i
 back on that sheet. A new load just like it needs another name, but a name such as L1 can be used
 daily for different loads.
 
+## A day with a later call
+The morning is call 1. On Saturday morning above, Gurdev Singh declined S1, and it went to Mohan
+Lal. At noon the clerk writes examples/noon.txt:
+
+    date 2027-01-09 call 2
+
+    # Mohan Lal has backed out, and the mill has phoned with another load.
+    refused PB11AB1004
+    again S1
+    load S2 open 9t 60km state to Moga
+
+`turns later` takes `--dry-run` and `--book` as `morning` does. Its report begins:
+
+    Turn list of 2027-01-09, call 2
+    Rules: short-km 100, short-trips 2, refusals 3
+
+    Outcomes and reports
+      PB11AB1004  refused its allotment: refusal 1 of 3, keeps its place
+
+    Allotments
+      S1  15t to Indore, 980km  PB11AB1005  Ravi Yadav
+      S2  9t to Moga, 60km      PB11AB1001  Gurdev Singh
+
+    Passed over for S1
+      PB11AB1001  declined the load
+      PB11AB1002  carries 9t, load is 15t
+      PB11AB1003  body is tanker, load needs open or container
+      PB11AB1004  declined the load
+
+A later sheet begins with the book's date and the next call's number. It takes every entry but
+`rule`, and is applied to the line as the last call left it. Only its own loads are called, so
+nobody's load changes unless the sheet enters that truck as `canceled`, `refused` or `back`.
+
+Until the next morning:
+- **A name means one load.** A `load` can't have a name that was offered earlier today. `again`
+  needs such a name, and can have it once on a sheet.
+- **A load has one truck.** `load` and `again` are refused if a truck has had the same load at any
+  time today, even one that's back, unless it was entered as `canceled` or `refused` for that load.
+- **A no stands.** A truck that was entered as declining or refusing a load is taken to decline the
+  same load at every later call, whether or not the load reached it before.
+- **A truck gets one refusal at most.** After that, a `refused` frees it and says "already counted
+  today", and a decline gets no row under "Refusals counted".
+
 ## Slips that go unnoticed
 - **Spellings.** A wrong, missing or swapped character makes another truck, as does the letter O for
   a zero. Hyphens are dropped first, so a zero after a hyphen between digits isn't a leading one:
   `PB-08-0123` and `PB-8-123` can both join. For the same reason, `PB-1-1234` and `PB-11-234` are
   taken as one truck. Nothing warns of two spellings that are in a book already.
-- **Refused loads.** A refusal is remembered only on its own sheet, and only for the same load. If
-  the load is offered on a later morning, or with any detail changed, it can go back to that truck
+- **Refused loads.** A refusal is remembered only on its own day, and only for the same load. If
+  the load is offered on a later day, or with any detail changed, it can go back to that truck
   unless there's a `declines`.
 - **Repeated loads.** A load gets a second truck if it's offered under another name, even on the
   same sheet, or with any detail changed, such as `New Delhi` for `Delhi` or `311km` for `310km`. It
-  also does if its truck reported back on an earlier morning, since the book keeps no finished jobs.
+  also does if its truck reported back on an earlier day, since the book keeps no older jobs.
 - **Dates.** The clock isn't consulted, so a wrong date is accepted on a book's first sheet, or if
   it's within the 28 days. Undo it before the next morning is entered.
 
 ## What's proved, and what's tested
-Proved of a whole morning, for every line and every sheet once it has been read. The numbers are
-those of the rules in NOTES.md. The claims are on `hold` in src/morning.stet, and for rule 7 also in
-src/book.stet and src/main.stet.
+Proved of a whole call, the morning or a later one, for every line and every sheet once it has been
+read. The numbers are those of the rules in NOTES.md. The claims are on `hold` in src/morning.stet,
+for what a day remembers in src/day.stet, and for rules 7 and 11 also in src/book.stet and
+src/main.stet.
 1. The loads are called in order, and none goes past a waiting truck that's eligible, hasn't
    declined it and hasn't taken an earlier one.
-2. A load goes only to such a truck, which ends the morning with it. A truck that has a job keeps
+2. A load goes only to such a truck, which ends the call with it. A truck that has a job keeps
    it, and gets no other, until it's entered as canceled, refused or back.
 3. Each waiting truck that a load goes past is given a reason, and the reason is true.
 4. Each truck's number is on the list once. Whether it's listed, and its owner, vehicle and status,
    are just what the entries about it and the load that it took make them.
 5. From its allotment until its job ends, no truck that was behind it, or joins later, gets ahead of
-   it. If the shipper cancels, it waits in that place for the same morning's loads, unless that
+   it. If the shipper cancels, it waits in that place for the same call's loads, unless that
    sheet also has an `on-leave` or a `remove` for it.
-6. Nobody overtakes a truck that began the day listed, unless it's removed, comes back from leave or
-   from a trip that used its turn, or reaches the limit on refusals. A morning counts one refusal at
+6. Nobody overtakes a truck that began the call listed, unless it's removed, comes back from leave
+   or from a trip that used its turn, or reaches the limit on refusals. A call counts one refusal at
    most against it, and only if it refused its allotment, or declined a load in its turn and took no
    other. A job keeps a place exactly when it's short and the truck is under the limit on short
    trips. The limits change only as the sheet's `rule` entries say.
-7. A sheet is accepted exactly when it's the book's first or is dated 1 to 28 days after the book,
-   each entry fits what its truck is doing, and each join and load fits as in 8 and 10. The book
-   then gets the whole morning, and otherwise doesn't change. An undo puts back the line, the rules
-   and the date from before it. A dry run writes no file.
+7. A morning's sheet is accepted exactly when it's the book's first or is dated 1 to 28 days after
+   the book, each entry fits what its truck is doing, and each join and load fits as in 8 and 10. A
+   later sheet has to fit likewise, and is accepted only as the next call of the book's date. The
+   book then gets the whole call, and otherwise doesn't change. Only the last call can be undone.
+   Undoing a morning puts back the line, the rules and the date from before it, and undoing a later
+   call leaves what the day's other sheets make them. A dry run writes no file.
 8. A `join` fits exactly when no number that's then on the list is the same but for leading zeros.
-   So a morning ends with two spellings of a number only if it began with both.
-9. No load goes to a truck that the sheet says refused the same load. In 1 to 3, that truck counts
-   as having declined it.
-10. A load fits exactly when every truck that began the day with the same load is entered as
-    canceled or refused. If the sheet doesn't offer one load twice, only its taker ends the morning
-    with it. Refusing a second load of one name is part of reading the sheet, and is only tested.
+   So a call ends with two spellings of a number only if it began with both.
+9. No load goes to a truck that the sheet says refused the same load, or that an earlier sheet that
+   day says declined or refused it. In 1 to 3, that truck counts as having declined it.
+10. A load fits exactly when every truck that began the call with the same load is entered as
+    canceled or refused, and no truck came back from carrying it at an earlier call that day. If the
+    sheet doesn't offer one load twice, only its taker ends the call with it. Refusing a second load
+    of one name is part of reading the sheet, and is only tested.
+11. A truck's count of refusals ends every call at most one higher than it began the day. Once it
+    has been entered as refused or had a decline counted, under any spelling, no later call that day
+    reports a refusal as counted against it, raises its count or sends it to the back for refusing.
+12. This is the second half of 2.
 
 Proved of each step alone, in src/line.stet: what it changes, and that no other truck changes or
 moves. So joining, leave, a trip that used its turn and a refusal at the limit end at the back, and
@@ -125,20 +182,25 @@ the counts of refusals and short trips rise and clear as NOTES.md says.
 
 The proofs stop at the sheet's text, the report's text and the book's file. They also don't show
 that a command never crashes. Only tested:
-- Reading the sheet, and wording the report, including its lists of trucks and of what happened.
+- Reading the sheet, including which load an `again` calls, the rules on names, and that a later
+  sheet has no `rule`.
+- Wording the report, including its lists of trucks and of what happened.
   Likewise the line, the truck and the dates that a refused sheet's message gives.
-- That a morning counts every refusal that it should, keeps the count of short trips right, and
+- That a call counts every refusal that it should, keeps the count of short trips right, and
   clears both counts when it should. Also that it sends to the back every truck that it should, and
   in the right order, and that a truck that refused isn't counted again under another spelling.
-- Those are compared, by the whole report, with a separate model, over generated weeks of mornings.
-  The sheets are in mixed order and some have a wrong entry. Shorter runs go through the real
-  commands, with dry runs, undos and reprints.
-- That a book reads back as it was saved.
-- Saving a morning or an undo whole or not at all, through simulated kills, power cuts and disk
+- Those are compared, by the whole report, with a separate model, over generated weeks of mornings
+  and days of up to seven calls. The sheets are in mixed order and some have a wrong entry. Shorter
+  runs go through the real commands, with dry runs, undos and reprints.
+- That a book reads back as it was saved, that a day with later calls is printed again as it first
+  was, and that a later call counts once against a truck that an old book lists twice.
+- Saving a call or an undo whole or not at all, through simulated kills, power cuts and disk
   failures, and with two commands at once.
 - Size: a morning with 10,000 trucks and 1,000 loads takes about a second. If every load passes over
-  most of them, it takes about 4 seconds and 2 GB of memory, and the report is 500 MB.
+  most of them, it takes about 4 seconds and 2 GB of memory, and the report is 500 MB. `later`,
+  `report` and undoing a later call work the day out again from its sheets, so each takes about as
+  long as the day's calls together, or twice that for `report --call`.
 
 Checked on every run: a book that's malformed, or lists a number twice in one spelling, is refused
-and left alone. `report` also checks that the saved line follows from the last sheet. Other edits
-made to the book by hand aren't noticed.
+and left alone. `report` and `later` also check that the saved line follows from the day's sheets.
+Other edits made to the book by hand aren't noticed.

@@ -1,5 +1,5 @@
 #!/bin/sh
-# Takes the built program through the two mornings in examples/, and checks its exit codes.
+# Takes the built program through the three calls in examples/, and checks its exit codes.
 set -eu
 examples=$(dirname "$0")/../examples
 
@@ -19,6 +19,14 @@ diff "$examples/saturday.out" out
 expect_exit 1 morning "$examples/saturday.txt"
 expect_exit 0 report
 diff "$examples/saturday.out" out
+expect_exit 1 morning "$examples/noon.txt"
+expect_exit 0 later "$examples/noon.txt"
+diff "$examples/noon.out" out
+expect_exit 1 later "$examples/noon.txt"
+expect_exit 0 report --call 1
+diff "$examples/saturday.out" out
+expect_exit 1 undo 2027-01-09
+expect_exit 0 undo 2027-01-09 --call 2
 expect_exit 0 undo 2027-01-09
 expect_exit 0 morning "$examples/saturday.txt"
 diff "$examples/saturday.out" out
