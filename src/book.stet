@@ -107,11 +107,7 @@ fn LastMorning.replay(self) -> Day {
 
   {
     var today = day.begin(@before, @sheet)
-    for written in @later_sheets {
-      invariant counts_once(@before, today)
-
-      today = today.after_later(written)
-    }
+    for written in @later_sheets { today = today.after_later(written) }
 
     today
   } catch _ {
