@@ -1,15 +1,16 @@
 # Notes
 
 ## Open questions for the owner
-- Rule 11 and "days with only a morning print as now" clash if an old book lists one truck under two
-  spellings, and both turn a load down on the morning's sheet. That morning counts one refusal
-  against each spelling, as it did before. Should it count just one, as a later call does?
+- Rules 9 and 13 clash if one sheet enters a truck as `refused`, calls that load and has the truck's
+  `accepts` for it. Rule 9 is kept: that call passes the truck over, so the load may go to another,
+  and the withdrawal holds from the next call on. Should the truck be called on that sheet too?
 
 ## Rules that must always hold
 The morning is call 1. Rules 1 to 10 hold of each later call as they do of a morning.
 
 1. My truck is never passed over for a load that it's eligible and willing to carry.
-2. My truck is never given a load that it can't carry or has declined, or two loads at once.
+2. My truck is never given a load that it can't carry, or two loads at once, or a load that it has
+   declined, unless it has withdrawn that no.
 3. If my truck is passed over, I'm told the reason, and the reason is true.
 4. My truck appears once, either waiting, allotted or away.
 5. If the shipper cancels, my truck returns ahead of every waiting truck that was behind it.
@@ -21,6 +22,9 @@ The morning is call 1. Rules 1 to 10 hold of each later call as they do of a mor
 11. However many calls a day has, it counts at most one refusal against my truck.
 12. A later call never takes away or changes my load unless its sheet enters my truck as canceled,
     refused or back.
+13. Once I've withdrawn my no, the load isn't called past my truck on account of it. Rule 9 comes
+    first, on the one sheet that says my truck refused the load.
+14. Another truck's `accepts` never withdraws my no.
 
 ## Other rules
 - A decline doesn't count if the truck takes another load at the same call. Refusing an allotment
@@ -54,8 +58,11 @@ The morning is call 1. Rules 1 to 10 hold of each later call as they do of a mor
   it twice. Neither spelling gets a second refusal.
 - Lowering the limit on refusals moves nobody until their next refusal, which may be a `refused` on
   the same sheet.
-- A decline or a refusal lasts for the rest of its day. It's counted, like a written decline, at a
-  later call whose load reaches the truck. On another day the load has to be declined again.
+- A decline or a refusal lasts for the rest of its day, unless an `accepts` withdraws it. Until then
+  it's counted, like a written decline, at a later call whose load reaches the truck. On another day
+  the load has to be declined again.
+- An `accepts` also withdraws a `declines` on its own sheet, whichever is written first.
+- An `accepts` needs the number as it's listed, and withdraws the truck's no under every spelling.
 - Only a waiting truck can decline a load or go on leave. But a `declines` for the load that a truck
   refused on that sheet is accepted even if the truck goes on leave or is removed.
 - A truck with a job can't be amended or removed.
@@ -66,12 +73,14 @@ The morning is call 1. Rules 1 to 10 hold of each later call as they do of a mor
 - A `join` is judged by the list as it stands at that entry. So a truck that's been removed, even
   higher up the same sheet, may join under another spelling.
 - A book that an earlier version saved may list a truck under two spellings. Both take turns until
-  the clerk removes one.
+  the clerk removes one. If both say no at one call, even the morning, the refusal is counted
+  against the first that's entered as `refused`, or else the first in line whose decline counts.
 - Such a book may also have one load on two trucks. It can be offered again only once each of them
   is entered as `canceled` or `refused`, or reported back on an earlier day.
-- If an earlier version accepted a book's last sheet, and this one would refuse it or allot it
-  differently, `report` and `later` say that the line doesn't follow from it. The other commands
-  work.
+- If an earlier version accepted a book's last sheet, and this one would refuse it, or allot or
+  count it differently, `report` and `later` say that the line doesn't follow from it. That includes
+  a morning that counted both spellings of a truck. The other commands work, and undoing a later
+  call leaves what this version makes of the day's other sheets.
 - A sheet's lines end with LF or CR LF. An entry with any other line break or an invisible control
   character is refused, and so is a comment with such a line break in the middle.
 - A sheet that's cut short is accepted if what's left of it makes sense.
