@@ -274,16 +274,87 @@ test "a truck that an old book lists twice refuses under both spellings, and is 
   })
 }
 
-test "a later call counts once against a truck that an old book lists twice" with scenarios {
+test "any call counts once against a truck that an old book lists twice" with scenarios {
   with_double(() => {
     loads = "load L1 open 14t 310km national to Delhi\nload L2 open 8t 45km state to Khanna"
-    (morning, noon) = each(
+    (command, heading) = each(("later", "2027-01-09 call 2"), ("morning", "2027-01-10"))
+    (first, second) = each(
       (loads, "refused PB08AB0123\nrefused PB8AB123"),
       ("", "{loads}\ndeclines PB08AB0123 L1 L2\ndeclines PB8AB123 L1 L2"),
     )
-    expect enter("date 2027-01-09\non-leave PB11AB1003\n{morning}").exit_code == 0
-    write_file("sheet", "date 2027-01-09 call 2\n{noon}")
-    expect run_command("later sheet").stdout.count("refusal 1 of 3") == 1
+    expect enter("date 2027-01-09\non-leave PB11AB1003\n{first}").exit_code == 0
+    write_file("sheet", "date {heading}\n{second}")
+    expect run_command("{command} sheet").stdout.count("refusal 1 of 3") == 1
+  })
+}
+
+// In this old book, the two spellings are at the head of the line.
+const book_with_double_first = concat([
+  `{"register":{"date":"2027-01-08","rules":{"short_km":100,"short_trips":2,"refusals":3},`,
+  `"line":{"trucks":[{"number":"PB08AB0123","owner":"Gurdev Singh","vehicle":{"body":"open",`,
+  `"capacity":16.0,"permit":"national"},"status":"waiting","short_trips":0,"refusals":0},`,
+  `{"number":"PB8AB123","owner":"Gurdev Singh","vehicle":{"body":"open","capacity":16.0,`,
+  `"permit":"national"},"status":"waiting","short_trips":0,"refusals":0},`,
+  `{"number":"PB11AB1002","owner":"Harjit Kaur","vehicle":{"body":"open","capacity":16.0,`,
+  `"permit":"national"},"status":"waiting","short_trips":0,"refusals":0}]}},`,
+  `"last":{"before":{"rules":{"short_km":100,"short_trips":2,"refusals":3},"line":{"trucks":[]}},`,
+  `"sheet":"date 2027-01-08\njoin PB08AB0123 open 16t national Gurdev Singh\n`,
+  `join PB8AB123 open 16t national Gurdev Singh\njoin PB11AB1002 open 16t national Harjit Kaur\n"}}`,
+])
+
+const both_decline = """
+  date 2027-01-09
+  load L1 open 12t 310km national to Delhi
+  declines PB8AB123 L1
+  declines PB08AB0123 L1
+  """
+
+test "a morning counts the spelling that's first in line" with scenarios {
+  scenarios.run(main, autostart: false, files: [("turns.json", book_with_double_first[..])], () => {
+    expect enter(both_decline) == CommandResult {
+      stdout: """
+        Turn list of 2027-01-09
+        Rules: short-km 100, short-trips 2, refusals 3
+
+        Allotments
+          L1  12t to Delhi, 310km  PB11AB1002  Harjit Kaur
+
+        Passed over for L1
+          PB08AB0123  declined the load
+          PB8AB123    declined the load
+
+        Refusals counted
+          PB08AB0123  declined in its turn and took no load: refusal 1 of 3, keeps its place
+
+        Waiting, in order
+          1  PB08AB0123  Gurdev Singh  open 16t national  1 refusal
+          2  PB8AB123    Gurdev Singh  open 16t national
+
+        Allotted
+          PB11AB1002  Harjit Kaur  L1 of 2027-01-09  12t to Delhi, 310km  uses its turn
+
+        """,
+    }
+  })
+}
+
+test "a morning that counted both spellings has to be entered again before a later call"
+    with scenarios {
+  scenarios.run(main, autostart: false, files: [("turns.json", book_with_double_first[..])], () => {
+    entered = enter(both_decline)
+
+    // The version before this one left a refusal on the second spelling too.
+    saved = read_file("turns.json") else panic("the book was saved")
+    (head, some(rest)) = saved.cut_text(`"refusals": 0`) else panic("a spelling wasn't counted")
+    write_file("turns.json", head + `"refusals": 1` + rest)
+    expect run_command("line").stdout.count("1 refusal") == 2
+
+    write_file("noon", "date 2027-01-09 call 2")
+    expect run_command("later noon")
+      == complaint(2, "turns.json has a line that doesn't follow from its last sheet")
+    expect run_command("undo 2027-01-09").exit_code == 0
+    expect enter(both_decline) == entered
+    expect run_command("later noon").exit_code == 0
   })
 }
 

@@ -217,7 +217,7 @@ pub fn hold(before: Register, sheet: Sheet, today: Memory = Memory {}) -> Mornin
 
   // This waits until every load has been called, so that losing a place can't cost a truck a load
   // today.
-  due = decliners_of(list, calls, sheet.outcomes, sheet.call_number > 1, today)
+  due = decliners_of(list, calls, sheet.outcomes, today)
   penalties = count_declines(edit list, due, rules)
   prove every truck in due { is_first_counted(truck.number, sheet, penalties, today) }
   proof if offers_each_load_once(sheet) {
@@ -272,7 +272,7 @@ pub fn open(before: Register, sheet: Sheet, today: Memory) -> Opening {
     rules.change(change)
   }
 
-  var minutes = settle_all(edit list, sheet.outcomes, sheet.call_number > 1, today, rules)
+  var minutes = settle_all(edit list, sheet.outcomes, today, rules)
   prove every truck in list.trucks {
     standing(list.trucks, truck.number) is not none and is_listed(before.line.trucks, truck.number)
   }
@@ -339,7 +339,6 @@ fn mistake_at(line_number: Int, problem: Problem) -> Mistake {
 fn settle_all(
   edit list: Line,
   outcomes: [Entry<Outcome>],
-  is_later: Bool,
   today: Memory,
   rules: Rules,
 ) -> List<Minute> {
@@ -357,8 +356,7 @@ fn settle_all(
     invariant counts_no_second(minutes, today)
 
     is_excused = entry.what is :refused
-      and (today.has_counted(entry.number)
-        or (is_later and has_refusal(outcomes[..done], entry.number)))
+      and (today.has_counted(entry.number) or has_refusal(outcomes[..done], entry.number))
     event = settle(edit list, entry, is_excused, rules) catch e {
       fail mistake_at(entry.line_number, e)
     }
@@ -551,7 +549,6 @@ fn decliners_of(
   list: Line,
   calls: [Call],
   outcomes: [Entry<Outcome>],
-  is_later: Bool,
   today: Memory,
 ) -> List<Truck> {
   claim is_distinct(result)
@@ -585,9 +582,8 @@ fn decliners_of(
       and not has_refusal(counted, truck.number)
       and not today.has_counted(truck.number)
   )
-  if not is_later { return due }
 
-  // An old book may list a truck twice. A morning counts both spellings (see NOTES.md).
+  // An old book may list a truck twice, and only the first of its spellings is counted.
   due.filter(
     truck => due.first_where(other => is_same_truck(other.number, truck.number))?.number
       == truck.number
