@@ -165,3 +165,22 @@ test "each morning starts afresh" {
   expect after(["refused A"], eve: "{long}\n{short}\ndeclines A L1").waiting() == "A! C"
   expect after(["{short}\ndeclines A L2"], eve: "{long}\ndeclines A L1").waiting() == "A!!"
 }
+
+test "only a truck that's waiting, once the outcomes and reports are applied, can accept" {
+  (number, entries, message) = each(
+    ("A", "", "A is allotted L1, and isn't waiting"),
+    ("A", "departed A", "A is away with L1, and isn't waiting"),
+    ("A", "refused A\non-leave A", "A is on leave, and isn't waiting"),
+    ("B", "remove B", "B isn't on the list"),
+    ("D1", "join D01 open 16t national", "D1 isn't on the list"),
+  )
+  expect after([long, "accepts {number} L2\n{short}\n{entries}"]) fails Mistake(mistake)
+    and mistake == Mistake { line_number: 2, message }
+}
+
+test "an `accepts` with nothing to withdraw does nothing" {
+  (number, entries) =
+    each(("C", ""), ("A", "canceled A"), ("A", "departed A\nback A"), ("D", "join D open 9t state"))
+  expect after([long, "accepts {number} L2\n{short}\n{entries}"]).last_call
+    == after([long, "{short}\n{entries}"]).last_call
+}

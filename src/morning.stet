@@ -280,6 +280,7 @@ pub fn open(before: Register, sheet: Sheet, today: Memory) -> Opening {
   minutes.append(take_notices(edit list, sheet.notices))
 
   check_declines(list, before.line.trucks, sheet)
+  check_accepts(list, sheet.accepts)
   check_loads(before.line.trucks, sheet, today)
   Opening { rules, line: list, minutes }
 }
@@ -296,6 +297,14 @@ fn check_declines(list: Line, before: [Truck], sheet: Sheet) {
     list.check_waiting(entry.number) catch e {
       if not repeats_refusal(entry, before, sheet) { fail mistake_at(entry.line_number, e) }
     }
+  }
+}
+
+fn check_accepts(list: Line, entries: [Entry<Text>]) {
+  claim succeeds == entries.all(entry => standing(list.trucks, entry.number)?.status == :waiting)
+
+  for entry in entries {
+    list.check_waiting(entry.number) catch e { fail mistake_at(entry.line_number, e) }
   }
 }
 

@@ -321,6 +321,7 @@ pub spec fn sheet_fits(before: [Truck], sheet: Sheet, today: Memory) -> Bool {
   outcomes_fit(before, sheet.outcomes)
     and notices_fit(before, sheet.outcomes, sheet.notices)
     and sheet.declines.all(entry => decline_fits(entry, before, sheet))
+    and sheet.accepts.all(entry => as_entered(before, sheet, entry.number)?.status == :waiting)
     and sheet.loads.all(
       entry => load_fits(entry.load, before, sheet.outcomes)
         and not was_delivered(today.delivered, entry.load)

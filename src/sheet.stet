@@ -34,6 +34,7 @@ pub data Sheet {
   notices: List<Entry<Notice>> = [],
   loads: List<LoadEntry> = [],
   declines: List<Entry<Text>> = [],  // Each has the name of one of the loads.
+  accepts: List<Entry<Text>> = [],   // Likewise. A morning's sheet has none.
 }
 
 // Something on a sheet that the clerk has to put right.
@@ -91,16 +92,20 @@ pub fn parse(text: Str, later: LaterCall? = none) -> Sheet {
     fail Mistake { line_number: 1, message: "the sheet has no date" }
   }
 
-  for decline in sheet.declines {
-    if not sheet.loads.any(entry => entry.load.name == decline.what) {
+  check_load_names(sheet.declines, sheet.loads)
+  check_load_names(sheet.accepts, sheet.loads)
+  sheet
+}
+
+fn check_load_names(answers: [Entry<Text>], called: [LoadEntry]) {
+  for answer in answers {
+    if not called.any(entry => entry.load.name == answer.what) {
       fail Mistake {
-        line_number: decline.line_number,
-        message: "there's no load {decline.what} on this sheet",
+        line_number: answer.line_number,
+        message: "there's no load {answer.what} on this sheet",
       }
     }
   }
-
-  sheet
 }
 
 spec fn is_headed_for(sheet: Sheet, later: LaterCall?) -> Bool {
@@ -157,13 +162,13 @@ type Keyword =
   | load
   | again
   | declines
+  | accepts
   | rule
 
 const any_keyword =
   "departed, canceled, refused, back, on-leave, join, amend, remove, load, declines or rule"
 
-const any_later_keyword =
-  "departed, canceled, refused, back, on-leave, join, amend, remove, load, again or declines"
+const any_later_keyword = "departed, canceled, refused, back, on-leave, join, amend, remove, load, again, declines or accepts"
 
 fn Sheet.add(edit self, edit words: Words, line_number: Int, later: LaterCall?) {
   wanted = if later is none { any_keyword } else { any_later_keyword }
@@ -206,13 +211,12 @@ fn Sheet.add(edit self, edit words: Words, line_number: Int, later: LaterCall?) 
 
       @add_load(load, line_number)
     }
-    :declines => {
-      number = words.number()
-      loop {
-        @declines.push(Entry { line_number, number, what: words.load_name() })
-        if words.is_empty() { break }
-      }
+    :declines => @declines.append(read_answers(edit words, line_number))
+    :accepts if later is none => fail Mistake {
+      line_number,
+      message: "\"accepts\" is only for a later call's sheet",
     }
+    :accepts => @accepts.append(read_answers(edit words, line_number))
     :rule if later is not none => fail Mistake {
       line_number,
       message: "a rule can only be changed on a morning's sheet",
@@ -227,6 +231,16 @@ fn Sheet.add_load(edit self, take load: Load, line_number: Int) {
   }
 
   @loads.push(LoadEntry { line_number, load })
+}
+
+// Reads a truck and one or more loads' names, and returns an entry for each name.
+fn read_answers(edit words: Words, line_number: Int) -> List<Entry<Text>> {
+  number = words.number()
+  var answers = List<Entry<Text>>()
+  loop {
+    answers.push(Entry { line_number, number, what: words.load_name() })
+    if words.is_empty() { return answers }
+  }
 }
 
 fn read_vehicle(edit words: Words) -> Vehicle {

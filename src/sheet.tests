@@ -158,3 +158,26 @@ test "a later sheet can't change a rule, and isn't a morning's" {
   expect mistake_in(written)
     == `1: a morning's sheet has no call number. Enter a later call with "turns later"`
 }
+
+const two_loads = "load L1 open 1t 1km state to A\nload L2 open 1t 1km state to B"
+
+test "an `accepts` names one or more of the sheet's loads, above or below it" {
+  sheet = parse("date 2027-01-09 call 3\nAccepts pb-1 l2 L1\n{two_loads}\naccepts B L1", third_call)
+  expect sheet.accepts.map(entry => "{entry.line_number} {entry.number} {entry.what}")
+    == ["2 PB1 L2", "2 PB1 L1", "5 B L1"]
+  expect sheet.declines == []
+}
+
+test "a wrong `accepts` is reported with its line" {
+  (entry, message) = each(
+    ("accepts A L1 L3", "4: there's no load L3 on this sheet"),
+    ("accepts A", "4: expected a load's name, such as L1, but the line ends"),
+    ("accept A L1", "4: expected {any_later_keyword}, but found \"accept\""),
+  )
+  expect mistake_in("date 2027-01-09 call 3\n{two_loads}\n{entry}", third_call) == message
+}
+
+test "a morning's sheet can't have an `accepts`" {
+  expect mistake_in("date 2027-01-09\n{two_loads}\naccepts A L1")
+    == `4: "accepts" is only for a later call's sheet`
+}
