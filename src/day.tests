@@ -184,3 +184,65 @@ test "an `accepts` with nothing to withdraw does nothing" {
   expect after([long, "accepts {number} L2\n{short}\n{entries}"]).last_call
     == after([long, "{short}\n{entries}"]).last_call
 }
+
+const all_decline = "{long}\ndeclines A L1\ndeclines B L1\ndeclines C L1"
+
+test "a truck that withdraws its decline is called in its turn, and the other noes stand" {
+  expect after([all_decline, "again L1\naccepts B L1"]).takers() == "L1:B"
+  expect after([all_decline, "again L1\naccepts C L1\naccepts B L1"]).takers() == "L1:B"
+  expect after(["{long}\ndeclines C L1", "canceled A\nagain L1\naccepts C L1"]).takers() == "L1:A"
+  expect after([all_decline, "amend B open 9t state\nagain L1\naccepts B L1"]).takers() == "L1:-"
+}
+
+test "an `accepts` withdraws every no to its loads, and none to another" {
+  both = "{all_decline}\n{short}\ndeclines A L2\ndeclines B L2\ndeclines C L2"
+  expect after([both, "again L1\ndeclines A L1", "again L2\nagain L1\naccepts A L1"]).takers()
+    == "L2:- L1:A"
+  expect after([both, "again L1\nagain L2\naccepts A L1 L2\naccepts B L1 L2"]).takers()
+    == "L1:A L2:B"
+}
+
+test "a refusal can be withdrawn, even of an earlier day's load, and stays counted" {
+  expect after([long, "refused A", "again L1\naccepts A L1", "canceled A"]).waiting() == "A! B C"
+  expect after(["refused A", "{long}\naccepts A L1", "canceled A"], eve: long).waiting() == "A! B C"
+}
+
+test "a withdrawal lasts until the truck says no again, which isn't counted twice" {
+  accepted = "again L1\naccepts A L1\naccepts B L1"
+  expect after([all_decline, accepted, "canceled A\nagain L1"]).takers() == "L1:A"
+  expect after([all_decline, accepted, "refused A", "again L1"]).takers() == "L1:B"
+
+  declined = "canceled A\nagain L1\ndeclines A L1\ndeclines B L1"
+  expect after([all_decline, accepted, declined, "again L1"]).waiting() == "A! B! C!"
+  expect after([all_decline, accepted, declined, "again L1\naccepts B L1"]).takers() == "L1:B"
+}
+
+test "a no that's withdrawn before the load reaches the truck is never counted" {
+  expect after([
+    "{long}\ndeclines B L1",
+    "canceled A\nagain L1\naccepts B L1",
+    "refused A\nagain L1",
+    "canceled B",
+  ]).waiting() == "A! B C"
+}
+
+test "an `accepts` withdraws a decline on its own sheet, wherever it's written" {
+  second = "{long}\n{each("declines A L1\naccepts A L1", "accepts A L1\ndeclines A L1")}"
+  expect after(["", second]).takers() == "L1:A"
+  expect after(["", second, "canceled A\nagain L1"]).takers() == "L1:A"
+}
+
+test "a refusal that's withdrawn on its own sheet still stands for that call" {
+  second = "refused A\nagain L1\naccepts A L1"
+  expect after([long, second]).takers() == "L1:B"
+  expect after([long, second]).waiting() == "A! C"
+  expect after([long, second, "canceled B\nagain L1"]).takers() == "L1:A"
+}
+
+test "a truck withdraws its no under another spelling, and not that of a similar number" {
+  tankers = "join T10 tanker 20t state\njoin T1 tanker 20t state"
+  first = "{milk}\ndeclines T10 M\ndeclines T1 M"
+  second = "remove T1\njoin T01 tanker 20t state\nagain M\naccepts T01 M"
+  expect after([first, second], eve: tankers).takers() == "M:T01"
+  expect after([first, second, "canceled T01\nagain M"], eve: tankers).takers() == "M:T01"
+}

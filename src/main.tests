@@ -288,6 +288,17 @@ test "any call counts once against a truck that an old book lists twice" with sc
   })
 }
 
+test "a truck that an old book lists twice withdraws its no under both spellings" with scenarios {
+  with_double(() => {
+    load = "load L1 open 14t 310km national to Delhi"
+    first =
+      "date 2027-01-09\non-leave PB11AB1003\n{load}\ndeclines PB08AB0123 L1\ndeclines PB8AB123 L1"
+    expect enter(first).exit_code == 0
+    write_file("sheet", "date 2027-01-09 call 2\nagain L1\naccepts PB8AB123 L1")
+    expect run_command("later sheet").stdout.contains("L1  14t to Delhi, 310km  PB08AB0123")
+  })
+}
+
 // In this old book, the two spellings are at the head of the line.
 const book_with_double_first = concat([
   `{"register":{"date":"2027-01-08","rules":{"short_km":100,"short_trips":2,"refusals":3},`,

@@ -1,12 +1,15 @@
 // What a later call has to know of the day's earlier ones, apart from the line that they left.
 import ./loads { Load }
-import ./promises { declines, delivers, refuses, remembers, said_no, was_counted, was_delivered }
+import ./promises {
+  accepts, declines, delivers, refuses, remembers, said_no, was_counted, was_delivered,
+}
 import ./sheet { Sheet }
 import ./trucks { Number, Truck, is_one_truck, is_same_truck }
 
 pub data TruckLoad { number: Number, load: Load }
 
-// Trucks that were entered as declining or refusing a load, whether or not it reached them.
+// Trucks that were entered as declining or refusing a load, whether or not it reached them, and
+// haven't withdrawn that.
 pub data Noes { load: Load, numbers: List<Number> }
 
 // It's empty when a morning begins.
@@ -35,8 +38,7 @@ pub fn Memory.record(edit self, before: [Truck], sheet: Sheet, decliners: [Numbe
   }
 
   @delivered.append(deliveries(before, sheet))
-  @noes.append(declines_on(sheet))
-  @noes.append(refusals(before, sheet))
+  @noes = still_standing(@noes + declines_on(sheet) + refusals(before, sheet), sheet)
   @counted.extend(decliners)
   @counted.append(sheet.outcomes.filter(entry => entry.what is :refused).map(entry => entry.number))
 }
@@ -75,6 +77,30 @@ fn refusals(before: [Truck], sheet: Sheet) -> List<Noes> {
     truck => sheet.outcomes.any(entry => entry.number == truck.number and entry.what is :refused)
   )
   jobs_of(refusers).map(job => Noes { load: job.load, numbers: [job.number] })
+}
+
+// Leaves out the noes that the sheet withdraws.
+fn still_standing(noes: [Noes], sheet: Sheet) -> List<Noes> {
+  claim every number: Number {
+    every load: Load {
+      said_no(result, number, load)
+        == (said_no(noes, number, load) and not accepts(number, load, sheet))
+    }
+  }
+
+  noes.map(each => Noes { ..each, numbers: without_acceptors(each.numbers, each.load, sheet) })
+}
+
+// Leaves out the trucks that accept the load on this sheet, under any spelling.
+pub fn without_acceptors(numbers: [Number], load: Load, sheet: Sheet) -> List<Number> {
+  claim every number: Number {
+    result.has(number) == (numbers.has(number) and not accepts(number, load, sheet))
+  }
+
+  acceptors = sheet.loads
+    .filter(offered => offered.load.is_same_as(load))
+    .flat_map(offered => sheet.accepts.filter(entry => entry.what == offered.load.name))
+  numbers.filter(number => not acceptors.any(entry => is_same_truck(number, entry.number)))
 }
 
 pub fn Memory.noes_to(self, load: Load) -> List<Number> {

@@ -3,15 +3,15 @@
 import time
 import ./line { Call, Line, Penalty, Problem, Return, adds_no_double, is_listed, keeps_lead }
 import ./loads { Load }
-import ./memory { Memory }
+import ./memory { Memory, without_acceptors }
 import ./promises {
-  after_notice, after_notices, after_outcome, after_outcomes, as_entered, calls_are_fair, date_fits,
-  decline_fits, declined_in_turn, find, gives_true_reasons, gives_up_place, has_fit_taker, has_load,
-  has_same_job, is_next_call, is_on_last_refusal, is_recorded, is_refuser, is_released,
-  is_still_busy, is_taker, is_unwilling, job_of, joins_as, load_fits, notice_fits, notices_fit,
-  offers_each_load_once, outcome_fits, outcomes_fit, refusals_of, refused_load, returns_to_line,
-  rules_as_entered, said_no, says, sheet_fits, skips_no_turn, standing, took_a_load, was_counted,
-  was_delivered,
+  accepts, after_notice, after_notices, after_outcome, after_outcomes, as_entered, calls_are_fair,
+  date_fits, decline_fits, declined_in_turn, find, gives_true_reasons, gives_up_place,
+  has_fit_taker, has_load, has_same_job, is_next_call, is_on_last_refusal, is_recorded, is_refuser,
+  is_released, is_still_busy, is_taker, is_unwilling, job_of, joins_as, load_fits, notice_fits,
+  notices_fit, offers_each_load_once, outcome_fits, outcomes_fit, refusals_of, refused_load,
+  returns_to_line, rules_as_entered, said_no, says, sheet_fits, skips_no_turn, standing,
+  took_a_load, was_counted, was_delivered,
 }
 import ./rules { Rules }
 import ./sheet { CallNumber, Entry, Mistake, Notice, Outcome, Sheet }
@@ -184,10 +184,12 @@ pub fn hold(before: Register, sheet: Sheet, today: Memory = Memory {}) -> Mornin
     }
   }
 
-  // Nor is it given one that it said no to earlier in the day.
+  // Nor is it given one that it said no to earlier in the day, unless it now accepts it.
   claim if succeeds {
     every call in result.calls {
-      if call.taker is some(taker) { not said_no(today.noes, taker.number, call.load) }
+      if call.taker is some(taker) and said_no(today.noes, taker.number, call.load) {
+        accepts(taker.number, call.load, sheet)
+      }
     }
   }
 
@@ -491,31 +493,32 @@ fn repeats_refusal(decline: Entry<Text>, before: [Truck], sheet: Sheet) -> Bool 
 
 fn offer_of(load: Load, order: [Truck], before: [Truck], sheet: Sheet, today: Memory) -> Offer {
   // A truck is taken to be willing unless one of the day's sheets says that it declines or refused
-  // this load.
+  // this load, and it hasn't withdrawn that.
   claim result.load == load
   claim every truck in order {
     result.declined_by.has(truck.number) == is_unwilling(truck.number, load, before, sheet, today)
   }
 
-  var declined_by = Set<Number>()
-  for done, entry in sheet.declines {
-    invariant every number: Number {
-      declined_by.has(number) == says(sheet.declines[..done], number, load.name)
-    }
+  decliners = sheet.declines.filter(entry => entry.what == load.name).map(entry => entry.number)
+    + spellings_in(order, today.noes_to(load))
+  var declined_by = Set.of(without_acceptors(decliners, load, sheet))
 
-    if entry.what == load.name { declined_by.add(entry.number) }
-  }
-
-  // A refuser may have joined again, or be in an old book twice, under another spelling.
+  // By rule 9, a refusal on this sheet stands for this call, even beside an `accepts`.
   refusers = before.filter(truck => has_refused(truck, load, sheet)).map(truck => truck.number)
-    + today.noes_to(load)
-  declined_by.extend(
-    order
-      .filter(truck => refusers.any(refuser => is_same_truck(truck.number, refuser)))
-      .map(truck => truck.number)
-  )
+  declined_by.extend(spellings_in(order, refusers))
 
   Offer { load, declined_by }
+}
+
+// A truck may have joined again, or be in an old book twice, under another spelling.
+fn spellings_in(order: [Truck], numbers: [Number]) -> List<Number> {
+  claim every truck in order {
+    result.has(truck.number) == any other in numbers { is_one_truck(truck.number, other) }
+  }
+
+  order
+    .filter(truck => numbers.any(other => is_same_truck(truck.number, other)))
+    .map(truck => truck.number)
 }
 
 fn call_loads(

@@ -25,6 +25,7 @@ pub spec fn took_a_load(calls: [Call], number: Number) -> Bool {
 // first load is called, and `earlier` is the calls that came before the one in question. `today` is
 // what's remembered of the day's earlier sheets.
 
+// No `accepts` gets a truck the load that this very sheet says it refused (rule 9).
 pub spec fn is_unwilling(
   number: Number,
   load: Load,
@@ -32,9 +33,9 @@ pub spec fn is_unwilling(
   sheet: Sheet,
   today: Memory,
 ) -> Bool {
-  says(sheet.declines, number, load.name)
-    or refuses(number, load, before, sheet)
-    or said_no(today.noes, number, load)
+  refuses(number, load, before, sheet)
+    or ((says(sheet.declines, number, load.name) or said_no(today.noes, number, load))
+      and not accepts(number, load, sheet))
 }
 
 pub spec fn said_no(noes: [Noes], number: Number, load: Load) -> Bool {
@@ -47,6 +48,15 @@ pub spec fn said_no(noes: [Noes], number: Number, load: Load) -> Bool {
 pub spec fn declines(number: Number, load: Load, sheet: Sheet) -> Bool {
   any offered in sheet.loads {
     is_one_load(offered.load, load) and any entry in sheet.declines {
+      entry.what == offered.load.name and is_one_truck(number, entry.number)
+    }
+  }
+}
+
+// Likewise for accepting it.
+pub spec fn accepts(number: Number, load: Load, sheet: Sheet) -> Bool {
+  any offered in sheet.loads {
+    is_one_load(offered.load, load) and any entry in sheet.accepts {
       entry.what == offered.load.name and is_one_truck(number, entry.number)
     }
   }
@@ -444,7 +454,8 @@ pub spec fn gives_up_place(
     or (says(notices, truck.number, :back) and (is_on_leave or used_turn))
 }
 
-// True if `now` has the deliveries and the noes of `earlier` and of this sheet, and no others.
+// True if `now` has the deliveries and the noes of `earlier` and of this sheet, and no others,
+// less the noes that this sheet withdraws.
 pub spec fn remembers(now: Memory, earlier: Memory, before: [Truck], sheet: Sheet) -> Bool {
   (every load: Load {
     was_delivered(now.delivered, load)
@@ -454,9 +465,10 @@ pub spec fn remembers(now: Memory, earlier: Memory, before: [Truck], sheet: Shee
     and every number: Number {
       every load: Load {
         said_no(now.noes, number, load)
-          == (said_no(earlier.noes, number, load)
-            or declines(number, load, sheet)
-            or refuses(number, load, before, sheet))
+          == (not accepts(number, load, sheet)
+            and (said_no(earlier.noes, number, load)
+              or declines(number, load, sheet)
+              or refuses(number, load, before, sheet)))
       }
     }
 }
