@@ -43,7 +43,7 @@ pub data Member {
 data Haul { number: Text, goods: Goods, is_called_off: Bool = false }
 
 // The order of a sheet's entries only matters within a group.
-type Group = rules | outcomes | notices | loads | declines
+type Group = rules | outcomes | notices | loads | answers
 
 // A wrong entry has the message that it should be refused with.
 data Written { group: Group, text: Text, complaint: Text? = none }
@@ -94,12 +94,13 @@ fn Union.one_in(edit self, n: Int) -> Bool { @rng.below(n) == 0 }
 
 fn Union.write(edit self, group: Group, text: Str) { @entries.push(Written { group, text }) }
 
-// Shuffles the groups together, and keeps the order within each, except among the declines.
+// Shuffles the groups together, and keeps the order within each, except among the answers,
+// which are `declines` and `accepts`.
 fn Union.arrange_entries(edit self) {
   var groups = @entries.map(entry => entry.group), left = replace(edit @entries, [])
   @rng.shuffle(edit groups)
   for group in groups {
-    next = if group is :declines and @one_in(2) {
+    next = if group is :answers and @one_in(2) {
       left.find_last_where(entry => entry.group == group)
     } else {
       left.find_where(entry => entry.group == group)
@@ -206,7 +207,8 @@ fn Union.complaint(self, verb: Str, number: Str) -> Text? {
     ("canceled", :waiting | :on_leave) => "{state}, so it has no job to cancel"
     ("back", :waiting) => "{state}, so it can't report back"
     ("back", :allotted) => "{state}, so enter its outcome: departed, canceled or refused"
-    ("on-leave" | "declines", :allotted | :on_trip | :on_leave) => "{state}, and isn't waiting"
+    ("on-leave" | "declines" | "accepts", :allotted | :on_trip | :on_leave) =>
+      "{state}, and isn't waiting"
     ("amend" | "remove", :allotted | :on_trip) => "{state}, and that job has to end first"
     else => none
   }
@@ -220,11 +222,12 @@ fn Union.slip(edit self, group: Group, text: Str, complaint: Str) {
 
 // Sometimes writes an entry that's wrong at this point, unless the sheet has one already.
 fn Union.maybe_slip(edit self, group: Group, verb: Str, details: Str = "") {
-  odds = if group is :declines { 5 } else { 150 }
+  odds = if group is :answers { 5 } else { 150 }
   if not @one_in(odds) or @has_slip() { return }
   number = @rng.choice(fleet + ["UP9"]) else panic("there are trucks")
   complaint = @complaint(verb, number) else return
-  if @offers.any(goods => goods.name == details and @refusers_of(goods).has(number)) { return }
+  is_refuser = @offers.any(goods => goods.name == details and @refusers_of(goods).has(number))
+  if verb == "declines" and is_refuser { return }
   @entries.push(Written { group, text: "{verb} {number} {details}", complaint })
 }
 
@@ -384,6 +387,24 @@ fn Union.maybe_misname(edit self, goods: Goods) {
   }
 }
 
+// Withdraws whatever no the truck has given today to the load.
+fn Union.accept(edit self, number: Str, goods: Goods) {
+  @write_about(:answers, "accepts", number, goods.name.lower_ascii())
+  @noes = @noes.filter(no => @listed_as(no.0) != number or no.1.plain() != goods.plain())
+}
+
+// Sometimes writes an `accepts` on a morning's sheet, or for a load that isn't called.
+fn Union.maybe_misaccept(edit self) {
+  if not @one_in(20) { return }
+  number = @rng.choice(@waiting()) else return
+  name = @rng.choice(load_names) else panic("there are names")
+  if @call == 1 {
+    @slip(:answers, "accepts {number} {name}", `"accepts" is only for a later call's sheet`)
+  } else if not @offers.any(goods => goods.name == name) {
+    @slip(:answers, "accepts {number} {name}", "there's no load {name} on this sheet")
+  }
+}
+
 // Returns the load's row under "Allotments", and its section on the trucks that were passed over.
 fn Union.offer_load(edit self, goods: Goods, edit decliners: List<Text>) -> (Text, Text) {
   Goods { name, bodies, tonnes, km, is_national, town } = goods
@@ -395,17 +416,23 @@ fn Union.offer_load(edit self, goods: Goods, edit decliners: List<Text>) -> (Tex
   var passed = List<Text>(), taker: Text = "no truck"
   for number in order {
     if @one_in(3) {
-      @write_about(:declines, "declines", number, name.lower_ascii())
+      @write_about(:answers, "declines", number, name.lower_ascii())
       @noes.push((number, goods))
     }
   }
 
   // A truck that refused the load is unwilling, whether or not the clerk writes that down.
   for number in @refusers_of(goods) {
-    if @one_in(3) { @write_about(:declines, "declines", number, name) }
+    if @one_in(3) { @write_about(:answers, "declines", number, name) }
   }
 
-  unwilling = @noes.filter(no => no.1.plain() == goods.plain()).filter_map(no => @listed_as(no.0))
+  for number in order {
+    if @call > 1 and @one_in(4) { @accept(number, goods) }
+  }
+
+  // Whatever it accepts, a truck doesn't get a load on the sheet that says it refused it.
+  naysayers = @noes.filter(no => no.1.plain() == goods.plain()).map(no => no.0)
+  unwilling = (naysayers + @refusers_of(goods)).filter_map(number => @listed_as(number))
 
   for place, number in order {
     edit member = @members[number]
@@ -508,8 +535,13 @@ fn Union.hold_call(edit self) {
   for name in names { made_up.push(@make_up_goods(name)) }
   @offers = made_up.filter(goods => @holder_of(goods) is none)
 
-  // A decline is judged before the first load is called.
-  for goods in copy @offers { @maybe_slip(:declines, "declines", goods.name) }
+  // An answer is judged before the first load is called.
+  @maybe_misaccept()
+  for goods in copy @offers {
+    @maybe_slip(:answers, "declines", goods.name)
+    if @call > 1 { @maybe_slip(:answers, "accepts", goods.name) }
+  }
+
   for goods in made_up {
     @maybe_misname(goods)
     holder = @holder_of(goods) else {
