@@ -1,7 +1,8 @@
 // What a later call has to know of the day's earlier ones, apart from the line that they left.
-import ./loads { Load }
+import ./loads { Load, is_one_load }
 import ./promises {
-  accepts, declines, delivers, refuses, remembers, said_no, was_counted, was_delivered,
+  accepts, declines, has_no_accepts, delivers, refuses, remembers, said_no, was_counted,
+  was_delivered,
 }
 import ./sheet { Sheet }
 import ./trucks { Number, Truck, is_one_truck, is_same_truck }
@@ -31,6 +32,22 @@ pub fn Memory.record(edit self, before: [Truck], sheet: Sheet, decliners: [Numbe
         or any entry in sheet.outcomes {
           entry.what is :refused and is_one_truck(number, entry.number)
         })
+  }
+
+  // Rule 13. A no that's been withdrawn isn't handed on to the next call.
+  claim every entry in sheet.accepts {
+    every offered in sheet.loads {
+      if offered.load.name == entry.what { not said_no(@noes, entry.number, offered.load) }
+    }
+  }
+
+  // Rule 14. Every other truck's is.
+  claim every number: Number {
+    every load: Load {
+      if said_no(old @noes, number, load) and has_no_accepts(number, sheet) {
+        said_no(@noes, number, load)
+      }
+    }
   }
 
   for entry in sheet.loads {
@@ -88,7 +105,26 @@ fn still_standing(noes: [Noes], sheet: Sheet) -> List<Noes> {
     }
   }
 
-  noes.map(each => Noes { ..each, numbers: without_acceptors(each.numbers, each.load, sheet) })
+  prove every number: Number {
+    every a: Load {
+      every b: Load {
+        if is_one_load(a, b) { accepts(number, a, sheet) == accepts(number, b, sheet) }
+      }
+    }
+  }
+
+  noes.map(each => each.after_accepts(sheet))
+}
+
+fn Noes.after_accepts(self, sheet: Sheet) -> Noes {
+  claim result.load == @load
+  claim every number: Number {
+    (any other in result.numbers { is_one_truck(number, other) })
+      == ((any other in @numbers { is_one_truck(number, other) })
+        and not accepts(number, @load, sheet))
+  }
+
+  Noes { ..self, numbers: without_acceptors(@numbers, @load, sheet) }
 }
 
 // Leaves out the trucks that accept the load on this sheet, under any spelling.
@@ -97,10 +133,17 @@ pub fn without_acceptors(numbers: [Number], load: Load, sheet: Sheet) -> List<Nu
     result.has(number) == (numbers.has(number) and not accepts(number, load, sheet))
   }
 
-  acceptors = sheet.loads
-    .filter(offered => offered.load.is_same_as(load))
-    .flat_map(offered => sheet.accepts.filter(entry => entry.what == offered.load.name))
-  numbers.filter(number => not acceptors.any(entry => is_same_truck(number, entry.number)))
+  acceptors = acceptors_of(load, sheet)
+  numbers.filter(number => not acceptors.any(other => is_same_truck(number, other)))
+}
+
+fn acceptors_of(load: Load, sheet: Sheet) -> List<Number> {
+  claim every number: Number {
+    accepts(number, load, sheet) == any other in result { is_one_truck(number, other) }
+  }
+
+  names = sheet.loads.filter(entry => entry.load.is_same_as(load)).map(entry => entry.load.name)
+  sheet.accepts.filter(entry => names.has(entry.what)).map(entry => entry.number)
 }
 
 pub fn Memory.noes_to(self, load: Load) -> List<Number> {

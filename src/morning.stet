@@ -7,11 +7,11 @@ import ./memory { Memory, without_acceptors }
 import ./promises {
   accepts, after_notice, after_notices, after_outcome, after_outcomes, as_entered, calls_are_fair,
   date_fits, decline_fits, declined_in_turn, find, gives_true_reasons, gives_up_place,
-  has_fit_taker, has_load, has_same_job, is_next_call, is_on_last_refusal, is_recorded, is_refuser,
-  is_released, is_still_busy, is_taker, is_unwilling, job_of, joins_as, load_fits, notice_fits,
-  notices_fit, offers_each_load_once, outcome_fits, outcomes_fit, refusals_of, refused_load,
-  returns_to_line, rules_as_entered, said_no, says, sheet_fits, skips_no_turn, standing,
-  took_a_load, was_counted, was_delivered,
+  has_fit_taker, has_no_accepts, refuses, has_load, has_same_job, is_next_call, is_on_last_refusal,
+  is_recorded, is_refuser, is_released, is_still_busy, is_taker, is_unwilling, job_of, joins_as,
+  load_fits, notice_fits, notices_fit, offers_each_load_once, outcome_fits, outcomes_fit,
+  refusals_of, refused_load, returns_to_line, rules_as_entered, said_no, says, sheet_fits,
+  skips_no_turn, standing, took_a_load, was_counted, was_delivered,
 }
 import ./rules { Rules }
 import ./sheet { CallNumber, Entry, Mistake, Notice, Outcome, Sheet }
@@ -189,6 +189,32 @@ pub fn hold(before: Register, sheet: Sheet, today: Memory = Memory {}) -> Mornin
     every call in result.calls {
       if call.taker is some(taker) and said_no(today.noes, taker.number, call.load) {
         accepts(taker.number, call.load, sheet)
+      }
+    }
+  }
+
+  // Rule 13. No load goes past a truck as declined on the sheet where the truck accepts it, except
+  // by rule 9.
+  claim every entry in sheet.accepts {
+    if succeeds {
+      every call in result.calls {
+        every pass in call.passes {
+          if call.load.name == entry.what
+              and is_one_truck(pass.number, entry.number)
+              and pass.reason is :declined {
+            refuses(pass.number, call.load, before.line.trucks, sheet)
+          }
+        }
+      }
+    }
+  }
+
+  // Rule 14. Whoever else accepts it, a load doesn't go to a truck that has said no to it.
+  claim if succeeds {
+    every call in result.calls {
+      if call.taker is some(taker) and has_no_accepts(taker.number, sheet) {
+        not said_no(today.noes, taker.number, call.load)
+          and not says(sheet.declines, taker.number, call.load.name)
       }
     }
   }
@@ -501,13 +527,25 @@ fn offer_of(load: Load, order: [Truck], before: [Truck], sheet: Sheet, today: Me
 
   decliners = sheet.declines.filter(entry => entry.what == load.name).map(entry => entry.number)
     + spellings_in(order, today.noes_to(load))
+  prove every truck in order {
+    decliners.has(truck.number)
+      == (says(sheet.declines, truck.number, load.name) or said_no(today.noes, truck.number, load))
+  }
+
   var declined_by = Set.of(without_acceptors(decliners, load, sheet))
 
   // By rule 9, a refusal on this sheet stands for this call, even beside an `accepts`.
-  refusers = before.filter(truck => has_refused(truck, load, sheet)).map(truck => truck.number)
-  declined_by.extend(spellings_in(order, refusers))
+  declined_by.extend(spellings_in(order, refusers_of(load, before, sheet)))
 
   Offer { load, declined_by }
+}
+
+fn refusers_of(load: Load, before: [Truck], sheet: Sheet) -> List<Number> {
+  claim every number: Number {
+    refuses(number, load, before, sheet) == any other in result { is_one_truck(number, other) }
+  }
+
+  before.filter(truck => has_refused(truck, load, sheet)).map(truck => truck.number)
 }
 
 // A truck may have joined again, or be in an old book twice, under another spelling.

@@ -69,6 +69,10 @@ pub spec fn refuses(number: Number, load: Load, before: [Truck], sheet: Sheet) -
   }
 }
 
+pub spec fn has_no_accepts(number: Number, sheet: Sheet) -> Bool {
+  every entry in sheet.accepts { not is_one_truck(number, entry.number) }
+}
+
 pub spec fn is_free(truck: Truck, earlier: [Call]) -> Bool {
   truck.status is :waiting and not took_a_load(earlier, truck.number)
 }
