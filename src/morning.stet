@@ -173,6 +173,15 @@ pub fn hold(before: Register, sheet: Sheet, today: Memory = Memory {}) -> Mornin
     }
   }
 
+  // Nor is it counted under two spellings at one call, if an old book lists it twice.
+  claim if succeeds {
+    counts_each_once(result.minutes)
+      and counts_each_once(result.penalties)
+      and every minute in result.penalties {
+        not is_entered_as_refused(minute.number, sheet.outcomes)
+      }
+  }
+
   // Rule 9. No truck is given the load that it has just refused, under any spelling of its number.
   claim if succeeds {
     every truck in before.line.trucks {
@@ -269,6 +278,23 @@ spec fn counts_no_second(minutes: [Minute], today: Memory) -> Bool {
   }
 }
 
+spec fn counts_each_once(minutes: [Minute]) -> Bool {
+  every i in 0..minutes.size {
+    every j in 0..i {
+      if minutes[i].event is :refused(_) | :declined(_)
+          and minutes[j].event is :refused(_) | :declined(_) {
+        not is_one_truck(minutes[j].number, minutes[i].number)
+      }
+    }
+  }
+}
+
+spec fn is_entered_as_refused(number: Number, outcomes: [Entry<Outcome>]) -> Bool {
+  any entry in outcomes {
+    entry.what is :refused and is_one_truck(entry.number, number)
+  }
+}
+
 // How things stand when the first load is called.
 pub data Opening { rules: Rules, line: Line, minutes: List<Minute> }
 
@@ -292,6 +318,7 @@ pub fn open(before: Register, sheet: Sheet, today: Memory) -> Opening {
 
   claim if succeeds { adds_no_double(before.line.trucks, result.line.trucks) }
   claim if succeeds { counts_no_second(result.minutes, today) }
+  claim if succeeds { counts_each_once(result.minutes) }
 
   var rules = before.rules, list = copy before.line
   for done, change in sheet.rule_changes {
@@ -383,6 +410,7 @@ fn settle_all(
   claim if succeeds {
     is_after_outcomes(list.trucks, old list.trucks, outcomes, today, rules)
       and counts_no_second(result, today)
+      and counts_each_once(result)
   }
 
   var minutes = List<Minute>()
@@ -391,6 +419,12 @@ fn settle_all(
     invariant outcomes_fit(old list.trucks, outcomes[..done])
     invariant is_after_outcomes(list.trucks, old list.trucks, outcomes[..done], today, rules)
     invariant counts_no_second(minutes, today)
+    invariant counts_each_once(minutes)
+    invariant every minute in minutes {
+      if minute.event is :refused(_) | :declined(_) {
+        is_entered_as_refused(minute.number, outcomes[..done])
+      }
+    }
 
     is_excused = entry.what is :refused
       and (today.has_counted(entry.number) or has_refusal(outcomes[..done], entry.number))
@@ -608,6 +642,13 @@ fn decliners_of(
       and declined_in_turn(calls, truck.number)
       and not says(outcomes, truck.number, :refused)
       and not was_counted(today.counted, truck.number)
+  }
+
+  claim every truck in result { not is_entered_as_refused(truck.number, outcomes) }
+  claim every a in result {
+    every b in result {
+      if is_one_truck(a.number, b.number) { a.number == b.number }
+    }
   }
 
   var decliners = Set<Number>()
