@@ -82,3 +82,13 @@ expect_equal "trucks with a load that they refused" \
 "$PROGRAM" report --call 1 | cmp - sunday.out
 "$PROGRAM" undo 2027-01-10 --call 3 > /dev/null
 "$PROGRAM" report | cmp - noon.out
+
+# This time every truck that refused at noon takes that back, so the loads go as in the morning.
+{
+  cat evening
+  allotted sunday.out | sed 's/^/accepts /'
+} > second_thoughts
+
+"$PROGRAM" later second_thoughts > second_thoughts.out
+expect_equal "allotments once the refusals are withdrawn" \
+  "$(allotted second_thoughts.out)" "$(allotted sunday.out)"
