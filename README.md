@@ -57,6 +57,7 @@ date.
 | `load L1 open/container 12t 310km national to Delhi` | A name, the bodies that will do, the weight, the distance, the permit needed and the destination. |
 | `again L1` | At a later call only: calls a load that an earlier call offered today. |
 | `declines TRUCK L1 L2` | It's unwilling to carry these loads. |
+| `accepts TRUCK L1 L2` | At a later call only: it takes back any no that it has given today to these loads. |
 
 However the sheet is arranged, the four groups are applied in that order, and each group in the
 order written. So list trucks in the order that they reported, and loads in the order that they're
@@ -73,7 +74,8 @@ call, gets one refusal. NOTES.md has the finer points.
 
 Two loads are **the same** if they have the same name, bodies (in any order), weight, distance,
 permit and destination, capitals A to Z aside. If a sheet enters a truck as `refused` and offers the
-same load, the truck is taken to decline it, with no second refusal. It may take any other load.
+same load, the truck is taken to decline it, with no second refusal, even if the sheet has an
+`accepts` for it. It may take any other load.
 
 A sheet is refused if it offers the same load as a truck had, allotted or away, when the morning
 began, unless it enters that truck as `canceled` or `refused`. That holds even if the truck reports
@@ -119,9 +121,30 @@ Until the next morning:
 - **A load has one truck.** `load` and `again` are refused if a truck has had the same load at any
   time today, even one that's back, unless it was entered as `canceled` or `refused` for that load.
 - **A no stands.** A truck that was entered as declining or refusing a load is taken to decline the
-  same load at every later call, whether or not the load reached it before.
+  same load at every later call, whether or not the load reached it before. Only its own `accepts`
+  ends that.
 - **A truck gets one refusal at most.** After that, a `refused` frees it and says "already counted
   today", and a decline gets no row under "Refusals counted".
+
+## Taking back a no
+Suppose that Ravi Yadav's truck breaks down, and Gurdev Singh's shipper cancels. Gurdev Singh now
+wants S1 after all:
+
+    date 2027-01-09 call 3
+    canceled PB11AB1005
+    on-leave PB11AB1005
+    canceled PB11AB1001
+    again S1
+    accepts PB11AB1001 S1
+
+`accepts` withdraws the truck's declines and refusals of those loads. It's then called in its turn,
+like any other, and still has to be eligible. That lasts for the rest of the day, unless it says no
+again at a call after this one. A refusal that has been counted stays counted, the report has no row
+for the entry, and undoing the call brings the no back. With nothing to withdraw, it does nothing.
+
+Each name has to be a load that the sheet calls, and the truck has to be waiting once the outcomes
+and reports are applied. A `declines` on the same sheet is withdrawn too. But a truck isn't given a
+load on the sheet that says it `refused` it, so that withdrawal only holds from the next call on.
 
 ## Slips that go unnoticed
 - **Spellings.** A wrong, missing or swapped character makes another truck, as does the letter O for
@@ -140,8 +163,8 @@ Until the next morning:
 ## What's proved, and what's tested
 Proved of a whole call, the morning or a later one, for every line and every sheet once it has been
 read. The numbers are those of the rules in NOTES.md. The claims are on `hold` in src/morning.stet,
-for what a day remembers in src/day.stet, and for rules 7 and 11 also in src/book.stet and
-src/main.stet.
+for what a day remembers in src/day.stet and src/memory.stet, and for rules 7 and 11 also in
+src/book.stet and src/main.stet.
 1. The loads are called in order, and none goes past a waiting truck that's eligible, hasn't
    declined it and hasn't taken an earlier one.
 2. A load goes only to such a truck, which ends the call with it. A truck that has a job keeps
@@ -165,8 +188,9 @@ src/main.stet.
    call leaves what the day's other sheets make them. A dry run writes no file.
 8. A `join` fits exactly when no number that's then on the list is the same but for leading zeros.
    So a call ends with two spellings of a number only if it began with both.
-9. No load goes to a truck that the sheet says refused the same load, or that an earlier sheet that
-   day says declined or refused it. In 1 to 3, that truck counts as having declined it.
+9. No load goes to a truck that the sheet says refused the same load. Nor does it go to one that an
+   earlier sheet that day says declined or refused it, unless that no has been withdrawn as in 13.
+   In 1 to 3, such a truck counts as having declined it.
 10. A load fits exactly when every truck that began the call with the same load is entered as
     canceled or refused, and no truck came back from carrying it at an earlier call that day. If the
     sheet doesn't offer one load twice, only its taker ends the call with it. Refusing a second load
@@ -174,7 +198,13 @@ src/main.stet.
 11. A truck's count of refusals ends every call at most one higher than it began the day. Once it
     has been entered as refused or had a decline counted, under any spelling, no later call that day
     reports a refusal as counted against it, raises its count or sends it to the back for refusing.
+    No call reports a refusal as counted against two spellings of one truck.
 12. This is the second half of 2.
+13. A load that a truck accepts doesn't go past it as declined at that call, unless that sheet says
+    it refused the load. None of its noes to that load so far, on that sheet or an earlier one, is
+    remembered for the calls that follow. In 1 to 3, a no that's withdrawn doesn't count.
+14. A no lasts all day unless there's an `accepts` for the same load and the same truck, under any
+    spelling of its number.
 
 Proved of each step alone, in src/line.stet: what it changes, and that no other truck changes or
 moves. So joining, leave, a trip that used its turn and a refusal at the limit end at the back, and
@@ -183,23 +213,24 @@ the counts of refusals and short trips rise and clear as NOTES.md says.
 The proofs stop at the sheet's text, the report's text and the book's file. They also don't show
 that a command never crashes. Only tested:
 - Reading the sheet, including which load an `again` calls, the rules on names, and that a later
-  sheet has no `rule`.
+  sheet has no `rule` and a morning's no `accepts`.
 - Wording the report, including its lists of trucks and of what happened.
   Likewise the line, the truck and the dates that a refused sheet's message gives.
 - That a call counts every refusal that it should, keeps the count of short trips right, and
   clears both counts when it should. Also that it sends to the back every truck that it should, and
-  in the right order, and that a truck that refused isn't counted again under another spelling.
+  in the right order, and that an `accepts` leaves a counted refusal on the truck.
 - Those are compared, by the whole report, with a separate model, over generated weeks of mornings
   and days of up to seven calls. The sheets are in mixed order and some have a wrong entry. Shorter
   runs go through the real commands, with dry runs, undos and reprints.
 - That a book reads back as it was saved, that a day with later calls is printed again as it first
-  was, and that a later call counts once against a truck that an old book lists twice.
+  was, and which spelling is counted if an old book lists a truck twice.
 - Saving a call or an undo whole or not at all, through simulated kills, power cuts and disk
   failures, and with two commands at once.
 - Size: a morning with 10,000 trucks and 1,000 loads takes about a second. If every load passes over
   most of them, it takes about 4 seconds and 2 GB of memory, and the report is 500 MB. `later`,
   `report` and undoing a later call work the day out again from its sheets, so each takes about as
-  long as the day's calls together, or twice that for `report --call`.
+  long as the day's calls together, or twice that for `report --call`. A call at which all 10,000
+  trucks take back their noes to 20 loads takes about 12 seconds.
 
 Checked on every run: a book that's malformed, or lists a number twice in one spelling, is refused
 and left alone. `report` and `later` also check that the saved line follows from the day's sheets.
