@@ -1,7 +1,7 @@
 // What a later call has to know of the day's earlier ones, apart from the line that they left.
 import ./loads { Load, is_one_load }
 import ./promises {
-  accepts, declines, has_no_accepts, delivers, refuses, remembers, said_no, was_counted,
+  accepts, declines, delivers, has_no_accepts, refuses, remembers, said_no, was_counted,
   was_delivered,
 }
 import ./sheet { Sheet }
@@ -105,6 +105,7 @@ fn still_standing(noes: [Noes], sheet: Sheet) -> List<Noes> {
     }
   }
 
+  // A no and an `accepts` may write the same load in different ways.
   prove every number: Number {
     every a: Load {
       every b: Load {

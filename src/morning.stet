@@ -7,10 +7,10 @@ import ./memory { Memory, without_acceptors }
 import ./promises {
   accepts, after_notice, after_notices, after_outcome, after_outcomes, as_entered, calls_are_fair,
   date_fits, decline_fits, declined_in_turn, find, gives_true_reasons, gives_up_place,
-  has_fit_taker, has_no_accepts, refuses, has_load, has_same_job, is_next_call, is_on_last_refusal,
+  has_fit_taker, has_load, has_no_accepts, has_same_job, is_next_call, is_on_last_refusal,
   is_recorded, is_refuser, is_released, is_still_busy, is_taker, is_unwilling, job_of, joins_as,
   load_fits, notice_fits, notices_fit, offers_each_load_once, outcome_fits, outcomes_fit,
-  refusals_of, refused_load, returns_to_line, rules_as_entered, said_no, says, sheet_fits,
+  refusals_of, refused_load, refuses, returns_to_line, rules_as_entered, said_no, says, sheet_fits,
   skips_no_turn, standing, took_a_load, was_counted, was_delivered,
 }
 import ./rules { Rules }
