@@ -161,50 +161,58 @@ load on the sheet that says it `refused` it, so that withdrawal only holds from 
   it's within the 28 days. Undo it before the next morning is entered.
 
 ## What's proved, and what's tested
-Proved of a whole call, the morning or a later one, for every line and every sheet once it has been
-read. The numbers are those of the rules in NOTES.md. The claims are on `hold` in src/morning.stet,
-for what a day remembers in src/day.stet and src/memory.stet, and for rules 7 and 11 also in
-src/book.stet and src/main.stet.
+These are proved of a whole call, the morning or a later one, for every line and every sheet once it
+has been read. They share two gaps:
+- A later call, and the undoing of one, work the day out again from its saved sheets. It's only
+  tested that none of those sheets is left out.
+- If an old book lists a truck under two spellings, they take turns as two trucks. So it can get two
+  loads, or a load that the same sheet declines under its other spelling. Rules 9, 11, 13 and 14 do
+  hold across spellings.
+
+The rules are numbered as in NOTES.md:
 1. The loads are called in order, and none goes past a waiting truck that's eligible, hasn't
-   declined it and hasn't taken an earlier one.
+   declined it and hasn't taken an earlier one. In 1 to 3, a truck has declined a load if it has
+   declined or refused it today, and hasn't withdrawn that as in 13.
 2. A load goes only to such a truck, which ends the call with it. A truck that has a job keeps
    it, and gets no other, until it's entered as canceled, refused or back.
 3. Each waiting truck that a load goes past is given a reason, and the reason is true.
-4. Each truck's number is on the list once. Whether it's listed, and its owner, vehicle and status,
-   are just what the entries about it and the load that it took make them.
-5. From its allotment until its job ends, no truck that was behind it, or joins later, gets ahead of
-   it. If the shipper cancels, it waits in that place for the same call's loads, unless that
-   sheet also has an `on-leave` or a `remove` for it.
+4. Each truck's number is on the list once. Only the entries about a truck, and the load that it
+   takes, decide whether it's listed, and its owner, vehicle and status.
+5. From a truck's allotment until its job ends, no truck that was behind it, or joins later, gets
+   ahead of it. If the shipper cancels, it waits in that place for the same call's loads, unless
+   that sheet also has an `on-leave` or a `remove` for it. A refusal that's counted after those
+   loads can still cost it the place, even one for a no that it gave earlier that day.
 6. Nobody overtakes a truck that began the call listed, unless it's removed, comes back from leave
    or from a trip that used its turn, or reaches the limit on refusals. A call counts one refusal at
    most against it, and only if it refused its allotment, or declined a load in its turn and took no
    other. A job keeps a place exactly when it's short and the truck is under the limit on short
    trips. The limits change only as the sheet's `rule` entries say.
-7. A morning's sheet is accepted exactly when it's the book's first or is dated 1 to 28 days after
-   the book, each entry fits what its truck is doing, and each join and load fits as in 8 and 10. A
-   later sheet has to fit likewise, and is accepted only as the next call of the book's date. The
-   book then gets the whole call, and otherwise doesn't change. Only the last call can be undone.
-   Undoing a morning puts back the line, the rules and the date from before it, and undoing a later
-   call leaves what the day's other sheets make them. A dry run writes no file.
-8. A `join` fits exactly when no number that's then on the list is the same but for leading zeros.
-   So a call ends with two spellings of a number only if it began with both.
+7. The book gets a whole call, or doesn't change. A dry run writes no file.
+   - A morning's sheet is accepted exactly when it's the book's first or is dated 1 to 28 days after
+     the book, each entry suits what its truck is doing, and 8 and 10 allow its joins and loads.
+   - A later sheet's entries are judged in the same way. It's accepted only as the next call of the
+     book's date.
+   - Only the last call can be undone. Undoing a morning puts back the line, the rules and the date
+     from before it. Undoing a later call drops just that sheet, and works the day out again.
+8. A `join` is allowed exactly when no number that's then on the list is the same, leading zeros
+   aside. So a call ends with two spellings of a number only if it began with both.
 9. No load goes to a truck that the sheet says refused the same load. Nor does it go to one that an
    earlier sheet that day says declined or refused it, unless that no has been withdrawn as in 13.
-   In 1 to 3, such a truck counts as having declined it.
-10. A load fits exactly when every truck that began the call with the same load is entered as
-    canceled or refused, and no truck came back from carrying it at an earlier call that day. If the
-    sheet doesn't offer one load twice, only its taker ends the call with it. Refusing a second load
-    of one name is part of reading the sheet, and is only tested.
+10. A load may be offered exactly when every truck that began the call with the same load is entered
+    as canceled or refused, and no truck came back from carrying it at an earlier call that day. If
+    the sheet offers the load just once, only the truck that takes it ends the call with it.
 11. A truck's count of refusals ends every call at most one higher than it began the day. Once it
-    has been entered as refused or had a decline counted, under any spelling, no later call that day
-    reports a refusal as counted against it, raises its count or sends it to the back for refusing.
-    No call reports a refusal as counted against two spellings of one truck.
-12. This is the second half of 2.
+    has been entered as refused or had a decline counted, no later call that day reports a refusal
+    as counted against it, raises its count or sends it to the back for refusing. No call reports a
+    refusal as counted against two spellings of one truck.
+12. A later call leaves a truck's load alone, unless it's entered as canceled, refused or back.
 13. A load that a truck accepts doesn't go past it as declined at that call, unless that sheet says
-    it refused the load. None of its noes to that load so far, on that sheet or an earlier one, is
-    remembered for the calls that follow. In 1 to 3, a no that's withdrawn doesn't count.
-14. A no lasts all day unless there's an `accepts` for the same load and the same truck, under any
-    spelling of its number.
+    it refused the load. Later calls forget every no that it had given to that load, on that sheet
+    or an earlier one.
+14. A no lasts all day, unless there's an `accepts` for the same truck and the same load.
+
+The claims are on `hold` in src/morning.stet. Those on what a day remembers are in src/day.stet and
+src/memory.stet, and rules 7 and 11 have more in src/book.stet and src/main.stet.
 
 Proved of each step alone, in src/line.stet: what it changes, and that no other truck changes or
 moves. So joining, leave, a trip that used its turn and a refusal at the limit end at the back, and
@@ -212,8 +220,8 @@ the counts of refusals and short trips rise and clear as NOTES.md says.
 
 The proofs stop at the sheet's text, the report's text and the book's file. They also don't show
 that a command never crashes. Only tested:
-- Reading the sheet, including which load an `again` calls, the rules on names, and that a later
-  sheet has no `rule` and a morning's no `accepts`.
+- Reading the sheet, including which load an `again` calls, that a sheet can't offer one name twice,
+  the other rules on names, and refusing `rule` at a later call and `accepts` on a morning.
 - Wording the report, including its lists of trucks and of what happened.
   Likewise the line, the truck and the dates that a refused sheet's message gives.
 - That a call counts every refusal that it should, keeps the count of short trips right, and
@@ -223,7 +231,10 @@ that a command never crashes. Only tested:
   and days of up to seven calls. The sheets are in mixed order and some have a wrong entry. Shorter
   runs go through the real commands, with dry runs, undos and reprints.
 - That a book reads back as it was saved, that a day with later calls is printed again as it first
-  was, and which spelling is counted if an old book lists a truck twice.
+  was, and that an undo of a later call puts back the line from before it. The last two can fail
+  for a day that an earlier version entered: see REVIEWS.md.
+- Which spelling is counted if an old book lists a truck twice, and that the other's count stays as
+  it was.
 - Saving a call or an undo whole or not at all, through simulated kills, power cuts and disk
   failures, and with two commands at once.
 - Size: a morning with 10,000 trucks and 1,000 loads takes about a second. If every load passes over
