@@ -1170,3 +1170,84 @@ test "drivers take back their noes, and an undo brings one back" with scenarios 
     )
   })
 }
+
+// Runs a test's commands on a book in which PB11AB1001 has yesterday's L1, to Delhi, and PB11AB1002
+// has today's, to Jaipur.
+fn with_two_loads_named_l1(scene: fn()) {
+  scenarios.run(main, autostart: false, () => {
+    expect run_command("start").exit_code == 0
+    expect enter(four_owners + "\nload L1 open 9t 300km state to Delhi").exit_code == 0
+    expect enter("date 2027-01-09\nload L1 open 9t 500km state to Jaipur").exit_code == 0
+    scene()
+  })
+}
+
+const four_owners = """
+  date 2027-01-08
+  join PB11AB1001 open 16t national Gurdev Singh
+  join PB11AB1002 open 16t national Harjit Kaur
+  join PB11AB1003 open 16t national Imran Khan
+  join PB11AB1004 open 16t national Mohan Lal
+  """
+
+fn enter_later(written: Str) -> CommandResult {
+  write_file("sheet", written)
+  run_command("later sheet")
+}
+
+fn expect_later_refusal(written: Str, expected: CommandResult) {
+  before = read_file("turns.json")
+  expect enter_later(written) == expected
+  expect run_command("later sheet --dry-run") == expected
+  expect read_file("turns.json") == before
+}
+
+const renamed_at_noon = """
+  date 2027-01-09 call 2
+  refused PB11AB1001
+  load L1B open 9t 300km state to Delhi
+  """
+
+const two_answers = """
+  load L2 open 9t 300km state to Delhi
+  declines PB11AB1001 L1B
+  accepts PB11AB1001 L2
+  """
+
+test "a refused load that has to be renamed doesn't go straight back to its truck" with scenarios {
+  with_two_loads_named_l1(() => {
+    expect_later_refusal(
+      renamed_at_noon,
+      complaint(
+        1,
+        "line 3: L1B is just like an earlier day's load that PB11AB1001 refused today. "
+          + `Write "declines PB11AB1001 L1B" or "accepts PB11AB1001 L1B"`,
+      ),
+    )
+    expect enter_later("{renamed_at_noon}\n{two_answers}") == CommandResult {
+      stdout: """
+        Turn list of 2027-01-09, call 2
+        Rules: short-km 100, short-trips 2, refusals 3
+
+        Outcomes and reports
+          PB11AB1001  refused its allotment: refusal 1 of 3, keeps its place
+
+        Allotments
+          L1B  9t to Delhi, 300km  PB11AB1003  Imran Khan
+          L2   9t to Delhi, 300km  PB11AB1001  Gurdev Singh
+
+        Passed over for L1B
+          PB11AB1001  declined the load
+
+        Waiting, in order
+          1  PB11AB1004  Mohan Lal  open 16t national
+
+        Allotted
+          PB11AB1001  Gurdev Singh  L2 of 2027-01-09   9t to Delhi, 300km   uses its turn
+          PB11AB1002  Harjit Kaur   L1 of 2027-01-09   9t to Jaipur, 500km  uses its turn
+          PB11AB1003  Imran Khan    L1B of 2027-01-09  9t to Delhi, 300km   uses its turn
+
+        """,
+    }
+  })
+}
