@@ -25,6 +25,8 @@ The morning is call 1. Rules 1 to 10 hold of each later call as they do of a mor
 13. Once I've withdrawn my no, the load isn't called past my truck on account of it. Rule 9 comes
     first, on the one sheet that says my truck refused the load.
 14. Another truck's `accepts` never withdraws my no.
+15. On the day that I refuse an earlier day's load, no later sheet's `load` gives it back to me
+    under a new name, unless I accept it.
 
 ## Other rules
 - A decline doesn't count if the truck takes another load at the same call. Refusing an allotment

@@ -22,8 +22,15 @@ pub data Load {
 
 // The order of the bodies doesn't matter, and nor do capitals.
 pub spec fn is_one_load(a: Load, b: Load) -> Bool {
-  a.name.bytes.equals_no_case_ascii(b.name)
-    and (every body: Body { a.bodies.has(body) == b.bodies.has(body) })
+  a.name.bytes.equals_no_case_ascii(b.name) and are_alike(a, b)
+}
+
+pub spec fn differ_only_in_name(a: Load, b: Load) -> Bool {
+  are_alike(a, b) and not is_one_load(a, b)
+}
+
+spec fn are_alike(a: Load, b: Load) -> Bool {
+  (every body: Body { a.bodies.has(body) == b.bodies.has(body) })
     and a.weight == b.weight
     and a.km == b.km
     and a.permit == b.permit

@@ -18,7 +18,8 @@ pub data Memory {
   offered: List<Load> = [],         // One for each name.
   delivered: List<TruckLoad> = [],  // The jobs that ended with a `back`.
   noes: List<Noes> = [],
-  counted: List<Number> = [],  // The trucks that have had their one refusal of the day.
+  old_refusals: List<TruckLoad> = [],  // The earlier days' jobs that ended with a `refused`.
+  counted: List<Number> = [],          // The trucks that have had their one refusal of the day.
 }
 
 // Adds a call that has been held. `before` is the line when that call began, and `decliners`

@@ -7,11 +7,11 @@ import ./memory { Memory, without_acceptors }
 import ./promises {
   accepts, after_notice, after_notices, after_outcome, after_outcomes, as_entered, calls_are_fair,
   date_fits, decline_fits, declined_in_turn, find, gives_true_reasons, gives_up_place,
-  has_fit_taker, has_load, has_no_accepts, has_same_job, is_next_call, is_on_last_refusal,
-  is_recorded, is_refuser, is_released, is_still_busy, is_taker, is_unwilling, job_of, joins_as,
-  load_fits, notice_fits, notices_fit, offers_each_load_once, outcome_fits, outcomes_fit,
-  refusals_of, refused_load, refuses, returns_to_line, rules_as_entered, said_no, says, sheet_fits,
-  skips_no_turn, standing, took_a_load, was_counted, was_delivered,
+  has_fit_taker, has_load, has_no_accepts, has_same_job, is_like_refused, is_next_call,
+  is_on_last_refusal, is_recorded, is_refuser, is_released, is_still_busy, is_taker, is_unwilling,
+  job_of, joins_as, load_fits, notice_fits, notices_fit, offers_each_load_once, outcome_fits,
+  outcomes_fit, refusals_of, refused_load, refuses, returns_to_line, rules_as_entered, said_no,
+  says, sheet_fits, skips_no_turn, standing, took_a_load, was_counted, was_delivered,
 }
 import ./rules { Rules }
 import ./sheet { CallNumber, Entry, Mistake, Notice, Outcome, Sheet }
@@ -224,6 +224,17 @@ pub fn hold(before: Register, sheet: Sheet, today: Memory = Memory {}) -> Mornin
       if call.taker is some(taker) and has_no_accepts(taker.number, sheet) {
         not said_no(today.noes, taker.number, call.load)
           and not says(sheet.declines, taker.number, call.load.name)
+      }
+    }
+  }
+
+  // Rule 15. Nor does a later sheet's `load` bring it an earlier day's under a new name.
+  claim if succeeds and sheet.call_number > 1 {
+    every k, call in result.calls {
+      if not sheet.loads[k].is_again
+          and call.taker is some(taker)
+          and is_like_refused(taker.number, call.load, before.line.trucks, sheet, today) {
+        accepts(taker.number, call.load, sheet)
       }
     }
   }

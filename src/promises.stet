@@ -2,7 +2,7 @@
 // Nothing here is built into the program, and nothing here calls the code that it judges.
 import time
 import ./line { Call }
-import ./loads { Load, Vehicle, is_one_load }
+import ./loads { Load, Vehicle, differ_only_in_name, is_one_load }
 import ./memory { Memory, Noes, TruckLoad }
 import ./rules { RuleChange, Rules }
 import ./sheet { Entry, Notice, Outcome, Sheet }
@@ -372,6 +372,37 @@ pub spec fn refused_load(truck: Truck, load: Load, sheet: Sheet) -> Bool {
   has_load(truck, load) and says(sheet.outcomes, truck.number, :refused)
 }
 
+// True if the truck came into the call with this load from an earlier day, and the sheet says that
+// it refused.
+pub spec fn refused_old_load(truck: Truck, load: Load, sheet: Sheet) -> Bool {
+  job_of(truck) is some(job)
+    and job.load == load
+    and job.date < sheet.date
+    and says(sheet.outcomes, truck.number, :refused)
+}
+
+// True if the load differs only in name from an earlier day's that the truck has refused today, and
+// that no still stands.
+pub spec fn is_like_refused(
+  number: Number,
+  load: Load,
+  before: [Truck],
+  sheet: Sheet,
+  today: Memory,
+) -> Bool {
+  (any job in today.old_refusals {
+    is_one_truck(number, job.number)
+      and differ_only_in_name(job.load, load)
+      and is_unwilling(number, job.load, before, sheet, today)
+  })
+    or any truck in before {
+      is_one_truck(number, truck.number)
+        and job_of(truck) is some(job)
+        and differ_only_in_name(job.load, load)
+        and refused_old_load(truck, job.load, sheet)
+    }
+}
+
 // True if the truck's job is called off, by the shipper or by the truck.
 pub spec fn is_released(number: Number, outcomes: [Entry<Outcome>]) -> Bool {
   says(outcomes, number, :canceled) or says(outcomes, number, :refused)
@@ -458,14 +489,20 @@ pub spec fn gives_up_place(
     or (says(notices, truck.number, :back) and (is_on_leave or used_turn))
 }
 
-// True if `now` has the deliveries and the noes of `earlier` and of this sheet, and no others,
-// less the noes that this sheet withdraws.
+// True if `now` has the deliveries, the refusals of earlier days' loads and the noes of `earlier`
+// and of this sheet, and no others, less the noes that this sheet withdraws.
 pub spec fn remembers(now: Memory, earlier: Memory, before: [Truck], sheet: Sheet) -> Bool {
   (every load: Load {
     was_delivered(now.delivered, load)
       == (was_delivered(earlier.delivered, load)
         or any truck in before { delivers(truck, load, sheet) })
   })
+    and (every job: TruckLoad {
+      now.old_refusals.has(job)
+        == (earlier.old_refusals.has(job) or any truck in before {
+          truck.number == job.number and refused_old_load(truck, job.load, sheet)
+        })
+    })
     and every number: Number {
       every load: Load {
         said_no(now.noes, number, load)

@@ -20,7 +20,8 @@ pub type Notice =
 // Something that the sheet says about one truck.
 pub data Entry<T> { line_number: Int, number: Number, what: T }
 
-pub data LoadEntry { line_number: Int, load: Load }
+// `is_again` says that it was written as `again`, and not as `load`.
+pub data LoadEntry { line_number: Int, load: Load, is_again: Bool = false }
 
 // The morning is a day's call 1.
 pub type CallNumber = Int where it >= 1
@@ -200,7 +201,7 @@ fn Sheet.add(edit self, edit words: Words, line_number: Int, later: LaterCall?) 
         }
       }
 
-      @add_load(load, line_number)
+      @add_load(LoadEntry { line_number, load })
     }
     :again => {
       call = later
@@ -209,7 +210,7 @@ fn Sheet.add(edit self, edit words: Words, line_number: Int, later: LaterCall?) 
       load = call.offered.first_where(other => other.name == name)
         else fail Mistake { line_number, message: "no earlier call offered {name} today" }
 
-      @add_load(load, line_number)
+      @add_load(LoadEntry { line_number, load, is_again: true })
     }
     :declines => @declines.append(read_answers(edit words, line_number))
     :accepts if later is none => fail Mistake {
@@ -225,12 +226,15 @@ fn Sheet.add(edit self, edit words: Words, line_number: Int, later: LaterCall?) 
   }
 }
 
-fn Sheet.add_load(edit self, take load: Load, line_number: Int) {
-  if @loads.any(other => other.load.name == load.name) {
-    fail Mistake { line_number, message: "there's already a load {load.name} on this sheet" }
+fn Sheet.add_load(edit self, take entry: LoadEntry) {
+  if @loads.any(other => other.load.name == entry.load.name) {
+    fail Mistake {
+      line_number: entry.line_number,
+      message: "there's already a load {entry.load.name} on this sheet",
+    }
   }
 
-  @loads.push(LoadEntry { line_number, load })
+  @loads.push(entry)
 }
 
 // Reads a truck and one or more loads' names, and returns an entry for each name.

@@ -40,7 +40,12 @@ pub data Member {
 }
 
 // A load that a truck has had today. It's called off by `canceled` or `refused`, and not by `back`.
-data Haul { number: Text, goods: Goods, is_called_off: Bool = false }
+data Haul {
+  number: Text,
+  goods: Goods,
+  is_old: Bool = false,  // It was allotted on an earlier day.
+  is_called_off: Bool = false,
+}
 
 // The order of a sheet's entries only matters within a group.
 type Group = rules | outcomes | notices | loads | answers
@@ -68,6 +73,7 @@ pub type Union {
   hauls: List<Haul> = [],
   offered: Map<Text, Goods> = Map(),
   noes: List<(Text, Goods)> = [],
+  old_refusals: List<Haul> = [],
   counted: List<Text> = [],
 
   pub readonly report: Text = "",
@@ -248,9 +254,10 @@ fn Union.change_a_rule(edit self) {
   }
 }
 
-fn Union.call_off(edit self, number: Str) {
+fn Union.call_off(edit self, number: Str) -> Haul {
   latest = @hauls.find_last_where(haul => haul.number == number) else panic("it has a load")
   @hauls[latest].is_called_off = true
+  @hauls[latest]
 }
 
 fn Union.enter_outcomes(edit self, edit minutes: List<Text>) {
@@ -259,7 +266,7 @@ fn Union.enter_outcomes(edit self, edit minutes: List<Text>) {
     doing = @members.get(number)?.doing else continue
     if doing is :allotted | :on_trip and @one_in(8) {
       @write_about(:outcomes, "canceled", number)
-      @call_off(number)
+      _ = @call_off(number)
       @members[number].doing = :waiting
       minutes.push("{number} canceled by the shipper: returns to its place")
       order = @waiting()
@@ -271,7 +278,8 @@ fn Union.enter_outcomes(edit self, edit minutes: List<Text>) {
       minutes.push("{number} refused its allotment: {@count_refusal(number)}")
       @refusers.push(number)
       @noes.push((number, @members[number].load))
-      @call_off(number)
+      haul = @call_off(number)
+      if haul.is_old { @old_refusals.push(haul) }
     } else if doing is :allotted and @one_in(2) {
       @write_about(:outcomes, "departed", number)
       @members[number].doing = :on_trip
@@ -343,9 +351,10 @@ fn Union.new_goods(edit self, name: Str) -> Goods {
 }
 
 // Often returns a load that a truck had: as it was, written another way, or with one detail
-// changed.
+// changed, which may be its name.
 fn Union.make_up_goods(edit self, name: Str) -> Goods {
   if @offered.get(name) is some(goods) { return goods }
+  if @one_in(3) and @rng.choice(@old_refusals) is some(haul) { return Goods { ..haul.goods, name } }
   new = @new_goods(name)
   hauled = @hauls.map(haul => haul.goods)
   earlier = @rng.choice(hauled.filter(goods => goods.name == name)) else return new
@@ -405,6 +414,81 @@ fn Union.maybe_misaccept(edit self) {
   }
 }
 
+fn Union.decline(edit self, number: Str, goods: Goods) {
+  @write_about(:answers, "declines", number, goods.name.lower_ascii())
+  @noes.push((number, goods))
+}
+
+// Returns the waiting trucks for which a `declines` or an `accepts` is written.
+fn Union.make_up_answers(edit self, goods: Goods) -> List<Text> {
+  order = @waiting()
+  var answered = List<Text>()
+  for number in order {
+    if @one_in(3) {
+      @decline(number, goods)
+      answered.push(number)
+    }
+  }
+
+  // A truck that refused the load is unwilling, whether or not the clerk writes that down.
+  for number in @refusers_of(goods) {
+    if @one_in(3) { @write_about(:answers, "declines", number, goods.name) }
+  }
+
+  for number in order {
+    if @call > 1 and @one_in(4) {
+      @accept(number, goods)
+      answered.push(number)
+    }
+  }
+
+  answered
+}
+
+// Whatever it accepts, a truck doesn't get a load on the sheet that says it refused it.
+fn Union.unwilling(self, goods: Goods) -> List<Text> {
+  naysayers = @noes.filter(no => no.1.plain() == goods.plain()).map(no => no.0)
+  (naysayers + @refusers_of(goods)).filter_map(number => @listed_as(number))
+}
+
+// Returns the waiting trucks that have to be asked about a load, since it may be an earlier day's
+// that they've refused.
+fn Union.to_ask(self, goods: Goods) -> List<Text> {
+  if @call == 1 or @offered.has(goods.name) { return [] }
+  alike = @old_refusals.filter(
+    haul => haul.goods.name != goods.name
+      and Goods { ..haul.goods, name: goods.name }.plain() == goods.plain()
+  )
+  @waiting().filter(
+    number => alike.any(
+      haul => @listed_as(haul.number) == number and @unwilling(haul.goods).has(number)
+    )
+  )
+}
+
+// Sometimes offers a refused load under a new name, and asks nobody.
+fn Union.maybe_rename(edit self) {
+  haul = @rng.choice(@old_refusals) else return
+  goods = Goods { ..haul.goods, name: "NEW" }
+  if @one_in(2) and @to_ask(goods) is [number, ..] {
+    advice = "Write \"declines {number} NEW\" or \"accepts {number} NEW\""
+    complaint = "NEW is just like an earlier day's load that {number} refused today. {advice}"
+    @slip(:loads, goods.entry(), complaint)
+  }
+}
+
+// Writes the answers to the call's loads, and leaves out none that the sheet needs.
+fn Union.ask_drivers(edit self) {
+  var answered = List<List<Text>>()
+  for goods in copy @offers { answered.push(@make_up_answers(goods)) }
+  for at, goods in copy @offers {
+    for number in @to_ask(goods) {
+      if answered[at].has(number) { continue }
+      if @one_in(2) { @decline(number, goods) } else { @accept(number, goods) }
+    }
+  }
+}
+
 // Returns the load's row under "Allotments", and its section on the trucks that were passed over.
 fn Union.offer_load(edit self, goods: Goods, edit decliners: List<Text>) -> (Text, Text) {
   Goods { name, bodies, tonnes, km, is_national, town } = goods
@@ -413,27 +497,8 @@ fn Union.offer_load(edit self, goods: Goods, edit decliners: List<Text>) -> (Tex
   cargo = "{tonnes}t to {town}, {km}km"
 
   order = @waiting()
+  unwilling = @unwilling(goods)
   var passed = List<Text>(), taker: Text = "no truck"
-  for number in order {
-    if @one_in(3) {
-      @write_about(:answers, "declines", number, name.lower_ascii())
-      @noes.push((number, goods))
-    }
-  }
-
-  // A truck that refused the load is unwilling, whether or not the clerk writes that down.
-  for number in @refusers_of(goods) {
-    if @one_in(3) { @write_about(:answers, "declines", number, name) }
-  }
-
-  for number in order {
-    if @call > 1 and @one_in(4) { @accept(number, goods) }
-  }
-
-  // Whatever it accepts, a truck doesn't get a load on the sheet that says it refused it.
-  naysayers = @noes.filter(no => no.1.plain() == goods.plain()).map(no => no.0)
-  unwilling = (naysayers + @refusers_of(goods)).filter_map(number => @listed_as(number))
-
   for place, number in order {
     edit member = @members[number]
     if not bodies.split('/').has(member.body) {
@@ -499,10 +564,11 @@ pub fn Union.hold_morning(edit self, date: Str) {
   @call = 1
   @offered = Map()
   @noes = []
+  @old_refusals = []
   @counted = []
   @hauls = @by_token()
     .filter(number => @members[number].doing is :allotted | :on_trip)
-    .map(number => Haul { number, goods: @members[number].load })
+    .map(number => Haul { number, goods: @members[number].load, is_old: true })
   @hold_call()
 }
 
@@ -542,6 +608,8 @@ fn Union.hold_call(edit self) {
     if @call > 1 { @maybe_slip(:answers, "accepts", goods.name) }
   }
 
+  @ask_drivers()
+  @maybe_rename()
   for goods in made_up {
     @maybe_misname(goods)
     holder = @holder_of(goods) else {
