@@ -39,6 +39,12 @@ The morning is call 1. Rules 1 to 10 hold of each later call as they do of a mor
   day, or by `load` on another.
 - `again` is only for a load that was offered today. A load from an earlier day that's canceled or
   refused is offered by `load`, if its name hasn't been used today.
+- For rule 15, a load is an earlier day's if the truck that refused it was allotted it before today.
+  If it's offered again today and another truck refuses it, that truck has refused today's load.
+- A `declines` or an `accepts` for a renamed load answers for that name alone. The no to the old
+  name stands, so a third name needs an answer too. So does a no that's withdrawn and given again.
+- A renamed load needs an answer even from a truck that isn't eligible for it. If an old book lists
+  the truck twice, it needs an `accepts`, or a `declines` for each spelling that's waiting.
 - A `canceled` or `refused` frees a load from that one allotment. If the truck then gets the load
   again, it can't be offered while the truck has it, or on the day that the truck reports back.
 - A breakdown after allotment is entered as `canceled`, with `on-leave` if the truck is off the

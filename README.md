@@ -123,6 +123,11 @@ Until the next morning:
 - **A no stands.** A truck that was entered as declining or refusing a load is taken to decline the
   same load at every later call, whether or not the load reached it before. Only its own `accepts`
   ends that.
+- **A renamed load needs an answer.** An earlier day's load has to be renamed if today has used its
+  name. So a `load` that differs only in name from an earlier day's is refused if a truck was
+  entered today as refusing that one, its no still stands, and it's waiting once the outcomes and
+  reports are applied. Add a `declines` for that truck and the new name if it's the load that he
+  refused, or an `accepts` if he'll take it. Mornings and `again` aren't checked.
 - **A truck gets one refusal at most.** After that, a `refused` frees it and says "already counted
   today", and a decline gets no row under "Refusals counted".
 
@@ -153,7 +158,8 @@ load on the sheet that says it `refused` it, so that withdrawal only holds from 
   taken as one truck. Nothing warns of two spellings that are in a book already.
 - **Refused loads.** A refusal is remembered only on its own day, and only for the same load. If
   the load is offered on a later day, or with any detail changed, it can go back to that truck
-  unless there's a `declines`.
+  unless there's a `declines`. A new name is noticed only on an earlier day's load, and only in a
+  later sheet's `load`.
 - **Repeated loads.** A load gets a second truck if it's offered under another name, even on the
   same sheet, or with any detail changed, such as `New Delhi` for `Delhi` or `311km` for `310km`. It
   also does if its truck reported back on an earlier day, since the book keeps no older jobs.
@@ -166,8 +172,8 @@ has been read. They share two gaps:
 - A later call, and the undoing of one, work the day out again from its saved sheets. It's only
   tested that none of those sheets is left out.
 - If an old book lists a truck under two spellings, they take turns as two trucks. So it can get two
-  loads, or a load that the same sheet declines under its other spelling. Rules 9, 11, 13 and 14 do
-  hold across spellings.
+  loads, or a load that the same sheet declines under its other spelling. Rules 9, 11 and 13 to 15
+  do hold across spellings.
 
 The rules are numbered as in NOTES.md:
 1. The loads are called in order, and none goes past a waiting truck that's eligible, hasn't
@@ -190,8 +196,8 @@ The rules are numbered as in NOTES.md:
 7. The book gets a whole call, or doesn't change. A dry run writes no file.
    - A morning's sheet is accepted exactly when it's the book's first or is dated 1 to 28 days after
      the book, each entry suits what its truck is doing, and 8 and 10 allow its joins and loads.
-   - A later sheet's entries are judged in the same way. It's accepted only as the next call of the
-     book's date.
+   - A later sheet's entries are judged in the same way, and each `load` needs the answers that 15
+     asks for. It's accepted only as the next call of the book's date.
    - Only the last call can be undone. Undoing a morning puts back the line, the rules and the date
      from before it. Undoing a later call drops just that sheet, and works the day out again.
 8. A `join` is allowed exactly when no number that's then on the list is the same, leading zeros
@@ -210,6 +216,9 @@ The rules are numbered as in NOTES.md:
     it refused the load. Later calls forget every no that it had given to that load, on that sheet
     or an earlier one.
 14. A no lasts all day, unless there's an `accepts` for the same truck and the same load.
+15. If a truck was entered today as refusing an earlier day's load, and that no stands, a later
+    sheet's `load` that differs from it only in name goes to that truck only if the sheet has its
+    `accepts`. While the truck is waiting, such a sheet needs its `accepts` or its `declines`.
 
 The claims are on `hold` in src/morning.stet. Those on what a day remembers are in src/day.stet and
 src/memory.stet, and rules 7 and 11 have more in src/book.stet and src/main.stet.
@@ -220,8 +229,9 @@ the counts of refusals and short trips rise and clear as NOTES.md says.
 
 The proofs stop at the sheet's text, the report's text and the book's file. They also don't show
 that a command never crashes. Only tested:
-- Reading the sheet, including which load an `again` calls, that a sheet can't offer one name twice,
-  the other rules on names, and refusing `rule` at a later call and `accepts` on a morning.
+- Reading the sheet, including which entries are an `again` and which load each calls, that a sheet
+  can't offer one name twice, the other rules on names, and refusing `rule` at a later call and
+  `accepts` on a morning.
 - Wording the report, including its lists of trucks and of what happened.
   Likewise the line, the truck and the dates that a refused sheet's message gives.
 - That a call counts every refusal that it should, keeps the count of short trips right, and

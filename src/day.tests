@@ -246,3 +246,59 @@ test "a truck withdraws its no under another spelling, and not that of a similar
   expect after([first, second], eve: tankers).takers() == "M:T01"
   expect after([first, second, "canceled T01\nagain M"], eve: tankers).takers() == "M:T01"
 }
+
+const renamed = "load L1B open 12t 310km national to Delhi"
+
+// Returns the truck that the last sheet has to give an answer for, on the day after A was given L1.
+fn asked_about(calls: [Str], eve: Str = long) -> Text? {
+  _ = after(calls, eve) catch Mistake(mistake) {
+    (_, some(rest)) =
+      mistake.message.cut_text("earlier day's load that ") else panic("another mistake")
+    return rest.cut(' ').0
+  }
+
+  none
+}
+
+test "a renamed load needs an answer from a truck that refused it at any call today" {
+  expect asked_about(["", "refused A\n{renamed}"]) == "A"
+  expect asked_about(["refused A", "", "{renamed}\ndeclines B L1B"]) == "A"
+  expect asked_about(["refused A", "amend A tanker 1t state\n{renamed}"]) == "A"
+  expect asked_about(["refused A\non-leave A", "back A\n{renamed}"]) == "A"
+  expect after(["refused A", "{renamed}\ndeclines A L1B"], eve: long).takers() == "L1B:B"
+  expect after(["", "refused A\n{renamed}\naccepts A L1B"], eve: long).takers() == "L1B:A"
+}
+
+test "an answer is only for the name that it gives" {
+  (answer, taker) = each(("declines", "B"), ("accepts", "A"))
+  third = "canceled {taker}\n{renamed.replace("L1B", "L1C")}"
+  expect asked_about(["refused A", "{renamed}\n{answer} A L1B", third]) == "A"
+}
+
+test "no answer is needed once the no is withdrawn, unless the truck says no again" {
+  accepted = "{long}\naccepts A L1"
+  expect asked_about(["refused A", "{renamed}\n{accepted}"]) is none
+  expect asked_about(["refused A", accepted, "canceled A\n{renamed}"]) is none
+  expect asked_about(["refused A", accepted, "refused A\n{renamed}"]) == "A"
+  expect asked_about(["", "refused A\n{renamed}\n{accepted}"]) == "A"
+}
+
+test "nor on a morning, for `again`, for another load or from a truck that isn't waiting" {
+  expect asked_about(["refused A\n{renamed}"]) is none
+  expect asked_about(["refused A\n{renamed}", "canceled A\nagain L1B"]) is none
+  expect asked_about(["refused A", renamed.replace("310km", "311km")]) is none
+  expect asked_about(["refused A", "on-leave A\n{renamed}"]) is none
+  expect asked_about(["refused A\n{short}", renamed]) is none
+}
+
+test "nor if the load was canceled, or was allotted today" {
+  expect asked_about(["canceled A", renamed]) is none
+  expect asked_about([long, "refused A\n{renamed}"], eve: "") is none
+}
+
+test "a truck that joins again is asked about under its new spelling" {
+  eve = "join T1 tanker 20t state\n{milk}"
+  second = "remove T1\njoin T01 tanker 20t state\n{milk.replace(" M ", " N ")}"
+  expect asked_about(["refused T1", second], eve) == "T01"
+  expect after(["refused T1", "{second}\ndeclines T01 N"], eve).takers() == "N:-"
+}

@@ -40,8 +40,19 @@ spec fn are_alike(a: Load, b: Load) -> Bool {
 pub fn Load.is_same_as(self, other: Load) -> Bool {
   claim result == is_one_load(self, other)
 
-  @name.bytes.equals_no_case_ascii(other.name)
-    and (@weight, @km, @permit) == (other.weight, other.km, other.permit)
+  @name.bytes.equals_no_case_ascii(other.name) and @is_like(other)
+}
+
+pub fn Load.is_renamed(self, other: Load) -> Bool {
+  claim result == differ_only_in_name(self, other)
+
+  @is_like(other) and not @is_same_as(other)
+}
+
+fn Load.is_like(self, other: Load) -> Bool {
+  claim result == are_alike(self, other)
+
+  (@weight, @km, @permit) == (other.weight, other.km, other.permit)
     and @bodies.all(body => other.bodies.has(body))
     and other.bodies.all(body => @bodies.has(body))
     and @destination.bytes.equals_no_case_ascii(other.destination)

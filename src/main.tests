@@ -1251,3 +1251,15 @@ test "a refused load that has to be renamed doesn't go straight back to its truc
     }
   })
 }
+
+test "a renamed load is kept from both spellings of a truck that an old book lists twice"
+    with scenarios {
+  with_double(() => {
+    details = "open 14t 310km national to Delhi"
+    expect enter("date 2027-01-09\non-leave PB11AB1003\nload L1 {details}").exit_code == 0
+    expect enter("date 2027-01-10\nrefused PB08AB0123").exit_code == 0
+    noon = "date 2027-01-10 call 2\nload L1B {details}\ndeclines PB08AB0123 L1B"
+    expect enter_later(noon).stderr.contains(`Write "declines PB8AB123 L1B"`)
+    expect enter_later("{noon}\ndeclines PB8AB123 L1B").stdout.contains("310km  no truck")
+  })
+}

@@ -1,8 +1,8 @@
 // What a later call has to know of the day's earlier ones, apart from the line that they left.
 import ./loads { Load, is_one_load }
 import ./promises {
-  accepts, declines, delivers, has_no_accepts, refuses, remembers, said_no, was_counted,
-  was_delivered,
+  accepts, declines, delivers, has_no_accepts, refused_old_load, refuses, remembers, said_no,
+  was_counted, was_delivered,
 }
 import ./sheet { Sheet }
 import ./trucks { Number, Truck, is_one_truck, is_same_truck }
@@ -56,7 +56,14 @@ pub fn Memory.record(edit self, before: [Truck], sheet: Sheet, decliners: [Numbe
   }
 
   @delivered.append(deliveries(before, sheet))
+  @old_refusals.append(old_refusals_on(before, sheet))
   @noes = still_standing(@noes + declines_on(sheet) + refusals(before, sheet), sheet)
+  prove every entry in sheet.accepts {
+    every offered in sheet.loads {
+      if offered.load.name == entry.what { accepts(entry.number, offered.load, sheet) }
+    }
+  }
+
   @counted.extend(decliners)
   @counted.append(sheet.outcomes.filter(entry => entry.what is :refused).map(entry => entry.number))
 }
@@ -91,10 +98,26 @@ fn refusals(before: [Truck], sheet: Sheet) -> List<Noes> {
     }
   }
 
-  refusers = before.filter(
+  jobs_of(refusers(before, sheet)).map(job => Noes { load: job.load, numbers: [job.number] })
+}
+
+fn refusers(before: [Truck], sheet: Sheet) -> List<Truck> {
+  before.filter(
     truck => sheet.outcomes.any(entry => entry.number == truck.number and entry.what is :refused)
   )
-  jobs_of(refusers).map(job => Noes { load: job.load, numbers: [job.number] })
+}
+
+pub fn old_refusals_on(before: [Truck], sheet: Sheet) -> List<TruckLoad> {
+  claim every job: TruckLoad {
+    result.has(job) == any truck in before {
+      truck.number == job.number and refused_old_load(truck, job.load, sheet)
+    }
+  }
+
+  jobs_of(
+    refusers(before, sheet)
+      .filter(truck => truck.status is :allotted(job) | :on_trip(job) and job.date < sheet.date)
+  )
 }
 
 // Leaves out the noes that the sheet withdraws.

@@ -3,15 +3,16 @@
 import time
 import ./line { Call, Line, Penalty, Problem, Return, adds_no_double, is_listed, keeps_lead }
 import ./loads { Load }
-import ./memory { Memory, without_acceptors }
+import ./memory { Memory, TruckLoad, old_refusals_on, without_acceptors }
 import ./promises {
   accepts, after_notice, after_notices, after_outcome, after_outcomes, as_entered, calls_are_fair,
   date_fits, decline_fits, declined_in_turn, find, gives_true_reasons, gives_up_place,
-  has_fit_taker, has_load, has_no_accepts, has_same_job, is_like_refused, is_next_call,
-  is_on_last_refusal, is_recorded, is_refuser, is_released, is_still_busy, is_taker, is_unwilling,
-  job_of, joins_as, load_fits, notice_fits, notices_fit, offers_each_load_once, outcome_fits,
-  outcomes_fit, refusals_of, refused_load, refuses, returns_to_line, rules_as_entered, said_no,
-  says, sheet_fits, skips_no_turn, standing, took_a_load, was_counted, was_delivered,
+  has_fit_taker, has_its_answers, has_load, has_no_accepts, has_refused_old, has_same_job,
+  is_like_refused, is_next_call, is_on_last_refusal, is_recorded, is_refuser, is_released,
+  is_still_busy, is_taker, is_unwilling, job_of, joins_as, lists, load_fits, notice_fits,
+  notices_fit, offers_each_load_once, outcome_fits, outcomes_fit, refusals_of, refused_load,
+  refuses, returns_to_line, rules_as_entered, said_no, says, sheet_fits, skips_no_turn, standing,
+  still_refuses, took_a_load, was_counted, was_delivered,
 }
 import ./rules { Rules }
 import ./sheet { CallNumber, Entry, Mistake, Notice, Outcome, Sheet }
@@ -348,6 +349,7 @@ pub fn open(before: Register, sheet: Sheet, today: Memory) -> Opening {
   check_declines(list, before.line.trucks, sheet)
   check_accepts(list, sheet.accepts)
   check_loads(before.line.trucks, sheet, today)
+  check_renamed_loads(list.trucks, before.line.trucks, sheet, today)
   Opening { rules, line: list, minutes }
 }
 
@@ -395,6 +397,100 @@ fn check_loads(before: [Truck], sheet: Sheet, today: Memory) {
         + "A new load just like it needs another name",
     }
   }
+}
+
+// Only the clerk knows whether a load is an earlier day's under a new name, so the sheet has to say
+// whether each truck that refused that one will take it.
+fn check_renamed_loads(order: [Truck], before: [Truck], sheet: Sheet, today: Memory) {
+  proved require is_distinct(order)
+  proved require every number: Number {
+    standing(order, number) == as_entered(before, sheet, number)
+  }
+
+  claim succeeds == sheet.loads.all(entry => has_its_answers(entry, before, sheet, today))
+
+  if sheet.call_number == 1 or sheet.loads.all(entry => entry.is_again) { return }
+
+  refusals = standing_old_refusals(order, before, sheet, today)
+  for entry in sheet.loads {
+    if entry.is_again { continue }
+    name = entry.load.name
+    refusers = refusals.filter(job => job.load.is_renamed(entry.load)).map(job => job.number)
+    number = without_answer(refusers, entry.load, sheet).first() else continue
+    fail Mistake {
+      line_number: entry.line_number,
+      message: "{name} is just like an earlier day's load that {number} refused today. "
+        + "Write \"declines {number} {name}\" or \"accepts {number} {name}\"",
+    }
+  }
+}
+
+// Returns the earlier days' loads that the waiting trucks have refused today, and still say no to.
+// Each number is as it's now listed.
+fn standing_old_refusals(
+  order: [Truck],
+  before: [Truck],
+  sheet: Sheet,
+  today: Memory,
+) -> List<TruckLoad> {
+  claim every job: TruckLoad {
+    result.has(job)
+      == ((any truck in order { truck.number == job.number and truck.status is :waiting })
+        and still_refuses(job.number, job.load, before, sheet, today))
+  }
+
+  refusals = today.old_refusals + old_refusals_on(before, sheet)
+  prove every number: Number {
+    every load: Load {
+      lists(refusals, number, load) == has_refused_old(number, load, before, sheet, today)
+    }
+  }
+
+  var found = List<TruckLoad>()
+  for done, truck in order {
+    invariant every job: TruckLoad {
+      found.has(job)
+        == ((any other in order[..done] { other.number == job.number and other.status is :waiting })
+          and still_refuses(job.number, job.load, before, sheet, today))
+    }
+
+    if truck.status is not :waiting { continue }
+    own = respelled(refusals, truck.number)
+    found.append(own.filter(job => says_no(truck, job.load, before, sheet, today)))
+  }
+
+  found
+}
+
+// Returns one truck's jobs, under this spelling of its number.
+fn respelled(jobs: [TruckLoad], number: Number) -> List<TruckLoad> {
+  claim every job: TruckLoad {
+    result.has(job) == (job.number == number and lists(jobs, number, job.load))
+  }
+
+  jobs
+    .filter(job => is_same_truck(number, job.number))
+    .map(job => TruckLoad { number, load: job.load })
+}
+
+fn says_no(truck: Truck, load: Load, before: [Truck], sheet: Sheet, today: Memory) -> Bool {
+  claim result == is_unwilling(truck.number, load, before, sheet, today)
+
+  offer_of(load, [copy truck], before, sheet, today).declined_by.has(truck.number)
+}
+
+// A `declines` only keeps a load from the spelling that it names, so each spelling needs its own.
+fn without_answer(numbers: [Number], load: Load, sheet: Sheet) -> List<Number> {
+  claim every number: Number {
+    result.has(number)
+      == (numbers.has(number)
+        and not says(sheet.declines, number, load.name)
+        and not accepts(number, load, sheet))
+  }
+
+  decliners =
+    Set.of(sheet.declines.filter(entry => entry.what == load.name).map(entry => entry.number))
+  without_acceptors(numbers.filter(number => not decliners.has(number)), load, sheet)
 }
 
 pub const max_days_ahead = 28

@@ -5,7 +5,7 @@ import ./line { Call }
 import ./loads { Load, Vehicle, differ_only_in_name, is_one_load }
 import ./memory { Memory, Noes, TruckLoad }
 import ./rules { RuleChange, Rules }
-import ./sheet { Entry, Notice, Outcome, Sheet }
+import ./sheet { Entry, LoadEntry, Notice, Outcome, Sheet }
 import ./trucks { Job, Number, Reason, Status, Truck, is_one_truck }
 
 // True if one of the entries says this about the truck.
@@ -329,8 +329,24 @@ pub spec fn decline_fits(entry: Entry<Text>, before: [Truck], sheet: Sheet) -> B
   }
 }
 
-// True if each entry suits what its truck is doing by the time that the entry is applied, and no
-// load has had a truck already.
+// Only the clerk knows whether a renamed load is the one that a truck refused, so a later sheet's
+// `load` needs an answer from each waiting truck that may have.
+pub spec fn has_its_answers(
+  entry: LoadEntry,
+  before: [Truck],
+  sheet: Sheet,
+  today: Memory,
+) -> Bool {
+  sheet.call_number == 1 or entry.is_again or every number: Number {
+    if as_entered(before, sheet, number)?.status == :waiting
+        and is_like_refused(number, entry.load, before, sheet, today) {
+      says(sheet.declines, number, entry.load.name) or accepts(number, entry.load, sheet)
+    }
+  }
+}
+
+// True if each entry suits what its truck is doing by the time that the entry is applied, no load
+// has had a truck already, and none lacks an answer that it needs.
 pub spec fn sheet_fits(before: [Truck], sheet: Sheet, today: Memory) -> Bool {
   outcomes_fit(before, sheet.outcomes)
     and notices_fit(before, sheet.outcomes, sheet.notices)
@@ -340,6 +356,7 @@ pub spec fn sheet_fits(before: [Truck], sheet: Sheet, today: Memory) -> Bool {
       entry => load_fits(entry.load, before, sheet.outcomes)
         and not was_delivered(today.delivered, entry.load)
     )
+    and sheet.loads.all(entry => has_its_answers(entry, before, sheet, today))
 }
 
 // True if the load's taker, if any, ends the morning with that load as its job.
@@ -381,8 +398,36 @@ pub spec fn refused_old_load(truck: Truck, load: Load, sheet: Sheet) -> Bool {
     and says(sheet.outcomes, truck.number, :refused)
 }
 
-// True if the load differs only in name from an earlier day's that the truck has refused today, and
-// that no still stands.
+pub spec fn lists(jobs: [TruckLoad], number: Number, load: Load) -> Bool {
+  any job in jobs { is_one_truck(number, job.number) and job.load == load }
+}
+
+// True if this sheet or another of today's enters the truck, under any spelling, as refusing this
+// load of an earlier day.
+pub spec fn has_refused_old(
+  number: Number,
+  load: Load,
+  before: [Truck],
+  sheet: Sheet,
+  today: Memory,
+) -> Bool {
+  lists(today.old_refusals, number, load) or any truck in before {
+    is_one_truck(number, truck.number) and refused_old_load(truck, load, sheet)
+  }
+}
+
+pub spec fn still_refuses(
+  number: Number,
+  load: Load,
+  before: [Truck],
+  sheet: Sheet,
+  today: Memory,
+) -> Bool {
+  has_refused_old(number, load, before, sheet, today)
+    and is_unwilling(number, load, before, sheet, today)
+}
+
+// True if the load differs only in name from one that the truck still refuses.
 pub spec fn is_like_refused(
   number: Number,
   load: Load,
@@ -390,17 +435,9 @@ pub spec fn is_like_refused(
   sheet: Sheet,
   today: Memory,
 ) -> Bool {
-  (any job in today.old_refusals {
-    is_one_truck(number, job.number)
-      and differ_only_in_name(job.load, load)
-      and is_unwilling(number, job.load, before, sheet, today)
-  })
-    or any truck in before {
-      is_one_truck(number, truck.number)
-        and job_of(truck) is some(job)
-        and differ_only_in_name(job.load, load)
-        and refused_old_load(truck, job.load, sheet)
-    }
+  any refused: Load {
+    differ_only_in_name(refused, load) and still_refuses(number, refused, before, sheet, today)
+  }
 }
 
 // True if the truck's job is called off, by the shipper or by the truck.
