@@ -1263,3 +1263,16 @@ test "a renamed load is kept from both spellings of a truck that an old book lis
     expect enter_later("{noon}\ndeclines PB8AB123 L1B").stdout.contains("310km  no truck")
   })
 }
+
+test "a clerk who forgets a `refused` is told how to free the load" with scenarios {
+  with_two_loads_named_l1(() => {
+    expect enter_later("{renamed_at_noon}\n{two_answers}").exit_code == 0
+    advice = `line 2: L1 has already been allotted to PB11AB1002. "canceled PB11AB1002" or `
+      + `"refused PB11AB1002" frees it, and another name is only for a separate consignment`
+    expect_later_refusal("date 2027-01-09 call 3\nagain L1", complaint(1, advice))
+    expect_later_refusal(
+      "date 2027-01-09 call 3\nload L1 open 9t 500km state to Jaipur",
+      complaint(1, advice + `. L1 was offered earlier today, and "again L1" calls that load`),
+    )
+  })
+}
