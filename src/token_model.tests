@@ -45,6 +45,7 @@ data Haul {
   goods: Goods,
   is_old: Bool = false,  // It was allotted on an earlier day.
   is_called_off: Bool = false,
+  is_delivered: Bool = false,
 }
 
 // The order of a sheet's entries only matters within a group.
@@ -254,8 +255,12 @@ fn Union.change_a_rule(edit self) {
   }
 }
 
+fn Union.last_haul(self, number: Str) -> Int {
+  @hauls.find_last_where(haul => haul.number == number) else panic("it has a load")
+}
+
 fn Union.call_off(edit self, number: Str) -> Haul {
-  latest = @hauls.find_last_where(haul => haul.number == number) else panic("it has a load")
+  latest = @last_haul(number)
   @hauls[latest].is_called_off = true
   @hauls[latest]
 }
@@ -314,6 +319,7 @@ fn Union.enter_notice(edit self, number: Str) -> Text? {
 
   if member.doing is :on_trip | :on_leave and @one_in(3) {
     @write_about(:notices, "back", number)
+    if member.doing is :on_trip { @hauls[@last_haul(number)].is_delivered = true }
     if member.doing is :on_trip and member.keeps_token {
       short_trips = member.short_trips + 1
       @members[number] = Member { ..member, doing: :waiting, short_trips, refusals: 0 }
@@ -375,9 +381,21 @@ fn Union.refusers_of(self, goods: Goods) -> List<Text> {
   @refusers.filter(number => @had[number].plain() == goods.plain())
 }
 
-// Returns the truck that the load has gone to already, if any.
-fn Union.holder_of(self, goods: Goods) -> Text? {
-  @hauls.first_where(haul => haul.goods.plain() == goods.plain() and not haul.is_called_off)?.number
+// Returns the allotment that the load has had already, if any.
+fn Union.haul_of(self, goods: Goods) -> Haul? {
+  @hauls.first_where(haul => haul.goods.plain() == goods.plain() and not haul.is_called_off)
+}
+
+// While the truck has the load, another name is never the first or only thing suggested.
+fn Haul.complaint(self) -> Text {
+  advice = if @is_delivered {
+    "A new load just like it needs another name"
+  } else {
+    "\"canceled {@number}\" or \"refused {@number}\" frees it, "
+      + "and another name is only for a separate consignment"
+  }
+
+  "{@goods.name} has already been allotted to {@number}. {advice}"
 }
 
 fn Union.entry_for(self, goods: Goods) -> Text {
@@ -389,8 +407,17 @@ fn Union.maybe_misname(edit self, goods: Goods) {
   if @call == 1 or not @one_in(20) { return }
   name = goods.name
   if @offered.has(name) {
-    advice = "Write \"again {name}\" to call it again, or give a new load another name"
-    @slip(:loads, goods.entry(), "{name} was offered earlier today. {advice}")
+    // He may mean an earlier day's load of that name.
+    namesakes = @hauls.map(haul => haul.goods).filter(other => other.name == name)
+    meant = @rng.choice(namesakes + [goods]) else goods
+    complaint = if @haul_of(meant) is some(haul) and not haul.is_delivered {
+      "{haul.complaint()}. {name} was offered earlier today, and \"again {name}\" calls that load"
+    } else {
+      "{name} was offered earlier today. "
+        + "Write \"again {name}\" to call it again, or give a new load another name"
+    }
+
+    @slip(:loads, meant.entry(), complaint)
   } else {
     @slip(:loads, "again {name}", "no earlier call offered {name} today")
   }
@@ -599,7 +626,7 @@ fn Union.hold_call(edit self) {
   names = @rng.sample(load_names, count)
   var made_up = List<Goods>()
   for name in names { made_up.push(@make_up_goods(name)) }
-  @offers = made_up.filter(goods => @holder_of(goods) is none)
+  @offers = made_up.filter(goods => @haul_of(goods) is none)
 
   // An answer is judged before the first load is called.
   @maybe_misaccept()
@@ -612,13 +639,12 @@ fn Union.hold_call(edit self) {
   @maybe_rename()
   for goods in made_up {
     @maybe_misname(goods)
-    holder = @holder_of(goods) else {
+    haul = @haul_of(goods) else {
       calls.push(@offer_load(goods, edit decliners))
       continue
     }
 
-    complaint = "{goods.name} has already been allotted to {holder}. A new load just like it needs another name"
-    @slip(:loads, @entry_for(goods), complaint)
+    @slip(:loads, @entry_for(goods), haul.complaint())
   }
 
   for number in @waiting() {
