@@ -39,6 +39,8 @@ The morning is call 1. Rules 1 to 10 hold of each later call as they do of a mor
   day, or by `load` on another.
 - `again` is only for a load that was offered today. A load from an earlier day that's canceled or
   refused is offered by `load`, if its name hasn't been used today.
+- The clerk is told that `canceled` or `refused` frees a load only if its truck isn't back, at an
+  earlier call or on that sheet. A load that's been delivered can't be freed.
 - For rule 15, a load is an earlier day's if the truck that refused it was allotted it before today.
   If it's offered again today and another truck refuses it, that truck has refused today's load.
 - A `declines` or an `accepts` for a renamed load answers for that name alone. The no to the old

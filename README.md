@@ -79,8 +79,8 @@ same load, the truck is taken to decline it, with no second refusal, even if the
 
 A sheet is refused if it offers the same load as a truck had, allotted or away, when the morning
 began, unless it enters that truck as `canceled` or `refused`. That holds even if the truck reports
-back on that sheet. A new load just like it needs another name, but a name such as L1 can be used
-daily for different loads.
+back on that sheet. Another name is only for a separate consignment, since it gets a truck of its
+own. A name such as L1 can be used daily for different loads.
 
 ## A day with a later call
 The morning is call 1. On Saturday morning above, Gurdev Singh declined S1, and it went to Mohan

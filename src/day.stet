@@ -49,6 +49,7 @@ pub fn Day.next_call(self) -> LaterCall {
     date: @date,
     number: @last_call.register.call_number + 1,
     offered: copy @memory.offered,
+    before: copy @last_call.register.line.trucks,
   }
 }
 

@@ -371,14 +371,15 @@ test "a morning that counted both spellings has to be entered again before a lat
 
 test "a load that's left in a copy of yesterday's sheet doesn't get a second truck" with scenarios {
   with_four_trucks(() => {
-    advice = "A new load just like it needs another name"
     expect_refusal(
       "date 2027-01-09\ndeparted PB08AB0123\nload L1 open/container 14t 310km national to Delhi",
-      "line 3: L1 has already been allotted to PB08AB0123. {advice}",
+      "line 3: L1 has already been allotted to PB08AB0123. "
+        + `"canceled PB08AB0123" or "refused PB08AB0123" frees it, `
+        + "and another name is only for a separate consignment",
     )
     expect_refusal(
       "date 2027-01-09\ndeparted PB11AB1002\nback PB11AB1002\nload L2 open 8t 45km state to Khanna",
-      "line 4: L2 has already been allotted to PB11AB1002. {advice}",
+      "line 4: L2 has already been allotted to PB11AB1002. A new load just like it needs another name",
     )
   })
 }

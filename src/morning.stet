@@ -391,11 +391,12 @@ fn check_loads(before: [Truck], sheet: Sheet, today: Memory) {
       else today.delivered.first_where(job => job.load.is_same_as(entry.load))?.number
       else continue
 
-    fail Mistake {
-      line_number: entry.line_number,
-      message: "{entry.load.name} has already been allotted to {holder}. "
-        + "A new load just like it needs another name",
-    }
+    message = sheet.how_to_free(entry.load, before)
+      else (
+        "{entry.load.name} has already been allotted to {holder}. "
+          + "A new load just like it needs another name"
+      )
+    fail Mistake { line_number: entry.line_number, message }
   }
 }
 

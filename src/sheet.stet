@@ -3,7 +3,7 @@ import time
 import unicode
 import ./loads { Load, Vehicle }
 import ./rules { RefusalLimit, RuleChange }
-import ./trucks { Number }
+import ./trucks { Number, Truck }
 import ./words { Unexpected, Words }
 
 // What became of a job that was allotted at an earlier call.
@@ -41,8 +41,14 @@ pub data Sheet {
 // Something on a sheet that the clerk has to put right.
 pub data Mistake { line_number: Int, message: Text }
 
-// The later call that a sheet has to be for, and the loads that the day's earlier calls offered.
-pub data LaterCall { date: time.Date, number: CallNumber, offered: List<Load> = [] }
+// The later call that a sheet has to be for, the loads that the day's earlier calls offered, and
+// the line that they left.
+pub data LaterCall {
+  date: time.Date,
+  number: CallNumber,
+  offered: List<Load> = [],
+  before: List<Truck> = [],
+}
 
 // `later` is none for a morning's sheet.
 pub fn parse(text: Str, later: LaterCall? = none) -> Sheet {
@@ -93,9 +99,48 @@ pub fn parse(text: Str, later: LaterCall? = none) -> Sheet {
     fail Mistake { line_number: 1, message: "the sheet has no date" }
   }
 
+  check_offers(sheet, later)
   check_load_names(sheet.declines, sheet.loads)
   check_load_names(sheet.accepts, sheet.loads)
   sheet
+}
+
+// A name means one load all day. What to advise depends on the outcomes, wherever they're written.
+fn check_offers(sheet: Sheet, later: LaterCall?) {
+  for at, entry in sheet.loads {
+    name = entry.load.name
+    if later is some(call) and not entry.is_again and call.offered.any(load => load.name == name) {
+      message = if sheet.how_to_free(entry.load, call.before) is some(advice) {
+        "{advice}. {name} was offered earlier today, and \"again {name}\" calls that load"
+      } else {
+        "{name} was offered earlier today. "
+          + "Write \"again {name}\" to call it again, or give a new load another name"
+      }
+
+      fail Mistake { line_number: entry.line_number, message }
+    }
+
+    if sheet.loads[..at].any(other => other.load.name == name) {
+      fail Mistake {
+        line_number: entry.line_number,
+        message: "there's already a load {name} on this sheet",
+      }
+    }
+  }
+}
+
+// Returns what to tell the clerk if a truck still has the load once this sheet is applied. If he
+// were only told to rename it, he'd send a second truck.
+pub fn Sheet.how_to_free(self, load: Load, before: [Truck]) -> Text? {
+  holder =
+    (try before.first_where(truck => truck.has_load(load) and not @ends_job(truck.number))).number
+  "{load.name} has already been allotted to {holder}. \"canceled {holder}\" or "
+    + "\"refused {holder}\" frees it, and another name is only for a separate consignment"
+}
+
+fn Sheet.ends_job(self, number: Number) -> Bool {
+  @outcomes.any(entry => entry.number == number and entry.what is :canceled | :refused)
+    or @notices.any(entry => entry.number == number and entry.what is :back)
 }
 
 fn check_load_names(answers: [Entry<Text>], called: [LoadEntry]) {
@@ -191,18 +236,7 @@ fn Sheet.add(edit self, edit words: Words, line_number: Int, later: LaterCall?) 
       vehicle = read_vehicle(edit words)
       @notices.push(Entry { line_number, number, what: :amend(words.rest(), vehicle) })
     }
-    :load => {
-      load = read_load(edit words)
-      if later is some(call) and call.offered.any(other => other.name == load.name) {
-        fail Mistake {
-          line_number,
-          message: "{load.name} was offered earlier today. "
-            + "Write \"again {load.name}\" to call it again, or give a new load another name",
-        }
-      }
-
-      @add_load(LoadEntry { line_number, load })
-    }
+    :load => @loads.push(LoadEntry { line_number, load: read_load(edit words) })
     :again => {
       call = later
         else fail Mistake { line_number, message: "\"again\" is only for a later call's sheet" }
@@ -210,7 +244,7 @@ fn Sheet.add(edit self, edit words: Words, line_number: Int, later: LaterCall?) 
       load = call.offered.first_where(other => other.name == name)
         else fail Mistake { line_number, message: "no earlier call offered {name} today" }
 
-      @add_load(LoadEntry { line_number, load, is_again: true })
+      @loads.push(LoadEntry { line_number, load, is_again: true })
     }
     :declines => @declines.append(read_answers(edit words, line_number))
     :accepts if later is none => fail Mistake {
@@ -224,17 +258,6 @@ fn Sheet.add(edit self, edit words: Words, line_number: Int, later: LaterCall?) 
     }
     :rule => @rule_changes.push(read_rule_change(edit words))
   }
-}
-
-fn Sheet.add_load(edit self, take entry: LoadEntry) {
-  if @loads.any(other => other.load.name == entry.load.name) {
-    fail Mistake {
-      line_number: entry.line_number,
-      message: "there's already a load {entry.load.name} on this sheet",
-    }
-  }
-
-  @loads.push(entry)
 }
 
 // Reads a truck and one or more loads' names, and returns an entry for each name.
