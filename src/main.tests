@@ -1277,3 +1277,42 @@ test "a clerk who forgets a `refused` is told how to free the load" with scenari
     )
   })
 }
+
+test "a space that can't be seen doesn't send a second truck, or bring back a refused load"
+    with scenarios {
+  scenarios.run(main, autostart: false, () => {
+    load = "load L1 open 9t 300km state to"
+    expect run_command("start").exit_code == 0
+    expect enter("{four_owners}\n{load} New\u{a0}Delhi\u{200b}").stdout
+      .contains("9t to New\u{a0}Delhi\u{200b}, 300km")
+    expect_refusal(
+      "date 2027-01-09\ndeparted PB11AB1001\n{load} \u{feff}New \u{202f}Del\u{ad}hi\u{a0}",
+      `line 3: L1 has already been allotted to PB11AB1001. "canceled PB11AB1001" or `
+        + `"refused PB11AB1001" frees it, and another name is only for a separate consignment`,
+    )
+    expect enter("date 2027-01-09\nrefused PB11AB1001\n{load} New Delhi") == CommandResult {
+      stdout: """
+        Turn list of 2027-01-09
+        Rules: short-km 100, short-trips 2, refusals 3
+
+        Outcomes and reports
+          PB11AB1001  refused its allotment: refusal 1 of 3, keeps its place
+
+        Allotments
+          L1  9t to New Delhi, 300km  PB11AB1002  Harjit Kaur
+
+        Passed over for L1
+          PB11AB1001  declined the load
+
+        Waiting, in order
+          1  PB11AB1001  Gurdev Singh  open 16t national  1 refusal
+          2  PB11AB1003  Imran Khan    open 16t national
+          3  PB11AB1004  Mohan Lal     open 16t national
+
+        Allotted
+          PB11AB1002  Harjit Kaur  L1 of 2027-01-09  9t to New Delhi, 300km  uses its turn
+
+        """,
+    }
+  })
+}
