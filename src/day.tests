@@ -302,3 +302,11 @@ test "a truck that joins again is asked about under its new spelling" {
   expect asked_about(["refused T1", second], eve) == "T01"
   expect after(["refused T1", "{second}\ndeclines T01 N"], eve).takers() == "N:-"
 }
+
+test "characters that can't be seen in a name don't make two loads of one" {
+  pasted = long.replace("L1", each("L1\u{200b}", "\u{feff}L1", "L1\u{a0}"))
+  expect holder([pasted], eve: long) == "A"
+  expect holder([long, pasted]) == "A"
+  expect after([long, "refused A\n{pasted}"]).last_call.calls[0].taker?.number == "B"
+  expect after(["{long}\n{pasted}"]) fails Mistake { line_number: 3, .. }
+}

@@ -1,4 +1,5 @@
 // Loads, and whether a vehicle is eligible to carry one.
+import ./looks { look_alike }
 
 pub type Body = open | container | tanker | tipper | trailer | reefer
 
@@ -20,10 +21,8 @@ pub data Load {
   destination: Text,
 }
 
-// The order of the bodies doesn't matter, and nor do capitals.
-pub spec fn is_one_load(a: Load, b: Load) -> Bool {
-  a.name.bytes.equals_no_case_ascii(b.name) and are_alike(a, b)
-}
+// The order of the bodies doesn't matter, and nor do capitals or characters that can't be seen.
+pub spec fn is_one_load(a: Load, b: Load) -> Bool { look_alike(a.name, b.name) and are_alike(a, b) }
 
 pub spec fn differ_only_in_name(a: Load, b: Load) -> Bool {
   are_alike(a, b) and not is_one_load(a, b)
@@ -34,7 +33,7 @@ spec fn are_alike(a: Load, b: Load) -> Bool {
     and a.weight == b.weight
     and a.km == b.km
     and a.permit == b.permit
-    and a.destination.bytes.equals_no_case_ascii(b.destination)
+    and look_alike(a.destination, b.destination)
 }
 
 pub fn Load.is_same_as(self, other: Load) -> Bool {

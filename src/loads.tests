@@ -40,3 +40,28 @@ test "any other change does" {
   )
   expect not wheat.is_same_as(other) and not other.is_same_as(wheat)
 }
+
+// Returns what the character is taken for in the middle of a name or a destination.
+fn reading_of(c: Char) -> Text? {
+  ["", " "].first_where(plain => {
+    is_same_place = Load { ..wheat, destination: "New{c}Delhi" }.is_same_as(Load {
+      ..wheat,
+      destination: "New{plain}Delhi",
+    })
+
+    expect is_same_place
+      == Load { ..wheat, name: "L{c}1" }.is_same_as(Load { ..wheat, name: "L{plain}1" })
+    is_same_place
+  })
+}
+
+test "just the listed characters are ignored, or taken for a space" {
+  for code in 0..=0x10ffff {
+    c = Char.of(u32(code)) else continue
+    expect reading_of(c) == match code {
+      0xad | 0x200b..=0x200d | 0x2060 | 0xfeff => some("")
+      0x20 | 0xa0 | 0x2000..=0x200a | 0x202f => some(" ")
+      else => none
+    }
+  }
+}

@@ -17,8 +17,18 @@ pub data Goods {
 
 // Returns the load in the one form that all the ways of writing it share.
 fn Goods.plain(self) -> Goods {
-  Goods { ..self, bodies: @bodies.split('/').list().sorted().join("/"), town: @town.upper_ascii() }
+  var town = @town.upper_ascii()
+  for mark in unseen_marks { town = town.replace(mark, "") }
+  for space in odd_spaces { town = town.replace(space, " ") }
+  Goods {
+    ..self,
+    bodies: @bodies.split('/').list().sorted().join("/"),
+    town: town.words().list().join(" "),
+  }
 }
+
+const unseen_marks: [Str] = ["\u{ad}", "\u{200b}", "\u{200d}", "\u{2060}", "\u{feff}"]
+const odd_spaces: [Str] = ["\u{a0}", "\u{2000}", "\u{200a}", "\u{202f}"]
 
 fn Goods.entry(self) -> Text {
   "load {@name} {@bodies} {@tonnes}t {@km}km {permit_word(@is_national)} to {@town}"
@@ -356,15 +366,31 @@ fn Union.new_goods(edit self, name: Str) -> Goods {
   }
 }
 
+// Returns the load as it might be pasted, with characters in its town that nobody sees. A space in
+// the middle of a word does make another town.
+fn Union.pasted(edit self, goods: Goods) -> Goods {
+  var town = ""
+  for c in " {goods.town} ".chars {
+    if @one_in(6) { town.add(@pick(unseen_marks)) }
+    if @one_in(if c == ' ' { 2 } else { 30 }) { town.add(@pick(odd_spaces)) }
+    if c != ' ' or not @one_in(4) { town.push_char(c) }
+  }
+
+  Goods { ..goods, town: town.trim() }
+}
+
 // Often returns a load that a truck had: as it was, written another way, or with one detail
 // changed, which may be its name.
 fn Union.make_up_goods(edit self, name: Str) -> Goods {
   if @offered.get(name) is some(goods) { return goods }
-  if @one_in(3) and @rng.choice(@old_refusals) is some(haul) { return Goods { ..haul.goods, name } }
+  if @one_in(3) and @rng.choice(@old_refusals) is some(haul) {
+    return Goods { ..@pasted(haul.goods), name }
+  }
+
   new = @new_goods(name)
   hauled = @hauls.map(haul => haul.goods)
   earlier = @rng.choice(hauled.filter(goods => goods.name == name)) else return new
-  match @rng.below(12) {
+  match @rng.below(14) {
     0 | 1 => earlier
     2 | 3 => earlier.plain()
     4 => Goods { ..earlier, bodies: new.bodies }
@@ -373,6 +399,7 @@ fn Union.make_up_goods(edit self, name: Str) -> Goods {
     7 => Goods { ..earlier, is_national: new.is_national }
     8 => Goods { ..earlier, town: new.town }
     9 => Goods { ..@rng.choice(hauled) else earlier, name }
+    10 | 11 => @pasted(earlier)
     else => new
   }
 }
