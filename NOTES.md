@@ -95,6 +95,8 @@ The morning is call 1. Rules 1 to 10 hold of each later call as they do of a mor
 - A sheet's lines end with LF or CR LF. An entry with any other line break or an invisible control
   character is refused, and so is a comment with such a line break in the middle.
 - A sheet that's cut short is accepted if what's left of it makes sense.
+- Unseen characters in a load's name don't make another load, and a sheet can't offer it both ways.
+  But `again`, `declines` and `accepts` need the name with the characters that it was offered with.
 - An owner or a destination runs to the end of its line, even past a `#`.
 - A morning accepts a book that was repaired by hand. A field that's deleted takes its starting
   value, so a truck with no status is waiting. A later call refuses a book whose line was repaired

@@ -73,9 +73,17 @@ permit, and hasn't declined it. A truck that declines a load in its turn, and ta
 call, gets one refusal. NOTES.md has the finer points.
 
 Two loads are **the same** if they have the same name, bodies (in any order), weight, distance,
-permit and destination, capitals A to Z aside. If a sheet enters a truck as `refused` and offers the
-same load, the truck is taken to decline it, with no second refusal, even if the sheet has an
-`accepts` for it. It may take any other load.
+permit and destination. In the name and the destination, even of a load that's in the book already:
+- Capitals A to Z don't matter.
+- U+00AD, U+200B to U+200D, U+2060 and U+FEFF, which can't be seen, are ignored.
+- U+00A0, U+2000 to U+200A and U+202F are ordinary spaces, and spaces at the ends, or repeated,
+  don't matter.
+
+Any other difference still makes another load, such as `# urgent` after the destination. Each load
+is printed as it was written.
+
+If a sheet enters a truck as `refused` and offers the same load, the truck is taken to decline it,
+with no second refusal, even if the sheet has an `accepts` for it. It may take any other load.
 
 A sheet is refused if it offers the same load as a truck had, allotted or away, when the morning
 began, unless it enters that truck as `canceled` or `refused`. That holds even if the truck reports
@@ -219,6 +227,7 @@ The rules are numbered as in NOTES.md:
 15. If a truck was entered today as refusing an earlier day's load, and that no stands, a later
     sheet's `load` that differs from it only in name goes to that truck only if the sheet has its
     `accepts`. While the truck is waiting, such a sheet needs its `accepts` or its `declines`.
+16. Wherever these rules say the same load, they ignore just the differences that "The sheet" lists.
 
 The claims are on `hold` in src/morning.stet. Those on what a day remembers are in src/day.stet and
 src/memory.stet, and rules 7 and 11 have more in src/book.stet and src/main.stet.
@@ -230,7 +239,7 @@ the counts of refusals and short trips rise and clear as NOTES.md says.
 The proofs stop at the sheet's text, the report's text and the book's file. They also don't show
 that a command never crashes. Only tested:
 - Reading the sheet, including which entries are an `again` and which load each calls, that a sheet
-  can't offer one name twice, the other rules on names, and refusing `rule` at a later call and
+  can't offer one name or load twice, the other rules on names, and refusing `rule` at a later call and
   `accepts` on a morning.
 - Wording the report, including its lists of trucks and of what happened.
   Likewise the line, the truck and the dates that a refused sheet's message gives.

@@ -1,5 +1,5 @@
 // Loads, and whether a vehicle is eligible to carry one.
-import ./looks { look_alike }
+import ./looks { look_alike, looks_the_same }
 
 pub type Body = open | container | tanker | tipper | trailer | reefer
 
@@ -39,7 +39,7 @@ spec fn are_alike(a: Load, b: Load) -> Bool {
 pub fn Load.is_same_as(self, other: Load) -> Bool {
   claim result == is_one_load(self, other)
 
-  @name.bytes.equals_no_case_ascii(other.name) and @is_like(other)
+  looks_the_same(@name, other.name) and @is_like(other)
 }
 
 pub fn Load.is_renamed(self, other: Load) -> Bool {
@@ -54,7 +54,7 @@ fn Load.is_like(self, other: Load) -> Bool {
   (@weight, @km, @permit) == (other.weight, other.km, other.permit)
     and @bodies.all(body => other.bodies.has(body))
     and other.bodies.all(body => @bodies.has(body))
-    and @destination.bytes.equals_no_case_ascii(other.destination)
+    and looks_the_same(@destination, other.destination)
 }
 
 // Why a vehicle isn't eligible for a load, with the fact about the vehicle that rules it out.

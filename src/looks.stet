@@ -34,3 +34,50 @@ spec fn as_seen(rest: [u8], starts_word: Bool) -> [u8] {
 }
 
 pub spec fn look_alike(a: Str, b: Str) -> Bool { as_seen(a.bytes, true) == as_seen(b.bytes, true) }
+
+// Each load is compared with every truck's, so this builds no text.
+pub fn looks_the_same(a: Str, b: Str) -> Bool {
+  claim result == look_alike(a, b)
+
+  var left = a.bytes, right = b.bytes, left_starts_word = true, right_starts_word = true
+  loop {
+    invariant look_alike(a, b)
+      == (as_seen(left, left_starts_word) == as_seen(right, right_starts_word))
+
+    if first_blank(left) is some(blank) {
+      left = left[blank.size..]
+      left_starts_word = left_starts_word or blank.is_space
+    } else if first_blank(right) is some(blank) {
+      right = right[blank.size..]
+      right_starts_word = right_starts_word or blank.is_space
+    } else if left.is_empty() or right.is_empty() {
+      return left.is_empty() and right.is_empty()
+    } else if left_starts_word != right_starts_word
+        or left[0].lower_ascii() != right[0].lower_ascii() {
+      return false
+    } else {
+      left = left[1..]
+      right = right[1..]
+      left_starts_word = false
+      right_starts_word = false
+    }
+  }
+}
+
+// A space, or a character that isn't seen at all. Its size is in bytes.
+data Blank { size: Int, is_space: Bool }
+
+// Returns the blank that the UTF-8 begins with, if any.
+fn first_blank(rest: [u8]) -> Blank? {
+  match rest {
+    [' ', ..] => Blank { size: 1, is_space: true }
+    [0xc2, 0xa0, ..] => Blank { size: 2, is_space: true }
+    [0xe2, 0x80, 0x80..=0x8a | 0xaf, ..] => Blank { size: 3, is_space: true }
+    [0xc2, 0xad, ..] => Blank { size: 2, is_space: false }
+    [0xe2, 0x80, 0x8b..=0x8d, ..] | [0xe2, 0x81, 0xa0, ..] | [0xef, 0xbb, 0xbf, ..] => Blank {
+      size: 3,
+      is_space: false,
+    }
+    else => none
+  }
+}

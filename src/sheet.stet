@@ -120,7 +120,9 @@ fn check_offers(sheet: Sheet, later: LaterCall?) {
       fail Mistake { line_number: entry.line_number, message }
     }
 
-    if sheet.loads[..at].any(other => other.load.name == name) {
+    if sheet.loads[..at].any(
+      other => other.load.name == name or other.load.is_same_as(entry.load)
+    ) {
       fail Mistake {
         line_number: entry.line_number,
         message: "there's already a load {name} on this sheet",
