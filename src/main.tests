@@ -1316,3 +1316,75 @@ test "a space that can't be seen doesn't send a second truck, or bring back a re
     }
   })
 }
+
+// Returns a book as the versions before this one left it, given `trucks` and `later_sheets` as
+// JSON. The day began with PB08A1 and PB8A1 both listed, and its morning counted both.
+fn old_day(last_call: Int, trucks: [Text], later_sheets: Str) -> Text {
+  rules = `"rules":{"short_km":100,"short_trips":2,"refusals":1}`
+  before = ["PB08A1", "PB8A1", "PB2", "PB3"].map(number => old_truck(number)).join(",")
+  `{"register":{"date":"2027-01-09","call_number":`
+    + "{last_call},{rules},"
+    + `"line":{"trucks":[`
+    + trucks.join(",")
+    + `]}},`
+    + `"last":{"before":{"date":"2027-01-08","call_number":1,`
+    + rules
+    + `,"line":{"trucks":[`
+    + before
+    + `]}},`
+    + `"sheet":"date 2027-01-09\nload L1 open 9t 300km state to Delhi\n`
+    + `declines PB08A1 L1\ndeclines PB8A1 L1\n","later_sheets":[`
+    + later_sheets
+    + `]}}`
+}
+
+fn old_truck(number: Str, status: Str = `"waiting"`) -> Text {
+  `{"number":"`
+    + number
+    + `","owner":"","vehicle":{"body":"open","capacity":16.000,`
+    + `"permit":"national"},"status":`
+    + status
+    + `,"short_trips":0,"refusals":0}`
+}
+
+fn old_job(stage: Str, name: Str) -> Text {
+  `{"`
+    + stage
+    + `":{"load":{"name":"`
+    + name
+    + `","bodies":["open"],"weight":9.000,"km":300,`
+    + `"permit":"state","destination":"Delhi"},"date":"2027-01-09","keeps_place":false}}`
+}
+
+// Call 2 gave L2 to PB3. This version would give it to PB8A1, and yet end the day with this line.
+const day_that_ends_the_same = old_day(
+  3,
+  [old_truck("PB2", old_job("allotted", "L1")), old_truck("PB08A1"), old_truck("PB3")],
+  `"date 2027-01-09 call 2\nload L2 open 9t 300km state to Delhi\n`
+    + `load L3 open 9t 300km state to Delhi\nload L4 open 9t 300km state to Delhi\n",`
+    + `"date 2027-01-09 call 3\nrefused PB3\ncanceled PB08A1\ncanceled PB8A1\nremove PB8A1\n"`,
+)
+
+const day_in_doubt = complaint(
+  2,
+  "turns.json has a day that an earlier version entered, which may have counted refusals against "
+    + `both PB08A1 and PB8A1. Undo the day with "turns undo 2027-01-09", or go on to the next morning`,
+)
+
+fn with_book(saved: Str, scene: fn()) {
+  scenarios.run(main, autostart: false, files: [("turns.json", saved.bytes)], scene)
+}
+
+test "a day that may have counted two spellings isn't rewritten after an upgrade" with scenarios {
+  with_book(day_that_ends_the_same, () => {
+    expect_later_refusal("date 2027-01-09 call 4\nagain L2\ndeclines PB08A1 L2", day_in_doubt)
+    for command in ["report", "report --call 1", "report --call 2", "undo 2027-01-09 --call 3"] {
+      expect run_command(command) == day_in_doubt
+    }
+
+    expect read_file("turns.json") == day_that_ends_the_same
+    expect run_command("line").stdout.starts_with("Turn list of 2027-01-09, call 3\n")
+    expect enter("date 2027-01-10").exit_code == 0
+    expect enter_later("date 2027-01-10 call 2").exit_code == 0
+  })
+}
