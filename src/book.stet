@@ -4,13 +4,20 @@ import json { Json }
 import time
 import ./day { Day, counts_once }
 import ./morning { Morning, Register }
-import ./promises { refusals_of }
+import ./promises { has_noes_under_two_spellings, refusals_of }
 import ./sheet
 import ./trucks { Number }
 
 // The last morning's sheet as it was written, the register that it was applied to, and the sheets
 // of that day's later calls.
-pub data LastMorning { before: Register, sheet: Text, later_sheets: List<Text> = [] }
+pub data LastMorning {
+  before: Register,
+  sheet: Text,
+  later_sheets: List<Text> = [],
+  // It's false in a day that was saved without it, whose morning may have counted a refusal against
+  // each spelling of one truck.
+  counts_spellings_once: Bool = false,
+}
 
 // `last` is none in a new book, and after a morning is undone.
 pub data Book { register: Register, last: LastMorning? = none }
@@ -38,10 +45,16 @@ pub fn Book.enter(edit self, written: Str) -> Morning {
       and identical(last.before, old @register)
       and last.sheet == written
       and last.later_sheets.is_empty()
+      and last.counts_spellings_once
   }
 
   held = morning.hold(@register, sheet.parse(written))
-  @last = LastMorning { before: replace(edit @register, held.register), sheet: written }
+  @last = LastMorning {
+    before: replace(edit @register, held.register),
+    sheet: written,
+    counts_spellings_once: true,
+  }
+
   held
 }
 
@@ -75,6 +88,7 @@ pub fn Book.enter_later(edit self, written: Str) -> Morning {
       and identical(last.before, was.before)
       and last.sheet == was.sheet
       and last.later_sheets == was.later_sheets + [written]
+      and last.counts_spellings_once == was.counts_spellings_once
       and was.replay() returns earlier
       and earlier.last_call.register == old @register
   }
@@ -105,6 +119,13 @@ fn LastMorning.up_to_call(self, number: Int) -> LastMorning {
 fn LastMorning.replay(self) -> Day {
   claim if succeeds { counts_once(@before, result) }
 
+  // A morning that another version may have counted differently is never taken for this one's.
+  claim if not @counts_spellings_once
+      and sheet.parse(@sheet) returns parsed
+      and has_noes_under_two_spellings(parsed) {
+    fails
+  }
+
   {
     var today = day.begin(@before, @sheet)
     for written in @later_sheets { today = today.after_later(written) }
@@ -127,6 +148,7 @@ fn Book.today(self) -> Day {
 // A report can be far larger than the book, so it's worked out again and not saved.
 pub fn Book.last_call(self) -> Morning {
   claim if succeeds { result.register == @register }
+  claim if succeeds { @last is some(last) and last.replay() returns _ }
   claim if @last is some(last)
       and last.later_sheets.is_empty()
       and sheet.parse(last.sheet) returns parsed
@@ -139,6 +161,8 @@ pub fn Book.last_call(self) -> Morning {
 }
 
 pub fn Book.call(self, number: Int) -> Morning {
+  claim if succeeds { @last is some(last) and last.replay() returns _ }
+
   last = @last else fail NoCall.none_kept
   date = @register.date else fail out_of_step()
   if not (1 <= number <= last.call_count()) { fail NoCall.no_such_call(date, last.call_count()) }
@@ -171,6 +195,7 @@ fn Book.undo(edit self, date: time.Date, number: Int) {
       and identical(last.before, was.before)
       and last.sheet == was.sheet
       and last.later_sheets == was.later_sheets[..number - 2]
+      and last.counts_spellings_once == was.counts_spellings_once
       and last.replay() returns earlier
       and identical(@register, earlier.last_call.register)
   }

@@ -1,3 +1,4 @@
+import ./old_books { old_job, old_truck }
 import ./report
 import ./sheet { Mistake }
 import ./token_model { Union, unaligned }
@@ -48,3 +49,71 @@ test "days with later calls match the model" (seed: u64, days: [LaterCalls; 5]) 
 }
 
 test "a book reads back as it was saved" (book: Book) { expect decode(encode(book)) == book }
+
+// What a morning's sheet says of a truck. One that's canceled or refused had a load from the day
+// before.
+type Said = nothing | canceled | refused | declines | declines_twice
+
+// An old book may list the first three together. The last is another truck.
+const numbers: [Str] = ["PB08A1", "PB8A1", "PB8A01", "PB80A1"]
+
+fn morning_of(said: [Said; 4]) -> Book {
+  var trucks = List<Text>(), written = "date 2027-01-09\n"
+  for name in ["L1", "L2"] { written.add("load {name} open 9t 300km state to Delhi\n") }
+  for at, number in numbers {
+    written.add(match said[at] {
+      :nothing => ""
+      :canceled | :refused => "{said[at].name} {number}\n"
+      :declines => "declines {number} L1\n"
+      :declines_twice => "declines {number} L1\ndeclines {number} L2\n"
+    })
+
+    status = if said[at] is :canceled | :refused {
+      old_job("allotted", "Y{at}", "2027-01-08")
+    } else {
+      `"waiting"`
+    }
+
+    trucks.push(old_truck(number, status))
+  }
+
+  var book = decode(`{"register":{"line":{"trucks":[` + trucks.join(",") + `]}}}`)
+  _ = book.enter(written)
+  book
+}
+
+test "just the older days with a no under two spellings are neither printed nor added to" (
+  said: [Said; 4],
+  is_older: Bool,
+  has_later_call: Bool,
+) {
+  var book = morning_of(said)
+  if has_later_call { _ = book.enter_later("date 2027-01-09 call 2") }
+  if is_older { book = as_older(book) }
+
+  is_in_doubt = is_older and said[..3].count(each => each is not :nothing | :canceled) >= 2
+  next = book.register.call_number + 1
+  date = book.register.date else panic("there's been a morning")
+  saved = encode(book)
+  use = each("report", "report --call", "later", "undo")
+  is_refused = {
+    match use {
+      "report" => _ = book.last_call()
+      "report --call" => _ = book.call(1)
+      "later" => _ = book.enter_later("date 2027-01-09 call {next}")
+      else => if has_later_call { book.undo(date, 2) } else { return }
+    }
+
+    false
+  } catch Unusable(e) {
+    expect e.message.contains("Undo the day") and encode(book) == saved
+    true
+  }
+
+  expect is_refused == is_in_doubt
+}
+
+// Returns the book as a version that didn't mark its days would have saved it.
+fn as_older(book: Book) -> Book {
+  decode(json.encode(book).replace(`,"counts_spellings_once":true`, ""))
+}

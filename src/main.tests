@@ -3,6 +3,7 @@ import server/scenarios {
   CommandResult, check_all_or_nothing, check_concurrent, read_file, run_command, start_command,
   write_file,
 }
+import ./old_books { old_day, old_job, old_truck }
 import ./token_model { Union, unaligned }
 
 const friday = """
@@ -1315,45 +1316,6 @@ test "a space that can't be seen doesn't send a second truck, or bring back a re
         """,
     }
   })
-}
-
-// Returns a book as the versions before this one left it, given `trucks` and `later_sheets` as
-// JSON. The day began with PB08A1 and PB8A1 both listed, and its morning counted both.
-fn old_day(last_call: Int, trucks: [Text], later_sheets: Str) -> Text {
-  rules = `"rules":{"short_km":100,"short_trips":2,"refusals":1}`
-  before = ["PB08A1", "PB8A1", "PB2", "PB3"].map(number => old_truck(number)).join(",")
-  `{"register":{"date":"2027-01-09","call_number":`
-    + "{last_call},{rules},"
-    + `"line":{"trucks":[`
-    + trucks.join(",")
-    + `]}},`
-    + `"last":{"before":{"date":"2027-01-08","call_number":1,`
-    + rules
-    + `,"line":{"trucks":[`
-    + before
-    + `]}},`
-    + `"sheet":"date 2027-01-09\nload L1 open 9t 300km state to Delhi\n`
-    + `declines PB08A1 L1\ndeclines PB8A1 L1\n","later_sheets":[`
-    + later_sheets
-    + `]}}`
-}
-
-fn old_truck(number: Str, status: Str = `"waiting"`) -> Text {
-  `{"number":"`
-    + number
-    + `","owner":"","vehicle":{"body":"open","capacity":16.000,`
-    + `"permit":"national"},"status":`
-    + status
-    + `,"short_trips":0,"refusals":0}`
-}
-
-fn old_job(stage: Str, name: Str) -> Text {
-  `{"`
-    + stage
-    + `":{"load":{"name":"`
-    + name
-    + `","bodies":["open"],"weight":9.000,"km":300,`
-    + `"permit":"state","destination":"Delhi"},"date":"2027-01-09","keeps_place":false}}`
 }
 
 // Call 2 gave L2 to PB3. This version would give it to PB8A1, and yet end the day with this line.

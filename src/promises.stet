@@ -69,6 +69,19 @@ pub spec fn refuses(number: Number, load: Load, before: [Truck], sheet: Sheet) -
   }
 }
 
+// True if the sheet has a `refused` or a `declines` under just this spelling.
+pub spec fn has_a_no(number: Number, sheet: Sheet) -> Bool {
+  says(sheet.outcomes, number, :refused) or any entry in sheet.declines { entry.number == number }
+}
+
+pub spec fn has_noes_under_two_spellings(sheet: Sheet) -> Bool {
+  any a: Number {
+    any b: Number {
+      a != b and is_one_truck(a, b) and has_a_no(a, sheet) and has_a_no(b, sheet)
+    }
+  }
+}
+
 pub spec fn has_no_accepts(number: Number, sheet: Sheet) -> Bool {
   every entry in sheet.accepts { not is_one_truck(number, entry.number) }
 }
