@@ -89,9 +89,10 @@ The morning is call 1. Rules 1 to 10 hold of each later call as they do of a mor
 - Such a book may also have one load on two trucks. It can be offered again only once each of them
   is entered as `canceled` or `refused`, or reported back on an earlier day.
 - If an earlier version accepted a book's last sheet, and this one would refuse it, or allot or
-  count it differently, `report` and `later` say that the line doesn't follow from it. That includes
-  a morning that counted both spellings of a truck. The other commands work, and undoing a later
-  call leaves what this version makes of the day's other sheets.
+  count it differently, `report` and `later` say that the line doesn't follow from it. The other
+  commands work, and undoing a later call leaves what this version makes of the day's other sheets.
+- A `report --call` or an `undo` that names the wrong call is told so first, with exit code 1, even
+  on a day that can't be worked out again.
 - A sheet's lines end with LF or CR LF. An entry with any other line break or an invisible control
   character is refused, and so is a comment with such a line break in the middle.
 - A sheet that's cut short is accepted if what's left of it makes sense.

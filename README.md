@@ -159,6 +159,14 @@ Each name has to be a load that the sheet calls, and the truck has to be waiting
 and reports are applied. A `declines` on the same sheet is withdrawn too. But a truck isn't given a
 load on the sheet that says it `refused` it, so that withdrawal only holds from the next call on.
 
+## After an upgrade
+`report`, `later` and undoing a later call work the day out again from its sheets. An old book may
+list a truck under two spellings, and some earlier versions counted a refusal against each. The book
+doesn't say which version entered a day that it hasn't marked `counts_spellings_once`. So if such a
+day's morning has a `refused` or a `declines` under each of two spellings of one truck, those three
+commands exit with 2 and change nothing. Undo the day and enter it again, or go on to the next
+morning. Days that this version begins have no such limit.
+
 ## Slips that go unnoticed
 - **Spellings.** A wrong, missing or swapped character makes another truck, as does the letter O for
   a zero. Hyphens are dropped first, so a zero after a hyphen between digits isn't a leading one:

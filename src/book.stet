@@ -4,9 +4,9 @@ import json { Json }
 import time
 import ./day { Day, counts_once }
 import ./morning { Morning, Register }
-import ./promises { has_noes_under_two_spellings, refusals_of }
-import ./sheet
-import ./trucks { Number }
+import ./promises { has_a_no, has_noes_under_two_spellings, refusals_of }
+import ./sheet { Sheet }
+import ./trucks { Number, two_spellings }
 
 // The last morning's sheet as it was written, the register that it was applied to, and the sheets
 // of that day's later calls.
@@ -126,6 +126,8 @@ fn LastMorning.replay(self) -> Day {
     fails
   }
 
+  if not @counts_spellings_once { check_older_morning(@sheet) }
+
   {
     var today = day.begin(@before, @sheet)
     for written in @later_sheets { today = today.after_later(written) }
@@ -134,6 +136,29 @@ fn LastMorning.replay(self) -> Day {
   } catch _ {
     fail out_of_step()
   }
+}
+
+// Counted another way, such a morning can change the day's allotments and still end with its line.
+fn check_older_morning(written: Str) {
+  claim succeeds
+    == (sheet.parse(written) returns parsed and not has_noes_under_two_spellings(parsed))
+
+  parsed = sheet.parse(written) catch _ { fail out_of_step() }
+  (first, second) = two_spellings(naysayers(parsed)) else return
+  fail Unusable {
+    message: "has a day that an earlier version entered, which may have counted refusals against "
+      + "both {first} and {second}. Undo the day with \"turns undo {parsed.date}\", "
+      + "or go on to the next morning",
+  }
+}
+
+fn naysayers(parsed: Sheet) -> List<Number> {
+  claim every number: Number { result.has(number) == has_a_no(number, parsed) }
+
+  var numbers = Set<Number>()
+  numbers.extend(parsed.outcomes.filter(entry => entry.what is :refused).map(entry => entry.number))
+  numbers.extend(parsed.declines.map(entry => entry.number))
+  numbers.keys()
 }
 
 // What a later call has to remember isn't saved, so that it can't disagree with the sheets, and a
@@ -152,6 +177,7 @@ pub fn Book.last_call(self) -> Morning {
   claim if @last is some(last)
       and last.later_sheets.is_empty()
       and sheet.parse(last.sheet) returns parsed
+      and (last.counts_spellings_once or not has_noes_under_two_spellings(parsed))
       and morning.hold(last.before, parsed) returns held
       and held.register == @register {
     succeeds and identical(result, held)

@@ -355,15 +355,14 @@ test "a morning that counted both spellings has to be entered again before a lat
   scenarios.run(main, autostart: false, files: [("turns.json", book_with_double_first[..])], () => {
     entered = enter(both_decline)
 
-    // The version before this one left a refusal on the second spelling too.
+    // An earlier version left a refusal on the second spelling too, and didn't mark its days.
     saved = read_file("turns.json") else panic("the book was saved")
     (head, some(rest)) = saved.cut_text(`"refusals": 0`) else panic("a spelling wasn't counted")
-    write_file("turns.json", head + `"refusals": 1` + rest)
+    write_file("turns.json", head + `"refusals": 1` + rest.replace(`once": true`, `once": false`))
     expect run_command("line").stdout.count("1 refusal") == 2
 
     write_file("noon", "date 2027-01-09 call 2")
-    expect run_command("later noon")
-      == complaint(2, "turns.json has a line that doesn't follow from its last sheet")
+    expect run_command("later noon") == day_in_doubt("PB8AB123 and PB08AB0123")
     expect run_command("undo 2027-01-09").exit_code == 0
     expect enter(both_decline) == entered
     expect run_command("later noon").exit_code == 0
@@ -1327,11 +1326,14 @@ const day_that_ends_the_same = old_day(
     + `"date 2027-01-09 call 3\nrefused PB3\ncanceled PB08A1\ncanceled PB8A1\nremove PB8A1\n"`,
 )
 
-const day_in_doubt = complaint(
-  2,
-  "turns.json has a day that an earlier version entered, which may have counted refusals against "
-    + `both PB08A1 and PB8A1. Undo the day with "turns undo 2027-01-09", or go on to the next morning`,
-)
+fn day_in_doubt(spellings: Str = "PB08A1 and PB8A1") -> CommandResult {
+  complaint(
+    2,
+    "turns.json has a day that an earlier version entered, which may have counted refusals against "
+      + "both {spellings}. "
+      + `Undo the day with "turns undo 2027-01-09", or go on to the next morning`,
+  )
+}
 
 fn with_book(saved: Str, scene: fn()) {
   scenarios.run(main, autostart: false, files: [("turns.json", saved.bytes)], scene)
@@ -1339,9 +1341,9 @@ fn with_book(saved: Str, scene: fn()) {
 
 test "a day that may have counted two spellings isn't rewritten after an upgrade" with scenarios {
   with_book(day_that_ends_the_same, () => {
-    expect_later_refusal("date 2027-01-09 call 4\nagain L2\ndeclines PB08A1 L2", day_in_doubt)
+    expect_later_refusal("date 2027-01-09 call 4\nagain L2\ndeclines PB08A1 L2", day_in_doubt())
     for command in ["report", "report --call 1", "report --call 2", "undo 2027-01-09 --call 3"] {
-      expect run_command(command) == day_in_doubt
+      expect run_command(command) == day_in_doubt()
     }
 
     expect read_file("turns.json") == day_that_ends_the_same

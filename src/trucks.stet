@@ -51,6 +51,21 @@ pub fn is_same_truck(a: Number, b: Number) -> Bool {
 
 fn starts_with_spare_zero(rest: [u8]) -> Bool { rest is ['0', '0'..='9', ..] }
 
+// Returns two of the numbers that are different spellings of one truck's, if there are any.
+pub fn two_spellings(numbers: [Number]) -> (Number, Number)? {
+  claim (result is none) == every a in numbers {
+    every b in numbers { a == b or not is_one_truck(a, b) }
+  }
+
+  for number in numbers {
+    other =
+      numbers.first_where(each => is_same_truck(number, each) and each != number) else continue
+    return (number, other)
+  }
+
+  none
+}
+
 // `keeps_place` is settled at the allotment, so that a later change of rules can't take it back.
 pub data Job { load: Load, date: time.Date, keeps_place: Bool }
 
