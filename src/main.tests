@@ -1352,3 +1352,63 @@ test "a day that may have counted two spellings isn't rewritten after an upgrade
     expect enter_later("date 2027-01-10 call 2").exit_code == 0
   })
 }
+
+// This version would give L2 to PB8A1, so PB3 couldn't depart at call 3.
+const day_of_four_calls = old_day(
+  4,
+  [
+    old_truck("PB2", old_job("allotted", "L1")),
+    old_truck("PB3", old_job("on_trip", "L2")),
+    old_truck("PB08A1", old_job("allotted", "L3")),
+    old_truck("PB8A1"),
+  ],
+  `"date 2027-01-09 call 2\nload L2 open 9t 300km state to Delhi\n",`
+    + `"date 2027-01-09 call 3\ndeparted PB3\n",`
+    + `"date 2027-01-09 call 4\nload L3 open 9t 300km state to Delhi\n"`,
+)
+
+test "a day whose last call can't be undone is taken back whole" with scenarios {
+  with_book(day_of_four_calls, () => {
+    expect run_command("undo 2027-01-09 --call 4") == day_in_doubt()
+    for wrong in ["2027-01-08", "2027-01-09 --call 3"] {
+      expect run_command("undo {wrong}")
+        == complaint(1, "only the last call, call 4 of 2027-01-09, can be undone")
+    }
+
+    expect read_file("turns.json") == day_of_four_calls
+    expect run_command("undo 2027-01-09")
+      == CommandResult { stdout: "Took back all 4 calls of 2027-01-09.\n" }
+    expect run_command("line") == CommandResult {
+      stdout: """
+        Turn list of 2027-01-08
+        Rules: short-km 100, short-trips 2, refusals 1
+
+        Waiting, in order
+          1  PB08A1    open 16t national
+          2  PB8A1     open 16t national
+          3  PB2       open 16t national
+          4  PB3       open 16t national
+
+        """,
+    }
+
+    expect run_command("report")
+      == complaint(1, "no morning has been entered since the start or the last undo")
+  })
+}
+
+test "so is one with an earlier sheet that would now be refused" with scenarios {
+  with_two_loads_named_l1(() => {
+    expect enter_later("{renamed_at_noon}\naccepts PB11AB1001 L1B").exit_code == 0
+    expect enter_later("date 2027-01-09 call 3").exit_code == 0
+
+    // The version before this one gave PB11AB1001 the load without asking.
+    saved = read_file("turns.json") else panic("the book was saved")
+    write_file("turns.json", saved.replace("accepts PB11AB1001 L1B", ""))
+    expect run_command("undo 2027-01-09 --call 3")
+      == complaint(2, "turns.json has a line that doesn't follow from its last sheet")
+    expect run_command("undo 2027-01-09")
+      == CommandResult { stdout: "Took back all 3 calls of 2027-01-09.\n" }
+    expect run_command("line").stdout.starts_with("Turn list of 2027-01-08\n")
+  })
+}
