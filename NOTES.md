@@ -28,6 +28,7 @@ The morning is call 1. Rules 1 to 10 hold of each later call as they do of a mor
 15. On the day that I refuse an earlier day's load, no later sheet's `load` gives it back to me
     under a new name, unless I accept it.
 16. The unseen characters and spaces that README.md lists never make two loads of one.
+17. Whichever version entered the book's day, the clerk can take it back.
 
 ## Other rules
 - A decline doesn't count if the truck takes another load at the same call. Refusing an allotment

@@ -209,6 +209,16 @@ fn Book.undo(edit self, date: time.Date, number: Int) {
     old @last is some(last) and old @register.date == date and number == last.later_sheets.size + 1
   claim if number == 1 { succeeds == is_last }
   claim if succeeds { is_last }
+
+  // Rule 17. Whatever is in the book, either its last call or its whole day can be taken back.
+  spec can_undo_later_call = old @last is some(last)
+    and last.call_count() > 1
+    and last.up_to_call(last.call_count() - 1).replay() returns _
+  claim if is_last and can_undo_later_call { succeeds }
+  claim if old @last is not none and old @register.date == date and number == 1 {
+    succeeds or can_undo_later_call
+  }
+
   claim if fails { identical(self, old self) }
   claim if succeeds and number == 1 {
     old @last is some(last) and identical(@register, last.before) and @last is none

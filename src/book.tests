@@ -117,3 +117,37 @@ test "just the older days with a no under two spellings are neither printed nor 
 fn as_older(book: Book) -> Book {
   decode(json.encode(book).replace(`,"counts_spellings_once":true`, ""))
 }
+
+// Spoiling a sheet stands for any change that makes this version refuse what an earlier one took.
+test "whichever sheet is now refused, the day can be taken back" (
+  seed: u64,
+  later_calls: LaterCalls,
+) {
+  var union = Union(seed), book = Book { register: Register {} }
+  union.hold_morning("2027-02-01")
+  _ = book.enter(union.sheet())
+  eve = book.register
+  union.hold_morning("2027-02-02")
+  _ = book.enter(union.sheet())
+  for _ in 0..later_calls {
+    union.hold_later_call()
+    _ = book.enter_later(union.sheet())
+  }
+
+  spoiled = each(1..=later_calls + 1)
+  edit last = book.last else panic("there's been a morning")
+  edit written = if spoiled == 1 { last.sheet } else { last.later_sheets[spoiled - 2] }
+  written.add("\nback UP9")
+
+  // The last call can be undone alone only if it's the spoiled one, and then so can all the others.
+  date = book.register.date else panic("there's been a morning")
+  if spoiled == later_calls + 1 {
+    for number in reverse 2..=spoiled {
+      expect book.undo(date, 1) fails :last_call_is(_, _)
+      book.undo(date, number)
+    }
+  }
+
+  book.undo(date, 1)
+  expect book == Book { register: eve }
+}
