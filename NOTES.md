@@ -92,6 +92,7 @@ The morning is call 1. Rules 1 to 10 hold of each later call as they do of a mor
 - If an earlier version accepted a book's last sheet, and this one would refuse it, or allot or
   count it differently, `report` and `later` say that the line doesn't follow from it. The other
   commands work, and undoing a later call leaves what this version makes of the day's other sheets.
+- `undo DATE --call 1` is the same as `undo DATE`, so it too can take back a whole day.
 - A `report --call` or an `undo` that names the wrong call is told so first, with exit code 1, even
   on a day that can't be worked out again.
 - A sheet's lines end with LF or CR LF. An entry with any other line break or an invisible control

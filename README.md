@@ -21,9 +21,9 @@ Build it with `stet build -o tmp/turns`. Then:
 
 Use a dry run to see whose turn it is, add a `declines` entry for each driver who says no, and then
 enter the sheet. To correct a call, undo it and enter the mended sheet. Only the last call can be
-undone, so go back one by one. Once a morning is undone, the day before takes no more calls. The
-book only keeps the last day's calls, so keep the sheets and reports as the union's record.
-`--book FILE` names another book.
+undone, so go back one by one (but see "After an upgrade"). Once a morning is undone, the day before
+takes no more calls. The book only keeps the last day's calls, so keep the sheets and reports as the
+union's record. `--book FILE` names another book.
 
 The exit code is 1 if a sheet or an undo is refused or there's no report to print, 2 for trouble
 with a file or the command line, and 3 if the command was carried out but its output was lost.
@@ -167,6 +167,10 @@ day's morning has a `refused` or a `declines` under each of two spellings of one
 commands exit with 2 and change nothing. Undo the day and enter it again, or go on to the next
 morning. Days that this version begins have no such limit.
 
+Whenever the last call is a later one that can't be undone, for that reason or because the day's
+other sheets would now be refused, `undo DATE` takes back the whole day. It leaves the book as
+undoing the morning would, and prints, say, `Took back all 4 calls of 2027-01-09.`
+
 ## Slips that go unnoticed
 - **Spellings.** A wrong, missing or swapped character makes another truck, as does the letter O for
   a zero. Hyphens are dropped first, so a zero after a hyphen between digits isn't a leading one:
@@ -214,8 +218,9 @@ The rules are numbered as in NOTES.md:
      the book, each entry suits what its truck is doing, and 8 and 10 allow its joins and loads.
    - A later sheet's entries are judged in the same way, and each `load` needs the answers that 15
      asks for. It's accepted only as the next call of the book's date.
-   - Only the last call can be undone. Undoing a morning puts back the line, the rules and the date
-     from before it. Undoing a later call drops just that sheet, and works the day out again.
+   - Only the last call can be undone, except as in 17. Undoing a morning puts back the line, the
+     rules and the date from before it. Undoing a later call drops just that sheet, and works the
+     day out again.
 8. A `join` is allowed exactly when no number that's then on the list is the same, leading zeros
    aside. So a call ends with two spellings of a number only if it began with both.
 9. No load goes to a truck that the sheet says refused the same load. Nor does it go to one that an
@@ -236,6 +241,9 @@ The rules are numbered as in NOTES.md:
     sheet's `load` that differs from it only in name goes to that truck only if the sheet has its
     `accepts`. While the truck is waiting, such a sheet needs its `accepts` or its `declines`.
 16. Wherever these rules say the same load, they ignore just the differences that "The sheet" lists.
+17. If the book keeps a day, its last call can be undone, or else the whole day can. The whole day
+    goes at once exactly when the sheets before its last can't be worked out again. An unmarked day
+    whose morning has a no under two spellings is never printed again, added to or undone in part.
 
 The claims are on `hold` in src/morning.stet. Those on what a day remembers are in src/day.stet and
 src/memory.stet, and rules 7 and 11 have more in src/book.stet and src/main.stet.

@@ -202,23 +202,24 @@ fn out_of_step() -> Unusable {
   Unusable { message: "has a line that doesn't follow from its last sheet" }
 }
 
-// The caller names the date and the call, so that an undo can't take back one that they haven't
-// seen.
-fn Book.undo(edit self, date: time.Date, number: Int) {
-  spec is_last =
-    old @last is some(last) and old @register.date == date and number == last.later_sheets.size + 1
-  claim if number == 1 { succeeds == is_last }
-  claim if succeeds { is_last }
+// True if there's a later call, and the day's other sheets can be held again without the last.
+fn LastMorning.can_undo_later_call(self) -> Bool {
+  claim result == (@call_count() > 1 and @up_to_call(@call_count() - 1).replay() returns _)
 
+  if @call_count() == 1 { return false }
+  _ = @up_to_call(@call_count() - 1).replay() catch _ { return false }
+  true
+}
+
+// Returns how many calls were taken back. The caller names the date and the call, so that an undo
+// can't take back one that they haven't seen, unless there's no other way to go back.
+fn Book.undo(edit self, date: time.Date, number: Int) -> Int {
   // Rule 17. Whatever is in the book, either its last call or its whole day can be taken back.
-  spec can_undo_later_call = old @last is some(last)
-    and last.call_count() > 1
-    and last.up_to_call(last.call_count() - 1).replay() returns _
-  claim if is_last and can_undo_later_call { succeeds }
-  claim if old @last is not none and old @register.date == date and number == 1 {
-    succeeds or can_undo_later_call
-  }
-
+  claim succeeds
+    == (old @last is some(last)
+      and old @register.date == date
+      and number == if last.can_undo_later_call() { last.call_count() } else { 1 })
+  claim if succeeds and old @last is some(last) { result == last.call_count() - number + 1 }
   claim if fails { identical(self, old self) }
   claim if succeeds and number == 1 {
     old @last is some(last) and identical(@register, last.before) and @last is none
@@ -238,9 +239,10 @@ fn Book.undo(edit self, date: time.Date, number: Int) {
 
   last = @last else fail NoCall.none_kept
   latest = @register.date else fail out_of_step()
-  if latest != date or number != last.call_count() {
-    if number == 1 and last.call_count() == 1 { fail NoCall.last_morning_is(latest) }
-    fail NoCall.last_call_is(latest, last.call_count())
+  count = last.call_count()
+  if latest != date or (if number == 1 { last.can_undo_later_call() } else { number != count }) {
+    if number == 1 and count == 1 { fail NoCall.last_morning_is(latest) }
+    fail NoCall.last_call_is(latest, count)
   }
 
   if number == 1 {
@@ -249,6 +251,8 @@ fn Book.undo(edit self, date: time.Date, number: Int) {
     kept = last.up_to_call(number - 1)
     self = Book { register: kept.replay().last_call.register, last: kept }
   }
+
+  count - number + 1
 }
 
 fn encode(book: Book) -> List<u8> { (json.pretty(json.encode(book)) + "\n").into_bytes() }
@@ -294,10 +298,14 @@ pub fn save_call(path: Path, kind: SheetKind, written: Str) -> Morning {
   held else panic("a successful update has called its closure")
 }
 
-pub fn undo_call(path: Path, date: time.Date, number: Int) {
+// Returns how many calls were taken back.
+pub fn undo_call(path: Path, date: time.Date, number: Int) -> Int {
+  var count = 0
   io.update(path, contents => {
     var book = decode(contents)
-    book.undo(date, number)
+    count = book.undo(date, number)
     encode(book)
   })
+
+  count
 }

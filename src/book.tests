@@ -101,7 +101,7 @@ test "just the older days with a no under two spellings are neither printed nor 
       "report" => _ = book.last_call()
       "report --call" => _ = book.call(1)
       "later" => _ = book.enter_later("date 2027-01-09 call {next}")
-      else => if has_later_call { book.undo(date, 2) } else { return }
+      else => if has_later_call { _ = book.undo(date, 2) } else { return }
     }
 
     false
@@ -144,10 +144,10 @@ test "whichever sheet is now refused, the day can be taken back" (
   if spoiled == later_calls + 1 {
     for number in reverse 2..=spoiled {
       expect book.undo(date, 1) fails :last_call_is(_, _)
-      book.undo(date, number)
+      expect book.undo(date, number) == 1
     }
   }
 
-  book.undo(date, 1)
+  expect book.undo(date, 1) == if spoiled == later_calls + 1 { 1 } else { later_calls + 1 }
   expect book == Book { register: eve }
 }

@@ -80,8 +80,15 @@ fn run(path: Path, command: Command) -> Text {
       )
     }
     :undo(date, undoing) => {
-      book.undo_call(path, date, undoing.call)
-      what = if undoing.call == 1 { "the morning" } else { "call {undoing.call}" }
+      count = book.undo_call(path, date, undoing.call)
+      what = if count > 1 {
+        "all {count} calls"
+      } else if undoing.call == 1 {
+        "the morning"
+      } else {
+        "call {undoing.call}"
+      }
+
       "Took back {what} of {date}.\n"
     }
   }

@@ -1412,3 +1412,7 @@ test "so is one with an earlier sheet that would now be refused" with scenarios 
     expect run_command("line").stdout.starts_with("Turn list of 2027-01-08\n")
   })
 }
+
+test "whatever fails, a day is taken back whole or not at all" with scenarios {
+  with_book(day_of_four_calls, () => check_all_or_nothing("undo 2027-01-09", reads: ["line"]))
+}
