@@ -23,6 +23,8 @@ const spaces: [Str] = [
 // Returns the words that can be seen, in lower case and each after one space. `starts_word` says
 // that a word begins with the next thing that's seen.
 spec fn as_seen(rest: [u8], starts_word: Bool) -> [u8] {
+  claim if rest.last() is some(last) and is_plain(last) { result.last() == last.lower_ascii() }
+
   first = rest.first() else return []
   if unseen.first_where(mark => rest.starts_with(mark)) is some(mark) {
     as_seen(rest[mark.size..], starts_word)
@@ -37,6 +39,24 @@ pub spec fn look_alike(a: Str, b: Str) -> Bool { as_seen(a.bytes, true) == as_se
 
 // Each load is compared with every truck's, so this builds no text.
 pub fn looks_the_same(a: Str, b: Str) -> Bool {
+  claim result == look_alike(a, b)
+
+  // This settles most pairs of names at once.
+  if a.bytes.last() is some(a_last)
+      and b.bytes.last() is some(b_last)
+      and is_plain(a_last)
+      and is_plain(b_last)
+      and a_last.lower_ascii() != b_last.lower_ascii() {
+    return false
+  }
+
+  have_same_words(a, b)
+}
+
+// True if the byte is a whole character, and one that's seen.
+fn is_plain(byte: u8) -> Bool { byte is '!'..='~' }
+
+fn have_same_words(a: Str, b: Str) -> Bool {
   claim result == look_alike(a, b)
 
   var left = a.bytes, right = b.bytes, left_starts_word = true, right_starts_word = true
