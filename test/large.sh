@@ -92,3 +92,24 @@ expect_equal "trucks with a load that they refused" \
 "$PROGRAM" later second_thoughts > second_thoughts.out
 expect_equal "allotments once the refusals are withdrawn" \
   "$(allotted second_thoughts.out)" "$(allotted sunday.out)"
+
+# At noon on Monday they all refuse Sunday's loads, and 50 of those are offered under new names.
+echo "date 2027-01-11" > monday
+"$PROGRAM" morning monday > /dev/null
+{
+  echo "date 2027-01-11 call 2"
+  loads Jaipur | head -50 | sed 's/^load L/load R/'
+  allotted sunday.out | awk '{ print "refused " $1 }'
+  allotted sunday.out | awk '{ for (i = 1; i <= 50; i++) print "declines " $1, "R" i }'
+} > renamed
+
+sed '$d' renamed > one_answer_short
+code=0
+"$PROGRAM" later one_answer_short 2> error || code=$?
+expect_equal "exit code with an answer missing" "$code" 1
+expect_equal "the answer that's asked for" "$(cut -d '"' -f 2 error)" "$(tail -1 renamed)"
+
+"$PROGRAM" later renamed > renamed.out
+expect_equal "trucks with a renamed load" "$(allotted renamed.out | grep -c .)" 50
+expect_equal "those that had refused one like it" \
+  "$(allotted sunday.out renamed.out | cut -d ' ' -f 1 | sort | uniq -d | wc -l)" 0
