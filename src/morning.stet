@@ -417,6 +417,7 @@ fn check_renamed_loads(order: [Truck], before: [Truck], sheet: Sheet, today: Mem
     if entry.is_again { continue }
     name = entry.load.name
     refusers = refusals.filter(job => job.load.is_renamed(entry.load)).map(job => job.number)
+    if refusers.is_empty() { continue }
     number = without_answer(refusers, entry.load, sheet).first() else continue
     fail Mistake {
       line_number: entry.line_number,
