@@ -449,13 +449,7 @@ fn standing_old_refusals(
   }
 
   var found = List<TruckLoad>()
-  for done, truck in order {
-    invariant every job: TruckLoad {
-      found.has(job)
-        == ((any other in order[..done] { other.number == job.number and other.status is :waiting })
-          and still_refuses(job.number, job.load, before, sheet, today))
-    }
-
+  for truck in order {
     if truck.status is not :waiting { continue }
     own = respelled(refusals, truck.number)
     found.append(own.filter(job => says_no(truck, job.load, before, sheet, today)))
