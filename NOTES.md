@@ -1,9 +1,13 @@
 # Notes
 
 ## Open questions for the owner
-- Rules 9 and 13 clash if one sheet enters a truck as `refused`, calls that load and has the truck's
-  `accepts` for it. Rule 9 is kept: that call passes the truck over, so the load may go to another,
-  and the withdrawal holds from the next call on. Should the truck be called on that sheet too?
+- An older day can also come out differently if two of its loads differed only by unseen characters.
+  Say that its morning gave a refused load back to its truck, with a zero-width space. `report` and
+  `later` refuse the day if its line now differs, but undoing call 2 works, and moves that load to
+  the next truck. The limit after an upgrade is only on two spellings. Should it cover this too?
+- For rule 15, a load is an earlier day's if the truck that refused it was allotted it before today.
+  If it's offered again today and another truck refuses it, that truck has refused today's load, and
+  isn't asked about a renamed one. Should it be?
 
 ## Rules that must always hold
 The morning is call 1. Rules 1 to 10 hold of each later call as they do of a morning.
@@ -43,8 +47,6 @@ The morning is call 1. Rules 1 to 10 hold of each later call as they do of a mor
   refused is offered by `load`, if its name hasn't been used today.
 - The clerk is told that `canceled` or `refused` frees a load only if its truck isn't back, at an
   earlier call or on that sheet. A load that's been delivered can't be freed.
-- For rule 15, a load is an earlier day's if the truck that refused it was allotted it before today.
-  If it's offered again today and another truck refuses it, that truck has refused today's load.
 - A `declines` or an `accepts` for a renamed load answers for that name alone. The no to the old
   name stands, so a third name needs an answer too. So does a no that's withdrawn and given again.
 - A renamed load needs an answer even from a truck that isn't eligible for it. If an old book lists

@@ -165,7 +165,8 @@ list a truck under two spellings, and some earlier versions counted a refusal ag
 doesn't say which version entered a day that it hasn't marked `counts_spellings_once`. So if such a
 day's morning has a `refused` or a `declines` under each of two spellings of one truck, those three
 commands exit with 2 and change nothing. Undo the day and enter it again, or go on to the next
-morning. Days that this version begins have no such limit.
+morning. Days that this version begins have no such limit. Once it has entered a call, earlier
+versions can't open the book.
 
 Whenever the last call is a later one that can't be undone, for that reason or because the day's
 other sheets would now be refused, `undo DATE` takes back the whole day. It leaves the book as
@@ -225,9 +226,10 @@ The rules are numbered as in NOTES.md:
    aside. So a call ends with two spellings of a number only if it began with both.
 9. No load goes to a truck that the sheet says refused the same load. Nor does it go to one that an
    earlier sheet that day says declined or refused it, unless that no has been withdrawn as in 13.
-10. A load may be offered exactly when every truck that began the call with the same load is entered
-    as canceled or refused, and no truck came back from carrying it at an earlier call that day. If
-    the sheet offers the load just once, only the truck that takes it ends the call with it.
+10. Apart from 15, a load may be offered exactly when every truck that began the call with the same
+    load is entered as canceled or refused, and no truck came back from carrying it at an earlier
+    call that day. If the sheet offers the load just once, only the truck that takes it ends the
+    call with it.
 11. A truck's count of refusals ends every call at most one higher than it began the day. Once it
     has been entered as refused or had a decline counted, no later call that day reports a refusal
     as counted against it, raises its count or sends it to the back for refusing. No call reports a
@@ -246,7 +248,8 @@ The rules are numbered as in NOTES.md:
     whose morning has a no under two spellings is never printed again, added to or undone in part.
 
 The claims are on `hold` in src/morning.stet. Those on what a day remembers are in src/day.stet and
-src/memory.stet, and rules 7 and 11 have more in src/book.stet and src/main.stet.
+src/memory.stet, and rules 7 and 11 have more in src/book.stet and src/main.stet. Rule 16's are in
+src/loads.stet and src/looks.stet, and rule 17's in src/book.stet.
 
 Proved of each step alone, in src/line.stet: what it changes, and that no other truck changes or
 moves. So joining, leave, a trip that used its turn and a refusal at the limit end at the back, and
@@ -255,10 +258,11 @@ the counts of refusals and short trips rise and clear as NOTES.md says.
 The proofs stop at the sheet's text, the report's text and the book's file. They also don't show
 that a command never crashes. Only tested:
 - Reading the sheet, including which entries are an `again` and which load each calls, that a sheet
-  can't offer one name or load twice, the other rules on names, and refusing `rule` at a later call and
-  `accepts` on a morning.
+  can't offer one name or load twice, the other rules on names, and refusing `rule` at a later call
+  and `accepts` on a morning.
 - Wording the report, including its lists of trucks and of what happened.
-  Likewise the line, the truck and the dates that a refused sheet's message gives.
+  Likewise the line, the truck, the dates and the advice that a refusal's message gives, and what an
+  undo prints.
 - That a call counts every refusal that it should, keeps the count of short trips right, and
   clears both counts when it should. Also that it sends to the back every truck that it should, and
   in the right order, and that an `accepts` leaves a counted refusal on the truck.
@@ -267,7 +271,7 @@ that a command never crashes. Only tested:
   runs go through the real commands, with dry runs, undos and reprints.
 - That a book reads back as it was saved, that a day with later calls is printed again as it first
   was, and that an undo of a later call puts back the line from before it. The last two can fail
-  for a day that an earlier version entered: see REVIEWS.md.
+  for a day that an earlier version entered, if this one would allot it differently: see NOTES.md.
 - Which spelling is counted if an old book lists a truck twice, and that the other's count stays as
   it was.
 - Saving a call or an undo whole or not at all, through simulated kills, power cuts and disk
@@ -276,7 +280,8 @@ that a command never crashes. Only tested:
   most of them, it takes about 4 seconds and 2 GB of memory, and the report is 500 MB. `later`,
   `report` and undoing a later call work the day out again from its sheets, so each takes about as
   long as the day's calls together, or twice that for `report --call`. A call at which all 10,000
-  trucks take back their noes to 20 loads takes about 12 seconds.
+  trucks take back their noes to 20 loads takes about 12 seconds, and one at which 1,000 trucks
+  each decline 1,000 renamed loads about 35.
 
 Checked on every run: a book that's malformed, or lists a number twice in one spelling, is refused
 and left alone. `report` and `later` also check that the saved line follows from the day's sheets.

@@ -1,4 +1,6 @@
 # Reviews
+Both bugs below have since been mended, and so have the slips of questions 5 and 7 and the case in
+question 1. The owner has decided that the other questions need no change.
 
 ## 2027-01-09, of f899d74
 One bug, which needs a book from earlier versions. None was found in a book that this version began.
