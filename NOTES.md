@@ -1,14 +1,5 @@
 # Notes
 
-## Open questions for the owner
-- An older day can also come out differently if two of its loads differed only by unseen characters.
-  Say that its morning gave a refused load back to its truck, with a zero-width space. `report` and
-  `later` refuse the day if its line now differs, but undoing call 2 works, and moves that load to
-  the next truck. The limit after an upgrade is only on two spellings. Should it cover this too?
-- For rule 15, a load is an earlier day's if the truck that refused it was allotted it before today.
-  If it's offered again today and another truck refuses it, that truck has refused today's load, and
-  isn't asked about a renamed one. Should it be?
-
 ## Rules that must always hold
 The morning is call 1. Rules 1 to 10 hold of each later call as they do of a morning.
 
@@ -91,9 +82,6 @@ The morning is call 1. Rules 1 to 10 hold of each later call as they do of a mor
   against the first that's entered as `refused`, or else the first in line whose decline counts.
 - Such a book may also have one load on two trucks. It can be offered again only once each of them
   is entered as `canceled` or `refused`, or reported back on an earlier day.
-- If an earlier version accepted a book's last sheet, and this one would refuse it, or allot or
-  count it differently, `report` and `later` say that the line doesn't follow from it. The other
-  commands work, and undoing a later call leaves what this version makes of the day's other sheets.
 - `undo DATE --call 1` is the same as `undo DATE`, so it too can take back a whole day.
 - A `report --call` or an `undo` that names the wrong call is told so first, with exit code 1, even
   on a day that can't be worked out again.

@@ -168,6 +168,12 @@ commands exit with 2 and change nothing. Undo the day and enter it again, or go 
 morning. Days that this version begins have no such limit. Once it has entered a call, earlier
 versions can't open the book.
 
+That limit is only on two spellings. This version may also refuse another of an older day's sheets,
+or allot or count it differently, as when two loads differ only by characters that can't be seen.
+If the line then differs, `report` and `later` say that it doesn't follow from the last sheet. The
+other commands work, but undoing a later call leaves what this version makes of the day's other
+sheets, which can move a load to another truck.
+
 Whenever the last call is a later one that can't be undone, for that reason or because the day's
 other sheets would now be refused, `undo DATE` takes back the whole day. It leaves the book as
 undoing the morning would, and prints, say, `Took back all 4 calls of 2027-01-09.`
@@ -180,7 +186,8 @@ undoing the morning would, and prints, say, `Took back all 4 calls of 2027-01-09
 - **Refused loads.** A refusal is remembered only on its own day, and only for the same load. If
   the load is offered on a later day, or with any detail changed, it can go back to that truck
   unless there's a `declines`. A new name is noticed only on an earlier day's load, and only in a
-  later sheet's `load`.
+  later sheet's `load`. A load that's been offered today is today's, and `again` is the way to call
+  it, so a truck that refuses it isn't asked about a renamed copy.
 - **Repeated loads.** A load gets a second truck if it's offered under another name, even on the
   same sheet, or with any detail changed, such as `New Delhi` for `Delhi` or `311km` for `310km`. It
   also does if its truck reported back on an earlier day, since the book keeps no older jobs.
@@ -271,7 +278,7 @@ that a command never crashes. Only tested:
   runs go through the real commands, with dry runs, undos and reprints.
 - That a book reads back as it was saved, that a day with later calls is printed again as it first
   was, and that an undo of a later call puts back the line from before it. The last two can fail
-  for a day that an earlier version entered, if this one would allot it differently: see NOTES.md.
+  for a day that an earlier version entered, if this one would allot it differently: see above.
 - Which spelling is counted if an old book lists a truck twice, and that the other's count stays as
   it was.
 - Saving a call or an undo whole or not at all, through simulated kills, power cuts and disk
