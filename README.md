@@ -199,64 +199,50 @@ These are proved of a whole call, the morning or a later one, for every line and
 has been read. They share two gaps:
 - A later call, and the undoing of one, work the day out again from its saved sheets. It's only
   tested that none of those sheets is left out.
-- If an old book lists a truck under two spellings, they take turns as two trucks. So it can get two
-  loads, or a load that the same sheet declines under its other spelling. Rules 9, 11 and 13 to 15
-  do hold across spellings.
+- If an old book lists a truck under two spellings, they take turns as two trucks until the clerk
+  removes one. So it can get two loads, or a load that the same sheet declines under its other
+  spelling. Withdrawals, rules 9 and 11 and the rest of rule 8 do hold across spellings.
 
 The rules are numbered as in NOTES.md:
-1. The loads are called in order, and none goes past a waiting truck that's eligible, hasn't
-   declined it and hasn't taken an earlier one. In 1 to 3, a truck has declined a load if it has
-   declined or refused it today, and hasn't withdrawn that as in 13.
-2. A load goes only to such a truck, which ends the call with it. A truck that has a job keeps
-   it, and gets no other, until it's entered as canceled, refused or back.
+1. The loads are called in order, and none goes past a truck that's waiting, eligible and willing,
+   and hasn't taken an earlier one. A truck is unwilling only as rule 8 says, and an `accepts`
+   withdraws every no that it has given to that load, for the later calls too.
+2. A load goes only to such a truck, which ends the call with it. A truck that has a job keeps it,
+   and gets no other, until it's entered as canceled, refused or back.
 3. Each waiting truck that a load goes past is given a reason, and the reason is true.
-4. Each truck's number is on the list once. Only the entries about a truck, and the load that it
-   takes, decide whether it's listed, and its owner, vehicle and status.
+4. Each truck's number is on the list once, and only its own entries and the load that it takes
+   decide its owner, vehicle and status. A `join` is allowed exactly when no number that's then
+   listed is the same, leading zeros aside.
 5. From a truck's allotment until its job ends, no truck that was behind it, or joins later, gets
    ahead of it. If the shipper cancels, it waits in that place for the same call's loads, unless
    that sheet also has an `on-leave` or a `remove` for it. A refusal that's counted after those
    loads can still cost it the place, even one for a no that it gave earlier that day.
 6. Nobody overtakes a truck that began the call listed, unless it's removed, comes back from leave
-   or from a trip that used its turn, or reaches the limit on refusals. A call counts one refusal at
-   most against it, and only if it refused its allotment, or declined a load in its turn and took no
-   other. A job keeps a place exactly when it's short and the truck is under the limit on short
-   trips. The limits change only as the sheet's `rule` entries say.
-7. The book gets a whole call, or doesn't change. A dry run writes no file.
-   - A morning's sheet is accepted exactly when it's the book's first or is dated 1 to 28 days after
-     the book, each entry suits what its truck is doing, and 8 and 10 allow its joins and loads.
-   - A later sheet's entries are judged in the same way, and each `load` needs the answers that 15
-     asks for. It's accepted only as the next call of the book's date.
-   - Only the last call can be undone, except as in 17. Undoing a morning puts back the line, the
-     rules and the date from before it. Undoing a later call drops just that sheet, and works the
-     day out again.
-8. A `join` is allowed exactly when no number that's then on the list is the same, leading zeros
-   aside. So a call ends with two spellings of a number only if it began with both.
-9. No load goes to a truck that the sheet says refused the same load. Nor does it go to one that an
-   earlier sheet that day says declined or refused it, unless that no has been withdrawn as in 13.
-10. Apart from 15, a load may be offered exactly when every truck that began the call with the same
-    load is entered as canceled or refused, and no truck came back from carrying it at an earlier
-    call that day. If the sheet offers the load just once, only the truck that takes it ends the
-    call with it.
-11. A truck's count of refusals ends every call at most one higher than it began the day. Once it
-    has been entered as refused or had a decline counted, no later call that day reports a refusal
-    as counted against it, raises its count or sends it to the back for refusing. No call reports a
-    refusal as counted against two spellings of one truck.
-12. A later call leaves a truck's load alone, unless it's entered as canceled, refused or back.
-13. A load that a truck accepts doesn't go past it as declined at that call, unless that sheet says
-    it refused the load. Later calls forget every no that it had given to that load, on that sheet
-    or an earlier one.
-14. A no lasts all day, unless there's an `accepts` for the same truck and the same load.
-15. If a truck was entered today as refusing an earlier day's load, and that no stands, a later
-    sheet's `load` that differs from it only in name goes to that truck only if the sheet has its
-    `accepts`. While the truck is waiting, such a sheet needs its `accepts` or its `declines`.
-16. Wherever these rules say the same load, they ignore just the differences that "The sheet" lists.
-17. If the book keeps a day, its last call can be undone, or else the whole day can. The whole day
-    goes at once exactly when the sheets before its last can't be worked out again. An unmarked day
-    whose morning has a no under two spellings is never printed again, added to or undone in part.
+   or from a trip that used its turn, or reaches the limit on refusals. A job keeps a place exactly
+   when it's short and the truck is under the limit on short trips. Only `rule` changes the limits.
+7. The book gets a whole call or doesn't change, and a dry run writes no file. A morning's sheet is
+   accepted exactly when its date is allowed, each entry suits what its truck is doing, and rules 4
+   and 10 allow its joins and loads. A later sheet has to be the day's next call, and to have the
+   answers that rule 9 asks for.
+8. No load goes to a truck that has declined or refused it today, unless that truck's own `accepts`
+   has withdrawn the no. It never goes to one that the same sheet says refused it.
+9. If a truck refused an earlier day's load today, and that no stands, a later sheet's `load` that
+   differs from it only in name goes to that truck only if the sheet has its `accepts`.
+10. Apart from rule 9, a load may be offered exactly when every truck that began the call with the
+    same load is entered as canceled or refused, and none has delivered it today. If the sheet
+    offers it once, only its taker ends the call with it. Two loads are the same exactly when they
+    differ only in the ways that are listed above.
+11. A refusal is counted only if the truck refused its allotment, or declined a load in its turn and
+    took no other. Its count rises by one a day at most, and once it's been counted, no later call
+    that day reports another refusal or sends it to the back for one.
+12. If the book keeps a day, its last call can be undone, and that drops just its sheet. Undoing a
+    morning puts back the line, the rules and the date. The whole day goes at once exactly when the
+    sheets before its last can't be worked out again. An older day whose morning has a no under two
+    spellings is never printed again, added to or undone in part.
 
 The claims are on `hold` in src/morning.stet. Those on what a day remembers are in src/day.stet and
-src/memory.stet, and rules 7 and 11 have more in src/book.stet and src/main.stet. Rule 16's are in
-src/loads.stet and src/looks.stet, and rule 17's in src/book.stet.
+src/memory.stet, and rules 7 and 11 have more in src/book.stet and src/main.stet. Rule 10 has more
+in src/loads.stet and src/looks.stet, and rule 12's are in src/book.stet.
 
 Proved of each step alone, in src/line.stet: what it changes, and that no other truck changes or
 moves. So joining, leave, a trip that used its turn and a refusal at the limit end at the back, and

@@ -214,7 +214,7 @@ fn LastMorning.can_undo_later_call(self) -> Bool {
 // Returns how many calls were taken back. The caller names the date and the call, so that an undo
 // can't take back one that they haven't seen, unless there's no other way to go back.
 fn Book.undo(edit self, date: time.Date, number: Int) -> Int {
-  // Rule 17. Whatever is in the book, either its last call or its whole day can be taken back.
+  // Rule 12. Whatever is in the book, either its last call or its whole day can be taken back.
   claim succeeds
     == (old @last is some(last)
       and old @register.date == date

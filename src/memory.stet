@@ -35,14 +35,14 @@ pub fn Memory.record(edit self, before: [Truck], sheet: Sheet, decliners: [Numbe
         })
   }
 
-  // Rule 13. A no that's been withdrawn isn't handed on to the next call.
+  // Rule 1. A no that's been withdrawn isn't handed on to the next call.
   claim every entry in sheet.accepts {
     every offered in sheet.loads {
       if offered.load.name == entry.what { not said_no(@noes, entry.number, offered.load) }
     }
   }
 
-  // Rule 14. Every other truck's is.
+  // Rule 8. Every other truck's is.
   claim every number: Number {
     every load: Load {
       if said_no(old @noes, number, load) and has_no_accepts(number, sheet) {

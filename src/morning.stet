@@ -82,7 +82,7 @@ pub fn hold(before: Register, sheet: Sheet, today: Memory = Memory {}) -> Mornin
     calls_are_fair(result.calls, opened.line.trucks, before.line.trucks, sheet, today)
   }
 
-  // Rules 2 and 12: a job from an earlier call is neither lost nor joined by a second.
+  // Rule 2. A job from an earlier call is neither lost nor joined by a second.
   claim every truck in before.line.trucks {
     if succeeds and is_still_busy(truck, sheet) {
       has_same_job(truck, result.register.line.trucks)
@@ -183,7 +183,7 @@ pub fn hold(before: Register, sheet: Sheet, today: Memory = Memory {}) -> Mornin
       }
   }
 
-  // Rule 9. No truck is given the load that it has just refused, under any spelling of its number.
+  // Rule 8. No truck is given the load that it has just refused, under any spelling of its number.
   claim if succeeds {
     every truck in before.line.trucks {
       every call in result.calls {
@@ -203,8 +203,8 @@ pub fn hold(before: Register, sheet: Sheet, today: Memory = Memory {}) -> Mornin
     }
   }
 
-  // Rule 13. No load goes past a truck as declined on the sheet where the truck accepts it, except
-  // by rule 9.
+  // Rule 1. No load goes past a truck as declined on the sheet where the truck accepts it, except
+  // by rule 8.
   claim every entry in sheet.accepts {
     if succeeds {
       every call in result.calls {
@@ -219,7 +219,7 @@ pub fn hold(before: Register, sheet: Sheet, today: Memory = Memory {}) -> Mornin
     }
   }
 
-  // Rule 14. Whoever else accepts it, a load doesn't go to a truck that has said no to it.
+  // Rule 8. Whoever else accepts it, a load doesn't go to a truck that has said no to it.
   claim if succeeds {
     every call in result.calls {
       if call.taker is some(taker) and has_no_accepts(taker.number, sheet) {
@@ -229,7 +229,7 @@ pub fn hold(before: Register, sheet: Sheet, today: Memory = Memory {}) -> Mornin
     }
   }
 
-  // Rule 15. Nor does a later sheet's `load` bring it an earlier day's under a new name.
+  // Rule 9. Nor does a later sheet's `load` bring it an earlier day's under a new name.
   claim if succeeds and sheet.call_number > 1 {
     every k, call in result.calls {
       if not sheet.loads[k].is_again
@@ -671,7 +671,7 @@ fn offer_of(load: Load, order: [Truck], before: [Truck], sheet: Sheet, today: Me
 
   var declined_by = Set.of(without_acceptors(decliners, load, sheet))
 
-  // By rule 9, a refusal on this sheet stands for this call, even beside an `accepts`.
+  // By rule 8, a refusal on this sheet stands for this call, even beside an `accepts`.
   declined_by.extend(spellings_in(order, refusers_of(load, before, sheet)))
 
   Offer { load, declined_by }

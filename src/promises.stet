@@ -25,7 +25,7 @@ pub spec fn took_a_load(calls: [Call], number: Number) -> Bool {
 // first load is called, and `earlier` is the calls that came before the one in question. `today` is
 // what's remembered of the day's earlier sheets.
 
-// No `accepts` gets a truck the load that this very sheet says it refused (rule 9).
+// No `accepts` gets a truck the load that this very sheet says it refused (rule 8).
 pub spec fn is_unwilling(
   number: Number,
   load: Load,
