@@ -1413,6 +1413,19 @@ test "so is one with an earlier sheet that would now be refused" with scenarios 
   })
 }
 
+test "the clerk is told when a day of just two calls is taken back whole" with scenarios {
+  after_friday(() => {
+    expect run_command("later noon").exit_code == 0
+
+    // The morning's sheet no longer applies, so call 2 can't be undone alone.
+    saved = read_file("turns.json") else panic("the book was saved")
+    write_file("turns.json", saved.replace("join B", "back B"))
+    expect run_command("undo 2027-01-08")
+      == CommandResult { stdout: "Took back all 2 calls of 2027-01-08.\n" }
+    expect run_command("line").stdout.starts_with("Turn list, with no morning yet\n")
+  })
+}
+
 test "whatever fails, a day is taken back whole or not at all" with scenarios {
   with_book(day_of_four_calls, () => check_all_or_nothing("undo 2027-01-09", reads: ["line"]))
 }
