@@ -15,7 +15,7 @@ fn after(calls: [Str], eve: Str = "") -> Day {
 }
 
 fn Day.takers(self) -> Text {
-  @last_call.calls.map(call => "{call.load.name}:{call.taker?.number else "-"}").join(" ")
+  @last_call.rounds.map(round => "{round.load.name}:{round.taker?.number else "-"}").join(" ")
 }
 
 const long = "load L1 open 12t 310km national to Delhi"
@@ -307,6 +307,6 @@ test "characters that can't be seen in a name don't make two loads of one" {
   pasted = long.replace("L1", each("L1\u{200b}", "\u{feff}L1", "L1\u{a0}"))
   expect holder([pasted], eve: long) == "A"
   expect holder([long, pasted]) == "A"
-  expect after([long, "refused A\n{pasted}"]).last_call.calls[0].taker?.number == "B"
+  expect after([long, "refused A\n{pasted}"]).last_call.rounds[0].taker?.number == "B"
   expect after(["{long}\n{pasted}"]) fails Mistake { line_number: 3, .. }
 }

@@ -180,9 +180,9 @@ pub fn Line.start_leave(edit self, number: Number) {
 
 pub data Pass { number: Number, reason: Reason }
 
-// What came of offering a load: the trucks that were passed over, in order, and then the one that
+// One load's way down the line: the trucks that were passed over, in order, and then the one that
 // took it, if any did.
-pub data Call { load: Load, passes: List<Pass>, taker: Truck? }
+pub data Round { load: Load, passes: List<Pass>, taker: Truck? }
 
 // Returns how many trucks stand ahead of the first that would carry the load.
 spec fn reach(before: [Truck], offer: Offer) -> Int {
@@ -190,7 +190,7 @@ spec fn reach(before: [Truck], offer: Offer) -> Int {
 }
 
 // Offers a load to each waiting truck in turn, and allots it to the first that would carry it.
-pub fn Line.call(edit self, offer: Offer, date: time.Date, rules: Rules) -> Call {
+pub fn Line.offer(edit self, offer: Offer, date: time.Date, rules: Rules) -> Round {
   spec before = old @trucks
   spec turn = reach(before, offer)
 
@@ -224,13 +224,13 @@ pub fn Line.call(edit self, offer: Offer, date: time.Date, rules: Rules) -> Call
     if @trucks[at].status is not :waiting { continue }
     reason = @trucks[at].reason_to_pass(offer) else {
       @trucks[at].status = :allotted(@trucks[at].job_for(offer.load, date, rules))
-      return Call { load: offer.load, passes, taker: @trucks[at] }
+      return Round { load: offer.load, passes, taker: @trucks[at] }
     }
 
     passes.push(Pass { number: @trucks[at].number, reason })
   }
 
-  Call { load: offer.load, passes, taker: none }
+  Round { load: offer.load, passes, taker: none }
 }
 
 // The truck has left with the load that it was allotted.

@@ -27,7 +27,7 @@ fn Line.waiting(self) -> Text {
 
 // Offers a load that nobody declines, and returns who took it.
 fn Line.allot(edit self, load: Load) -> ignorable Number? {
-  @call(Offer { load }, today, Rules {}).taker?.number
+  @offer(Offer { load }, today, Rules {}).taker?.number
 }
 
 // Sends the first waiting truck out with the load, and brings it back.
@@ -55,9 +55,9 @@ test "trucks that are passed over get a reason and keep their places" {
   line.join("T", "", tanker)
   line.join("B", "", lorry)
   line.join("C", "", lorry)
-  call = line.call(Offer { load: wheat, declined_by: Set.of(["A", "T", "C"]) }, today, Rules {})
-  expect call.taker?.number == "B"
-  expect call.passes == [
+  round = line.offer(Offer { load: wheat, declined_by: Set.of(["A", "T", "C"]) }, today, Rules {})
+  expect round.taker?.number == "B"
+  expect round.passes == [
     Pass { number: "A", reason: :declined },
     Pass { number: "T", reason: :ineligible(:wrong_body(:tanker)) },
   ]
@@ -89,8 +89,8 @@ test "two short trips keep a place, and the third uses the turn" {
 
 test "canceled trucks return to their places, in whichever order they're canceled" {
   var line = line_of(["A", "B", "C", "D"])
-  _ = line.call(Offer { load: wheat, declined_by: Set.of(["A"]) }, today, Rules {})
-  _ = line.call(Offer { load: wheat, declined_by: Set.of(["A"]) }, today, Rules {})
+  _ = line.offer(Offer { load: wheat, declined_by: Set.of(["A"]) }, today, Rules {})
+  _ = line.offer(Offer { load: wheat, declined_by: Set.of(["A"]) }, today, Rules {})
   line.depart("B")
   line.join("E", "", lorry)
   (first, second) = each(("B", "C"), ("C", "B"))
@@ -147,7 +147,7 @@ test "only a load that's allotted and hasn't left can be refused" {
 test "a truck on leave is offered nothing, and comes back at the end" {
   var line = line_of(["A", "B", "C"])
   line.start_leave("A")
-  expect line.call(Offer { load: wheat }, today, Rules {}).passes == []
+  expect line.offer(Offer { load: wheat }, today, Rules {}).passes == []
   expect line.report_back("A") == :was_on_leave
   expect line.waiting() == "C A"
 }

@@ -1,11 +1,11 @@
 // Applies a morning's sheet: the rules, then the outcomes, the notices, the loads and the refusals.
 // A later call is held in the same way, so what's said of a morning here goes for that too.
 import time
-import ./line { Call, Line, Penalty, Problem, Return, adds_no_double, is_listed, keeps_lead }
+import ./line { Round, Line, Penalty, Problem, Return, adds_no_double, is_listed, keeps_lead }
 import ./loads { Load }
 import ./memory { Memory, TruckLoad, old_refusals_on, without_acceptors }
 import ./promises {
-  accepts, after_notice, after_notices, after_outcome, after_outcomes, as_entered, calls_are_fair,
+  accepts, after_notice, after_notices, after_outcome, after_outcomes, as_entered, rounds_are_fair,
   date_fits, decline_fits, declined_in_turn, find, gives_true_reasons, gives_up_place,
   has_fit_taker, has_its_answers, has_load, has_no_accepts, has_refused_old, has_same_job,
   is_like_refused, is_next_call, is_on_last_refusal, is_recorded, is_refuser, is_released,
@@ -28,7 +28,7 @@ pub data Register {
   line: Line = Line(),
 }
 
-// Something that happened to a truck, apart from being called for a load.
+// Something that happened to a truck, apart from being offered for a load.
 pub type Event =
   | departed
   | canceled
@@ -46,7 +46,7 @@ pub data Minute { number: Number, event: Event }
 // What a morning did, in order, and the register that it left.
 pub data Morning {
   minutes: List<Minute>,
-  calls: List<Call>,
+  rounds: List<Round>,
   penalties: List<Minute>,
   register: Register,
 }
@@ -79,29 +79,29 @@ pub fn hold(before: Register, sheet: Sheet, today: Memory = Memory {}) -> Mornin
 
   // Rules 1 to 3.
   claim if succeeds and open(before, sheet, today) returns opened {
-    calls_are_fair(result.calls, opened.line.trucks, before.line.trucks, sheet, today)
+    rounds_are_fair(result.rounds, opened.line.trucks, before.line.trucks, sheet, today)
   }
 
   // Rule 2. A job from an earlier call is neither lost nor joined by a second.
   claim every truck in before.line.trucks {
     if succeeds and is_still_busy(truck, sheet) {
       has_same_job(truck, result.register.line.trucks)
-        and not took_a_load(result.calls, truck.number)
+        and not took_a_load(result.rounds, truck.number)
     }
   }
 
   // Rule 4. Each truck is on the list just as the entries left it, or with the load that it took.
   claim if succeeds {
     every number: Number {
-      took_a_load(result.calls, number)
+      took_a_load(result.rounds, number)
         or standing(result.register.line.trucks, number)
           == as_entered(before.line.trucks, sheet, number)
     }
   }
 
   claim if succeeds {
-    every call in result.calls {
-      is_recorded(call, result.register.line.trucks, result.register.rules)
+    every round in result.rounds {
+      is_recorded(round, result.register.line.trucks, result.register.rules)
     }
   }
 
@@ -111,12 +111,12 @@ pub fn hold(before: Register, sheet: Sheet, today: Memory = Memory {}) -> Mornin
   }
 
   // Rule 5. Nobody gets ahead of a truck on the morning that it's allotted. Once the loads are
-  // being called, only a truck that declines, and takes none, can lose its place.
+  // being offered, only a truck that declines, and takes none, can lose its place.
   claim if succeeds and open(before, sheet, today) returns opened {
     every truck in opened.line.trucks {
       keeps_lead(truck.number, opened.line.trucks, result.register.line.trucks)
-        or (declined_in_turn(result.calls, truck.number)
-          and not took_a_load(result.calls, truck.number)
+        or (declined_in_turn(result.rounds, truck.number)
+          and not took_a_load(result.rounds, truck.number)
           and is_on_last_refusal(truck, result.register.rules))
     }
   }
@@ -137,7 +137,7 @@ pub fn hold(before: Register, sheet: Sheet, today: Memory = Memory {}) -> Mornin
       find(opened.line.trucks, truck.number)?.status == :waiting
         and keeps_lead(truck.number, before.line.trucks, opened.line.trucks)
         and (keeps_lead(truck.number, before.line.trucks, result.register.line.trucks)
-          or declined_in_turn(result.calls, truck.number))
+          or declined_in_turn(result.rounds, truck.number))
     }
   }
 
@@ -145,7 +145,7 @@ pub fn hold(before: Register, sheet: Sheet, today: Memory = Memory {}) -> Mornin
   claim every truck in before.line.trucks {
     if succeeds and not gives_up_place(truck, sheet.outcomes, sheet.notices) {
       keeps_lead(truck.number, before.line.trucks, result.register.line.trucks)
-        or (is_refuser(truck.number, sheet, result.calls)
+        or (is_refuser(truck.number, sheet, result.rounds)
           and is_first_counted(truck.number, sheet, result.penalties, today)
           and is_on_last_refusal(truck, result.register.rules))
     }
@@ -157,7 +157,7 @@ pub fn hold(before: Register, sheet: Sheet, today: Memory = Memory {}) -> Mornin
     if succeeds {
       refusals_of(result.register.line.trucks, number)
         <= refusals_of(before.line.trucks, number)
-          + if is_refuser(number, sheet, result.calls)
+          + if is_refuser(number, sheet, result.rounds)
               and is_first_counted(number, sheet, result.penalties, today) {
                 1
               } else {
@@ -186,8 +186,8 @@ pub fn hold(before: Register, sheet: Sheet, today: Memory = Memory {}) -> Mornin
   // Rule 8. No truck is given the load that it has just refused, under any spelling of its number.
   claim if succeeds {
     every truck in before.line.trucks {
-      every call in result.calls {
-        if refused_load(truck, call.load, sheet) and call.taker is some(taker) {
+      every round in result.rounds {
+        if refused_load(truck, round.load, sheet) and round.taker is some(taker) {
           not is_one_truck(taker.number, truck.number)
         }
       }
@@ -196,9 +196,9 @@ pub fn hold(before: Register, sheet: Sheet, today: Memory = Memory {}) -> Mornin
 
   // Nor is it given one that it said no to earlier in the day, unless it now accepts it.
   claim if succeeds {
-    every call in result.calls {
-      if call.taker is some(taker) and said_no(today.noes, taker.number, call.load) {
-        accepts(taker.number, call.load, sheet)
+    every round in result.rounds {
+      if round.taker is some(taker) and said_no(today.noes, taker.number, round.load) {
+        accepts(taker.number, round.load, sheet)
       }
     }
   }
@@ -207,12 +207,12 @@ pub fn hold(before: Register, sheet: Sheet, today: Memory = Memory {}) -> Mornin
   // by rule 8.
   claim every entry in sheet.accepts {
     if succeeds {
-      every call in result.calls {
-        every pass in call.passes {
-          if call.load.name == entry.what
+      every round in result.rounds {
+        every pass in round.passes {
+          if round.load.name == entry.what
               and is_one_truck(pass.number, entry.number)
               and pass.reason is :declined {
-            refuses(pass.number, call.load, before.line.trucks, sheet)
+            refuses(pass.number, round.load, before.line.trucks, sheet)
           }
         }
       }
@@ -221,38 +221,38 @@ pub fn hold(before: Register, sheet: Sheet, today: Memory = Memory {}) -> Mornin
 
   // Rule 8. Whoever else accepts it, a load doesn't go to a truck that has said no to it.
   claim if succeeds {
-    every call in result.calls {
-      if call.taker is some(taker) and has_no_accepts(taker.number, sheet) {
-        not said_no(today.noes, taker.number, call.load)
-          and not says(sheet.declines, taker.number, call.load.name)
+    every round in result.rounds {
+      if round.taker is some(taker) and has_no_accepts(taker.number, sheet) {
+        not said_no(today.noes, taker.number, round.load)
+          and not says(sheet.declines, taker.number, round.load.name)
       }
     }
   }
 
   // Rule 9. Nor does a later sheet's `load` bring it an earlier day's under a new name.
   claim if succeeds and sheet.call_number > 1 {
-    every k, call in result.calls {
+    every k, round in result.rounds {
       if not sheet.loads[k].is_again
-          and call.taker is some(taker)
-          and is_like_refused(taker.number, call.load, before.line.trucks, sheet, today) {
-        accepts(taker.number, call.load, sheet)
+          and round.taker is some(taker)
+          and is_like_refused(taker.number, round.load, before.line.trucks, sheet, today) {
+        accepts(taker.number, round.load, sheet)
       }
     }
   }
 
-  // Rule 10. No load is called that a truck still has, or has delivered today.
+  // Rule 10. No load is offered that a truck still has, or has delivered today.
   claim if succeeds {
-    every call in result.calls {
-      load_fits(call.load, before.line.trucks, sheet.outcomes)
-        and not was_delivered(today.delivered, call.load)
+    every round in result.rounds {
+      load_fits(round.load, before.line.trucks, sheet.outcomes)
+        and not was_delivered(today.delivered, round.load)
     }
   }
 
   // So the only truck that ends the morning with one of its loads is the one that took it.
   claim if succeeds and offers_each_load_once(sheet) {
-    every call in result.calls {
+    every round in result.rounds {
       every truck in result.register.line.trucks {
-        if has_load(truck, call.load) { is_taker(call, truck.number) }
+        if has_load(truck, round.load) { is_taker(round, truck.number) }
       }
     }
   }
@@ -262,19 +262,19 @@ pub fn hold(before: Register, sheet: Sheet, today: Memory = Memory {}) -> Mornin
   opening = open(before, sheet, today)
   rules = opening.rules
   var list = take opening.line
-  calls = call_loads(edit list, before.line.trucks, sheet, today, rules)
+  rounds = offer_loads(edit list, before.line.trucks, sheet, today, rules)
 
-  // This waits until every load has been called, so that losing a place can't cost a truck a load
+  // This waits until every load has been offered, so that losing a place can't cost a truck a load
   // today.
-  due = decliners_of(list, calls, sheet.outcomes, today)
+  due = decliners_of(list, rounds, sheet.outcomes, today)
   penalties = count_declines(edit list, due, rules)
   prove every truck in due { is_first_counted(truck.number, sheet, penalties, today) }
   proof if offers_each_load_once(sheet) {
-    loads_have_one_truck(list.trucks, before.line.trucks, calls, sheet, rules)
+    loads_have_one_truck(list.trucks, before.line.trucks, rounds, sheet, rules)
   }
 
   register = Register { date: sheet.date, call_number: sheet.call_number, rules, line: list }
-  Morning { minutes: opening.minutes, calls, penalties, register }
+  Morning { minutes: opening.minutes, rounds: rounds, penalties, register }
 }
 
 // True if the day's one refusal is counted against the truck at this call.
@@ -307,7 +307,7 @@ spec fn is_entered_as_refused(number: Number, outcomes: [Entry<Outcome>]) -> Boo
   }
 }
 
-// How things stand when the first load is called.
+// How things stand when the first load is offered.
 pub data Opening { rules: Rules, line: Line, minutes: List<Minute> }
 
 // Applies all that comes before the loads. Any entry that doesn't fit the line is found here.
@@ -696,45 +696,45 @@ fn spellings_in(order: [Truck], numbers: [Number]) -> List<Number> {
     .map(truck => truck.number)
 }
 
-fn call_loads(
+fn offer_loads(
   edit list: Line,
   before: [Truck],
   sheet: Sheet,
   today: Memory,
   rules: Rules,
-) -> List<Call> {
+) -> List<Round> {
   spec order = old list.trucks
-  claim calls_are_fair(result, order, before, sheet, today)
-  claim every call in result { is_recorded(call, list.trucks, rules) }
+  claim rounds_are_fair(result, order, before, sheet, today)
+  claim every round in result { is_recorded(round, list.trucks, rules) }
   claim every number: Number {
     took_a_load(result, number) or find(list.trucks, number) == find(order, number)
   }
 
-  var calls = List<Call>()
+  var rounds = List<Round>()
   for k, entry in sheet.loads {
-    invariant calls.size == k
-    invariant is_after_calls(list.trucks, order, calls)
-    invariant every call in calls { is_recorded(call, list.trucks, rules) }
-    invariant every j, call in calls {
-      call.load == sheet.loads[j].load
-        and skips_no_turn(call, calls[..j], order, before, sheet, today)
-        and has_fit_taker(call, calls[..j], order, before, sheet, today)
-        and gives_true_reasons(call, calls[..j], order, before, sheet, today)
+    invariant rounds.size == k
+    invariant is_after_rounds(list.trucks, order, rounds)
+    invariant every round in rounds { is_recorded(round, list.trucks, rules) }
+    invariant every j, round in rounds {
+      round.load == sheet.loads[j].load
+        and skips_no_turn(round, rounds[..j], order, before, sheet, today)
+        and has_fit_taker(round, rounds[..j], order, before, sheet, today)
+        and gives_true_reasons(round, rounds[..j], order, before, sheet, today)
     }
 
-    calls.push(
-      list.call(offer_of(entry.load, list.trucks, before, sheet, today), sheet.date, rules)
+    rounds.push(
+      list.offer(offer_of(entry.load, list.trucks, before, sheet, today), sheet.date, rules)
     )
   }
 
-  calls
+  rounds
 }
 
 // Returns the trucks that declined a load in their turn and took no other, unless they've been
 // counted today. That goes for one that refused its allotment, and may well be declining it again.
 fn decliners_of(
   list: Line,
-  calls: [Call],
+  rounds: [Round],
   outcomes: [Entry<Outcome>],
   today: Memory,
 ) -> List<Truck> {
@@ -742,7 +742,7 @@ fn decliners_of(
   claim every truck in result {
     find(list.trucks, truck.number) == truck
       and truck.status is :waiting
-      and declined_in_turn(calls, truck.number)
+      and declined_in_turn(rounds, truck.number)
       and not says(outcomes, truck.number, :refused)
       and not was_counted(today.counted, truck.number)
   }
@@ -755,13 +755,13 @@ fn decliners_of(
   }
 
   var decliners = Set<Number>()
-  for call in calls {
+  for round in rounds {
     // Without this invariant, the proof takes a long search that doesn't always succeed.
-    invariant every number in decliners { declined_in_turn(calls, number) }
+    invariant every number in decliners { declined_in_turn(rounds, number) }
 
-    for pass in call.passes {
+    for pass in round.passes {
       // The same goes for this one.
-      invariant every number in decliners { declined_in_turn(calls, number) }
+      invariant every number in decliners { declined_in_turn(rounds, number) }
 
       if pass.reason is :declined { decliners.add(pass.number) }
     }

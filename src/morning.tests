@@ -18,7 +18,7 @@ fn Morning.waiting(self) -> Text {
     .join(" ")
 }
 
-fn Morning.takers(self) -> Text { @calls.map(call => call.taker?.number else "-").join(" ") }
+fn Morning.takers(self) -> Text { @rounds.map(round => round.taker?.number else "-").join(" ") }
 
 const long = "load L1 open 12t 310km national to Delhi"
 const short = "load L2 open 12t 40km state to Khanna"
@@ -33,7 +33,7 @@ test "loads are called as they're written, whatever their names, weights and dis
   morning = after([
     "load M open 9t 200km state to M\nload Z open 12t 300km state to Z\nload B open 5t 50km state to B",
   ])
-  expect morning.calls.map(call => call.load.name) == ["M", "Z", "B"]
+  expect morning.rounds.map(round => round.load.name) == ["M", "Z", "B"]
   expect morning.takers() == "A B C"
 }
 
@@ -112,7 +112,7 @@ test "a load that an old book gave to two trucks has to be called off for both" 
   held = after([long])
   var register = held.register
   date = register.date else panic("there's been a morning")
-  _ = register.line.call(Offer { load: held.calls[0].load }, date, register.rules)
+  _ = register.line.offer(Offer { load: held.rounds[0].load }, date, register.rules)
 
   day = "date 2027-01-03\n{long}\ncanceled A"
   expect hold(register, sheet.parse(day)) fails Mistake(mistake)

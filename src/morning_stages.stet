@@ -115,10 +115,10 @@ spec fn is_ready(
       and is_on_last_refusal(was, rules))
 }
 
-// Calling loads moves no truck, and changes only the status of those that took one.
-spec fn is_after_calls(now: [Truck], order: [Truck], calls: [Call]) -> Bool {
+// Offering loads moves no truck, and changes only the status of those that took one.
+spec fn is_after_rounds(now: [Truck], order: [Truck], rounds: [Round]) -> Bool {
   now.size == order.size and every at, truck in order {
-    if took_a_load(calls, truck.number) {
+    if took_a_load(rounds, truck.number) {
       now[at].status is :allotted(_) and now[at] == Truck { ..truck, status: now[at].status }
     } else {
       now[at] == truck
@@ -149,29 +149,29 @@ spec fn is_after_declines(now: [Truck], start: [Truck], due: [Truck], rules: Rul
 proof fn loads_have_one_truck(
   now: [Truck],
   start: [Truck],
-  calls: [Call],
+  rounds: [Round],
   sheet: Sheet,
   rules: Rules,
 ) {
-  require is_distinct(now), offers_each_load_once(sheet), calls.size == sheet.loads.size
-  require every k, call in calls {
-    call.load == sheet.loads[k].load
-      and is_recorded(call, now, rules)
-      and load_fits(call.load, start, sheet.outcomes)
+  require is_distinct(now), offers_each_load_once(sheet), rounds.size == sheet.loads.size
+  require every k, round in rounds {
+    round.load == sheet.loads[k].load
+      and is_recorded(round, now, rules)
+      and load_fits(round.load, start, sheet.outcomes)
   }
 
   require every number: Number {
-    took_a_load(calls, number) or standing(now, number) == as_entered(start, sheet, number)
+    took_a_load(rounds, number) or standing(now, number) == as_entered(start, sheet, number)
   }
 
-  claim every call in calls {
+  claim every round in rounds {
     every truck in now {
-      if has_load(truck, call.load) { is_taker(call, truck.number) }
+      if has_load(truck, round.load) { is_taker(round, truck.number) }
     }
   }
 
   prove every truck in now {
-    if not took_a_load(calls, truck.number) and job_of(truck) is some(job) {
+    if not took_a_load(rounds, truck.number) and job_of(truck) is some(job) {
       find(start, truck.number) is some(was)
         and job_of(was) == job
         and not is_released(truck.number, sheet.outcomes)

@@ -1,7 +1,7 @@
 // The rules of NOTES.md, in the terms of a whole morning. `morning.hold` claims each of them.
 // Nothing here is built into the program, and nothing here calls the code that it judges.
 import time
-import ./line { Call }
+import ./line { Round }
 import ./loads { Load, Vehicle, differ_only_in_name, is_one_load }
 import ./memory { Memory, Noes, TruckLoad }
 import ./rules { RuleChange, Rules }
@@ -13,17 +13,17 @@ pub spec fn says<T: Equal>(entries: [Entry<T>], number: Number, what: T) -> Bool
   any entry in entries { entry.number == number and entry.what == what }
 }
 
-pub spec fn is_taker(call: Call, number: Number) -> Bool {
-  call.taker is some(taker) and taker.number == number
+pub spec fn is_taker(round: Round, number: Number) -> Bool {
+  round.taker is some(taker) and taker.number == number
 }
 
-pub spec fn took_a_load(calls: [Call], number: Number) -> Bool {
-  any call in calls { is_taker(call, number) }
+pub spec fn took_a_load(rounds: [Round], number: Number) -> Bool {
+  any round in rounds { is_taker(round, number) }
 }
 
 // Below, `before` is the line when the morning began, `order` is the line as it stands before the
-// first load is called, and `earlier` is the calls that came before the one in question. `today` is
-// what's remembered of the day's earlier sheets.
+// first load is offered, and `earlier` is the rounds that came before the one in question. `today`
+// is what's remembered of the day's earlier sheets.
 
 // No `accepts` gets a truck the load that this very sheet says it refused (rule 8).
 pub spec fn is_unwilling(
@@ -86,7 +86,7 @@ pub spec fn has_no_accepts(number: Number, sheet: Sheet) -> Bool {
   every entry in sheet.accepts { not is_one_truck(number, entry.number) }
 }
 
-pub spec fn is_free(truck: Truck, earlier: [Call]) -> Bool {
+pub spec fn is_free(truck: Truck, earlier: [Round]) -> Bool {
   truck.status is :waiting and not took_a_load(earlier, truck.number)
 }
 
@@ -102,42 +102,42 @@ pub spec fn is_able_and_willing(
 }
 
 // True if the load went to a truck behind the one at `at`, or to no truck.
-pub spec fn went_past(call: Call, order: [Truck], at: Int) -> Bool {
+pub spec fn went_past(round: Round, order: [Truck], at: Int) -> Bool {
   every place, truck in order {
-    if place <= at { not is_taker(call, truck.number) }
+    if place <= at { not is_taker(round, truck.number) }
   }
 }
 
 // Rule 1.
 pub spec fn skips_no_turn(
-  call: Call,
-  earlier: [Call],
+  round: Round,
+  earlier: [Round],
   order: [Truck],
   before: [Truck],
   sheet: Sheet,
   today: Memory,
 ) -> Bool {
   every at, truck in order {
-    if is_free(truck, earlier) and is_able_and_willing(truck, call.load, before, sheet, today) {
-      not went_past(call, order, at)
+    if is_free(truck, earlier) and is_able_and_willing(truck, round.load, before, sheet, today) {
+      not went_past(round, order, at)
     }
   }
 }
 
 // Rule 2.
 pub spec fn has_fit_taker(
-  call: Call,
-  earlier: [Call],
+  round: Round,
+  earlier: [Round],
   order: [Truck],
   before: [Truck],
   sheet: Sheet,
   today: Memory,
 ) -> Bool {
-  call.taker is none or any truck in order {
-    call.taker is some(taker)
+  round.taker is none or any truck in order {
+    round.taker is some(taker)
       and taker == Truck { ..truck, status: taker.status }
       and is_free(truck, earlier)
-      and is_able_and_willing(truck, call.load, before, sheet, today)
+      and is_able_and_willing(truck, round.load, before, sheet, today)
   }
 }
 
@@ -158,41 +158,41 @@ pub spec fn is_true_of(
 
 // Rule 3.
 pub spec fn gives_true_reasons(
-  call: Call,
-  earlier: [Call],
+  round: Round,
+  earlier: [Round],
   order: [Truck],
   before: [Truck],
   sheet: Sheet,
   today: Memory,
 ) -> Bool {
   (every at, truck in order {
-    if is_free(truck, earlier) and went_past(call, order, at) {
-      any pass in call.passes { pass.number == truck.number }
+    if is_free(truck, earlier) and went_past(round, order, at) {
+      any pass in round.passes { pass.number == truck.number }
     }
   })
-    and every pass in call.passes {
+    and every pass in round.passes {
       any at, truck in order {
         truck.number == pass.number
           and is_free(truck, earlier)
-          and went_past(call, order, at)
-          and is_true_of(pass.reason, truck, call.load, before, sheet, today)
+          and went_past(round, order, at)
+          and is_true_of(pass.reason, truck, round.load, before, sheet, today)
       }
     }
 }
 
 // Rules 1 to 3, for each of the sheet's loads in the order written.
-pub spec fn calls_are_fair(
-  calls: [Call],
+pub spec fn rounds_are_fair(
+  rounds: [Round],
   order: [Truck],
   before: [Truck],
   sheet: Sheet,
   today: Memory,
 ) -> Bool {
-  calls.size == sheet.loads.size and every k, call in calls {
-    call.load == sheet.loads[k].load
-      and skips_no_turn(call, calls[..k], order, before, sheet, today)
-      and has_fit_taker(call, calls[..k], order, before, sheet, today)
-      and gives_true_reasons(call, calls[..k], order, before, sheet, today)
+  rounds.size == sheet.loads.size and every k, round in rounds {
+    round.load == sheet.loads[k].load
+      and skips_no_turn(round, rounds[..k], order, before, sheet, today)
+      and has_fit_taker(round, rounds[..k], order, before, sheet, today)
+      and gives_true_reasons(round, rounds[..k], order, before, sheet, today)
   }
 }
 
@@ -373,13 +373,13 @@ pub spec fn sheet_fits(before: [Truck], sheet: Sheet, today: Memory) -> Bool {
 }
 
 // True if the load's taker, if any, ends the morning with that load as its job.
-pub spec fn is_recorded(call: Call, after: [Truck], rules: Rules) -> Bool {
-  if call.taker is some(taker) {
+pub spec fn is_recorded(round: Round, after: [Truck], rules: Rules) -> Bool {
+  if round.taker is some(taker) {
     find(after, taker.number) == taker
       and taker.status is :allotted(job)
-      and job.load == call.load
+      and job.load == round.load
       and job.keeps_place
-        == (call.load.km <= rules.short_km and taker.short_trips < rules.short_trips)
+        == (round.load.km <= rules.short_km and taker.short_trips < rules.short_trips)
   } else {
     true
   }
@@ -505,16 +505,16 @@ pub spec fn refusals_of(order: [Truck], number: Number) -> Int {
   find(order, number)?.refusals else 0
 }
 
-pub spec fn declined_in_turn(calls: [Call], number: Number) -> Bool {
-  any call in calls {
-    any pass in call.passes { pass.number == number and pass.reason is :declined }
+pub spec fn declined_in_turn(rounds: [Round], number: Number) -> Bool {
+  any round in rounds {
+    any pass in round.passes { pass.number == number and pass.reason is :declined }
   }
 }
 
 // True if the morning gives a ground for counting a refusal against the truck.
-pub spec fn is_refuser(number: Number, sheet: Sheet, calls: [Call]) -> Bool {
+pub spec fn is_refuser(number: Number, sheet: Sheet, rounds: [Round]) -> Bool {
   says(sheet.outcomes, number, :refused)
-    or (declined_in_turn(calls, number) and not took_a_load(calls, number))
+    or (declined_in_turn(rounds, number) and not took_a_load(rounds, number))
 }
 
 pub spec fn was_counted(counted: [Number], number: Number) -> Bool {

@@ -1,6 +1,6 @@
 // The text that the clerk reads out and pins up.
 import unicode
-import ./line { Call, Penalty }
+import ./line { Round, Penalty }
 import ./loads { Load, Vehicle, Weight }
 import ./morning { Event, Minute, Morning, Register }
 import ./rules { Rules }
@@ -12,8 +12,8 @@ pub fn of_morning(morning: Morning) -> Text {
   rules = morning.register.rules
   heading(morning.register)
     + section("Outcomes and reports", morning.minutes.map(minute => minute_row(minute, rules)))
-    + section("Allotments", morning.calls.map(call => allotment_row(call)))
-    + morning.calls.map(call => passed_over(call)).join("")
+    + section("Allotments", morning.rounds.map(round => allotment_row(round)))
+    + morning.rounds.map(round => passed_over(round)).join("")
     + section("Refusals counted", morning.penalties.map(minute => minute_row(minute, rules)))
     + standings(morning.register.line.trucks)
 }
@@ -68,14 +68,14 @@ fn penalty_text(penalty: Penalty, rules: Rules) -> Text {
   "refusal {penalty.refusals} of {rules.refusals}, {effect}"
 }
 
-fn allotment_row(call: Call) -> Row {
-  taker = call.taker else return [call.load.name, cargo(call.load), "no truck"]
-  [call.load.name, cargo(call.load), taker.number, taker.owner]
+fn allotment_row(round: Round) -> Row {
+  taker = round.taker else return [round.load.name, cargo(round.load), "no truck"]
+  [round.load.name, cargo(round.load), taker.number, taker.owner]
 }
 
-fn passed_over(call: Call) -> Text {
-  rows: List<Row> = call.passes.map(pass => [pass.number, reason_text(pass.reason, call.load)])
-  section("Passed over for {call.load.name}", rows)
+fn passed_over(round: Round) -> Text {
+  rows: List<Row> = round.passes.map(pass => [pass.number, reason_text(pass.reason, round.load)])
+  section("Passed over for {round.load.name}", rows)
 }
 
 fn reason_text(reason: Reason, load: Load) -> Text {
