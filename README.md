@@ -240,7 +240,7 @@ The rules are numbered as in NOTES.md:
     sheets before its last can't be worked out again. An older day whose morning has a no under two
     spellings is never printed again, added to or undone in part.
 
-The claims are on `hold` in src/morning.stet. Those on what a day remembers are in src/day.stet and
+The claims are on `hold` in src/calls.stet. Those on what a day remembers are in src/day.stet and
 src/memory.stet, and rules 7 and 11 have more in src/book.stet and src/main.stet. Rule 10 has more
 in src/loads.stet and src/looks.stet, and rule 12's are in src/book.stet.
 

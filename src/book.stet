@@ -3,14 +3,14 @@ import io
 import json { Json }
 import time
 import ./day { Day, counts_once }
-import ./morning { Morning, Register }
+import ./calls { Call, Register }
 import ./promises { has_a_no, has_noes_under_two_spellings, refusals_of }
 import ./sheet { Sheet }
 import ./trucks { Number, two_spellings }
 
-// The last morning's sheet as it was written, the register that it was applied to, and the sheets
-// of that day's later calls.
-pub data LastMorning {
+// A day as the book keeps it: the register that it began with, and its sheets as they were written.
+// `sheet` is the morning's.
+pub data SavedDay {
   before: Register,
   sheet: Text,
   later_sheets: List<Text> = [],
@@ -19,23 +19,23 @@ pub data LastMorning {
   counts_spellings_once: Bool = false,
 }
 
-// `last` is none in a new book, and after a morning is undone.
-pub data Book { register: Register, last: LastMorning? = none }
+// `last` is the last day. It's none in a new book, and after a morning is undone.
+pub data Book { register: Register, last: SavedDay? = none }
 
 Book is Json { is_saved = true }
 
 // Why the book can't be used, as a message that follows its name.
 pub data Unusable { message: Text }
 
-pub fn Book.enter(edit self, written: Str) -> Morning {
+pub fn Book.enter_morning(edit self, written: Str) -> Call {
   // The book gets all that `hold` worked out, or nothing. So what's claimed there holds of the
   // book.
   claim if fails { identical(self, old self) }
   claim succeeds
-    == (sheet.parse(written) returns parsed and morning.hold(old @register, parsed) returns _)
+    == (sheet.parse(written) returns parsed and calls.hold(old @register, parsed) returns _)
   claim if succeeds
       and sheet.parse(written) returns parsed
-      and morning.hold(old @register, parsed) returns held {
+      and calls.hold(old @register, parsed) returns held {
     identical(result, held) and identical(@register, held.register)
   }
 
@@ -48,8 +48,8 @@ pub fn Book.enter(edit self, written: Str) -> Morning {
       and last.counts_spellings_once
   }
 
-  held = morning.hold(@register, sheet.parse(written))
-  @last = LastMorning {
+  held = calls.hold(@register, sheet.parse(written))
+  @last = SavedDay {
     before: replace(edit @register, held.register),
     sheet: written,
     counts_spellings_once: true,
@@ -58,7 +58,7 @@ pub fn Book.enter(edit self, written: Str) -> Morning {
   held
 }
 
-pub fn Book.enter_later(edit self, written: Str) -> Morning {
+pub fn Book.enter_later(edit self, written: Str) -> Call {
   claim if fails { identical(self, old self) }
 
   // The book gets all that `after_later` worked out, or nothing.
@@ -107,16 +107,16 @@ pub type NoCall =
   | last_morning_is(time.Date)
   | last_call_is(date: time.Date, last: Int)
 
-fn LastMorning.call_count(self) -> Int { 1 + @later_sheets.size }
+fn SavedDay.call_count(self) -> Int { 1 + @later_sheets.size }
 
-fn LastMorning.up_to_call(self, number: Int) -> LastMorning {
+fn SavedDay.up_to_call(self, number: Int) -> SavedDay {
   require 1 <= number <= @call_count()
 
-  LastMorning { ..self, later_sheets: @later_sheets[..number - 1] }
+  SavedDay { ..self, later_sheets: @later_sheets[..number - 1] }
 }
 
 // Holds the day's calls again.
-fn LastMorning.replay(self) -> Day {
+fn SavedDay.replay(self) -> Day {
   claim if succeeds { counts_once(@before, result) }
 
   // A morning that another version may have counted differently is never taken for this one's.
@@ -171,14 +171,14 @@ fn Book.today(self) -> Day {
 }
 
 // A report can be far larger than the book, so it's worked out again and not saved.
-pub fn Book.last_call(self) -> Morning {
+pub fn Book.last_call(self) -> Call {
   claim if succeeds { result.register == @register }
   claim if succeeds { @last is some(last) and last.replay() returns _ }
   claim if @last is some(last)
       and last.later_sheets.is_empty()
       and sheet.parse(last.sheet) returns parsed
       and (last.counts_spellings_once or not has_noes_under_two_spellings(parsed))
-      and morning.hold(last.before, parsed) returns held
+      and calls.hold(last.before, parsed) returns held
       and held.register == @register {
     succeeds and identical(result, held)
   }
@@ -186,7 +186,7 @@ pub fn Book.last_call(self) -> Morning {
   @today().last_call
 }
 
-pub fn Book.call(self, number: Int) -> Morning {
+pub fn Book.call(self, number: Int) -> Call {
   claim if succeeds { @last is some(last) and last.replay() returns _ }
 
   last = @last else fail NoCall.none_kept
@@ -203,7 +203,7 @@ fn out_of_step() -> Unusable {
 }
 
 // True if there's a later call, and the day's other sheets can be held again without the last.
-fn LastMorning.can_undo_later_call(self) -> Bool {
+fn SavedDay.can_undo_later_call(self) -> Bool {
   claim result == (@call_count() > 1 and @up_to_call(@call_count() - 1).replay() returns _)
 
   if @call_count() == 1 { return false }
@@ -279,16 +279,16 @@ pub fn read(path: Path) -> Book {
 
 pub type SheetKind = morning | later
 
-pub fn Book.enter_as(edit self, kind: SheetKind, written: Str) -> Morning {
+pub fn Book.enter_as(edit self, kind: SheetKind, written: Str) -> Call {
   match kind {
-    :morning => @enter(written)
+    :morning => @enter_morning(written)
     :later => @enter_later(written)
   }
 }
 
 // Saves the whole call, or nothing if the sheet has a mistake. Other runs wait meanwhile.
-pub fn save_call(path: Path, kind: SheetKind, written: Str) -> Morning {
-  var held: Morning? = none
+pub fn save_call(path: Path, kind: SheetKind, written: Str) -> Call {
+  var held: Call? = none
   io.update(path, contents => {
     var book = decode(contents)
     held = book.enter_as(kind, written)

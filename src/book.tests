@@ -14,7 +14,7 @@ fn expect_match(edit saved: List<u8>, union: Union) {
 
   held = book.enter_as(kind, union.sheet())
   saved = encode(book)
-  expect unaligned(report.of_morning(held)) == unaligned(union.report)
+  expect unaligned(report.of_call(held)) == unaligned(union.report)
 
   // The report shows neither the places nor the counts of the trucks that aren't waiting.
   order = book.register.line.trucks
@@ -78,7 +78,7 @@ fn morning_of(said: [Said; 4]) -> Book {
   }
 
   var book = decode(`{"register":{"line":{"trucks":[` + trucks.join(",") + `]}}}`)
-  _ = book.enter(written)
+  _ = book.enter_morning(written)
   book
 }
 
@@ -125,10 +125,10 @@ test "whichever sheet is now refused, the day can be taken back" (
 ) {
   var union = Union(seed), book = Book { register: Register {} }
   union.hold_morning("2027-02-01")
-  _ = book.enter(union.sheet())
+  _ = book.enter_morning(union.sheet())
   eve = book.register
   union.hold_morning("2027-02-02")
-  _ = book.enter(union.sheet())
+  _ = book.enter_morning(union.sheet())
   for _ in 0..later_calls {
     union.hold_later_call()
     _ = book.enter_later(union.sheet())

@@ -1,13 +1,13 @@
 // A day's calls, each held on what the earlier ones left.
 import time
 import ./memory { Memory }
-import ./morning { Morning, Register }
+import ./calls { Call, Register }
 import ./promises { is_next_call, refusals_of, remembers, was_counted }
 import ./sheet { LaterCall, Sheet }
 import ./trucks { Number, is_one_truck }
 
 // `memory` covers all the calls so far, including the last.
-pub type Day { date: time.Date, pub readonly last_call: Morning, pub readonly memory: Memory }
+pub type Day { date: time.Date, pub readonly last_call: Call, pub readonly memory: Memory }
   claim @last_call.register.date == @date
 
 // Rule 11. `before` is the register that the day began with.
@@ -27,7 +27,7 @@ pub spec fn follows(today: Day, earlier: Memory, before: Register, parsed: Sheet
   }
 }
 
-spec fn is_counted_at(number: Number, held: Morning, parsed: Sheet) -> Bool {
+spec fn is_counted_at(number: Number, held: Call, parsed: Sheet) -> Bool {
   (any minute in held.penalties { is_one_truck(number, minute.number) })
     or any entry in parsed.outcomes {
       entry.what is :refused and is_one_truck(number, entry.number)
@@ -35,7 +35,7 @@ spec fn is_counted_at(number: Number, held: Morning, parsed: Sheet) -> Bool {
 }
 
 pub fn begin(before: Register, written: Str) -> Day {
-  claim if sheet.parse(written) returns parsed and morning.hold(before, parsed) returns held {
+  claim if sheet.parse(written) returns parsed and calls.hold(before, parsed) returns held {
     succeeds and identical(result.last_call, held) and follows(result, Memory {}, before, parsed)
   }
 
@@ -59,9 +59,9 @@ pub fn Day.after_later(take self, written: Str) -> Day {
   spec was = old self
   claim succeeds
     == (sheet.parse(written, was.next_call()) returns parsed
-      and morning.hold(was.last_call.register, parsed, was.memory) returns _)
+      and calls.hold(was.last_call.register, parsed, was.memory) returns _)
   claim if sheet.parse(written, was.next_call()) returns parsed
-      and morning.hold(was.last_call.register, parsed, was.memory) returns held {
+      and calls.hold(was.last_call.register, parsed, was.memory) returns held {
     succeeds
       and identical(result.last_call, held)
       and follows(result, was.memory, was.last_call.register, parsed)
@@ -78,12 +78,12 @@ pub fn Day.after_later(take self, written: Str) -> Day {
 fn after_call(before: Register, parsed: Sheet, take earlier: Memory) -> Day {
   proved require parsed.call_number == 1 or is_next_call(before.date, before.call_number, parsed)
 
-  claim succeeds == (morning.hold(before, parsed, old earlier) returns _)
-  claim if succeeds and morning.hold(before, parsed, old earlier) returns held {
+  claim succeeds == (calls.hold(before, parsed, old earlier) returns _)
+  claim if succeeds and calls.hold(before, parsed, old earlier) returns held {
     identical(result.last_call, held) and follows(result, old earlier, before, parsed)
   }
 
-  held = morning.hold(before, parsed, earlier)
+  held = calls.hold(before, parsed, earlier)
   var remembered = earlier
   remembered.record(before.line.trucks, parsed, held.penalties.map(minute => minute.number))
   Day { date: parsed.date, last_call: held, memory: remembered }

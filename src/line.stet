@@ -59,7 +59,7 @@ pub spec fn keeps_lead(number: Number, before: [Truck], after: [Truck]) -> Bool 
   }
 }
 
-// So what's claimed of each morning adds up over any number of days.
+// So what's claimed of each call adds up over any number of days.
 pub proof fn leads_add_up(number: Number, first: [Truck], second: [Truck], third: [Truck]) {
   require keeps_lead(number, first, second), keeps_lead(number, second, third)
   claim keeps_lead(number, first, third)

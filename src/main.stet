@@ -3,7 +3,7 @@ import io
 import system
 import time
 import ./book { SheetKind }
-import ./morning { NotLater, TooFarAhead, max_days_ahead }
+import ./calls { NotLater, TooFarAhead, max_days_ahead }
 import ./report
 import ./sheet { Mistake }
 
@@ -52,10 +52,10 @@ fn enter_sheet(path: Path, kind: SheetKind, written: Str, is_dry_run: Bool) -> T
 
   if is_dry_run {
     var unsaved = book.read(path)
-    return "Dry run: nothing is saved\n" + report.of_morning(unsaved.enter_as(kind, written))
+    return "Dry run: nothing is saved\n" + report.of_call(unsaved.enter_as(kind, written))
   }
 
-  report.of_morning(book.save_call(path, kind, written))
+  report.of_call(book.save_call(path, kind, written))
 }
 
 // Returns what to print. By then any change is saved, so no allotment is announced and then lost.
@@ -75,7 +75,7 @@ fn run(path: Path, command: Command) -> Text {
     :line => report.of_register(book.read(path).register)
     :report(reprinting) => {
       saved = book.read(path)
-      report.of_morning(
+      report.of_call(
         if reprinting.call is some(number) { saved.call(number) } else { saved.last_call() }
       )
     }

@@ -1,4 +1,4 @@
-// The rules of NOTES.md, in the terms of a whole morning. `morning.hold` claims each of them.
+// The rules of NOTES.md, in the terms of a whole call. `calls.hold` claims each of them.
 // Nothing here is built into the program, and nothing here calls the code that it judges.
 import time
 import ./line { Round }
@@ -21,7 +21,7 @@ pub spec fn took_a_load(rounds: [Round], number: Number) -> Bool {
   any round in rounds { is_taker(round, number) }
 }
 
-// Below, `before` is the line when the morning began, `order` is the line as it stands before the
+// Below, `before` is the line when the call began, `order` is the line as it stands before the
 // first load is offered, and `earlier` is the rounds that came before the one in question. `today`
 // is what's remembered of the day's earlier sheets.
 
@@ -372,7 +372,7 @@ pub spec fn sheet_fits(before: [Truck], sheet: Sheet, today: Memory) -> Bool {
     and sheet.loads.all(entry => has_its_answers(entry, before, sheet, today))
 }
 
-// True if the load's taker, if any, ends the morning with that load as its job.
+// True if the load's taker, if any, ends the call with that load as its job.
 pub spec fn is_recorded(round: Round, after: [Truck], rules: Rules) -> Bool {
   if round.taker is some(taker) {
     find(after, taker.number) == taker
@@ -397,7 +397,7 @@ pub spec fn has_load(truck: Truck, load: Load) -> Bool {
   job_of(truck) is some(job) and is_one_load(job.load, load)
 }
 
-// True if the truck came into the morning with the load, and the sheet says that it refused.
+// True if the truck came into the call with the load, and the sheet says that it refused.
 pub spec fn refused_load(truck: Truck, load: Load, sheet: Sheet) -> Bool {
   has_load(truck, load) and says(sheet.outcomes, truck.number, :refused)
 }
@@ -458,7 +458,7 @@ pub spec fn is_released(number: Number, outcomes: [Entry<Outcome>]) -> Bool {
   says(outcomes, number, :canceled) or says(outcomes, number, :refused)
 }
 
-// True unless the load is one that a truck came into the morning with, and wasn't released from.
+// True unless the load is one that a truck came into the call with, and wasn't released from.
 pub spec fn load_fits(load: Load, before: [Truck], outcomes: [Entry<Outcome>]) -> Bool {
   every truck in before {
     if has_load(truck, load) { is_released(truck.number, outcomes) }
@@ -483,7 +483,7 @@ pub spec fn offers_each_load_once(sheet: Sheet) -> Bool {
   }
 }
 
-// True if the truck came into the morning with a job, and no entry ends it.
+// True if the truck came into the call with a job, and no entry ends it.
 pub spec fn is_still_busy(truck: Truck, sheet: Sheet) -> Bool {
   job_of(truck) is not none
     and not is_released(truck.number, sheet.outcomes)
@@ -511,7 +511,7 @@ pub spec fn declined_in_turn(rounds: [Round], number: Number) -> Bool {
   }
 }
 
-// True if the morning gives a ground for counting a refusal against the truck.
+// True if the call gives a ground for counting a refusal against the truck.
 pub spec fn is_refuser(number: Number, sheet: Sheet, rounds: [Round]) -> Bool {
   says(sheet.outcomes, number, :refused)
     or (declined_in_turn(rounds, number) and not took_a_load(rounds, number))

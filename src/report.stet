@@ -2,20 +2,20 @@
 import unicode
 import ./line { Round, Penalty }
 import ./loads { Load, Vehicle, Weight }
-import ./morning { Event, Minute, Morning, Register }
+import ./calls { Event, Minute, Call, Register }
 import ./rules { Rules }
 import ./trucks { Job, Reason, Truck }
 
 type Row = List<Text>
 
-pub fn of_morning(morning: Morning) -> Text {
-  rules = morning.register.rules
-  heading(morning.register)
-    + section("Outcomes and reports", morning.minutes.map(minute => minute_row(minute, rules)))
-    + section("Allotments", morning.rounds.map(round => allotment_row(round)))
-    + morning.rounds.map(round => passed_over(round)).join("")
-    + section("Refusals counted", morning.penalties.map(minute => minute_row(minute, rules)))
-    + standings(morning.register.line.trucks)
+pub fn of_call(call: Call) -> Text {
+  rules = call.register.rules
+  heading(call.register)
+    + section("Outcomes and reports", call.minutes.map(minute => minute_row(minute, rules)))
+    + section("Allotments", call.rounds.map(round => allotment_row(round)))
+    + call.rounds.map(round => passed_over(round)).join("")
+    + section("Refusals counted", call.penalties.map(minute => minute_row(minute, rules)))
+    + standings(call.register.line.trucks)
 }
 
 pub fn of_register(register: Register) -> Text {

@@ -1,11 +1,11 @@
-import ./morning
+import ./calls
 import ./sheet
 
 fn last_report(sheets: [Str]) -> Text {
   var register = Register {}, text = ""
   for written in sheets {
-    held = morning.hold(register, sheet.parse(written))
-    text = of_morning(held)
+    held = calls.hold(register, sheet.parse(written))
+    text = of_call(held)
     register = held.register
   }
 

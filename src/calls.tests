@@ -1,5 +1,5 @@
 // Holds a morning for each text, on the days after the one on which A, B and C join.
-fn after(days: [Str]) -> Morning {
+fn after(days: [Str]) -> Call {
   joins = "join A open 16t national\njoin B open 16t national\njoin C open 16t national"
   var morning = hold(Register {}, sheet.parse("date 2027-01-01\n{joins}"))
   for index, entries in days {
@@ -11,14 +11,14 @@ fn after(days: [Str]) -> Morning {
 }
 
 // Lists the waiting trucks in order, each with a ! for every refusal that it has.
-fn Morning.waiting(self) -> Text {
+fn Call.waiting(self) -> Text {
   @register.line.trucks
     .filter(truck => truck.status is :waiting)
     .map(truck => truck.number + "!".repeat(truck.refusals))
     .join(" ")
 }
 
-fn Morning.takers(self) -> Text { @rounds.map(round => round.taker?.number else "-").join(" ") }
+fn Call.takers(self) -> Text { @rounds.map(round => round.taker?.number else "-").join(" ") }
 
 const long = "load L1 open 12t 310km national to Delhi"
 const short = "load L2 open 12t 40km state to Khanna"

@@ -1,5 +1,5 @@
-// What each stage of a morning does to the line. The proof of `hold` is put together from these.
-part of morning
+// What each stage of a call does to the line. The proof of `hold` is put together from these.
+part of calls
 
 spec fn leaves_others_alone(number: Number, start: [Truck], now: [Truck]) -> Bool {
   every other: Number {
@@ -145,7 +145,7 @@ spec fn is_after_declines(now: [Truck], start: [Truck], due: [Truck], rules: Rul
   }
 }
 
-// A truck that took no load can only have an old job, which none of the morning's loads repeats.
+// A truck that took no load can only have an old job, which none of the call's loads repeats.
 proof fn loads_have_one_truck(
   now: [Truck],
   start: [Truck],

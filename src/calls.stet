@@ -1,5 +1,5 @@
-// Applies a morning's sheet: the rules, then the outcomes, the notices, the loads and the refusals.
-// A later call is held in the same way, so what's said of a morning here goes for that too.
+// Holds a call, which is the morning or a later one. It applies the sheet's rules, then its
+// outcomes and notices, then offers its loads, and last counts the declines.
 import time
 import ./line { Round, Line, Penalty, Problem, Return, adds_no_double, is_listed, keeps_lead }
 import ./loads { Load }
@@ -18,9 +18,9 @@ import ./rules { Rules }
 import ./sheet { CallNumber, Entry, Mistake, Notice, Outcome, Sheet }
 import ./trucks { Number, Offer, Truck, is_one_truck, is_same_truck }
 
-part morning_stages
+part call_stages
 
-// All that one morning hands on to the next. `date` is none until the first morning.
+// All that one call hands on to the next. `date` is none until the first morning.
 pub data Register {
   date: time.Date? = none,
   call_number: CallNumber = 1,  // The last call that was held on that date.
@@ -43,8 +43,8 @@ pub type Event =
 
 pub data Minute { number: Number, event: Event }
 
-// What a morning did, in order, and the register that it left.
-pub data Morning {
+// What a call did, in order, and the register that it left.
+pub data Call {
   minutes: List<Minute>,
   rounds: List<Round>,
   penalties: List<Minute>,
@@ -52,7 +52,7 @@ pub data Morning {
 }
 
 // `today` is what the day's earlier calls left to be remembered.
-pub fn hold(before: Register, sheet: Sheet, today: Memory = Memory {}) -> Morning {
+pub fn hold(before: Register, sheet: Sheet, today: Memory = Memory {}) -> Call {
   // No call is entered twice, or out of order. `sheet.parse` refuses any later sheet but the next.
   proved require sheet.call_number == 1 or is_next_call(before.date, before.call_number, sheet)
   claim if succeeds {
@@ -110,7 +110,7 @@ pub fn hold(before: Register, sheet: Sheet, today: Memory = Memory {}) -> Mornin
     adds_no_double(before.line.trucks, result.register.line.trucks)
   }
 
-  // Rule 5. Nobody gets ahead of a truck on the morning that it's allotted. Once the loads are
+  // Rule 5. Nobody gets ahead of a truck at the call where it's allotted. Once the loads are
   // being offered, only a truck that declines, and takes none, can lose its place.
   claim if succeeds and open(before, sheet, today) returns opened {
     every truck in opened.line.trucks {
@@ -121,14 +121,14 @@ pub fn hold(before: Register, sheet: Sheet, today: Memory = Memory {}) -> Mornin
     }
   }
 
-  // Nor does anybody get ahead of it on a later morning, for as long as its job lasts.
+  // Nor does anybody get ahead of it at a later call, for as long as its job lasts.
   claim every truck in before.line.trucks {
     if succeeds and is_still_busy(truck, sheet) {
       keeps_lead(truck.number, before.line.trucks, result.register.line.trucks)
     }
   }
 
-  // When the shipper cancels, it waits in that place for the same morning's loads, and is still
+  // When the shipper cancels, it waits in that place for the same call's loads, and is still
   // there afterward unless it turns one down.
   claim every truck in before.line.trucks {
     if succeeds
@@ -248,7 +248,7 @@ pub fn hold(before: Register, sheet: Sheet, today: Memory = Memory {}) -> Mornin
     }
   }
 
-  // So the only truck that ends the morning with one of its loads is the one that took it.
+  // So the only truck that ends the call with one of its loads is the one that took it.
   claim if succeeds and offers_each_load_once(sheet) {
     every round in result.rounds {
       every truck in result.register.line.trucks {
@@ -274,7 +274,7 @@ pub fn hold(before: Register, sheet: Sheet, today: Memory = Memory {}) -> Mornin
   }
 
   register = Register { date: sheet.date, call_number: sheet.call_number, rules, line: list }
-  Morning { minutes: opening.minutes, rounds: rounds, penalties, register }
+  Call { minutes: opening.minutes, rounds: rounds, penalties, register }
 }
 
 // True if the day's one refusal is counted against the truck at this call.
@@ -376,7 +376,7 @@ fn check_accepts(list: Line, entries: [Entry<Text>]) {
   }
 }
 
-// Goes by the line when the morning began, so that a load that's just been delivered still counts.
+// Goes by the line when the call began, so that a load that's just been delivered still counts.
 fn check_loads(before: [Truck], sheet: Sheet, today: Memory) {
   claim succeeds == sheet.loads.all(
     entry => load_fits(entry.load, before, sheet.outcomes)
@@ -637,7 +637,7 @@ fn take_notice(edit list: Line, entry: Entry<Notice>) -> Event {
   }
 }
 
-// `truck` is as it was when the morning began.
+// `truck` is as it was when the call began.
 fn has_refused(truck: Truck, load: Load, sheet: Sheet) -> Bool {
   claim result == refused_load(truck, load, sheet)
 
