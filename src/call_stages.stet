@@ -13,19 +13,19 @@ spec fn is_after_outcomes(
   now: [Truck],
   start: [Truck],
   outcomes: [Entry<Outcome>],
-  today: Memory,
+  memory: Memory,
   rules: Rules,
 ) -> Bool {
   every number: Number {
     standing(now, number) == after_outcomes(standing(start, number), number, outcomes)
       and refusals_of(now, number)
-        <= refusals_of(start, number) + refusals_entered(number, outcomes, today)
-      and (find(start, number) is none or is_settled(number, now, start, outcomes, today, rules))
+        <= refusals_of(start, number) + refusals_entered(number, outcomes, memory)
+      and (find(start, number) is none or is_settled(number, now, start, outcomes, memory, rules))
   }
 }
 
-spec fn refusals_entered(number: Number, outcomes: [Entry<Outcome>], today: Memory) -> Int {
-  if says(outcomes, number, :refused) and not was_counted(today.counted, number) { 1 } else { 0 }
+spec fn refusals_entered(number: Number, outcomes: [Entry<Outcome>], memory: Memory) -> Int {
+  if says(outcomes, number, :refused) and not was_counted(memory.counted, number) { 1 } else { 0 }
 }
 
 // A job is called off once at most, and only a last refusal moves the truck.
@@ -34,7 +34,7 @@ spec fn is_settled(
   now: [Truck],
   start: [Truck],
   outcomes: [Entry<Outcome>],
-  today: Memory,
+  memory: Memory,
   rules: Rules,
 ) -> Bool {
   was = find(start, number) else return false
@@ -49,7 +49,9 @@ spec fn is_settled(
   has_right_status
     and not (is_refused and says(outcomes, number, :canceled))
     and (keeps_lead(number, start, now)
-      or (is_refused and not was_counted(today.counted, number) and is_on_last_refusal(was, rules)))
+      or (is_refused
+        and not was_counted(memory.counted, number)
+        and is_on_last_refusal(was, rules)))
 }
 
 spec fn is_after_notices(now: [Truck], start: [Truck], notices: [Entry<Notice>]) -> Bool {
@@ -86,13 +88,13 @@ spec fn is_after_entries(
   now: [Truck],
   start: [Truck],
   sheet: Sheet,
-  today: Memory,
+  memory: Memory,
   rules: Rules,
 ) -> Bool {
   every number: Number {
     refusals_of(now, number)
-        <= refusals_of(start, number) + refusals_entered(number, sheet.outcomes, today)
-      and is_ready(number, now, start, sheet, today, rules)
+        <= refusals_of(start, number) + refusals_entered(number, sheet.outcomes, memory)
+      and is_ready(number, now, start, sheet, memory, rules)
   }
 }
 
@@ -101,7 +103,7 @@ spec fn is_ready(
   now: [Truck],
   start: [Truck],
   sheet: Sheet,
-  today: Memory,
+  memory: Memory,
   rules: Rules,
 ) -> Bool {
   was = find(start, number) else return true
@@ -111,7 +113,7 @@ spec fn is_ready(
   has_place
     or gives_up_place(was, sheet.outcomes, sheet.notices)
     or (says(sheet.outcomes, number, :refused)
-      and not was_counted(today.counted, number)
+      and not was_counted(memory.counted, number)
       and is_on_last_refusal(was, rules))
 }
 

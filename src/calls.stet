@@ -51,8 +51,8 @@ pub data Call {
   register: Register,
 }
 
-// `today` is what the day's earlier calls left to be remembered.
-pub fn hold(before: Register, sheet: Sheet, today: Memory = Memory {}) -> Call {
+// `memory` is what the day's earlier calls left to be remembered.
+pub fn hold(before: Register, sheet: Sheet, memory: Memory = Memory {}) -> Call {
   // No call is entered twice, or out of order. `sheet.parse` refuses any later sheet but the next.
   proved require sheet.call_number == 1 or is_next_call(before.date, before.call_number, sheet)
   claim if succeeds {
@@ -68,8 +68,8 @@ pub fn hold(before: Register, sheet: Sheet, today: Memory = Memory {}) -> Call {
 
   // A sheet with a good date is refused exactly when it has an entry that doesn't fit the line.
   claim if sheet.call_number > 1 or date_fits(before.date, sheet.date) {
-    succeeds == sheet_fits(before.line.trucks, sheet, today)
-      and succeeds == (open(before, sheet, today) returns _)
+    succeeds == sheet_fits(before.line.trucks, sheet, memory)
+      and succeeds == (open(before, sheet, memory) returns _)
   }
 
   // The limits that the claims below go by are the ones that the union chose.
@@ -78,8 +78,8 @@ pub fn hold(before: Register, sheet: Sheet, today: Memory = Memory {}) -> Call {
   }
 
   // Rules 1 to 3.
-  claim if succeeds and open(before, sheet, today) returns opened {
-    rounds_are_fair(result.rounds, opened.line.trucks, before.line.trucks, sheet, today)
+  claim if succeeds and open(before, sheet, memory) returns opened {
+    rounds_are_fair(result.rounds, opened.line.trucks, before.line.trucks, sheet, memory)
   }
 
   // Rule 2. A job from an earlier call is neither lost nor joined by a second.
@@ -112,7 +112,7 @@ pub fn hold(before: Register, sheet: Sheet, today: Memory = Memory {}) -> Call {
 
   // Rule 5. Nobody gets ahead of a truck at the call where it's allotted. Once the loads are
   // being offered, only a truck that declines, and takes none, can lose its place.
-  claim if succeeds and open(before, sheet, today) returns opened {
+  claim if succeeds and open(before, sheet, memory) returns opened {
     every truck in opened.line.trucks {
       keeps_lead(truck.number, opened.line.trucks, result.register.line.trucks)
         or (declined_in_turn(result.rounds, truck.number)
@@ -133,7 +133,7 @@ pub fn hold(before: Register, sheet: Sheet, today: Memory = Memory {}) -> Call {
   claim every truck in before.line.trucks {
     if succeeds
         and returns_to_line(truck.number, sheet)
-        and open(before, sheet, today) returns opened {
+        and open(before, sheet, memory) returns opened {
       find(opened.line.trucks, truck.number)?.status == :waiting
         and keeps_lead(truck.number, before.line.trucks, opened.line.trucks)
         and (keeps_lead(truck.number, before.line.trucks, result.register.line.trucks)
@@ -146,7 +146,7 @@ pub fn hold(before: Register, sheet: Sheet, today: Memory = Memory {}) -> Call {
     if succeeds and not gives_up_place(truck, sheet.outcomes, sheet.notices) {
       keeps_lead(truck.number, before.line.trucks, result.register.line.trucks)
         or (is_refuser(truck.number, sheet, result.rounds)
-          and is_first_counted(truck.number, sheet, result.penalties, today)
+          and is_first_counted(truck.number, sheet, result.penalties, memory)
           and is_on_last_refusal(truck, result.register.rules))
     }
   }
@@ -158,7 +158,7 @@ pub fn hold(before: Register, sheet: Sheet, today: Memory = Memory {}) -> Call {
       refusals_of(result.register.line.trucks, number)
         <= refusals_of(before.line.trucks, number)
           + if is_refuser(number, sheet, result.rounds)
-              and is_first_counted(number, sheet, result.penalties, today) {
+              and is_first_counted(number, sheet, result.penalties, memory) {
                 1
               } else {
                 0
@@ -168,8 +168,8 @@ pub fn hold(before: Register, sheet: Sheet, today: Memory = Memory {}) -> Call {
 
   // Nor is it told of a second, even if its count has been cleared in between.
   claim if succeeds {
-    counts_no_second(result.minutes, today) and every minute in result.penalties {
-      not was_counted(today.counted, minute.number)
+    counts_no_second(result.minutes, memory) and every minute in result.penalties {
+      not was_counted(memory.counted, minute.number)
         and not says(sheet.outcomes, minute.number, :refused)
     }
   }
@@ -197,7 +197,7 @@ pub fn hold(before: Register, sheet: Sheet, today: Memory = Memory {}) -> Call {
   // Nor is it given one that it said no to earlier in the day, unless it now accepts it.
   claim if succeeds {
     every round in result.rounds {
-      if round.taker is some(taker) and said_no(today.noes, taker.number, round.load) {
+      if round.taker is some(taker) and said_no(memory.noes, taker.number, round.load) {
         accepts(taker.number, round.load, sheet)
       }
     }
@@ -223,7 +223,7 @@ pub fn hold(before: Register, sheet: Sheet, today: Memory = Memory {}) -> Call {
   claim if succeeds {
     every round in result.rounds {
       if round.taker is some(taker) and has_no_accepts(taker.number, sheet) {
-        not said_no(today.noes, taker.number, round.load)
+        not said_no(memory.noes, taker.number, round.load)
           and not says(sheet.declines, taker.number, round.load.name)
       }
     }
@@ -234,7 +234,7 @@ pub fn hold(before: Register, sheet: Sheet, today: Memory = Memory {}) -> Call {
     every k, round in result.rounds {
       if not sheet.loads[k].is_again
           and round.taker is some(taker)
-          and is_like_refused(taker.number, round.load, before.line.trucks, sheet, today) {
+          and is_like_refused(taker.number, round.load, before.line.trucks, sheet, memory) {
         accepts(taker.number, round.load, sheet)
       }
     }
@@ -244,7 +244,7 @@ pub fn hold(before: Register, sheet: Sheet, today: Memory = Memory {}) -> Call {
   claim if succeeds {
     every round in result.rounds {
       load_fits(round.load, before.line.trucks, sheet.outcomes)
-        and not was_delivered(today.delivered, round.load)
+        and not was_delivered(memory.delivered, round.load)
     }
   }
 
@@ -259,34 +259,39 @@ pub fn hold(before: Register, sheet: Sheet, today: Memory = Memory {}) -> Call {
 
   if sheet.call_number == 1 and before.date is some(last) { check_date(sheet.date, last) }
 
-  opening = open(before, sheet, today)
+  opening = open(before, sheet, memory)
   rules = opening.rules
-  var list = take opening.line
-  rounds = offer_loads(edit list, before.line.trucks, sheet, today, rules)
+  var line = take opening.line
+  rounds = offer_loads(edit line, before.line.trucks, sheet, memory, rules)
 
   // This waits until every load has been offered, so that losing a place can't cost a truck a load
   // today.
-  due = decliners_of(list, rounds, sheet.outcomes, today)
-  penalties = count_declines(edit list, due, rules)
-  prove every truck in due { is_first_counted(truck.number, sheet, penalties, today) }
+  due = decliners_of(line, rounds, sheet.outcomes, memory)
+  penalties = count_declines(edit line, due, rules)
+  prove every truck in due { is_first_counted(truck.number, sheet, penalties, memory) }
   proof if offers_each_load_once(sheet) {
-    loads_have_one_truck(list.trucks, before.line.trucks, rounds, sheet, rules)
+    loads_have_one_truck(line.trucks, before.line.trucks, rounds, sheet, rules)
   }
 
-  register = Register { date: sheet.date, call_number: sheet.call_number, rules, line: list }
+  register = Register { date: sheet.date, call_number: sheet.call_number, rules, line }
   Call { minutes: opening.minutes, rounds: rounds, penalties, register }
 }
 
 // True if the day's one refusal is counted against the truck at this call.
-spec fn is_first_counted(number: Number, sheet: Sheet, penalties: [Minute], today: Memory) -> Bool {
-  not was_counted(today.counted, number)
+spec fn is_first_counted(
+  number: Number,
+  sheet: Sheet,
+  penalties: [Minute],
+  memory: Memory,
+) -> Bool {
+  not was_counted(memory.counted, number)
     and (says(sheet.outcomes, number, :refused)
       or any minute in penalties { minute.number == number })
 }
 
-spec fn counts_no_second(minutes: [Minute], today: Memory) -> Bool {
+spec fn counts_no_second(minutes: [Minute], memory: Memory) -> Bool {
   every minute in minutes {
-    if minute.event is :refused(_) | :declined(_) { not was_counted(today.counted, minute.number) }
+    if minute.event is :refused(_) | :declined(_) { not was_counted(memory.counted, minute.number) }
   }
 }
 
@@ -311,8 +316,8 @@ spec fn is_entered_as_refused(number: Number, outcomes: [Entry<Outcome>]) -> Boo
 pub data Opening { rules: Rules, line: Line, minutes: List<Minute> }
 
 // Applies all that comes before the loads. Any entry that doesn't fit the line is found here.
-pub fn open(before: Register, sheet: Sheet, today: Memory) -> Opening {
-  claim succeeds == sheet_fits(before.line.trucks, sheet, today)
+pub fn open(before: Register, sheet: Sheet, memory: Memory) -> Opening {
+  claim succeeds == sheet_fits(before.line.trucks, sheet, memory)
   claim if succeeds {
     result.rules == rules_as_entered(before.rules, sheet.rule_changes)
   }
@@ -325,62 +330,62 @@ pub fn open(before: Register, sheet: Sheet, today: Memory) -> Opening {
   }
 
   claim if succeeds {
-    is_after_entries(result.line.trucks, before.line.trucks, sheet, today, result.rules)
+    is_after_entries(result.line.trucks, before.line.trucks, sheet, memory, result.rules)
   }
 
   claim if succeeds { adds_no_double(before.line.trucks, result.line.trucks) }
-  claim if succeeds { counts_no_second(result.minutes, today) }
+  claim if succeeds { counts_no_second(result.minutes, memory) }
   claim if succeeds { counts_each_once(result.minutes) }
 
-  var rules = before.rules, list = copy before.line
+  var rules = before.rules, line = copy before.line
   for done, change in sheet.rule_changes {
     invariant rules == rules_as_entered(before.rules, sheet.rule_changes[..done])
 
     rules.change(change)
   }
 
-  var minutes = settle_all(edit list, sheet.outcomes, today, rules)
-  prove every truck in list.trucks {
-    standing(list.trucks, truck.number) is not none and is_listed(before.line.trucks, truck.number)
+  var minutes = settle_all(edit line, sheet.outcomes, memory, rules)
+  prove every truck in line.trucks {
+    standing(line.trucks, truck.number) is not none and is_listed(before.line.trucks, truck.number)
   }
 
-  minutes.append(take_notices(edit list, sheet.notices))
+  minutes.append(take_notices(edit line, sheet.notices))
 
-  check_declines(list, before.line.trucks, sheet)
-  check_accepts(list, sheet.accepts)
-  check_loads(before.line.trucks, sheet, today)
-  check_renamed_loads(list.trucks, before.line.trucks, sheet, today)
-  Opening { rules, line: list, minutes }
+  check_declines(line, before.line.trucks, sheet)
+  check_accepts(line, sheet.accepts)
+  check_loads(before.line.trucks, sheet, memory)
+  check_renamed_loads(line.trucks, before.line.trucks, sheet, memory)
+  Opening { rules, line, minutes }
 }
 
 // A decline by a truck that isn't waiting is likely to be a mistyped number.
-fn check_declines(list: Line, before: [Truck], sheet: Sheet) {
+fn check_declines(line: Line, before: [Truck], sheet: Sheet) {
   proved require every number: Number {
-    standing(list.trucks, number) == as_entered(before, sheet, number)
+    standing(line.trucks, number) == as_entered(before, sheet, number)
   }
 
   claim succeeds == sheet.declines.all(entry => decline_fits(entry, before, sheet))
 
   for entry in sheet.declines {
-    list.check_waiting(entry.number) catch e {
+    line.check_waiting(entry.number) catch e {
       if not repeats_refusal(entry, before, sheet) { fail mistake_at(entry.line_number, e) }
     }
   }
 }
 
-fn check_accepts(list: Line, entries: [Entry<Text>]) {
-  claim succeeds == entries.all(entry => standing(list.trucks, entry.number)?.status == :waiting)
+fn check_accepts(line: Line, entries: [Entry<Text>]) {
+  claim succeeds == entries.all(entry => standing(line.trucks, entry.number)?.status == :waiting)
 
   for entry in entries {
-    list.check_waiting(entry.number) catch e { fail mistake_at(entry.line_number, e) }
+    line.check_waiting(entry.number) catch e { fail mistake_at(entry.line_number, e) }
   }
 }
 
 // Goes by the line when the call began, so that a load that's just been delivered still counts.
-fn check_loads(before: [Truck], sheet: Sheet, today: Memory) {
+fn check_loads(before: [Truck], sheet: Sheet, memory: Memory) {
   claim succeeds == sheet.loads.all(
     entry => load_fits(entry.load, before, sheet.outcomes)
-      and not was_delivered(today.delivered, entry.load)
+      and not was_delivered(memory.delivered, entry.load)
   )
 
   released = sheet.outcomes.filter(entry => entry.what is :canceled | :refused)
@@ -388,7 +393,7 @@ fn check_loads(before: [Truck], sheet: Sheet, today: Memory) {
     holder = before.first_where(
       truck => truck.has_load(entry.load) and not released.any(each => each.number == truck.number)
     )?.number
-      else today.delivered.first_where(job => job.load.is_same_as(entry.load))?.number
+      else memory.delivered.first_where(job => job.load.is_same_as(entry.load))?.number
       else continue
 
     message = sheet.how_to_free(entry.load, before)
@@ -402,17 +407,17 @@ fn check_loads(before: [Truck], sheet: Sheet, today: Memory) {
 
 // Only the clerk knows whether a load is an earlier day's under a new name, so the sheet has to say
 // whether each truck that refused that one will take it.
-fn check_renamed_loads(order: [Truck], before: [Truck], sheet: Sheet, today: Memory) {
+fn check_renamed_loads(order: [Truck], before: [Truck], sheet: Sheet, memory: Memory) {
   proved require is_distinct(order)
   proved require every number: Number {
     standing(order, number) == as_entered(before, sheet, number)
   }
 
-  claim succeeds == sheet.loads.all(entry => has_its_answers(entry, before, sheet, today))
+  claim succeeds == sheet.loads.all(entry => has_its_answers(entry, before, sheet, memory))
 
   if sheet.call_number == 1 or sheet.loads.all(entry => entry.is_again) { return }
 
-  refusals = standing_old_refusals(order, before, sheet, today)
+  refusals = standing_old_refusals(order, before, sheet, memory)
   for entry in sheet.loads {
     if entry.is_again { continue }
     name = entry.load.name
@@ -433,18 +438,18 @@ fn standing_old_refusals(
   order: [Truck],
   before: [Truck],
   sheet: Sheet,
-  today: Memory,
+  memory: Memory,
 ) -> List<TruckLoad> {
   claim every job: TruckLoad {
     result.has(job)
       == ((any truck in order { truck.number == job.number and truck.status is :waiting })
-        and still_refuses(job.number, job.load, before, sheet, today))
+        and still_refuses(job.number, job.load, before, sheet, memory))
   }
 
-  refusals = today.old_refusals + old_refusals_on(before, sheet)
+  refusals = memory.old_refusals + old_refusals_on(before, sheet)
   prove every number: Number {
     every load: Load {
-      lists(refusals, number, load) == has_refused_old(number, load, before, sheet, today)
+      lists(refusals, number, load) == has_refused_old(number, load, before, sheet, memory)
     }
   }
 
@@ -452,7 +457,7 @@ fn standing_old_refusals(
   for truck in order {
     if truck.status is not :waiting { continue }
     own = respelled(refusals, truck.number)
-    found.append(own.filter(job => says_no(truck, job.load, before, sheet, today)))
+    found.append(own.filter(job => says_no(truck, job.load, before, sheet, memory)))
   }
 
   found
@@ -469,10 +474,10 @@ fn respelled(jobs: [TruckLoad], number: Number) -> List<TruckLoad> {
     .map(job => TruckLoad { number, load: job.load })
 }
 
-fn says_no(truck: Truck, load: Load, before: [Truck], sheet: Sheet, today: Memory) -> Bool {
-  claim result == is_unwilling(truck.number, load, before, sheet, today)
+fn says_no(truck: Truck, load: Load, before: [Truck], sheet: Sheet, memory: Memory) -> Bool {
+  claim result == is_unwilling(truck.number, load, before, sheet, memory)
 
-  offer_of(load, [copy truck], before, sheet, today).declined_by.has(truck.number)
+  offer_of(load, [copy truck], before, sheet, memory).declined_by.has(truck.number)
 }
 
 // A `declines` only keeps a load from the spelling that it names, so each spelling needs its own.
@@ -504,24 +509,24 @@ fn mistake_at(line_number: Int, problem: Problem) -> Mistake {
 }
 
 fn settle_all(
-  edit list: Line,
+  edit line: Line,
   outcomes: [Entry<Outcome>],
-  today: Memory,
+  memory: Memory,
   rules: Rules,
 ) -> List<Minute> {
-  claim succeeds == outcomes_fit(old list.trucks, outcomes)
+  claim succeeds == outcomes_fit(old line.trucks, outcomes)
   claim if succeeds {
-    is_after_outcomes(list.trucks, old list.trucks, outcomes, today, rules)
-      and counts_no_second(result, today)
+    is_after_outcomes(line.trucks, old line.trucks, outcomes, memory, rules)
+      and counts_no_second(result, memory)
       and counts_each_once(result)
   }
 
   var minutes = List<Minute>()
   for done, entry in outcomes {
     // The entries so far have fitted, or the loop would have failed at one.
-    invariant outcomes_fit(old list.trucks, outcomes[..done])
-    invariant is_after_outcomes(list.trucks, old list.trucks, outcomes[..done], today, rules)
-    invariant counts_no_second(minutes, today)
+    invariant outcomes_fit(old line.trucks, outcomes[..done])
+    invariant is_after_outcomes(line.trucks, old line.trucks, outcomes[..done], memory, rules)
+    invariant counts_no_second(minutes, memory)
     invariant counts_each_once(minutes)
     invariant every minute in minutes {
       if minute.event is :refused(_) | :declined(_) {
@@ -530,8 +535,8 @@ fn settle_all(
     }
 
     is_excused = entry.what is :refused
-      and (today.has_counted(entry.number) or has_refusal(outcomes[..done], entry.number))
-    event = settle(edit list, entry, is_excused, rules) catch e {
+      and (memory.has_counted(entry.number) or has_refusal(outcomes[..done], entry.number))
+    event = settle(edit line, entry, is_excused, rules) catch e {
       fail mistake_at(entry.line_number, e)
     }
 
@@ -546,20 +551,20 @@ fn has_refusal(outcomes: [Entry<Outcome>], number: Number) -> Bool {
 }
 
 // `is_excused` says that a refusal isn't to be counted.
-fn settle(edit list: Line, entry: Entry<Outcome>, is_excused: Bool, rules: Rules) -> Event {
-  claim succeeds == outcome_fits(standing(old list.trucks, entry.number), entry.what)
-  claim leaves_others_alone(entry.number, old list.trucks, list.trucks)
+fn settle(edit line: Line, entry: Entry<Outcome>, is_excused: Bool, rules: Rules) -> Event {
+  claim succeeds == outcome_fits(standing(old line.trucks, entry.number), entry.what)
+  claim leaves_others_alone(entry.number, old line.trucks, line.trucks)
   claim if succeeds {
-    standing(list.trucks, entry.number)
-      == after_outcome(standing(old list.trucks, entry.number), entry.what)
+    standing(line.trucks, entry.number)
+      == after_outcome(standing(old line.trucks, entry.number), entry.what)
   }
 
-  claim refusals_of(list.trucks, entry.number)
-    <= refusals_of(old list.trucks, entry.number)
+  claim refusals_of(line.trucks, entry.number)
+    <= refusals_of(old line.trucks, entry.number)
       + if entry.what is :refused and not is_excused { 1 } else { 0 }
 
-  claim every truck in old list.trucks {
-    keeps_lead(truck.number, old list.trucks, list.trucks)
+  claim every truck in old line.trucks {
+    keeps_lead(truck.number, old line.trucks, line.trucks)
       or (truck.number == entry.number
         and entry.what is :refused
         and not is_excused
@@ -568,70 +573,70 @@ fn settle(edit list: Line, entry: Entry<Outcome>, is_excused: Bool, rules: Rules
 
   match entry.what {
     :departed => {
-      list.depart(entry.number)
+      line.depart(entry.number)
       :departed
     }
     :canceled => {
-      list.cancel(entry.number)
+      line.cancel(entry.number)
       :canceled
     }
     :refused if is_excused => {
-      list.release(entry.number)
+      line.release(entry.number)
       :refused_uncounted
     }
-    :refused => :refused(list.refuse(entry.number, rules))
+    :refused => :refused(line.refuse(entry.number, rules))
   }
 }
 
-fn take_notices(edit list: Line, notices: [Entry<Notice>]) -> List<Minute> {
-  claim succeeds == notices_fit(old list.trucks, [], notices)
-  claim if succeeds { is_after_notices(list.trucks, old list.trucks, notices) }
+fn take_notices(edit line: Line, notices: [Entry<Notice>]) -> List<Minute> {
+  claim succeeds == notices_fit(old line.trucks, [], notices)
+  claim if succeeds { is_after_notices(line.trucks, old line.trucks, notices) }
   claim if succeeds {
     result.all(minute => minute.event is not :refused(_) | :declined(_))
   }
 
-  claim adds_no_double(old list.trucks, list.trucks)
+  claim adds_no_double(old line.trucks, line.trucks)
 
   var minutes = List<Minute>()
   for done, entry in notices {
-    invariant notices_fit(old list.trucks, [], notices[..done])
-    invariant is_after_notices(list.trucks, old list.trucks, notices[..done])
-    invariant adds_no_double(old list.trucks, list.trucks)
+    invariant notices_fit(old line.trucks, [], notices[..done])
+    invariant is_after_notices(line.trucks, old line.trucks, notices[..done])
+    invariant adds_no_double(old line.trucks, line.trucks)
 
-    event = take_notice(edit list, entry) catch e { fail mistake_at(entry.line_number, e) }
+    event = take_notice(edit line, entry) catch e { fail mistake_at(entry.line_number, e) }
     minutes.push(Minute { number: entry.number, event })
   }
 
   minutes
 }
 
-fn take_notice(edit list: Line, entry: Entry<Notice>) -> Event {
+fn take_notice(edit line: Line, entry: Entry<Notice>) -> Event {
   claim succeeds
-    == (notice_fits(standing(old list.trucks, entry.number), entry.what)
-      and not (old list.trucks).any(truck => joins_as(entry, truck.number)))
-  claim adds_no_double(old list.trucks, list.trucks)
-  claim leaves_others_alone(entry.number, old list.trucks, list.trucks)
+    == (notice_fits(standing(old line.trucks, entry.number), entry.what)
+      and not (old line.trucks).any(truck => joins_as(entry, truck.number)))
+  claim adds_no_double(old line.trucks, line.trucks)
+  claim leaves_others_alone(entry.number, old line.trucks, line.trucks)
   claim if succeeds {
-    standing(list.trucks, entry.number)
-      == after_notice(standing(old list.trucks, entry.number), entry.what)
+    standing(line.trucks, entry.number)
+      == after_notice(standing(old line.trucks, entry.number), entry.what)
   }
 
   match entry.what {
-    :back => :back(list.report_back(entry.number))
+    :back => :back(line.report_back(entry.number))
     :on_leave => {
-      list.start_leave(entry.number)
+      line.start_leave(entry.number)
       :on_leave
     }
     :join(owner, vehicle) => {
-      list.join(entry.number, owner, vehicle)
+      line.join(entry.number, owner, vehicle)
       :joined
     }
     :amend(owner, vehicle) => {
-      list.amend(entry.number, owner, vehicle)
+      line.amend(entry.number, owner, vehicle)
       :amended
     }
     :remove => {
-      list.remove(entry.number)
+      line.remove(entry.number)
       :removed
     }
   }
@@ -654,19 +659,19 @@ fn repeats_refusal(decline: Entry<Text>, before: [Truck], sheet: Sheet) -> Bool 
   )
 }
 
-fn offer_of(load: Load, order: [Truck], before: [Truck], sheet: Sheet, today: Memory) -> Offer {
+fn offer_of(load: Load, order: [Truck], before: [Truck], sheet: Sheet, memory: Memory) -> Offer {
   // A truck is taken to be willing unless one of the day's sheets says that it declines or refused
   // this load, and it hasn't withdrawn that.
   claim result.load == load
   claim every truck in order {
-    result.declined_by.has(truck.number) == is_unwilling(truck.number, load, before, sheet, today)
+    result.declined_by.has(truck.number) == is_unwilling(truck.number, load, before, sheet, memory)
   }
 
   decliners = sheet.declines.filter(entry => entry.what == load.name).map(entry => entry.number)
-    + spellings_in(order, today.noes_to(load))
+    + spellings_in(order, memory.noes_to(load))
   prove every truck in order {
     decliners.has(truck.number)
-      == (says(sheet.declines, truck.number, load.name) or said_no(today.noes, truck.number, load))
+      == (says(sheet.declines, truck.number, load.name) or said_no(memory.noes, truck.number, load))
   }
 
   var declined_by = Set.of(without_acceptors(decliners, load, sheet))
@@ -697,33 +702,33 @@ fn spellings_in(order: [Truck], numbers: [Number]) -> List<Number> {
 }
 
 fn offer_loads(
-  edit list: Line,
+  edit line: Line,
   before: [Truck],
   sheet: Sheet,
-  today: Memory,
+  memory: Memory,
   rules: Rules,
 ) -> List<Round> {
-  spec order = old list.trucks
-  claim rounds_are_fair(result, order, before, sheet, today)
-  claim every round in result { is_recorded(round, list.trucks, rules) }
+  spec order = old line.trucks
+  claim rounds_are_fair(result, order, before, sheet, memory)
+  claim every round in result { is_recorded(round, line.trucks, rules) }
   claim every number: Number {
-    took_a_load(result, number) or find(list.trucks, number) == find(order, number)
+    took_a_load(result, number) or find(line.trucks, number) == find(order, number)
   }
 
   var rounds = List<Round>()
   for k, entry in sheet.loads {
     invariant rounds.size == k
-    invariant is_after_rounds(list.trucks, order, rounds)
-    invariant every round in rounds { is_recorded(round, list.trucks, rules) }
+    invariant is_after_rounds(line.trucks, order, rounds)
+    invariant every round in rounds { is_recorded(round, line.trucks, rules) }
     invariant every j, round in rounds {
       round.load == sheet.loads[j].load
-        and skips_no_turn(round, rounds[..j], order, before, sheet, today)
-        and has_fit_taker(round, rounds[..j], order, before, sheet, today)
-        and gives_true_reasons(round, rounds[..j], order, before, sheet, today)
+        and skips_no_turn(round, rounds[..j], order, before, sheet, memory)
+        and has_fit_taker(round, rounds[..j], order, before, sheet, memory)
+        and gives_true_reasons(round, rounds[..j], order, before, sheet, memory)
     }
 
     rounds.push(
-      list.offer(offer_of(entry.load, list.trucks, before, sheet, today), sheet.date, rules)
+      line.offer(offer_of(entry.load, line.trucks, before, sheet, memory), sheet.date, rules)
     )
   }
 
@@ -733,18 +738,18 @@ fn offer_loads(
 // Returns the trucks that declined a load in their turn and took no other, unless they've been
 // counted today. That goes for one that refused its allotment, and may well be declining it again.
 fn decliners_of(
-  list: Line,
+  line: Line,
   rounds: [Round],
   outcomes: [Entry<Outcome>],
-  today: Memory,
+  memory: Memory,
 ) -> List<Truck> {
   claim is_distinct(result)
   claim every truck in result {
-    find(list.trucks, truck.number) == truck
+    find(line.trucks, truck.number) == truck
       and truck.status is :waiting
       and declined_in_turn(rounds, truck.number)
       and not says(outcomes, truck.number, :refused)
-      and not was_counted(today.counted, truck.number)
+      and not was_counted(memory.counted, truck.number)
   }
 
   claim every truck in result { not is_entered_as_refused(truck.number, outcomes) }
@@ -770,11 +775,11 @@ fn decliners_of(
   counted = outcomes.filter(entry => entry.what is :refused)
 
   // Going by the line keeps the order among trucks that lose their places together.
-  due = list.trucks.filter(
+  due = line.trucks.filter(
     truck => truck.status is :waiting
       and decliners.has(truck.number)
       and not has_refusal(counted, truck.number)
-      and not today.has_counted(truck.number)
+      and not memory.has_counted(truck.number)
   )
 
   // An old book may list a truck twice, and only the first of its spellings is counted.
@@ -785,16 +790,16 @@ fn decliners_of(
 }
 
 // Counts one refusal against each of the trucks.
-fn count_declines(edit list: Line, due: [Truck], rules: Rules) -> List<Minute> {
+fn count_declines(edit line: Line, due: [Truck], rules: Rules) -> List<Minute> {
   proved require is_distinct(due)
-  claim is_after_declines(list.trucks, old list.trucks, due, rules)
+  claim is_after_declines(line.trucks, old line.trucks, due, rules)
   claim result.map(minute => minute.number) == due.map(truck => truck.number)
 
   var penalties = List<Minute>()
   for done, truck in due {
-    invariant is_after_declines(list.trucks, old list.trucks, due[..done], rules)
+    invariant is_after_declines(line.trucks, old line.trucks, due[..done], rules)
 
-    penalty = list.count_refusal(truck.number, rules) catch _ { panic("the truck is waiting") }
+    penalty = line.count_refusal(truck.number, rules) catch _ { panic("the truck is waiting") }
     penalties.push(Minute { number: truck.number, event: :declined(penalty) })
   }
 

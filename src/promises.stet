@@ -22,7 +22,7 @@ pub spec fn took_a_load(rounds: [Round], number: Number) -> Bool {
 }
 
 // Below, `before` is the line when the call began, `order` is the line as it stands before the
-// first load is offered, and `earlier` is the rounds that came before the one in question. `today`
+// first load is offered, and `earlier` is the rounds that came before the one in question. `memory`
 // is what's remembered of the day's earlier sheets.
 
 // No `accepts` gets a truck the load that this very sheet says it refused (rule 8).
@@ -31,10 +31,10 @@ pub spec fn is_unwilling(
   load: Load,
   before: [Truck],
   sheet: Sheet,
-  today: Memory,
+  memory: Memory,
 ) -> Bool {
   refuses(number, load, before, sheet)
-    or ((says(sheet.declines, number, load.name) or said_no(today.noes, number, load))
+    or ((says(sheet.declines, number, load.name) or said_no(memory.noes, number, load))
       and not accepts(number, load, sheet))
 }
 
@@ -95,10 +95,10 @@ pub spec fn is_able_and_willing(
   load: Load,
   before: [Truck],
   sheet: Sheet,
-  today: Memory,
+  memory: Memory,
 ) -> Bool {
   loads.is_eligible(truck.vehicle, load)
-    and not is_unwilling(truck.number, load, before, sheet, today)
+    and not is_unwilling(truck.number, load, before, sheet, memory)
 }
 
 // True if the load went to a truck behind the one at `at`, or to no truck.
@@ -115,10 +115,10 @@ pub spec fn skips_no_turn(
   order: [Truck],
   before: [Truck],
   sheet: Sheet,
-  today: Memory,
+  memory: Memory,
 ) -> Bool {
   every at, truck in order {
-    if is_free(truck, earlier) and is_able_and_willing(truck, round.load, before, sheet, today) {
+    if is_free(truck, earlier) and is_able_and_willing(truck, round.load, before, sheet, memory) {
       not went_past(round, order, at)
     }
   }
@@ -131,13 +131,13 @@ pub spec fn has_fit_taker(
   order: [Truck],
   before: [Truck],
   sheet: Sheet,
-  today: Memory,
+  memory: Memory,
 ) -> Bool {
   round.taker is none or any truck in order {
     round.taker is some(taker)
       and taker == Truck { ..truck, status: taker.status }
       and is_free(truck, earlier)
-      and is_able_and_willing(truck, round.load, before, sheet, today)
+      and is_able_and_willing(truck, round.load, before, sheet, memory)
   }
 }
 
@@ -147,11 +147,11 @@ pub spec fn is_true_of(
   load: Load,
   before: [Truck],
   sheet: Sheet,
-  today: Memory,
+  memory: Memory,
 ) -> Bool {
   match reason {
     :ineligible(mismatch) => loads.is_true_mismatch(mismatch, truck.vehicle, load)
-    :declined => is_unwilling(truck.number, load, before, sheet, today)
+    :declined => is_unwilling(truck.number, load, before, sheet, memory)
       and loads.is_eligible(truck.vehicle, load)
   }
 }
@@ -163,7 +163,7 @@ pub spec fn gives_true_reasons(
   order: [Truck],
   before: [Truck],
   sheet: Sheet,
-  today: Memory,
+  memory: Memory,
 ) -> Bool {
   (every at, truck in order {
     if is_free(truck, earlier) and went_past(round, order, at) {
@@ -175,7 +175,7 @@ pub spec fn gives_true_reasons(
         truck.number == pass.number
           and is_free(truck, earlier)
           and went_past(round, order, at)
-          and is_true_of(pass.reason, truck, round.load, before, sheet, today)
+          and is_true_of(pass.reason, truck, round.load, before, sheet, memory)
       }
     }
 }
@@ -186,13 +186,13 @@ pub spec fn rounds_are_fair(
   order: [Truck],
   before: [Truck],
   sheet: Sheet,
-  today: Memory,
+  memory: Memory,
 ) -> Bool {
   rounds.size == sheet.loads.size and every k, round in rounds {
     round.load == sheet.loads[k].load
-      and skips_no_turn(round, rounds[..k], order, before, sheet, today)
-      and has_fit_taker(round, rounds[..k], order, before, sheet, today)
-      and gives_true_reasons(round, rounds[..k], order, before, sheet, today)
+      and skips_no_turn(round, rounds[..k], order, before, sheet, memory)
+      and has_fit_taker(round, rounds[..k], order, before, sheet, memory)
+      and gives_true_reasons(round, rounds[..k], order, before, sheet, memory)
   }
 }
 
@@ -348,11 +348,11 @@ pub spec fn has_its_answers(
   entry: LoadEntry,
   before: [Truck],
   sheet: Sheet,
-  today: Memory,
+  memory: Memory,
 ) -> Bool {
   sheet.call_number == 1 or entry.is_again or every number: Number {
     if as_entered(before, sheet, number)?.status == :waiting
-        and is_like_refused(number, entry.load, before, sheet, today) {
+        and is_like_refused(number, entry.load, before, sheet, memory) {
       says(sheet.declines, number, entry.load.name) or accepts(number, entry.load, sheet)
     }
   }
@@ -360,16 +360,16 @@ pub spec fn has_its_answers(
 
 // True if each entry suits what its truck is doing by the time that the entry is applied, no load
 // has had a truck already, and none lacks an answer that it needs.
-pub spec fn sheet_fits(before: [Truck], sheet: Sheet, today: Memory) -> Bool {
+pub spec fn sheet_fits(before: [Truck], sheet: Sheet, memory: Memory) -> Bool {
   outcomes_fit(before, sheet.outcomes)
     and notices_fit(before, sheet.outcomes, sheet.notices)
     and sheet.declines.all(entry => decline_fits(entry, before, sheet))
     and sheet.accepts.all(entry => as_entered(before, sheet, entry.number)?.status == :waiting)
     and sheet.loads.all(
       entry => load_fits(entry.load, before, sheet.outcomes)
-        and not was_delivered(today.delivered, entry.load)
+        and not was_delivered(memory.delivered, entry.load)
     )
-    and sheet.loads.all(entry => has_its_answers(entry, before, sheet, today))
+    and sheet.loads.all(entry => has_its_answers(entry, before, sheet, memory))
 }
 
 // True if the load's taker, if any, ends the call with that load as its job.
@@ -422,9 +422,9 @@ pub spec fn has_refused_old(
   load: Load,
   before: [Truck],
   sheet: Sheet,
-  today: Memory,
+  memory: Memory,
 ) -> Bool {
-  lists(today.old_refusals, number, load) or any truck in before {
+  lists(memory.old_refusals, number, load) or any truck in before {
     is_one_truck(number, truck.number) and refused_old_load(truck, load, sheet)
   }
 }
@@ -434,10 +434,10 @@ pub spec fn still_refuses(
   load: Load,
   before: [Truck],
   sheet: Sheet,
-  today: Memory,
+  memory: Memory,
 ) -> Bool {
-  has_refused_old(number, load, before, sheet, today)
-    and is_unwilling(number, load, before, sheet, today)
+  has_refused_old(number, load, before, sheet, memory)
+    and is_unwilling(number, load, before, sheet, memory)
 }
 
 // True if the load differs only in name from one that the truck still refuses.
@@ -446,10 +446,10 @@ pub spec fn is_like_refused(
   load: Load,
   before: [Truck],
   sheet: Sheet,
-  today: Memory,
+  memory: Memory,
 ) -> Bool {
   any refused: Load {
-    differ_only_in_name(refused, load) and still_refuses(number, refused, before, sheet, today)
+    differ_only_in_name(refused, load) and still_refuses(number, refused, before, sheet, memory)
   }
 }
 
