@@ -1,5 +1,5 @@
 // Loads, and whether a vehicle is eligible to carry one.
-import ./looks { look_alike, looks_the_same }
+import ./looks { is_same_text, is_same_text_spec }
 
 pub type Body = open | container | tanker | tipper | trailer | reefer
 
@@ -22,39 +22,42 @@ pub data Load {
 }
 
 // The order of the bodies doesn't matter, and nor do capitals or characters that can't be seen.
-pub spec fn is_one_load(a: Load, b: Load) -> Bool { look_alike(a.name, b.name) and are_alike(a, b) }
-
-pub spec fn differ_only_in_name(a: Load, b: Load) -> Bool {
-  are_alike(a, b) and not is_one_load(a, b)
+pub spec fn is_one_load(a: Load, b: Load) -> Bool {
+  is_same_text_spec(a.name, b.name) and have_same_load_details_spec(a, b)
 }
 
-spec fn are_alike(a: Load, b: Load) -> Bool {
+pub spec fn differ_only_in_name(a: Load, b: Load) -> Bool {
+  have_same_load_details_spec(a, b) and not is_one_load(a, b)
+}
+
+// A load's details are all but its name.
+spec fn have_same_load_details_spec(a: Load, b: Load) -> Bool {
   (every body: Body { a.bodies.has(body) == b.bodies.has(body) })
     and a.weight == b.weight
     and a.km == b.km
     and a.permit == b.permit
-    and look_alike(a.destination, b.destination)
+    and is_same_text_spec(a.destination, b.destination)
 }
 
 pub fn Load.is_same_as(self, other: Load) -> Bool {
   claim result == is_one_load(self, other)
 
-  looks_the_same(@name, other.name) and @is_like(other)
+  is_same_text(@name, other.name) and have_same_load_details(self, other)
 }
 
 pub fn Load.is_renamed(self, other: Load) -> Bool {
   claim result == differ_only_in_name(self, other)
 
-  @is_like(other) and not @is_same_as(other)
+  have_same_load_details(self, other) and not @is_same_as(other)
 }
 
-fn Load.is_like(self, other: Load) -> Bool {
-  claim result == are_alike(self, other)
+fn have_same_load_details(a: Load, b: Load) -> Bool {
+  claim result == have_same_load_details_spec(a, b)
 
-  (@weight, @km, @permit) == (other.weight, other.km, other.permit)
-    and @bodies.all(body => other.bodies.has(body))
-    and other.bodies.all(body => @bodies.has(body))
-    and looks_the_same(@destination, other.destination)
+  (a.weight, a.km, a.permit) == (b.weight, b.km, b.permit)
+    and a.bodies.all(body => b.bodies.has(body))
+    and b.bodies.all(body => a.bodies.has(body))
+    and is_same_text(a.destination, b.destination)
 }
 
 // Why a vehicle isn't eligible for a load, with the fact about the vehicle that rules it out.

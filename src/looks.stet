@@ -35,11 +35,13 @@ spec fn as_seen(rest: [u8], starts_word: Bool) -> [u8] {
   }
 }
 
-pub spec fn look_alike(a: Str, b: Str) -> Bool { as_seen(a.bytes, true) == as_seen(b.bytes, true) }
+pub spec fn is_same_text_spec(a: Str, b: Str) -> Bool {
+  as_seen(a.bytes, true) == as_seen(b.bytes, true)
+}
 
 // Each load is compared with every truck's, so this builds no text.
-pub fn looks_the_same(a: Str, b: Str) -> Bool {
-  claim result == look_alike(a, b)
+pub fn is_same_text(a: Str, b: Str) -> Bool {
+  claim result == is_same_text_spec(a, b)
 
   // This settles most pairs of names at once.
   if a.bytes.last() is some(a_last)
@@ -57,11 +59,11 @@ pub fn looks_the_same(a: Str, b: Str) -> Bool {
 fn is_plain(byte: u8) -> Bool { byte is '!'..='~' }
 
 fn have_same_words(a: Str, b: Str) -> Bool {
-  claim result == look_alike(a, b)
+  claim result == is_same_text_spec(a, b)
 
   var left = a.bytes, right = b.bytes, left_starts_word = true, right_starts_word = true
   loop {
-    invariant look_alike(a, b)
+    invariant is_same_text_spec(a, b)
       == (as_seen(left, left_starts_word) == as_seen(right, right_starts_word))
 
     if first_blank(left) is some(blank) {
