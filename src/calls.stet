@@ -6,7 +6,7 @@ import ./loads { Load }
 import ./memory { Memory, TruckLoad, old_refusals_on, without_acceptors }
 import ./promises {
   accepts, after_notice, after_notices, after_outcome, after_outcomes, as_entered, rounds_are_fair,
-  date_fits, decline_fits, declined_in_turn, find, gives_true_reasons, gives_up_place,
+  date_fits, decline_fits, declined_in_turn, find, gives_true_reasons, gives_up_place, has_answer,
   has_fit_taker, has_its_answers, has_load, has_no_accepts, has_refused_old, has_same_job,
   is_like_refused, is_next_call, is_on_last_refusal, is_recorded, is_refuser, is_released,
   is_still_busy, is_taker, is_unwilling, job_of, joins_as, lists, load_fits, notice_fits,
@@ -15,7 +15,7 @@ import ./promises {
   still_refuses, took_a_load, was_counted, was_delivered,
 }
 import ./rules { Rules }
-import ./sheet { CallNumber, Entry, Mistake, Notice, Outcome, Sheet }
+import ./sheet { Answer, CallNumber, Entry, Mistake, Notice, Outcome, Sheet }
 import ./trucks { Number, Offer, Truck, is_one_truck, is_same_truck }
 
 part call_stages
@@ -209,7 +209,7 @@ pub fn hold(before: Register, sheet: Sheet, memory: Memory = Memory {}) -> Call 
     if succeeds {
       every round in result.rounds {
         every pass in round.passes {
-          if round.load.name == entry.what
+          if round.load.name == entry.load_name
               and is_one_truck(pass.number, entry.number)
               and pass.reason is :declined {
             refuses(pass.number, round.load, before.line.trucks, sheet)
@@ -224,7 +224,7 @@ pub fn hold(before: Register, sheet: Sheet, memory: Memory = Memory {}) -> Call 
     every round in result.rounds {
       if round.taker is some(taker) and has_no_accepts(taker.number, sheet) {
         not said_no(memory.noes, taker.number, round.load)
-          and not says(sheet.declines, taker.number, round.load.name)
+          and not has_answer(sheet.declines, taker.number, round.load.name)
       }
     }
   }
@@ -373,7 +373,7 @@ fn check_declines(line: Line, before: [Truck], sheet: Sheet) {
   }
 }
 
-fn check_accepts(line: Line, entries: [Entry<Text>]) {
+fn check_accepts(line: Line, entries: [Answer]) {
   claim succeeds == entries.all(entry => standing(line.trucks, entry.number)?.status == :waiting)
 
   for entry in entries {
@@ -485,12 +485,12 @@ fn without_answer(numbers: [Number], load: Load, sheet: Sheet) -> List<Number> {
   claim every number: Number {
     result.has(number)
       == (numbers.has(number)
-        and not says(sheet.declines, number, load.name)
+        and not has_answer(sheet.declines, number, load.name)
         and not accepts(number, load, sheet))
   }
 
   decliners =
-    Set.of(sheet.declines.filter(entry => entry.what == load.name).map(entry => entry.number))
+    Set.of(sheet.declines.filter(entry => entry.load_name == load.name).map(entry => entry.number))
   without_acceptors(numbers.filter(number => not decliners.has(number)), load, sheet)
 }
 
@@ -650,11 +650,11 @@ fn has_refused(truck: Truck, load: Load, sheet: Sheet) -> Bool {
     and sheet.outcomes.any(entry => entry.number == truck.number and entry.what is :refused)
 }
 
-fn repeats_refusal(decline: Entry<Text>, before: [Truck], sheet: Sheet) -> Bool {
+fn repeats_refusal(decline: Answer, before: [Truck], sheet: Sheet) -> Bool {
   before.any(
     truck => truck.number == decline.number
       and sheet.loads.any(
-        entry => entry.load.name == decline.what and has_refused(truck, entry.load, sheet)
+        entry => entry.load.name == decline.load_name and has_refused(truck, entry.load, sheet)
       )
   )
 }
@@ -667,11 +667,14 @@ fn offer_of(load: Load, order: [Truck], before: [Truck], sheet: Sheet, memory: M
     result.declined_by.has(truck.number) == is_unwilling(truck.number, load, before, sheet, memory)
   }
 
-  decliners = sheet.declines.filter(entry => entry.what == load.name).map(entry => entry.number)
+  decliners = sheet.declines
+      .filter(entry => entry.load_name == load.name)
+      .map(entry => entry.number)
     + spellings_in(order, memory.noes_to(load))
   prove every truck in order {
     decliners.has(truck.number)
-      == (says(sheet.declines, truck.number, load.name) or said_no(memory.noes, truck.number, load))
+      == (has_answer(sheet.declines, truck.number, load.name)
+        or said_no(memory.noes, truck.number, load))
   }
 
   var declined_by = Set.of(without_acceptors(decliners, load, sheet))

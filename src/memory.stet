@@ -38,7 +38,7 @@ pub fn Memory.record(edit self, before: [Truck], sheet: Sheet, decliners: [Numbe
   // Rule 1. A no that's been withdrawn isn't handed on to the next call.
   claim every entry in sheet.accepts {
     every offered in sheet.loads {
-      if offered.load.name == entry.what { not said_no(@noes, entry.number, offered.load) }
+      if offered.load.name == entry.load_name { not said_no(@noes, entry.number, offered.load) }
     }
   }
 
@@ -60,7 +60,7 @@ pub fn Memory.record(edit self, before: [Truck], sheet: Sheet, decliners: [Numbe
   @noes = still_standing(@noes + declines_on(sheet) + refusals(before, sheet), sheet)
   prove every entry in sheet.accepts {
     every offered in sheet.loads {
-      if offered.load.name == entry.what { accepts(entry.number, offered.load, sheet) }
+      if offered.load.name == entry.load_name { accepts(entry.number, offered.load, sheet) }
     }
   }
 
@@ -87,7 +87,9 @@ fn declines_on(sheet: Sheet) -> List<Noes> {
 fn declines_of(load: Load, sheet: Sheet) -> Noes {
   Noes {
     load,
-    numbers: sheet.declines.filter(entry => entry.what == load.name).map(entry => entry.number),
+    numbers: sheet.declines
+      .filter(entry => entry.load_name == load.name)
+      .map(entry => entry.number),
   }
 }
 
@@ -168,7 +170,7 @@ fn acceptors_of(load: Load, sheet: Sheet) -> List<Number> {
   }
 
   names = sheet.loads.filter(entry => entry.load.is_same_as(load)).map(entry => entry.load.name)
-  sheet.accepts.filter(entry => names.has(entry.what)).map(entry => entry.number)
+  sheet.accepts.filter(entry => names.has(entry.load_name)).map(entry => entry.number)
 }
 
 pub fn Memory.noes_to(self, load: Load) -> List<Number> {

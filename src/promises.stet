@@ -5,12 +5,17 @@ import ./line { Round }
 import ./loads { Load, Vehicle, differ_only_in_name, is_one_load }
 import ./memory { Memory, Noes, TruckLoad }
 import ./rules { RuleChange, Rules }
-import ./sheet { Entry, LoadEntry, Notice, Outcome, Sheet }
+import ./sheet { Answer, Entry, LoadEntry, Notice, Outcome, Sheet }
 import ./trucks { Job, Number, Reason, Status, Truck, is_one_truck }
 
 // True if one of the entries says this about the truck.
 pub spec fn says<T: Equal>(entries: [Entry<T>], number: Number, what: T) -> Bool {
   any entry in entries { entry.number == number and entry.what == what }
+}
+
+// True if one of the answers is for this name of a load, under just this spelling of the truck.
+pub spec fn has_answer(answers: [Answer], number: Number, load_name: Text) -> Bool {
+  any answer in answers { answer.number == number and answer.load_name == load_name }
 }
 
 pub spec fn is_taker(round: Round, number: Number) -> Bool {
@@ -34,7 +39,7 @@ pub spec fn is_unwilling(
   memory: Memory,
 ) -> Bool {
   refuses(number, load, before, sheet)
-    or ((says(sheet.declines, number, load.name) or said_no(memory.noes, number, load))
+    or ((has_answer(sheet.declines, number, load.name) or said_no(memory.noes, number, load))
       and not accepts(number, load, sheet))
 }
 
@@ -48,7 +53,7 @@ pub spec fn said_no(noes: [Noes], number: Number, load: Load) -> Bool {
 pub spec fn declines(number: Number, load: Load, sheet: Sheet) -> Bool {
   any offered in sheet.loads {
     is_one_load(offered.load, load) and any entry in sheet.declines {
-      entry.what == offered.load.name and is_one_truck(number, entry.number)
+      entry.load_name == offered.load.name and is_one_truck(number, entry.number)
     }
   }
 }
@@ -57,7 +62,7 @@ pub spec fn declines(number: Number, load: Load, sheet: Sheet) -> Bool {
 pub spec fn accepts(number: Number, load: Load, sheet: Sheet) -> Bool {
   any offered in sheet.loads {
     is_one_load(offered.load, load) and any entry in sheet.accepts {
-      entry.what == offered.load.name and is_one_truck(number, entry.number)
+      entry.load_name == offered.load.name and is_one_truck(number, entry.number)
     }
   }
 }
@@ -334,10 +339,10 @@ pub spec fn notices_fit(
 }
 
 // A decline needs a waiting truck, unless it only repeats that the truck refused the load.
-pub spec fn decline_fits(entry: Entry<Text>, before: [Truck], sheet: Sheet) -> Bool {
+pub spec fn decline_fits(entry: Answer, before: [Truck], sheet: Sheet) -> Bool {
   as_entered(before, sheet, entry.number)?.status == :waiting or any truck in before {
     truck.number == entry.number and any offered in sheet.loads {
-      offered.load.name == entry.what and refused_load(truck, offered.load, sheet)
+      offered.load.name == entry.load_name and refused_load(truck, offered.load, sheet)
     }
   }
 }
@@ -353,7 +358,7 @@ pub spec fn has_its_answers(
   sheet.call_number == 1 or entry.is_again or every number: Number {
     if as_entered(before, sheet, number)?.status == :waiting
         and is_like_refused(number, entry.load, before, sheet, memory) {
-      says(sheet.declines, number, entry.load.name) or accepts(number, entry.load, sheet)
+      has_answer(sheet.declines, number, entry.load.name) or accepts(number, entry.load, sheet)
     }
   }
 }

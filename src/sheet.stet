@@ -17,8 +17,11 @@ pub type Notice =
   | amend(owner: Text, vehicle: Vehicle)
   | remove
 
-// Something that the sheet says about one truck.
+// An outcome or a notice, and the truck that it's about.
 pub data Entry<T> { line_number: Int, number: Number, what: T }
+
+// A truck's `declines` or `accepts`, for one of the sheet's loads.
+pub data Answer { line_number: Int, number: Number, load_name: Text }
 
 // `is_again` says that it was written as `again`, and not as `load`.
 pub data LoadEntry { line_number: Int, load: Load, is_again: Bool = false }
@@ -34,8 +37,8 @@ pub data Sheet {
   outcomes: List<Entry<Outcome>> = [],
   notices: List<Entry<Notice>> = [],
   loads: List<LoadEntry> = [],
-  declines: List<Entry<Text>> = [],  // Each has the name of one of the loads.
-  accepts: List<Entry<Text>> = [],   // Likewise. A morning's sheet has none.
+  declines: List<Answer> = [],
+  accepts: List<Answer> = [],  // A morning's sheet has none.
 }
 
 // Something on a sheet that the clerk has to put right.
@@ -145,12 +148,12 @@ fn Sheet.ends_job(self, number: Number) -> Bool {
     or @notices.any(entry => entry.number == number and entry.what is :back)
 }
 
-fn check_load_names(answers: [Entry<Text>], called: [LoadEntry]) {
+fn check_load_names(answers: [Answer], called: [LoadEntry]) {
   for answer in answers {
-    if not called.any(entry => entry.load.name == answer.what) {
+    if not called.any(entry => entry.load.name == answer.load_name) {
       fail Mistake {
         line_number: answer.line_number,
-        message: "there's no load {answer.what} on this sheet",
+        message: "there's no load {answer.load_name} on this sheet",
       }
     }
   }
@@ -262,12 +265,12 @@ fn Sheet.add(edit self, edit words: Words, line_number: Int, later: LaterCall?) 
   }
 }
 
-// Reads a truck and one or more loads' names, and returns an entry for each name.
-fn read_answers(edit words: Words, line_number: Int) -> List<Entry<Text>> {
+// Reads a truck and one or more loads' names, and returns an answer for each name.
+fn read_answers(edit words: Words, line_number: Int) -> List<Answer> {
   number = words.number()
-  var answers = List<Entry<Text>>()
+  var answers = List<Answer>()
   loop {
-    answers.push(Entry { line_number, number, what: words.load_name() })
+    answers.push(Answer { line_number, number, load_name: words.load_name() })
     if words.is_empty() { return answers }
   }
 }

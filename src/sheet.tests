@@ -51,7 +51,7 @@ test "entries are sorted by kind, and keep their order" {
       destination: "Godown #4",
     },
   ]
-  expect sheet.declines.map(entry => "{entry.number} {entry.what}") == ["PB1 L1", "PB1 L2"]
+  expect sheet.declines.map(entry => "{entry.number} {entry.load_name}") == ["PB1 L1", "PB1 L2"]
 }
 
 // Lists what a sheet says, without its line numbers.
@@ -61,7 +61,7 @@ fn Sheet.entries(self) -> List<Text> {
     + @outcomes.map(entry => "{entry.number} {entry.what}")
     + @notices.map(entry => "{entry.number} {entry.what}")
     + @loads.map(entry => "{entry.load}")
-    + @declines.map(entry => "{entry.number} {entry.what}")
+    + @declines.map(entry => "{entry.number} {entry.load_name}")
 }
 
 // The endings are all those at which Unicode has an editor start a new line (UAX #14).
@@ -163,7 +163,7 @@ const two_loads = "load L1 open 1t 1km state to A\nload L2 open 1t 1km state to 
 
 test "an `accepts` names one or more of the sheet's loads, above or below it" {
   sheet = parse("date 2027-01-09 call 3\nAccepts pb-1 l2 L1\n{two_loads}\naccepts B L1", third_call)
-  expect sheet.accepts.map(entry => "{entry.line_number} {entry.number} {entry.what}")
+  expect sheet.accepts.map(entry => "{entry.line_number} {entry.number} {entry.load_name}")
     == ["2 PB1 L2", "2 PB1 L1", "5 B L1"]
   expect sheet.declines == []
 }
