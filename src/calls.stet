@@ -51,35 +51,32 @@ pub data Call {
   register: Register,
 }
 
-// `memory` is what the day's earlier calls left to be remembered.
+// `memory` is what the day's earlier calls left to be remembered. The claims are in the order of
+// the rules in NOTES.md.
 pub fn hold(before: Register, sheet: Sheet, memory: Memory = Memory {}) -> Call {
-  // No call is entered twice, or out of order. `sheet.parse` refuses any later sheet but the next.
+  // `sheet.parse` refuses any later sheet but the next.
   proved require sheet.call_number == 1 or is_next_call(before.date, before.call_number, sheet)
-  claim if succeeds {
-    result.register.date == sheet.date and result.register.call_number == sheet.call_number
-  }
 
-  claim if sheet.call_number == 1 and before.date is some(last) and sheet.date <= last { fails }
-
-  // No slip in a date can take the book more than four weeks ahead.
-  claim if succeeds and before.date is some(last) and result.register.date is some(date) {
-    date.day_number() - last.day_number() <= 28
-  }
-
-  // A sheet with a good date is refused exactly when it has an entry that doesn't fit the line.
-  claim if sheet.call_number > 1 or date_fits(before.date, sheet.date) {
-    succeeds == sheet_fits(before.line.trucks, sheet, memory)
-      and succeeds == (open(before, sheet, memory) returns _)
-  }
-
-  // The limits that the claims below go by are the ones that the union chose.
-  claim if succeeds {
-    result.register.rules == rules_as_entered(before.rules, sheet.rule_changes)
-  }
-
-  // Rules 1 to 3.
+  // Rules 1 to 3. Each load goes to the first truck that's able and willing, and those that it
+  // passes are told why.
   claim if succeeds and open(before, sheet, memory) returns opened {
     rounds_are_fair(result.rounds, opened.line.trucks, before.line.trucks, sheet, memory)
+  }
+
+  // Rule 1. No load goes past a truck as declined on the sheet where the truck accepts it, except
+  // by rule 8.
+  claim every entry in sheet.accepts {
+    if succeeds {
+      every round in result.rounds {
+        every pass in round.passes {
+          if round.load.name == entry.load_name
+              and is_one_truck(pass.number, entry.number)
+              and pass.reason is :declined {
+            refuses(pass.number, round.load, before.line.trucks, sheet)
+          }
+        }
+      }
+    }
   }
 
   // Rule 2. A job from an earlier call is neither lost nor joined by a second.
@@ -151,6 +148,87 @@ pub fn hold(before: Register, sheet: Sheet, memory: Memory = Memory {}) -> Call 
     }
   }
 
+  // The limits that these claims go by are the ones that the union chose.
+  claim if succeeds {
+    result.register.rules == rules_as_entered(before.rules, sheet.rule_changes)
+  }
+
+  // Rule 7. No call is entered twice, or out of order.
+  claim if succeeds {
+    result.register.date == sheet.date and result.register.call_number == sheet.call_number
+  }
+
+  claim if sheet.call_number == 1 and before.date is some(last) and sheet.date <= last { fails }
+
+  // No slip in a date can take the book more than four weeks ahead.
+  claim if succeeds and before.date is some(last) and result.register.date is some(date) {
+    date.day_number() - last.day_number() <= 28
+  }
+
+  // A sheet with a good date is refused exactly when it has an entry that doesn't fit the line.
+  claim if sheet.call_number > 1 or date_fits(before.date, sheet.date) {
+    succeeds == sheet_fits(before.line.trucks, sheet, memory)
+      and succeeds == (open(before, sheet, memory) returns _)
+  }
+
+  // Rule 8. No truck is given the load that it has just refused, under any spelling of its number.
+  claim if succeeds {
+    every truck in before.line.trucks {
+      every round in result.rounds {
+        if refused_load(truck, round.load, sheet) and round.taker is some(taker) {
+          not is_one_truck(taker.number, truck.number)
+        }
+      }
+    }
+  }
+
+  // Nor is it given one that it said no to earlier in the day, unless it now accepts it.
+  claim if succeeds {
+    every round in result.rounds {
+      if round.taker is some(taker) and said_no(memory.noes, taker.number, round.load) {
+        accepts(taker.number, round.load, sheet)
+      }
+    }
+  }
+
+  // Whoever else accepts it, a load doesn't go to a truck that has said no to it.
+  claim if succeeds {
+    every round in result.rounds {
+      if round.taker is some(taker) and has_no_accepts(taker.number, sheet) {
+        not said_no(memory.noes, taker.number, round.load)
+          and not has_answer(sheet.declines, taker.number, round.load.name)
+      }
+    }
+  }
+
+  // Rule 9. No later sheet's `load` brings a truck the old load that it refused, under a new name.
+  claim if succeeds and sheet.call_number > 1 {
+    every k, round in result.rounds {
+      if not sheet.loads[k].is_again
+          and round.taker is some(taker)
+          and is_like_refused(taker.number, round.load, before.line.trucks, sheet, memory) {
+        accepts(taker.number, round.load, sheet)
+      }
+    }
+  }
+
+  // Rule 10. No load is offered that a truck still has, or has delivered today.
+  claim if succeeds {
+    every round in result.rounds {
+      load_fits(round.load, before.line.trucks, sheet.outcomes)
+        and not was_delivered(memory.delivered, round.load)
+    }
+  }
+
+  // So the only truck that ends the call with one of its loads is the one that took it.
+  claim if succeeds and offers_each_load_once(sheet) {
+    every round in result.rounds {
+      every truck in result.register.line.trucks {
+        if has_load(truck, round.load) { is_taker(round, truck.number) }
+      }
+    }
+  }
+
   // Rule 11. A call counts one refusal at most against a truck, and only if it refused, and no
   // earlier call has counted one today.
   claim every number: Number {
@@ -181,80 +259,6 @@ pub fn hold(before: Register, sheet: Sheet, memory: Memory = Memory {}) -> Call 
       and every minute in result.penalties {
         not is_entered_as_refused(minute.number, sheet.outcomes)
       }
-  }
-
-  // Rule 8. No truck is given the load that it has just refused, under any spelling of its number.
-  claim if succeeds {
-    every truck in before.line.trucks {
-      every round in result.rounds {
-        if refused_load(truck, round.load, sheet) and round.taker is some(taker) {
-          not is_one_truck(taker.number, truck.number)
-        }
-      }
-    }
-  }
-
-  // Nor is it given one that it said no to earlier in the day, unless it now accepts it.
-  claim if succeeds {
-    every round in result.rounds {
-      if round.taker is some(taker) and said_no(memory.noes, taker.number, round.load) {
-        accepts(taker.number, round.load, sheet)
-      }
-    }
-  }
-
-  // Rule 1. No load goes past a truck as declined on the sheet where the truck accepts it, except
-  // by rule 8.
-  claim every entry in sheet.accepts {
-    if succeeds {
-      every round in result.rounds {
-        every pass in round.passes {
-          if round.load.name == entry.load_name
-              and is_one_truck(pass.number, entry.number)
-              and pass.reason is :declined {
-            refuses(pass.number, round.load, before.line.trucks, sheet)
-          }
-        }
-      }
-    }
-  }
-
-  // Rule 8. Whoever else accepts it, a load doesn't go to a truck that has said no to it.
-  claim if succeeds {
-    every round in result.rounds {
-      if round.taker is some(taker) and has_no_accepts(taker.number, sheet) {
-        not said_no(memory.noes, taker.number, round.load)
-          and not has_answer(sheet.declines, taker.number, round.load.name)
-      }
-    }
-  }
-
-  // Rule 9. Nor does a later sheet's `load` bring it an earlier day's under a new name.
-  claim if succeeds and sheet.call_number > 1 {
-    every k, round in result.rounds {
-      if not sheet.loads[k].is_again
-          and round.taker is some(taker)
-          and is_like_refused(taker.number, round.load, before.line.trucks, sheet, memory) {
-        accepts(taker.number, round.load, sheet)
-      }
-    }
-  }
-
-  // Rule 10. No load is offered that a truck still has, or has delivered today.
-  claim if succeeds {
-    every round in result.rounds {
-      load_fits(round.load, before.line.trucks, sheet.outcomes)
-        and not was_delivered(memory.delivered, round.load)
-    }
-  }
-
-  // So the only truck that ends the call with one of its loads is the one that took it.
-  claim if succeeds and offers_each_load_once(sheet) {
-    every round in result.rounds {
-      every truck in result.register.line.trucks {
-        if has_load(truck, round.load) { is_taker(round, truck.number) }
-      }
-    }
   }
 
   if sheet.call_number == 1 and before.date is some(last) { check_date(sheet.date, last) }
