@@ -1,88 +1,6 @@
 // What each stage of a call does to the line. The proof of `hold` is put together from these.
 part of calls
 
-spec fn leaves_others_alone(number: Number, start: [Truck], now: [Truck]) -> Bool {
-  every other: Number {
-    if other != number {
-      find(now, other) == find(start, other) and keeps_lead(other, start, now)
-    }
-  }
-}
-
-spec fn is_after_outcomes(
-  now: [Truck],
-  start: [Truck],
-  outcomes: [Entry<Outcome>],
-  memory: Memory,
-  rules: Rules,
-) -> Bool {
-  every number: Number {
-    standing(now, number) == after_outcomes(standing(start, number), number, outcomes)
-      and refusals_of(now, number)
-        <= refusals_of(start, number) + refusals_entered(number, outcomes, memory)
-      and (find(start, number) is none or is_settled(number, now, start, outcomes, memory, rules))
-  }
-}
-
-spec fn refusals_entered(number: Number, outcomes: [Entry<Outcome>], memory: Memory) -> Int {
-  if says(outcomes, number, :refused) and not was_counted(memory.counted, number) { 1 } else { 0 }
-}
-
-// A job is called off once at most, and only a last refusal moves the truck.
-spec fn is_settled(
-  number: Number,
-  now: [Truck],
-  start: [Truck],
-  outcomes: [Entry<Outcome>],
-  memory: Memory,
-  rules: Rules,
-) -> Bool {
-  was = find(start, number) else return false
-  truck = find(now, number) else return false
-  is_refused = says(outcomes, number, :refused)
-  has_right_status = if is_released(number, outcomes) {
-    was.has_job() and truck.status is :waiting
-  } else {
-    job_of(truck) == job_of(was) and (truck.status is :on_leave) == (was.status is :on_leave)
-  }
-
-  has_right_status
-    and not (is_refused and says(outcomes, number, :canceled))
-    and (keeps_lead(number, start, now)
-      or (is_refused
-        and not was_counted(memory.counted, number)
-        and is_on_last_refusal(was, rules)))
-}
-
-spec fn is_after_notices(now: [Truck], start: [Truck], notices: [Entry<Notice>]) -> Bool {
-  every number: Number {
-    standing(now, number) == after_notices(standing(start, number), number, notices)
-      and refusals_of(now, number) <= refusals_of(start, number)
-      and holds_place(number, now, start, notices)
-  }
-}
-
-// No notice touches a truck with a job until it's back, or moves one that doesn't give up its
-// place.
-spec fn holds_place(
-  number: Number,
-  now: [Truck],
-  start: [Truck],
-  notices: [Entry<Notice>],
-) -> Bool {
-  was = find(start, number) else return true
-  if was.has_job() and not says(notices, number, :back) {
-    return find(now, number) == was and keeps_lead(number, start, now)
-  }
-
-  if gives_up_place(was, [], notices) { return true }
-  truck = find(now, number) else return false
-  keeps_lead(number, start, now)
-    and (truck.status is :waiting
-      or truck.status == was.status
-      or (truck.status is :on_leave and says(notices, number, :on_leave)))
-}
-
 // Rules 2, 5 and 6, as far as the first load.
 spec fn is_after_entries(
   now: [Truck],

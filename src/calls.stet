@@ -1,21 +1,23 @@
 // Holds a call, which is the morning or a later one. It applies the sheet's rules, then its
 // outcomes and notices, then offers its loads, and last counts the declines.
 import time
-import ./line { Round, Line, Penalty, Problem, Return, adds_no_double, is_listed, keeps_lead }
+import ./entries { has_refusal, mistake_at, refusals_entered, settle_all, take_notices }
+import ./line { Line, Round, adds_no_double, is_listed, keeps_lead }
 import ./loads { Load }
 import ./memory { Memory, TruckLoad, old_refusals_on, without_acceptors }
+import ./minutes { Minute }
 import ./promises {
-  accepts, after_notice, after_notices, after_outcome, after_outcomes, as_entered, rounds_are_fair,
-  date_fits, decline_fits, declined_in_turn, find, gives_true_reasons, gives_up_place, has_answer,
-  has_fit_taker, has_its_answers, has_load, has_no_accepts, has_refused_old, has_same_job,
-  is_like_refused, is_next_call, is_on_last_refusal, is_recorded, is_refuser, is_released,
-  is_still_busy, is_taker, is_unwilling, job_of, joins_as, lists, load_fits, notice_fits,
-  notices_fit, offers_each_load_once, outcome_fits, outcomes_fit, refusals_of, refused_load,
-  refuses, returns_to_line, rules_as_entered, said_no, says, sheet_fits, skips_no_turn, standing,
-  still_refuses, took_a_load, was_counted, was_delivered,
+  accepts, as_entered, counts_each_once, counts_no_second, date_fits, decline_fits,
+  declined_in_turn, find, gives_true_reasons, gives_up_place, has_answer, has_fit_taker,
+  has_its_answers, has_load, has_no_accepts, has_refused_old, has_same_job, is_entered_as_refused,
+  is_first_counted, is_like_refused, is_next_call, is_on_last_refusal, is_recorded, is_refuser,
+  is_released, is_still_busy, is_taker, is_unwilling, job_of, lists, load_fits,
+  offers_each_load_once, refusals_of, refused_load, refuses, returns_to_line, rounds_are_fair,
+  rules_as_entered, said_no, says, sheet_fits, skips_no_turn, standing, still_refuses, took_a_load,
+  was_counted, was_delivered,
 }
 import ./rules { Rules }
-import ./sheet { Answer, CallNumber, Entry, Mistake, Notice, Outcome, Sheet }
+import ./sheet { Answer, CallNumber, Entry, Mistake, Outcome, Sheet }
 import ./trucks { Number, Offer, Truck, is_one_truck, is_same_truck }
 
 part call_stages
@@ -27,21 +29,6 @@ pub data Register {
   rules: Rules = Rules {},
   line: Line = Line(),
 }
-
-// Something that happened to a truck, apart from being offered for a load.
-pub type Event =
-  | departed
-  | canceled
-  | refused(Penalty)
-  | refused_uncounted
-  | declined(Penalty)
-  | back(Return)
-  | on_leave
-  | joined
-  | amended
-  | removed
-
-pub data Minute { number: Number, event: Event }
 
 // What a call did, in order, and the register that it left.
 pub data Call {
@@ -281,41 +268,6 @@ pub fn hold(before: Register, sheet: Sheet, memory: Memory = Memory {}) -> Call 
   Call { minutes: opening.minutes, rounds: rounds, penalties, register }
 }
 
-// True if the day's one refusal is counted against the truck at this call.
-spec fn is_first_counted(
-  number: Number,
-  sheet: Sheet,
-  penalties: [Minute],
-  memory: Memory,
-) -> Bool {
-  not was_counted(memory.counted, number)
-    and (says(sheet.outcomes, number, :refused)
-      or any minute in penalties { minute.number == number })
-}
-
-spec fn counts_no_second(minutes: [Minute], memory: Memory) -> Bool {
-  every minute in minutes {
-    if minute.event is :refused(_) | :declined(_) { not was_counted(memory.counted, minute.number) }
-  }
-}
-
-spec fn counts_each_once(minutes: [Minute]) -> Bool {
-  every i in 0..minutes.size {
-    every j in 0..i {
-      if minutes[i].event is :refused(_) | :declined(_)
-          and minutes[j].event is :refused(_) | :declined(_) {
-        not is_one_truck(minutes[j].number, minutes[i].number)
-      }
-    }
-  }
-}
-
-spec fn is_entered_as_refused(number: Number, outcomes: [Entry<Outcome>]) -> Bool {
-  any entry in outcomes {
-    entry.what is :refused and is_one_truck(entry.number, number)
-  }
-}
-
 // How things stand when the first load is offered.
 pub data Opening { rules: Rules, line: Line, minutes: List<Minute> }
 
@@ -506,144 +458,6 @@ pub data TooFarAhead { date: time.Date, last: time.Date }
 fn check_date(date: time.Date, last: time.Date) {
   if date <= last { fail NotLater { date, last } }
   if date.day_number() - last.day_number() > max_days_ahead { fail TooFarAhead { date, last } }
-}
-
-fn mistake_at(line_number: Int, problem: Problem) -> Mistake {
-  Mistake { line_number, message: problem.message() }
-}
-
-fn settle_all(
-  edit line: Line,
-  outcomes: [Entry<Outcome>],
-  memory: Memory,
-  rules: Rules,
-) -> List<Minute> {
-  claim succeeds == outcomes_fit(old line.trucks, outcomes)
-  claim if succeeds {
-    is_after_outcomes(line.trucks, old line.trucks, outcomes, memory, rules)
-      and counts_no_second(result, memory)
-      and counts_each_once(result)
-  }
-
-  var minutes = List<Minute>()
-  for done, entry in outcomes {
-    // The entries so far have fitted, or the loop would have failed at one.
-    invariant outcomes_fit(old line.trucks, outcomes[..done])
-    invariant is_after_outcomes(line.trucks, old line.trucks, outcomes[..done], memory, rules)
-    invariant counts_no_second(minutes, memory)
-    invariant counts_each_once(minutes)
-    invariant every minute in minutes {
-      if minute.event is :refused(_) | :declined(_) {
-        is_entered_as_refused(minute.number, outcomes[..done])
-      }
-    }
-
-    is_excused = entry.what is :refused
-      and (memory.has_counted(entry.number) or has_refusal(outcomes[..done], entry.number))
-    event = settle(edit line, entry, is_excused, rules) catch e {
-      fail mistake_at(entry.line_number, e)
-    }
-
-    minutes.push(Minute { number: entry.number, event })
-  }
-
-  minutes
-}
-
-fn has_refusal(outcomes: [Entry<Outcome>], number: Number) -> Bool {
-  outcomes.any(entry => entry.what is :refused and is_same_truck(entry.number, number))
-}
-
-// `is_excused` says that a refusal isn't to be counted.
-fn settle(edit line: Line, entry: Entry<Outcome>, is_excused: Bool, rules: Rules) -> Event {
-  claim succeeds == outcome_fits(standing(old line.trucks, entry.number), entry.what)
-  claim leaves_others_alone(entry.number, old line.trucks, line.trucks)
-  claim if succeeds {
-    standing(line.trucks, entry.number)
-      == after_outcome(standing(old line.trucks, entry.number), entry.what)
-  }
-
-  claim refusals_of(line.trucks, entry.number)
-    <= refusals_of(old line.trucks, entry.number)
-      + if entry.what is :refused and not is_excused { 1 } else { 0 }
-
-  claim every truck in old line.trucks {
-    keeps_lead(truck.number, old line.trucks, line.trucks)
-      or (truck.number == entry.number
-        and entry.what is :refused
-        and not is_excused
-        and is_on_last_refusal(truck, rules))
-  }
-
-  match entry.what {
-    :departed => {
-      line.depart(entry.number)
-      :departed
-    }
-    :canceled => {
-      line.cancel(entry.number)
-      :canceled
-    }
-    :refused if is_excused => {
-      line.release(entry.number)
-      :refused_uncounted
-    }
-    :refused => :refused(line.refuse(entry.number, rules))
-  }
-}
-
-fn take_notices(edit line: Line, notices: [Entry<Notice>]) -> List<Minute> {
-  claim succeeds == notices_fit(old line.trucks, [], notices)
-  claim if succeeds { is_after_notices(line.trucks, old line.trucks, notices) }
-  claim if succeeds {
-    result.all(minute => minute.event is not :refused(_) | :declined(_))
-  }
-
-  claim adds_no_double(old line.trucks, line.trucks)
-
-  var minutes = List<Minute>()
-  for done, entry in notices {
-    invariant notices_fit(old line.trucks, [], notices[..done])
-    invariant is_after_notices(line.trucks, old line.trucks, notices[..done])
-    invariant adds_no_double(old line.trucks, line.trucks)
-
-    event = take_notice(edit line, entry) catch e { fail mistake_at(entry.line_number, e) }
-    minutes.push(Minute { number: entry.number, event })
-  }
-
-  minutes
-}
-
-fn take_notice(edit line: Line, entry: Entry<Notice>) -> Event {
-  claim succeeds
-    == (notice_fits(standing(old line.trucks, entry.number), entry.what)
-      and not (old line.trucks).any(truck => joins_as(entry, truck.number)))
-  claim adds_no_double(old line.trucks, line.trucks)
-  claim leaves_others_alone(entry.number, old line.trucks, line.trucks)
-  claim if succeeds {
-    standing(line.trucks, entry.number)
-      == after_notice(standing(old line.trucks, entry.number), entry.what)
-  }
-
-  match entry.what {
-    :back => :back(line.report_back(entry.number))
-    :on_leave => {
-      line.start_leave(entry.number)
-      :on_leave
-    }
-    :join(owner, vehicle) => {
-      line.join(entry.number, owner, vehicle)
-      :joined
-    }
-    :amend(owner, vehicle) => {
-      line.amend(entry.number, owner, vehicle)
-      :amended
-    }
-    :remove => {
-      line.remove(entry.number)
-      :removed
-    }
-  }
 }
 
 // `truck` is as it was when the call began.

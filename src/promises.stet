@@ -4,6 +4,7 @@ import time
 import ./line { Round }
 import ./loads { Load, Vehicle, differ_only_in_name, is_one_load }
 import ./memory { Memory, Noes, TruckLoad }
+import ./minutes { Minute }
 import ./rules { RuleChange, Rules }
 import ./sheet { Answer, Entry, LoadEntry, Notice, Outcome, Sheet }
 import ./trucks { Job, Number, Reason, Status, Truck, is_one_truck }
@@ -567,4 +568,39 @@ pub spec fn remembers(now: Memory, earlier: Memory, before: [Truck], sheet: Shee
               or refuses(number, load, before, sheet)))
       }
     }
+}
+
+// True if the day's one refusal is counted against the truck at this call.
+pub spec fn is_first_counted(
+  number: Number,
+  sheet: Sheet,
+  penalties: [Minute],
+  memory: Memory,
+) -> Bool {
+  not was_counted(memory.counted, number)
+    and (says(sheet.outcomes, number, :refused)
+      or any minute in penalties { minute.number == number })
+}
+
+pub spec fn counts_no_second(minutes: [Minute], memory: Memory) -> Bool {
+  every minute in minutes {
+    if minute.event is :refused(_) | :declined(_) { not was_counted(memory.counted, minute.number) }
+  }
+}
+
+pub spec fn counts_each_once(minutes: [Minute]) -> Bool {
+  every i in 0..minutes.size {
+    every j in 0..i {
+      if minutes[i].event is :refused(_) | :declined(_)
+          and minutes[j].event is :refused(_) | :declined(_) {
+        not is_one_truck(minutes[j].number, minutes[i].number)
+      }
+    }
+  }
+}
+
+pub spec fn is_entered_as_refused(number: Number, outcomes: [Entry<Outcome>]) -> Bool {
+  any entry in outcomes {
+    entry.what is :refused and is_one_truck(entry.number, number)
+  }
 }

@@ -1,8 +1,9 @@
 // The text that the clerk reads out and pins up.
 import unicode
-import ./line { Round, Penalty }
+import ./calls { Call, Register }
+import ./line { Penalty, Round }
 import ./loads { Load, Vehicle, Weight }
-import ./calls { Event, Minute, Call, Register }
+import ./minutes { Event, Minute }
 import ./rules { Rules }
 import ./trucks { Job, Reason, Truck }
 
