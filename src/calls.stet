@@ -1,24 +1,25 @@
 // Holds a call, which is the morning or a later one. It applies the sheet's rules, then its
 // outcomes and notices, then offers its loads, and last counts the declines.
 import time
+import ./answers { without_answer }
 import ./entries { has_refusal, mistake_at, refusals_entered, settle_all, take_notices }
 import ./line { Line, Round, adds_no_double, is_listed, keeps_lead }
 import ./loads { Load }
-import ./memory { Memory, TruckLoad, old_refusals_on, without_acceptors }
+import ./memory { Memory, TruckLoad, old_refusals_on }
 import ./minutes { Minute }
 import ./promises {
   accepts, as_entered, counts_each_once, counts_no_second, date_fits, decline_fits,
   declined_in_turn, find, gives_true_reasons, gives_up_place, has_answer, has_fit_taker,
   has_its_answers, has_load, has_no_accepts, has_refused_old, has_same_job, is_entered_as_refused,
   is_first_counted, is_like_refused, is_next_call, is_on_last_refusal, is_recorded, is_refuser,
-  is_released, is_still_busy, is_taker, is_unwilling, job_of, lists, load_fits,
-  offers_each_load_once, refusals_of, refused_load, refuses, returns_to_line, rounds_are_fair,
-  rules_as_entered, said_no, says, sheet_fits, skips_no_turn, standing, still_refuses, took_a_load,
-  was_counted, was_delivered,
+  is_released, is_still_busy, is_taker, job_of, lists, load_fits, offers_each_load_once,
+  refusals_of, refused_load, refuses, returns_to_line, rounds_are_fair, rules_as_entered, said_no,
+  says, sheet_fits, skips_no_turn, standing, still_refuses, took_a_load, was_counted, was_delivered,
 }
 import ./rules { Rules }
 import ./sheet { Answer, CallNumber, Entry, Mistake, Outcome, Sheet }
 import ./trucks { Number, Offer, Truck, is_one_truck, is_same_truck }
+import ./unwilling { has_refused, unwilling_to_carry }
 
 part call_stages
 
@@ -413,7 +414,9 @@ fn standing_old_refusals(
   for truck in order {
     if truck.status is not :waiting { continue }
     own = respelled(refusals, truck.number)
-    found.append(own.filter(job => says_no(truck, job.load, before, sheet, memory)))
+    found.append(
+      own.filter(job => unwilling_to_carry(job.load, before, sheet, memory).has(truck.number))
+    )
   }
 
   found
@@ -430,26 +433,6 @@ fn respelled(jobs: [TruckLoad], number: Number) -> List<TruckLoad> {
     .map(job => TruckLoad { number, load: job.load })
 }
 
-fn says_no(truck: Truck, load: Load, before: [Truck], sheet: Sheet, memory: Memory) -> Bool {
-  claim result == is_unwilling(truck.number, load, before, sheet, memory)
-
-  offer_of(load, [copy truck], before, sheet, memory).declined_by.has(truck.number)
-}
-
-// A `declines` only keeps a load from the spelling that it names, so each spelling needs its own.
-fn without_answer(numbers: [Number], load: Load, sheet: Sheet) -> List<Number> {
-  claim every number: Number {
-    result.has(number)
-      == (numbers.has(number)
-        and not has_answer(sheet.declines, number, load.name)
-        and not accepts(number, load, sheet))
-  }
-
-  decliners =
-    Set.of(sheet.declines.filter(entry => entry.load_name == load.name).map(entry => entry.number))
-  without_acceptors(numbers.filter(number => not decliners.has(number)), load, sheet)
-}
-
 pub const max_days_ahead = 28
 
 pub data NotLater { date: time.Date, last: time.Date }
@@ -460,14 +443,6 @@ fn check_date(date: time.Date, last: time.Date) {
   if date.day_number() - last.day_number() > max_days_ahead { fail TooFarAhead { date, last } }
 }
 
-// `truck` is as it was when the call began.
-fn has_refused(truck: Truck, load: Load, sheet: Sheet) -> Bool {
-  claim result == refused_load(truck, load, sheet)
-
-  truck.has_load(load)
-    and sheet.outcomes.any(entry => entry.number == truck.number and entry.what is :refused)
-}
-
 fn repeats_refusal(decline: Answer, before: [Truck], sheet: Sheet) -> Bool {
   before.any(
     truck => truck.number == decline.number
@@ -475,51 +450,6 @@ fn repeats_refusal(decline: Answer, before: [Truck], sheet: Sheet) -> Bool {
         entry => entry.load.name == decline.load_name and has_refused(truck, entry.load, sheet)
       )
   )
-}
-
-fn offer_of(load: Load, order: [Truck], before: [Truck], sheet: Sheet, memory: Memory) -> Offer {
-  // A truck is taken to be willing unless one of the day's sheets says that it declines or refused
-  // this load, and it hasn't withdrawn that.
-  claim result.load == load
-  claim every truck in order {
-    result.declined_by.has(truck.number) == is_unwilling(truck.number, load, before, sheet, memory)
-  }
-
-  decliners = sheet.declines
-      .filter(entry => entry.load_name == load.name)
-      .map(entry => entry.number)
-    + spellings_in(order, memory.noes_to(load))
-  prove every truck in order {
-    decliners.has(truck.number)
-      == (has_answer(sheet.declines, truck.number, load.name)
-        or said_no(memory.noes, truck.number, load))
-  }
-
-  var declined_by = Set.of(without_acceptors(decliners, load, sheet))
-
-  // By rule 8, a refusal on this sheet stands for this call, even beside an `accepts`.
-  declined_by.extend(spellings_in(order, refusers_of(load, before, sheet)))
-
-  Offer { load, declined_by }
-}
-
-fn refusers_of(load: Load, before: [Truck], sheet: Sheet) -> List<Number> {
-  claim every number: Number {
-    refuses(number, load, before, sheet) == any other in result { is_one_truck(number, other) }
-  }
-
-  before.filter(truck => has_refused(truck, load, sheet)).map(truck => truck.number)
-}
-
-// A truck may have joined again, or be in an old book twice, under another spelling.
-fn spellings_in(order: [Truck], numbers: [Number]) -> List<Number> {
-  claim every truck in order {
-    result.has(truck.number) == any other in numbers { is_one_truck(truck.number, other) }
-  }
-
-  order
-    .filter(truck => numbers.any(other => is_same_truck(truck.number, other)))
-    .map(truck => truck.number)
 }
 
 fn offer_loads(
@@ -548,9 +478,8 @@ fn offer_loads(
         and gives_true_reasons(round, rounds[..j], order, before, sheet, memory)
     }
 
-    rounds.push(
-      line.offer(offer_of(entry.load, line.trucks, before, sheet, memory), sheet.date, rules)
-    )
+    declined_by = unwilling_to_carry(entry.load, before, sheet, memory).as_listed(line.trucks)
+    rounds.push(line.offer(Offer { load: entry.load, declined_by }, sheet.date, rules))
   }
 
   rounds

@@ -1,11 +1,12 @@
 // What a later call has to know of the day's earlier ones, apart from the line that they left.
+import ./answers { decliners_of_load, without_acceptors }
 import ./loads { Load, is_one_load }
 import ./promises {
   accepts, declines, delivers, has_no_accepts, refused_old_load, refuses, remembers, said_no,
   was_counted, was_delivered,
 }
 import ./sheet { Sheet }
-import ./trucks { Number, Truck, is_one_truck, is_same_truck }
+import ./trucks { Number, Truck, is_among, is_one_truck }
 
 pub data TruckLoad { number: Number, load: Load }
 
@@ -71,7 +72,7 @@ pub fn Memory.record(edit self, before: [Truck], sheet: Sheet, decliners: [Numbe
 pub fn Memory.has_counted(self, number: Number) -> Bool {
   claim result == was_counted(@counted, number)
 
-  @counted.any(other => is_same_truck(number, other))
+  is_among(number, @counted)
 }
 
 fn declines_on(sheet: Sheet) -> List<Noes> {
@@ -81,16 +82,7 @@ fn declines_on(sheet: Sheet) -> List<Noes> {
     }
   }
 
-  sheet.loads.map(entry => declines_of(entry.load, sheet))
-}
-
-fn declines_of(load: Load, sheet: Sheet) -> Noes {
-  Noes {
-    load,
-    numbers: sheet.declines
-      .filter(entry => entry.load_name == load.name)
-      .map(entry => entry.number),
-  }
+  sheet.loads.map(entry => Noes { load: entry.load, numbers: decliners_of_load(entry.load, sheet) })
 }
 
 fn refusals(before: [Truck], sheet: Sheet) -> List<Noes> {
@@ -152,25 +144,6 @@ fn Noes.after_accepts(self, sheet: Sheet) -> Noes {
   }
 
   Noes { ..self, numbers: without_acceptors(@numbers, @load, sheet) }
-}
-
-// Leaves out the trucks that accept the load on this sheet, under any spelling.
-pub fn without_acceptors(numbers: [Number], load: Load, sheet: Sheet) -> List<Number> {
-  claim every number: Number {
-    result.has(number) == (numbers.has(number) and not accepts(number, load, sheet))
-  }
-
-  acceptors = acceptors_of(load, sheet)
-  numbers.filter(number => not acceptors.any(other => is_same_truck(number, other)))
-}
-
-fn acceptors_of(load: Load, sheet: Sheet) -> List<Number> {
-  claim every number: Number {
-    accepts(number, load, sheet) == any other in result { is_one_truck(number, other) }
-  }
-
-  names = sheet.loads.filter(entry => entry.load.is_same_as(load)).map(entry => entry.load.name)
-  sheet.accepts.filter(entry => names.has(entry.load_name)).map(entry => entry.number)
 }
 
 pub fn Memory.noes_to(self, load: Load) -> List<Number> {

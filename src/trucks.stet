@@ -51,6 +51,13 @@ pub fn is_same_truck(a: Number, b: Number) -> Bool {
 
 fn starts_with_spare_zero(rest: [u8]) -> Bool { rest is ['0', '0'..='9', ..] }
 
+// True if one of the numbers is this truck's, under any spelling.
+pub fn is_among(number: Number, numbers: [Number]) -> Bool {
+  claim result == any other in numbers { is_one_truck(number, other) }
+
+  numbers.any(other => is_same_truck(number, other))
+}
+
 // Returns two of the numbers that are different spellings of one truck's, if there are any.
 pub fn two_spellings(numbers: [Number]) -> (Number, Number)? {
   claim (result is none) == every a in numbers {

@@ -1,0 +1,60 @@
+// Who is unwilling to carry a load.
+import ./answers { acceptors_of, decliners_of_load }
+import ./loads { Load }
+import ./memory { Memory }
+import ./promises { is_unwilling, refused_load, refuses }
+import ./sheet { Sheet }
+import ./trucks { Number, Truck, is_among, is_one_truck }
+
+// The trucks whose no to a load stands at a call.
+pub type Unwilling {
+  as_spelled: List<Number>,       // Those that decline it on this sheet.
+  however_spelled: List<Number>,  // Those that refused it, or said no at an earlier call.
+}
+
+// A truck is taken to be willing unless one of the day's sheets says that it declines or refused
+// this load, and it hasn't withdrawn that. `before` is the line when the call began.
+pub fn unwilling_to_carry(load: Load, before: [Truck], sheet: Sheet, memory: Memory) -> Unwilling {
+  claim every number: Number {
+    result.has(number) == is_unwilling(number, load, before, sheet, memory)
+  }
+
+  acceptors = acceptors_of(load, sheet)
+  decliners = decliners_of_load(load, sheet).filter(number => not is_among(number, acceptors))
+  earlier = memory.noes_to(load).filter(number => not is_among(number, acceptors))
+
+  // By rule 8, a refusal on this sheet stands for this call, even beside an `accepts`.
+  Unwilling { as_spelled: decliners, however_spelled: earlier + refusers_of(load, before, sheet) }
+}
+
+pub fn Unwilling.has(self, number: Number) -> Bool {
+  @as_spelled.has(number) or is_among(number, @however_spelled)
+}
+
+// Returns their numbers as the line has them. A truck may have joined again, or be in an old book
+// twice, under another spelling.
+pub fn Unwilling.as_listed(self, order: [Truck]) -> Set<Number> {
+  claim every truck in order { result.has(truck.number) == @has(truck.number) }
+
+  var numbers = Set.of(@as_spelled)
+  numbers.extend(
+    order.filter(truck => is_among(truck.number, @however_spelled)).map(truck => truck.number)
+  )
+  numbers
+}
+
+// `truck` is as it was when the call began.
+pub fn has_refused(truck: Truck, load: Load, sheet: Sheet) -> Bool {
+  claim result == refused_load(truck, load, sheet)
+
+  truck.has_load(load)
+    and sheet.outcomes.any(entry => entry.number == truck.number and entry.what is :refused)
+}
+
+fn refusers_of(load: Load, before: [Truck], sheet: Sheet) -> List<Number> {
+  claim every number: Number {
+    refuses(number, load, before, sheet) == any other in result { is_one_truck(number, other) }
+  }
+
+  before.filter(truck => has_refused(truck, load, sheet)).map(truck => truck.number)
+}
