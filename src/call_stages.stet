@@ -46,12 +46,6 @@ spec fn is_after_rounds(now: [Truck], order: [Truck], rounds: [Round]) -> Bool {
   }
 }
 
-spec fn is_distinct(order: [Truck]) -> Bool {
-  every i in 0..order.size {
-    every j in 0..i { order[j].number != order[i].number }
-  }
-}
-
 spec fn is_after_declines(now: [Truck], start: [Truck], due: [Truck], rules: Rules) -> Bool {
   every number: Number {
     if is_listed(due, number) {

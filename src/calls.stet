@@ -1,25 +1,24 @@
 // Holds a call, which is the morning or a later one. It applies the sheet's rules, then its
 // outcomes and notices, then offers its loads, and last counts the declines.
 import time
-import ./answers { without_answer }
-import ./entries { has_refusal, mistake_at, refusals_entered, settle_all, take_notices }
-import ./line { Line, Round, adds_no_double, is_listed, keeps_lead }
-import ./loads { Load }
-import ./memory { Memory, TruckLoad, old_refusals_on }
+import ./checks { check_accepts, check_date, check_declines, check_loads, check_renamed_loads }
+import ./entries { has_refusal, refusals_entered, settle_all, take_notices }
+import ./line { Line, Round, adds_no_double, is_distinct, is_listed, keeps_lead }
+import ./memory { Memory }
 import ./minutes { Minute }
 import ./promises {
-  accepts, as_entered, counts_each_once, counts_no_second, date_fits, decline_fits,
-  declined_in_turn, find, gives_true_reasons, gives_up_place, has_answer, has_fit_taker,
-  has_its_answers, has_load, has_no_accepts, has_refused_old, has_same_job, is_entered_as_refused,
-  is_first_counted, is_like_refused, is_next_call, is_on_last_refusal, is_recorded, is_refuser,
-  is_released, is_still_busy, is_taker, job_of, lists, load_fits, offers_each_load_once,
-  refusals_of, refused_load, refuses, returns_to_line, rounds_are_fair, rules_as_entered, said_no,
-  says, sheet_fits, skips_no_turn, standing, still_refuses, took_a_load, was_counted, was_delivered,
+  accepts, as_entered, counts_each_once, counts_no_second, date_fits, declined_in_turn, find,
+  gives_true_reasons, gives_up_place, has_answer, has_fit_taker, has_load, has_no_accepts,
+  has_same_job, is_entered_as_refused, is_first_counted, is_like_refused, is_next_call,
+  is_on_last_refusal, is_recorded, is_refuser, is_released, is_still_busy, is_taker, job_of,
+  load_fits, offers_each_load_once, refusals_of, refused_load, refuses, returns_to_line,
+  rounds_are_fair, rules_as_entered, said_no, says, sheet_fits, skips_no_turn, standing,
+  took_a_load, was_counted, was_delivered,
 }
 import ./rules { Rules }
-import ./sheet { Answer, CallNumber, Entry, Mistake, Outcome, Sheet }
+import ./sheet { CallNumber, Entry, Outcome, Sheet }
 import ./trucks { Number, Offer, Truck, is_one_truck, is_same_truck }
-import ./unwilling { has_refused, unwilling_to_carry }
+import ./unwilling { unwilling_to_carry }
 
 part call_stages
 
@@ -313,143 +312,6 @@ pub fn open(before: Register, sheet: Sheet, memory: Memory) -> Opening {
   check_loads(before.line.trucks, sheet, memory)
   check_renamed_loads(line.trucks, before.line.trucks, sheet, memory)
   Opening { rules, line, minutes }
-}
-
-// A decline by a truck that isn't waiting is likely to be a mistyped number.
-fn check_declines(line: Line, before: [Truck], sheet: Sheet) {
-  proved require every number: Number {
-    standing(line.trucks, number) == as_entered(before, sheet, number)
-  }
-
-  claim succeeds == sheet.declines.all(entry => decline_fits(entry, before, sheet))
-
-  for entry in sheet.declines {
-    line.check_waiting(entry.number) catch e {
-      if not repeats_refusal(entry, before, sheet) { fail mistake_at(entry.line_number, e) }
-    }
-  }
-}
-
-fn check_accepts(line: Line, entries: [Answer]) {
-  claim succeeds == entries.all(entry => standing(line.trucks, entry.number)?.status == :waiting)
-
-  for entry in entries {
-    line.check_waiting(entry.number) catch e { fail mistake_at(entry.line_number, e) }
-  }
-}
-
-// Goes by the line when the call began, so that a load that's just been delivered still counts.
-fn check_loads(before: [Truck], sheet: Sheet, memory: Memory) {
-  claim succeeds == sheet.loads.all(
-    entry => load_fits(entry.load, before, sheet.outcomes)
-      and not was_delivered(memory.delivered, entry.load)
-  )
-
-  released = sheet.outcomes.filter(entry => entry.what is :canceled | :refused)
-  for entry in sheet.loads {
-    holder = before.first_where(
-      truck => truck.has_load(entry.load) and not released.any(each => each.number == truck.number)
-    )?.number
-      else memory.delivered.first_where(job => job.load.is_same_as(entry.load))?.number
-      else continue
-
-    message = sheet.how_to_free(entry.load, before)
-      else (
-        "{entry.load.name} has already been allotted to {holder}. "
-          + "A new load just like it needs another name"
-      )
-    fail Mistake { line_number: entry.line_number, message }
-  }
-}
-
-// Only the clerk knows whether a load is an earlier day's under a new name, so the sheet has to say
-// whether each truck that refused that one will take it.
-fn check_renamed_loads(order: [Truck], before: [Truck], sheet: Sheet, memory: Memory) {
-  proved require is_distinct(order)
-  proved require every number: Number {
-    standing(order, number) == as_entered(before, sheet, number)
-  }
-
-  claim succeeds == sheet.loads.all(entry => has_its_answers(entry, before, sheet, memory))
-
-  if sheet.call_number == 1 or sheet.loads.all(entry => entry.is_again) { return }
-
-  refusals = standing_old_refusals(order, before, sheet, memory)
-  for entry in sheet.loads {
-    if entry.is_again { continue }
-    name = entry.load.name
-    refusers = refusals.filter(job => job.load.is_renamed(entry.load)).map(job => job.number)
-    if refusers.is_empty() { continue }
-    number = without_answer(refusers, entry.load, sheet).first() else continue
-    fail Mistake {
-      line_number: entry.line_number,
-      message: "{name} is just like an earlier day's load that {number} refused today. "
-        + "Write \"declines {number} {name}\" or \"accepts {number} {name}\"",
-    }
-  }
-}
-
-// Returns the earlier days' loads that the waiting trucks have refused today, and still say no to.
-// Each number is as it's now listed.
-fn standing_old_refusals(
-  order: [Truck],
-  before: [Truck],
-  sheet: Sheet,
-  memory: Memory,
-) -> List<TruckLoad> {
-  claim every job: TruckLoad {
-    result.has(job)
-      == ((any truck in order { truck.number == job.number and truck.status is :waiting })
-        and still_refuses(job.number, job.load, before, sheet, memory))
-  }
-
-  refusals = memory.old_refusals + old_refusals_on(before, sheet)
-  prove every number: Number {
-    every load: Load {
-      lists(refusals, number, load) == has_refused_old(number, load, before, sheet, memory)
-    }
-  }
-
-  var found = List<TruckLoad>()
-  for truck in order {
-    if truck.status is not :waiting { continue }
-    own = respelled(refusals, truck.number)
-    found.append(
-      own.filter(job => unwilling_to_carry(job.load, before, sheet, memory).has(truck.number))
-    )
-  }
-
-  found
-}
-
-// Returns one truck's jobs, under this spelling of its number.
-fn respelled(jobs: [TruckLoad], number: Number) -> List<TruckLoad> {
-  claim every job: TruckLoad {
-    result.has(job) == (job.number == number and lists(jobs, number, job.load))
-  }
-
-  jobs
-    .filter(job => is_same_truck(number, job.number))
-    .map(job => TruckLoad { number, load: job.load })
-}
-
-pub const max_days_ahead = 28
-
-pub data NotLater { date: time.Date, last: time.Date }
-pub data TooFarAhead { date: time.Date, last: time.Date }
-
-fn check_date(date: time.Date, last: time.Date) {
-  if date <= last { fail NotLater { date, last } }
-  if date.day_number() - last.day_number() > max_days_ahead { fail TooFarAhead { date, last } }
-}
-
-fn repeats_refusal(decline: Answer, before: [Truck], sheet: Sheet) -> Bool {
-  before.any(
-    truck => truck.number == decline.number
-      and sheet.loads.any(
-        entry => entry.load.name == decline.load_name and has_refused(truck, entry.load, sheet)
-      )
-  )
 }
 
 fn offer_loads(

@@ -1,3 +1,6 @@
+import ./checks { NotLater }
+import ./sheet { Mistake }
+
 // Holds a morning for each text, on the days after the one on which A, B and C join.
 fn after(days: [Str]) -> Call {
   joins = "join A open 16t national\njoin B open 16t national\njoin C open 16t national"

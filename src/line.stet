@@ -35,6 +35,12 @@ pub spec fn is_listed(order: [Truck], number: Number) -> Bool {
   any truck in order { truck.number == number }
 }
 
+pub spec fn is_distinct(order: [Truck]) -> Bool {
+  every i in 0..order.size {
+    every j in 0..i { order[j].number != order[i].number }
+  }
+}
+
 // True if any truck that's listed under two spellings had both of them before. An old book may have
 // such a truck, so this can't be a rule about the line alone.
 pub spec fn adds_no_double(before: [Truck], after: [Truck]) -> Bool {

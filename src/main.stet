@@ -3,7 +3,7 @@ import io
 import system
 import time
 import ./book { SheetKind }
-import ./calls { NotLater, TooFarAhead, max_days_ahead }
+import ./checks { NotLater, TooFarAhead, max_days_ahead }
 import ./report
 import ./sheet { Mistake }
 
