@@ -5,7 +5,7 @@ import ./sheet { Sheet }
 import ./trucks { Number, is_among, is_one_truck }
 
 // A `declines` is only for the name and the spelling that it gives.
-pub fn decliners_of_load(load: Load, sheet: Sheet) -> List<Number> {
+pub fn decliners_of(load: Load, sheet: Sheet) -> List<Number> {
   claim every number: Number {
     result.has(number) == has_answer(sheet.declines, number, load.name)
   }
@@ -42,6 +42,6 @@ pub fn without_answer(numbers: [Number], load: Load, sheet: Sheet) -> List<Numbe
         and not accepts(number, load, sheet))
   }
 
-  decliners = Set.of(decliners_of_load(load, sheet))
+  decliners = Set.of(decliners_of(load, sheet))
   without_acceptors(numbers.filter(number => not decliners.has(number)), load, sheet)
 }

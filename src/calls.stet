@@ -2,25 +2,23 @@
 // outcomes and notices, then offers its loads, and last counts the declines.
 import time
 import ./checks { check_accepts, check_date, check_declines, check_loads, check_renamed_loads }
-import ./entries { has_refusal, refusals_entered, settle_all, take_notices }
-import ./line { Line, Round, adds_no_double, is_distinct, is_listed, keeps_lead }
+import ./entries { refusals_entered, settle_all, take_notices }
+import ./line { Line, Round, adds_no_double, is_listed, keeps_lead }
 import ./memory { Memory }
 import ./minutes { Minute }
+import ./penalties { count_declines, due_a_refusal }
 import ./promises {
   accepts, as_entered, counts_each_once, counts_no_second, date_fits, declined_in_turn, find,
-  gives_true_reasons, gives_up_place, has_answer, has_fit_taker, has_load, has_no_accepts,
-  has_same_job, is_entered_as_refused, is_first_counted, is_like_refused, is_next_call,
-  is_on_last_refusal, is_recorded, is_refuser, is_released, is_still_busy, is_taker, job_of,
-  load_fits, offers_each_load_once, refusals_of, refused_load, refuses, returns_to_line,
-  rounds_are_fair, rules_as_entered, said_no, says, sheet_fits, skips_no_turn, standing,
+  gives_up_place, has_answer, has_load, has_no_accepts, has_same_job, is_entered_as_refused,
+  is_first_counted, is_like_refused, is_next_call, is_on_last_refusal, is_recorded, is_refuser,
+  is_still_busy, is_taker, load_fits, offers_each_load_once, refusals_of, refused_load, refuses,
+  returns_to_line, rounds_are_fair, rules_as_entered, said_no, says, sheet_fits, standing,
   took_a_load, was_counted, was_delivered,
 }
+import ./rounds { loads_have_one_truck, offer_loads }
 import ./rules { Rules }
-import ./sheet { CallNumber, Entry, Outcome, Sheet }
-import ./trucks { Number, Offer, Truck, is_one_truck, is_same_truck }
-import ./unwilling { unwilling_to_carry }
-
-part call_stages
+import ./sheet { CallNumber, Sheet }
+import ./trucks { Number, Truck, is_one_truck }
 
 // All that one call hands on to the next. `date` is none until the first morning.
 pub data Register {
@@ -257,7 +255,7 @@ pub fn hold(before: Register, sheet: Sheet, memory: Memory = Memory {}) -> Call 
 
   // This waits until every load has been offered, so that losing a place can't cost a truck a load
   // today.
-  due = decliners_of(line, rounds, sheet.outcomes, memory)
+  due = due_a_refusal(line, rounds, sheet.outcomes, memory)
   penalties = count_declines(edit line, due, rules)
   prove every truck in due { is_first_counted(truck.number, sheet, penalties, memory) }
   proof if offers_each_load_once(sheet) {
@@ -314,106 +312,36 @@ pub fn open(before: Register, sheet: Sheet, memory: Memory) -> Opening {
   Opening { rules, line, minutes }
 }
 
-fn offer_loads(
-  edit line: Line,
-  before: [Truck],
+// Rules 2, 5 and 6, as far as the first load.
+spec fn is_after_entries(
+  now: [Truck],
+  start: [Truck],
   sheet: Sheet,
   memory: Memory,
   rules: Rules,
-) -> List<Round> {
-  spec order = old line.trucks
-  claim rounds_are_fair(result, order, before, sheet, memory)
-  claim every round in result { is_recorded(round, line.trucks, rules) }
-  claim every number: Number {
-    took_a_load(result, number) or find(line.trucks, number) == find(order, number)
+) -> Bool {
+  every number: Number {
+    refusals_of(now, number)
+        <= refusals_of(start, number) + refusals_entered(number, sheet.outcomes, memory)
+      and is_ready(number, now, start, sheet, memory, rules)
   }
-
-  var rounds = List<Round>()
-  for k, entry in sheet.loads {
-    invariant rounds.size == k
-    invariant is_after_rounds(line.trucks, order, rounds)
-    invariant every round in rounds { is_recorded(round, line.trucks, rules) }
-    invariant every j, round in rounds {
-      round.load == sheet.loads[j].load
-        and skips_no_turn(round, rounds[..j], order, before, sheet, memory)
-        and has_fit_taker(round, rounds[..j], order, before, sheet, memory)
-        and gives_true_reasons(round, rounds[..j], order, before, sheet, memory)
-    }
-
-    declined_by = unwilling_to_carry(entry.load, before, sheet, memory).as_listed(line.trucks)
-    rounds.push(line.offer(Offer { load: entry.load, declined_by }, sheet.date, rules))
-  }
-
-  rounds
 }
 
-// Returns the trucks that declined a load in their turn and took no other, unless they've been
-// counted today. That goes for one that refused its allotment, and may well be declining it again.
-fn decliners_of(
-  line: Line,
-  rounds: [Round],
-  outcomes: [Entry<Outcome>],
+spec fn is_ready(
+  number: Number,
+  now: [Truck],
+  start: [Truck],
+  sheet: Sheet,
   memory: Memory,
-) -> List<Truck> {
-  claim is_distinct(result)
-  claim every truck in result {
-    find(line.trucks, truck.number) == truck
-      and truck.status is :waiting
-      and declined_in_turn(rounds, truck.number)
-      and not says(outcomes, truck.number, :refused)
-      and not was_counted(memory.counted, truck.number)
-  }
-
-  claim every truck in result { not is_entered_as_refused(truck.number, outcomes) }
-  claim every a in result {
-    every b in result {
-      if is_one_truck(a.number, b.number) { a.number == b.number }
-    }
-  }
-
-  var decliners = Set<Number>()
-  for round in rounds {
-    // Without this invariant, the proof takes a long search that doesn't always succeed.
-    invariant every number in decliners { declined_in_turn(rounds, number) }
-
-    for pass in round.passes {
-      // The same goes for this one.
-      invariant every number in decliners { declined_in_turn(rounds, number) }
-
-      if pass.reason is :declined { decliners.add(pass.number) }
-    }
-  }
-
-  counted = outcomes.filter(entry => entry.what is :refused)
-
-  // Going by the line keeps the order among trucks that lose their places together.
-  due = line.trucks.filter(
-    truck => truck.status is :waiting
-      and decliners.has(truck.number)
-      and not has_refusal(counted, truck.number)
-      and not memory.has_counted(truck.number)
-  )
-
-  // An old book may list a truck twice, and only the first of its spellings is counted.
-  due.filter(
-    truck => due.first_where(other => is_same_truck(other.number, truck.number))?.number
-      == truck.number
-  )
-}
-
-// Counts one refusal against each of the trucks.
-fn count_declines(edit line: Line, due: [Truck], rules: Rules) -> List<Minute> {
-  proved require is_distinct(due)
-  claim is_after_declines(line.trucks, old line.trucks, due, rules)
-  claim result.map(minute => minute.number) == due.map(truck => truck.number)
-
-  var penalties = List<Minute>()
-  for done, truck in due {
-    invariant is_after_declines(line.trucks, old line.trucks, due[..done], rules)
-
-    penalty = line.count_refusal(truck.number, rules) catch _ { panic("the truck is waiting") }
-    penalties.push(Minute { number: truck.number, event: :declined(penalty) })
-  }
-
-  penalties
+  rules: Rules,
+) -> Bool {
+  was = find(start, number) else return true
+  has_place = keeps_lead(number, start, now)
+  if is_still_busy(was, sheet) { return has_place and has_same_job(was, now) }
+  if returns_to_line(number, sheet) { return has_place and find(now, number)?.status == :waiting }
+  has_place
+    or gives_up_place(was, sheet.outcomes, sheet.notices)
+    or (says(sheet.outcomes, number, :refused)
+      and not was_counted(memory.counted, number)
+      and is_on_last_refusal(was, rules))
 }

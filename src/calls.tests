@@ -115,7 +115,7 @@ test "a load that an old book gave to two trucks has to be called off for both" 
   held = after([long])
   var register = held.register
   date = register.date else panic("there's been a morning")
-  _ = register.line.offer(Offer { load: held.rounds[0].load }, date, register.rules)
+  _ = register.line.offer(trucks.Offer { load: held.rounds[0].load }, date, register.rules)
 
   day = "date 2027-01-03\n{long}\ncanceled A"
   expect hold(register, sheet.parse(day)) fails Mistake(mistake)

@@ -1,5 +1,5 @@
 // What a later call has to know of the day's earlier ones, apart from the line that they left.
-import ./answers { decliners_of_load, without_acceptors }
+import ./answers { decliners_of, without_acceptors }
 import ./loads { Load, is_one_load }
 import ./promises {
   accepts, declines, delivers, has_no_accepts, refused_old_load, refuses, remembers, said_no,
@@ -82,7 +82,7 @@ fn declines_on(sheet: Sheet) -> List<Noes> {
     }
   }
 
-  sheet.loads.map(entry => Noes { load: entry.load, numbers: decliners_of_load(entry.load, sheet) })
+  sheet.loads.map(entry => Noes { load: entry.load, numbers: decliners_of(entry.load, sheet) })
 }
 
 fn refusals(before: [Truck], sheet: Sheet) -> List<Noes> {

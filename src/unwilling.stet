@@ -1,5 +1,5 @@
 // Who is unwilling to carry a load.
-import ./answers { acceptors_of, decliners_of_load }
+import ./answers { acceptors_of, decliners_of }
 import ./loads { Load }
 import ./memory { Memory }
 import ./promises { is_unwilling, refused_load, refuses }
@@ -20,7 +20,7 @@ pub fn unwilling_to_carry(load: Load, before: [Truck], sheet: Sheet, memory: Mem
   }
 
   acceptors = acceptors_of(load, sheet)
-  decliners = decliners_of_load(load, sheet).filter(number => not is_among(number, acceptors))
+  decliners = decliners_of(load, sheet).filter(number => not is_among(number, acceptors))
   earlier = memory.noes_to(load).filter(number => not is_among(number, acceptors))
 
   // By rule 8, a refusal on this sheet stands for this call, even beside an `accepts`.
