@@ -4,6 +4,7 @@ import json { Json }
 import time
 import ./day { Day, counts_once }
 import ./calls { Call, Register }
+import ./endings { refusers }
 import ./promises { has_a_no, has_noes_under_two_spellings, refusals_of }
 import ./sheet { Sheet }
 import ./trucks { Number, two_spellings }
@@ -156,7 +157,7 @@ fn naysayers(parsed: Sheet) -> List<Number> {
   claim every number: Number { result.has(number) == has_a_no(number, parsed) }
 
   var numbers = Set<Number>()
-  numbers.extend(parsed.outcomes.filter(entry => entry.what is :refused).map(entry => entry.number))
+  numbers.extend(refusers(parsed))
   numbers.extend(parsed.declines.map(entry => entry.number))
   numbers.keys()
 }

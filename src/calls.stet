@@ -255,7 +255,7 @@ pub fn hold(before: Register, sheet: Sheet, memory: Memory = Memory {}) -> Call 
 
   // This waits until every load has been offered, so that losing a place can't cost a truck a load
   // today.
-  due = due_a_refusal(line, rounds, sheet.outcomes, memory)
+  due = due_a_refusal(line, rounds, sheet, memory)
   penalties = count_declines(edit line, due, rules)
   prove every truck in due { is_first_counted(truck.number, sheet, penalties, memory) }
   proof if offers_each_load_once(sheet) {

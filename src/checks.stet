@@ -2,6 +2,7 @@
 // the first mistake that it finds. `before` is the line when the call began.
 import time
 import ./answers { without_answer }
+import ./endings { has_refused, is_freed }
 import ./entries { mistake_at }
 import ./line { Line, is_distinct }
 import ./loads { Load }
@@ -12,7 +13,7 @@ import ./promises {
 }
 import ./sheet { Answer, Mistake, Sheet }
 import ./trucks { Number, Truck, is_same_truck }
-import ./unwilling { has_refused, unwilling_to_carry }
+import ./unwilling { unwilling_to_carry }
 
 pub const max_days_ahead = 28
 
@@ -42,8 +43,9 @@ pub fn check_declines(line: Line, before: [Truck], sheet: Sheet) {
 fn repeats_refusal(decline: Answer, before: [Truck], sheet: Sheet) -> Bool {
   before.any(
     truck => truck.number == decline.number
+      and has_refused(truck, sheet)
       and sheet.loads.any(
-        entry => entry.load.name == decline.load_name and has_refused(truck, entry.load, sheet)
+        entry => entry.load.name == decline.load_name and truck.has_load(entry.load)
       )
   )
 }
@@ -63,10 +65,9 @@ pub fn check_loads(before: [Truck], sheet: Sheet, memory: Memory) {
       and not was_delivered(memory.delivered, entry.load)
   )
 
-  released = sheet.outcomes.filter(entry => entry.what is :canceled | :refused)
   for entry in sheet.loads {
     holder = before.first_where(
-      truck => truck.has_load(entry.load) and not released.any(each => each.number == truck.number)
+      truck => truck.has_load(entry.load) and not is_freed(truck, sheet)
     )?.number
       else memory.delivered.first_where(job => job.load.is_same_as(entry.load))?.number
       else continue
@@ -96,9 +97,9 @@ pub fn check_renamed_loads(order: [Truck], before: [Truck], sheet: Sheet, memory
   for entry in sheet.loads {
     if entry.is_again { continue }
     name = entry.load.name
-    refusers = refusals.filter(job => job.load.is_renamed(entry.load)).map(job => job.number)
-    if refusers.is_empty() { continue }
-    number = without_answer(refusers, entry.load, sheet).first() else continue
+    to_ask = refusals.filter(job => job.load.is_renamed(entry.load)).map(job => job.number)
+    if to_ask.is_empty() { continue }
+    number = without_answer(to_ask, entry.load, sheet).first() else continue
     fail Mistake {
       line_number: entry.line_number,
       message: "{name} is just like an earlier day's load that {number} refused today. "

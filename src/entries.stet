@@ -4,8 +4,8 @@ import ./memory { Memory }
 import ./minutes { Event, Minute }
 import ./promises {
   after_notice, after_notices, after_outcome, after_outcomes, counts_each_once, counts_no_second,
-  find, gives_up_place, is_entered_as_refused, is_on_last_refusal, is_released, job_of, joins_as,
-  notice_fits, notices_fit, outcome_fits, outcomes_fit, refusals_of, says, standing, was_counted,
+  find, gives_up_place, is_on_last_refusal, is_released, job_of, joins_as, notice_fits, notices_fit,
+  outcome_fits, outcomes_fit, refusals_of, says, standing, was_counted,
 }
 import ./rules { Rules }
 import ./sheet { Entry, Mistake, Notice, Outcome }
@@ -31,14 +31,9 @@ pub fn settle_all(
     invariant is_after_outcomes(line.trucks, old line.trucks, outcomes[..done], memory, rules)
     invariant counts_no_second(minutes, memory)
     invariant counts_each_once(minutes)
-    invariant every minute in minutes {
-      if minute.event is :refused(_) | :declined(_) {
-        is_entered_as_refused(minute.number, outcomes[..done])
-      }
-    }
 
     is_excused = entry.what is :refused
-      and (memory.has_counted(entry.number) or has_refusal(outcomes[..done], entry.number))
+      and (memory.has_counted(entry.number) or counts_refusal(minutes, entry.number))
     event = settle(edit line, entry, is_excused, rules) catch e {
       fail mistake_at(entry.line_number, e)
     }
@@ -49,8 +44,11 @@ pub fn settle_all(
   minutes
 }
 
-pub fn has_refusal(outcomes: [Entry<Outcome>], number: Number) -> Bool {
-  outcomes.any(entry => entry.what is :refused and is_same_truck(entry.number, number))
+// An old book may list a truck twice, and only the first of its spellings is counted.
+fn counts_refusal(minutes: [Minute], number: Number) -> Bool {
+  minutes.any(
+    minute => minute.event is :refused(_) | :declined(_) and is_same_truck(minute.number, number)
+  )
 }
 
 // `is_excused` says that a refusal isn't to be counted.

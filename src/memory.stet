@@ -1,5 +1,6 @@
 // What a later call has to know of the day's earlier ones, apart from the line that they left.
 import ./answers { decliners_of, without_acceptors }
+import ./endings { has_delivered, has_refused, refusers }
 import ./loads { Load, is_one_load }
 import ./promises {
   accepts, declines, delivers, has_no_accepts, refused_old_load, refuses, remembers, said_no,
@@ -66,7 +67,7 @@ pub fn Memory.record(edit self, before: [Truck], sheet: Sheet, decliners: [Numbe
   }
 
   @counted.extend(decliners)
-  @counted.append(sheet.outcomes.filter(entry => entry.what is :refused).map(entry => entry.number))
+  @counted.append(refusers(sheet))
 }
 
 pub fn Memory.has_counted(self, number: Number) -> Bool {
@@ -92,13 +93,8 @@ fn refusals(before: [Truck], sheet: Sheet) -> List<Noes> {
     }
   }
 
-  jobs_of(refusers(before, sheet)).map(job => Noes { load: job.load, numbers: [job.number] })
-}
-
-fn refusers(before: [Truck], sheet: Sheet) -> List<Truck> {
-  before.filter(
-    truck => sheet.outcomes.any(entry => entry.number == truck.number and entry.what is :refused)
-  )
+  jobs_of(before.filter(truck => has_refused(truck, sheet)))
+    .map(job => Noes { load: job.load, numbers: [job.number] })
 }
 
 pub fn old_refusals_on(before: [Truck], sheet: Sheet) -> List<TruckLoad> {
@@ -109,8 +105,11 @@ pub fn old_refusals_on(before: [Truck], sheet: Sheet) -> List<TruckLoad> {
   }
 
   jobs_of(
-    refusers(before, sheet)
-      .filter(truck => truck.status is :allotted(job) | :on_trip(job) and job.date < sheet.date)
+    before.filter(
+      truck => truck.status is :allotted(job) | :on_trip(job)
+        and job.date < sheet.date
+        and has_refused(truck, sheet)
+    )
   )
 }
 
@@ -159,15 +158,7 @@ fn deliveries(before: [Truck], sheet: Sheet) -> List<TruckLoad> {
     was_delivered(result, load) == any truck in before { delivers(truck, load, sheet) }
   }
 
-  jobs_of(before.filter(truck => truck.has_job() and brings_back_job(truck.number, sheet)))
-}
-
-// A truck that's freed from its job can also be `back` on that sheet, from leave.
-fn brings_back_job(number: Number, sheet: Sheet) -> Bool {
-  sheet.notices.any(entry => entry.number == number and entry.what is :back)
-    and not sheet.outcomes.any(
-      entry => entry.number == number and entry.what is :canceled | :refused
-    )
+  jobs_of(before.filter(truck => has_delivered(truck, sheet)))
 }
 
 fn jobs_of(order: [Truck]) -> List<TruckLoad> {

@@ -1,5 +1,5 @@
 // Counts refusals against the trucks that declined loads at a call.
-import ./entries { has_refusal }
+import ./endings { refusers }
 import ./line { Line, Round, is_distinct, is_listed, keeps_lead }
 import ./memory { Memory }
 import ./minutes { Minute }
@@ -8,27 +8,22 @@ import ./promises {
   was_counted,
 }
 import ./rules { Rules }
-import ./sheet { Entry, Outcome }
-import ./trucks { Number, Truck, is_one_truck, is_same_truck }
+import ./sheet { Sheet }
+import ./trucks { Number, Truck, is_among, is_one_truck, is_same_truck }
 
 // Returns the trucks that declined a load in their turn and took no other, unless they've been
 // counted today. One that refused its allotment has been, and may well be declining it again.
-pub fn due_a_refusal(
-  line: Line,
-  rounds: [Round],
-  outcomes: [Entry<Outcome>],
-  memory: Memory,
-) -> List<Truck> {
+pub fn due_a_refusal(line: Line, rounds: [Round], sheet: Sheet, memory: Memory) -> List<Truck> {
   claim is_distinct(result)
   claim every truck in result {
     find(line.trucks, truck.number) == truck
       and truck.status is :waiting
       and declined_in_turn(rounds, truck.number)
-      and not says(outcomes, truck.number, :refused)
+      and not says(sheet.outcomes, truck.number, :refused)
       and not was_counted(memory.counted, truck.number)
   }
 
-  claim every truck in result { not is_entered_as_refused(truck.number, outcomes) }
+  claim every truck in result { not is_entered_as_refused(truck.number, sheet.outcomes) }
   claim every a in result {
     every b in result {
       if is_one_truck(a.number, b.number) { a.number == b.number }
@@ -48,13 +43,13 @@ pub fn due_a_refusal(
     }
   }
 
-  refused = outcomes.filter(entry => entry.what is :refused)
+  refused = refusers(sheet)
 
   // Going by the line keeps the order among trucks that lose their places together.
   due = line.trucks.filter(
     truck => truck.status is :waiting
       and decliners.has(truck.number)
-      and not has_refusal(refused, truck.number)
+      and not is_among(truck.number, refused)
       and not memory.has_counted(truck.number)
   )
 

@@ -1,6 +1,7 @@
 // The sheet that the clerk writes for each call. README.md lists its entries.
 import time
 import unicode
+import ./endings { has_delivered, is_freed }
 import ./loads { Load, Vehicle }
 import ./rules { RefusalLimit, RuleChange }
 import ./trucks { Number, Truck }
@@ -137,15 +138,11 @@ fn check_offers(sheet: Sheet, later: LaterCall?) {
 // Returns what to tell the clerk if a truck still has the load once this sheet is applied. If he
 // were only told to rename it, he'd send a second truck.
 pub fn Sheet.how_to_free(self, load: Load, before: [Truck]) -> Text? {
-  holder =
-    (try before.first_where(truck => truck.has_load(load) and not @ends_job(truck.number))).number
+  holder = (try before.first_where(
+    truck => truck.has_load(load) and not is_freed(truck, self) and not has_delivered(truck, self)
+  )).number
   "{load.name} has already been allotted to {holder}. \"canceled {holder}\" or "
     + "\"refused {holder}\" frees it, and another name is only for a separate consignment"
-}
-
-fn Sheet.ends_job(self, number: Number) -> Bool {
-  @outcomes.any(entry => entry.number == number and entry.what is :canceled | :refused)
-    or @notices.any(entry => entry.number == number and entry.what is :back)
 }
 
 fn check_load_names(answers: [Answer], called: [LoadEntry]) {

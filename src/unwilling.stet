@@ -1,10 +1,11 @@
 // Who is unwilling to carry a load.
 import ./answers { acceptors_of, decliners_of }
+import ./endings { refusers_of }
 import ./loads { Load }
 import ./memory { Memory }
-import ./promises { is_unwilling, refused_load, refuses }
+import ./promises { is_unwilling }
 import ./sheet { Sheet }
-import ./trucks { Number, Truck, is_among, is_one_truck }
+import ./trucks { Number, Truck, is_among }
 
 // The trucks whose no to a load stands at a call.
 pub type Unwilling {
@@ -41,20 +42,4 @@ pub fn Unwilling.as_listed(self, order: [Truck]) -> Set<Number> {
     order.filter(truck => is_among(truck.number, @however_spelled)).map(truck => truck.number)
   )
   numbers
-}
-
-// `truck` is as it was when the call began.
-pub fn has_refused(truck: Truck, load: Load, sheet: Sheet) -> Bool {
-  claim result == refused_load(truck, load, sheet)
-
-  truck.has_load(load)
-    and sheet.outcomes.any(entry => entry.number == truck.number and entry.what is :refused)
-}
-
-fn refusers_of(load: Load, before: [Truck], sheet: Sheet) -> List<Number> {
-  claim every number: Number {
-    refuses(number, load, before, sheet) == any other in result { is_one_truck(number, other) }
-  }
-
-  before.filter(truck => has_refused(truck, load, sheet)).map(truck => truck.number)
 }
