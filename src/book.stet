@@ -33,9 +33,9 @@ pub fn Book.enter_morning(edit self, written: Str) -> Call {
   // book.
   claim if fails { identical(self, old self) }
   claim succeeds
-    == (sheet.parse(written) returns parsed and calls.hold(old @register, parsed) returns _)
+    == (day.read_morning(written) returns parsed and calls.hold(old @register, parsed) returns _)
   claim if succeeds
-      and sheet.parse(written) returns parsed
+      and day.read_morning(written) returns parsed
       and calls.hold(old @register, parsed) returns held {
     identical(result, held) and identical(@register, held.register)
   }
@@ -49,7 +49,7 @@ pub fn Book.enter_morning(edit self, written: Str) -> Call {
       and last.counts_spellings_once
   }
 
-  held = calls.hold(@register, sheet.parse(written))
+  held = calls.hold(@register, day.read_morning(written))
   @last = SavedDay {
     before: replace(edit @register, held.register),
     sheet: written,
@@ -122,7 +122,7 @@ fn SavedDay.replay(self) -> Day {
 
   // A morning that another version may have counted differently is never taken for this one's.
   claim if not @counts_spellings_once
-      and sheet.parse(@sheet) returns parsed
+      and day.read_morning(@sheet) returns parsed
       and has_noes_under_two_spellings(parsed) {
     fails
   }
@@ -142,9 +142,9 @@ fn SavedDay.replay(self) -> Day {
 // Counted another way, such a morning can change the day's allotments and still end with its line.
 fn check_older_morning(written: Str) {
   claim succeeds
-    == (sheet.parse(written) returns parsed and not has_noes_under_two_spellings(parsed))
+    == (day.read_morning(written) returns parsed and not has_noes_under_two_spellings(parsed))
 
-  parsed = sheet.parse(written) catch _ { fail out_of_step() }
+  parsed = day.read_morning(written) catch _ { fail out_of_step() }
   (first, second) = two_spellings(naysayers(parsed)) else return
   fail Unusable {
     message: "has a day that an earlier version entered, which may have counted refusals against "
@@ -177,7 +177,7 @@ pub fn Book.last_call(self) -> Call {
   claim if succeeds { @last is some(last) and last.replay() returns _ }
   claim if @last is some(last)
       and last.later_sheets.is_empty()
-      and sheet.parse(last.sheet) returns parsed
+      and day.read_morning(last.sheet) returns parsed
       and (last.counts_spellings_once or not has_noes_under_two_spellings(parsed))
       and calls.hold(last.before, parsed) returns held
       and held.register == @register {

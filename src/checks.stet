@@ -2,8 +2,9 @@
 // the first mistake that it finds. `before` is the line when the call began.
 import time
 import ./answers { without_answer }
-import ./endings { has_refused, is_freed }
+import ./endings { has_refused }
 import ./entries { mistake_at }
+import ./holders { holder_of }
 import ./line { Line, is_distinct }
 import ./loads { Load }
 import ./memory { Memory, TruckLoad, old_refusals_on }
@@ -58,7 +59,6 @@ pub fn check_accepts(line: Line, entries: [Answer]) {
   }
 }
 
-// Goes by the line when the call began, so that a load that's just been delivered still counts.
 pub fn check_loads(before: [Truck], sheet: Sheet, memory: Memory) {
   claim succeeds == sheet.loads.all(
     entry => load_fits(entry.load, before, sheet.outcomes)
@@ -66,18 +66,8 @@ pub fn check_loads(before: [Truck], sheet: Sheet, memory: Memory) {
   )
 
   for entry in sheet.loads {
-    holder = before.first_where(
-      truck => truck.has_load(entry.load) and not is_freed(truck, sheet)
-    )?.number
-      else memory.delivered.first_where(job => job.load.is_same_as(entry.load))?.number
-      else continue
-
-    message = sheet.how_to_free(entry.load, before)
-      else (
-        "{entry.load.name} has already been allotted to {holder}. "
-          + "A new load just like it needs another name"
-      )
-    fail Mistake { line_number: entry.line_number, message }
+    holder = holder_of(entry.load, before, sheet, memory) else continue
+    fail Mistake { line_number: entry.line_number, message: holder.message(entry.load) }
   }
 }
 

@@ -1,7 +1,8 @@
 // A day's calls, each held on what the earlier ones left.
 import time
-import ./memory { Memory }
 import ./calls { Call, Register }
+import ./memory { Memory }
+import ./names { check_names }
 import ./promises { is_next_call, refusals_of, remembers, was_counted }
 import ./sheet { LaterCall, Sheet }
 import ./trucks { Number, is_one_truck }
@@ -34,23 +35,33 @@ spec fn is_counted_at(number: Number, held: Call, parsed: Sheet) -> Bool {
     }
 }
 
+pub fn read_morning(written: Str) -> Sheet {
+  parsed = sheet.parse(written)
+  check_names(parsed)
+  parsed
+}
+
 pub fn begin(before: Register, written: Str) -> Day {
-  claim if sheet.parse(written) returns parsed and calls.hold(before, parsed) returns held {
+  claim if read_morning(written) returns parsed and calls.hold(before, parsed) returns held {
     succeeds and identical(result.last_call, held) and follows(result, Memory {}, before, parsed)
   }
 
   claim if succeeds { counts_once(before, result) }
 
-  after_call(before, sheet.parse(written), Memory {})
+  after_call(before, read_morning(written), Memory {})
 }
 
-pub fn Day.next_call(self) -> LaterCall {
-  LaterCall {
+// Reads the sheet of the day's next call.
+fn Day.read_later(self, written: Str) -> Sheet {
+  next = LaterCall {
     date: @date,
     number: @last_call.register.call_number + 1,
     offered: copy @memory.offered,
-    before: copy @last_call.register.line.trucks,
   }
+
+  parsed = sheet.parse(written, next)
+  check_names(parsed, @last_call.register.line.trucks, @memory)
+  parsed
 }
 
 pub fn Day.after_later(take self, written: Str) -> Day {
@@ -58,9 +69,9 @@ pub fn Day.after_later(take self, written: Str) -> Day {
   // `hold` holds of it.
   spec was = old self
   claim succeeds
-    == (sheet.parse(written, was.next_call()) returns parsed
+    == (was.read_later(written) returns parsed
       and calls.hold(was.last_call.register, parsed, was.memory) returns _)
-  claim if sheet.parse(written, was.next_call()) returns parsed
+  claim if was.read_later(written) returns parsed
       and calls.hold(was.last_call.register, parsed, was.memory) returns held {
     succeeds
       and identical(result.last_call, held)
@@ -71,7 +82,7 @@ pub fn Day.after_later(take self, written: Str) -> Day {
     if succeeds and counts_once(before, old self) { counts_once(before, result) }
   }
 
-  parsed = sheet.parse(written, @next_call())
+  parsed = @read_later(written)
   after_call(@last_call.register, parsed, take @memory)
 }
 

@@ -47,6 +47,28 @@ test "a name means one load all day" {
     and mistake == Mistake { line_number, message }
 }
 
+test "of two mistakes, the one that's checked first is reported, wherever it's written" {
+  // These are in the order that they're checked in. A has L1, and B has refused yesterday's L2.
+  mistakes = [
+    ("again Z", "no earlier call offered Z today"),
+    ("load M open 1t 1km state to X", "M was offered earlier today"),
+    ("declines C Y", "there's no load Y on this sheet"),
+    ("accepts C X", "there's no load X on this sheet"),
+    ("departed C", "C is waiting, so it has no allotment"),
+    ("back C", "C is waiting, so it can't report back"),
+    ("declines D N", "D isn't on the list"),
+    ("accepts E N", "E isn't on the list"),
+    (long, "L1 has already been allotted to A"),
+    (short.replace("L2", "L2B"), "L2B is just like an earlier day's load"),
+  ]
+  later = each(1..mistakes.size)
+  (entry, message) = mistakes[each(0..later)]
+  entries = "load N open 1t 1km state to X\n{mistakes[later].0}\n{entry}"
+  expect after(["refused B\n{milk}", entries], eve: "{long}\n{short}") fails Mistake(mistake)
+    and mistake.line_number == 4
+    and mistake.message.starts_with(message)
+}
+
 test "a morning can't call a load again" {
   expect after(["again M"], eve: milk) fails Mistake { line_number: 2, .. }
 }

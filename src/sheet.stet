@@ -1,10 +1,9 @@
 // The sheet that the clerk writes for each call. README.md lists its entries.
 import time
 import unicode
-import ./endings { has_delivered, is_freed }
 import ./loads { Load, Vehicle }
 import ./rules { RefusalLimit, RuleChange }
-import ./trucks { Number, Truck }
+import ./trucks { Number }
 import ./words { Unexpected, Words }
 
 // What became of a job that was allotted at an earlier call.
@@ -45,16 +44,10 @@ pub data Sheet {
 // Something on a sheet that the clerk has to put right.
 pub data Mistake { line_number: Int, message: Text }
 
-// The later call that a sheet has to be for, the loads that the day's earlier calls offered, and
-// the line that they left.
-pub data LaterCall {
-  date: time.Date,
-  number: CallNumber,
-  offered: List<Load> = [],
-  before: List<Truck> = [],
-}
+// The later call that a sheet has to be for, and the loads that its `again` can name.
+pub data LaterCall { date: time.Date, number: CallNumber, offered: List<Load> = [] }
 
-// `later` is none for a morning's sheet.
+// `later` is none for a morning's sheet. The loads' names are left for `names.check_names`.
 pub fn parse(text: Str, later: LaterCall? = none) -> Sheet {
   claim if succeeds { is_headed_for(result, later) }
 
@@ -98,61 +91,9 @@ pub fn parse(text: Str, later: LaterCall? = none) -> Sheet {
     }
   }
 
-  sheet = take parsed else {
+  take parsed else {
     if later is some(call) { fail wrong_heading(1, call) }
     fail Mistake { line_number: 1, message: "the sheet has no date" }
-  }
-
-  check_offers(sheet, later)
-  check_load_names(sheet.declines, sheet.loads)
-  check_load_names(sheet.accepts, sheet.loads)
-  sheet
-}
-
-// A name means one load all day. What to advise depends on the outcomes, wherever they're written.
-fn check_offers(sheet: Sheet, later: LaterCall?) {
-  for at, entry in sheet.loads {
-    name = entry.load.name
-    if later is some(call) and not entry.is_again and call.offered.any(load => load.name == name) {
-      message = if sheet.how_to_free(entry.load, call.before) is some(advice) {
-        "{advice}. {name} was offered earlier today, and \"again {name}\" calls that load"
-      } else {
-        "{name} was offered earlier today. "
-          + "Write \"again {name}\" to call it again, or give a new load another name"
-      }
-
-      fail Mistake { line_number: entry.line_number, message }
-    }
-
-    if sheet.loads[..at].any(
-      other => other.load.name == name or other.load.is_same_as(entry.load)
-    ) {
-      fail Mistake {
-        line_number: entry.line_number,
-        message: "there's already a load {name} on this sheet",
-      }
-    }
-  }
-}
-
-// Returns what to tell the clerk if a truck still has the load once this sheet is applied. If he
-// were only told to rename it, he'd send a second truck.
-pub fn Sheet.how_to_free(self, load: Load, before: [Truck]) -> Text? {
-  holder = (try before.first_where(
-    truck => truck.has_load(load) and not is_freed(truck, self) and not has_delivered(truck, self)
-  )).number
-  "{load.name} has already been allotted to {holder}. \"canceled {holder}\" or "
-    + "\"refused {holder}\" frees it, and another name is only for a separate consignment"
-}
-
-fn check_load_names(answers: [Answer], called: [LoadEntry]) {
-  for answer in answers {
-    if not called.any(entry => entry.load.name == answer.load_name) {
-      fail Mistake {
-        line_number: answer.line_number,
-        message: "there's no load {answer.load_name} on this sheet",
-      }
-    }
   }
 }
 

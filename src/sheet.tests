@@ -1,3 +1,5 @@
+import ./names { check_names }
+
 const every_entry = """
   # Saturday
   date 2027-01-09
@@ -85,7 +87,7 @@ test "a line break at either end of a comment hides nothing, and is allowed" {
 }
 
 fn mistake_in(text: Str, later: LaterCall? = none) -> Text {
-  _ = parse(text, later) catch e { return "{e.line_number}: {e.message}" }
+  check_names(parse(text, later)) catch e { return "{e.line_number}: {e.message}" }
   "none"
 }
 
