@@ -212,15 +212,37 @@ fn SavedDay.can_undo_later_call(self) -> Bool {
   true
 }
 
-// Returns how many calls were taken back. The caller names the date and the call, so that an undo
-// can't take back one that they haven't seen, unless there's no other way to go back.
-fn Book.undo(edit self, date: time.Date, number: Int) -> Int {
+// What an undo takes back.
+pub type Undo = morning | later_call(number: Int) | whole_day(calls: Int)
+
+// Returns none if this call can't be undone. The morning's number also stands for the whole day,
+// but only if there's no other way to go back.
+fn SavedDay.undo_for(self, number: Int) -> Undo? {
+  count = @call_count()
+  if number == count {
+    return if count == 1 { :morning } else { :later_call(number) }
+  }
+
+  if number == 1 and not @can_undo_later_call() { return :whole_day(count) }
+  none
+}
+
+// The caller names the date and the call, so that an undo can't take back one that they haven't
+// seen.
+fn Book.undo(edit self, date: time.Date, number: Int) -> Undo {
   // Rule 12. Whatever is in the book, either its last call or its whole day can be taken back.
   claim succeeds
     == (old @last is some(last)
       and old @register.date == date
       and number == if last.can_undo_later_call() { last.call_count() } else { 1 })
-  claim if succeeds and old @last is some(last) { result == last.call_count() - number + 1 }
+  claim if succeeds and old @last is some(last) {
+    match result {
+      :morning => number == 1 and last.call_count() == 1
+      :later_call(undone) => undone == number and number > 1 and number == last.call_count()
+      :whole_day(count) => number == 1 and count > 1 and count == last.call_count()
+    }
+  }
+
   claim if fails { identical(self, old self) }
   claim if succeeds and number == 1 {
     old @last is some(last) and identical(@register, last.before) and @last is none
@@ -240,20 +262,23 @@ fn Book.undo(edit self, date: time.Date, number: Int) -> Int {
 
   last = @last else fail NoCall.none_kept
   latest = @register.date else fail out_of_step()
-  count = last.call_count()
-  if latest != date or (if number == 1 { last.can_undo_later_call() } else { number != count }) {
-    if number == 1 and count == 1 { fail NoCall.last_morning_is(latest) }
-    fail NoCall.last_call_is(latest, count)
+  if date != latest { fail last.wrong_undo(latest, number) }
+  undo = last.undo_for(number) else fail last.wrong_undo(latest, number)
+  match undo {
+    :morning | :whole_day(_) => self = Book { register: last.before }
+    :later_call(_) => {
+      kept = last.up_to_call(number - 1)
+      self = Book { register: kept.replay().last_call.register, last: kept }
+    }
   }
 
-  if number == 1 {
-    self = Book { register: last.before }
-  } else {
-    kept = last.up_to_call(number - 1)
-    self = Book { register: kept.replay().last_call.register, last: kept }
-  }
+  undo
+}
 
-  count - number + 1
+// A clerk who named no call, on a day that has only had its morning, isn't told about calls.
+fn SavedDay.wrong_undo(self, date: time.Date, number: Int) -> NoCall {
+  count = @call_count()
+  if number == 1 and count == 1 { :last_morning_is(date) } else { :last_call_is(date, count) }
 }
 
 fn encode(book: Book) -> List<u8> { (json.pretty(json.encode(book)) + "\n").into_bytes() }
@@ -299,14 +324,13 @@ pub fn save_call(path: Path, kind: SheetKind, written: Str) -> Call {
   held else panic("a successful update has called its closure")
 }
 
-// Returns how many calls were taken back.
-pub fn undo_call(path: Path, date: time.Date, number: Int) -> Int {
-  var count = 0
+pub fn undo_call(path: Path, date: time.Date, number: Int) -> Undo {
+  var undo: Undo? = none
   io.update(path, contents => {
     var book = decode(contents)
-    count = book.undo(date, number)
+    undo = book.undo(date, number)
     encode(book)
   })
 
-  count
+  undo else panic("a successful update has called its closure")
 }

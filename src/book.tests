@@ -144,10 +144,11 @@ test "whichever sheet is now refused, the day can be taken back" (
   if spoiled == later_calls + 1 {
     for number in reverse 2..=spoiled {
       expect book.undo(date, 1) fails :last_call_is(_, _)
-      expect book.undo(date, number) == 1
+      expect book.undo(date, number) == :later_call(number)
     }
   }
 
-  expect book.undo(date, 1) == if spoiled == later_calls + 1 { 1 } else { later_calls + 1 }
+  expect book.undo(date, 1)
+    == if spoiled == later_calls + 1 { :morning } else { :whole_day(later_calls + 1) }
   expect book == Book { register: eve }
 }

@@ -80,13 +80,10 @@ fn run(path: Path, command: Command) -> Text {
       )
     }
     :undo(date, undoing) => {
-      count = book.undo_call(path, date, undoing.call)
-      what = if count > 1 {
-        "all {count} calls"
-      } else if undoing.call == 1 {
-        "the morning"
-      } else {
-        "call {undoing.call}"
+      what = match book.undo_call(path, date, undoing.call) {
+        :morning => "the morning"
+        :later_call(number) => "call {number}"
+        :whole_day(count) => "all {count} calls"
       }
 
       "Took back {what} of {date}.\n"
