@@ -1,4 +1,6 @@
+import ./book_file { decode, encode }
 import ./old_books { old_job, old_truck }
+import ./older_days { InDoubt }
 import ./report
 import ./sheet { Mistake }
 import ./token_model { Union, unaligned }
@@ -8,11 +10,11 @@ fn expect_match(edit saved: List<u8>, union: Union) {
   kind: SheetKind = if union.call == 1 { :morning } else { :later }
   var book = decode(saved)
   if union.wrong_sheet() is some((written, expected)) {
-    expect book.enter_as(kind, written) fails Mistake(mistake) and mistake == expected
+    expect book.enter(kind, written) fails Mistake(mistake) and mistake == expected
     expect encode(book) == saved
   }
 
-  held = book.enter_as(kind, union.sheet())
+  held = book.enter(kind, union.sheet())
   saved = encode(book)
   expect unaligned(report.of_call(held)) == unaligned(union.report)
 
@@ -105,8 +107,8 @@ test "just the older days with a no under two spellings are neither printed nor 
     }
 
     false
-  } catch Unusable(e) {
-    expect e.message.contains("Undo the day") and encode(book) == saved
+  } catch InDoubt(doubt) {
+    expect doubt.date == date and encode(book) == saved
     true
   }
 

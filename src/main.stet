@@ -3,12 +3,20 @@ import io
 import system
 import time
 import ./book { SheetKind }
+import ./book_file
 import ./checks { NotLater, TooFarAhead, max_days_ahead }
+import ./older_days { InDoubt }
 import ./report
+import ./saved_day { OutOfStep }
 import ./sheet { Mistake }
 
 // Any other way to write the book would get around what's claimed of these.
-claim never uses files except [files.read, book.create, book.save_call, book.undo_call]
+claim never uses files except [
+  files.read,
+  book_file.create,
+  book_file.save_call,
+  book_file.undo_call,
+]
 
 // Keeps a truck owners' union's turn list from day to day.
 data Options {
@@ -51,11 +59,11 @@ fn enter_sheet(path: Path, kind: SheetKind, written: Str, is_dry_run: Bool) -> T
   claim if succeeds and not is_dry_run { io.update returned _ }
 
   if is_dry_run {
-    var unsaved = book.read(path)
-    return "Dry run: nothing is saved\n" + report.of_call(unsaved.enter_as(kind, written))
+    var unsaved = book_file.read(path)
+    return "Dry run: nothing is saved\n" + report.of_call(unsaved.enter(kind, written))
   }
 
-  report.of_call(book.save_call(path, kind, written))
+  report.of_call(book_file.save_call(path, kind, written))
 }
 
 // Returns what to print. By then any change is saved, so no allotment is announced and then lost.
@@ -66,21 +74,21 @@ fn run(path: Path, command: Command) -> Text {
 
   match command {
     :start => {
-      book.create(path)
+      book_file.create(path)
       "Started an empty book. Trucks join it on a morning's sheet.\n"
     }
     :morning(file, entering) =>
       enter_sheet(path, :morning, io.read_text(file.path()), entering.dry_run)
     :later(file, entering) => enter_sheet(path, :later, io.read_text(file.path()), entering.dry_run)
-    :line => report.of_register(book.read(path).register)
+    :line => report.of_register(book_file.read(path).register)
     :report(reprinting) => {
-      saved = book.read(path)
+      saved = book_file.read(path)
       report.of_call(
         if reprinting.call is some(number) { saved.call(number) } else { saved.last_call() }
       )
     }
     :undo(date, undoing) => {
-      what = match book.undo_call(path, date, undoing.call) {
+      what = match book_file.undo_call(path, date, undoing.call) {
         :morning => "the morning"
         :later_call(number) => "call {number}"
         :whole_day(count) => "all {count} calls"
@@ -116,7 +124,14 @@ fn main() -> u8 {
         complain(1, "only the last call, call {last} of {date}, can be undone")
       book.NoCall(:last_morning_is(date)) =>
         complain(1, "only the last morning, {date}, can be undone")
-      book.Unusable(e) => complain(2, "{path} {e.message}")
+      OutOfStep(_) => complain(2, "{path} has a line that doesn't follow from its last sheet")
+      InDoubt(e) => complain(
+        2,
+        "{path} has a day that an earlier version entered, which may have counted refusals against "
+          + "both {e.first} and {e.second}. Undo the day with \"turns undo {e.date}\", "
+          + "or go on to the next morning",
+      )
+      book_file.Unusable(e) => complain(2, "{path} {e.message}")
       io.Error(e) => complain(2, "{e}")
     }
   }
