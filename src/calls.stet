@@ -263,7 +263,7 @@ pub fn hold(before: Register, sheet: Sheet, memory: Memory = Memory {}) -> Call 
   }
 
   register = Register { date: sheet.date, call_number: sheet.call_number, rules, line }
-  Call { minutes: opening.minutes, rounds: rounds, penalties, register }
+  Call { minutes: opening.minutes, rounds, penalties, register }
 }
 
 // How things stand when the first load is offered.

@@ -5,7 +5,7 @@ import ./loads { Load }
 import ./memory { Memory }
 import ./promises { is_unwilling }
 import ./sheet { Sheet }
-import ./trucks { Number, Truck, is_among }
+import ./trucks { Number, Truck, is_among, is_one_truck }
 
 // The trucks whose no to a load stands at a call.
 pub type Unwilling {
@@ -21,11 +21,21 @@ pub fn unwilling_to_carry(load: Load, before: [Truck], sheet: Sheet, memory: Mem
   }
 
   acceptors = acceptors_of(load, sheet)
-  decliners = decliners_of(load, sheet).filter(number => not is_among(number, acceptors))
-  earlier = memory.noes_to(load).filter(number => not is_among(number, acceptors))
+  decliners = all_but(decliners_of(load, sheet), acceptors)
+  earlier = all_but(memory.noes_to(load), acceptors)
 
   // By rule 8, a refusal on this sheet stands for this call, even beside an `accepts`.
   Unwilling { as_spelled: decliners, however_spelled: earlier + refusers_of(load, before, sheet) }
+}
+
+// A truck may have said no at many calls, and is looked for among the others just once.
+fn all_but(numbers: [Number], others: [Number]) -> List<Number> {
+  claim every number: Number {
+    result.has(number)
+      == (numbers.has(number) and not any other in others { is_one_truck(number, other) })
+  }
+
+  Set.of(numbers).keys().filter(number => not is_among(number, others))
 }
 
 pub fn Unwilling.has(self, number: Number) -> Bool {
