@@ -3,7 +3,10 @@ import server/scenarios {
   CommandResult, check_all_or_nothing, check_concurrent, read_file, run_command, start_command,
   write_file,
 }
-import ./old_books { old_day, old_job, old_truck }
+import ./old_books {
+  book_of_one_call, book_with_double, book_with_double_first, day_of_four_calls,
+  day_that_ends_the_same,
+}
 import ./token_model { Union, unaligned }
 
 const friday = """
@@ -124,26 +127,8 @@ test "a truck can't join again without its leading zeros" with scenarios {
   )
 }
 
-// An earlier version saved this book, in which one truck joined twice.
-const book_with_double = concat([
-  `{"register":{"date":"2027-01-08","rules":{"short_km":100,"short_trips":2,"refusals":3},`,
-  `"line":{"trucks":[{"number":"PB08AB0123","owner":"Gurdev Singh","vehicle":{"body":"open",`,
-  `"capacity":16.0,"permit":"national"},"status":"waiting","short_trips":0,"refusals":0},`,
-  `{"number":"PB11AB1003","owner":"Mohan Lal","vehicle":{"body":"open","capacity":16.0,`,
-  `"permit":"national"},"status":"waiting","short_trips":0,"refusals":0},`,
-  `{"number":"PB8AB123","owner":"Gurdev Singh","vehicle":{"body":"open","capacity":16.0,`,
-  `"permit":"national"},"status":"waiting","short_trips":0,"refusals":0}]}},`,
-  `"last":{"before":{"rules":{"short_km":100,"short_trips":2,"refusals":3},"line":{"trucks":[]}},`,
-  `"sheet":"date 2027-01-08\njoin PB08AB0123 open 16t national Gurdev Singh\n`,
-  `join PB11AB1003 open 16t national Mohan Lal\njoin PB8AB123 open 16t national Gurdev Singh\n"}}`,
-])
-
-fn with_double(scene: fn()) {
-  scenarios.run(main, autostart: false, files: [("turns.json", book_with_double[..])], scene)
-}
-
 test "a book with both spellings can be shown and undone" with scenarios {
-  with_double(() => {
+  with_book(book_with_double, () => {
     expect run_command("line").stdout.contains("3  PB8AB123 ")
     expect run_command("report")
       == complaint(2, "turns.json has a line that doesn't follow from its last sheet")
@@ -157,7 +142,7 @@ test "a book with both spellings can be shown and undone" with scenarios {
 }
 
 test "the clerk can remove one of two spellings" with scenarios {
-  with_double(() => {
+  with_book(book_with_double, () => {
     result = enter("""
       date 2027-01-09
       remove PB8AB123
@@ -265,7 +250,7 @@ test "a truck can get another load of the name that it refused, or a load that w
 
 test "a truck that an old book lists twice refuses under both spellings, and is counted once"
     with scenarios {
-  with_double(() => {
+  with_book(book_with_double, () => {
     load = "load L1 open 14t 310km national to Delhi"
     expect enter("date 2027-01-09\non-leave PB11AB1003\n{load}").exit_code == 0
     printed = enter("date 2027-01-10\nrefused PB08AB0123\n{load}").stdout
@@ -276,7 +261,7 @@ test "a truck that an old book lists twice refuses under both spellings, and is 
 }
 
 test "any call counts once against a truck that an old book lists twice" with scenarios {
-  with_double(() => {
+  with_book(book_with_double, () => {
     loads = "load L1 open 14t 310km national to Delhi\nload L2 open 8t 45km state to Khanna"
     (command, heading) = each(("later", "2027-01-09 call 2"), ("morning", "2027-01-10"))
     (first, second) = each(
@@ -290,7 +275,7 @@ test "any call counts once against a truck that an old book lists twice" with sc
 }
 
 test "a truck that an old book lists twice withdraws its no under both spellings" with scenarios {
-  with_double(() => {
+  with_book(book_with_double, () => {
     load = "load L1 open 14t 310km national to Delhi"
     first =
       "date 2027-01-09\non-leave PB11AB1003\n{load}\ndeclines PB08AB0123 L1\ndeclines PB8AB123 L1"
@@ -300,20 +285,6 @@ test "a truck that an old book lists twice withdraws its no under both spellings
   })
 }
 
-// In this old book, the two spellings are at the head of the line.
-const book_with_double_first = concat([
-  `{"register":{"date":"2027-01-08","rules":{"short_km":100,"short_trips":2,"refusals":3},`,
-  `"line":{"trucks":[{"number":"PB08AB0123","owner":"Gurdev Singh","vehicle":{"body":"open",`,
-  `"capacity":16.0,"permit":"national"},"status":"waiting","short_trips":0,"refusals":0},`,
-  `{"number":"PB8AB123","owner":"Gurdev Singh","vehicle":{"body":"open","capacity":16.0,`,
-  `"permit":"national"},"status":"waiting","short_trips":0,"refusals":0},`,
-  `{"number":"PB11AB1002","owner":"Harjit Kaur","vehicle":{"body":"open","capacity":16.0,`,
-  `"permit":"national"},"status":"waiting","short_trips":0,"refusals":0}]}},`,
-  `"last":{"before":{"rules":{"short_km":100,"short_trips":2,"refusals":3},"line":{"trucks":[]}},`,
-  `"sheet":"date 2027-01-08\njoin PB08AB0123 open 16t national Gurdev Singh\n`,
-  `join PB8AB123 open 16t national Gurdev Singh\njoin PB11AB1002 open 16t national Harjit Kaur\n"}}`,
-])
-
 const both_decline = """
   date 2027-01-09
   load L1 open 12t 310km national to Delhi
@@ -322,7 +293,7 @@ const both_decline = """
   """
 
 test "a morning counts the spelling that's first in line" with scenarios {
-  scenarios.run(main, autostart: false, files: [("turns.json", book_with_double_first[..])], () => {
+  with_book(book_with_double_first, () => {
     expect enter(both_decline) == CommandResult {
       stdout: """
         Turn list of 2027-01-09
@@ -352,7 +323,7 @@ test "a morning counts the spelling that's first in line" with scenarios {
 
 test "a morning that counted both spellings has to be entered again before a later call"
     with scenarios {
-  scenarios.run(main, autostart: false, files: [("turns.json", book_with_double_first[..])], () => {
+  with_book(book_with_double_first, () => {
     entered = enter(both_decline)
 
     // An earlier version left a refusal on the second spelling too, and didn't mark its days.
@@ -764,34 +735,6 @@ test "two commands at once act as if one ran after the other" (
   after_friday(() => check_concurrent(first.arguments, second.arguments))
 }
 
-// The version before later calls saved this book.
-const book_of_one_call = concat([
-  `{"register":{"date":"2027-01-09","rules":{"short_km":100,"short_trips":2,"refusals":3},"line`,
-  `":{"trucks":[{"number":"PB11AB1001","owner":"Gurdev Singh","vehicle":{"body":"open","capacit`,
-  `y":16.000,"permit":"national"},"status":"waiting","short_trips":0,"refusals":1},{"number":"P`,
-  `B11AB1002","owner":"Harjit Kaur","vehicle":{"body":"open","capacity":16.000,"permit":"nation`,
-  `al"},"status":{"allotted":{"load":{"name":"L1","bodies":["open"],"weight":12.000,"km":310,"p`,
-  `ermit":"national","destination":"Delhi"},"date":"2027-01-09","keeps_place":false}},"short_tr`,
-  `ips":0,"refusals":0},{"number":"PB11AB1003","owner":"Imran Khan","vehicle":{"body":"open","c`,
-  `apacity":16.000,"permit":"national"},"status":{"allotted":{"load":{"name":"L2","bodies":["op`,
-  `en"],"weight":15.000,"km":980,"permit":"national","destination":"Indore"},"date":"2027-01-09`,
-  `","keeps_place":false}},"short_trips":0,"refusals":0},{"number":"PB11AB1004","owner":"Mohan `,
-  `Lal","vehicle":{"body":"open","capacity":9.000,"permit":"state"},"status":{"allotted":{"load`,
-  `":{"name":"L3","bodies":["open"],"weight":8.000,"km":40,"permit":"state","destination":"Khan`,
-  `na"},"date":"2027-01-09","keeps_place":true}},"short_trips":0,"refusals":0},{"number":"PB11A`,
-  `B1005","owner":"Ravi Yadav","vehicle":{"body":"open","capacity":18.000,"permit":"national"},`,
-  `"status":"waiting","short_trips":0,"refusals":0},{"number":"PB11AB1006","owner":"Sunita Rani`,
-  `","vehicle":{"body":"open","capacity":16.000,"permit":"national"},"status":"waiting","short_`,
-  `trips":0,"refusals":0}]}},"last":{"before":{"rules":{"short_km":100,"short_trips":2,"refusal`,
-  `s":3},"line":{"trucks":[]}},"sheet":"date 2027-01-09\njoin PB11AB1001 open 16t national Gurd`,
-  `ev Singh\njoin PB11AB1002 open 16t national Harjit Kaur\njoin PB11AB1003 open 16t national I`,
-  `mran Khan\njoin PB11AB1004 open 9t state Mohan Lal\njoin PB11AB1005 open 18t national Ravi Y`,
-  `adav\njoin PB11AB1006 open 16t national Sunita Rani\nload L1 open 12t 310km national to Delh`,
-  `i\nload L2 open 15t 980km national to Indore\nload L3 open 8t 40km state to Khanna\nload L4 `,
-  `tanker 18t 200km state to Bathinda\ndeclines PB11AB1001 L1 L2 L3\ndeclines PB11AB1005 L1\n"}`,
-  `}`,
-])
-
 const second_report = """
   Turn list of 2027-01-09, call 2
   Rules: short-km 100, short-trips 2, refusals 3
@@ -953,7 +896,7 @@ const sunday_report = """
 
 test "an old book's morning is followed by later calls, an undo and the next morning"
     with scenarios {
-  scenarios.run(main, autostart: false, files: [("turns.json", book_of_one_call[..])], () => {
+  with_book(book_of_one_call, () => {
     write_file(
       "call2.txt",
       """
@@ -1255,7 +1198,7 @@ test "a refused load that has to be renamed doesn't go straight back to its truc
 
 test "a renamed load is kept from both spellings of a truck that an old book lists twice"
     with scenarios {
-  with_double(() => {
+  with_book(book_with_double, () => {
     details = "open 14t 310km national to Delhi"
     expect enter("date 2027-01-09\non-leave PB11AB1003\nload L1 {details}").exit_code == 0
     expect enter("date 2027-01-10\nrefused PB08AB0123").exit_code == 0
@@ -1317,15 +1260,6 @@ test "a space that can't be seen doesn't send a second truck, or bring back a re
   })
 }
 
-// Call 2 gave L2 to PB3. This version would give it to PB8A1, and yet end the day with this line.
-const day_that_ends_the_same = old_day(
-  3,
-  [old_truck("PB2", old_job("allotted", "L1")), old_truck("PB08A1"), old_truck("PB3")],
-  `"date 2027-01-09 call 2\nload L2 open 9t 300km state to Delhi\n`
-    + `load L3 open 9t 300km state to Delhi\nload L4 open 9t 300km state to Delhi\n",`
-    + `"date 2027-01-09 call 3\nrefused PB3\ncanceled PB08A1\ncanceled PB8A1\nremove PB8A1\n"`,
-)
-
 fn day_in_doubt(spellings: Str = "PB08A1 and PB8A1") -> CommandResult {
   complaint(
     2,
@@ -1352,20 +1286,6 @@ test "a day that may have counted two spellings isn't rewritten after an upgrade
     expect enter_later("date 2027-01-10 call 2").exit_code == 0
   })
 }
-
-// This version would give L2 to PB8A1, so PB3 couldn't depart at call 3.
-const day_of_four_calls = old_day(
-  4,
-  [
-    old_truck("PB2", old_job("allotted", "L1")),
-    old_truck("PB3", old_job("on_trip", "L2")),
-    old_truck("PB08A1", old_job("allotted", "L3")),
-    old_truck("PB8A1"),
-  ],
-  `"date 2027-01-09 call 2\nload L2 open 9t 300km state to Delhi\n",`
-    + `"date 2027-01-09 call 3\ndeparted PB3\n",`
-    + `"date 2027-01-09 call 4\nload L3 open 9t 300km state to Delhi\n"`,
-)
 
 test "a day whose last call can't be undone is taken back whole" with scenarios {
   with_book(day_of_four_calls, () => {
