@@ -1,41 +1,26 @@
 // These tests run the real main on a simulated machine.
 import server/scenarios {
-  CommandResult, check_all_or_nothing, check_concurrent, read_file, run_command, start_command,
-  write_file,
+  CommandResult, check_all_or_nothing, check_concurrent, run_command, start_command, write_file,
 }
 import ./old_books {
   book_of_one_call, book_with_double, book_with_double_first, day_of_four_calls,
   day_that_ends_the_same,
 }
+import ./scenes/clerk {
+  after_friday, after_sheets, complaint, enter, expect_refusal, four_owners, renamed_at_noon,
+  saved_book, with_book, with_four_trucks, with_two_loads_named_l1,
+}
 import ./token_model { Union, unaligned }
 
-const friday = """
-  date 2027-01-08
-  join A open 16t national
-  join B open 16t national
-  load L1 open 12t 310km national to Delhi
-  """
-
-const sheets: [(Str, [u8])] = [
-  ("friday", friday),
-  ("noon", "date 2027-01-08 call 2\nrefused A\nload N1 open 9t 60km state to Moga"),
-  ("evening", "date 2027-01-08 call 3\njoin C tanker 20t state"),
-  ("saturday", "date 2027-01-09\ncanceled A"),
-  ("sunday", "date 2027-01-10\njoin C tanker 20t state"),
-  ("wrong", "date 2027-01-09\ncanceled A\nback B"),
-]
-
-// Runs a test's commands on a machine whose book has had Friday's morning.
-fn after_friday(scene: fn()) {
-  scenarios.run(main, autostart: false, files: sheets, () => {
-    expect run_command("start").exit_code == 0
-    expect run_command("morning friday").exit_code == 0
-    scene()
-  })
+// Runs a scene on a machine that has the program and these files.
+pub fn on_machine(files: [(Str, [u8])], scene: fn()) {
+  scenarios.run(main, autostart: false, files: files, scene)
 }
 
-fn complaint(exit_code: u8, message: Str) -> CommandResult {
-  CommandResult { exit_code, stderr: "turns: {message}\n" }
+fn day_in_doubt(spellings: Str = "PB08A1 and PB8A1") -> Text {
+  "turns.json has a day that an earlier version entered, which may have counted refusals against "
+    + "both {spellings}. "
+    + `Undo the day with "turns undo 2027-01-09", or go on to the next morning`
 }
 
 test "the line is kept from one run to the next" with scenarios {
@@ -57,65 +42,34 @@ test "the line is kept from one run to the next" with scenarios {
 
 test "a dry run prints the same report, and saves nothing" with scenarios {
   after_friday(() => {
-    before = read_file("turns.json")
+    before = saved_book()
     preview = run_command("morning saturday --dry-run").stdout
-    expect read_file("turns.json") == before
+    expect saved_book() == before
     expect preview == "Dry run: nothing is saved\n" + run_command("morning saturday").stdout
   })
 }
 
 test "a command that's refused leaves the book as it was" with scenarios {
   after_friday(() => {
-    before = read_file("turns.json")
+    before = saved_book()
     expect run_command("morning wrong")
       == complaint(1, "line 3: B is waiting, so it can't report back")
     expect run_command("morning friday")
       == complaint(1, "the sheet is dated 2027-01-08, but the book already goes up to 2027-01-08")
     expect run_command("morning lost") == complaint(2, `"lost": no such file or folder`)
     expect run_command("start") == complaint(2, "turns.json already exists")
-    expect read_file("turns.json") == before
+    expect saved_book() == before
   })
 }
 
 test "an entry isn't lost in the comment above it" with scenarios {
   after_friday(() => {
-    before = read_file("turns.json")
+    before = saved_book()
     write_file("sheet", "date 2027-01-09\n# The mill phoned\u{2028}canceled A\n")
     expect run_command("morning sheet")
       == complaint(1, "line 2: the comment has an unusual line break, so type it again")
-    expect read_file("turns.json") == before
+    expect saved_book() == before
   })
-}
-
-const four_trucks = """
-  date 2027-01-08
-  join PB08AB0123 open 16t national Gurdev Singh
-  join PB11AB1002 open 9t state Harjit Kaur
-  join PB11AB1003 open 16t national Mohan Lal
-  join PB11AB1004 open 16t national Ravi Yadav
-  load L1 open/container 14t 310km national to Delhi
-  load L2 open 8t 45km state to Khanna
-  """
-
-// Runs a test's commands on a book in which PB08AB0123 is allotted L1, and PB11AB1002 L2.
-fn with_four_trucks(scene: fn()) {
-  scenarios.run(main, autostart: false, () => {
-    expect run_command("start").exit_code == 0
-    expect enter(four_trucks).exit_code == 0
-    scene()
-  })
-}
-
-fn enter(written: Str) -> CommandResult {
-  write_file("sheet", written)
-  run_command("morning sheet")
-}
-
-fn expect_refusal(written: Str, message: Str) {
-  before = read_file("turns.json")
-  expect enter(written) == complaint(1, message)
-  expect run_command("morning sheet --dry-run") == complaint(1, message)
-  expect read_file("turns.json") == before
 }
 
 test "a truck can't join again without its leading zeros" with scenarios {
@@ -263,14 +217,13 @@ test "a truck that an old book lists twice refuses under both spellings, and is 
 test "any call counts once against a truck that an old book lists twice" with scenarios {
   with_book(book_with_double, () => {
     loads = "load L1 open 14t 310km national to Delhi\nload L2 open 8t 45km state to Khanna"
-    (command, heading) = each(("later", "2027-01-09 call 2"), ("morning", "2027-01-10"))
+    heading = each("2027-01-09 call 2", "2027-01-10")
     (first, second) = each(
       (loads, "refused PB08AB0123\nrefused PB8AB123"),
       ("", "{loads}\ndeclines PB08AB0123 L1 L2\ndeclines PB8AB123 L1 L2"),
     )
     expect enter("date 2027-01-09\non-leave PB11AB1003\n{first}").exit_code == 0
-    write_file("sheet", "date {heading}\n{second}")
-    expect run_command("{command} sheet").stdout.count("refusal 1 of 3") == 1
+    expect enter("date {heading}\n{second}").stdout.count("refusal 1 of 3") == 1
   })
 }
 
@@ -280,8 +233,8 @@ test "a truck that an old book lists twice withdraws its no under both spellings
     first =
       "date 2027-01-09\non-leave PB11AB1003\n{load}\ndeclines PB08AB0123 L1\ndeclines PB8AB123 L1"
     expect enter(first).exit_code == 0
-    write_file("sheet", "date 2027-01-09 call 2\nagain L1\naccepts PB8AB123 L1")
-    expect run_command("later sheet").stdout.contains("L1  14t to Delhi, 310km  PB08AB0123")
+    expect enter("date 2027-01-09 call 2\nagain L1\naccepts PB8AB123 L1").stdout
+      .contains("L1  14t to Delhi, 310km  PB08AB0123")
   })
 }
 
@@ -327,13 +280,13 @@ test "a morning that counted both spellings has to be entered again before a lat
     entered = enter(both_decline)
 
     // An earlier version left a refusal on the second spelling too, and didn't mark its days.
-    saved = read_file("turns.json") else panic("the book was saved")
+    saved = saved_book()
     (head, some(rest)) = saved.cut_text(`"refusals": 0`) else panic("a spelling wasn't counted")
     write_file("turns.json", head + `"refusals": 1` + rest.replace(`once": true`, `once": false`))
     expect run_command("line").stdout.count("1 refusal") == 2
 
     write_file("noon", "date 2027-01-09 call 2")
-    expect run_command("later noon") == day_in_doubt("PB8AB123 and PB08AB0123")
+    expect run_command("later noon") == complaint(2, day_in_doubt("PB8AB123 and PB08AB0123"))
     expect run_command("undo 2027-01-09").exit_code == 0
     expect enter(both_decline) == entered
     expect run_command("later noon").exit_code == 0
@@ -429,12 +382,12 @@ test "another book has to be started, and is kept apart" with scenarios {
 
 test "a damaged book is refused, and isn't overwritten" with scenarios {
   after_friday(() => {
-    good = read_file("turns.json") else panic("the book was saved")
+    good = saved_book()
     for damaged in ["", "\{}", good.first_bytes(200), good.replace(`"B"`, `"A"`)] {
       write_file("turns.json", damaged)
       result = run_command("morning sunday")
       expect result.exit_code == 2 and result.stderr.contains("turns.json is damaged")
-      expect read_file("turns.json") == damaged
+      expect saved_book() == damaged
     }
   })
 }
@@ -452,7 +405,7 @@ test "a report that was lost can be printed again" with scenarios {
 test "a report isn't printed again, nor a later call held, if the line has been edited by hand"
     with scenarios {
   after_friday(() => {
-    good = read_file("turns.json") else panic("the book was saved")
+    good = saved_book()
 
     // The second edit reaches only the sheet, which then no longer applies.
     for edited in [good.replace(`"B"`, `"Z"`), good.replace("join B", "back B")] {
@@ -467,7 +420,7 @@ test "a report isn't printed again, nor a later call held, if the line has been 
 
 test "a morning accepts a book that was repaired by hand" with scenarios {
   after_friday(() => {
-    good = read_file("turns.json") else panic("the book was saved")
+    good = saved_book()
     write_file("turns.json", good.replace(`"B"`, `"Z"`))
     expect run_command("morning saturday").stdout.contains("2  Z ")
     expect run_command("report").exit_code == 0
@@ -494,9 +447,9 @@ test "the last morning can be undone once, and entered again" with scenarios {
 
 test "a later call goes on from the line as the last call left it" with scenarios {
   after_friday(() => {
-    before = read_file("turns.json")
+    before = saved_book()
     preview = run_command("later noon --dry-run").stdout
-    expect read_file("turns.json") == before
+    expect saved_book() == before
 
     entered = run_command("later noon")
     expect entered == CommandResult {
@@ -531,13 +484,13 @@ test "a later sheet is entered only as the next call" with scenarios {
   after_friday(() => {
     expect run_command("morning noon").exit_code == 1
     expect run_command("later noon").exit_code == 0
-    before = read_file("turns.json")
+    before = saved_book()
     for file in ["friday", "noon", "saturday"] {
       expect run_command("later {file}")
         == complaint(1, `line 1: expected the sheet to begin with "date 2027-01-08 call 3"`)
     }
 
-    expect read_file("turns.json") == before
+    expect saved_book() == before
   })
 }
 
@@ -571,9 +524,9 @@ test "any call of the book's day can be printed again" with scenarios {
 
 test "calls are undone one by one, and only the last" with scenarios {
   after_friday(() => {
-    morning = read_file("turns.json")
+    morning = saved_book()
     expect run_command("later noon").exit_code == 0
-    noon = read_file("turns.json")
+    noon = saved_book()
     expect run_command("later evening").exit_code == 0
     for wrong in [
       "2027-01-08",
@@ -587,9 +540,9 @@ test "calls are undone one by one, and only the last" with scenarios {
 
     expect run_command("undo 2027-01-08 --call 3")
       == CommandResult { stdout: "Took back call 3 of 2027-01-08.\n" }
-    expect read_file("turns.json") == noon
+    expect saved_book() == noon
     expect run_command("undo 2027-01-08 --call 2").exit_code == 0
-    expect read_file("turns.json") == morning
+    expect saved_book() == morning
     for number in [0, 2] {
       expect run_command("undo 2027-01-08 --call {number}")
         == complaint(1, "only the last call, call 1 of 2027-01-08, can be undone")
@@ -624,7 +577,7 @@ fn expect_output(command: Str, expected: Str) {
 // Enters the model's next morning as a careful clerk would, after any false start.
 fn enter_next_morning(edit union: Union, date: Str) {
   union.hold_morning(date)
-  before = read_file("turns.json")
+  before = saved_book()
   if union.wrong_sheet() is some((written, mistake)) {
     write_file("sheet", written)
     expect run_command("morning sheet")
@@ -633,7 +586,7 @@ fn enter_next_morning(edit union: Union, date: Str) {
 
   write_file("sheet", union.sheet())
   expect_output("morning sheet --dry-run", "Dry run: nothing is saved\n{union.report}")
-  expect read_file("turns.json") == before
+  expect saved_book() == before
 
   expect_output("morning sheet", union.report)
   expect run_command("morning sheet")
@@ -647,9 +600,8 @@ test "mornings, false starts and undos print what the model expects" (
   seed: u64,
   is_undone: [Bool; 6],
 ) with scenarios {
-  scenarios.run(main, autostart: false, () => {
+  after_sheets([], () => {
     var union = Union(seed)
-    expect run_command("start").exit_code == 0
     enter_next_morning(edit union, "2027-02-01")
     for day in 0..is_undone.size {
       date = "2027-02-0{day + 2}"
@@ -668,9 +620,8 @@ test "mornings, false starts and undos print what the model expects" (
 // A step that's true undoes the last later call, if there is one. Any other holds the next.
 test "later calls, undos and reprints print what the model expects" (seed: u64, steps: [Bool; 8])
     with scenarios {
-  scenarios.run(main, autostart: false, () => {
+  after_sheets([], () => {
     var union = Union(seed), earlier = List<Union>()
-    expect run_command("start").exit_code == 0
     for date in ["2027-02-01", "2027-02-02"] { enter_next_morning(edit union, date) }
     for is_undo in steps {
       if is_undo and earlier.pop() is some(last) {
@@ -1079,20 +1030,18 @@ const report_after_undo = """
   """
 
 test "drivers take back their noes, and an undo brings one back" with scenarios {
-  scenarios.run(main, autostart: false, () => {
-    expect run_command("start").exit_code == 0
-    expect enter(nobody_wants_l1).exit_code == 0
+  after_sheets([nobody_wants_l1], () => {
     write_file("call2.txt", three_accept)
     expect run_command("later call2.txt") == CommandResult { stdout: report_of_three_accepting }
 
-    before = read_file("turns.json")
+    before = saved_book()
     write_file("call3.txt", "date 2027-01-09 call 3\nagain L2\naccepts PB11AB1004 L2")
     expect run_command("later call3.txt")
       == complaint(1, "line 3: PB11AB1004 is allotted L1, and isn't waiting")
     write_file("call3.txt", "date 2027-01-09 call 3\nagain L2\naccepts PB11AB1001 L2 L1")
     expect run_command("later call3.txt")
       == complaint(1, "line 3: there's no load L1 on this sheet")
-    expect read_file("turns.json") == before
+    expect saved_book() == before
 
     write_file(
       "call3.txt",
@@ -1115,43 +1064,6 @@ test "drivers take back their noes, and an undo brings one back" with scenarios 
   })
 }
 
-// Runs a test's commands on a book in which PB11AB1001 has yesterday's L1, to Delhi, and PB11AB1002
-// has today's, to Jaipur.
-fn with_two_loads_named_l1(scene: fn()) {
-  scenarios.run(main, autostart: false, () => {
-    expect run_command("start").exit_code == 0
-    expect enter(four_owners + "\nload L1 open 9t 300km state to Delhi").exit_code == 0
-    expect enter("date 2027-01-09\nload L1 open 9t 500km state to Jaipur").exit_code == 0
-    scene()
-  })
-}
-
-const four_owners = """
-  date 2027-01-08
-  join PB11AB1001 open 16t national Gurdev Singh
-  join PB11AB1002 open 16t national Harjit Kaur
-  join PB11AB1003 open 16t national Imran Khan
-  join PB11AB1004 open 16t national Mohan Lal
-  """
-
-fn enter_later(written: Str) -> CommandResult {
-  write_file("sheet", written)
-  run_command("later sheet")
-}
-
-fn expect_later_refusal(written: Str, expected: CommandResult) {
-  before = read_file("turns.json")
-  expect enter_later(written) == expected
-  expect run_command("later sheet --dry-run") == expected
-  expect read_file("turns.json") == before
-}
-
-const renamed_at_noon = """
-  date 2027-01-09 call 2
-  refused PB11AB1001
-  load L1B open 9t 300km state to Delhi
-  """
-
 const two_answers = """
   load L2 open 9t 300km state to Delhi
   declines PB11AB1001 L1B
@@ -1160,15 +1072,12 @@ const two_answers = """
 
 test "a refused load that has to be renamed doesn't go straight back to its truck" with scenarios {
   with_two_loads_named_l1(() => {
-    expect_later_refusal(
+    expect_refusal(
       renamed_at_noon,
-      complaint(
-        1,
-        "line 3: L1B is just like an earlier day's load that PB11AB1001 refused today. "
-          + `Write "declines PB11AB1001 L1B" or "accepts PB11AB1001 L1B"`,
-      ),
+      "line 3: L1B is just like an earlier day's load that PB11AB1001 refused today. "
+        + `Write "declines PB11AB1001 L1B" or "accepts PB11AB1001 L1B"`,
     )
-    expect enter_later("{renamed_at_noon}\n{two_answers}") == CommandResult {
+    expect enter("{renamed_at_noon}\n{two_answers}") == CommandResult {
       stdout: """
         Turn list of 2027-01-09, call 2
         Rules: short-km 100, short-trips 2, refusals 3
@@ -1203,29 +1112,28 @@ test "a renamed load is kept from both spellings of a truck that an old book lis
     expect enter("date 2027-01-09\non-leave PB11AB1003\nload L1 {details}").exit_code == 0
     expect enter("date 2027-01-10\nrefused PB08AB0123").exit_code == 0
     noon = "date 2027-01-10 call 2\nload L1B {details}\ndeclines PB08AB0123 L1B"
-    expect enter_later(noon).stderr.contains(`Write "declines PB8AB123 L1B"`)
-    expect enter_later("{noon}\ndeclines PB8AB123 L1B").stdout.contains("310km  no truck")
+    expect enter(noon).stderr.contains(`Write "declines PB8AB123 L1B"`)
+    expect enter("{noon}\ndeclines PB8AB123 L1B").stdout.contains("310km  no truck")
   })
 }
 
 test "a clerk who forgets a `refused` is told how to free the load" with scenarios {
   with_two_loads_named_l1(() => {
-    expect enter_later("{renamed_at_noon}\n{two_answers}").exit_code == 0
+    expect enter("{renamed_at_noon}\n{two_answers}").exit_code == 0
     advice = `line 2: L1 has already been allotted to PB11AB1002. "canceled PB11AB1002" or `
       + `"refused PB11AB1002" frees it, and another name is only for a separate consignment`
-    expect_later_refusal("date 2027-01-09 call 3\nagain L1", complaint(1, advice))
-    expect_later_refusal(
+    expect_refusal("date 2027-01-09 call 3\nagain L1", advice)
+    expect_refusal(
       "date 2027-01-09 call 3\nload L1 open 9t 500km state to Jaipur",
-      complaint(1, advice + `. L1 was offered earlier today, and "again L1" calls that load`),
+      advice + `. L1 was offered earlier today, and "again L1" calls that load`,
     )
   })
 }
 
 test "a space that can't be seen doesn't send a second truck, or bring back a refused load"
     with scenarios {
-  scenarios.run(main, autostart: false, () => {
+  after_sheets([], () => {
     load = "load L1 open 9t 300km state to"
-    expect run_command("start").exit_code == 0
     expect enter("{four_owners}\n{load} New\u{a0}Delhi\u{200b}").stdout
       .contains("9t to New\u{a0}Delhi\u{200b}, 300km")
     expect_refusal(
@@ -1260,42 +1168,33 @@ test "a space that can't be seen doesn't send a second truck, or bring back a re
   })
 }
 
-fn day_in_doubt(spellings: Str = "PB08A1 and PB8A1") -> CommandResult {
-  complaint(
-    2,
-    "turns.json has a day that an earlier version entered, which may have counted refusals against "
-      + "both {spellings}. "
-      + `Undo the day with "turns undo 2027-01-09", or go on to the next morning`,
-  )
-}
-
-fn with_book(saved: Str, scene: fn()) {
-  scenarios.run(main, autostart: false, files: [("turns.json", saved.bytes)], scene)
-}
-
 test "a day that may have counted two spellings isn't rewritten after an upgrade" with scenarios {
   with_book(day_that_ends_the_same, () => {
-    expect_later_refusal("date 2027-01-09 call 4\nagain L2\ndeclines PB08A1 L2", day_in_doubt())
+    expect_refusal(
+      "date 2027-01-09 call 4\nagain L2\ndeclines PB08A1 L2",
+      day_in_doubt(),
+      exit_code: 2,
+    )
     for command in ["report", "report --call 1", "report --call 2", "undo 2027-01-09 --call 3"] {
-      expect run_command(command) == day_in_doubt()
+      expect run_command(command) == complaint(2, day_in_doubt())
     }
 
-    expect read_file("turns.json") == day_that_ends_the_same
+    expect saved_book() == day_that_ends_the_same
     expect run_command("line").stdout.starts_with("Turn list of 2027-01-09, call 3\n")
     expect enter("date 2027-01-10").exit_code == 0
-    expect enter_later("date 2027-01-10 call 2").exit_code == 0
+    expect enter("date 2027-01-10 call 2").exit_code == 0
   })
 }
 
 test "a day whose last call can't be undone is taken back whole" with scenarios {
   with_book(day_of_four_calls, () => {
-    expect run_command("undo 2027-01-09 --call 4") == day_in_doubt()
+    expect run_command("undo 2027-01-09 --call 4") == complaint(2, day_in_doubt())
     for wrong in ["2027-01-08", "2027-01-09 --call 3"] {
       expect run_command("undo {wrong}")
         == complaint(1, "only the last call, call 4 of 2027-01-09, can be undone")
     }
 
-    expect read_file("turns.json") == day_of_four_calls
+    expect saved_book() == day_of_four_calls
     expect run_command("undo 2027-01-09")
       == CommandResult { stdout: "Took back all 4 calls of 2027-01-09.\n" }
     expect run_command("line") == CommandResult {
@@ -1319,11 +1218,11 @@ test "a day whose last call can't be undone is taken back whole" with scenarios 
 
 test "so is one with an earlier sheet that would now be refused" with scenarios {
   with_two_loads_named_l1(() => {
-    expect enter_later("{renamed_at_noon}\naccepts PB11AB1001 L1B").exit_code == 0
-    expect enter_later("date 2027-01-09 call 3").exit_code == 0
+    expect enter("{renamed_at_noon}\naccepts PB11AB1001 L1B").exit_code == 0
+    expect enter("date 2027-01-09 call 3").exit_code == 0
 
     // The version before this one gave PB11AB1001 the load without asking.
-    saved = read_file("turns.json") else panic("the book was saved")
+    saved = saved_book()
     write_file("turns.json", saved.replace("accepts PB11AB1001 L1B", ""))
     expect run_command("undo 2027-01-09 --call 3")
       == complaint(2, "turns.json has a line that doesn't follow from its last sheet")
@@ -1338,7 +1237,7 @@ test "the clerk is told when a day of just two calls is taken back whole" with s
     expect run_command("later noon").exit_code == 0
 
     // The morning's sheet no longer applies, so call 2 can't be undone alone.
-    saved = read_file("turns.json") else panic("the book was saved")
+    saved = saved_book()
     write_file("turns.json", saved.replace("join B", "back B"))
     expect run_command("undo 2027-01-08")
       == CommandResult { stdout: "Took back all 2 calls of 2027-01-08.\n" }
@@ -1499,7 +1398,7 @@ const monday_line = """
 
 test "three mornings in another book, with changed rules, leave, a dry run and an undo"
     with scenarios {
-  scenarios.run(main, autostart: false, () => {
+  on_machine([], () => {
     write_file("monday.txt", "{monday}\n".replace("\n", "\r\n"))
     write_file("tuesday.txt", "{tuesday}\n")
     write_file("wednesday.txt", "{wednesday}\n")
