@@ -1,4 +1,5 @@
-// These tests run the real main on a simulated machine.
+// These tests run the real main on a simulated machine. Those in scenes/ do too, a file for each
+// subject.
 import server/scenarios {
   CommandResult, check_all_or_nothing, check_concurrent, run_command, start_command, write_file,
 }
@@ -6,11 +7,11 @@ import ./old_books {
   book_of_one_call, book_with_double, book_with_double_first, day_of_four_calls,
   day_that_ends_the_same,
 }
+import ./token_model { Union, unaligned }
 import ./scenes/clerk {
   after_friday, after_sheets, complaint, enter, expect_refusal, four_owners, renamed_at_noon,
   saved_book, with_book, with_four_trucks, with_two_loads_named_l1,
 }
-import ./token_model { Union, unaligned }
 
 // Runs a scene on a machine that has the program and these files.
 pub fn on_machine(files: [(Str, [u8])], scene: fn()) {
@@ -308,69 +309,6 @@ test "a load that's left in a copy of yesterday's sheet doesn't get a second tru
   })
 }
 
-test "a mistyped year doesn't get into the book" with scenarios {
-  with_four_trucks(() => {
-    for date in ["2072-01-09", "2027-02-06"] {
-      expect_refusal(
-        "date {date}",
-        "the sheet is dated {date}, more than 28 days after the book's date, 2027-01-08. "
-          + "After a longer break, step forward with sheets that have only a date",
-      )
-    }
-
-    expect enter("date 2027-01-09").exit_code == 0
-  })
-}
-
-test "sheets that have only a date step over a longer break" with scenarios {
-  with_four_trucks(() => {
-    before = run_command("line").stdout
-    for date in ["2027-02-05", "2027-03-05", "2027-03-06"] {
-      expect enter("date {date}")
-        == CommandResult { stdout: before.replace("list of 2027-01-08", "list of {date}") }
-    }
-  })
-}
-
-test "after 28 days, a load of another name is new, and a refuser can go on leave" with scenarios {
-  with_four_trucks(() => {
-    result = enter("""
-      date 2027-02-05
-      departed PB08AB0123
-      refused PB11AB1002
-      on-leave PB11AB1002
-      load L7 open/container 14t 310km national to Delhi
-      load L2 open 8t 45km state to Khanna
-      """)
-    expect result == CommandResult {
-      stdout: """
-        Turn list of 2027-02-05
-        Rules: short-km 100, short-trips 2, refusals 3
-
-        Outcomes and reports
-          PB08AB0123  departed with its load
-          PB11AB1002  refused its allotment: refusal 1 of 3, keeps its place
-          PB11AB1002  goes on leave
-
-        Allotments
-          L7  14t to Delhi, 310km  PB11AB1003  Mohan Lal
-          L2  8t to Khanna, 45km   PB11AB1004  Ravi Yadav
-
-        No truck is waiting
-
-        Allotted
-          PB11AB1003  Mohan Lal   L7 of 2027-02-05  14t to Delhi, 310km  uses its turn
-          PB11AB1004  Ravi Yadav  L2 of 2027-02-05  8t to Khanna, 45km   keeps its place
-
-        Away
-          PB08AB0123  Gurdev Singh  L1 of 2027-01-08  14t to Delhi, 310km  uses its turn
-          PB11AB1002  Harjit Kaur   on leave
-
-        """,
-    }
-  })
-}
-
 test "another book has to be started, and is kept apart" with scenarios {
   after_friday(() => {
     expect run_command("--book other morning friday")
@@ -424,147 +362,6 @@ test "a morning accepts a book that was repaired by hand" with scenarios {
     write_file("turns.json", good.replace(`"B"`, `"Z"`))
     expect run_command("morning saturday").stdout.contains("2  Z ")
     expect run_command("report").exit_code == 0
-  })
-}
-
-test "the last morning can be undone once, and entered again" with scenarios {
-  after_friday(() => {
-    before = run_command("line")
-    entered = run_command("morning saturday")
-    expect run_command("undo 2027-01-08")
-      == complaint(1, "only the last morning, 2027-01-09, can be undone")
-    expect run_command("undo 2027-01-09")
-      == CommandResult { stdout: "Took back the morning of 2027-01-09.\n" }
-    expect run_command("line") == before
-    for command in ["undo 2027-01-08", "report"] {
-      expect run_command(command)
-        == complaint(1, "no morning has been entered since the start or the last undo")
-    }
-
-    expect run_command("morning saturday") == entered
-  })
-}
-
-test "a later call goes on from the line as the last call left it" with scenarios {
-  after_friday(() => {
-    before = saved_book()
-    preview = run_command("later noon --dry-run").stdout
-    expect saved_book() == before
-
-    entered = run_command("later noon")
-    expect entered == CommandResult {
-      stdout: """
-        Turn list of 2027-01-08, call 2
-        Rules: short-km 100, short-trips 2, refusals 3
-
-        Outcomes and reports
-          A  refused its allotment: refusal 1 of 3, keeps its place
-
-        Allotments
-          N1  9t to Moga, 60km  A
-
-        Waiting, in order
-          1  B    open 16t national
-
-        Allotted
-          A    N1 of 2027-01-08  9t to Moga, 60km  keeps its place
-
-        """,
-    }
-
-    expect preview == "Dry run: nothing is saved\n" + entered.stdout
-    expect run_command("report") == entered
-    expect run_command("line").stdout.starts_with("Turn list of 2027-01-08, call 2\n")
-    expect run_command("later evening").stdout.starts_with("Turn list of 2027-01-08, call 3\n")
-    expect run_command("morning saturday").stdout.starts_with("Turn list of 2027-01-09\n")
-  })
-}
-
-test "a later sheet is entered only as the next call" with scenarios {
-  after_friday(() => {
-    expect run_command("morning noon").exit_code == 1
-    expect run_command("later noon").exit_code == 0
-    before = saved_book()
-    for file in ["friday", "noon", "saturday"] {
-      expect run_command("later {file}")
-        == complaint(1, `line 1: expected the sheet to begin with "date 2027-01-08 call 3"`)
-    }
-
-    expect saved_book() == before
-  })
-}
-
-test "a later call needs a morning that hasn't been undone" with scenarios {
-  after_friday(() => {
-    for command in ["--book other start", "morning saturday", "undo 2027-01-09"] {
-      expect run_command(command).exit_code == 0
-    }
-
-    for command in ["later noon", "later noon --book other"] {
-      expect run_command(command)
-        == complaint(1, "no morning has been entered since the start or the last undo")
-    }
-  })
-}
-
-test "any call of the book's day can be printed again" with scenarios {
-  after_friday(() => {
-    printed = [run_command("report"), run_command("later noon"), run_command("later evening")]
-    for index, first in printed { expect run_command("report --call {index + 1}") == first }
-    for number in [0, 4] {
-      expect run_command("report --call {number}")
-        == complaint(1, "there's no such call: the last of 2027-01-08 is call 3")
-    }
-
-    expect run_command("morning saturday") == run_command("report --call 1")
-    expect run_command("report --call 2")
-      == complaint(1, "there's no such call: the last of 2027-01-09 is call 1")
-  })
-}
-
-test "calls are undone one by one, and only the last" with scenarios {
-  after_friday(() => {
-    morning = saved_book()
-    expect run_command("later noon").exit_code == 0
-    noon = saved_book()
-    expect run_command("later evening").exit_code == 0
-    for wrong in [
-      "2027-01-08",
-      "2027-01-08 --call 2",
-      "2027-01-08 --call 4",
-      "2027-01-07 --call 3",
-    ] {
-      expect run_command("undo {wrong}")
-        == complaint(1, "only the last call, call 3 of 2027-01-08, can be undone")
-    }
-
-    expect run_command("undo 2027-01-08 --call 3")
-      == CommandResult { stdout: "Took back call 3 of 2027-01-08.\n" }
-    expect saved_book() == noon
-    expect run_command("undo 2027-01-08 --call 2").exit_code == 0
-    expect saved_book() == morning
-    for number in [0, 2] {
-      expect run_command("undo 2027-01-08 --call {number}")
-        == complaint(1, "only the last call, call 1 of 2027-01-08, can be undone")
-    }
-
-    expect run_command("undo 2027-01-08 --call 1")
-      == CommandResult { stdout: "Took back the morning of 2027-01-08.\n" }
-  })
-}
-
-test "undoing a morning brings back the day before's last line, but takes no more calls"
-    with scenarios {
-  after_friday(() => {
-    expect run_command("later noon").exit_code == 0
-    before = run_command("line")
-    expect run_command("morning saturday").exit_code == 0
-    expect run_command("undo 2027-01-09").exit_code == 0
-    expect run_command("line") == before
-    for command in ["later evening", "undo 2027-01-08 --call 2", "report --call 2"] {
-      expect run_command(command)
-        == complaint(1, "no morning has been entered since the start or the last undo")
-    }
   })
 }
 
@@ -913,157 +710,6 @@ test "an old book's morning is followed by later calls, an undo and the next mor
   })
 }
 
-const nobody_wants_l1 = """
-  date 2027-01-09
-  join PB11AB1001 open 16t national Gurdev Singh
-  join PB11AB1002 open 16t national Harjit Kaur
-  join PB11AB1003 open 9t national Imran Khan
-  join PB11AB1004 open 16t national Mohan Lal
-  join PB11AB1005 open 18t national Ravi Yadav
-  load L1 open 12t 310km national to Delhi
-  load L2 open 14t 980km national to Indore
-  declines PB11AB1001 L1 L2
-  declines PB11AB1002 L1
-  declines PB11AB1003 L1
-  declines PB11AB1004 L1
-  declines PB11AB1005 L1
-  """
-
-const three_accept = """
-  date 2027-01-09 call 2
-  refused PB11AB1002
-  again L1
-  again L2
-  accepts PB11AB1003 L1
-  accepts PB11AB1004 L1
-  accepts PB11AB1005 L1
-  declines PB11AB1005 L2
-  """
-
-const report_of_three_accepting = """
-  Turn list of 2027-01-09, call 2
-  Rules: short-km 100, short-trips 2, refusals 3
-
-  Outcomes and reports
-    PB11AB1002  refused its allotment: refusal 1 of 3, keeps its place
-
-  Allotments
-    L1  12t to Delhi, 310km   PB11AB1004  Mohan Lal
-    L2  14t to Indore, 980km  no truck
-
-  Passed over for L1
-    PB11AB1001  declined the load
-    PB11AB1002  declined the load
-    PB11AB1003  carries 9t, load is 12t
-
-  Passed over for L2
-    PB11AB1001  declined the load
-    PB11AB1002  declined the load
-    PB11AB1003  carries 9t, load is 14t
-    PB11AB1005  declined the load
-
-  Waiting, in order
-    1  PB11AB1001  Gurdev Singh  open 16t national  1 refusal
-    2  PB11AB1002  Harjit Kaur   open 16t national  1 refusal
-    3  PB11AB1003  Imran Khan    open 9t national
-    4  PB11AB1005  Ravi Yadav    open 18t national  1 refusal
-
-  Allotted
-    PB11AB1004  Mohan Lal  L1 of 2027-01-09  12t to Delhi, 310km  uses its turn
-
-  """
-
-const report_of_withdrawn_refusal = """
-  Turn list of 2027-01-09, call 3
-  Rules: short-km 100, short-trips 2, refusals 3
-
-  Outcomes and reports
-    PB11AB1004  refused its allotment: already counted today, keeps its place
-
-  Allotments
-    L1  12t to Delhi, 310km   PB11AB1005  Ravi Yadav
-    L2  14t to Indore, 980km  PB11AB1002  Harjit Kaur
-
-  Passed over for L1
-    PB11AB1001  declined the load
-    PB11AB1002  declined the load
-    PB11AB1003  carries 9t, load is 12t
-    PB11AB1004  declined the load
-
-  Passed over for L2
-    PB11AB1001  declined the load
-
-  Waiting, in order
-    1  PB11AB1001  Gurdev Singh  open 16t national  1 refusal
-    2  PB11AB1003  Imran Khan    open 9t national
-    3  PB11AB1004  Mohan Lal     open 16t national  1 refusal
-
-  Allotted
-    PB11AB1002  Harjit Kaur  L2 of 2027-01-09  14t to Indore, 980km  uses its turn
-    PB11AB1005  Ravi Yadav   L1 of 2027-01-09  12t to Delhi, 310km   uses its turn
-
-  """
-
-const report_after_undo = """
-  Turn list of 2027-01-09, call 3
-  Rules: short-km 100, short-trips 2, refusals 3
-
-  Allotments
-    L2  14t to Indore, 980km  no truck
-    L3  10t to Jaipur, 450km  PB11AB1001  Gurdev Singh
-
-  Passed over for L2
-    PB11AB1001  declined the load
-    PB11AB1002  declined the load
-    PB11AB1003  carries 9t, load is 14t
-    PB11AB1005  declined the load
-
-  Waiting, in order
-    1  PB11AB1002  Harjit Kaur  open 16t national  1 refusal
-    2  PB11AB1003  Imran Khan   open 9t national
-    3  PB11AB1005  Ravi Yadav   open 18t national  1 refusal
-
-  Allotted
-    PB11AB1001  Gurdev Singh  L3 of 2027-01-09  10t to Jaipur, 450km  uses its turn
-    PB11AB1004  Mohan Lal     L1 of 2027-01-09  12t to Delhi, 310km   uses its turn
-
-  """
-
-test "drivers take back their noes, and an undo brings one back" with scenarios {
-  after_sheets([nobody_wants_l1], () => {
-    write_file("call2.txt", three_accept)
-    expect run_command("later call2.txt") == CommandResult { stdout: report_of_three_accepting }
-
-    before = saved_book()
-    write_file("call3.txt", "date 2027-01-09 call 3\nagain L2\naccepts PB11AB1004 L2")
-    expect run_command("later call3.txt")
-      == complaint(1, "line 3: PB11AB1004 is allotted L1, and isn't waiting")
-    write_file("call3.txt", "date 2027-01-09 call 3\nagain L2\naccepts PB11AB1001 L2 L1")
-    expect run_command("later call3.txt")
-      == complaint(1, "line 3: there's no load L1 on this sheet")
-    expect saved_book() == before
-
-    write_file(
-      "call3.txt",
-      "date 2027-01-09 call 3\naccepts PB11AB1002 L2\nrefused PB11AB1004\nagain L1\nagain L2",
-    )
-    expect run_command("later call3.txt") == CommandResult { stdout: report_of_withdrawn_refusal }
-    expect run_command("undo 2027-01-09 --call 3")
-      == CommandResult { stdout: "Took back call 3 of 2027-01-09.\n" }
-
-    write_file(
-      "call3.txt",
-      "date 2027-01-09 call 3\nagain L2\nload L3 open 10t 450km national to Jaipur\naccepts PB11AB1002 L3",
-    )
-    expect run_command("later call3.txt") == CommandResult { stdout: report_after_undo }
-
-    expect_refusal(
-      "date 2027-01-10\nload L4 open 10t 450km national to Agra\naccepts PB11AB1005 L4",
-      `line 3: "accepts" is only for a later call's sheet`,
-    )
-  })
-}
-
 const two_answers = """
   load L2 open 9t 300km state to Delhi
   declines PB11AB1001 L1B
@@ -1216,207 +862,8 @@ test "a day whose last call can't be undone is taken back whole" with scenarios 
   })
 }
 
-test "so is one with an earlier sheet that would now be refused" with scenarios {
-  with_two_loads_named_l1(() => {
-    expect enter("{renamed_at_noon}\naccepts PB11AB1001 L1B").exit_code == 0
-    expect enter("date 2027-01-09 call 3").exit_code == 0
-
-    // The version before this one gave PB11AB1001 the load without asking.
-    saved = saved_book()
-    write_file("turns.json", saved.replace("accepts PB11AB1001 L1B", ""))
-    expect run_command("undo 2027-01-09 --call 3")
-      == complaint(2, "turns.json has a line that doesn't follow from its last sheet")
-    expect run_command("undo 2027-01-09")
-      == CommandResult { stdout: "Took back all 3 calls of 2027-01-09.\n" }
-    expect run_command("line").stdout.starts_with("Turn list of 2027-01-08\n")
-  })
-}
-
-test "the clerk is told when a day of just two calls is taken back whole" with scenarios {
-  after_friday(() => {
-    expect run_command("later noon").exit_code == 0
-
-    // The morning's sheet no longer applies, so call 2 can't be undone alone.
-    saved = saved_book()
-    write_file("turns.json", saved.replace("join B", "back B"))
-    expect run_command("undo 2027-01-08")
-      == CommandResult { stdout: "Took back all 2 calls of 2027-01-08.\n" }
-    expect run_command("line").stdout.starts_with("Turn list, with no morning yet\n")
-  })
-}
-
 test "whatever fails, a day is taken back whole or not at all" with scenarios {
   with_book(day_of_four_calls, () => check_all_or_nothing("undo 2027-01-09", reads: ["line"]))
-}
-
-const monday = """
-  date 2027-01-11
-  # Agreed at the general meeting
-  rule short-km 60
-  rule short-trips 1
-  rule refusals 2
-  join PB11AB1001 open 9t state Gurdev Singh
-  join PB11AB1002 open 16t national Harjit Kaur
-  join PB11AB1003 open 16t national Imran Khan
-  JOIN pb-11-ab-1004 reefer 7.5t national Mohan Lal
-  join PB11AB1005 open 16t national Ravi Yadav
-  load L1 open 9t 61km national to Ambala
-  load L2 open 9t 60km state to Moga
-  declines PB11AB1002 L1
-  """
-
-const monday_report = """
-  Turn list of 2027-01-11
-  Rules: short-km 60, short-trips 1, refusals 2
-
-  Outcomes and reports
-    PB11AB1001  joins at the back
-    PB11AB1002  joins at the back
-    PB11AB1003  joins at the back
-    PB11AB1004  joins at the back
-    PB11AB1005  joins at the back
-
-  Allotments
-    L1  9t to Ambala, 61km  PB11AB1003  Imran Khan
-    L2  9t to Moga, 60km    PB11AB1001  Gurdev Singh
-
-  Passed over for L1
-    PB11AB1001  permit is state, load needs national
-    PB11AB1002  declined the load
-
-  Refusals counted
-    PB11AB1002  declined in its turn and took no load: refusal 1 of 2, keeps its place
-
-  Waiting, in order
-    1  PB11AB1002  Harjit Kaur  open 16t national     1 refusal
-    2  PB11AB1004  Mohan Lal    reefer 7.5t national
-    3  PB11AB1005  Ravi Yadav   open 16t national
-
-  Allotted
-    PB11AB1001  Gurdev Singh  L2 of 2027-01-11  9t to Moga, 60km    keeps its place
-    PB11AB1003  Imran Khan    L1 of 2027-01-11  9t to Ambala, 61km  uses its turn
-
-  """
-
-const tuesday = """
-  date 2027-01-12
-  departed PB11AB1001
-  departed PB11AB1003
-  Cancelled PB11AB1003
-  back PB11AB1001
-  on-leave PB11AB1005
-  amend PB11AB1004 reefer 12t national Sunita Rani
-  load L1 open 5t 20km state to Khanna
-  load L2 open/reefer 12t 310km national to Delhi
-  declines PB11AB1002 L2
-  declines PB11AB1003 L2
-  """
-
-const tuesday_report = """
-  Turn list of 2027-01-12
-  Rules: short-km 60, short-trips 1, refusals 2
-
-  Outcomes and reports
-    PB11AB1001  departed with its load
-    PB11AB1003  departed with its load
-    PB11AB1003  canceled by the shipper: returns to its place
-    PB11AB1001  back from short trip 1 of this turn: keeps its place
-    PB11AB1005  goes on leave
-    PB11AB1004  details amended
-
-  Allotments
-    L1  5t to Khanna, 20km   PB11AB1001  Gurdev Singh
-    L2  12t to Delhi, 310km  PB11AB1004  Sunita Rani
-
-  Passed over for L2
-    PB11AB1002  declined the load
-    PB11AB1003  declined the load
-
-  Refusals counted
-    PB11AB1002  declined in its turn and took no load: refusal 2 of 2, goes to the back
-    PB11AB1003  declined in its turn and took no load: refusal 1 of 2, keeps its place
-
-  Waiting, in order
-    1  PB11AB1003  Imran Khan   open 16t national  1 refusal
-    2  PB11AB1002  Harjit Kaur  open 16t national
-
-  Allotted
-    PB11AB1001  Gurdev Singh  L1 of 2027-01-12  5t to Khanna, 20km   uses its turn
-    PB11AB1004  Sunita Rani   L2 of 2027-01-12  12t to Delhi, 310km  uses its turn
-
-  Away
-    PB11AB1005  Ravi Yadav  on leave
-
-  """
-
-const wednesday = """
-  date 2027-01-13
-  departed PB11AB1001
-  back PB11AB1005
-  back PB11AB1001
-  load L1 open 10t 40km state to Doraha
-  """
-
-const wednesday_report = """
-  Dry run: nothing is saved
-  Turn list of 2027-01-13
-  Rules: short-km 60, short-trips 1, refusals 2
-
-  Outcomes and reports
-    PB11AB1001  departed with its load
-    PB11AB1005  back from leave: goes to the back
-    PB11AB1001  back from a trip that used its turn: goes to the back
-
-  Allotments
-    L1  10t to Doraha, 40km  PB11AB1003  Imran Khan
-
-  Waiting, in order
-    1  PB11AB1002  Harjit Kaur   open 16t national
-    2  PB11AB1005  Ravi Yadav    open 16t national
-    3  PB11AB1001  Gurdev Singh  open 9t state
-
-  Allotted
-    PB11AB1003  Imran Khan   L1 of 2027-01-13  10t to Doraha, 40km  keeps its place
-    PB11AB1004  Sunita Rani  L2 of 2027-01-12  12t to Delhi, 310km  uses its turn
-
-  """
-
-const monday_line = """
-  Turn list of 2027-01-11
-  Rules: short-km 60, short-trips 1, refusals 2
-
-  Waiting, in order
-    1  PB11AB1002  Harjit Kaur  open 16t national     1 refusal
-    2  PB11AB1004  Mohan Lal    reefer 7.5t national
-    3  PB11AB1005  Ravi Yadav   open 16t national
-
-  Allotted
-    PB11AB1001  Gurdev Singh  L2 of 2027-01-11  9t to Moga, 60km    keeps its place
-    PB11AB1003  Imran Khan    L1 of 2027-01-11  9t to Ambala, 61km  uses its turn
-
-  """
-
-test "three mornings in another book, with changed rules, leave, a dry run and an undo"
-    with scenarios {
-  on_machine([], () => {
-    write_file("monday.txt", "{monday}\n".replace("\n", "\r\n"))
-    write_file("tuesday.txt", "{tuesday}\n")
-    write_file("wednesday.txt", "{wednesday}\n")
-    for (command, expected) in [
-      (
-        "start",
-        CommandResult { stdout: "Started an empty book. Trucks join it on a morning's sheet.\n" },
-      ),
-      ("morning monday.txt", CommandResult { stdout: monday_report }),
-      ("morning tuesday.txt", CommandResult { stdout: tuesday_report }),
-      ("morning wednesday.txt --dry-run", CommandResult { stdout: wednesday_report }),
-      ("start", complaint(2, "union.json already exists")),
-      ("undo 2027-01-12", CommandResult { stdout: "Took back the morning of 2027-01-12.\n" }),
-      ("line", CommandResult { stdout: monday_line }),
-    ] {
-      expect run_command("{command} --book union.json") == expected
-    }
-  })
 }
 
 test "a book that's cut short is refused as damaged" with scenarios {
