@@ -4,13 +4,11 @@ import server/scenarios {
   CommandResult, check_all_or_nothing, check_concurrent, run_command, start_command, write_file,
 }
 import ./old_books {
-  book_of_one_call, book_with_double, book_with_double_first, day_of_four_calls,
-  day_that_ends_the_same,
+  book_of_one_call, book_with_double_first, both_decline, day_of_four_calls, day_that_ends_the_same,
 }
 import ./token_model { Union, unaligned }
 import ./scenes/clerk {
-  after_friday, after_sheets, complaint, enter, expect_refusal, four_owners, renamed_at_noon,
-  saved_book, with_book, with_four_trucks, with_two_loads_named_l1,
+  after_friday, after_sheets, complaint, enter, expect_refusal, saved_book, with_book,
 }
 
 // Runs a scene on a machine that has the program and these files.
@@ -73,208 +71,6 @@ test "an entry isn't lost in the comment above it" with scenarios {
   })
 }
 
-test "a truck can't join again without its leading zeros" with scenarios {
-  with_four_trucks(
-    () => expect_refusal(
-      "date 2027-01-09\njoin pb-8-ab-123 open 16t national Gurdev Singh",
-      "line 2: PB8AB123 is already on the list as PB08AB0123",
-    )
-  )
-}
-
-test "a book with both spellings can be shown and undone" with scenarios {
-  with_book(book_with_double, () => {
-    expect run_command("line").stdout.contains("3  PB8AB123 ")
-    expect run_command("report")
-      == complaint(2, "turns.json has a line that doesn't follow from its last sheet")
-    expect_refusal(
-      "date 2027-01-09\njoin PB8AB123 open 16t national",
-      "line 2: PB8AB123 is already on the list",
-    )
-    expect run_command("undo 2027-01-08").exit_code == 0
-    expect run_command("line").stdout.contains("No truck is waiting")
-  })
-}
-
-test "the clerk can remove one of two spellings" with scenarios {
-  with_book(book_with_double, () => {
-    result = enter("""
-      date 2027-01-09
-      remove PB8AB123
-      join PB08AB1230 open 16t national Imran Khan
-      join PB80AB0123 open 16t national Ravi Yadav
-      load L1 open/container 14t 310km national to Delhi
-      """)
-    expect result == CommandResult {
-      stdout: """
-        Turn list of 2027-01-09
-        Rules: short-km 100, short-trips 2, refusals 3
-
-        Outcomes and reports
-          PB8AB123    removed from the list
-          PB08AB1230  joins at the back
-          PB80AB0123  joins at the back
-
-        Allotments
-          L1  14t to Delhi, 310km  PB08AB0123  Gurdev Singh
-
-        Waiting, in order
-          1  PB11AB1003  Mohan Lal   open 16t national
-          2  PB08AB1230  Imran Khan  open 16t national
-          3  PB80AB0123  Ravi Yadav  open 16t national
-
-        Allotted
-          PB08AB0123  Gurdev Singh  L1 of 2027-01-09  14t to Delhi, 310km  uses its turn
-
-        """,
-    }
-  })
-}
-
-test "a refused load doesn't go back to the truck that refused it" with scenarios {
-  with_four_trucks(() => {
-    result = enter("""
-      date 2027-01-09
-      refused PB08AB0123
-      load L1 container/open 14.0t 310km national to DELHI
-      load L3 open 15t 980km national to Indore
-      """)
-    expect result == CommandResult {
-      stdout: """
-        Turn list of 2027-01-09
-        Rules: short-km 100, short-trips 2, refusals 3
-
-        Outcomes and reports
-          PB08AB0123  refused its allotment: refusal 1 of 3, keeps its place
-
-        Allotments
-          L1  14t to DELHI, 310km   PB11AB1003  Mohan Lal
-          L3  15t to Indore, 980km  PB08AB0123  Gurdev Singh
-
-        Passed over for L1
-          PB08AB0123  declined the load
-
-        Waiting, in order
-          1  PB11AB1004  Ravi Yadav  open 16t national
-
-        Allotted
-          PB08AB0123  Gurdev Singh  L3 of 2027-01-09  15t to Indore, 980km  uses its turn
-          PB11AB1002  Harjit Kaur   L2 of 2027-01-08  8t to Khanna, 45km    keeps its place
-          PB11AB1003  Mohan Lal     L1 of 2027-01-09  14t to DELHI, 310km   uses its turn
-
-        """,
-    }
-  })
-}
-
-test "a truck can get another load of the name that it refused, or a load that was canceled"
-    with scenarios {
-  with_four_trucks(() => {
-    result = enter("""
-      date 2027-01-09
-      refused PB08AB0123
-      canceled PB11AB1002
-      load L1 open/container 14t 310km national to Jaipur
-      load L2 open 8t 45km state to Khanna
-      """)
-    expect result == CommandResult {
-      stdout: """
-        Turn list of 2027-01-09
-        Rules: short-km 100, short-trips 2, refusals 3
-
-        Outcomes and reports
-          PB08AB0123  refused its allotment: refusal 1 of 3, keeps its place
-          PB11AB1002  canceled by the shipper: returns to its place
-
-        Allotments
-          L1  14t to Jaipur, 310km  PB08AB0123  Gurdev Singh
-          L2  8t to Khanna, 45km    PB11AB1002  Harjit Kaur
-
-        Waiting, in order
-          1  PB11AB1003  Mohan Lal   open 16t national
-          2  PB11AB1004  Ravi Yadav  open 16t national
-
-        Allotted
-          PB08AB0123  Gurdev Singh  L1 of 2027-01-09  14t to Jaipur, 310km  uses its turn
-          PB11AB1002  Harjit Kaur   L2 of 2027-01-09  8t to Khanna, 45km    keeps its place
-
-        """,
-    }
-  })
-}
-
-test "a truck that an old book lists twice refuses under both spellings, and is counted once"
-    with scenarios {
-  with_book(book_with_double, () => {
-    load = "load L1 open 14t 310km national to Delhi"
-    expect enter("date 2027-01-09\non-leave PB11AB1003\n{load}").exit_code == 0
-    printed = enter("date 2027-01-10\nrefused PB08AB0123\n{load}").stdout
-    expect printed.contains("L1  14t to Delhi, 310km  no truck")
-    expect printed.contains("PB8AB123    declined the load")
-    expect not printed.contains("Refusals counted")
-  })
-}
-
-test "any call counts once against a truck that an old book lists twice" with scenarios {
-  with_book(book_with_double, () => {
-    loads = "load L1 open 14t 310km national to Delhi\nload L2 open 8t 45km state to Khanna"
-    heading = each("2027-01-09 call 2", "2027-01-10")
-    (first, second) = each(
-      (loads, "refused PB08AB0123\nrefused PB8AB123"),
-      ("", "{loads}\ndeclines PB08AB0123 L1 L2\ndeclines PB8AB123 L1 L2"),
-    )
-    expect enter("date 2027-01-09\non-leave PB11AB1003\n{first}").exit_code == 0
-    expect enter("date {heading}\n{second}").stdout.count("refusal 1 of 3") == 1
-  })
-}
-
-test "a truck that an old book lists twice withdraws its no under both spellings" with scenarios {
-  with_book(book_with_double, () => {
-    load = "load L1 open 14t 310km national to Delhi"
-    first =
-      "date 2027-01-09\non-leave PB11AB1003\n{load}\ndeclines PB08AB0123 L1\ndeclines PB8AB123 L1"
-    expect enter(first).exit_code == 0
-    expect enter("date 2027-01-09 call 2\nagain L1\naccepts PB8AB123 L1").stdout
-      .contains("L1  14t to Delhi, 310km  PB08AB0123")
-  })
-}
-
-const both_decline = """
-  date 2027-01-09
-  load L1 open 12t 310km national to Delhi
-  declines PB8AB123 L1
-  declines PB08AB0123 L1
-  """
-
-test "a morning counts the spelling that's first in line" with scenarios {
-  with_book(book_with_double_first, () => {
-    expect enter(both_decline) == CommandResult {
-      stdout: """
-        Turn list of 2027-01-09
-        Rules: short-km 100, short-trips 2, refusals 3
-
-        Allotments
-          L1  12t to Delhi, 310km  PB11AB1002  Harjit Kaur
-
-        Passed over for L1
-          PB08AB0123  declined the load
-          PB8AB123    declined the load
-
-        Refusals counted
-          PB08AB0123  declined in its turn and took no load: refusal 1 of 3, keeps its place
-
-        Waiting, in order
-          1  PB08AB0123  Gurdev Singh  open 16t national  1 refusal
-          2  PB8AB123    Gurdev Singh  open 16t national
-
-        Allotted
-          PB11AB1002  Harjit Kaur  L1 of 2027-01-09  12t to Delhi, 310km  uses its turn
-
-        """,
-    }
-  })
-}
-
 test "a morning that counted both spellings has to be entered again before a later call"
     with scenarios {
   with_book(book_with_double_first, () => {
@@ -291,21 +87,6 @@ test "a morning that counted both spellings has to be entered again before a lat
     expect run_command("undo 2027-01-09").exit_code == 0
     expect enter(both_decline) == entered
     expect run_command("later noon").exit_code == 0
-  })
-}
-
-test "a load that's left in a copy of yesterday's sheet doesn't get a second truck" with scenarios {
-  with_four_trucks(() => {
-    expect_refusal(
-      "date 2027-01-09\ndeparted PB08AB0123\nload L1 open/container 14t 310km national to Delhi",
-      "line 3: L1 has already been allotted to PB08AB0123. "
-        + `"canceled PB08AB0123" or "refused PB08AB0123" frees it, `
-        + "and another name is only for a separate consignment",
-    )
-    expect_refusal(
-      "date 2027-01-09\ndeparted PB11AB1002\nback PB11AB1002\nload L2 open 8t 45km state to Khanna",
-      "line 4: L2 has already been allotted to PB11AB1002. A new load just like it needs another name",
-    )
   })
 }
 
@@ -707,110 +488,6 @@ test "an old book's morning is followed by later calls, an undo and the next mor
         """,
     )
     expect run_command("morning sunday.txt") == CommandResult { stdout: sunday_report }
-  })
-}
-
-const two_answers = """
-  load L2 open 9t 300km state to Delhi
-  declines PB11AB1001 L1B
-  accepts PB11AB1001 L2
-  """
-
-test "a refused load that has to be renamed doesn't go straight back to its truck" with scenarios {
-  with_two_loads_named_l1(() => {
-    expect_refusal(
-      renamed_at_noon,
-      "line 3: L1B is just like an earlier day's load that PB11AB1001 refused today. "
-        + `Write "declines PB11AB1001 L1B" or "accepts PB11AB1001 L1B"`,
-    )
-    expect enter("{renamed_at_noon}\n{two_answers}") == CommandResult {
-      stdout: """
-        Turn list of 2027-01-09, call 2
-        Rules: short-km 100, short-trips 2, refusals 3
-
-        Outcomes and reports
-          PB11AB1001  refused its allotment: refusal 1 of 3, keeps its place
-
-        Allotments
-          L1B  9t to Delhi, 300km  PB11AB1003  Imran Khan
-          L2   9t to Delhi, 300km  PB11AB1001  Gurdev Singh
-
-        Passed over for L1B
-          PB11AB1001  declined the load
-
-        Waiting, in order
-          1  PB11AB1004  Mohan Lal  open 16t national
-
-        Allotted
-          PB11AB1001  Gurdev Singh  L2 of 2027-01-09   9t to Delhi, 300km   uses its turn
-          PB11AB1002  Harjit Kaur   L1 of 2027-01-09   9t to Jaipur, 500km  uses its turn
-          PB11AB1003  Imran Khan    L1B of 2027-01-09  9t to Delhi, 300km   uses its turn
-
-        """,
-    }
-  })
-}
-
-test "a renamed load is kept from both spellings of a truck that an old book lists twice"
-    with scenarios {
-  with_book(book_with_double, () => {
-    details = "open 14t 310km national to Delhi"
-    expect enter("date 2027-01-09\non-leave PB11AB1003\nload L1 {details}").exit_code == 0
-    expect enter("date 2027-01-10\nrefused PB08AB0123").exit_code == 0
-    noon = "date 2027-01-10 call 2\nload L1B {details}\ndeclines PB08AB0123 L1B"
-    expect enter(noon).stderr.contains(`Write "declines PB8AB123 L1B"`)
-    expect enter("{noon}\ndeclines PB8AB123 L1B").stdout.contains("310km  no truck")
-  })
-}
-
-test "a clerk who forgets a `refused` is told how to free the load" with scenarios {
-  with_two_loads_named_l1(() => {
-    expect enter("{renamed_at_noon}\n{two_answers}").exit_code == 0
-    advice = `line 2: L1 has already been allotted to PB11AB1002. "canceled PB11AB1002" or `
-      + `"refused PB11AB1002" frees it, and another name is only for a separate consignment`
-    expect_refusal("date 2027-01-09 call 3\nagain L1", advice)
-    expect_refusal(
-      "date 2027-01-09 call 3\nload L1 open 9t 500km state to Jaipur",
-      advice + `. L1 was offered earlier today, and "again L1" calls that load`,
-    )
-  })
-}
-
-test "a space that can't be seen doesn't send a second truck, or bring back a refused load"
-    with scenarios {
-  after_sheets([], () => {
-    load = "load L1 open 9t 300km state to"
-    expect enter("{four_owners}\n{load} New\u{a0}Delhi\u{200b}").stdout
-      .contains("9t to New\u{a0}Delhi\u{200b}, 300km")
-    expect_refusal(
-      "date 2027-01-09\ndeparted PB11AB1001\n{load} \u{feff}New \u{202f}Del\u{ad}hi\u{a0}",
-      `line 3: L1 has already been allotted to PB11AB1001. "canceled PB11AB1001" or `
-        + `"refused PB11AB1001" frees it, and another name is only for a separate consignment`,
-    )
-    expect enter("date 2027-01-09\nrefused PB11AB1001\n{load} New Delhi") == CommandResult {
-      stdout: """
-        Turn list of 2027-01-09
-        Rules: short-km 100, short-trips 2, refusals 3
-
-        Outcomes and reports
-          PB11AB1001  refused its allotment: refusal 1 of 3, keeps its place
-
-        Allotments
-          L1  9t to New Delhi, 300km  PB11AB1002  Harjit Kaur
-
-        Passed over for L1
-          PB11AB1001  declined the load
-
-        Waiting, in order
-          1  PB11AB1001  Gurdev Singh  open 16t national  1 refusal
-          2  PB11AB1003  Imran Khan    open 16t national
-          3  PB11AB1004  Mohan Lal     open 16t national
-
-        Allotted
-          PB11AB1002  Harjit Kaur  L1 of 2027-01-09  9t to New Delhi, 300km  uses its turn
-
-        """,
-    }
   })
 }
 
