@@ -115,7 +115,7 @@ test "just the older days with a no under two spellings are neither printed nor 
   expect is_refused == is_in_doubt
 }
 
-// Returns the book as a version that didn't mark its days would have saved it.
+// Returns the book as version bfc0274, the last that didn't mark its days, would have saved it.
 fn as_older(book: Book) -> Book {
   decode(json.encode(book).replace(`,"counts_spellings_once":true`, ""))
 }

@@ -1,32 +1,13 @@
 import ./sheet { Mistake }
+import ./three_trucks { after_calls, long, short, takers, waiting }
 
-const joins = "join A open 16t national\njoin B open 16t national\njoin C open 16t national"
-
-// Holds a call for each text. The first is the morning after the one on which A, B and C join, and
-// `eve` has more entries for that earlier morning.
-fn after(calls: [Str], eve: Str = "") -> Day {
-  before = begin(Register {}, "date 2027-01-08\n{joins}\n{eve}").last_call.register
-  var today = begin(before, "date 2027-01-09\n{calls[0]}")
-  for index, entries in calls[1..] {
-    today = today.after_later("date 2027-01-09 call {index + 2}\n{entries}")
-  }
-
-  today
-}
-
-fn Day.takers(self) -> Text {
-  @last_call.rounds.map(round => "{round.load.name}:{round.taker?.number else "-"}").join(" ")
-}
-
-const long = "load L1 open 12t 310km national to Delhi"
-const short = "load L2 open 12t 40km state to Khanna"
 const milk = "load M tanker 12t 40km state to Moga"
 
 test "a later call has only its own loads, and `again` has its written place among them" {
   tanker = "join T tanker 20t state"
-  expect after([milk, tanker]).takers() == ""
-  expect after([milk, "", "{short}\nAgain m\n{long}\n{tanker}"]).takers() == "L2:A M:T L1:B"
-  expect after([milk, "declines T M\nagain M\n{tanker}"]).takers() == "M:-"
+  expect takers(after_calls([milk, tanker])) == ""
+  expect takers(after_calls([milk, "", "{short}\nAgain m\n{long}\n{tanker}"])) == "L2:A M:T L1:B"
+  expect takers(after_calls([milk, "declines T M\nagain M\n{tanker}"])) == "M:-"
 }
 
 test "a name means one load all day" {
@@ -43,7 +24,7 @@ test "a name means one load all day" {
     ("again M M", 2, `expected the end of the line, but found "M"`),
     ("declines B M", 2, "there's no load M on this sheet"),
   )
-  expect after([milk, "", entries], eve: long) fails Mistake(mistake)
+  expect after_calls([milk, "", entries], eve: long) fails Mistake(mistake)
     and mistake == Mistake { line_number, message }
 }
 
@@ -64,18 +45,18 @@ test "of two mistakes, the one that's checked first is reported, wherever it's w
   later = each(1..mistakes.size)
   (entry, message) = mistakes[each(0..later)]
   entries = "load N open 1t 1km state to X\n{mistakes[later].0}\n{entry}"
-  expect after(["refused B\n{milk}", entries], eve: "{long}\n{short}") fails Mistake(mistake)
+  expect after_calls(["refused B\n{milk}", entries], eve: "{long}\n{short}") fails Mistake(mistake)
     and mistake.line_number == 4
     and mistake.message.starts_with(message)
 }
 
 test "a morning can't call a load again" {
-  expect after(["again M"], eve: milk) fails Mistake { line_number: 2, .. }
+  expect after_calls(["again M"], eve: milk) fails Mistake { line_number: 2, .. }
 }
 
 // Returns the truck that the last call's load is refused for, on the sheet's second line.
 fn holder(calls: [Str], eve: Str = "") -> Text? {
-  _ = after(calls, eve) catch Mistake(mistake) {
+  _ = after_calls(calls, eve) catch Mistake(mistake) {
     expect mistake.line_number == 2
     (_, some(rest)) =
       mistake.message.cut_text("already been allotted to ") else panic("another mistake")
@@ -96,7 +77,7 @@ test "a load isn't called again if a truck has had it today, even one that's bac
   expect holder([long, second, "again L1\n{third}"]) == "A"
 }
 
-test "nor is a load of an earlier day, if its truck came back at any call today" {
+test "an earlier day's load isn't called again if its truck came back at any call today" {
   expect holder(["departed A\nback A", "", long], eve: long) == "A"
   expect holder(["departed A", "back A", long], eve: long) == "A"
   expect holder(["departed A\nback A", long.replace("Delhi", "Agra")], eve: long) is none
@@ -116,48 +97,44 @@ test "a cancellation frees only the allotment that it ends" {
 }
 
 test "a no lasts all day, whether or not the load reached the truck" {
-  expect after(["{long}\ndeclines B L1", "", "refused A\nagain L1"]).takers() == "L1:C"
-  expect after([long, "refused A", "again L1"]).takers() == "L1:B"
-  expect after(["{long}\ndeclines A L1", "canceled B\nagain L1"]).takers() == "L1:B"
-  expect after([long, "canceled A\nagain L1\ndeclines C L1", "refused A\non-leave B\nagain L1"])
-      .takers()
-    == "L1:-"
+  expect takers(after_calls(["{long}\ndeclines B L1", "", "refused A\nagain L1"])) == "L1:C"
+  expect takers(after_calls([long, "refused A", "again L1"])) == "L1:B"
+  expect takers(after_calls(["{long}\ndeclines A L1", "canceled B\nagain L1"])) == "L1:B"
+  expect takers(after_calls([
+    long,
+    "canceled A\nagain L1\ndeclines C L1",
+    "refused A\non-leave B\nagain L1",
+  ])) == "L1:-"
 }
 
 test "a no is only for the same load, and for that day" {
-  expect after(["refused A", long], eve: long).takers() == "L1:B"
-  expect after(["refused A", long.replace("Delhi", "Agra")], eve: long).takers() == "L1:A"
-  expect after(["canceled B", long], eve: "{long}\ndeclines A L1").takers() == "L1:A"
+  expect takers(after_calls(["refused A", long], eve: long)) == "L1:B"
+  expect takers(after_calls(["refused A", long.replace("Delhi", "Agra")], eve: long)) == "L1:A"
+  expect takers(after_calls(["canceled B", long], eve: "{long}\ndeclines A L1")) == "L1:A"
 }
 
 test "a no follows a truck that joins again" {
   number = each("T1", "T01")
   calls = ["{milk}\ndeclines T1 M", "remove T1", "join {number} tanker 20t state\nagain M"]
-  expect after(calls, eve: "join T1 tanker 20t state").takers() == "M:-"
-}
-
-// Lists the waiting trucks in order, each with a ! for every refusal that it has.
-fn Day.waiting(self) -> Text {
-  @last_call.register.line.trucks
-    .filter(truck => truck.status is :waiting)
-    .map(truck => truck.number + "!".repeat(truck.refusals))
-    .join(" ")
+  expect takers(after_calls(calls, eve: "join T1 tanker 20t state")) == "M:-"
 }
 
 test "a day counts one refusal against a truck, whichever way it says no" {
   first = each(["{long}\ndeclines A L1", "canceled B"], [long, "refused A"])
-  declined = after([first[0], first[1], "{short}\ndeclines A L2"])
-  expect declined.waiting() == "A! C" and declined.last_call.penalties == []
+  declined = after_calls([first[0], first[1], "{short}\ndeclines A L2"])
+  expect waiting(declined) == "A! C" and declined.penalties == []
 
-  refused = after([first[0], first[1], short, "refused A"])
-  expect refused.waiting() == "A! B C"
-  expect refused.last_call.minutes.map(minute => minute.event) == [:refused_uncounted]
+  refused = after_calls([first[0], first[1], short, "refused A"])
+  expect waiting(refused) == "A! B C"
+  expect refused.minutes.map(minute => minute.event) == [:refused_uncounted]
 }
 
-test "a no that wasn't counted is, when the load reaches the truck" {
-  expect after(["{long}\ndeclines B L1", "refused A\nagain L1"]).waiting() == "A! B!"
-  expect after(["{long}\n{short}\ndeclines A L1", "canceled A\ncanceled B\nagain L1"]).waiting()
-    == "A! C"
+test "a no that wasn't counted at first is counted when the load reaches the truck" {
+  expect waiting(after_calls(["{long}\ndeclines B L1", "refused A\nagain L1"])) == "A! B!"
+  expect waiting(after_calls([
+    "{long}\n{short}\ndeclines A L1",
+    "canceled A\ncanceled B\nagain L1",
+  ])) == "A! C"
 }
 
 test "a truck that has lost its place today isn't counted again" {
@@ -166,26 +143,28 @@ test "a truck that has lost its place today isn't counted again" {
     "refused A",
     "{short}\ndeclines A L2\ndeclines B L2\ndeclines C L2",
   ]
-  expect after(calls).waiting() == "A B C"
-  expect after(calls).last_call.penalties.map(minute => minute.number) == ["B", "C"]
+  expect waiting(after_calls(calls)) == "A B C"
+  expect after_calls(calls).penalties.map(minute => minute.number) == ["B", "C"]
 }
 
-test "nor is one whose count has been cleared by a short trip, or by joining again" {
-  expect after(["{long}\ndeclines A L1", short, "departed A\nback A\ncanceled B\nagain L1"])
-      .waiting()
-    == "A C"
+test "a truck isn't counted twice in a day, even once a short trip or joining again clears its count" {
+  expect waiting(after_calls([
+    "{long}\ndeclines A L1",
+    short,
+    "departed A\nback A\ncanceled B\nagain L1",
+  ])) == "A C"
   calls = ["{milk}\ndeclines T1 M", "remove T1\njoin T01 tanker 20t state\nagain M"]
-  expect after(calls, eve: "join T1 tanker 20t state").waiting() == "A B C T01"
+  expect waiting(after_calls(calls, eve: "join T1 tanker 20t state")) == "A B C T01"
 }
 
 test "only an allotment can be refused, counted or not" {
-  expect after([long, "refused A", "refused A"]) fails Mistake(mistake)
+  expect after_calls([long, "refused A", "refused A"]) fails Mistake(mistake)
     and mistake.message == "A is waiting, so it has no allotment to take up or refuse"
 }
 
 test "each morning starts afresh" {
-  expect after(["refused A"], eve: "{long}\n{short}\ndeclines A L1").waiting() == "A! C"
-  expect after(["{short}\ndeclines A L2"], eve: "{long}\ndeclines A L1").waiting() == "A!!"
+  expect waiting(after_calls(["refused A"], eve: "{long}\n{short}\ndeclines A L1")) == "A! C"
+  expect waiting(after_calls(["{short}\ndeclines A L2"], eve: "{long}\ndeclines A L1")) == "A!!"
 }
 
 test "only a truck that's waiting, once the outcomes and reports are applied, can accept" {
@@ -196,84 +175,88 @@ test "only a truck that's waiting, once the outcomes and reports are applied, ca
     ("B", "remove B", "B isn't on the list"),
     ("D1", "join D01 open 16t national", "D1 isn't on the list"),
   )
-  expect after([long, "accepts {number} L2\n{short}\n{entries}"]) fails Mistake(mistake)
+  expect after_calls([long, "accepts {number} L2\n{short}\n{entries}"]) fails Mistake(mistake)
     and mistake == Mistake { line_number: 2, message }
 }
 
 test "an `accepts` with nothing to withdraw does nothing" {
   (number, entries) =
     each(("C", ""), ("A", "canceled A"), ("A", "departed A\nback A"), ("D", "join D open 9t state"))
-  expect after([long, "accepts {number} L2\n{short}\n{entries}"]).last_call
-    == after([long, "{short}\n{entries}"]).last_call
+  expect after_calls([long, "accepts {number} L2\n{short}\n{entries}"])
+    == after_calls([long, "{short}\n{entries}"])
 }
 
 const all_decline = "{long}\ndeclines A L1\ndeclines B L1\ndeclines C L1"
 
 test "a truck that withdraws its decline is called in its turn, and the other noes stand" {
-  expect after([all_decline, "again L1\naccepts B L1"]).takers() == "L1:B"
-  expect after([all_decline, "again L1\naccepts C L1\naccepts B L1"]).takers() == "L1:B"
-  expect after(["{long}\ndeclines C L1", "canceled A\nagain L1\naccepts C L1"]).takers() == "L1:A"
-  expect after([all_decline, "amend B open 9t state\nagain L1\naccepts B L1"]).takers() == "L1:-"
+  expect takers(after_calls([all_decline, "again L1\naccepts B L1"])) == "L1:B"
+  expect takers(after_calls([all_decline, "again L1\naccepts C L1\naccepts B L1"])) == "L1:B"
+  expect takers(after_calls(["{long}\ndeclines C L1", "canceled A\nagain L1\naccepts C L1"]))
+    == "L1:A"
+  expect takers(after_calls([all_decline, "amend B open 9t state\nagain L1\naccepts B L1"]))
+    == "L1:-"
 }
 
 test "an `accepts` withdraws every no to its loads, and none to another" {
   both = "{all_decline}\n{short}\ndeclines A L2\ndeclines B L2\ndeclines C L2"
-  expect after([both, "again L1\ndeclines A L1", "again L2\nagain L1\naccepts A L1"]).takers()
+  expect takers(after_calls([both, "again L1\ndeclines A L1", "again L2\nagain L1\naccepts A L1"]))
     == "L2:- L1:A"
-  expect after([both, "again L1\nagain L2\naccepts A L1 L2\naccepts B L1 L2"]).takers()
+  expect takers(after_calls([both, "again L1\nagain L2\naccepts A L1 L2\naccepts B L1 L2"]))
     == "L1:A L2:B"
 }
 
 test "a refusal can be withdrawn, even of an earlier day's load, and stays counted" {
-  expect after([long, "refused A", "again L1\naccepts A L1", "canceled A"]).waiting() == "A! B C"
-  expect after(["refused A", "{long}\naccepts A L1", "canceled A"], eve: long).waiting() == "A! B C"
+  expect waiting(after_calls([long, "refused A", "again L1\naccepts A L1", "canceled A"]))
+    == "A! B C"
+  expect waiting(after_calls(["refused A", "{long}\naccepts A L1", "canceled A"], eve: long))
+    == "A! B C"
 }
 
 test "a withdrawal lasts until the truck says no again, which isn't counted twice" {
   accepted = "again L1\naccepts A L1\naccepts B L1"
-  expect after([all_decline, accepted, "canceled A\nagain L1"]).takers() == "L1:A"
-  expect after([all_decline, accepted, "refused A", "again L1"]).takers() == "L1:B"
+  expect takers(after_calls([all_decline, accepted, "canceled A\nagain L1"])) == "L1:A"
+  expect takers(after_calls([all_decline, accepted, "refused A", "again L1"])) == "L1:B"
 
   declined = "canceled A\nagain L1\ndeclines A L1\ndeclines B L1"
-  expect after([all_decline, accepted, declined, "again L1"]).waiting() == "A! B! C!"
-  expect after([all_decline, accepted, declined, "again L1\naccepts B L1"]).takers() == "L1:B"
+  expect waiting(after_calls([all_decline, accepted, declined, "again L1"])) == "A! B! C!"
+  expect takers(after_calls([all_decline, accepted, declined, "again L1\naccepts B L1"])) == "L1:B"
 }
 
 test "a no that's withdrawn before the load reaches the truck is never counted" {
-  expect after([
+  expect waiting(after_calls([
     "{long}\ndeclines B L1",
     "canceled A\nagain L1\naccepts B L1",
     "refused A\nagain L1",
     "canceled B",
-  ]).waiting() == "A! B C"
+  ])) == "A! B C"
 }
 
 test "an `accepts` withdraws a decline on its own sheet, wherever it's written" {
   second = "{long}\n{each("declines A L1\naccepts A L1", "accepts A L1\ndeclines A L1")}"
-  expect after(["", second]).takers() == "L1:A"
-  expect after(["", second, "canceled A\nagain L1"]).takers() == "L1:A"
+  expect takers(after_calls(["", second])) == "L1:A"
+  expect takers(after_calls(["", second, "canceled A\nagain L1"])) == "L1:A"
 }
 
 test "a refusal that's withdrawn on its own sheet still stands for that call" {
   second = "refused A\nagain L1\naccepts A L1"
-  expect after([long, second]).takers() == "L1:B"
-  expect after([long, second]).waiting() == "A! C"
-  expect after([long, second, "canceled B\nagain L1"]).takers() == "L1:A"
+  expect takers(after_calls([long, second])) == "L1:B"
+  expect waiting(after_calls([long, second])) == "A! C"
+  expect takers(after_calls([long, second, "canceled B\nagain L1"])) == "L1:A"
 }
 
 test "a truck withdraws its no under another spelling, and not that of a similar number" {
   tankers = "join T10 tanker 20t state\njoin T1 tanker 20t state"
   first = "{milk}\ndeclines T10 M\ndeclines T1 M"
   second = "remove T1\njoin T01 tanker 20t state\nagain M\naccepts T01 M"
-  expect after([first, second], eve: tankers).takers() == "M:T01"
-  expect after([first, second, "canceled T01\nagain M"], eve: tankers).takers() == "M:T01"
+  expect takers(after_calls([first, second], eve: tankers)) == "M:T01"
+  expect takers(after_calls([first, second, "canceled T01\nagain M"], eve: tankers)) == "M:T01"
 }
 
 const renamed = "load L1B open 12t 310km national to Delhi"
 
 // Returns the truck that the last sheet has to give an answer for, on the day after A was given L1.
 fn asked_about(calls: [Str], eve: Str = long) -> Text? {
-  _ = after(calls, eve) catch Mistake(mistake) {
+  _ = after_calls(calls, eve) catch Mistake(mistake) {
     (_, some(rest)) =
       mistake.message.cut_text("earlier day's load that ") else panic("another mistake")
     return rest.cut(' ').0
@@ -287,8 +270,8 @@ test "a renamed load needs an answer from a truck that refused it at any call to
   expect asked_about(["refused A", "", "{renamed}\ndeclines B L1B"]) == "A"
   expect asked_about(["refused A", "amend A tanker 1t state\n{renamed}"]) == "A"
   expect asked_about(["refused A\non-leave A", "back A\n{renamed}"]) == "A"
-  expect after(["refused A", "{renamed}\ndeclines A L1B"], eve: long).takers() == "L1B:B"
-  expect after(["", "refused A\n{renamed}\naccepts A L1B"], eve: long).takers() == "L1B:A"
+  expect takers(after_calls(["refused A", "{renamed}\ndeclines A L1B"], eve: long)) == "L1B:B"
+  expect takers(after_calls(["", "refused A\n{renamed}\naccepts A L1B"], eve: long)) == "L1B:A"
 }
 
 test "an answer is only for the name that it gives" {
@@ -297,7 +280,7 @@ test "an answer is only for the name that it gives" {
   expect asked_about(["refused A", "{renamed}\n{answer} A L1B", third]) == "A"
 }
 
-test "no answer is needed once the no is withdrawn, unless the truck says no again" {
+test "a renamed load needs no answer once the no is withdrawn, unless the truck says no again" {
   accepted = "{long}\naccepts A L1"
   expect asked_about(["refused A", "{renamed}\n{accepted}"]) is none
   expect asked_about(["refused A", accepted, "canceled A\n{renamed}"]) is none
@@ -305,7 +288,7 @@ test "no answer is needed once the no is withdrawn, unless the truck says no aga
   expect asked_about(["", "refused A\n{renamed}\n{accepted}"]) == "A"
 }
 
-test "nor on a morning, for `again`, for another load or from a truck that isn't waiting" {
+test "no answer is needed on a morning, for `again`, for another load or from a truck not waiting" {
   expect asked_about(["refused A\n{renamed}"]) is none
   expect asked_about(["refused A\n{renamed}", "canceled A\nagain L1B"]) is none
   expect asked_about(["refused A", renamed.replace("310km", "311km")]) is none
@@ -313,7 +296,7 @@ test "nor on a morning, for `again`, for another load or from a truck that isn't
   expect asked_about(["refused A\n{short}", renamed]) is none
 }
 
-test "nor if the load was canceled, or was allotted today" {
+test "a renamed load needs no answer if the old one was canceled, or was allotted today" {
   expect asked_about(["canceled A", renamed]) is none
   expect asked_about([long, "refused A\n{renamed}"], eve: "") is none
 }
@@ -322,13 +305,13 @@ test "a truck that joins again is asked about under its new spelling" {
   eve = "join T1 tanker 20t state\n{milk}"
   second = "remove T1\njoin T01 tanker 20t state\n{milk.replace(" M ", " N ")}"
   expect asked_about(["refused T1", second], eve) == "T01"
-  expect after(["refused T1", "{second}\ndeclines T01 N"], eve).takers() == "N:-"
+  expect takers(after_calls(["refused T1", "{second}\ndeclines T01 N"], eve)) == "N:-"
 }
 
 test "characters that can't be seen in a name don't make two loads of one" {
   pasted = long.replace("L1", each("L1\u{200b}", "\u{feff}L1", "L1\u{a0}"))
   expect holder([pasted], eve: long) == "A"
   expect holder([long, pasted]) == "A"
-  expect after([long, "refused A\n{pasted}"]).last_call.rounds[0].taker?.number == "B"
-  expect after(["{long}\n{pasted}"]) fails Mistake { line_number: 3, .. }
+  expect after_calls([long, "refused A\n{pasted}"]).rounds[0].taker?.number == "B"
+  expect after_calls(["{long}\n{pasted}"]) fails Mistake { line_number: 3, .. }
 }

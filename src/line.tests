@@ -1,6 +1,6 @@
 import ./trucks { Status }
 
-const today = time.Date.of(2027, 1, 9) else panic("that's a date")
+const date = time.Date.of(2027, 1, 9) else panic("that's a date")
 const lorry = Vehicle { body: :open, capacity: 16, permit: :national }
 const tanker = Vehicle { ..lorry, body: :tanker }
 
@@ -27,7 +27,7 @@ fn Line.waiting(self) -> Text {
 
 // Offers a load that nobody declines, and returns who took it.
 fn Line.allot(edit self, load: Load) -> ignorable Number? {
-  @offer(Offer { load }, today, Rules {}).taker?.number
+  @offer(Offer { load }, date, Rules {}).taker?.number
 }
 
 // Sends the first waiting truck out with the load, and brings it back.
@@ -55,7 +55,7 @@ test "trucks that are passed over get a reason and keep their places" {
   line.join("T", "", tanker)
   line.join("B", "", lorry)
   line.join("C", "", lorry)
-  round = line.offer(Offer { load: wheat, declined_by: Set.of(["A", "T", "C"]) }, today, Rules {})
+  round = line.offer(Offer { load: wheat, declined_by: Set.of(["A", "T", "C"]) }, date, Rules {})
   expect round.taker?.number == "B"
   expect round.passes == [
     Pass { number: "A", reason: :declined },
@@ -89,8 +89,8 @@ test "two short trips keep a place, and the third uses the turn" {
 
 test "canceled trucks return to their places, in whichever order they're canceled" {
   var line = line_of(["A", "B", "C", "D"])
-  _ = line.offer(Offer { load: wheat, declined_by: Set.of(["A"]) }, today, Rules {})
-  _ = line.offer(Offer { load: wheat, declined_by: Set.of(["A"]) }, today, Rules {})
+  _ = line.offer(Offer { load: wheat, declined_by: Set.of(["A"]) }, date, Rules {})
+  _ = line.offer(Offer { load: wheat, declined_by: Set.of(["A"]) }, date, Rules {})
   line.depart("B")
   line.join("E", "", lorry)
   (first, second) = each(("B", "C"), ("C", "B"))
@@ -147,7 +147,7 @@ test "only a load that's allotted and hasn't left can be refused" {
 test "a truck on leave is offered nothing, and comes back at the end" {
   var line = line_of(["A", "B", "C"])
   line.start_leave("A")
-  expect line.offer(Offer { load: wheat }, today, Rules {}).passes == []
+  expect line.offer(Offer { load: wheat }, date, Rules {}).passes == []
   expect line.report_back("A") == :was_on_leave
   expect line.waiting() == "C A"
 }

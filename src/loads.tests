@@ -29,7 +29,7 @@ test "the order of the bodies and capitals don't make another load" {
   expect wheat.is_same_as(written)
 }
 
-test "any other change does" {
+test "a change of name, bodies, weight, distance, permit or destination makes another load" {
   other = each(
     Load { ..wheat, name: "L01" },
     Load { ..wheat, bodies: [:open] },

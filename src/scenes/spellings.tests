@@ -1,4 +1,4 @@
-// A truck's number under two spellings, which only an old book can have.
+// A truck's number under two spellings, which can't join now, but may be in an old book.
 import server/scenarios { CommandResult, run_command }
 import ../old_books { book_with_double, book_with_double_first, both_decline }
 import ./clerk { complaint, enter, expect_refusal, with_book, with_four_trucks }

@@ -81,12 +81,12 @@ test "the clerk is told when a day of just two calls is taken back whole" with s
   })
 }
 
-test "so is one with an earlier sheet that would now be refused" with scenarios {
+test "a day is taken back whole if one of its earlier sheets would now be refused" with scenarios {
   with_two_loads_named_l1(() => {
     expect enter("{renamed_at_noon}\naccepts PB11AB1001 L1B").exit_code == 0
     expect enter("date 2027-01-09 call 3").exit_code == 0
 
-    // The version before this one gave PB11AB1001 the load without asking.
+    // Version bfc0274, the last without rule 9, gave PB11AB1001 the load without asking.
     saved = saved_book()
     write_file("turns.json", saved.replace("accepts PB11AB1001 L1B", ""))
     expect run_command("undo 2027-01-09 --call 3")

@@ -16,7 +16,7 @@ test "a morning that counted both spellings has to be entered again before a lat
   with_book(book_with_double_first, () => {
     entered = enter(both_decline)
 
-    // An earlier version left a refusal on the second spelling too, and didn't mark its days.
+    // Version 77ff96b left a refusal on the second spelling too, and didn't mark its days.
     saved = saved_book()
     (head, some(rest)) = saved.cut_text(`"refusals": 0`) else panic("a spelling wasn't counted")
     write_file("turns.json", head + `"refusals": 1` + rest.replace(`once": true`, `once": false`))
