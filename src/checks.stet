@@ -1,5 +1,5 @@
-// The checks that can refuse a sheet, apart from those on its outcomes and notices. Each fails at
-// the first mistake that it finds. `before` is the line when the call began.
+// The checks of a sheet's date, answers and loads against the book. Each fails at the first mistake
+// that it finds. `before` is the line when the call began.
 import time
 import ./answers { without_answer }
 import ./endings { has_refused }

@@ -1,4 +1,4 @@
-// Which trucks' jobs a sheet ends, and how. Nothing else reads that from its entries.
+// Which trucks' jobs a sheet ends, and how.
 import ./loads { Load }
 import ./promises { is_released, refuses, says }
 import ./sheet { Outcome, Sheet }

@@ -44,7 +44,8 @@ pub fn settle_all(
   minutes
 }
 
-// An old book may list a truck twice, and only the first of its spellings is counted.
+// True if the minutes count a refusal against the truck. An old book may list it twice, and then
+// only the first of its spellings is counted.
 fn counts_refusal(minutes: [Minute], number: Number) -> Bool {
   minutes.any(
     minute => minute.event is :refused(_) | :declined(_) and is_same_truck(minute.number, number)
@@ -147,7 +148,7 @@ pub fn mistake_at(line_number: Int, problem: Problem) -> Mistake {
   Mistake { line_number, message: problem.message() }
 }
 
-// What those do to the line, as the proof of `calls.open` needs it.
+// The rest says what the outcomes and notices do to the line, for the proof of `calls.open`.
 
 spec fn leaves_others_alone(number: Number, start: [Truck], now: [Truck]) -> Bool {
   every other: Number {

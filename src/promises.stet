@@ -482,7 +482,7 @@ pub spec fn was_delivered(delivered: [TruckLoad], load: Load) -> Bool {
   any job in delivered { is_one_load(job.load, load) }
 }
 
-// `sheet.parse` sees to this, by refusing a second load of one name.
+// `names.check_names` sees to this.
 pub spec fn offers_each_load_once(sheet: Sheet) -> Bool {
   every i in 0..sheet.loads.size {
     every j in 0..i { not is_one_load(sheet.loads[j].load, sheet.loads[i].load) }
