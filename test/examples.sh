@@ -1,5 +1,6 @@
 #!/bin/sh
 # Takes the built program through the three calls in examples/, and checks its exit codes.
+# README.md has to show those sheets, and Saturday's report, just as they are.
 set -eu
 examples=$(dirname "$0")/../examples
 
@@ -10,6 +11,13 @@ expect_exit() {
   "$PROGRAM" "$@" > out 2> err || code=$?
   [ "$code" = "$expected" ] || { echo "$*: exit code $code, not $expected: $(cat err)"; exit 1; }
 }
+
+for file in friday.txt saturday.txt saturday.out noon.txt; do
+  case $(cat "$examples/../README.md") in
+    *"$(sed 's/^./    &/' "$examples/$file")"*) ;;
+    *) echo "README.md doesn't show examples/$file"; exit 1 ;;
+  esac
+done
 
 expect_exit 2 line
 expect_exit 0 start
