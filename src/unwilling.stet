@@ -21,15 +21,15 @@ pub fn unwilling_to_carry(load: Load, before: [Truck], sheet: Sheet, memory: Mem
   }
 
   acceptors = acceptors_of(load, sheet)
-  decliners = all_but(decliners_of(load, sheet), acceptors)
-  earlier = all_but(memory.noes_to(load), acceptors)
+  decliners = decliners_of(load, sheet).filter(number => not is_among(number, acceptors))
+  earlier = distinct_without(memory.noes_to(load), acceptors)
 
   // By rule 8, a refusal on this sheet stands for this call, even beside an `accepts`.
   Unwilling { as_spelled: decliners, however_spelled: earlier + refusers_of(load, before, sheet) }
 }
 
 // A truck may have said no at many calls, and is looked for among the others just once.
-fn all_but(numbers: [Number], others: [Number]) -> List<Number> {
+fn distinct_without(numbers: [Number], others: [Number]) -> List<Number> {
   claim every number: Number {
     result.has(number)
       == (numbers.has(number) and not any other in others { is_one_truck(number, other) })
